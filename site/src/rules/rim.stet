@@ -1,0 +1,31 @@
+// The notched rim, and the straight lines that join its notches. Notches are evenly spaced, and are
+// numbered clockwise from 0 at the top.
+
+// Each size is a multiple of six, since on those rims three lines can meet in the most ways.
+pub table Rim | notches: Int {
+  twelve      | 12
+  eighteen    | 18
+  twenty_four | 24
+  thirty      | 30
+}
+
+pub fn Rim.has(self, notch: Int) -> Bool { 0 <= notch < @notches }
+
+// The notch that's reached by counting clockwise from the top, as many times round as it takes.
+pub fn Rim.wrap(self, steps: Int) -> Int {
+  claim @has(result)
+
+  steps.floor_mod(@notches)
+}
+
+pub data Line { from: Int, to: Int } where 0 <= from < to < 30
+
+// Lines cross when their ends alternate round the rim. Two that share a peg only touch.
+pub fn Line.crosses(self, other: Line) -> Bool {
+  @from < other.from < @to < other.to or other.from < @from < other.to < @to
+}
+
+pub proof fn crossing_is_mutual(first: Line, second: Line) {
+  claim first.crosses(second) == second.crosses(first)
+  claim not first.crosses(first)
+}
