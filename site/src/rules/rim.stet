@@ -11,6 +11,8 @@ pub table Rim | notches: Int {
 
 pub fn Rim.has(self, notch: Int) -> Bool { 0 <= notch < @notches }
 
+pub fn Rim.all_notches(self) -> List<Int> { List.filled_by(@notches, notch => notch) }
+
 // The notch that's reached by counting clockwise from the top, as many times round as it takes.
 pub fn Rim.wrap(self, steps: Int) -> Int {
   claim @has(result)
