@@ -46,4 +46,4 @@ pub fn Pegs.first(self, count: Size) -> Pegs {
 }
 
 // The notches that have pegs, in order round the rim.
-pub fn Pegs.clockwise(self) -> List<Int> { @rim.all_notches().filter(notch => @has(notch)) }
+pub fn Pegs.clockwise(self) -> List<Int> { @notches.sorted() }

@@ -1,0 +1,20 @@
+// A total for the player to reach.
+import ./pegs { Pegs }
+import ./pieces { count_pieces }
+
+// A round starts with the first `given` pegs of the answer already planted.
+pub type Request { pub readonly answer: Pegs, pub readonly given: Size, pub readonly pieces: Int }
+  // Every request comes from an arrangement that has been built and counted.
+  claim @pieces == count_pieces(@answer)
+  // There's always a peg left to plant.
+  claim @given < @answer.size()
+
+pub fn Request.new(answer: Pegs, given: Size) -> Request {
+  require given < answer.size()
+  claim result.answer == answer and result.given == given
+
+  Request { answer, given, pieces: count_pieces(answer) }
+}
+
+// The notches of the answer that the player has to find.
+pub fn Request.missing(self) -> List<Int> { @answer.notches[@given..] }

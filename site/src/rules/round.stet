@@ -1,0 +1,85 @@
+// One attempt at a request.
+import ./pegs { Pegs }
+import ./pieces { count_pieces }
+import ./request { Request }
+
+// An attempt has missed when all its pegs are in and the count is wrong. Lifting one resumes it.
+pub type Stage = planting | missed | won
+
+pub type Stars = Int where 1 <= it <= 3
+
+pub type Round {
+  pub readonly request: Request,
+  pub readonly pegs: Pegs,
+  pub readonly hints: List<Int> = [],
+  pub readonly has_lifted: Bool = false,
+}
+  claim @pegs.rim == @request.answer.rim
+  // The given pegs never move, and a player gets as many pegs as the answer has.
+  claim @request.given <= @pegs.size() <= @request.answer.size()
+  claim every i in 0..@request.given { @pegs.notches[i] == @request.answer.notches[i] }
+  // A hint never points away from the answer.
+  claim every notch in @hints { @request.answer.has(notch) }
+
+pub fn Round.new(request: Request) -> Round {
+  claim result.request == request and result.stage() == :planting
+
+  Round { request, pegs: request.answer.first(request.given) }
+}
+
+pub fn Round.pegs_left(self) -> Int { @request.answer.size() - @pegs.size() }
+
+pub fn Round.stage(self) -> Stage {
+  claim (result == :won) == (@pegs_left() == 0 and count_pieces(@pegs) == @request.pieces)
+
+  if @pegs_left() > 0 { return :planting }
+  if count_pieces(@pegs) == @request.pieces { :won } else { :missed }
+}
+
+// Returns false if the notch is taken, or there's no peg left.
+pub fn Round.plant(edit self, notch: Int) -> Bool {
+  claim result == old (@pegs_left() > 0 and @pegs.rim.has(notch) and not @pegs.has(notch))
+  claim @pegs.notches == if result { old @pegs.notches + [notch] } else { old @pegs.notches }
+  claim identical(self, Round { ..old self, pegs: @pegs })
+
+  @pegs_left() > 0 and @pegs.plant(notch)
+}
+
+pub fn Round.can_lift(self) -> Bool { @pegs.size() > @request.given and @stage() != :won }
+
+// Takes out the player's newest peg.
+pub fn Round.lift(edit self) {
+  claim @request == old @request
+  claim if old @can_lift() {
+    @pegs.notches == old @pegs.notches[..@pegs.size() - 1] and @has_lifted
+  } else {
+    identical(self, old self)
+  }
+
+  if not @can_lift() { return }
+  @pegs = @pegs.first(@pegs.size() - 1)
+  @has_lifted = true
+}
+
+// The first notch of the answer that has neither a peg nor a hint.
+pub fn Round.next_hint(self) -> Int? {
+  if @stage() == :won { return none }
+  @request.missing().first_where(notch => not @pegs.has(notch) and not @hints.has(notch))
+}
+
+pub fn Round.take_hint(edit self) {
+  if @next_hint() is some(notch) { @hints.push(notch) }
+}
+
+// What the round earns if it's won.
+pub fn Round.stars(self) -> Stars {
+  if not @hints.is_empty() { 1 } else if @has_lifted { 2 } else { 3 }
+}
+
+// No request is impossible. Pegs in the answer's notches win, in whatever order they were planted.
+pub proof fn the_answer_wins(round: Round) {
+  require is_permutation(round.pegs.notches, round.request.answer.notches)
+  claim if round.stage() returns stage { stage == :won }
+
+  prove round.pegs.clockwise() == round.request.answer.clockwise()
+}

@@ -1,0 +1,61 @@
+// Four corners of a regular hexagon are given, and any third diameter makes 30 pieces.
+fn hexagon_round() -> Round {
+  Round(Request(Pegs.at(:twelve, [0, 2, 6, 8, 4, 10]) else panic("bad pegs"), 4))
+}
+
+fn played(notches: [Int]) -> Round {
+  var round = hexagon_round()
+  for notch in notches { _ = round.plant(notch) }
+  round
+}
+
+fn stage_after(notches: [Int]) -> Stage { played(notches).stage() }
+
+test stage_after {
+  []          => :planting
+  [4]         => :planting
+  [4, 4]      => :planting
+  [4, 0]      => :planting
+  [10, 4]     => :won
+  [3, 9]      => :won  // This isn't the request's own answer, but it has the same count.
+  [4, 11]     => :missed
+  [4, 11, 10] => :missed
+}
+
+test "a lift resumes a missed round, and costs a star" {
+  var round = played([4, 11])
+  round.lift()
+  expect round.plant(10) and round.stage() == :won and round.stars() == 2
+}
+
+test "neither the given pegs nor a finished window can be lifted" {
+  var round = played(each([4, 10], [0, 0]))
+  before = copy round
+  round.lift()
+  expect round == before and round.stars() == 3
+}
+
+test "a hint skips the notches that have pegs or hints, and leaves one star" {
+  var round = played([4])
+  round.take_hint()
+  round.take_hint()
+  expect round.hints == [10] and round.next_hint() is none and round.stars() == 1
+}
+
+type Move = plant(u8) | lift | hint
+
+test "following the hints wins any round that isn't over" (moves: List<Move>) {
+  var round = hexagon_round()
+  for move in moves {
+    match move {
+      :plant(notch) => _ = round.plant(notch % 12)
+      :lift => round.lift()
+      :hint => round.take_hint()
+    }
+  }
+
+  while round.can_lift() { round.lift() }
+  while round.next_hint() is not none { round.take_hint() }
+  for notch in copy round.hints { _ = round.plant(notch) }
+  expect round.stage() == :won
+}
