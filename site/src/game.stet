@@ -1,0 +1,67 @@
+// The state of the game, and the moves that change it.
+import ./rules/levels { levels }
+import ./rules/marker { Heading, Marker }
+import ./rules/pieces { count_pieces }
+import ./rules/round { Round }
+
+const step_time = 360ms
+
+pub var level_index = 0
+pub var round = Round(levels[0].request())
+pub var marker = Marker(levels[0].chapter.rim)
+
+// Whether the latest press was at a notch that already had a peg.
+pub var was_refused = false
+
+pub live level = levels[@level_index]
+pub live pegs = @round.pegs
+pub live pieces = count_pieces(@pegs)
+pub live stage = @round.stage()
+
+task race {
+  run while @stage == :planting
+
+  loop {
+    await sleep(step_time)
+    @marker.advance()
+  }
+}
+
+pub fn plant() {
+  if @stage != :planting { return }
+  @was_refused = not @round.plant(@marker.notch)
+  if @stage != :planting { settle() }
+}
+
+// One button is enough to play the whole game.
+pub fn press() {
+  match @stage {
+    :planting => plant()
+    _ if settle.running => return
+    :missed => lift()
+    :won => open_next_level()
+  }
+}
+
+// A press that comes just after the last peg was meant to plant, and mustn't sweep the result away.
+action settle() {
+  restart if running
+
+  await sleep(700ms)
+}
+
+pub fn lift() {
+  @round.lift()
+  @was_refused = false
+}
+
+pub fn steer(heading: Heading) { @marker.heading = heading }
+
+pub fn open_level(index: Int) {
+  @level_index = index
+  @round = Round(levels[index].request())
+  @marker = Marker(@pegs.rim)
+  @was_refused = false
+}
+
+fn open_next_level() { open_level((@level_index + 1) % levels.size) }

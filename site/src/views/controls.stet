@@ -1,0 +1,72 @@
+// The buttons and keys that play the game.
+import icons { Icon }
+import widgets/shortcuts { Command }
+import ../game
+
+type Move = press | lift | clockwise | counterclockwise
+
+const commands: List<Command<Move>> = [
+  Command { id: :press, label: "Plant a peg, or go on", keys: "space" },
+  Command { id: :lift, label: "Lift your last peg", keys: "backspace" },
+  Command { id: :clockwise, label: "Send the marker clockwise", keys: "right" },
+  Command { id: :counterclockwise, label: "Send it counterclockwise", keys: "left" },
+]
+
+var listener = shortcuts.Listener()
+
+pub fn handle_key(event: KeyEvent) {
+  move = @listener.press(event, commands) else return
+
+  // Otherwise a key that's held a little too long would plant a row of pegs.
+  if event.repeat { return }
+  match move {
+    :press => game.press()
+    :lift => game.lift()
+    :clockwise => game.steer(:clockwise)
+    :counterclockwise => game.steer(:counterclockwise)
+  }
+}
+
+pub view Controls() {
+  <section class="controls" aria-label="Controls">
+    <button
+      class="icon"
+      aria-label="Counterclockwise"
+      aria-pressed={game.marker.heading == :counterclockwise}
+      on.click={game.steer(:counterclockwise)}
+    >
+      <Icon name={icons.rotate_ccw}/>
+    </button>
+    <MainButton/>
+    <button
+      class="icon"
+      aria-label="Clockwise"
+      aria-pressed={game.marker.heading == :clockwise}
+      on.click={game.steer(:clockwise)}
+    >
+      <Icon name={icons.rotate_cw}/>
+    </button>
+    <div class="aids">
+      <button class="ghost" disabled={not game.round.can_lift()} on.click={game.lift()}>
+        <Icon name={icons.undo_2}/>"Lift"
+      </button>
+    </div>
+  </section>
+}
+
+// By the time that a click ends, the marker may have moved on, so a pointer acts as it goes down.
+// A click that has no count came from the keyboard or a screen reader.
+view MainButton() {
+  <button
+    id="main-button"
+    class="primary"
+    on.pointerdown={if event.button == 0 { game.press() }}
+    on.click={if event.click_count == 0 { game.press() }}
+  >
+    match game.stage {
+      :planting => "Plant a peg"
+      :missed => "Lift the last peg"
+      :won => "Next window"
+    }
+  </button>
+}

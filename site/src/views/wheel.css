@@ -1,0 +1,30 @@
+.wheel {
+  display: block;
+  width: 100%;
+  cursor: pointer;
+  touch-action: none;
+  user-select: none;
+  -webkit-tap-highlight-color: transparent;
+}
+
+.stone { fill: #2b2d42; stroke: #8d7743; stroke-width: 0.8; }
+.joint { stroke: #1b1c2d; stroke-width: 0.6; }
+.plain-glass { fill: #141a33; stroke: #8d7743; stroke-width: 0.8; }
+
+/* A notch lights at once and fades slowly, which gives the marker its trail. */
+.notch { fill: #0a0b16; transition: fill 0.9s ease-out; }
+.notch.lit { fill: var(--marker); transition: none; }
+
+.line { stroke: #d9def2; stroke-width: 0.5; animation: appear 0.3s; }
+.preview { stroke: var(--marker); stroke-width: 0.6; stroke-dasharray: 0.1 1.7; stroke-linecap: round; }
+
+.peg { fill: var(--gold); stroke: #0a0b16; stroke-width: 0.8; animation: drop 0.25s ease-out; }
+.peg.given { fill: var(--pewter); }
+
+.marker { color: var(--marker); fill: currentColor; }
+.marker.blocked { color: var(--pewter); }
+.halo { opacity: 0.2; }
+.sight { fill: none; stroke: currentColor; stroke-width: 1.2; }
+
+@keyframes appear { from { opacity: 0; } }
+@keyframes drop { from { r: 10px; opacity: 0.3; } }
