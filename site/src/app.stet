@@ -1,4 +1,6 @@
+import ./game
 import ./views/controls { Controls, handle_key }
+import ./views/glass { GlassStock }
 import ./views/panel { Brief, Score }
 import ./views/wheel { Wheel }
 
@@ -7,9 +9,10 @@ view Page() {
     <header class="masthead"><h1>"Thirty-One Slices"</h1></header>
     <main class="bench">
       <Brief/>
-      <div class="stage"><Wheel/></div>
+      <div class="stage" class.glowing={game.stage == :won}><Wheel/></div>
       <Score/>
       <Controls/>
     </main>
+    <GlassStock/>
   </div>
 }

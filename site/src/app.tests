@@ -102,3 +102,12 @@ test "a double press on the last peg doesn't skip the finished window" {
   go_on(tab)
   expect text_of(tab, "h2") == "The Surprise"
 }
+
+test "only a finished circle is colored, and it has a pane for each piece" {
+  tab = open_second_level()
+  plant_at(tab, [1])
+  expect tab.count(css(".pane")) == 0
+  go_on(tab)
+  plant_at(tab, [6])
+  expect tab.count(css(".pane")) == 31
+}

@@ -1,4 +1,5 @@
 // The state of the game, and the moves that change it.
+import ./drawing/colors { scheme_for }
 import ./rules/levels { levels }
 import ./rules/marker { Heading, Marker }
 import ./rules/pieces { count_pieces }
@@ -17,6 +18,7 @@ pub live level = levels[@level_index]
 pub live pegs = @round.pegs
 pub live pieces = count_pieces(@pegs)
 pub live stage = @round.stage()
+pub live scheme = scheme_for(@level_index)
 
 task race {
   run while @stage == :planting

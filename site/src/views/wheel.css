@@ -7,6 +7,8 @@
   -webkit-tap-highlight-color: transparent;
 }
 
+.wheel.finished { cursor: default; touch-action: auto; }
+
 .stone { fill: #2b2d42; stroke: #8d7743; stroke-width: 0.8; }
 .joint { stroke: #1b1c2d; stroke-width: 0.6; }
 .plain-glass { fill: #141a33; stroke: #8d7743; stroke-width: 0.8; }
@@ -16,6 +18,10 @@
 .notch.lit { fill: var(--marker); transition: none; }
 
 .line { stroke: #d9def2; stroke-width: 0.5; animation: appear 0.3s; }
+.dense .line { stroke-width: 0.35; }
+.finished .line { stroke: #0d0c16; stroke-width: 1.3; transition: stroke 0.7s, stroke-width 0.7s; }
+.finished.dense .line { stroke-width: 0.65; }
+.lead { fill: none; stroke: #0d0c16; stroke-width: 2; }
 .preview { stroke: var(--marker); stroke-width: 0.6; stroke-dasharray: 0.1 1.7; stroke-linecap: round; }
 
 .peg { fill: var(--gold); stroke: #0a0b16; stroke-width: 0.8; animation: drop 0.25s ease-out; }

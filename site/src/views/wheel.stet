@@ -1,18 +1,30 @@
 // The circle that's being played, with its rim, pegs and marker.
 import ../drawing/geometry { Segment, notch_point }
+import ../drawing/panes { cut_panes }
 import ../game
 import ../rules/pieces { lines_of }
 import ../rules/rim { Rim }
+import ./glass { FrostedPanes, StainedPanes }
 
 pub view Wheel() {
+  live panes = cut_panes(game.pegs)
+
   <svg
     class="wheel"
+    class.finished={game.stage == :won}
+    class.dense={game.pegs.size() > 8}
     viewBox="-128 -128 256 256"
     role="img"
     aria-label="A circle with {game.pegs.size().with_noun("peg", "pegs")}"
     on.pointerdown={if event.button == 0 { game.plant() }}
   >
     <Stonework rim={game.pegs.rim}/>
+    if game.stage == :won {
+      <StainedPanes panes={@panes} scheme={game.scheme} blooms={true}/>
+      <circle class="lead" r="100"/>
+    } else {
+      <FrostedPanes panes={@panes}/>
+    }
     if game.stage == :planting { <Preview/> }
     for line in lines_of(game.pegs) key (line.from, line.to) {
       <Stroke class="line" segment={Segment(game.pegs.rim, line)}/>
