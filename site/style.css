@@ -9,6 +9,7 @@
   --pewter: #aab1c8;
   --marker: #6fe6f2;
   --miss: #ff9a8b;
+  --near: #ff8fd0;
   --rule: #ffffff1f;
 }
 
@@ -24,11 +25,11 @@ h1, h2, h3 { font-family: var(--font-heading); font-weight: 400; }
 
 .bench {
   display: grid;
-  grid-template: ". ." 1fr ". brief" ". score" ". controls" ". ." 1fr / minmax(0, 1fr) minmax(19rem, 25rem);
+  grid-template: ". ." max(0px, 50dvh - 21.5rem) ". brief" ". score" ". controls" ". loupe" 1fr / minmax(0, 1fr) minmax(19rem, 25rem);
   gap: 1.1rem clamp(1rem, 4vw, 3.5rem);
 }
 
-.stage { grid-area: 1 / 1 / -1 / 2; place-self: center; position: relative; width: min(100%, max(100dvh - 6rem, 18rem)); }
+.stage { grid-area: 1 / 1 / -1 / 2; place-self: start center; position: relative; width: min(100%, max(100dvh - 6rem, 18rem)); }
 
 /* A finished window spills its light on the wall. */
 .stage::before {
@@ -58,7 +59,7 @@ h1, h2, h3 { font-family: var(--font-heading); font-weight: 400; }
 .stage.glowing::after { display: block; opacity: 0.55; }
 
 @media (max-width: 46rem) {
-  .bench { grid-template: "brief" "stage" "controls" "score" / minmax(0, 1fr); gap: 0.6rem; padding-bottom: 1.5rem; }
+  .bench { grid-template: "brief" "stage" "controls" "score" "loupe" / minmax(0, 1fr); gap: 0.6rem; padding-bottom: 1.5rem; }
   .stage { grid-area: stage; width: min(100%, 58dvh); }
 }
 

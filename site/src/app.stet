@@ -1,6 +1,7 @@
 import ./game
 import ./views/controls { Controls, handle_key }
 import ./views/glass { GlassStock }
+import ./views/loupe { Loupe }
 import ./views/panel { Brief, Score }
 import ./views/wheel { Wheel }
 
@@ -12,6 +13,7 @@ view Page() {
       <div class="stage" class.glowing={game.stage == :won}><Wheel/></div>
       <Score/>
       <Controls/>
+      if game.near_miss is some(sliver) { <Loupe sliver={sliver}/> }
     </main>
     <GlassStock/>
   </div>

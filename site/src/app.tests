@@ -111,3 +111,15 @@ test "only a finished circle is colored, and it has a pane for each piece" {
   plant_at(tab, [6])
   expect tab.count(css(".pane")) == 31
 }
+
+test "a meeting is marked where it is, and its lost piece is accounted for" {
+  tab = open_second_level()
+  expect tab.texts(css(".tray li")) == ["1", "2", "4", "8", "16", "?"]
+  expect text_of(tab, "#lost") == "0 goal 0" and tab.count(css(".jewel")) == 0
+
+  // The lines 0-4, 2-7 and 3-10 then meet at (50, 50√3 - 100).
+  plant_at(tab, [3])
+  expect tab.texts(css(".tray li")) == ["1", "2", "4", "8", "16", "30"]
+  expect text_of(tab, "#lost") == "1 goal 0" and text_of(tab, ".cost") == "−1"
+  expect ["cx", "cy"].map(name => number(tab, ".jewel", name)) == [50, -13]
+}

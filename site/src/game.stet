@@ -1,8 +1,10 @@
 // The state of the game, and the moves that change it.
 import ./drawing/colors { scheme_for }
+import ./drawing/panes { cut_panes }
+import ./drawing/slivers { smallest_sliver }
 import ./rules/levels { levels }
 import ./rules/marker { Heading, Marker }
-import ./rules/pieces { count_pieces }
+import ./rules/pieces { count_pieces, find_meetings }
 import ./rules/round { Round }
 
 const step_time = 360ms
@@ -17,6 +19,9 @@ pub var was_refused = false
 pub live level = levels[@level_index]
 pub live pegs = @round.pegs
 pub live pieces = count_pieces(@pegs)
+pub live meetings = find_meetings(@pegs)
+pub live panes = cut_panes(@pegs)
+pub live near_miss = if @stage == :won { none } else { smallest_sliver(@panes) }
 pub live stage = @round.stage()
 pub live scheme = scheme_for(@level_index)
 

@@ -43,5 +43,5 @@ pub fn Segment.crossing(self, other: Segment) -> Point {
 
 // The `d` of an SVG path round these corners.
 pub fn outline(corners: [Point]) -> Text {
-  "M" + corners.map(corner => "{corner.x.to_fixed(2)} {corner.y.to_fixed(2)}").join("L") + "Z"
+  "M" + corners.map(corner => "{corner.x.to_fixed(3)} {corner.y.to_fixed(3)}").join("L") + "Z"
 }

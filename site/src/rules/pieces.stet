@@ -25,12 +25,14 @@ pub fn most_pieces(pegs: Int) -> Int {
 pub fn count_pieces(pegs: Pegs) -> Int {
   claim result <= most_pieces(pegs.size())
 
-  most_pieces(pegs.size()) - meetings(pegs).sum(meeting => meeting.cost())
+  most_pieces(pegs.size()) - lost_pieces(pegs)
 }
+
+pub fn lost_pieces(pegs: Pegs) -> Int { find_meetings(pegs).sum(meeting => meeting.cost()) }
 
 pub fn lines_of(pegs: Pegs) -> List<Line> { lines_between(pegs.clockwise()) }
 
-pub fn meetings(pegs: Pegs) -> List<Meeting> { meetings_of(pegs.rim, lines_of(pegs)) }
+pub fn find_meetings(pegs: Pegs) -> List<Meeting> { meetings_of(pegs.rim, lines_of(pegs)) }
 
 fn lines_between(clockwise: [Int]) -> List<Line> {
   var lines = List<Line>()

@@ -34,7 +34,7 @@ test "regular polygons have their published counts" {
 }
 
 test "an octagon has eight meetings of three lines, and one of four that costs three pieces" {
-  found = meetings(pegs_at(:twenty_four, [0, 3, 6, 9, 12, 15, 18, 21]))
+  found = find_meetings(pegs_at(:twenty_four, [0, 3, 6, 9, 12, 15, 18, 21]))
   sizes_and_costs = found.map(meeting => (meeting.lines.size, meeting.cost()))
   expect sizes_and_costs.sorted() == List.filled(8, (3, 1)) + [(4, 3)]
 }

@@ -1,6 +1,6 @@
 // Stained glass, for the wheel and for any smaller picture of a window.
 import ../drawing/colors { Glass, Scheme }
-import ../drawing/geometry { Point, outline }
+import ../drawing/geometry { Point, Segment, outline }
 import ../drawing/panes { Pane }
 
 // The page draws this once, and every window takes its colors from it.
@@ -34,6 +34,10 @@ pub view FrostedPanes(panes: [Pane]) {
   frosted = panes.filter(pane => pane.depth % 2 == 1)
 
   <path class="frost" d={frosted.map(pane => outline(pane.corners)).join("")}/>
+}
+
+pub view Stroke(segment: Segment, ...line) {
+  <line x1={segment.from.x} y1={segment.from.y} x2={segment.to.x} y2={segment.to.y} .../>
 }
 
 fn bloom_delay(pane: Pane) -> Int {

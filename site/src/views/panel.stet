@@ -1,6 +1,10 @@
 // What the round asks for, and how the attempt is going.
 import ../game
 import ../rules/levels { levels }
+import ../rules/pieces { count_pieces, lost_pieces }
+
+live lost = lost_pieces(game.pegs)
+live to_lose = lost_pieces(game.round.request.answer)
 
 pub view Brief() {
   <header class="brief">
@@ -15,15 +19,33 @@ pub view Score() {
     <dl class="figures">
       <div><dt>"Pieces wanted"</dt><dd id="wanted">{game.round.request.pieces}</dd></div>
       <div><dt>"Pieces now"</dt><dd id="pieces">{game.pieces}</dd></div>
+      <div>
+        <dt>"Lost to meetings"</dt><dd id="lost">"{@lost}" <small>" goal {@to_lose}"</small></dd>
+      </div>
     </dl>
+    <Tray slots={game.round.request.answer.size()} given={game.round.request.given}/>
     <p role="status">{status()}</p>
   </section>
+}
+
+// Each peg, over the count that the circle had once it was in.
+view Tray(slots: Int, given: Int) {
+  <ol class="tray" aria-label="Pieces after each peg">
+    for i in 0..slots {
+      if i < game.pegs.size() {
+        <li class="planted" class.given={i < given}>{count_pieces(game.pegs.first(i + 1))}</li>
+      } else {
+        <li>"?"</li>
+      }
+    }
+  </ol>
 }
 
 fn status() -> Text {
   extra = game.pieces - game.round.request.pieces
   match game.stage {
     :planting if game.was_refused => "That notch already has a peg."
+    :planting if @lost > @to_lose => "Too many lines meet already. Lift a peg."
     :planting => "{game.round.pegs_left().with_noun("peg", "pegs")} left to plant."
     :missed if extra > 0 => "That's {extra} too many. More lines have to meet."
     :missed => "That's {-extra} too few. Fewer lines have to meet."

@@ -1,14 +1,13 @@
 // The circle that's being played, with its rim, pegs and marker.
 import ../drawing/geometry { Segment, notch_point }
-import ../drawing/panes { cut_panes }
 import ../game
-import ../rules/pieces { lines_of }
+import ../rules/pieces { Meeting, lines_of }
 import ../rules/rim { Rim }
-import ./glass { FrostedPanes, StainedPanes }
+import ./glass { FrostedPanes, StainedPanes, Stroke }
+
+const most_labels = 8
 
 pub view Wheel() {
-  live panes = cut_panes(game.pegs)
-
   <svg
     class="wheel"
     class.finished={game.stage == :won}
@@ -20,14 +19,18 @@ pub view Wheel() {
   >
     <Stonework rim={game.pegs.rim}/>
     if game.stage == :won {
-      <StainedPanes panes={@panes} scheme={game.scheme} blooms={true}/>
+      <StainedPanes panes={game.panes} scheme={game.scheme} blooms={true}/>
       <circle class="lead" r="100"/>
     } else {
-      <FrostedPanes panes={@panes}/>
+      <FrostedPanes panes={game.panes}/>
     }
     if game.stage == :planting { <Preview/> }
     for line in lines_of(game.pegs) key (line.from, line.to) {
       <Stroke class="line" segment={Segment(game.pegs.rim, line)}/>
+    }
+    for meeting in game.meetings key meeting.lines { <Jewel meeting={meeting}/> }
+    if game.near_miss is some(sliver) {
+      <circle class="near-miss" cx={sliver.pane.middle().x} cy={sliver.pane.middle().y} r="4"/>
     }
     for i, notch in game.pegs.notches key notch {
       at = notch_point(game.pegs.rim, notch)
@@ -52,6 +55,17 @@ view Stonework(rim: Rim) {
   }
 }
 
+// Marks a point where lines meet, and says what it costs while there's room to.
+view Jewel(meeting: Meeting) {
+  rim = game.pegs.rim
+  at = Segment(rim, meeting.lines[0]).crossing(Segment(rim, meeting.lines[1]))
+
+  <circle class="jewel" cx={at.x} cy={at.y} r={F64(meeting.lines.size) * 0.3 + 0.6}/>
+  if game.stage != :won and (game.meetings.size <= most_labels or meeting.cost() > 1) {
+    <text class="cost" x={at.x} y={at.y - 3.5}>"−{meeting.cost()}"</text>
+  }
+}
+
 // The lines that a press would add.
 view Preview() {
   if not game.pegs.has(game.marker.notch) {
@@ -73,10 +87,6 @@ view Pointer() {
     <circle class="sight" cy="-100" r="5.5"/>
     <path d="M0 -113.5L-6 -124H6Z"/>
   </g>
-}
-
-view Stroke(segment: Segment, ...line) {
-  <line x1={segment.from.x} y1={segment.from.y} x2={segment.to.x} y2={segment.to.y} .../>
 }
 
 fn degrees(rim: Rim, notch: Int) -> F64 { F64(notch * 360 / rim.notches) }
