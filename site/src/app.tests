@@ -1,5 +1,7 @@
 import test_tabs { BrowserTab, css, wait }
-import ./playing { go_on, marker_notch, open_game, plant_at, status, text_of, wait_for_notch }
+import ./playing {
+  go_on, marker_notch, open_game, open_game_after, plant_at, status, text_of, wait_for_notch,
+}
 
 with test_tabs
 
@@ -122,4 +124,47 @@ test "a meeting is marked where it is, and its lost piece is accounted for" {
   expect tab.texts(css(".tray li")) == ["1", "2", "4", "8", "16", "30"]
   expect text_of(tab, "#lost") == "1 goal 0" and text_of(tab, ".cost") == "−1"
   expect ["cx", "cy"].map(name => number(tab, ".jewel", name)) == [50, -13]
+}
+
+test "a lift costs one star, and a hint costs two and rings a notch of the answer" {
+  tab = open_game_after(2)
+  expect tab.name_of(css(".stars")) == "3 of 3 stars"
+  plant_at(tab, [1])
+  tab.press("backspace")
+  expect tab.name_of(css(".stars")) == "2 of 3 stars"
+  tab.click("Hint")
+  expect tab.name_of(css(".stars")) == "1 of 3 stars" and tab.is_disabled("Hint")
+  expect ["cx", "cy"].map(name => number(tab, ".hint", name)) == [-87, -50]
+  expect status(tab) == "A dashed ring marks a notch in one answer."
+}
+
+test "a reload carries on from the first window that isn't finished" {
+  tab = open_second_level()
+  plant_at(tab, [1])
+  tab.reload()
+  expect text_of(tab, "h2") == "The Surprise" and text_of(tab, "#pieces") == "16"
+}
+
+test "saved progress that can't be read starts the game afresh" {
+  tab = open_game_after(3)
+  tab.store(:local, "thirty-one-slices.progress", `{"wins":{"Doubling":{"stars":9}}}`)
+  tab.reload()
+  expect text_of(tab, "h2") == "Doubling"
+}
+
+test "a near miss isn't a meeting, and is magnified" {
+  tab = open_game_after(23)
+  expect not tab.is_visible(css(".loupe"))
+  plant_at(tab, [24])
+  expect text_of(tab, "#pieces") == "31" and tab.count(css(".jewel")) == 0
+  expect tab.is_visible(css(".loupe")) and tab.count(css(".near-miss")) == 1
+  go_on(tab)
+  plant_at(tab, [15])
+  expect status(tab) == "Exactly 30. The window is finished!"
+}
+
+test "the page says as soon as too many pieces are lost" {
+  tab = open_game_after(26)
+  plant_at(tab, [2])
+  expect status(tab) == "Too many lines meet already. Lift a peg."
 }

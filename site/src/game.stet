@@ -5,13 +5,15 @@ import ./drawing/slivers { smallest_sliver }
 import ./rules/levels { levels }
 import ./rules/marker { Heading, Marker }
 import ./rules/pieces { count_pieces, find_meetings }
+import ./rules/progress { Win }
 import ./rules/round { Round }
+import ./saved
 
 const step_time = 360ms
 
-pub var level_index = 0
-pub var round = Round(levels[0].request())
-pub var marker = Marker(levels[0].chapter.rim)
+pub var level_index = saved.progress.first_unfinished()
+pub var round = Round(levels[@level_index].request())
+pub var marker = Marker(@round.pegs.rim)
 
 // Whether the latest press was at a notch that already had a peg.
 pub var was_refused = false
@@ -38,6 +40,9 @@ pub fn plant() {
   if @stage != :planting { return }
   @was_refused = not @round.plant(@marker.notch)
   if @stage != :planting { settle() }
+  if @stage == :won {
+    saved.record_win(@level.name, Win { notches: @pegs.notches, stars: @round.stars() })
+  }
 }
 
 // One button is enough to play the whole game.
@@ -62,6 +67,8 @@ pub fn lift() {
   @was_refused = false
 }
 
+pub fn take_hint() { @round.take_hint() }
+
 pub fn steer(heading: Heading) { @marker.heading = heading }
 
 pub fn open_level(index: Int) {
@@ -71,4 +78,7 @@ pub fn open_level(index: Int) {
   @was_refused = false
 }
 
-fn open_next_level() { open_level((@level_index + 1) % levels.size) }
+fn open_next_level() {
+  is_last = @level_index == levels.size - 1
+  open_level(if is_last { saved.progress.first_unfinished() } else { @level_index + 1 })
+}

@@ -1,7 +1,23 @@
 // Helpers that play the game through the page, as a person would.
+import json
 import test_tabs { BrowserTab, css, open_tab, wait }
+import ./rules/levels { levels }
+import ./rules/progress { Progress, Win }
 
 pub fn open_game() -> BrowserTab { open_tab("/") }
+
+// Opens the game for someone who has already won the first `count` levels.
+pub fn open_game_after(count: Int) -> BrowserTab {
+  var progress = Progress {}
+  for level in levels[..count] {
+    progress.record(level.name, Win { notches: level.given + level.missing, stars: 3 })
+  }
+
+  tab = open_game()
+  tab.store(:local, "thirty-one-slices.progress", json.encode(progress))
+  tab.reload()
+  tab
+}
 
 pub fn text_of(tab: BrowserTab, selector: Str) -> Text { tab.texts(css(selector)).join("|") }
 

@@ -3,11 +3,12 @@ import icons { Icon }
 import widgets/shortcuts { Command }
 import ../game
 
-type Move = press | lift | clockwise | counterclockwise
+type Move = press | lift | hint | clockwise | counterclockwise
 
 const commands: List<Command<Move>> = [
   Command { id: :press, label: "Plant a peg, or go on", keys: "space" },
   Command { id: :lift, label: "Lift your last peg", keys: "backspace" },
+  Command { id: :hint, label: "Take a hint", keys: "h" },
   Command { id: :clockwise, label: "Send the marker clockwise", keys: "right" },
   Command { id: :counterclockwise, label: "Send it counterclockwise", keys: "left" },
 ]
@@ -22,6 +23,7 @@ pub fn handle_key(event: KeyEvent) {
   match move {
     :press => game.press()
     :lift => game.lift()
+    :hint => game.take_hint()
     :clockwise => game.steer(:clockwise)
     :counterclockwise => game.steer(:counterclockwise)
   }
@@ -49,6 +51,9 @@ pub view Controls() {
     <div class="aids">
       <button class="ghost" disabled={not game.round.can_lift()} on.click={game.lift()}>
         <Icon name={icons.undo_2}/>"Lift"
+      </button>
+      <button class="ghost" disabled={game.round.next_hint() is none} on.click={game.take_hint()}>
+        <Icon name={icons.lightbulb}/>"Hint"
       </button>
     </div>
   </section>

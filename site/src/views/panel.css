@@ -1,4 +1,5 @@
-.brief { grid-area: brief; display: grid; gap: 0.4rem; }
+.brief { grid-area: brief; display: grid; grid-template-columns: 1fr auto; align-items: center; gap: 0.4rem; }
+.brief p { grid-column: 1 / -1; }
 .brief h2 { font-size: clamp(1.5rem, 3.2vw, 2.5rem); font-weight: 400; line-height: 1.1; }
 .clue { color: var(--muted-foreground); font-size: 1.05rem; }
 

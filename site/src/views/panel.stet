@@ -2,6 +2,7 @@
 import ../game
 import ../rules/levels { levels }
 import ../rules/pieces { count_pieces, lost_pieces }
+import ./stars { StarRow }
 
 live lost = lost_pieces(game.pegs)
 live to_lose = lost_pieces(game.round.request.answer)
@@ -10,6 +11,7 @@ pub view Brief() {
   <header class="brief">
     <p class="eyebrow">"{game.level.chapter.title} · {game.level_index + 1} of {levels.size}"</p>
     <h2>{game.level.name}</h2>
+    <StarRow earned={game.round.stars()}/>
     <p class="clue">{game.level.clue}</p>
   </header>
 }
@@ -46,6 +48,8 @@ fn status() -> Text {
   match game.stage {
     :planting if game.was_refused => "That notch already has a peg."
     :planting if @lost > @to_lose => "Too many lines meet already. Lift a peg."
+    :planting if game.round.hints.any(notch => not game.pegs.has(notch)) =>
+      "A dashed ring marks a notch in one answer."
     :planting => "{game.round.pegs_left().with_noun("peg", "pegs")} left to plant."
     :missed if extra > 0 => "That's {extra} too many. More lines have to meet."
     :missed => "That's {-extra} too few. Fewer lines have to meet."

@@ -29,6 +29,7 @@
 .cost { fill: var(--gold); stroke: #141a33; stroke-width: 1.6; paint-order: stroke; font-size: 6px; font-weight: 700; text-anchor: middle; }
 .near-miss { fill: none; stroke: var(--near); stroke-width: 0.8; }
 
+.hint { fill: #f5c86026; stroke: var(--gold); stroke-width: 1; stroke-dasharray: 2.4 2; animation: appear 0.4s; }
 .peg { fill: var(--gold); stroke: #0a0b16; stroke-width: 0.8; animation: drop 0.25s ease-out; }
 .peg.given { fill: var(--pewter); }
 

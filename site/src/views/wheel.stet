@@ -32,6 +32,12 @@ pub view Wheel() {
     if game.near_miss is some(sliver) {
       <circle class="near-miss" cx={sliver.pane.middle().x} cy={sliver.pane.middle().y} r="4"/>
     }
+    if game.stage != :won {
+      for notch in game.round.hints {
+        at = notch_point(game.pegs.rim, notch)
+        <circle class="hint" cx={at.x} cy={at.y} r="7"/>
+      }
+    }
     for i, notch in game.pegs.notches key notch {
       at = notch_point(game.pegs.rim, notch)
       <circle class="peg" class.given={i < game.round.request.given} cx={at.x} cy={at.y} r="3.4"/>

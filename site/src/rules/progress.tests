@@ -1,0 +1,15 @@
+test "a replay keeps the best stars and the newest window" {
+  var progress = Progress {}
+  progress.record("Doubling", Win { notches: [0, 1, 2, 3, 4], stars: 3 })
+  progress.record("Doubling", Win { notches: [0, 2, 4, 6, 8], stars: 1 })
+  window = progress.finished(levels[0]) else panic("not finished")
+  expect window.stars == 3 and window.pegs.notches == [0, 2, 4, 6, 8]
+  expect progress.first_unfinished() == 1
+}
+
+test "a saved window that doesn't make its level's total isn't finished" {
+  wrong: List<List<Int>> = [[], [0, 2, 4, 6, 8, 11], [0, 2, 4, 6, 8, 8], [0, 2, 4, 6, 8, 22]]
+  var progress = Progress {}
+  progress.record("Honeycomb", Win { notches: each(wrong), stars: 3 })
+  expect progress.finished(levels[2]) is none
+}
