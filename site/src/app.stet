@@ -1,20 +1,35 @@
-import ./game
-import ./views/controls { Controls, handle_key }
+import ./game { Screen }
+import ./views/bench { Bench }
+import ./views/controls { focus_main_button, handle_key }
+import ./views/gallery { Gallery }
 import ./views/glass { GlassStock }
-import ./views/loupe { Loupe }
-import ./views/panel { Brief, Score }
-import ./views/wheel { Wheel }
 
 view Page() {
-  <div class="page dark" on.keydown={handle_key(event)}>
-    <header class="masthead"><h1>"Thirty-One Slices"</h1></header>
-    <main class="bench">
-      <Brief/>
-      <div class="stage" class.glowing={game.stage == :won}><Wheel/></div>
-      <Score/>
-      <Controls/>
-      if game.near_miss is some(sliver) { <Loupe sliver={sliver}/> }
-    </main>
+  <div class="page dark" on.keydown={if game.screen != :gallery { handle_key(event) }}>
+    <Masthead/>
+    if game.screen == :gallery { <Gallery on.choose={play_level(value)}/> } else { <Bench/> }
     <GlassStock/>
   </div>
+}
+
+view Masthead() {
+  <header id="top" class="masthead">
+    <h1>"Thirty-One Slices"</h1>
+    <nav aria-label="Screens">
+      for screen in Screen.all {
+        <button class="ghost" aria-current={screen == game.screen} on.click={game.show(screen)}>
+          {screen.title}
+        </button>
+      }
+    </nav>
+  </header>
+}
+
+action play_level(index: Int) {
+  restart if running
+
+  game.open_level(index)
+  await next_draw()
+  focus_main_button()
+  Window.scroll_into_view("top")
 }

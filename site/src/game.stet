@@ -11,6 +11,12 @@ import ./saved
 
 const step_time = 360ms
 
+pub table Screen | title: Str {
+  levels         | "Play"
+  gallery        | "Gallery"
+}
+
+pub var screen = Screen.levels
 pub var level_index = saved.progress.first_unfinished()
 pub var round = Round(levels[@level_index].request())
 pub var marker = Marker(@round.pegs.rim)
@@ -28,7 +34,7 @@ pub live stage = @round.stage()
 pub live scheme = scheme_for(@level_index)
 
 task race {
-  run while @stage == :planting
+  run while @stage == :planting and @screen != :gallery
 
   loop {
     await sleep(step_time)
@@ -71,7 +77,10 @@ pub fn take_hint() { @round.take_hint() }
 
 pub fn steer(heading: Heading) { @marker.heading = heading }
 
+pub fn show(screen: Screen) { @screen = screen }
+
 pub fn open_level(index: Int) {
+  @screen = :levels
   @level_index = index
   @round = Round(levels[index].request())
   @marker = Marker(@pegs.rim)

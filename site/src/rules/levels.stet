@@ -224,7 +224,7 @@ pub const levels: List<Level> = [
     clue: "Space ten pegs evenly, and five lines will meet at the center.",
   },
   Level {
-    name: "Snowflake",
+    name: "Poinsettia",
     chapter: :tower,
     given: [1, 6, 9, 11, 14, 16, 19, 24, 26],
     missing: [4, 21, 29],

@@ -29,6 +29,19 @@ pub fn handle_key(event: KeyEvent) {
   }
 }
 
+pub fn focus_main_button() { Window.focus("main-button") }
+
+// A button that has just been disabled would drop the focus, so these pass it on.
+fn lift() {
+  game.lift()
+  if not game.round.can_lift() { focus_main_button() }
+}
+
+fn take_hint() {
+  game.take_hint()
+  if game.round.next_hint() is none { focus_main_button() }
+}
+
 pub view Controls() {
   <section class="controls" aria-label="Controls">
     <button
@@ -49,10 +62,10 @@ pub view Controls() {
       <Icon name={icons.rotate_cw}/>
     </button>
     <div class="aids">
-      <button class="ghost" disabled={not game.round.can_lift()} on.click={game.lift()}>
+      <button class="ghost" disabled={not game.round.can_lift()} on.click={lift()}>
         <Icon name={icons.undo_2}/>"Lift"
       </button>
-      <button class="ghost" disabled={game.round.next_hint() is none} on.click={game.take_hint()}>
+      <button class="ghost" disabled={game.round.next_hint() is none} on.click={take_hint()}>
         <Icon name={icons.lightbulb}/>"Hint"
       </button>
     </div>

@@ -1,0 +1,39 @@
+.bench {
+  display: grid;
+  grid-template: ". ." max(0px, 50dvh - 21.5rem) ". brief" ". score" ". controls" ". loupe" 1fr / minmax(0, 1fr) minmax(19rem, 25rem);
+  gap: 1.1rem clamp(1rem, 4vw, 3.5rem);
+}
+
+.stage { grid-area: 1 / 1 / -1 / 2; place-self: start center; position: relative; width: min(100%, max(100dvh - 6rem, 18rem)); }
+
+/* A finished window spills its light on the wall. */
+.stage::before {
+  content: "";
+  position: absolute;
+  inset: 6%;
+  z-index: -1;
+  border-radius: 50%;
+  box-shadow: -2rem -1rem 6rem #4f8df766, 2rem -1rem 6rem #d867c055, 0 2rem 6rem #ffc45255;
+  opacity: 0;
+  transition: opacity 1.2s;
+}
+
+/* Handmade glass is never quite flat. The inset leaves out the rim, and matches the wheel's viewBox. */
+.stage::after {
+  content: "";
+  position: absolute;
+  inset: calc(100% * 28 / 256);
+  border-radius: 50%;
+  background: url(/ripples.svg) center / cover;
+  mix-blend-mode: soft-light;
+  pointer-events: none;
+  display: none;
+}
+
+.stage.glowing::before { opacity: 1; }
+.stage.glowing::after { display: block; opacity: 0.55; }
+
+@media (max-width: 46rem) {
+  .bench { grid-template: "brief" "stage" "controls" "score" "loupe" / minmax(0, 1fr); gap: 0.6rem; padding-bottom: 1.5rem; }
+  .stage { grid-area: stage; width: min(100%, 58dvh); }
+}

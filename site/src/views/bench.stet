@@ -1,0 +1,16 @@
+// The screen that a circle is played on.
+import ../game
+import ./controls { Controls }
+import ./loupe { Loupe }
+import ./panel { Brief, Score }
+import ./wheel { Wheel }
+
+pub view Bench() {
+  <main class="bench">
+    <Brief/>
+    <div class="stage" class.glowing={game.stage == :won}><Wheel/></div>
+    <Score/>
+    <Controls/>
+    if game.near_miss is some(sliver) { <Loupe sliver={sliver}/> }
+  </main>
+}
