@@ -214,3 +214,32 @@ test "two tabs keep each other's windows" {
     expect text_of(tab, "h2") == "3 of 31 windows"
   }
 }
+
+test "each pace has its own speed, and the choice is kept" {
+  (pace, notch) = each(("By hand", 0), ("Slow", 3), ("Brisk", 5), ("Fast", 10))
+  tab = open_game()
+  tab.click(pace)
+  tab.reload()
+  wait(2s)
+  expect marker_notch(tab) == notch
+}
+
+test "by hand, the arrows step the marker, and only they repeat when held" {
+  tab = open_game()
+  tab.click("By hand")
+  tab.key_down("space")
+  tab.key_down("left")
+  tab.key_repeat("left")
+  tab.key_repeat("space")
+  expect marker_notch(tab) == 10
+  expect tab.name_of(css(".wheel")) == "A circle of 12 notches. Pegs: 1."
+}
+
+test "a tap chooses its own notch by hand, and otherwise plants at the marker" {
+  (pace, planted) = each(("By hand", 4), ("Slow", 1))
+  tab = open_game()
+  tab.click(pace)
+  tab.finger_down(css(".wheel"), 104.0, 5.0)
+  tab.cancel_touch()
+  expect tab.name_of(css(".wheel")) == "A circle of 12 notches. Pegs: {planted}."
+}

@@ -9,8 +9,6 @@ import ./rules/progress { Win }
 import ./rules/round { Round }
 import ./saved
 
-const step_time = 360ms
-
 pub table Screen | title: Str {
   levels         | "Play"
   gallery        | "Gallery"
@@ -31,11 +29,14 @@ pub live meetings = find_meetings(@pegs)
 pub live panes = cut_panes(@pegs)
 pub live near_miss = if @stage == :won { none } else { smallest_sliver(@panes) }
 pub live stage = @round.stage()
+pub live is_by_hand = saved.settings.pace == :by_hand
 pub live scheme = scheme_for(@level_index)
 
 task race {
   run while @stage == :planting and @screen != :gallery
+  restart on saved.settings.pace, @level_index
 
+  step_time = saved.settings.pace.step_time else return
   loop {
     await sleep(step_time)
     @marker.advance()
@@ -75,7 +76,15 @@ pub fn lift() {
 
 pub fn take_hint() { @round.take_hint() }
 
-pub fn steer(heading: Heading) { @marker.heading = heading }
+// Turns a running marker round, or moves a still one by a notch.
+pub fn steer(heading: Heading) {
+  @marker.heading = heading
+  if @is_by_hand { @marker.advance() }
+}
+
+pub fn point_at(notch: Int) {
+  if @is_by_hand { @marker.move_to(notch) }
+}
 
 pub fn show(screen: Screen) { @screen = screen }
 

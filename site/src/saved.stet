@@ -1,9 +1,24 @@
 // What the browser keeps between visits.
+import json { Json }
 import storage
+import ./rules/marker { Pace }
 import ./rules/progress { Progress, Win }
 
+pub data Settings { pace: Pace = :brisk }
+Settings is Json
+
+live saved_settings = storage.slot("thirty-one-slices.settings", Settings {})
 live saved_progress = storage.slot("thirty-one-slices.progress", Progress {})
 
+pub live settings = @saved_settings.value
 pub live progress = @saved_progress.value
 
 pub fn record_win(name: Text, win: Win) { @saved_progress.change(it => it.record(name, win)) }
+
+pub fn set_pace(pace: Pace) { @saved_settings.change(it => it.pace = pace) }
+
+// Another tab may have got further.
+pub fn record_commission(number: Int) {
+  finished = u32.of(number) else return
+  @saved_progress.change(it => it.commissions = max(it.commissions, finished))
+}

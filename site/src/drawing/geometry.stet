@@ -12,8 +12,12 @@ pub fn polar(turns: F64, distance: F64) -> Point {
   Point { x: distance * (turns * tau).sin(), y: -distance * (turns * tau).cos() }
 }
 
-pub fn notch_point(rim: Rim, notch: Int, distance: F64 = radius) -> Point {
-  polar(F64(notch) / F64(rim.notches), distance)
+pub fn notch_point(rim: Rim, notch: Int) -> Point { polar(F64(notch) / F64(rim.notches), radius) }
+
+// The notch that's most nearly in the direction of a point from the center.
+pub fn nearest_notch(rim: Rim, point: Point) -> Int {
+  turns = point.x.atan2(-point.y) / tau
+  rim.wrap((turns * F64(rim.notches)).round().to_int_clamped())
 }
 
 pub fn Point.distance_to(self, other: Point) -> F64 { (@x - other.x).hypot(@y - other.y) }

@@ -1,5 +1,16 @@
 // The marker that steps round the rim, and shows where a press will plant a peg.
+import json { Json }
 import ./rim { Rim }
+
+// `step_time` is how long the marker rests at each notch. By hand, it rests until it's moved.
+pub table Pace | title: Str | step_time: Duration? {
+  by_hand      | "By hand"  | none
+  slow         | "Slow"     | 650ms
+  brisk        | "Brisk"    | 360ms
+  fast         | "Fast"     | 190ms
+}
+
+Pace is Json
 
 pub table Heading  | step: Int {
   clockwise        | 1
@@ -22,3 +33,5 @@ pub fn Marker.advance(edit self) {
 
   @notch = @rim.wrap(@notch + @heading.step)
 }
+
+pub fn Marker.move_to(edit self, notch: Int) { @notch = @rim.wrap(notch) }

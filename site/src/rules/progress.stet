@@ -8,8 +8,8 @@ import ./round { Stars }
 pub data Win { notches: List<Int>, stars: Stars }
 Win is Json
 
-// `wins` is keyed by the name of the level.
-pub data Progress { wins: Map<Text, Win> = Map() }
+// `wins` is keyed by the name of the level, and `commissions` counts those that are finished.
+pub data Progress { wins: Map<Text, Win> = Map(), commissions: u32 = 0 }
 Progress is Json
 
 // Keeps the newest window for a level, with the most stars that the level has earned.

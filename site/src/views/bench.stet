@@ -9,6 +9,9 @@ pub view Bench() {
   <main class="bench">
     <Brief/>
     <div class="stage" class.glowing={game.stage == :won}><Wheel/></div>
+    if game.is_by_hand {
+      <p class="sr-only" aria-live="polite">"Notch {game.marker.notch + 1}"</p>
+    }
     <Score/>
     <Controls/>
     if game.near_miss is some(sliver) { <Loupe sliver={sliver}/> }

@@ -2,6 +2,8 @@
 import icons { Icon }
 import widgets/shortcuts { Command }
 import ../game
+import ../rules/marker { Heading, Pace }
+import ../saved
 
 type Move = press | lift | hint | clockwise | counterclockwise
 
@@ -19,7 +21,7 @@ pub fn handle_key(event: KeyEvent) {
   move = @listener.press(event, commands) else return
 
   // Otherwise a key that's held a little too long would plant a row of pegs.
-  if event.repeat { return }
+  if event.repeat and move is :press | :lift | :hint { return }
   match move {
     :press => game.press()
     :lift => game.lift()
@@ -44,23 +46,11 @@ fn take_hint() {
 
 pub view Controls() {
   <section class="controls" aria-label="Controls">
-    <button
-      class="icon"
-      aria-label="Counterclockwise"
-      aria-pressed={game.marker.heading == :counterclockwise}
-      on.click={game.steer(:counterclockwise)}
-    >
+    <SteerButton heading={:counterclockwise} label="Counterclockwise">
       <Icon name={icons.rotate_ccw}/>
-    </button>
+    </SteerButton>
     <MainButton/>
-    <button
-      class="icon"
-      aria-label="Clockwise"
-      aria-pressed={game.marker.heading == :clockwise}
-      on.click={game.steer(:clockwise)}
-    >
-      <Icon name={icons.rotate_cw}/>
-    </button>
+    <SteerButton heading={:clockwise} label="Clockwise"><Icon name={icons.rotate_cw}/></SteerButton>
     <div class="aids">
       <button class="ghost" disabled={not game.round.can_lift()} on.click={lift()}>
         <Icon name={icons.undo_2}/>"Lift"
@@ -68,6 +58,7 @@ pub view Controls() {
       <button class="ghost" disabled={game.round.next_hint() is none} on.click={take_hint()}>
         <Icon name={icons.lightbulb}/>"Hint"
       </button>
+      <PaceChoice/>
     </div>
   </section>
 }
@@ -87,4 +78,30 @@ view MainButton() {
       :won => "Next window"
     }
   </button>
+}
+
+view SteerButton(heading: Heading, label: Str, children: view()) {
+  <button
+    class="icon"
+    class.chosen={game.marker.heading == heading and not game.is_by_hand}
+    aria-label={label}
+    title={label}
+    on.click={game.steer(heading)}
+  >
+    children()
+  </button>
+}
+
+view PaceChoice() {
+  <div class="segmented" role="group" aria-label="The marker's pace">
+    for pace in Pace.all {
+      <button
+        class="small"
+        aria-pressed={pace == saved.settings.pace}
+        on.click={saved.set_pace(pace)}
+      >
+        {pace.title}
+      </button>
+    }
+  </div>
 }

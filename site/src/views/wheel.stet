@@ -1,5 +1,5 @@
 // The circle that's being played, with its rim, pegs and marker.
-import ../drawing/geometry { Segment, notch_point }
+import ../drawing/geometry { Point, Segment, nearest_notch, notch_point }
 import ../game
 import ../rules/pieces { Meeting, lines_of }
 import ../rules/rim { Rim }
@@ -14,8 +14,9 @@ pub view Wheel() {
     class.dense={game.pegs.size() > 8}
     viewBox="-128 -128 256 256"
     role="img"
-    aria-label="A circle with {game.pegs.size().with_noun("peg", "pegs")}"
-    on.pointerdown={if event.button == 0 { game.plant() }}
+    aria-label={description()}
+    on.pointerdown={press(event)}
+    on.pointermove={follow(event)}
   >
     <Stonework rim={game.pegs.rim}/>
     if game.stage == :won {
@@ -44,6 +45,23 @@ pub view Wheel() {
     }
     if game.stage == :planting { <Pointer/> }
   </svg>
+}
+
+// People count notches from 1.
+fn description() -> Text {
+  taken = game.pegs.clockwise().map(notch => "{notch + 1}").join(", ")
+  "A circle of {game.pegs.rim.notches} notches. Pegs: {if taken.is_empty() { "none" } else { taken }}."
+}
+
+fn press(event: PointerEvent) {
+  if event.button != 0 { return }
+  follow(event)
+  game.plant()
+}
+
+fn follow(event: PointerEvent) {
+  from_center = Point { x: event.x - event.width / 2.0, y: event.y - event.height / 2.0 }
+  game.point_at(nearest_notch(game.pegs.rim, from_center))
 }
 
 view Stonework(rim: Rim) {
