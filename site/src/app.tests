@@ -1,4 +1,5 @@
 import test_tabs { BrowserTab, css, wait }
+import ./rules/commission { Commission }
 import ./playing {
   go_on, marker_notch, open_game, open_game_after, plant_at, status, text_of, wait_for_notch,
 }
@@ -242,4 +243,35 @@ test "a tap chooses its own notch by hand, and otherwise plants at the marker" {
   tab.finger_down(css(".wheel"), 104.0, 5.0)
   tab.cancel_touch()
   expect tab.name_of(css(".wheel")) == "A circle of 12 notches. Pegs: {planted}."
+}
+
+test "commissions follow one another, and a reload carries on from the next" {
+  tab = open_game()
+  tab.click("Endless")
+  for number in 1..=8 {
+    request = Commission(number).request
+    expect text_of(tab, "h2") == "Commission {number}"
+    expect text_of(tab, ".clue") == Commission(number).clue()
+    plant_at(tab, request.missing())
+    expect tab.count(css(".pane")) == request.pieces
+      and text_of(tab, "#wanted") == "{request.pieces}"
+    go_on(tab)
+  }
+
+  tab.reload()
+  expect text_of(tab, "h2") == "Doubling"
+  tab.click("Endless")
+  expect text_of(tab, "h2") == "Commission 9"
+}
+
+test "a level and a commission each keep their own pegs, and the marker fits the rim" {
+  tab = open_game_after(23)
+  plant_at(tab, [20, 29])
+  tab.click("Endless")
+  expect tab.count(css(".notch")) == 12 and marker_notch(tab) == 0
+  tab.click("Hint")
+  tab.click("Play")
+  expect tab.count(css(".peg")) == 6 and tab.count(css(".hint")) == 0
+  tab.click("Endless")
+  expect tab.count(css(".hint")) == 1
 }

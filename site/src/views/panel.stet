@@ -8,11 +8,27 @@ live lost = lost_pieces(game.pegs)
 live to_lose = lost_pieces(game.round.request.answer)
 
 pub view Brief() {
+  if game.screen == :endless {
+    <Heading
+      place="Endless · {game.pegs.rim.notches} notches"
+      title="Commission {game.commission_number}"
+      clue={game.commission.clue()}
+    />
+  } else {
+    <Heading
+      place="{game.level.chapter.title} · {game.level_index + 1} of {levels.size}"
+      title={game.level.name}
+      clue={game.level.clue}
+    />
+  }
+}
+
+view Heading(place: Str, title: Str, clue: Str) {
   <header class="brief">
-    <p class="eyebrow">"{game.level.chapter.title} · {game.level_index + 1} of {levels.size}"</p>
-    <h2>{game.level.name}</h2>
+    <p class="eyebrow">{place}</p>
+    <h2>{title}</h2>
     <StarRow earned={game.round.stars()}/>
-    <p class="clue">{game.level.clue}</p>
+    <p class="clue">{clue}</p>
   </header>
 }
 
