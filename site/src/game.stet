@@ -7,12 +7,15 @@ import ./rules/levels { levels }
 import ./rules/marker { Heading, Marker }
 import ./rules/pieces { count_pieces, find_meetings }
 import ./rules/progress { Win }
+import ./rules/rim { Rim }
 import ./rules/round { Round }
+import ./rules/sketch { Sketch }
 import ./saved
 
 pub table Screen | title: Str {
   levels         | "Play"
   endless        | "Endless"
+  studio         | "Studio"
   gallery        | "Gallery"
 }
 
@@ -23,6 +26,8 @@ pub var level_index = saved.progress.first_unfinished()
 var level_round = Round(levels[@level_index].request())
 pub var commission_number = Int(saved.progress.commissions) + 1
 var commission_round = Round(Commission(@commission_number).request)
+pub var sketch = Sketch(:twenty_four)
+var sketch_number = 0
 
 pub var marker = Marker(@level_round.pegs.rim)
 
@@ -31,15 +36,31 @@ pub var was_refused = false
 
 pub live level = levels[@level_index]
 pub live commission = Commission(@commission_number)
-pub live round = if @screen == :endless { @commission_round } else { @level_round }
-pub live pegs = @round.pegs
+pub live is_by_hand = saved.settings.pace == :by_hand
+
+// The rest describe the circle that's showing. Only the studio's isn't a round.
+pub live round: Round? = match @screen {
+  :levels | :gallery => @level_round
+  :endless => @commission_round
+  :studio => none
+}
+
+pub live scheme = scheme_for(match @screen {
+  :levels | :gallery => @level_index
+  :endless => @commission_number
+  :studio => @sketch_number
+})
+
+pub live pegs = @round?.pegs else @sketch.pegs
+pub live stage = @round?.stage() else (if @sketch.is_glazed { :won } else { :planting })
+pub live given = @round?.request.given else 0
+pub live hints = @round?.hints else []
+pub live has_hint = @round?.next_hint() is not none
+pub live can_lift = @round?.can_lift() else (@pegs.size() > 0)
 pub live pieces = count_pieces(@pegs)
 pub live meetings = find_meetings(@pegs)
 pub live panes = cut_panes(@pegs)
 pub live near_miss = if @stage == :won { none } else { smallest_sliver(@panes) }
-pub live stage = @round.stage()
-pub live is_by_hand = saved.settings.pace == :by_hand
-pub live scheme = scheme_for(if @screen == :endless { @commission_number } else { @level_index })
 
 task race {
   run while @stage == :planting and @screen != :gallery
@@ -56,20 +77,30 @@ pub fn plant() {
   if @stage != :planting { return }
   notch = @marker.notch
   @was_refused = @pegs.has(notch)
-  change_round(round => _ = round.plant(notch))
+  if @screen == :studio {
+    @sketch.plant(notch)
+  } else {
+    change_round(round => _ = round.plant(notch))
+  }
+
   if @stage != :planting { settle() }
   if @stage == :won { save_win() }
 }
 
 fn change_round(change: fn(edit Round)) {
-  if @screen == :endless { change(edit @commission_round) } else { change(edit @level_round) }
+  match @screen {
+    :levels => change(edit @level_round)
+    :endless => change(edit @commission_round)
+    :studio | :gallery => return
+  }
 }
 
 fn save_win() {
-  if @screen == :endless {
-    saved.record_commission(@commission_number)
-  } else {
-    saved.record_win(@level.name, Win { notches: @pegs.notches, stars: @round.stars() })
+  match @screen {
+    :levels =>
+      saved.record_win(@level.name, Win { notches: @pegs.notches, stars: @level_round.stars() })
+    :endless => saved.record_commission(@commission_number)
+    :studio | :gallery => return
   }
 }
 
@@ -80,6 +111,7 @@ pub fn press() {
     _ if settle.running => return
     :missed => lift()
     :won if @screen == :endless => open_next_commission()
+    :won if @screen == :studio => open_sketch(@pegs.rim)
     :won => open_next_level()
   }
 }
@@ -92,11 +124,16 @@ action settle() {
 }
 
 pub fn lift() {
-  change_round(round => round.lift())
+  if @screen == :studio { @sketch.lift() } else { change_round(round => round.lift()) }
   @was_refused = false
 }
 
 pub fn take_hint() { change_round(round => round.take_hint()) }
+
+pub fn toggle_glaze() {
+  @sketch.toggle_glaze()
+  @was_refused = false
+}
 
 // Turns a running marker round, or moves a still one by a notch.
 pub fn steer(heading: Heading) {
@@ -129,6 +166,16 @@ fn open_next_commission() {
   @commission_number += 1
   @commission_round = Round(@commission.request)
   begin(:endless)
+}
+
+pub fn choose_rim(rim: Rim) {
+  if rim != @sketch.pegs.rim { open_sketch(rim) }
+}
+
+fn open_sketch(rim: Rim) {
+  @sketch_number += 1
+  @sketch = Sketch(rim)
+  begin(:studio)
 }
 
 fn begin(screen: Screen) {

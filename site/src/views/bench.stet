@@ -2,17 +2,17 @@
 import ../game
 import ./controls { Controls }
 import ./loupe { Loupe }
-import ./panel { Brief, Score }
+import ./round_panel { RoundPanel }
+import ./studio { StudioPanel }
 import ./wheel { Wheel }
 
 pub view Bench() {
   <main class="bench">
-    <Brief/>
+    if game.round is some(round) { <RoundPanel round={round}/> } else { <StudioPanel/> }
     <div class="stage" class.glowing={game.stage == :won}><Wheel/></div>
     if game.is_by_hand {
       <p class="sr-only" aria-live="polite">"Notch {game.marker.notch + 1}"</p>
     }
-    <Score/>
     <Controls/>
     if game.near_miss is some(sliver) { <Loupe sliver={sliver}/> }
   </main>

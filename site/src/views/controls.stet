@@ -4,6 +4,7 @@ import widgets/shortcuts { Command }
 import ../game
 import ../rules/marker { Heading, Pace }
 import ../saved
+import ./studio { GlazeButton }
 
 type Move = press | lift | hint | clockwise | counterclockwise
 
@@ -36,12 +37,12 @@ pub fn focus_main_button() { Window.focus("main-button") }
 // A button that has just been disabled would drop the focus, so these pass it on.
 fn lift() {
   game.lift()
-  if not game.round.can_lift() { focus_main_button() }
+  if not game.can_lift { focus_main_button() }
 }
 
 fn take_hint() {
   game.take_hint()
-  if game.round.next_hint() is none { focus_main_button() }
+  if not game.has_hint { focus_main_button() }
 }
 
 pub view Controls() {
@@ -52,12 +53,16 @@ pub view Controls() {
     <MainButton/>
     <SteerButton heading={:clockwise} label="Clockwise"><Icon name={icons.rotate_cw}/></SteerButton>
     <div class="aids">
-      <button class="ghost" disabled={not game.round.can_lift()} on.click={lift()}>
+      <button class="ghost" disabled={not game.can_lift} on.click={lift()}>
         <Icon name={icons.undo_2}/>"Lift"
       </button>
-      <button class="ghost" disabled={game.round.next_hint() is none} on.click={take_hint()}>
-        <Icon name={icons.lightbulb}/>"Hint"
-      </button>
+      if game.screen == :studio {
+        <GlazeButton/>
+      } else {
+        <button class="ghost" disabled={not game.has_hint} on.click={take_hint()}>
+          <Icon name={icons.lightbulb}/>"Hint"
+        </button>
+      }
       <PaceChoice/>
     </div>
   </section>
@@ -75,6 +80,7 @@ view MainButton() {
     match game.stage {
       :planting => "Plant a peg"
       :missed => "Lift the last peg"
+      :won if game.screen == :studio => "Start a new circle"
       :won => "Next window"
     }
   </button>

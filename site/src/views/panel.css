@@ -9,7 +9,7 @@
 .figures dd { margin: 0; font: 400 clamp(2.2rem, 4.4vw, 3.4rem) / 1.05 var(--font-heading); font-variant-numeric: lining-nums; }
 #wanted, .won #pieces, .won [role="status"] { color: var(--gold); }
 .missed #pieces, .missed [role="status"] { color: var(--miss); }
-.figures small { color: var(--gold); font: 0.95rem var(--font-sans); white-space: nowrap; }
+.figures :global(small) { color: var(--gold); font: 0.95rem var(--font-sans); white-space: nowrap; }
 [role="status"] { font-size: 1rem; }
 
 .tray { display: flex; margin: 0; padding: 0; list-style: none; color: var(--muted-foreground); font-size: 0.8rem; }

@@ -25,6 +25,7 @@
 .preview { stroke: var(--marker); stroke-width: 0.6; stroke-dasharray: 0.1 1.7; stroke-linecap: round; }
 
 .jewel { fill: var(--gold); stroke: #0a0b16; stroke-width: 0.4; animation: drop 0.6s ease-out; }
+.dense .jewel { scale: 0.75; transform-box: fill-box; transform-origin: center; }
 .finished .jewel { fill: #fffbea; }
 .cost { fill: var(--gold); stroke: #141a33; stroke-width: 1.6; paint-order: stroke; font-size: 6px; font-weight: 700; text-anchor: middle; }
 .near-miss { fill: none; stroke: var(--near); stroke-width: 0.8; }

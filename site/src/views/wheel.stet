@@ -5,7 +5,7 @@ import ../rules/pieces { Meeting, lines_of }
 import ../rules/rim { Rim }
 import ./glass { FrostedPanes, StainedPanes, Stroke }
 
-const most_labels = 8
+const most_labels = 3
 
 pub view Wheel() {
   <svg
@@ -34,14 +34,14 @@ pub view Wheel() {
       <circle class="near-miss" cx={sliver.pane.middle().x} cy={sliver.pane.middle().y} r="4"/>
     }
     if game.stage != :won {
-      for notch in game.round.hints {
+      for notch in game.hints {
         at = notch_point(game.pegs.rim, notch)
         <circle class="hint" cx={at.x} cy={at.y} r="7"/>
       }
     }
     for i, notch in game.pegs.notches key notch {
       at = notch_point(game.pegs.rim, notch)
-      <circle class="peg" class.given={i < game.round.request.given} cx={at.x} cy={at.y} r="3.4"/>
+      <circle class="peg" class.given={i < game.given} cx={at.x} cy={at.y} r="3.4"/>
     }
     if game.stage == :planting { <Pointer/> }
   </svg>

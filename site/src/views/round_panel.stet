@@ -1,0 +1,46 @@
+// What a round asks for, and how the attempt is going.
+import ../game
+import ../rules/levels { levels }
+import ../rules/pieces { lost_pieces }
+import ../rules/round { Round }
+import ./panel { Figure, Heading, Scoreboard }
+import ./stars { StarRow }
+
+pub view RoundPanel(round: Round) {
+  live lost = lost_pieces(round.pegs)
+  live goal = lost_pieces(round.request.answer)
+
+  if game.screen == :endless {
+    <Heading
+      place="Endless · {round.pegs.rim.notches} notches"
+      title="Commission {game.commission_number}"
+      clue={game.commission.clue()}
+    ></Heading>
+  } else {
+    <Heading
+      place="{game.level.chapter.title} · {game.level_index + 1} of {levels.size}"
+      title={game.level.name}
+      clue={game.level.clue}
+    >
+      <StarRow earned={round.stars()}/>
+    </Heading>
+  }
+  <Scoreboard slots={round.request.answer.size()} status={status(round, @lost > @goal)}>
+    <Figure label="Pieces wanted" id="wanted">{round.request.pieces}</Figure>
+    <Figure label="Pieces now" id="pieces">{game.pieces}</Figure>
+    <Figure label="Lost to meetings" id="lost">"{@lost}" <small>" goal {@goal}"</small></Figure>
+  </Scoreboard>
+}
+
+fn status(round: Round, has_lost_too_many: Bool) -> Text {
+  extra = game.pieces - round.request.pieces
+  match game.stage {
+    :planting if has_lost_too_many => "Too many lines meet already. Lift a peg."
+    :planting if round.hints.any(notch => not round.pegs.has(notch)) =>
+      "A dashed ring marks a notch in one answer."
+    :planting => "{round.pegs_left().with_noun("peg", "pegs")} left to plant."
+    :missed if extra > 0 => "That's {extra} too many. More lines have to meet."
+    :missed => "That's {-extra} too few. Fewer lines have to meet."
+    :won => "Exactly {game.pieces}. The window is finished!"
+  }
+}

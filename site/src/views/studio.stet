@@ -1,0 +1,53 @@
+// The studio's panel and buttons.
+import icons { Icon }
+import ../game
+import ../rules/pieces { lost_pieces, most_pieces }
+import ../rules/rim { Rim }
+import ../rules/sketch { most_pegs }
+import ./panel { Figure, Heading, Scoreboard }
+
+pub view StudioPanel() {
+  <Heading
+    place="Free play"
+    title="The Studio"
+    clue="Plant up to {most_pegs} pegs wherever you like, and glaze the window when it pleases you."
+  >
+    <div class="segmented" role="group" aria-label="Notches">
+      for rim in Rim.all {
+        <button
+          class="small"
+          aria-label="{rim.notches} notches"
+          title="{rim.notches} notches"
+          aria-pressed={rim == game.pegs.rim}
+          on.click={game.choose_rim(rim)}
+        >
+          {rim.notches}
+        </button>
+      }
+    </div>
+  </Heading>
+  <Scoreboard slots={most_pegs} status={status()}>
+    <Figure label="Most possible" id="most">{most_pieces(game.pegs.size())}</Figure>
+    <Figure label="Pieces now" id="pieces">{game.pieces}</Figure>
+    <Figure label="Lost to meetings" id="lost">{lost_pieces(game.pegs)}</Figure>
+  </Scoreboard>
+}
+
+pub view GlazeButton() {
+  <button
+    class="ghost"
+    aria-pressed={game.sketch.is_glazed}
+    disabled={game.sketch.is_full()}
+    on.click={game.toggle_glaze()}
+  >
+    <Icon name={icons.palette}/>"Glaze"
+  </button>
+}
+
+fn status() -> Text {
+  if game.sketch.is_glazed {
+    return "A window of {game.pieces.with_noun("piece", "pieces")}."
+  }
+
+  "There's room for {(most_pegs - game.pegs.size()).with_noun("more peg", "more pegs")}."
+}
