@@ -26,6 +26,14 @@ h1, h2, h3 { font-family: var(--font-heading); font-weight: 400; }
 .masthead [aria-current="true"] { background: #ffffff14; color: var(--gold); }
 .eyebrow { color: var(--pewter); font-size: 0.75rem; letter-spacing: 0.12em; text-transform: uppercase; }
 
+.tools { display: flex; }
+
+@media (max-width: 46rem) {
+  .masthead { padding-block: 0.4rem 0.6rem; }
+  .masthead nav { order: 1; width: 100%; }
+  .masthead nav button { flex: 1; }
+}
+
 @media (prefers-reduced-motion: reduce) {
   *, ::before, ::after { animation: none !important; transition: none !important; }
 }

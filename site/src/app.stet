@@ -1,13 +1,16 @@
+import icons { Icon }
 import ./game { Screen }
 import ./views/bench { Bench }
 import ./views/controls { focus_main_button, handle_key }
 import ./views/gallery { Gallery }
 import ./views/glass { GlassStock }
+import ./views/help { Help }
 
 view Page() {
   <div class="page dark" on.keydown={if game.screen != :gallery { handle_key(event) }}>
     <Masthead/>
     if game.screen == :gallery { <Gallery on.choose={play_level(value)}/> } else { <Bench/> }
+    if game.is_help_open { <Help on.close={game.close_help()}/> }
     <GlassStock/>
   </div>
 }
@@ -22,6 +25,16 @@ view Masthead() {
         </button>
       }
     </nav>
+    <div class="tools">
+      <button
+        class="ghost icon"
+        aria-label="How to play"
+        title="How to play"
+        on.click={game.open_help()}
+      >
+        <Icon name={icons.circle_question_mark}/>
+      </button>
+    </div>
   </header>
 }
 

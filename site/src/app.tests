@@ -1,4 +1,4 @@
-import test_tabs { BrowserTab, css, wait }
+import test_tabs { BrowserTab, css, open_tab, wait }
 import ./rules/commission { Commission }
 import ./playing {
   go_on, marker_notch, open_game, open_game_after, plant_at, status, text_of, wait_for_notch,
@@ -306,4 +306,17 @@ test "a twelfth peg glazes the studio's circle, and a lift opens it again" {
   expect tab.count(css(".peg")) == 0
   tab.click("Gallery")
   expect text_of(tab, "h2") == "0 of 31 windows"
+}
+
+test "a new player gets the help once, and the marker waits behind it" {
+  tab = open_tab("/")
+  expect tab.texts(css("dialog figcaption")) == ["1", "2", "4", "8", "16", "31", "30"]
+  tab.press("space")
+  wait(2s)
+  tab.press("escape")
+  expect marker_notch(tab) == 0 and tab.count(css(".peg")) == 0
+  tab.reload()
+  expect not tab.is_visible("Let's play")
+  tab.click("How to play")
+  expect tab.is_visible("Let's play")
 }

@@ -20,6 +20,7 @@ pub table Screen | title: Str {
 }
 
 pub var screen = Screen.levels
+pub var is_help_open = not saved.settings.has_read_help
 
 // Each screen has its own circle, which waits while the player is on another.
 pub var level_index = saved.progress.first_unfinished()
@@ -63,7 +64,7 @@ pub live panes = cut_panes(@pegs)
 pub live near_miss = if @stage == :won { none } else { smallest_sliver(@panes) }
 
 task race {
-  run while @stage == :planting and @screen != :gallery
+  run while @stage == :planting and @screen != :gallery and not @is_help_open
   restart on saved.settings.pace
 
   step_time = saved.settings.pace.step_time else return
@@ -143,6 +144,13 @@ pub fn steer(heading: Heading) {
 
 pub fn point_at(notch: Int) {
   if @is_by_hand { @marker.move_to(notch) }
+}
+
+pub fn open_help() { @is_help_open = true }
+
+pub fn close_help() {
+  @is_help_open = false
+  saved.mark_help_read()
 }
 
 pub fn show(screen: Screen) {

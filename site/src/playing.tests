@@ -4,7 +4,11 @@ import test_tabs { BrowserTab, css, open_tab, wait }
 import ./rules/levels { levels }
 import ./rules/progress { Progress, Win }
 
-pub fn open_game() -> BrowserTab { open_tab("/") }
+pub fn open_game() -> BrowserTab {
+  tab = open_tab("/")
+  if tab.is_visible("Let's play") { tab.click("Let's play") }
+  tab
+}
 
 // Opens the game for someone who has already won the first `count` levels.
 pub fn open_game_after(count: Int) -> BrowserTab {

@@ -4,7 +4,7 @@ import storage
 import ./rules/marker { Pace }
 import ./rules/progress { Progress, Win }
 
-pub data Settings { pace: Pace = :brisk }
+pub data Settings { pace: Pace = :brisk, has_read_help: Bool = false }
 Settings is Json
 
 live saved_settings = storage.slot("thirty-one-slices.settings", Settings {})
@@ -14,6 +14,8 @@ pub live settings = @saved_settings.value
 pub live progress = @saved_progress.value
 
 pub fn record_win(name: Text, win: Win) { @saved_progress.change(it => it.record(name, win)) }
+
+pub fn mark_help_read() { @saved_settings.change(it => it.has_read_help = true) }
 
 pub fn set_pace(pace: Pace) { @saved_settings.change(it => it.pace = pace) }
 

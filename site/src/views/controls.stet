@@ -6,9 +6,9 @@ import ../rules/marker { Heading, Pace }
 import ../saved
 import ./studio { GlazeButton }
 
-type Move = press | lift | hint | clockwise | counterclockwise
+pub type Move = press | lift | hint | clockwise | counterclockwise
 
-const commands: List<Command<Move>> = [
+pub const commands: List<Command<Move>> = [
   Command { id: :press, label: "Plant a peg, or go on", keys: "space" },
   Command { id: :lift, label: "Lift your last peg", keys: "backspace" },
   Command { id: :hint, label: "Take a hint", keys: "h" },
