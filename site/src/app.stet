@@ -1,10 +1,14 @@
 import icons { Icon }
 import ./game { Screen }
+import ./saved
+import ./speaker { Speaker, WebAudio }
 import ./views/bench { Bench }
 import ./views/controls { focus_main_button, handle_key }
 import ./views/gallery { Gallery }
 import ./views/glass { GlassStock }
 import ./views/help { Help }
+
+with Speaker = WebAudio {}
 
 view Page() {
   <div class="page dark" on.keydown={if game.screen != :gallery { handle_key(event) }}>
@@ -16,6 +20,12 @@ view Page() {
 }
 
 view Masthead() {
+  live sound_label = if saved.settings.is_muted {
+    "Turn the sound on"
+  } else {
+    "Turn the sound off"
+  }
+
   <header id="top" class="masthead">
     <h1>"Thirty-One Slices"</h1>
     <nav aria-label="Screens">
@@ -26,6 +36,14 @@ view Masthead() {
       }
     </nav>
     <div class="tools">
+      <button
+        class="ghost icon"
+        aria-label={@sound_label}
+        title={@sound_label}
+        on.click={saved.toggle_sound()}
+      >
+        <Icon name={if saved.settings.is_muted { icons.volume_x } else { icons.volume_2 }}/>
+      </button>
       <button
         class="ghost icon"
         aria-label="How to play"

@@ -4,7 +4,13 @@ import ./playing {
   go_on, marker_notch, open_game, open_game_after, plant_at, status, text_of, wait_for_notch,
 }
 
-with test_tabs
+with test_tabs, Speaker = Silence {}
+
+type Silence {}
+
+Silence is Speaker {
+  fn play(self, _pitch: F64, _delay: F64, _length: F64) {}
+}
 
 // The second level has pegs at 0, 2, 4, 7 and 10, and wants 31 pieces.
 fn open_second_level() -> BrowserTab {
@@ -319,4 +325,14 @@ test "a new player gets the help once, and the marker waits behind it" {
   expect not tab.is_visible("Let's play")
   tab.click("How to play")
   expect tab.is_visible("Let's play")
+}
+
+test "a peg chimes, unless the sound has been turned off" {
+  tab = open_game()
+  plant_at(tab, [2])
+  expect Speaker.play.calls.size == 1
+  tab.click("Turn the sound off")
+  tab.reload()
+  plant_at(tab, [4])
+  expect Speaker.play.calls.size == 1 and tab.is_visible("Turn the sound on")
 }

@@ -1,11 +1,12 @@
 // The state of the game, and the moves that change it.
+import ./chimes
 import ./drawing/colors { scheme_for }
 import ./drawing/panes { cut_panes }
 import ./drawing/slivers { smallest_sliver }
 import ./rules/commission { Commission }
 import ./rules/levels { levels }
 import ./rules/marker { Heading, Marker }
-import ./rules/pieces { count_pieces, find_meetings }
+import ./rules/pieces { count_pieces, find_meetings, lost_pieces }
 import ./rules/progress { Win }
 import ./rules/rim { Rim }
 import ./rules/round { Round }
@@ -59,6 +60,7 @@ pub live hints = @round?.hints else []
 pub live has_hint = @round?.next_hint() is not none
 pub live can_lift = @round?.can_lift() else (@pegs.size() > 0)
 pub live pieces = count_pieces(@pegs)
+pub live lost = lost_pieces(@pegs)
 pub live meetings = find_meetings(@pegs)
 pub live panes = cut_panes(@pegs)
 pub live near_miss = if @stage == :won { none } else { smallest_sliver(@panes) }
@@ -78,6 +80,8 @@ pub fn plant() {
   if @stage != :planting { return }
   notch = @marker.notch
   @was_refused = @pegs.has(notch)
+  if @was_refused { return chimes.refused() }
+  lost_before = @lost
   if @screen == :studio {
     @sketch.plant(notch)
   } else {
@@ -86,6 +90,8 @@ pub fn plant() {
 
   if @stage != :planting { settle() }
   if @stage == :won { save_win() }
+  chimes.planted(@pegs.size(), @lost > lost_before)
+  if @stage == :won { chimes.finished() }
 }
 
 fn change_round(change: fn(edit Round)) {
@@ -134,6 +140,7 @@ pub fn take_hint() { change_round(round => round.take_hint()) }
 pub fn toggle_glaze() {
   @sketch.toggle_glaze()
   @was_refused = false
+  if @sketch.is_glazed { chimes.finished() }
 }
 
 // Turns a running marker round, or moves a still one by a notch.

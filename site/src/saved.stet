@@ -4,7 +4,7 @@ import storage
 import ./rules/marker { Pace }
 import ./rules/progress { Progress, Win }
 
-pub data Settings { pace: Pace = :brisk, has_read_help: Bool = false }
+pub data Settings { pace: Pace = :brisk, has_read_help: Bool = false, is_muted: Bool = false }
 Settings is Json
 
 live saved_settings = storage.slot("thirty-one-slices.settings", Settings {})
@@ -16,6 +16,8 @@ pub live progress = @saved_progress.value
 pub fn record_win(name: Text, win: Win) { @saved_progress.change(it => it.record(name, win)) }
 
 pub fn mark_help_read() { @saved_settings.change(it => it.has_read_help = true) }
+
+pub fn toggle_sound() { @saved_settings.change(it => it.is_muted = not it.is_muted) }
 
 pub fn set_pace(pace: Pace) { @saved_settings.change(it => it.pace = pace) }
 

@@ -7,7 +7,6 @@ import ./panel { Figure, Heading, Scoreboard }
 import ./stars { StarRow }
 
 pub view RoundPanel(round: Round) {
-  live lost = lost_pieces(round.pegs)
   live goal = lost_pieces(round.request.answer)
 
   if game.screen == :endless {
@@ -25,10 +24,10 @@ pub view RoundPanel(round: Round) {
       <StarRow earned={round.stars()}/>
     </Heading>
   }
-  <Scoreboard slots={round.request.answer.size()} status={status(round, @lost > @goal)}>
+  <Scoreboard slots={round.request.answer.size()} status={status(round, game.lost > @goal)}>
     <Figure label="Pieces wanted" id="wanted">{round.request.pieces}</Figure>
     <Figure label="Pieces now" id="pieces">{game.pieces}</Figure>
-    <Figure label="Lost to meetings" id="lost">"{@lost}" <small>" goal {@goal}"</small></Figure>
+    <Figure label="Lost to meetings" id="lost">"{game.lost}" <small>" goal {@goal}"</small></Figure>
   </Scoreboard>
 }
 

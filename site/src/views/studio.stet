@@ -1,7 +1,7 @@
 // The studio's panel and buttons.
 import icons { Icon }
 import ../game
-import ../rules/pieces { lost_pieces, most_pieces }
+import ../rules/pieces { most_pieces }
 import ../rules/rim { Rim }
 import ../rules/sketch { most_pegs }
 import ./panel { Figure, Heading, Scoreboard }
@@ -29,7 +29,7 @@ pub view StudioPanel() {
   <Scoreboard slots={most_pegs} status={status()}>
     <Figure label="Most possible" id="most">{most_pieces(game.pegs.size())}</Figure>
     <Figure label="Pieces now" id="pieces">{game.pieces}</Figure>
-    <Figure label="Lost to meetings" id="lost">{lost_pieces(game.pegs)}</Figure>
+    <Figure label="Lost to meetings" id="lost">{game.lost}</Figure>
   </Scoreboard>
 }
 
