@@ -3,7 +3,7 @@ import ./game { Screen }
 import ./saved
 import ./speaker { Speaker, WebAudio }
 import ./views/bench { Bench }
-import ./views/controls { focus_main_button, handle_key }
+import ./views/controls { focus_main_button, handle_click, handle_key }
 import ./views/gallery { Gallery }
 import ./views/glass { GlassStock }
 import ./views/help { Help }
@@ -11,10 +11,14 @@ import ./views/help { Help }
 with Speaker = WebAudio {}
 
 view Page() {
-  <div class="page dark" on.keydown={if game.screen != :gallery { handle_key(event) }}>
+  <div
+    class="page dark"
+    on.keydown={if game.screen != :gallery { handle_key(event) }}
+    on.click={handle_click(event)}
+  >
     <Masthead/>
     if game.screen == :gallery { <Gallery on.choose={play_level(value)}/> } else { <Bench/> }
-    if game.is_help_open { <Help on.close={game.close_help()}/> }
+    if game.is_help_open { <Help on.close={close_help()}/> }
     <GlassStock/>
   </div>
 }
@@ -54,6 +58,14 @@ view Masthead() {
       </button>
     </div>
   </header>
+}
+
+action close_help() {
+  restart if running
+
+  game.close_help()
+  await next_draw()
+  focus_main_button()
 }
 
 action play_level(index: Int) {

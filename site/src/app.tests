@@ -79,12 +79,25 @@ test "the button plants as it goes down, and not again as it comes up" {
   expect tab.count(css(".peg")) == 3
 }
 
-test "Space plants, and doesn't press the button that has the focus" {
+test "Space still plants after another button has been clicked" {
   tab = open_game()
+  tab.click("Gallery")
+  tab.click("Play")
   plant_at(tab, [1, 2])
   tab.click("Lift")
   plant_at(tab, [5])
-  expect tab.count(css(".peg")) == 2
+  tab.click("How to play")
+  tab.click("Let's play")
+  plant_at(tab, [7])
+  expect tab.name_of(css(".wheel")) == "A circle of 12 notches. Pegs: 2, 6, 8."
+}
+
+test "Space presses a button that has been reached with the keyboard" {
+  tab = open_game()
+  plant_at(tab, [1])
+  wait_for_notch(tab, 3)
+  tab.press_in("Lift", "space")
+  expect tab.count(css(".peg")) == 0 and tab.is_focused("Plant a peg")
 }
 
 test "a miss says how far off it is, and a lift gives another try" {
@@ -335,4 +348,29 @@ test "a peg chimes, unless the sound has been turned off" {
   tab.reload()
   plant_at(tab, [4])
   expect Speaker.play.calls.size == 1 and tab.is_visible("Turn the sound on")
+}
+
+test "on a phone, the request, the circle and the button all fit on the first screen" {
+  set_time_limit(2m)
+  tab = open_game_after(29)
+  tab.resize(375, 667)
+  for screen in ["Play", "Endless", "Studio"] {
+    tab.click(screen)
+    expect not tab.overflows_horizontally(css("html"))
+    for part in ["#pieces", ".wheel", ".score [role=status]", "#main-button"] {
+      box = tab.bounding_box(css(part))
+      expect box.y >= 0.0 and box.y + box.height <= 667.0
+    }
+  }
+
+  tab.click("Gallery")
+  expect not tab.overflows_horizontally(css("html"))
+}
+
+test "no run of clicks, keys and reloads breaks the page" {
+  set_time_limit(2m)
+  tab = open_game()
+  tab.click(each("Play", "Endless", "Studio"))
+  tab.run_random_steps(60)
+  expect tab.title() == "Thirty-One Slices"
 }

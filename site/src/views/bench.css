@@ -1,6 +1,6 @@
 .bench {
   display: grid;
-  grid-template: ". ." max(0px, 50dvh - 21.5rem) ". brief" ". score" ". controls" ". loupe" 1fr / minmax(0, 1fr) minmax(19rem, 25rem);
+  grid-template: ". ." max(0px, 50dvh - 21.5rem) ". brief" ". score" ". controls" ". loupe" 1fr / minmax(0, 1fr) clamp(21rem, 33vw, 25rem);
   gap: 1.1rem clamp(1rem, 4vw, 3.5rem);
 }
 
@@ -34,6 +34,6 @@
 .stage.glowing::after { display: block; opacity: 0.55; }
 
 @media (max-width: 46rem) {
-  .bench { grid-template: "brief" "stage" "controls" "score" "loupe" / minmax(0, 1fr); gap: 0.6rem; padding-bottom: 1.5rem; }
-  .stage { grid-area: stage; width: min(100%, 58dvh); }
+  .bench { grid-template: "brief" "figures" "stage" "status" "controls" "tray" "loupe" / minmax(0, 1fr); gap: 0.4rem; padding-bottom: 1.5rem; }
+  .stage { grid-area: stage; width: clamp(16rem, 100dvh - 22.5rem, 100%); }
 }

@@ -19,6 +19,8 @@ pub const commands: List<Command<Move>> = [
 var listener = shortcuts.Listener()
 
 pub fn handle_key(event: KeyEvent) {
+  // Someone who has tabbed to another button expects Space to press it.
+  if event.key == " " and is_on_another_button() { return }
   move = @listener.press(event, commands) else return
 
   // Otherwise a key that's held a little too long would plant a row of pegs.
@@ -32,7 +34,18 @@ pub fn handle_key(event: KeyEvent) {
   }
 }
 
-pub fn focus_main_button() { Window.focus("main-button") }
+fn is_on_another_button() -> Bool {
+  Window.find("button:not(#main-button)", "").any(((_, has_focus)) => has_focus)
+}
+
+// After a click with the mouse, Space should go back to planting.
+pub fn handle_click(event: PointerEvent) {
+  if event.click_count > 0 and not event.touch and not game.is_help_open { focus_main_button() }
+}
+
+pub fn focus_main_button() {
+  if game.screen != :gallery { Window.focus("main-button") }
+}
 
 // A button that has just been disabled would drop the focus, so these pass it on.
 fn lift() {

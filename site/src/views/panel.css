@@ -18,3 +18,15 @@
 .tray .planted { color: var(--foreground); }
 .tray .planted::before { background: var(--gold); }
 .tray .given::before { border-color: var(--pewter); background: var(--pewter); }
+
+/* On a phone the figures go above the circle and the rest below, so that the game fits one screen. */
+@media (max-width: 46rem) {
+  .brief { gap: 0.1rem; }
+  .clue { font-size: 0.9rem; line-height: 1.35; }
+  .score { display: contents; }
+  .figures { grid-area: figures; padding-block: 0.3rem 0; border-bottom: none; }
+  .figures dt { font-size: 0.75rem; }
+  .figures dd { font-size: 1.9rem; }
+  [role="status"] { grid-area: status; font-size: 0.95rem; text-align: center; }
+  .tray { grid-area: tray; justify-content: center; margin-block: 0.6rem; }
+}

@@ -14,7 +14,7 @@
 .plain-glass { fill: #141a33; stroke: #8d7743; stroke-width: 0.8; }
 
 /* A notch lights at once and fades slowly, which gives the marker its trail. */
-.notch { fill: #0a0b16; transition: fill 0.9s ease-out; }
+.notch { fill: #0a0b16; stroke: #8d7743; stroke-width: 0.5; transition: fill 0.9s ease-out; }
 .notch.lit { fill: var(--marker); transition: none; }
 
 .line { stroke: #d9def2; stroke-width: 0.5; animation: appear 0.3s; }
@@ -38,6 +38,13 @@
 .marker.blocked { color: var(--pewter); }
 .halo { opacity: 0.2; }
 .sight { fill: none; stroke: currentColor; stroke-width: 1.2; }
+
+@media (max-width: 46rem) {
+  .line { stroke-width: 0.7; }
+  .dense .line { stroke-width: 0.5; }
+  .preview { stroke-width: 1; stroke-dasharray: 0.1 2.2; }
+  .cost { font-size: 9px; }
+}
 
 @keyframes appear { from { opacity: 0; } }
 @keyframes drop { from { r: 10px; opacity: 0.3; } }
