@@ -108,7 +108,7 @@ test "a miss says how far off it is, and a lift gives another try" {
   go_on(tab)
   expect text_of(tab, "#pieces") == "16"
   plant_at(tab, [6])
-  expect status(tab) == "Exactly 31. The window is finished!" and tab.is_disabled("Lift")
+  expect status(tab) == "Exactly 31. The window is finished!" and not tab.is_visible("Lift")
   go_on(tab)
   plant_at(tab, [11])
   expect status(tab) == "That's 1 too many. More lines have to meet."
@@ -373,4 +373,16 @@ test "no run of clicks, keys and reloads breaks the page" {
   tab.click(each("Play", "Endless", "Studio"))
   tab.run_random_steps(60)
   expect tab.title() == "Thirty-One Slices"
+}
+
+test "playing a level again can win back its stars, and never loses them" {
+  tab = open_game_after(2)
+  for (takes_hint, total) in [(true, 7), (false, 9), (true, 9)] {
+    if takes_hint { tab.press("h") }
+    plant_at(tab, [10])
+    tab.click("Gallery")
+    expect text_of(tab, "#star-total") == "{total} of 93 stars"
+    tab.click("Play")
+    tab.click("Play again")
+  }
 }

@@ -47,7 +47,7 @@ pub fn focus_main_button() {
   if game.screen != :gallery { Window.focus("main-button") }
 }
 
-// A button that has just been disabled would drop the focus, so these pass it on.
+// A button that has just been disabled or removed would drop the focus, so these pass it on.
 fn lift() {
   game.lift()
   if not game.can_lift { focus_main_button() }
@@ -58,6 +58,11 @@ fn take_hint() {
   if not game.has_hint { focus_main_button() }
 }
 
+fn play_again() {
+  game.open_level(game.level_index)
+  focus_main_button()
+}
+
 pub view Controls() {
   <section class="controls" aria-label="Controls">
     <SteerButton heading={:counterclockwise} label="Counterclockwise">
@@ -66,15 +71,12 @@ pub view Controls() {
     <MainButton/>
     <SteerButton heading={:clockwise} label="Clockwise"><Icon name={icons.rotate_cw}/></SteerButton>
     <div class="aids">
-      <button class="ghost" disabled={not game.can_lift} on.click={lift()}>
-        <Icon name={icons.undo_2}/>"Lift"
-      </button>
-      if game.screen == :studio {
-        <GlazeButton/>
-      } else {
-        <button class="ghost" disabled={not game.has_hint} on.click={take_hint()}>
-          <Icon name={icons.lightbulb}/>"Hint"
+      if game.screen == :levels and game.stage == :won {
+        <button class="ghost" on.click={play_again()}>
+          <Icon name={icons.repeat}/>"Play again"
         </button>
+      } else {
+        <Aids/>
       }
       <PaceChoice/>
     </div>
@@ -97,6 +99,19 @@ view MainButton() {
       :won => "Next window"
     }
   </button>
+}
+
+view Aids() {
+  <button class="ghost" disabled={not game.can_lift} on.click={lift()}>
+    <Icon name={icons.undo_2}/>"Lift"
+  </button>
+  if game.screen == :studio {
+    <GlazeButton/>
+  } else {
+    <button class="ghost" disabled={not game.has_hint} on.click={take_hint()}>
+      <Icon name={icons.lightbulb}/>"Hint"
+    </button>
+  }
 }
 
 view SteerButton(heading: Heading, label: Str, children: view()) {
