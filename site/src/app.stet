@@ -13,6 +13,7 @@ with Speaker = WebAudio {}
 view Page() {
   <div
     class="page dark"
+    role="presentation"
     on.keydown={if game.screen != :gallery { handle_key(event) }}
     on.click={handle_click(event)}
   >

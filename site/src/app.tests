@@ -386,3 +386,15 @@ test "playing a level again can win back its stars, and never loses them" {
     tab.click("Play again")
   }
 }
+
+test "a double press to go on doesn't plant a peg, but a quick lift and press does" {
+  tab = open_game()
+  plant_at(tab, [0, 1, 2, 3, 4])
+  wait(1s)
+  tab.double_click("Next window")
+  expect text_of(tab, "h2") == "The Surprise" and tab.count(css(".peg")) == 5
+  plant_at(tab, [1])
+  tab.press("backspace")
+  tab.press("space")
+  expect tab.count(css(".peg")) == 6
+}

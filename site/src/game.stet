@@ -13,6 +13,9 @@ import ./rules/round { Round }
 import ./rules/sketch { Sketch }
 import ./saved
 
+const result_time = 700ms
+const double_press_time = 300ms
+
 pub table Screen | title: Str {
   levels         | "Play"
   endless        | "Endless"
@@ -88,7 +91,7 @@ pub fn plant() {
     change_round(round => _ = round.plant(notch))
   }
 
-  if @stage != :planting { settle() }
+  if @stage != :planting { settle(result_time) }
   if @stage == :won { save_win() }
   chimes.planted(@pegs.size(), @lost > lost_before)
   if @stage == :won { chimes.finished() }
@@ -113,26 +116,30 @@ fn save_win() {
 
 // One button is enough to play the whole game.
 pub fn press() {
+  if settle.running { return }
   match @stage {
-    :planting => plant()
-    _ if settle.running => return
+    :planting => return plant()
     :missed => lift()
     :won if @screen == :endless => open_next_commission()
     :won if @screen == :studio => open_sketch(@pegs.rim)
     :won => open_next_level()
   }
+
+  settle(double_press_time)
 }
 
-// A press that comes just after the last peg was meant to plant, and mustn't sweep the result away.
-action settle() {
+// The button rests whenever its meaning changes, so that a stray second press can't sweep a result
+// away, or plant a peg in the next circle.
+action settle(time: Duration) {
   restart if running
 
-  await sleep(700ms)
+  await sleep(time)
 }
 
 pub fn lift() {
   if @screen == :studio { @sketch.lift() } else { change_round(round => round.lift()) }
   @was_refused = false
+  settle.stop()
 }
 
 pub fn take_hint() { change_round(round => round.take_hint()) }
@@ -163,6 +170,7 @@ pub fn close_help() {
 pub fn show(screen: Screen) {
   @screen = screen
   @was_refused = false
+  settle.stop()
   if @marker.rim != @pegs.rim { @marker = Marker(@pegs.rim) }
 }
 

@@ -53,4 +53,5 @@ pub fn plant_at(tab: BrowserTab, notches: [Int]) {
 pub fn go_on(tab: BrowserTab) {
   wait(1s)
   tab.press("space")
+  wait(300ms)
 }
