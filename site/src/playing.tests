@@ -3,6 +3,13 @@ import json
 import test_tabs { BrowserTab, css, open_tab, wait }
 import ./rules/levels { levels }
 import ./rules/progress { Progress, Win }
+import ./speaker { Speaker }
+
+pub data Silence {}
+
+pub Silence is Speaker {
+  fn play(self, _pitch: F64, _delay: F64, _length: F64) {}
+}
 
 pub fn open_game() -> BrowserTab {
   tab = open_tab("/")
@@ -25,7 +32,7 @@ pub fn open_game_after(count: Int) -> BrowserTab {
 
 pub fn text_of(tab: BrowserTab, selector: Str) -> Text { tab.texts(css(selector)).join("|") }
 
-pub fn status(tab: BrowserTab) -> Text { text_of(tab, ".score [role=status]") }
+pub fn status_of(tab: BrowserTab) -> Text { text_of(tab, ".score [role=status]") }
 
 // The notch that the marker is drawn at.
 pub fn marker_notch(tab: BrowserTab) -> Int {
@@ -54,4 +61,17 @@ pub fn go_on(tab: BrowserTab) {
   wait(1s)
   tab.press("space")
   wait(300ms)
+}
+
+// The second level has pegs at 0, 2, 4, 7 and 10, and wants 31 pieces.
+pub fn open_second_level() -> BrowserTab {
+  tab = open_game()
+  plant_at(tab, [0, 1, 2, 3, 4])
+  go_on(tab)
+  tab
+}
+
+// An attribute of a shape, to the nearest whole number.
+pub fn number(tab: BrowserTab, selector: Str, name: Str) -> Int {
+  (tab.attribute(css(selector), name)?.to_float() else panic("no {name}")).round().to_int_clamped()
 }

@@ -1,0 +1,112 @@
+import test_tabs { css }
+import ./playing {
+  Silence, go_on, marker_notch, number, open_game, open_game_after, open_second_level, plant_at,
+  status_of, text_of,
+}
+import ./speaker { Speaker }
+
+with test_tabs, Speaker = Silence {}
+
+test "five pegs double the count to 16, which wins the first level" {
+  tab = open_game()
+  expect text_of(tab, "#wanted") == "16" and status_of(tab) == "5 pegs left to plant."
+  for (notch, pieces, lines) in [(1, 1, 0), (3, 2, 1), (4, 4, 3), (8, 8, 6), (9, 16, 10)] {
+    plant_at(tab, [notch])
+    expect text_of(tab, "#pieces") == "{pieces}" and tab.count(css(".line")) == lines
+  }
+
+  expect status_of(tab) == "Exactly 16. The window is finished!"
+}
+
+test "a second press at one notch plants nothing, and says why" {
+  tab = open_game()
+  plant_at(tab, [2, 2])
+  expect tab.count(css(".peg")) == 1 and status_of(tab) == "That notch already has a peg."
+  plant_at(tab, [3])
+  expect status_of(tab) == "3 pegs left to plant."
+}
+
+test "a miss says how far off it is, and a lift gives another try" {
+  tab = open_second_level()
+  expect tab.is_disabled("Lift")
+  plant_at(tab, [1])
+  expect status_of(tab) == "That's 1 too few. Fewer lines have to meet."
+  go_on(tab)
+  expect text_of(tab, "#pieces") == "16"
+  plant_at(tab, [6])
+  expect status_of(tab) == "Exactly 31. The window is finished!" and not tab.is_visible("Lift")
+  go_on(tab)
+  plant_at(tab, [11])
+  expect status_of(tab) == "That's 1 too many. More lines have to meet."
+}
+
+test "a lift costs one star, and a hint costs two and rings a notch of the answer" {
+  tab = open_game_after(2)
+  expect tab.name_of(css(".stars")) == "3 of 3 stars"
+  plant_at(tab, [1])
+  tab.press("backspace")
+  expect tab.name_of(css(".stars")) == "2 of 3 stars"
+  tab.click("Hint")
+  expect tab.name_of(css(".stars")) == "1 of 3 stars" and tab.is_disabled("Hint")
+  expect ["cx", "cy"].map(name => number(tab, ".hint", name)) == [-87, -50]
+  expect status_of(tab) == "A dashed ring marks a notch in one answer."
+}
+
+test "a reload carries on from the first window that isn't finished" {
+  tab = open_second_level()
+  plant_at(tab, [1])
+  tab.reload()
+  expect text_of(tab, "h2") == "The Surprise" and text_of(tab, "#pieces") == "16"
+}
+
+test "saved progress that can't be read starts the game afresh" {
+  tab = open_game_after(3)
+  tab.store(:local, "thirty-one-slices.progress", `{"wins":{"Doubling":{"stars":9}}}`)
+  tab.reload()
+  expect text_of(tab, "h2") == "Doubling"
+}
+
+test "the page says as soon as too many pieces are lost" {
+  tab = open_game_after(26)
+  plant_at(tab, [2])
+  expect status_of(tab) == "Too many lines meet already. Lift a peg."
+}
+
+test "commissions follow one another, and a reload carries on from the next" {
+  tab = open_game()
+  tab.click("Endless")
+  for number in 1..=8 {
+    request = Commission(number).request
+    expect text_of(tab, "h2") == "Commission {number}"
+    expect text_of(tab, ".clue") == Commission(number).clue()
+    plant_at(tab, request.missing())
+    expect tab.count(css(".pane")) == request.pieces
+      and text_of(tab, "#wanted") == "{request.pieces}"
+    go_on(tab)
+  }
+
+  tab.reload()
+  expect text_of(tab, "h2") == "Doubling"
+  tab.click("Endless")
+  expect text_of(tab, "h2") == "Commission 9"
+}
+
+test "a level and a commission each keep their own pegs, and the marker fits the rim" {
+  tab = open_game_after(23)
+  plant_at(tab, [20, 29])
+  tab.click("Endless")
+  expect tab.count(css(".notch")) == 12 and marker_notch(tab) == 0
+  tab.click("Hint")
+  tab.click("Play")
+  expect tab.count(css(".peg")) == 6 and tab.count(css(".hint")) == 0
+  tab.click("Endless")
+  expect tab.count(css(".hint")) == 1
+}
+
+test "every level can be won on the page, and shows as many panes as it asked for" {
+  index = each(0..31)
+  tab = open_game_after(index)
+  wanted = text_of(tab, "#wanted")
+  plant_at(tab, levels[index].missing)
+  expect text_of(tab, "h2") == levels[index].name and "{tab.count(css(".pane"))}" == wanted
+}

@@ -1,0 +1,97 @@
+import test_tabs { css, wait }
+import ../playing {
+  Silence, go_on, marker_notch, number, open_game, plant_at, text_of, wait_for_notch,
+}
+import ../speaker { Speaker }
+
+with test_tabs, Speaker = Silence {}
+
+test "the marker steps round the rim, and can be turned back" {
+  tab = open_game()
+  wait(1100ms)
+  expect marker_notch(tab) == 3
+  tab.press("left")
+  wait(1440ms)
+  expect marker_notch(tab) == 11
+  tab.click("Clockwise")
+  wait(360ms)
+  expect marker_notch(tab) == 0
+}
+
+test "the button plants as it goes down, and not again as it comes up" {
+  tab = open_game()
+  tab.hover("Plant a peg")
+  tab.pointer_down()
+  wait(1s)
+  tab.pointer_up()
+  expect tab.count(css(".peg")) == 1 and number(tab, ".peg", "cy") == -100
+  tab.press_in("Plant a peg", "enter")
+  expect tab.count(css(".peg")) == 2
+  wait(1s)
+  tab.click(css(".wheel"))
+  expect tab.count(css(".peg")) == 3
+}
+
+test "Space still plants after another button has been clicked" {
+  tab = open_game()
+  tab.click("Gallery")
+  tab.click("Play")
+  plant_at(tab, [1, 2])
+  tab.click("Lift")
+  plant_at(tab, [5])
+  tab.click("How to play")
+  tab.click("Let's play")
+  plant_at(tab, [7])
+  expect tab.name_of(css(".wheel")) == "A circle of 12 notches. Pegs: 2, 6, 8."
+}
+
+test "Space presses a button that has been reached with the keyboard" {
+  tab = open_game()
+  plant_at(tab, [1])
+  wait_for_notch(tab, 3)
+  tab.press_in("Lift", "space")
+  expect tab.count(css(".peg")) == 0 and tab.is_focused("Plant a peg")
+}
+
+test "a double press on the last peg doesn't skip the finished window" {
+  tab = open_game()
+  plant_at(tab, [0, 1, 2, 3])
+  wait_for_notch(tab, 4)
+  tab.click(css(".wheel"))
+  tab.press("space")
+  expect text_of(tab, "h2") == "Doubling"
+  go_on(tab)
+  expect text_of(tab, "h2") == "The Surprise"
+}
+
+test "each pace has its own speed, and the choice is kept" {
+  (pace, notch) = each(("By hand", 0), ("Slow", 3), ("Brisk", 5), ("Fast", 10))
+  tab = open_game()
+  tab.click(pace)
+  tab.reload()
+  wait(2s)
+  expect marker_notch(tab) == notch
+}
+
+test "by hand, the arrows step the marker, and only they repeat when held" {
+  tab = open_game()
+  tab.click("By hand")
+  tab.key_down("space")
+  tab.key_down("left")
+  tab.key_repeat("left")
+  tab.key_repeat("space")
+  expect marker_notch(tab) == 10
+  expect tab.name_of(css(".wheel")) == "A circle of 12 notches. Pegs: 1."
+}
+
+test "a double press to go on doesn't plant a peg, but a quick lift and press does" {
+  tab = open_game()
+  plant_at(tab, [0, 1, 2, 3, 4])
+  wait(1s)
+  tab.double_click("Next window")
+  expect text_of(tab, "h2") == "The Surprise" and tab.count(css(".peg")) == 5
+  plant_at(tab, [1])
+  tab.press("backspace")
+  tab.press("space")
+  expect tab.count(css(".peg")) == 6
+}

@@ -1,0 +1,63 @@
+import test_tabs { css, wait }
+import ../playing { Silence, go_on, marker_notch, open_game, open_game_after, plant_at, text_of }
+import ../speaker { Speaker }
+
+with test_tabs, Speaker = Silence {}
+
+test "the gallery shows the player's own windows, and adds up their stars" {
+  tab = open_game_after(3)
+  tab.click("Hint")
+  plant_at(tab, [2, 8])
+  tab.click("Gallery")
+  expect text_of(tab, "h2") == "4 of 31 windows" and text_of(tab, "#star-total") == "10 of 93 stars"
+  expect tab.count(css(".emblem .pane")) == 4
+  expect tab.count(css(".tile .pane")) == 16 + 31 + 30 + 30
+  expect tab.texts(css(".tile .muted"))[4..7] == ["30 pieces", "57 pieces", "55 pieces"]
+  expect tab.name_of(css(".chapter-porch .tile:nth-child(4) .stars")) == "1 of 3 stars"
+}
+
+test "a visit to the gallery leaves the round as it was" {
+  tab = open_game()
+  plant_at(tab, [2])
+  tab.click("Gallery")
+  expect text_of(tab, "h2") == "0 of 31 windows"
+  tab.press("backspace")
+  wait(2s)
+  tab.click("Play")
+  expect marker_notch(tab) == 2 and tab.count(css(".peg")) == 1
+}
+
+test "any level can be chosen, and the last leads back to the first that's unfinished" {
+  tab = open_game_after(1)
+  tab.click("Gallery")
+  tab.click(css(".chapter-west_front .tile"))
+  expect text_of(tab, "#wanted") == "456" and tab.is_focused("Plant a peg")
+  plant_at(tab, [2, 4, 8, 10, 14, 16, 20, 22])
+  expect tab.count(css(".pane")) == 456 and text_of(tab, "#lost") == "106 goal 106"
+  go_on(tab)
+  expect text_of(tab, "h2") == "The Surprise"
+}
+
+test "two tabs keep each other's windows" {
+  (first, second) = (open_game_after(1), open_game())
+  second.click("Gallery")
+  second.click(css(".chapter-porch .tile:nth-child(3)"))
+  plant_at(second, [10])
+  plant_at(first, [6])
+  for tab in [first, second] {
+    tab.click("Gallery")
+    expect text_of(tab, "h2") == "3 of 31 windows"
+  }
+}
+
+test "playing a level again can win back its stars, and never loses them" {
+  tab = open_game_after(2)
+  for (takes_hint, total) in [(true, 7), (false, 9), (true, 9)] {
+    if takes_hint { tab.press("h") }
+    plant_at(tab, [10])
+    tab.click("Gallery")
+    expect text_of(tab, "#star-total") == "{total} of 93 stars"
+    tab.click("Play")
+    tab.click("Play again")
+  }
+}

@@ -1,0 +1,59 @@
+import test_tabs { css }
+import ../playing {
+  Silence, go_on, number, open_game, open_game_after, open_second_level, plant_at, status_of,
+  text_of, wait_for_notch,
+}
+import ../speaker { Speaker }
+
+with test_tabs, Speaker = Silence {}
+
+test "pegs and lines are drawn where the marker was" {
+  tab = open_game()
+  plant_at(tab, [3])
+  expect ["cx", "cy"].map(name => number(tab, ".peg", name)) == [100, 0]
+  wait_for_notch(tab, 7)
+  expect ["x1", "y1", "x2", "y2"].map(name => number(tab, ".preview", name)) == [-50, 87, 100, 0]
+  tab.press("space")
+  expect ["x1", "y1", "x2", "y2"].map(name => number(tab, ".line", name)) == [100, 0, -50, 87]
+}
+
+test "only a finished circle is colored, and it has a pane for each piece" {
+  tab = open_second_level()
+  plant_at(tab, [1])
+  expect tab.count(css(".pane")) == 0
+  go_on(tab)
+  plant_at(tab, [6])
+  expect tab.count(css(".pane")) == 31
+}
+
+test "a meeting is marked where it is, and its lost piece is accounted for" {
+  tab = open_second_level()
+  expect tab.texts(css(".tray li")) == ["1", "2", "4", "8", "16", "?"]
+  expect text_of(tab, "#lost") == "0 goal 0" and tab.count(css(".jewel")) == 0
+
+  // The lines 0-4, 2-7 and 3-10 then meet at (50, 50√3 - 100).
+  plant_at(tab, [3])
+  expect tab.texts(css(".tray li")) == ["1", "2", "4", "8", "16", "30"]
+  expect text_of(tab, "#lost") == "1 goal 0" and text_of(tab, ".cost") == "−1"
+  expect ["cx", "cy"].map(name => number(tab, ".jewel", name)) == [50, -13]
+}
+
+test "a near miss isn't a meeting, and is magnified" {
+  tab = open_game_after(23)
+  expect not tab.is_visible(css(".loupe"))
+  plant_at(tab, [24])
+  expect text_of(tab, "#pieces") == "31" and tab.count(css(".jewel")) == 0
+  expect tab.is_visible(css(".loupe")) and tab.count(css(".near-miss")) == 1
+  go_on(tab)
+  plant_at(tab, [15])
+  expect status_of(tab) == "Exactly 30. The window is finished!"
+}
+
+test "a tap chooses its own notch by hand, and otherwise plants at the marker" {
+  (pace, planted) = each(("By hand", 4), ("Slow", 1))
+  tab = open_game()
+  tab.click(pace)
+  tab.finger_down(css(".wheel"), 104.0, 5.0)
+  tab.cancel_touch()
+  expect tab.name_of(css(".wheel")) == "A circle of 12 notches. Pegs: {planted}."
+}
