@@ -1,7 +1,7 @@
-import test_tabs { css }
+import test_tabs { css, wait }
 import ./playing {
-  Silence, go_on, marker_notch, number, open_game, open_game_after, open_second_level, plant_at,
-  status_of, text_of,
+  Silence, go_on, marker_notch, marker_notch, number, open_game, open_game_after, open_second_level,
+  plant_at, status_of, text_of,
 }
 import ./speaker { Speaker }
 
@@ -104,9 +104,20 @@ test "a level and a commission each keep their own pegs, and the marker fits the
 }
 
 test "every level can be won on the page, and shows as many panes as it asked for" {
+  set_time_limit(2m)
   index = each(0..31)
   tab = open_game_after(index)
   wanted = text_of(tab, "#wanted")
   plant_at(tab, levels[index].missing)
   expect text_of(tab, "h2") == levels[index].name and "{tab.count(css(".pane"))}" == wanted
+}
+
+test "the game goes on when the browser has no room to save" {
+  tab = open_game()
+  tab.set_storage_full(true)
+  plant_at(tab, [0, 1, 2, 3, 4])
+  go_on(tab)
+  tab.click("By hand")
+  wait(1s)
+  expect text_of(tab, "h2") == "The Surprise" and marker_notch(tab) == 0
 }

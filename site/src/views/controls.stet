@@ -91,6 +91,7 @@ view MainButton() {
     class="primary"
     on.pointerdown={if event.button == 0 { game.press() }}
     on.click={if event.click_count == 0 { game.press() }}
+    on.keydown.enter={if event.repeat { event.prevent_default() }}
   >
     match game.stage {
       :planting => "Plant a peg"

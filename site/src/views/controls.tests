@@ -95,3 +95,12 @@ test "a double press to go on doesn't plant a peg, but a quick lift and press do
   tab.press("space")
   expect tab.count(css(".peg")) == 6
 }
+
+test "holding Enter on the button plants just one peg" {
+  tab = open_game()
+  tab.focus("Plant a peg")
+  tab.key_down("enter")
+  wait(1s)
+  tab.key_repeat("enter")
+  expect tab.count(css(".peg")) == 1
+}
