@@ -1,4 +1,4 @@
-import test_tabs { css, wait }
+import test_tabs { BrowserTab, css, wait }
 import ../playing { Silence, go_on, marker_notch, open_game, open_game_after, plant_at, text_of }
 import ../speaker { Speaker }
 
@@ -60,4 +60,22 @@ test "playing a level again can win back its stars, and never loses them" {
     tab.click("Play")
     tab.click("Play again")
   }
+}
+
+fn leading(tab: BrowserTab, tile: Int) -> Text {
+  tab.attribute(css(".chapter-porch .tile:nth-child({tile}) path.leading"), "d")
+    else panic("no lines")
+}
+
+test "a tile has the player's pegs if it's finished, and doesn't give the answer away if it isn't" {
+  tab = open_game_after(3)
+  plant_at(tab, [2, 8])
+  tab.click("Gallery")
+
+  // The player used notch 2, where the level's own answer has notch 1.
+  expect leading(tab, 4).contains("86.603 -50.000")
+    and not leading(tab, 4).contains("50.000 -86.603")
+
+  // Five given pegs make ten lines.
+  expect leading(tab, 5).bytes.count(byte => byte == 'M') == 10
 }

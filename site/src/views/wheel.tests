@@ -44,6 +44,13 @@ test "a near miss isn't a meeting, and is magnified" {
   plant_at(tab, [24])
   expect text_of(tab, "#pieces") == "31" and tab.count(css(".jewel")) == 0
   expect tab.is_visible(css(".loupe")) and tab.count(css(".near-miss")) == 1
+
+  // The ring and the loupe are both centered on the sliver, which is at about (-27, -53).
+  expect ["cx", "cy"].map(name => number(tab, ".near-miss", name)) == [-27, -53]
+  view_box = tab.attribute(css(".loupe svg"), "viewBox") else panic("no viewBox")
+  [x, y, width, height] =
+    view_box.split(' ').list().filter_map(part => part.to_float()) else panic("bad viewBox")
+  expect [(x + width / 2.0).round(), (y + height / 2.0).round()] == [-27.0, -53.0] and width < 2.0
   go_on(tab)
   plant_at(tab, [15])
   expect status_of(tab) == "Exactly 30. The window is finished!"
@@ -56,4 +63,11 @@ test "a tap chooses its own notch by hand, and otherwise plants at the marker" {
   tab.finger_down(css(".wheel"), 104.0, 5.0)
   tab.cancel_touch()
   expect tab.name_of(css(".wheel")) == "A circle of 12 notches. Pegs: {planted}."
+}
+
+test "given pegs are told apart from the player's own" {
+  tab = open_second_level()
+  plant_at(tab, [6])
+  expect tab.count(css(".peg.given")) == 5 and tab.count(css(".tray .given")) == 5
+  expect number(tab, ".peg:not(.given)", "cy") == 100
 }
