@@ -49,7 +49,7 @@ The proofs are about the functions in site/src/rules, and don't rule out a panic
 | chimes.stet, speaker.stet | The sound |
 | app.stet, views/ | The page |
 
-It uses Stet's look, icons, dialog and shortcuts, and leaves these parts:
+It uses Stet's look, icons, dialog, tooltips and shortcuts, and leaves these parts:
 
 - widgets/tabs, since a focused tab takes the arrow keys that steer the marker.
 - widgets/toasts, since each message belongs beside the count that it's about.

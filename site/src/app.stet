@@ -1,4 +1,6 @@
 import icons { Icon }
+import widgets/floating
+import widgets/tooltips
 import ./game { Screen }
 import ./saved
 import ./speaker { Speaker, WebAudio }
@@ -21,6 +23,7 @@ view Page() {
     if game.screen == :gallery { <Gallery on.choose={play_level(value)}/> } else { <Bench/> }
     if game.is_help_open { <Help on.close={close_help()}/> }
     <GlassStock/>
+    <tooltips.Tooltips placement={floating.Placement { side: :top, align: :center }}/>
   </div>
 }
 
@@ -44,7 +47,7 @@ view Masthead() {
       <button
         class="ghost icon"
         aria-label={@sound_label}
-        title={@sound_label}
+        data-tip={@sound_label}
         on.click={saved.toggle_sound()}
       >
         <Icon name={if saved.settings.is_muted { icons.volume_x } else { icons.volume_2 }}/>
@@ -52,7 +55,7 @@ view Masthead() {
       <button
         class="ghost icon"
         aria-label="How to play"
-        title="How to play"
+        data-tip="How to play"
         on.click={game.open_help()}
       >
         <Icon name={icons.circle_question_mark}/>

@@ -120,7 +120,7 @@ view SteerButton(heading: Heading, label: Str, children: view()) {
     class="icon"
     class.chosen={game.marker.heading == heading and not game.is_by_hand}
     aria-label={label}
-    title={label}
+    data-tip={label}
     on.click={game.steer(heading)}
   >
     children()

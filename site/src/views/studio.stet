@@ -17,7 +17,7 @@ pub view StudioPanel() {
         <button
           class="small"
           aria-label="{rim.notches} notches"
-          title="{rim.notches} notches"
+          data-tip="{rim.notches} notches"
           aria-pressed={rim == game.pegs.rim}
           on.click={game.choose_rim(rim)}
         >
