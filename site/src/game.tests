@@ -52,6 +52,17 @@ test "a lift costs one star, and a hint costs two and rings a notch of the answe
   expect status_of(tab) == "A dashed ring marks a notch in one answer."
 }
 
+test "a hinted round is saved with one star, even if a peg is lifted after the hint" {
+  tab = open_game_after(2)
+  tab.click("Hint")
+  plant_at(tab, [1])
+  tab.press("backspace")
+  expect tab.name_of(css(".stars")) == "1 of 3 stars" and tab.count(css(".hint")) == 1
+  plant_at(tab, [10])
+  tab.click("Gallery")
+  expect text_of(tab, "#star-total") == "7 of 93 stars"
+}
+
 test "a reload carries on from the first window that isn't finished" {
   tab = open_second_level()
   plant_at(tab, [1])

@@ -20,17 +20,32 @@ pub type Round {
   claim every i in 0..@request.given { @pegs.notches[i] == @request.answer.notches[i] }
   // A hint never points away from the answer.
   claim every notch in @hints { @request.answer.has(notch) }
+  // No move changes the request, takes back a hint or wins back a star.
+  claim every method {
+    @request == old @request and (old @hints).is_prefix_of(@hints)
+  }
+  claim every method { @stars() <= old @stars() }
+  // No move spoils a finished window, or costs it a star.
+  claim every method {
+    if old @stage() == :won { identical(self, old self) }
+  }
 
 pub fn Round.new(request: Request) -> Round {
   claim result.request == request and result.stage() == :planting
+  claim result.pegs.size() == request.given and result.stars() == 3
 
   Round { request, pegs: request.answer.first(request.given) }
 }
 
-pub fn Round.pegs_left(self) -> Int { @request.answer.size() - @pegs.size() }
+pub fn Round.pegs_left(self) -> Int {
+  claim @pegs.notches.size + result == @request.answer.notches.size
+
+  @request.answer.size() - @pegs.size()
+}
 
 pub fn Round.stage(self) -> Stage {
   claim (result == :won) == (@pegs_left() == 0 and count_pieces(@pegs) == @request.pieces)
+  claim (result == :planting) == (@pegs.size() < @request.answer.size())
 
   if @pegs_left() > 0 { return :planting }
   if count_pieces(@pegs) == @request.pieces { :won } else { :missed }
@@ -45,13 +60,20 @@ pub fn Round.plant(edit self, notch: Int) -> Bool {
   @pegs_left() > 0 and @pegs.plant(notch)
 }
 
-pub fn Round.can_lift(self) -> Bool { @pegs.size() > @request.given and @stage() != :won }
+pub fn Round.can_lift(self) -> Bool {
+  // A player is never stuck: any peg of their own comes out, until they've won.
+  claim result == (@pegs.size() != @request.given and @stage() is :planting | :missed)
+
+  @pegs.size() > @request.given and @stage() != :won
+}
 
 // Takes out the player's newest peg.
 pub fn Round.lift(edit self) {
-  claim @request == old @request
+  claim identical(self, Round { ..old self, pegs: @pegs, has_lifted: @has_lifted })
   claim if old @can_lift() {
-    @pegs.notches == old @pegs.notches[..@pegs.size() - 1] and @has_lifted
+    @pegs.notches == old @pegs.notches[..@pegs.size() - 1]
+      and @stars() == min(old @stars(), 2)
+      and @has_lifted
   } else {
     identical(self, old self)
   }
@@ -61,18 +83,36 @@ pub fn Round.lift(edit self) {
   @has_lifted = true
 }
 
+spec fn is_news(round: Round, notch: Int) -> Bool {
+  round.request.answer.has(notch) and not round.pegs.has(notch) and not round.hints.has(notch)
+}
+
 // The first notch of the answer that has neither a peg nor a hint.
 pub fn Round.next_hint(self) -> Int? {
+  // A hint always tells the player something new, and is there whenever it could.
+  claim if result is some(notch) { is_news(self, notch) }
+  claim (result is none)
+    == (@stage() == :won or every notch in @request.answer.notches { not is_news(self, notch) })
+
   if @stage() == :won { return none }
   @request.missing().first_where(notch => not @pegs.has(notch) and not @hints.has(notch))
 }
 
 pub fn Round.take_hint(edit self) {
+  claim identical(self, Round { ..old self, hints: @hints })
+  claim match old @next_hint() {
+    some(notch) => @hints == old @hints + [notch] and @stars() == 1
+    none => @hints == old @hints
+  }
+
   if @next_hint() is some(notch) { @hints.push(notch) }
 }
 
 // What the round earns if it's won.
 pub fn Round.stars(self) -> Stars {
+  claim (result == 1) == (@hints.size > 0)
+  claim (result == 3) == (@hints.size == 0 and not @has_lifted)
+
   if not @hints.is_empty() { 1 } else if @has_lifted { 2 } else { 3 }
 }
 

@@ -42,6 +42,14 @@ test "a hint skips the notches that have pegs or hints, and leaves one star" {
   expect round.hints == [10] and round.next_hint() is none and round.stars() == 1
 }
 
+test "a lift after a hint keeps the hint, and doesn't win back a star" {
+  var round = played([11])
+  round.take_hint()
+  round.lift()
+  expect round.hints == [4]
+  expect round.plant(4) and round.plant(10) and round.stage() == :won and round.stars() == 1
+}
+
 type Move = plant(u8) | lift | hint
 
 test "following the hints wins any round that isn't over" (moves: List<Move>) {
