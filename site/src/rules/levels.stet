@@ -22,6 +22,9 @@ pub data Level {
 }
 
 pub fn Level.request(self) -> Request {
+  claim result.answer.rim == @chapter.rim and result.answer.notches == @given + @missing
+  claim result.given == @given.size
+
   answer = Pegs.at(@chapter.rim, @given + @missing) else panic("a level repeats a notch")
   Request(answer, @given.size)
 }

@@ -14,6 +14,8 @@ pub fn Pegs.new(rim: Rim) -> Pegs { Pegs { rim, notches: [] } }
 // This is none if a notch is repeated, or isn't on the rim.
 pub fn Pegs.at(rim: Rim, notches: [Int]) -> Pegs? {
   claim if result is some(pegs) { pegs.rim == rim and pegs.notches == notches }
+  claim (result is not none)
+    == every i, notch in notches { rim.has(notch) and not notches[..i].has(notch) }
 
   var pegs = Pegs(rim)
   for notch in notches {

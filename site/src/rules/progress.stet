@@ -3,7 +3,7 @@ import json { Json }
 import ./levels { Level, levels }
 import ./pegs { Pegs }
 import ./pieces { count_pieces }
-import ./round { Stars }
+import ./round { Round, Stars }
 
 pub data Win { notches: List<Int>, stars: Stars }
 Win is Json
@@ -29,19 +29,47 @@ pub fn Progress.record(edit self, name: Str, win: Win) {
 
 pub data Finished { pegs: Pegs, stars: Stars }
 
-// What was saved may have been edited, or made for an older level, so it's counted again.
+// Whether a player could have finished the level with pegs in these notches.
+spec fn wins(notches: [Int], level: Level) -> Bool {
+  notches.size == level.given.size + level.missing.size
+    and (every notch in level.given { notches.has(notch) })
+    and Pegs.at(level.chapter.rim, notches) is some(pegs)
+    and count_pieces(pegs) == level.request().pieces
+}
+
+// What was saved may have been edited, or made for an older level, so it's checked again.
 pub fn Progress.finished(self, level: Level) -> Finished? {
-  claim if result is some(window) { count_pieces(window.pegs) == level.request().pieces }
+  claim (result is not none) == (@wins.get(level.name) is some(win) and wins(win.notches, level))
+  claim if result is some(window) {
+    @wins.get(level.name) == Win { notches: window.pegs.notches, stars: window.stars }
+      and window.pegs.rim == level.chapter.rim
+      and count_pieces(window.pegs) == level.request().pieces
+  }
 
   win = try @wins.get(level.name)
   request = level.request()
   if win.notches.size != request.answer.size() { return none }
   pegs = try Pegs.at(level.chapter.rim, win.notches)
+  if not level.given.all(notch => pegs.has(notch)) { return none }
   if count_pieces(pegs) != request.pieces { return none }
   Finished { pegs, stars: win.stars }
 }
 
+// Checking never throws away a window that was really won.
+pub proof fn a_won_round_reads_back(progress: Progress, level: Level, round: Round) {
+  require round.request == level.request() and round.stage() == :won
+  require progress.wins.get(level.name) is some(win) and win.notches == round.pegs.notches
+  claim if progress.finished(level) returns read {
+    read is some(window) and window.pegs == round.pegs
+  }
+}
+
 // The level to carry on from, which is the first of all once every window is finished.
 pub fn Progress.first_unfinished(self) -> Int {
+  claim 0 <= result < levels.size
+  claim every i in 0..result { @finished(levels[i]) is not none }
+  claim @finished(levels[result]) is none
+    or (result == 0 and every level in levels { @finished(level) is not none })
+
   levels.find_where(level => @finished(level) is none) else 0
 }

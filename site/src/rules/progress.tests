@@ -13,3 +13,19 @@ test "a saved window that doesn't make its level's total isn't finished" {
   progress.record("Honeycomb", Win { notches: each(wrong), stars: 3 })
   expect progress.finished(levels[2]) is none
 }
+
+test "a saved window with the right total isn't finished without the level's given pegs" {
+  var progress = Progress {}
+  progress.record("Honeycomb", Win { notches: [1, 3, 5, 7, 9, 11], stars: 3 })
+  expect progress.finished(levels[2]) is none
+}
+
+// A circle is in one piece with one peg or with none.
+test "a saved window with the right total isn't finished with the wrong number of pegs" {
+  level = Level { name: "Whole", chapter: :porch, given: [], missing: [0], clue: "" }
+  var progress = Progress {}
+  progress.record("Whole", Win { notches: [], stars: 3 })
+  expect progress.finished(level) is none
+  progress.record("Whole", Win { notches: [4], stars: 3 })
+  expect progress.finished(level) is not none
+}
