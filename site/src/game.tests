@@ -102,6 +102,23 @@ test "commissions follow one another, and a reload carries on from the next" {
   expect text_of(tab, "h2") == "Commission 9"
 }
 
+test "a commission that's finished late doesn't take back what another tab has finished" {
+  (behind, ahead) = (open_game(), open_game())
+  for tab in [behind, ahead] { tab.click("Endless") }
+  for number in 1..=3 {
+    plant_at(ahead, Commission(number).request.missing())
+    go_on(ahead)
+  }
+
+  plant_at(behind, Commission(1).request.missing())
+  expect text_of(behind, "h2") == "Commission 1" and behind.is_visible("Next window")
+  for tab in [behind, ahead] {
+    tab.reload()
+    tab.click("Endless")
+    expect text_of(tab, "h2") == "Commission 4"
+  }
+}
+
 test "a level and a commission each keep their own pegs, and the marker fits the rim" {
   tab = open_game_after(23)
   plant_at(tab, [20, 29])

@@ -19,7 +19,7 @@ pub fn open_game() -> BrowserTab {
 
 // Opens the game for someone who has already won the first `count` levels.
 pub fn open_game_after(count: Int) -> BrowserTab {
-  var progress = Progress {}
+  var progress = Progress()
   for level in levels[..count] {
     progress.record(level.name, Win { notches: level.given + level.missing, stars: 3 })
   }

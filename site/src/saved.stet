@@ -8,7 +8,7 @@ pub data Settings { pace: Pace = :brisk, has_read_help: Bool = false, is_muted: 
 Settings is Json
 
 live saved_settings = storage.slot("thirty-one-slices.settings", Settings {})
-live saved_progress = storage.slot("thirty-one-slices.progress", Progress {})
+live saved_progress = storage.slot("thirty-one-slices.progress", Progress())
 
 pub live settings = @saved_settings.value
 pub live progress = @saved_progress.value
@@ -21,8 +21,7 @@ pub fn toggle_sound() { @saved_settings.change(it => it.is_muted = not it.is_mut
 
 pub fn set_pace(pace: Pace) { @saved_settings.change(it => it.pace = pace) }
 
-// Another tab may have got further.
 pub fn record_commission(number: Int) {
   finished = u32.of(number) else return
-  @saved_progress.change(it => it.commissions = max(it.commissions, finished))
+  @saved_progress.change(it => it.record_commission(finished))
 }

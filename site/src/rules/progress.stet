@@ -9,12 +9,27 @@ pub data Win { notches: List<Int>, stars: Stars }
 Win is Json
 
 // `wins` is keyed by the name of the level, and `commissions` counts those that are finished.
-pub data Progress { wins: Map<Text, Win> = Map(), commissions: u32 = 0 }
-Progress is Json
+pub type Progress { pub readonly wins: Map<Text, Win> = Map(), pub readonly commissions: u32 = 0 }
+  // Nothing takes a player back to an earlier commission.
+  claim every method { @commissions >= old @commissions }
+
+pub Progress is Json
+
+pub fn Progress.new() -> Progress { Progress {} }
+
+// Another tab may have got further.
+pub fn Progress.record_commission(edit self, number: u32) {
+  claim @commissions >= number and (@commissions == number or @commissions == old @commissions)
+  claim identical(@wins, old @wins)
+
+  @commissions = max(@commissions, number)
+}
 
 // Keeps the newest window for a level, with the most stars that the level has earned.
 pub fn Progress.record(edit self, name: Str, win: Win) {
   claim @wins.get(name) is some(kept) and kept.notches == win.notches and kept.stars >= win.stars
+
+  claim @commissions == old @commissions
 
   // Playing again never costs a star, or touches another level.
   claim every other, before in old @wins {
