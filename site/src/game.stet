@@ -107,8 +107,7 @@ fn change_round(change: fn(edit Round)) {
 
 fn save_win() {
   match @screen {
-    :levels =>
-      saved.record_win(@level.name, Win { notches: @pegs.notches, stars: @level_round.stars() })
+    :levels => saved.record_win(@level, Win { notches: @pegs.notches, stars: @level_round.stars() })
     :endless => saved.record_commission(@commission_number)
     :studio | :gallery => return
   }

@@ -77,6 +77,16 @@ test "saved progress that can't be read starts the game afresh" {
   expect text_of(tab, "h2") == "Doubling"
 }
 
+test "a saved window that's ignored doesn't lend its stars to the next win" {
+  tab = open_game()
+  tab.store(:local, "thirty-one-slices.progress", `{"wins":{"Doubling":{"notches":[0],"stars":3}}}`)
+  tab.reload()
+  tab.click("Hint")
+  plant_at(tab, [0, 1, 2, 3, 4])
+  tab.click("Gallery")
+  expect text_of(tab, "#star-total") == "1 of 93 stars"
+}
+
 test "the page says as soon as too many pieces are lost" {
   tab = open_game_after(26)
   plant_at(tab, [2])

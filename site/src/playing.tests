@@ -21,7 +21,7 @@ pub fn open_game() -> BrowserTab {
 pub fn open_game_after(count: Int) -> BrowserTab {
   var progress = Progress()
   for level in levels[..count] {
-    progress.record(level.name, Win { notches: level.given + level.missing, stars: 3 })
+    progress.record(level, Win { notches: level.given + level.missing, stars: 3 })
   }
 
   tab = open_game()

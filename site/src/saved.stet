@@ -1,6 +1,7 @@
 // What the browser keeps between visits.
 import json { Json }
 import storage
+import ./rules/levels { Level }
 import ./rules/marker { Pace }
 import ./rules/progress { Progress, Win }
 
@@ -13,7 +14,7 @@ live saved_progress = storage.slot("thirty-one-slices.progress", Progress())
 pub live settings = @saved_settings.value
 pub live progress = @saved_progress.value
 
-pub fn record_win(name: Text, win: Win) { @saved_progress.change(it => it.record(name, win)) }
+pub fn record_win(level: Level, win: Win) { @saved_progress.change(it => it.record(level, win)) }
 
 pub fn mark_help_read() { @saved_settings.change(it => it.has_read_help = true) }
 

@@ -26,20 +26,26 @@ pub fn Progress.record_commission(edit self, number: u32) {
 }
 
 // Keeps the newest window for a level, with the most stars that the level has earned.
-pub fn Progress.record(edit self, name: Str, win: Win) {
-  claim @wins.get(name) is some(kept) and kept.notches == win.notches and kept.stars >= win.stars
+pub fn Progress.record(edit self, level: Level, win: Win) {
+  claim @wins.get(level.name) is some(kept)
+    and kept.notches == win.notches
+    and kept.stars >= win.stars
+
+  // Playing again never costs a star, and a saved window that's ignored never lends one.
+  claim @wins.get(level.name) is some(kept) and match old @finished(level) {
+    some(before) => kept.stars == max(win.stars, before.stars)
+    none => kept.stars == win.stars
+  }
+
+  // Nothing else is touched.
+  claim every other: Text {
+    other == level.name or @wins.get(other) == (old @wins).get(other)
+  }
 
   claim @commissions == old @commissions
 
-  // Playing again never costs a star, or touches another level.
-  claim every other, before in old @wins {
-    @wins.get(other) is some(after)
-      and after.stars >= before.stars
-      and (other == name or after == before)
-  }
-
-  best = max(win.stars, @wins.get(name)?.stars else 1)
-  @wins[name] = Win { notches: win.notches, stars: best }
+  best = max(win.stars, @finished(level)?.stars else 1)
+  @wins[level.name] = Win { notches: win.notches, stars: best }
 }
 
 pub data Finished { pegs: Pegs, stars: Stars }
