@@ -112,6 +112,22 @@ test "commissions follow one another, and a reload carries on from the next" {
   expect text_of(tab, "h2") == "Commission 9"
 }
 
+test "Commission 12 is the same puzzle for players who come to it in different ways" {
+  tab = open_game()
+  finished = each(10, 11)
+  tab.store(:local, "thirty-one-slices.progress", "\{\"commissions\":{finished}}")
+  tab.reload()
+  tab.click("Endless")
+  if finished == 10 {
+    plant_at(tab, Commission(11).request.missing())
+    go_on(tab)
+  }
+
+  expect text_of(tab, "h2") == "Commission 12" and text_of(tab, "#wanted") == "30"
+  expect tab.name_of(css(".wheel")) == "A circle of 30 notches. Pegs: 6, 15, 21, 24, 30."
+  expect text_of(tab, ".clue") == "One answer has two mirrors, at right angles to each other."
+}
+
 test "a commission that's finished late doesn't take back what another tab has finished" {
   (behind, ahead) = (open_game(), open_game())
   for tab in [behind, ahead] { tab.click("Endless") }
