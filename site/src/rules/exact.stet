@@ -5,11 +5,13 @@
 // one notch. The line from a to b is then the points z with z + ab·conj(z) = a + b. Three such
 // lines share a point when the determinant of their rows (1, a + b, ab) is zero. That determinant
 // is a sum of twelve powers of w, and `is_zero` tells exactly when such a sum vanishes.
-import ./ceva { are_concurrent, ceva, ceva_is_zero, coefficient, degree }
+import ./ceva { are_concurrent, ceva, ceva_is_zero, coefficient, degree, sides }
 import ./rim { Line, Rim }
 
 part proofs/exact
+part proofs/one_point
 part proofs/powers
+part proofs/sines
 
 // These are all the primes that divide the size of any rim.
 const primes = [2, 3, 5]
