@@ -3,6 +3,8 @@ import ./exact
 import ./pegs { Pegs }
 import ./rim { Line, Rim }
 
+part proofs/lines
+
 // A point that three or more lines go through.
 pub data Meeting { lines: List<Line> } where lines.size >= 3
 
@@ -30,14 +32,36 @@ pub fn count_pieces(pegs: Pegs) -> Int {
 
 pub fn lost_pieces(pegs: Pegs) -> Int { find_meetings(pegs).sum(meeting => meeting.cost()) }
 
-pub fn lines_of(pegs: Pegs) -> List<Line> { lines_between(pegs.clockwise()) }
+pub fn lines_of(pegs: Pegs) -> List<Line> {
+  // Every two pegs are joined once, and there's no other line.
+  claim every line: Line {
+    result.count_of(line) == Int(pegs.has(line.from) and pegs.has(line.to))
+  }
+
+  claim is_in_order(result)
+  claim most_pieces(pegs.size()) == 1 + result.size + count_crossings(result)
+
+  clockwise = pegs.clockwise()
+  lines = lines_between(clockwise)
+  proof all_joined(clockwise, lines)
+  lines
+}
 
 pub fn find_meetings(pegs: Pegs) -> List<Meeting> { meetings_of(pegs.rim, lines_of(pegs)) }
 
 fn lines_between(clockwise: [Int]) -> List<Line> {
+  proved require is_clockwise(clockwise)
+  claim result == joined(clockwise, clockwise.size, clockwise.size + 1)
+
   var lines = List<Line>()
   for i, from in clockwise {
-    for to in clockwise[i + 1..] { lines.push(Line { from, to }) }
+    invariant lines == joined(clockwise, i, i + 1)
+
+    for j, to in clockwise[i + 1..] {
+      invariant lines == joined(clockwise, i, i + 1 + j)
+
+      lines.push(Line { from, to })
+    }
   }
 
   lines
