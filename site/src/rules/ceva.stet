@@ -16,6 +16,7 @@ pub spec fn are_concurrent(rim: Rim, first: Line, second: Line, third: Line) -> 
 }
 
 pub spec fn ceva_is_zero(rim: Rim, first: Line, second: Line, third: Line) -> Bool {
+  opaque
   every place in 0..8 {
     ceva(first, second, third, k => coefficient(rim, k, place)) == 0
   }

@@ -1,9 +1,11 @@
 // Counts the pieces that a circle is cut into when every pair of its pegs is joined.
+import ./ceva { are_concurrent }
 import ./exact
 import ./pegs { Pegs }
 import ./rim { Line, Rim }
 
 part proofs/lines
+part proofs/meetings
 
 // A point that three or more lines go through.
 pub data Meeting { lines: List<Line> } where lines.size >= 3
@@ -47,7 +49,38 @@ pub fn lines_of(pegs: Pegs) -> List<Line> {
   lines
 }
 
-pub fn find_meetings(pegs: Pegs) -> List<Meeting> { meetings_of(pegs.rim, lines_of(pegs)) }
+pub fn find_meetings(pegs: Pegs) -> List<Meeting> {
+  claim are_the_meetings(pegs.rim, lines_of(pegs), result)
+
+  meetings_of(pegs.rim, lines_of(pegs))
+}
+
+// Every point that three or more lines go through is listed once, and nothing else is.
+spec fn are_the_meetings(rim: Rim, lines: [Line], meetings: [Meeting]) -> Bool {
+  (every meeting in meetings { is_whole(rim, lines, meeting) }) and every a in lines {
+    every b in lines {
+      if a.crosses(b) { is_listed(lines_through(rim, lines, a, b), meetings) }
+    }
+  }
+}
+
+spec fn is_listed(through: [Line], meetings: [Meeting]) -> Bool {
+  meetings.count(meeting => meeting.lines == through) == if through.size >= 3 { 1 } else { 0 }
+}
+
+spec fn is_whole(rim: Rim, lines: [Line], meeting: Meeting) -> Bool {
+  (a, b) = (meeting.lines[0], meeting.lines[1])
+  a.crosses(b) and meeting.lines == lines_through(rim, lines, a, b)
+}
+
+// The lines that go through the point where a crosses b.
+spec fn lines_through(rim: Rim, lines: [Line], a: Line, b: Line) -> [Line] {
+  lines.filter(line => goes_through(rim, a, b, line))
+}
+
+spec fn goes_through(rim: Rim, a: Line, b: Line, line: Line) -> Bool {
+  line == a or line == b or are_concurrent(rim, a, b, line)
+}
 
 fn lines_between(clockwise: [Int]) -> List<Line> {
   proved require is_clockwise(clockwise)
@@ -68,12 +101,21 @@ fn lines_between(clockwise: [Int]) -> List<Line> {
 }
 
 fn meetings_of(rim: Rim, lines: [Line]) -> List<Meeting> {
+  proved require is_drawing(rim, lines)
+  claim are_the_meetings(rim, lines, result)
+
   var found = List<Meeting>()
   for i, first in lines {
+    invariant has_found(rim, lines, found, i, i + 1)
+
     crossing = lines.filter(line => line.crosses(first))
-    for second in lines[i + 1..] {
+    for j, second in lines[i + 1..] {
+      invariant has_found(rim, lines, found, i, i + 1 + j)
+
       if not second.crosses(first) { continue }
       others = crossing.filter(third => exact.meet(rim, first, second, third))
+      prove others == crossing.filter(third => are_concurrent(rim, first, second, third))
+      proof only_the_earliest(rim, lines, first, second, others)
 
       // Every pair of a meeting's lines leads to it, so only its two earliest record it.
       if others.first() is some(third) and third.from > second.from {
@@ -82,5 +124,6 @@ fn meetings_of(rim: Rim, lines: [Line]) -> List<Meeting> {
     }
   }
 
+  proof all_are_found(rim, lines, found)
   found
 }
