@@ -4,6 +4,7 @@ import ./exact
 import ./pegs { Pegs }
 import ./rim { Line, Rim }
 
+part proofs/count
 part proofs/lines
 part proofs/meetings
 
@@ -26,13 +27,35 @@ pub fn most_pieces(pegs: Int) -> Int {
   1 + lines + crossings
 }
 
+// The true count, found by drawing the lines one at a time. The points where a line crosses earlier
+// ones divide it into stretches, and each stretch cuts one piece in two.
+spec fn pieces_cut_by(rim: Rim, lines: [Line]) -> Int {
+  last = lines.last() else return 1
+  drawn = lines[..lines.size - 1]
+  pieces_cut_by(rim, drawn) + 1 + drawn.count(line => is_new_point(rim, drawn, line, last))
+}
+
+// Where several lines cross `last` at one point, only the one that starts first is counted.
+spec fn is_new_point(rim: Rim, drawn: [Line], line: Line, last: Line) -> Bool {
+  line.crosses(last) and not any other in drawn {
+    other.from < line.from and are_concurrent(rim, line, last, other)
+  }
+}
+
 pub fn count_pieces(pegs: Pegs) -> Int {
+  claim result == pieces_cut_by(pegs.rim, lines_of(pegs))
   claim result <= most_pieces(pegs.size())
 
   most_pieces(pegs.size()) - lost_pieces(pegs)
 }
 
-pub fn lost_pieces(pegs: Pegs) -> Int { find_meetings(pegs).sum(meeting => meeting.cost()) }
+pub fn lost_pieces(pegs: Pegs) -> Int {
+  claim result == most_pieces(pegs.size()) - pieces_cut_by(pegs.rim, lines_of(pegs))
+
+  meetings = find_meetings(pegs)
+  proof count_is_exact(pegs.rim, lines_of(pegs), meetings)
+  meetings.sum(meeting => meeting.cost())
+}
 
 pub fn lines_of(pegs: Pegs) -> List<Line> {
   // Every two pegs are joined once, and there's no other line.
