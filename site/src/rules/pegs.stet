@@ -25,7 +25,12 @@ pub fn Pegs.at(rim: Rim, notches: [Int]) -> Pegs? {
   pegs
 }
 
-pub fn Pegs.size(self) -> Int { @notches.size }
+pub fn Pegs.size(self) -> Int {
+  claim result == @notches.size and result <= @rim.notches
+
+  proof pigeonhole_in_range(@notches, notch => notch, 0, @rim.notches)
+  @notches.size
+}
 
 pub fn Pegs.has(self, notch: Int) -> Bool { @notches.has(notch) }
 

@@ -8,13 +8,18 @@ part proofs/count
 part proofs/lines
 part proofs/meetings
 
+// This many join the pegs of the largest rim when it's full.
+const most_lines = 30 * 29 / 2
+
 // A point that three or more lines go through.
-pub data Meeting { lines: List<Line> } where lines.size >= 3
+pub data Meeting { lines: List<Line> } where 3 <= lines.size <= most_lines
 
 // The pieces that would open up between these lines if they were nudged apart.
 pub fn Meeting.cost(self) -> Int {
   claim result >= 1
   claim if @lines.size == 3 { result == 1 }
+  claim if @lines.size == 4 { result == 3 }
+  claim if @lines.size == 5 { result == 6 }
 
   (@lines.size - 1) * (@lines.size - 2) / 2
 }
@@ -30,6 +35,8 @@ pub fn most_pieces(pegs: Int) -> Int {
 // The true count, found by drawing the lines one at a time. The points where a line crosses earlier
 // ones divide it into stretches, and each stretch cuts one piece in two.
 spec fn pieces_cut_by(rim: Rim, lines: [Line]) -> Int {
+  claim result > lines.size
+
   last = lines.last() else return 1
   drawn = lines[..lines.size - 1]
   pieces_cut_by(rim, drawn) + 1 + drawn.count(line => is_new_point(rim, drawn, line, last))
@@ -45,6 +52,8 @@ spec fn is_new_point(rim: Rim, drawn: [Line], line: Line, last: Line) -> Bool {
 pub fn count_pieces(pegs: Pegs) -> Int {
   claim result == pieces_cut_by(pegs.rim, lines_of(pegs))
   claim result <= most_pieces(pegs.size())
+  claim never panics
+  claim terminates
 
   most_pieces(pegs.size()) - lost_pieces(pegs)
 }
@@ -54,6 +63,9 @@ pub fn lost_pieces(pegs: Pegs) -> Int {
 
   meetings = find_meetings(pegs)
   proof count_is_exact(pegs.rim, lines_of(pegs), meetings)
+  prove lines_of(pegs).size <= most_lines
+  prove meetings.size <= meetings.sum(meeting => cost_of(meeting))
+  prove meetings.sum(meeting => cost_of(meeting)) <= most_pieces(pegs.size()) <= 30000
   meetings.sum(meeting => meeting.cost())
 }
 
@@ -124,7 +136,7 @@ fn lines_between(clockwise: [Int]) -> List<Line> {
 }
 
 fn meetings_of(rim: Rim, lines: [Line]) -> List<Meeting> {
-  proved require is_drawing(rim, lines)
+  proved require is_drawing(rim, lines), lines.size <= most_lines
   claim are_the_meetings(rim, lines, result)
 
   var found = List<Meeting>()

@@ -24,6 +24,12 @@ pub data Line { from: Int, to: Int } where 0 <= from < to < 30
 
 // Lines cross when their ends alternate round the rim. Two that share a peg only touch.
 pub fn Line.crosses(self, other: Line) -> Bool {
+  // The count's own standard uses this, so here it is another way: the other line has one end on
+  // each side of this one.
+  claim result
+    == ([other.from, other.to].any(end => @from < end < @to)
+      and [other.from, other.to].any(end => end < @from or end > @to))
+
   @from < other.from < @to < other.to or other.from < @from < other.to < @to
 }
 
