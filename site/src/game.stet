@@ -68,6 +68,11 @@ pub live meetings = find_meetings(@pegs)
 pub live panes = cut_panes(@pegs)
 pub live near_miss = if @stage == :won { none } else { smallest_sliver(@panes) }
 
+// A peg can go wherever the marker is, and each round is for the puzzle that its heading names.
+tested claim @marker.rim == @pegs.rim
+tested claim @level_round.request.answer.notches == @level.given + @level.missing
+tested claim @commission_round.request == @commission.request
+
 task race {
   run while @stage == :planting and @screen != :gallery and not @is_help_open
   restart on saved.settings.pace

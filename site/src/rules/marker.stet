@@ -34,4 +34,8 @@ pub fn Marker.advance(edit self) {
   @notch = @rim.wrap(@notch + @heading.step)
 }
 
-pub fn Marker.move_to(edit self, notch: Int) { @notch = @rim.wrap(notch) }
+pub fn Marker.move_to(edit self, notch: Int) {
+  claim if @rim.has(notch) { identical(self, Marker { ..old self, notch }) }
+
+  @notch = @rim.wrap(notch)
+}

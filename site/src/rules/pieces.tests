@@ -44,3 +44,13 @@ test "turning or flipping the pegs keeps their count" (rim: Rim, picks: [u8; 9],
   expect pieces(rim, notches.map(notch => rim.wrap(notch + turn))) == pieces(rim, notches)
   expect pieces(rim, notches.map(notch => rim.wrap(-notch))) == pieces(rim, notches)
 }
+
+// The page tells a player to lift a peg as soon as more pieces are lost than the request allows.
+test "another peg never wins back a lost piece" (rim: Rim, picks: [u8; 12]) {
+  var pegs = Pegs(rim)
+  for pick in picks {
+    before = lost_pieces(pegs)
+    _ = pegs.plant(rim.wrap(pick))
+    expect lost_pieces(pegs) >= before
+  }
+}
