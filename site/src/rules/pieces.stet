@@ -123,8 +123,6 @@ fn lines_between(clockwise: [Int]) -> List<Line> {
 
   var lines = List<Line>()
   for i, from in clockwise {
-    invariant lines == joined(clockwise, i, i + 1)
-
     for j, to in clockwise[i + 1..] {
       invariant lines == joined(clockwise, i, i + 1 + j)
 

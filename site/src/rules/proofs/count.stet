@@ -50,18 +50,7 @@ proof fn drawing_wastes(rim: Rim, lines: [Line], count: Int) {
     prove every line in drawn {
       Int(is_new_point(rim, drawn, line, last))
         == Int(line.crosses(last)) - Int(is_wasted(rim, lines, line, last))
-    } by {
-      prove every other in lines {
-        if other.from < line.from { drawn.has(other) }
-      }
-
-      unfold is_wasted(rim, lines, line, last)
     }
-
-    prove drawn.count(line => is_new_point(rim, drawn, line, last))
-      == drawn.sum(line => Int(line.crosses(last)))
-        - drawn.sum(line => Int(is_wasted(rim, lines, line, last)))
-    prove lines[..count][..count - 1] == drawn
   }
 }
 
@@ -85,20 +74,12 @@ proof fn one_meeting_pays(rim: Rim, lines: [Line], meetings: [Meeting], a: Line,
     (is_latecomer(meeting, a) and is_latecomer(meeting, b))
       == (is_wasted(rim, lines, a, b) and meeting.lines == through)
   } by {
-    prove is_whole(rim, lines, meeting)
     if meeting.lines.has(a) and meeting.lines.has(b) {
       same_lines(rim, lines, meeting.lines[0], meeting.lines[1], a, b)
     }
   }
 
-  if is_wasted(rim, lines, a, b) {
-    prove is_listed(through, meetings)
-    count_same(
-      meetings,
-      meeting => is_latecomer(meeting, a) and is_latecomer(meeting, b),
-      meeting => meeting.lines == through,
-    )
-  }
+  if is_wasted(rim, lines, a, b) { prove is_listed(through, meetings) }
 }
 
 proof fn wasted_is_not_first(rim: Rim, lines: [Line], a: Line, b: Line) {
@@ -110,13 +91,6 @@ proof fn wasted_is_not_first(rim: Rim, lines: [Line], a: Line, b: Line) {
   claim if through[0] != a { a.crosses(b) and through.size >= 3 }
 
   filter_in_order(lines, line => goes_through(rim, a, b, line))
-  prove through.has(a) and through.has(b)
-  prove lines.has(through[0]) and goes_through(rim, a, b, through[0])
-  prove every other in lines {
-    if are_concurrent(rim, a, b, other) { through.has(other) }
-  }
-
-  unfold is_wasted(rim, lines, a, b)
 }
 
 proof fn costs_add_up(rim: Rim, lines: [Line], meetings: [Meeting]) {
@@ -134,15 +108,6 @@ proof fn costs_add_up(rim: Rim, lines: [Line], meetings: [Meeting]) {
       (a, b) => count_payers(meetings, a, b),
     )
     pairs_of_latecomers(rim, lines, last)
-    prove meetings.sum(meeting => cost_of(meeting))
-      == rest.sum(meeting => cost_of(meeting)) + cost_of(last)
-  } else {
-    pairs_add(
-      lines,
-      (a, b) => count_payers(meetings, a, b),
-      (a, b) => count_payers(meetings, a, b),
-      (a, b) => count_payers(meetings, a, b),
-    )
   }
 }
 
@@ -160,7 +125,6 @@ proof fn count_latecomers(rim: Rim, lines: [Line], meeting: Meeting) {
   claim lines.count(line => is_latecomer(meeting, line)) == meeting.lines.size - 1
 
   (a, b) = (meeting.lines[0], meeting.lines[1])
-  prove lines.has(a)
   at = lines.find(a) else 0
   count_differs_at(
     lines,

@@ -21,8 +21,6 @@ proof fn meet_decides(rim: Rim, first: Line, second: Line, third: Line, determin
     prove every e in 0..90 { kernel(rim, k - e) == multiplied(rim, [1], 3, k - e) } by {
       kernel_is_the_product(rim, k - e)
     }
-
-    ceva_same(first, second, third, e => kernel(rim, k - e), e => multiplied(rim, [1], 3, k - e))
   }
 
   leftover_tells(rim, first, second, third)
@@ -63,8 +61,6 @@ proof fn multiplied_repeats(rim: Rim, sum: [Int], done: Int, k: Int, j: Int) {
     turn = rim.notches / primes[done - 1]
     multiplied_repeats(rim, sum, done - 1, k, j)
     multiplied_repeats(rim, sum, done - 1, k - turn, j - turn)
-  } else {
-    cases rim
   }
 }
 
@@ -88,7 +84,6 @@ proof fn multiplied_ceva(
     multiplied_ceva(rim, first, second, third, sum, done - 1, k - rim.notches / primes[done - 1])
   } else {
     at = k.floor_mod(rim.notches)
-    prove every e in 0..90 { spike(rim, at - e) == multiplied(rim, [1], 0, k - e) } by { cases rim }
     ceva_same(first, second, third, e => spike(rim, at - e), e => multiplied(rim, [1], 0, k - e))
   }
 }
@@ -105,7 +100,7 @@ spec fn kernel(rim: Rim, k: Int) -> Int {
 }
 
 proof fn kernel_is_the_product(rim: Rim, k: Int) {
-  claim kernel(rim, k) == multiplied(rim, [1], 3, k) by { cases rim }
+  claim kernel(rim, k) == multiplied(rim, [1], 3, k)
 }
 
 // The coefficient of x^k in Ceva's sum times the kernel.
@@ -132,9 +127,7 @@ proof fn leftover_tells(rim: Rim, first: Line, second: Line, third: Line) {
   prove every place in degree(rim)..8 {
     ceva(first, second, third, e => coefficient(rim, e, place)) == 0
   } by {
-    prove every e in 0..90 { coefficient(rim, e, place) == 0 } by {
-      high_places_are_empty(rim, e, place)
-    }
+    prove every e in 0..90 { coefficient(rim, e, place) == 0 }
   }
 
   if every k in 0..rim.notches { leftover(rim, first, second, third, k) == 0 } {
@@ -148,11 +141,6 @@ proof fn independent(rim: Rim, weight: fn(Int) -> Int) {
   claim every place in 0..8 { weight(place) == 0 } by { cases rim }
 }
 
-proof fn high_places_are_empty(rim: Rim, k: Int, place: Int) {
-  require place >= degree(rim)
-  claim coefficient(rim, k, place) == 0
-}
-
 proof fn kernel_obeys(rim: Rim, k: Int) {
   claim obeys(rim, e => kernel(rim, k - e))
 
@@ -164,7 +152,5 @@ proof fn kernel_obeys(rim: Rim, k: Int) {
 }
 
 proof fn kernel_step(rim: Rim, k: Int) {
-  claim kernel(rim, k) == lowered(rim, 0, j => kernel(rim, k - j)) by {
-    cases rim, k.floor_mod(rim.notches)
-  }
+  claim kernel(rim, k) == lowered(rim, 0, j => kernel(rim, k - j))
 }

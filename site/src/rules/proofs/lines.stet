@@ -101,8 +101,6 @@ proof fn joined_counts(pegs: [Int], i: Int, j: Int) {
   if j > i + 1 {
     joined_counts(pegs, i, j - 1)
     joined_crosses(pegs, i, j - 1, i, j - 1)
-    prove count_crossings(joined(pegs, i, j))
-      == count_crossings(joined(pegs, i, j - 1)) + i * (row - 1)
   } else if i > 0 {
     joined_counts(pegs, i - 1, n)
   }

@@ -13,10 +13,11 @@ proof fn same_point(rim: Rim, a: Line, b: Line, c: Line, d: Line, line: Line) {
 
   either_way(rim, a, b, d)
   either_way(rim, a, b, line)
+
+  // Put c in place of a, and then d in place of b.
   if c == b {
     one_line_changes(rim, b, a, d, line)
   } else {
-    either_way(rim, a, b, c)
     one_line_changes(rim, b, a, c, d)
     one_line_changes(rim, b, a, c, line)
     either_way(rim, b, c, d)
@@ -27,8 +28,6 @@ proof fn same_point(rim: Rim, a: Line, b: Line, c: Line, d: Line, line: Line) {
 
 proof fn either_way(rim: Rim, a: Line, b: Line, line: Line) {
   claim goes_through(rim, a, b, line) == goes_through(rim, b, a, line)
-
-  exact.meeting_is_mutual(rim, a, b, line)
 }
 
 proof fn one_line_changes(rim: Rim, a: Line, b: Line, c: Line, line: Line) {
@@ -39,7 +38,6 @@ proof fn one_line_changes(rim: Rim, a: Line, b: Line, c: Line, line: Line) {
   exact.meeting_is_mutual(rim, a, b, c)
   if c != b and line != a and line != b and line != c {
     if are_concurrent(rim, a, b, line) { exact.meet_at_one_point(rim, a, b, c, line) }
-    if are_concurrent(rim, a, c, line) { exact.meet_at_one_point(rim, a, c, b, line) }
   }
 }
 
@@ -51,7 +49,6 @@ proof fn same_lines(rim: Rim, lines: [Line], a: Line, b: Line, c: Line, d: Line)
     lines.has(d),
     lines_through(rim, lines, a, b) == lines_through(rim, lines, c, d)
 
-  same_point(rim, a, b, c, d, a)
   prove every line in lines {
     goes_through(rim, a, b, line) == goes_through(rim, c, d, line)
   } by {
@@ -148,7 +145,6 @@ proof fn each_is_found_once(rim: Rim, lines: [Line], found: [Meeting], a: Line, 
     filter_in_order(lines, line => goes_through(rim, a, b, line))
     prove is_before(through[0], through[1])
     same_lines(rim, lines, a, b, through[0], through[1])
-    prove leads(rim, lines, through[0], through[1])
     p = lines.find(through[0]) else 0
     q = lines.find(through[1]) else 0
     prove p < q and lines[p] == through[0] and lines[q] == through[1]

@@ -5,20 +5,6 @@ part of exact
 pub proof fn meeting_is_mutual(rim: Rim, first: Line, second: Line, third: Line) {
   claim are_concurrent(rim, first, second, third) == are_concurrent(rim, second, first, third)
   claim are_concurrent(rim, first, second, third) == are_concurrent(rim, first, third, second)
-
-  prove every place in 0..8 {
-    ceva(first, second, third, k => coefficient(rim, k, place))
-        == -ceva(second, first, third, k => coefficient(rim, k, place))
-      and ceva(first, second, third, k => coefficient(rim, k, place))
-        == -ceva(first, third, second, k => coefficient(rim, k, place))
-  } by {
-    swapping_negates(first, second, third, k => coefficient(rim, k, place))
-  }
-}
-
-proof fn swapping_negates(first: Line, second: Line, third: Line, power: fn(Int) -> Int) {
-  claim ceva(first, second, third, power) == -ceva(second, first, third, power)
-  claim ceva(first, second, third, power) == -ceva(first, third, second, power)
 }
 
 // Two lines that both go through the crossing of `first` and `second` meet each other there.
@@ -41,7 +27,7 @@ proof fn ceva_carries_over(rim: Rim, first: Line, second: Line, third: Line, fou
   claim ceva_is_zero(rim, first, third, fourth)
 
   turn = (ends(first) - ends(second)).floor_mod(rim.notches)
-  prove turn > 0 by { cases rim }
+  prove turn > 0
   prove every k in 0..rim.notches {
     leftover(rim, first, third, fourth, k)
       == leftover(rim, first, third, fourth, (k + turn).floor_mod(rim.notches))
@@ -76,6 +62,8 @@ proof fn leftover_turns(rim: Rim, first: Line, second: Line, third: Line, fourth
   nothing_is_left(rim, first, second, third, k + ends(first) - ends(fourth))
   nothing_is_left(rim, first, second, fourth, k)
   nothing_is_left(rim, first, second, fourth, k + ends(first) - ends(third))
+
+  // Those four are zero, and this ties them to the two in the claim.
   three_sums(first, second, third, fourth, k, j => kernel(rim, j))
 }
 
@@ -98,9 +86,7 @@ proof fn leftover_repeats(rim: Rim, first: Line, second: Line, third: Line, k: I
   require (k - j).floor_mod(rim.notches) == 0
   claim leftover(rim, first, second, third, k) == leftover(rim, first, second, third, j)
 
-  prove every e in 0..90 { kernel(rim, k - e) == kernel(rim, j - e) } by { cases rim }
-
-  ceva_same(first, second, third, e => kernel(rim, k - e), e => kernel(rim, j - e))
+  prove every e in 0..90 { kernel(rim, k - e) == kernel(rim, j - e) }
 }
 
 // The values add up to zero round the diameter, the triangle and any pentagon that start at k.
@@ -143,8 +129,7 @@ proof fn only_zero_repeats(rim: Rim, turn: Int, value: fn(Int) -> Int) {
     only_zero_repeats(rim, n % turn, value)
   } else {
     side = if (n / 2) % turn == 0 { n / 2 } else if (n / 3) % turn == 0 { n / 3 } else { 6 }
-    prove side % turn == 0 and (side == n / 2 or side == n / 3 or n == 30) by { cases rim, turn }
-    multiples_repeat(rim, turn, side, value)
+    prove side % turn == 0 and (side == n / 2 or side == n / 3 or n == 30)
     prove every k in 0..n { value(k) == 0 } by { polygon_is_zero(rim, side, k, value) }
   }
 }
@@ -176,9 +161,7 @@ proof fn rest_repeats(rim: Rim, turn: Int, value: fn(Int) -> Int) {
 
 proof fn wraps_once(rim: Rim, k: Int, turn: Int) {
   claim (k.floor_mod(rim.notches) + turn).floor_mod(rim.notches)
-      == (k + turn).floor_mod(rim.notches) by {
-    cases rim
-  }
+    == (k + turn).floor_mod(rim.notches)
 }
 
 proof fn multiples_repeat(rim: Rim, turn: Int, multiple: Int, value: fn(Int) -> Int) {

@@ -55,9 +55,6 @@ proof fn expand(rim: Rim, k: Int, power: fn(Int) -> Int) {
     }
 
     expanded_obeys(rim, k, power)
-  } else {
-    unfold expanded(rim, k, power)
-    cases k
   }
 }
 

@@ -50,15 +50,9 @@ proof fn single_is_positive(n: Int, y: Int, z: Int, sin: fn(Int) -> Int) {
 
   if y + z > n {
     single_is_positive(n, n - y, n - z, sin)
-    triple_reflects(n, y, z, 1, sin)
   } else if y > 1 and z > 1 {
     single_is_positive(n, y - 1, z - 1, sin)
   }
-}
-
-proof fn triple_reflects(n: Int, x: Int, y: Int, z: Int, sin: fn(Int) -> Int) {
-  require is_like_sine(n, sin), n <= 30, 0 < x < n, 0 < y < n, 0 < z < n
-  claim triple(x, y, z, sin) == triple(n - x, n - y, z, sin)
 }
 
 // triple(x, y, z) is triple(x - 1, y - 1, z) + triple(1, x + y - 1, z).
@@ -69,7 +63,6 @@ proof fn triple_is_positive(n: Int, x: Int, y: Int, z: Int, sin: fn(Int) -> Int)
 
   if x + y > n {
     triple_is_positive(n, n - x, n - y, z, sin)
-    triple_reflects(n, x, y, z, sin)
   } else {
     single_is_positive(n, x + y - 1, z, sin)
     if x > 1 and y > 1 { triple_is_positive(n, x - 1, y - 1, z, sin) }
@@ -83,7 +76,6 @@ proof fn triple_has_the_sign(n: Int, x: Int, y: Int, z: Int, sin: fn(Int) -> Int
   claim sign(triple(x, y, z, sin)) == sign(x) * sign(y) * sign(z)
 
   if x != 0 and y != 0 and z != 0 { triple_is_positive(n, x.abs(), y.abs(), z.abs(), sin) }
-  cases sign(x), sign(y), sign(z)
 }
 
 proof fn sides_are_a_triple(
@@ -102,6 +94,7 @@ proof fn sides_are_a_triple(
   claim sign(sides(a, b, c, d, e, f, k => sin(2 * k - total)))
     == -sign(a - b) * sign(c - d) * sign(e - f)
 
+  // Each factor is the sine of half the arc between its two notches.
   prove sides(a, b, c, d, e, f, k => sin(2 * k - total)) == -2 * triple(a - b, c - d, e - f, sin)
 
   triple_has_the_sign(n, a - b, c - d, e - f, sin)
@@ -124,11 +117,6 @@ proof fn apart_sum_is_not_zero(
   (a, d) = (first.from, first.to)
   (b, e) = if a < second.from { (second.from, second.to) } else { (second.to, second.from) }
   (c, f) = if a < third.from { (third.from, third.to) } else { (third.to, third.from) }
-  prove ceva(first, second, third, k => sin(2 * k - total))
-      == sides(a, b, c, d, e, f, k => sin(2 * k - total))
-        + sides(b, c, d, e, f, a, k => sin(2 * k - total)) by {
-    cases a < second.from, a < third.from
-  }
 
   sides_are_a_triple(n, a, b, c, d, e, f, total, sin)
   sides_are_a_triple(n, b, c, d, e, f, a, total, sin)
