@@ -18,32 +18,57 @@ It's written in Stet, and needs Node 22.15 or later. Stet's pages are experiment
 
 ## The rules that it keeps
 
-**Counts are exact, and lines that merely pass close never meet.** Whether three lines meet is decided in whole numbers, with no tolerance, as [exact.stet](site/src/rules/exact.stet) explains. When lines nearly meet, a loupe shows the sliver between them. This rule is tested, and isn't proved:
+**Counts are exact, and lines that merely pass close never meet.** Whether three lines meet is decided in whole numbers, with no tolerance, as [exact.stet](site/src/rules/exact.stet) explains. These are proved for any pegs on any rim:
 
-- Every three lines that cross each other, on every rim, are compared with Ceva's theorem.
+- Every two pegs are joined by one line.
+- Three lines meet just when they cross each other and Ceva's condition holds exactly, as [ceva.stet](site/src/rules/ceva.stet) states it.
+- Every point where three or more lines meet is found once, with all its lines, and no other point is.
+- The count is what you get by drawing the lines one at a time, where each adds one piece, and one more for each different point at which it crosses earlier ones.
+- Counting always ends, and never panics.
+
+The prover knows no geometry, so those proofs take three things from the textbooks: Ceva's theorem, each rim's cyclotomic polynomial, and that drawing a line adds that many pieces. Tests check them from outside:
+
+- Every three lines that cross each other, on every rim, are compared with Ceva's theorem in floating point.
 - Regular polygons of up to 30 pegs are compared with their published counts.
 - The count is compared with the number of panes that the drawing cuts by another method. That covers every arrangement on the 12-notch rim, and random ones on the others.
 
-**Every request comes from an arrangement that the page has built.** It's proved that a request's total is the page's count for the arrangement that it holds, and that pegs in those notches win, in any order. It's also proved that a round is won just when all its pegs are in and the count equals the total, so any other arrangement with that count wins too.
+**Every request comes from an arrangement that the page has built.** It's proved that a request's total is the count of the arrangement that it holds, and that pegs in those notches win, in any order. It's also proved that a round is won just when all its pegs are in and the count equals the total, so any other arrangement with that count wins too.
 
 **A notch holds only one peg.** It's proved that no circle has two pegs in a notch, and that a round accepts a peg exactly when the notch is free and the player has one left.
 
-These are proved as well:
+These are proved of play:
 
-- A round's given pegs never move, and a lift takes out only the newest peg.
-- A hint is always at a notch of the request's arrangement.
+- A round's given pegs never move. Until it's won, the player's newest peg can be lifted, and a lift changes no other peg and no hint.
+- A hint is at a notch of the request's arrangement that has no peg or hint yet. There's one to take whenever there's such a notch and the round isn't won, and taking it moves no peg.
+- A round starts with three stars. A lift leaves two at most, a hint leaves one, planting costs none, and no move wins one back. No move changes a round that's won.
+- The studio accepts a peg in any free notch until it's glazed, and never has more than twelve.
 - The marker is always at a notch, and each step takes it to the very next one.
-- Recording a win never lowers any level's stars.
 
-A saved window is counted again each time that it's read, and is ignored unless it makes its level's total.
+These are proved of what's saved:
 
-The proofs are about the functions in site/src/rules, and don't rule out a panic. The rest is only tested: the drawing, the controls and their timing, saving, and that an endless commission's clue is true. Every level is won through the page in a test. The wording of the levels' clues was checked by hand, and nothing tests what the chimes sound like.
+- A saved window counts as finished just when it has the level's number of pegs, in different notches of the level's rim, has all the given pegs, and makes the total. So the pegs of a round that was won always count.
+- Recording a win gives its level the better of the new stars and those that it had, and touches nothing else. A saved window that doesn't count has no stars to pass on.
+- Recording a commission brings the number that are finished up to its own, and never lowers it.
+
+The proofs are about the functions in site/src/rules. Apart from the count's, they're about calls that return, and don't rule out a panic. That a level or a commission repeats no notch, and leaves a peg to plant, is checked each time that it's built.
+
+The rest is only tested:
+
+- The drawing, the loupe that shows the sliver where lines nearly meet, and the controls and their timing.
+- That the page passes the rules the right things, such as the round that was just won. Every level is won through the page in a test, and after each event the tests check that the marker is on the right rim and that each round is for the right puzzle.
+- Saving, in one tab or two, and that what the first version saved still reads back. A browser doesn't lock its storage, so if two tabs save within a few milliseconds, one save may be lost. Nothing checks that saved stars were really earned.
+- That a commission is the same for everyone. The first thousand and one far beyond are compared with a record of what they were, and Commission 12 is read back from the page.
+- That each level's clue is true. [clues.tests](site/src/rules/clues.tests) quotes it, and checks the symmetry, the numbers and any promise that there's only one answer. A commission's clue is checked for the first thousand, and for random numbers.
+- That another peg never wins back a lost piece, which is why the page can say early that too many lines meet.
+
+Nothing tests what the chimes sound like.
 
 ## The code
 
 | In site/src | What it has |
 |-|-|
 | rules/ | Pegs, counting, requests, rounds, levels and progress, with their claims |
+| rules/proofs/ | The proof that the count is exact. None of it runs, and you needn't read it to see what's claimed |
 | drawing/ | Positions, panes and colors. It uses floats, and no count depends on it |
 | game.stet, saved.stet | The state, and the moves that change it |
 | chimes.stet, speaker.stet | The sound |

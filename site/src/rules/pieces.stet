@@ -63,6 +63,8 @@ pub fn lost_pieces(pegs: Pegs) -> Int {
 
   meetings = find_meetings(pegs)
   proof count_is_exact(pegs.rim, lines_of(pegs), meetings)
+
+  // These show that the sum can't overflow.
   prove lines_of(pegs).size <= most_lines
   prove meetings.size <= meetings.sum(meeting => cost_of(meeting))
   prove meetings.sum(meeting => cost_of(meeting)) <= most_pieces(pegs.size()) <= 30000
