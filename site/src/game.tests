@@ -1,8 +1,10 @@
+import json
 import test_tabs { css, wait }
 import ./playing {
-  Silence, go_on, marker_notch, marker_notch, number, open_game, open_game_after, open_second_level,
-  plant_at, status_of, text_of,
+  Silence, go_on, marker_notch, number, open_game, open_game_after, open_second_level, plant_at,
+  status_of, text_of,
 }
+import ./rules/progress { Progress }
 import ./speaker { Speaker }
 
 with test_tabs, Speaker = Silence {}
@@ -157,13 +159,15 @@ test "a level and a commission each keep their own pegs, and the marker fits the
   expect tab.count(css(".hint")) == 1
 }
 
-test "every level can be won on the page, and shows as many panes as it asked for" {
+test "every level can be won on the page, shows as many panes as it asked for, and is saved" {
   set_time_limit(2m)
   index = each(0..31)
   tab = open_game_after(index)
   wanted = text_of(tab, "#wanted")
   plant_at(tab, levels[index].missing)
   expect text_of(tab, "h2") == levels[index].name and "{tab.count(css(".pane"))}" == wanted
+  progress = json.decode<Progress>(tab.stored(:local, "thirty-one-slices.progress") else "")
+  expect progress.finished(levels[index])?.stars == 3
 }
 
 test "the game goes on when the browser has no room to save" {
@@ -174,4 +178,27 @@ test "the game goes on when the browser has no room to save" {
   tab.click("By hand")
   wait(1s)
   expect text_of(tab, "h2") == "The Surprise" and marker_notch(tab) == 0
+}
+
+test "a tab that hasn't heard of another's saves doesn't undo them" {
+  tab = open_game()
+  elsewhere = `{"commissions":4,"wins":{"Honeycomb":{"notches":[0,2,4,6,8,10],"stars":2}}}`
+  tab.store(:local, "thirty-one-slices.progress", elsewhere, is_heard: false)
+  plant_at(tab, [0, 1, 2, 3, 4])
+  tab.reload()
+  tab.click("Endless")
+  expect text_of(tab, "h2") == "Commission 5"
+  tab.click("Gallery")
+  expect text_of(tab, "#star-total") == "5 of 93 stars"
+}
+
+test "a window that couldn't be saved is saved with the next, once there's room" {
+  tab = open_game()
+  tab.set_storage_full(true)
+  plant_at(tab, [0, 1, 2, 3, 4])
+  tab.set_storage_full(false)
+  go_on(tab)
+  plant_at(tab, [6])
+  tab.reload()
+  expect text_of(tab, "h2") == "Honeycomb"
 }

@@ -1,6 +1,6 @@
 // Helpers that play the game through the page, as a person would.
 import json
-import test_tabs { BrowserTab, css, open_tab, wait }
+import test_tabs { BrowserTab, css, open_blank_tab, wait }
 import ./rules/levels { levels }
 import ./rules/progress { Progress, Win }
 import ./speaker { Speaker }
@@ -11,11 +11,8 @@ pub Silence is Speaker {
   fn play(self, _pitch: F64, _delay: F64, _length: F64) {}
 }
 
-pub fn open_game() -> BrowserTab {
-  tab = open_tab("/")
-  if tab.is_visible("Let's play") { tab.click("Let's play") }
-  tab
-}
+// Opens the game for someone who has read the help.
+pub fn open_game() -> BrowserTab { open_game_with(none) }
 
 // Opens the game for someone who has already won the first `count` levels.
 pub fn open_game_after(count: Int) -> BrowserTab {
@@ -24,9 +21,17 @@ pub fn open_game_after(count: Int) -> BrowserTab {
     progress.record(level, Win { notches: level.given + level.missing, stars: 3 })
   }
 
-  tab = open_game()
-  tab.store(:local, "thirty-one-slices.progress", json.encode(progress))
-  tab.reload()
+  open_game_with(progress)
+}
+
+fn open_game_with(progress: Progress?) -> BrowserTab {
+  tab = open_blank_tab()
+  tab.store(:local, "thirty-one-slices.settings", `{"has_read_help":true}`)
+  if progress is some(saved) {
+    tab.store(:local, "thirty-one-slices.progress", json.encode(saved))
+  }
+
+  tab.visit("/")
   tab
 }
 

@@ -16,6 +16,13 @@ test "the gallery shows the player's own windows, and adds up their stars" {
   expect tab.name_of(css(".chapter-porch .tile:nth-child(4) .stars")) == "1 of 3 stars"
 }
 
+test "the last window lights the last of the emblem's slices" {
+  set_time_limit(2m)
+  tab = open_game_after(31)
+  tab.click("Gallery")
+  expect text_of(tab, "h2") == "31 of 31 windows" and tab.count(css(".emblem .lit .pane")) == 31
+}
+
 test "a visit to the gallery leaves the round as it was" {
   tab = open_game()
   plant_at(tab, [2])
