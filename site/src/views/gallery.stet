@@ -50,7 +50,7 @@ view Summary(windows: [Finished?]) {
 
 // Six pegs make a slice for each level, and the last level has the one in the middle.
 view Emblem(windows: [Finished?]) {
-  pegs = Pegs.at(:eighteen, [1, 5, 7, 11, 13, 17]) else return
+  pegs = Pegs.at(:eighteen, [1, 5, 7, 11, 13, 17]) else panic("the emblem repeats a notch")
   slices = cut_panes(pegs).sorted_by(pane => -pane.depth)
   lit = List.filled_by(slices.size, i => i).filter(i => windows[i] is not none).map(i => slices[i])
 

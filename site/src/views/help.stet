@@ -44,7 +44,7 @@ pub view Help(on.close) {
 }
 
 view Example(notches: [Int], number: Int) {
-  pegs = Pegs.at(:thirty, notches) else return
+  pegs = Pegs.at(:thirty, notches) else panic("an example repeats a notch")
 
   <figure>
     <Miniature pegs={pegs} scheme={scheme_for(number)}/>
