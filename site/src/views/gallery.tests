@@ -86,3 +86,10 @@ test "a tile has the player's pegs if it's finished, and doesn't give the answer
   // Five given pegs make ten lines.
   expect leading(tab, 5).bytes.count(byte => byte == 'M') == 10
 }
+
+test "a double click on a tile opens its level, and plants no peg" {
+  tab = open_game()
+  tab.click("Gallery")
+  tab.double_click(css(".tile", showing: "Pinwheel"))
+  expect text_of(tab, "h2") == "Pinwheel" and tab.count(css(".peg:not(.given)")) == 0
+}
