@@ -85,7 +85,7 @@ task race {
 }
 
 pub fn plant() {
-  if @stage != :planting { return }
+  if @stage != :planting or settle.running { return }
   notch = @marker.notch
   @was_refused = @pegs.has(notch)
   if @was_refused { return chimes.refused() }
@@ -132,8 +132,8 @@ pub fn press() {
   settle(double_press_time)
 }
 
-// The button rests whenever its meaning changes, so that a stray second press can't sweep a result
-// away, or plant a peg in the next circle.
+// The button and the circle rest whenever they come into view or their meaning changes, so that a
+// stray second press can't sweep a result away, or plant a peg in the next circle.
 action settle(time: Duration) {
   restart if running
 
@@ -169,6 +169,7 @@ pub fn open_help() { @is_help_open = true }
 pub fn close_help() {
   @is_help_open = false
   saved.mark_help_read()
+  settle(double_press_time)
 }
 
 pub fn show(screen: Screen) {
@@ -182,6 +183,7 @@ pub fn open_level(index: Int) {
   @level_index = index
   @level_round = Round(levels[index].request())
   begin(:levels)
+  settle(double_press_time)
 }
 
 fn open_next_level() {

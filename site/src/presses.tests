@@ -33,8 +33,9 @@ fn approach(way: WayIn) -> (BrowserTab, Text) {
 
 // The point is in the window, so whatever has moved there gets the touch.
 fn touch(tab: BrowserTab, x: F64, y: F64, length: Duration) {
-  page = tab.bounding_box(css(".page"))
-  tab.finger_down(css(".page"), x - page.x, y - page.y)
+  surface = css(if tab.count(css("dialog")) > 0 { "dialog" } else { ".page" })
+  box = tab.bounding_box(surface)
+  tab.finger_down(surface, x - box.x, y - box.y)
   wait(length)
   tab.finger_up()
 }
