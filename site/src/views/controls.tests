@@ -1,6 +1,7 @@
 import test_tabs { css, wait }
 import ../playing {
-  Silence, go_on, marker_notch, number, open_game, plant_at, text_of, wait_for_notch,
+  Silence, go_on, marker_notch, number, open_game, open_game_after, plant_at, text_of,
+  wait_for_notch,
 }
 import ../speaker { Speaker }
 
@@ -103,4 +104,14 @@ test "holding Enter on the button plants just one peg" {
   wait(1s)
   tab.key_repeat("enter")
   expect tab.count(css(".peg")) == 1
+}
+
+test "on a phone, a tap on Next window doesn't also take a hint" {
+  tab = open_game_after(10)
+  tab.resize(375, 667)
+  plant_at(tab, [15])
+  wait(1s)
+  tab.finger_down("Next window", 40.0, 48.0)
+  tab.finger_up()
+  expect text_of(tab, "h2") == "Scallop" and tab.name_of(css(".stars")) == "3 of 3 stars"
 }
