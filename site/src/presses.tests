@@ -1,6 +1,6 @@
 // A press can change what's under the pointer. These tests check that it still makes just one move.
 import test_tabs { BrowserTab, css, wait }
-import ./playing { Silence, open_game_after, plant_at, status_of, text_of }
+import ./playing { Silence, open_game_after, plant_at, status_of, text_of, wait_for_notch }
 import ./speaker { Speaker }
 
 with test_tabs, Speaker = Silence {}
@@ -68,4 +68,43 @@ test "a double press on the way into a circle makes no move there, and the next 
   expect_untouched(tab)
   plant_at(tab, [1])
   expect status_of(tab) == "1 peg left to plant."
+}
+
+// At each of these, a press on the main button takes away a line of text, so the controls move up.
+table Shift   | heading: Str | status: Str                           | stars: Int {
+  next_window | "Scallop"    | "2 pegs left to plant."               | 3
+  lift        | "Lopsided"   | "1 peg left to plant."                | 2
+  win         | "Lopsided"   | "Exactly 30. The window is finished!" | 1
+}
+
+fn approach_on_phone(shift: Shift) -> BrowserTab {
+  tab = open_game_after(10)
+  tab.resize(if shift == :next_window { 375 } else { 300 }, 700)
+  match shift {
+    :next_window => plant_at(tab, [15])
+    :lift => plant_at(tab, [1])
+    :win => tab.press("h")
+  }
+
+  if shift == :win { wait_for_notch(tab, 15) } else { wait(1s) }
+  tab
+}
+
+test "a quick, slow or double tap at the main button's edge makes its move and no other" {
+  set_time_limit(2m)
+  shift = each(Shift.all)
+  (across, taps, length) = each((0.2, 1, 60ms), (0.9, 1, 450ms), (0.2, 2, 60ms))
+  tab = approach_on_phone(shift)
+  box = tab.bounding_box(css("#main-button"))
+  for _ in 0..taps {
+    touch(tab, box.x + across * box.width, box.y + box.height - 4.0, length)
+    wait(120ms)
+  }
+
+  expect text_of(tab, "h2") == shift.heading and status_of(tab) == shift.status
+  expect tab.name_of(css(".stars")) == "{shift.stars} of 3 stars"
+  expect text_of(tab, "[aria-pressed=true]") == "Brisk"
+
+  // Without this, a change of layout could leave the test with nothing to find.
+  expect tab.bounding_box(css("#main-button")).y < box.y - 10.0
 }
