@@ -14,7 +14,7 @@ import ./rules/sketch { Sketch }
 import ./saved
 
 const result_time = 700ms
-const double_press_time = 300ms
+pub const double_press_time = 300ms
 
 pub table Screen | title: Str {
   levels         | "Play"

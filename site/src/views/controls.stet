@@ -70,7 +70,7 @@ pub view Controls() {
     </SteerButton>
     <MainButton/>
     <SteerButton heading={:clockwise} label="Clockwise"><Icon name={icons.rotate_cw}/></SteerButton>
-    <div class="aids">
+    <div class="aids" class.shielded={shield_aids.running}>
       if game.screen == :levels and game.stage == :won {
         <button class="ghost" on.click={play_again()}>
           <Icon name={icons.repeat}/>"Play again"
@@ -83,6 +83,14 @@ pub view Controls() {
   </section>
 }
 
+// A move can add or remove a line of text, and so put one of the aids under the finger that made
+// it. So the main button cancels that tap's click, and the aids wait out a second tap.
+action shield_aids() {
+  restart if running
+
+  await sleep(game.double_press_time)
+}
+
 // By the time that a click ends, the marker may have moved on, so a pointer acts as it goes down.
 // A click that has no count came from the keyboard or a screen reader.
 view MainButton() {
@@ -90,6 +98,10 @@ view MainButton() {
     id="main-button"
     class="primary"
     on.pointerdown={if event.button == 0 { game.press() }}
+    on.touchend={
+      event.prevent_default()
+      shield_aids()
+    }
     on.click={if event.click_count == 0 { game.press() }}
     on.keydown.enter={if event.repeat { event.prevent_default() }}
   >

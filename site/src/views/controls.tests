@@ -106,7 +106,7 @@ test "holding Enter on the button plants just one peg" {
   expect tab.count(css(".peg")) == 1
 }
 
-test "on a phone, a tap on Next window doesn't also take a hint" {
+test "on a phone, a tap on Next window doesn't also take a hint, and a later tap on Hint does" {
   tab = open_game_after(10)
   tab.resize(375, 667)
   plant_at(tab, [15])
@@ -114,4 +114,7 @@ test "on a phone, a tap on Next window doesn't also take a hint" {
   tab.finger_down("Next window", 40.0, 48.0)
   tab.finger_up()
   expect text_of(tab, "h2") == "Scallop" and tab.name_of(css(".stars")) == "3 of 3 stars"
+  wait(300ms)
+  tab.tap("Hint")
+  expect tab.name_of(css(".stars")) == "1 of 3 stars"
 }
