@@ -28,6 +28,13 @@ test "a second press at one notch plants nothing, and says why" {
   expect status_of(tab) == "3 pegs left to plant."
 }
 
+test "a hint is explained even if the press before it was refused" {
+  tab = open_game()
+  plant_at(tab, [2, 2])
+  tab.click("Hint")
+  expect status_of(tab) == "A dashed ring marks a notch in one answer."
+}
+
 test "a miss says how far off it is, and a lift gives another try" {
   tab = open_second_level()
   expect tab.is_disabled("Lift")
