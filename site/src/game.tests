@@ -35,6 +35,29 @@ test "a hint is explained even if the press before it was refused" {
   expect status_of(tab) == "A dashed ring marks a notch in one answer."
 }
 
+test "after any move, the page says what it would have if no press had been refused" {
+  (place, button) = each(
+    ("Play", "Lift"),
+    ("Play", "Hint"),
+    ("Play", "Endless"),
+    ("Studio", "Lift"),
+    ("Studio", "Glaze"),
+    ("Studio", "12 notches"),
+  )
+
+  var statuses = List<Text>()
+  for (browser, notches) in [("steady", [5].list()), ("clumsy", [5, 5].list())] {
+    tab = open_game(browser: browser)
+    tab.click(place)
+    plant_at(tab, notches)
+    expect (status_of(tab) == "That notch already has a peg.") == (browser == "clumsy")
+    tab.click(button)
+    statuses.push(status_of(tab))
+  }
+
+  expect statuses[0] == statuses[1]
+}
+
 test "a miss says how far off it is, and a lift gives another try" {
   tab = open_second_level()
   expect tab.is_disabled("Lift")

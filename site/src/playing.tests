@@ -12,7 +12,7 @@ pub Silence is Speaker {
 }
 
 // Opens the game for someone who has read the help.
-pub fn open_game() -> BrowserTab { open_game_with(none) }
+pub fn open_game(browser: Str = "tab") -> BrowserTab { open_game_with(none, browser) }
 
 // Opens the game for someone who has already won the first `count` levels.
 pub fn open_game_after(count: Int) -> BrowserTab {
@@ -21,11 +21,11 @@ pub fn open_game_after(count: Int) -> BrowserTab {
     progress.record(level, Win { notches: level.given + level.missing, stars: 3 })
   }
 
-  open_game_with(progress)
+  open_game_with(progress, "tab")
 }
 
-fn open_game_with(progress: Progress?) -> BrowserTab {
-  tab = open_blank_tab()
+fn open_game_with(progress: Progress?, browser: Str) -> BrowserTab {
+  tab = open_blank_tab(browser: browser)
   tab.store(:local, "thirty-one-slices.settings", `{"has_read_help":true}`)
   if progress is some(saved) {
     tab.store(:local, "thirty-one-slices.progress", json.encode(saved))
