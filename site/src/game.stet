@@ -146,7 +146,10 @@ pub fn lift() {
   settle.stop()
 }
 
-pub fn take_hint() { change_round(round => round.take_hint()) }
+pub fn take_hint() {
+  change_round(round => round.take_hint())
+  @was_refused = false
+}
 
 pub fn toggle_glaze() {
   @sketch.toggle_glaze()
