@@ -94,6 +94,36 @@ test "a hint says so if a peg has to come out before its ring will help" {
   expect status_of(tab) == "A dashed ring marks a notch in one answer."
 }
 
+test "a player who takes hints and does as they're told wins, and never misses" (picks: [u8; 3]) {
+  set_time_limit(2m)
+  index = [3, 7, 12, 14][picks[0] % 4]
+  (missing, rim) = (levels[index].missing, levels[index].chapter.rim)
+  free = rim.all_notches().filter(notch => not levels[index].given.has(notch))
+  var own = List<Int>(), rings = List<Int>()
+  for pick in picks[1..missing.size] {
+    if not own.has(free[pick % free.size]) { own.push(free[pick % free.size]) }
+  }
+
+  tab = open_game_after(index)
+  plant_at(tab, own)
+  for _ in 0..4 * missing.size {
+    status = status_of(tab)
+    expect not status.starts_with("That's ")
+    if status.ends_with("Lift a peg.") {
+      tab.click("Lift")
+      _ = own.pop()
+    } else if rings.first_where(notch => not own.has(notch)) is some(ring) {
+      plant_at(tab, [ring])
+      own.push(ring)
+    } else if missing.first_where(notch => not own.has(notch)) is some(next) {
+      tab.click("Hint")
+      rings.push(next)
+    }
+  }
+
+  expect status_of(tab).ends_with("The window is finished!")
+}
+
 test "a hinted round is saved with one star, even if a peg is lifted after the hint" {
   tab = open_game_after(2)
   tab.click("Hint")
