@@ -108,6 +108,13 @@ pub fn Round.take_hint(edit self) {
   if @next_hint() is some(notch) { @hints.push(notch) }
 }
 
+// Hints are for the request's own answer, so they may not suit a player who has begun another.
+pub fn Round.follows_answer(self) -> Bool {
+  claim result == every notch in @pegs.notches { @request.answer.notches.has(notch) }
+
+  @pegs.notches.all(notch => @request.answer.has(notch))
+}
+
 // What the round earns if it's won.
 pub fn Round.stars(self) -> Stars {
   claim (result == 1) == (@hints.size > 0)
@@ -122,4 +129,18 @@ pub proof fn the_answer_wins(round: Round) {
   claim if round.stage() returns stage { stage == :won }
 
   prove round.pegs.clockwise() == round.request.answer.clockwise()
+}
+
+// So a player who keeps to the answer, as the hints do, can't miss.
+pub proof fn following_never_misses(round: Round) {
+  require round.follows_answer()
+  claim if round.stage() returns stage { stage != :missed }
+
+  (pegs, answer) = (round.pegs.notches, round.request.answer.notches)
+  if pegs.size == answer.size {
+    pigeonhole(pegs, notch => notch, answer)
+    prove every notch: Int { pegs.has(notch) == answer.has(notch) }
+    prove every notch: Int { pegs.count_of(notch) == answer.count_of(notch) }
+    the_answer_wins(round)
+  }
 }

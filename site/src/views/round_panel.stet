@@ -33,10 +33,11 @@ pub view RoundPanel(round: Round) {
 
 fn status(round: Round, has_lost_too_many: Bool) -> Text {
   extra = game.pieces - round.request.pieces
+  has_ring = round.hints.any(notch => not round.pegs.has(notch))
   match game.stage {
     :planting if has_lost_too_many => "Too many lines meet already. Lift a peg."
-    :planting if round.hints.any(notch => not round.pegs.has(notch)) =>
-      "A dashed ring marks a notch in one answer."
+    :planting if has_ring and round.follows_answer() => "A dashed ring marks a notch in one answer."
+    :planting if has_ring => "The ring is for another answer. Lift a peg."
     :planting => "{round.pegs_left().with_noun("peg", "pegs")} left to plant."
     :missed if extra > 0 => "That's {extra} too many. More lines have to meet."
     :missed => "That's {-extra} too few. Fewer lines have to meet."
