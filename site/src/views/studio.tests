@@ -35,3 +35,22 @@ test "a twelfth peg glazes the studio's circle, and a lift opens it again" {
   tab.click("Gallery")
   expect text_of(tab, "h2") == "0 of 31 windows"
 }
+
+test "a studio window outlasts a reload, a look at another rim, and a press too many" {
+  tab = open_game()
+  tab.click("Studio")
+  plant_at(tab, [0, 3, 6, 9, 12, 15])
+  tab.click("Glaze")
+  match each("reload", "rim", "press") {
+    "reload" => tab.reload()
+    "rim" => tab.click("30 notches")
+    else => {
+      go_on(tab)
+      tab.press("escape")
+    }
+  }
+
+  tab.click("Studio")
+  tab.click("24 notches")
+  expect status_of(tab) == "A window of 31 pieces."
+}
