@@ -1,5 +1,5 @@
-import test_tabs { css }
-import ../playing { Silence, go_on, open_game, plant_at, status_of, text_of }
+import test_tabs { css, wait }
+import ../playing { Silence, go_on, marker_notch, open_game, plant_at, status_of, text_of }
 import ../speaker { Speaker }
 
 with test_tabs, Speaker = Silence {}
@@ -53,4 +53,51 @@ test "a studio window outlasts a reload, a look at another rim, and a press too 
   tab.click("Studio")
   tab.click("24 notches")
   expect status_of(tab) == "A window of 31 pieces."
+}
+
+type Move = plant(steps: u8) | lift | glaze | choose(Rim) | reload | look_away
+
+data Circle { notches: List<Int> = [], is_glazed: Bool = false }
+
+test "each rim keeps its pegs until they're lifted, whatever else is done" (moves: [Move; 10]) {
+  set_time_limit(2m)
+  tab = open_game()
+  tab.click("By hand")
+  tab.click("Studio")
+  var circles = Map<Rim, Circle>(), rim = Rim.twenty_four
+  for move in moves {
+    if move is :choose(other) { rim = other }
+    edit circle = circles.get_or_insert(rim, Circle {})
+    match move {
+      :plant(_) if circle.is_glazed => {
+        tab.press("space")
+        tab.press("escape")
+      }
+      :plant(steps) => {
+        for _ in 0..steps % 4 { tab.press("right") }
+        notch = marker_notch(tab)
+        tab.press("space")
+        if not circle.notches.has(notch) { circle.notches.push(notch) }
+      }
+      :lift => {
+        tab.press("backspace")
+        _ = circle.notches.pop()
+        circle.is_glazed = false
+      }
+      :glaze => {
+        tab.click("Glaze")
+        circle.is_glazed = not circle.is_glazed
+      }
+      :choose(_) => tab.click("{rim.notches} notches")
+      :reload => tab.reload()
+      :look_away => tab.click("Endless")
+    }
+
+    tab.click("Studio")
+    wait(1s)
+    pegs = circle.notches.sorted().map(notch => "{notch + 1}").join(", ")
+    expect tab.name_of(css(".wheel"))
+      == "A circle of {rim.notches} notches. Pegs: {if pegs.is_empty() { "none" } else { pegs }}."
+    expect (tab.count(css(".pane")) > 0) == circle.is_glazed
+  }
 }
