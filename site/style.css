@@ -20,6 +20,7 @@ h1, h2, h3, p { margin: 0; }
 h1, h2, h3 { font-family: var(--font-heading); font-weight: 400; }
 
 .page { isolation: isolate; display: flex; flex-direction: column; min-height: 100dvh; max-width: 82rem; margin-inline: auto; padding: 0 clamp(0.75rem, 3vw, 2rem); background: none; }
+.shielded :is(.aids, dialog) button { pointer-events: none; }
 .masthead { display: flex; flex-wrap: wrap; align-items: center; gap: 0 1rem; padding-block: 0.75rem; }
 .masthead h1 { margin-inline-end: auto; color: var(--gold); font-size: 1.45rem; font-weight: 400; }
 .masthead nav { display: flex; gap: 0.15rem; }

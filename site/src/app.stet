@@ -1,4 +1,5 @@
 import icons { Icon }
+import widgets/dialog
 import widgets/floating
 import widgets/tooltips
 import ./game { Screen }
@@ -15,6 +16,7 @@ with Speaker = WebAudio {}
 view Page() {
   <div
     class="page dark"
+    class.shielded={controls.is_shielded}
     role="presentation"
     on.keydown={if game.screen != :gallery { handle_key(event) }}
     on.click={handle_click(event)}
@@ -22,6 +24,7 @@ view Page() {
     <Masthead/>
     if game.screen == :gallery { <Gallery on.choose={play_level(value)}/> } else { <Bench/> }
     if game.is_help_open { <Help on.close={close_help()}/> }
+    <dialog.ConfirmDialog/>
     <GlassStock/>
     <tooltips.Tooltips placement={floating.Placement { side: :top, align: :center }}/>
   </div>

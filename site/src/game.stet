@@ -1,4 +1,5 @@
 // The state of the game, and the moves that change it.
+import widgets/dialog
 import ./chimes
 import ./drawing/colors { scheme_for }
 import ./drawing/panes { cut_panes }
@@ -10,7 +11,6 @@ import ./rules/pieces { count_pieces, find_meetings, lost_pieces }
 import ./rules/progress { Win }
 import ./rules/rim { Rim }
 import ./rules/round { Round }
-import ./rules/sketch { Sketch }
 import ./saved
 
 const result_time = 700ms
@@ -31,8 +31,7 @@ pub var level_index = saved.progress.first_unfinished()
 var level_round = Round(levels[@level_index].request())
 pub var commission_number = Int(saved.progress.commissions) + 1
 var commission_round = Round(Commission(@commission_number).request)
-pub var sketch = Sketch(:twenty_four)
-var sketch_number = 0
+var studio_rim = saved.settings.studio_rim
 
 pub var marker = Marker(@level_round.pegs.rim)
 
@@ -41,6 +40,7 @@ pub var was_refused = false
 
 pub live level = levels[@level_index]
 pub live commission = Commission(@commission_number)
+pub live sketch = saved.sketchbook.sketch(@studio_rim)
 pub live is_by_hand = saved.settings.pace == :by_hand
 
 // The rest describe the circle that's showing. Only the studio's isn't a round.
@@ -53,7 +53,7 @@ pub live round: Round? = match @screen {
 pub live scheme = scheme_for(match @screen {
   :levels | :gallery => @level_index
   :endless => @commission_number
-  :studio => @sketch_number
+  :studio => @sketch.palette
 })
 
 pub live pegs = @round?.pegs else @sketch.pegs
@@ -91,7 +91,7 @@ pub fn plant() {
   if @was_refused { return chimes.refused() }
   lost_before = @lost
   if @screen == :studio {
-    @sketch.plant(notch)
+    saved.change_sketch(@studio_rim, sketch => sketch.plant(notch))
   } else {
     change_round(round => _ = round.plant(notch))
   }
@@ -125,7 +125,7 @@ pub fn press() {
     :planting => return plant()
     :missed => lift()
     :won if @screen == :endless => open_next_commission()
-    :won if @screen == :studio => open_sketch(@pegs.rim)
+    :won if @screen == :studio => offer_new_sketch()
     :won => open_next_level()
   }
 
@@ -141,7 +141,12 @@ action settle(time: Duration) {
 }
 
 pub fn lift() {
-  if @screen == :studio { @sketch.lift() } else { change_round(round => round.lift()) }
+  if @screen == :studio {
+    saved.change_sketch(@studio_rim, sketch => sketch.lift())
+  } else {
+    change_round(round => round.lift())
+  }
+
   @was_refused = false
   settle.stop()
 }
@@ -152,7 +157,7 @@ pub fn take_hint() {
 }
 
 pub fn toggle_glaze() {
-  @sketch.toggle_glaze()
+  saved.change_sketch(@studio_rim, sketch => sketch.toggle_glaze())
   @was_refused = false
   if @sketch.is_glazed { chimes.finished() }
 }
@@ -201,13 +206,29 @@ fn open_next_commission() {
 }
 
 pub fn choose_rim(rim: Rim) {
-  if rim != @sketch.pegs.rim { open_sketch(rim) }
+  if rim == @studio_rim { return }
+  @studio_rim = rim
+  saved.set_studio_rim(rim)
+  begin(:studio)
 }
 
-fn open_sketch(rim: Rim) {
-  @sketch_number += 1
-  @sketch = Sketch(rim)
-  begin(:studio)
+action offer_new_sketch() {
+  skip if running
+
+  is_sure = await dialog.confirm(
+    "Start a new circle?",
+    detail: "This window will be erased.",
+    accept: "Erase it",
+    decline: "Keep it",
+    is_destructive: true,
+  )
+
+  if is_sure {
+    saved.change_sketch(@studio_rim, sketch => sketch.erase())
+    begin(:studio)
+  }
+
+  settle(double_press_time)
 }
 
 fn begin(screen: Screen) {

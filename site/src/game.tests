@@ -1,4 +1,5 @@
 import json
+import random
 import test_tabs { css, wait }
 import ./playing {
   Silence, go_on, marker_notch, number, open_game, open_game_after, open_second_level, plant_at,
@@ -94,16 +95,13 @@ test "a hint says so if a peg has to come out before its ring will help" {
   expect status_of(tab) == "A dashed ring marks a notch in one answer."
 }
 
-test "a player who takes hints and does as they're told wins, and never misses" (picks: [u8; 3]) {
+test "a player who takes hints and does as they're told wins, and never misses" {
   set_time_limit(2m)
-  index = [3, 7, 12, 14][picks[0] % 4]
+  index = each(3, 7, 12, 14)
+  var rng = random.new(each(0..6))
   (missing, rim) = (levels[index].missing, levels[index].chapter.rim)
   free = rim.all_notches().filter(notch => not levels[index].given.has(notch))
-  var own = List<Int>(), rings = List<Int>()
-  for pick in picks[1..missing.size] {
-    if not own.has(free[pick % free.size]) { own.push(free[pick % free.size]) }
-  }
-
+  var own = rng.sample(free, 1 + rng.below(missing.size - 1)), rings = List<Int>()
   tab = open_game_after(index)
   plant_at(tab, own)
   for _ in 0..4 * missing.size {

@@ -1,6 +1,6 @@
 // A press can change what's under the pointer. These tests check that it still makes just one move.
 import test_tabs { BrowserTab, css, wait }
-import ./playing { Silence, open_game_after, plant_at, status_of, text_of, wait_for_notch }
+import ./playing { Silence, go_on, open_game_after, plant_at, status_of, text_of, wait_for_notch }
 import ./speaker { Speaker }
 
 with test_tabs, Speaker = Silence {}
@@ -68,6 +68,36 @@ test "a double press on the way into a circle makes no move there, and the next 
   expect_untouched(tab)
   plant_at(tab, [1])
   expect status_of(tab) == "1 peg left to plant."
+}
+
+test "a double press on Start a new circle doesn't answer its question" {
+  set_time_limit(2m)
+  tab = open_game_after(0)
+  tab.click("Studio")
+  plant_at(tab, [1, 2])
+  tab.click("Glaze")
+  press_twice(tab, "Start a new circle", each(Device.all))
+  tab.press("escape")
+  expect status_of(tab) == "A window of 2 pieces."
+  go_on(tab)
+  tab.click("Erase it")
+  plant_at(tab, [3])
+  expect tab.name_of(css(".wheel")) == "A circle of 24 notches. Pegs: 4."
+}
+
+// On a short screen that has been scrolled, the question's buttons can come up under the finger.
+test "the second half of a double tap doesn't erase a window" {
+  tab = open_game_after(0)
+  tab.click("Studio")
+  plant_at(tab, [1, 2])
+  tab.click("Glaze")
+  tab.tap("Start a new circle")
+  box = tab.bounding_box("Erase it")
+  touch(tab, box.x + 10.0, box.y + 10.0, 60ms)
+  expect status_of(tab) == "A window of 2 pieces."
+  wait(1s)
+  tab.tap("Erase it")
+  expect tab.count(css(".peg")) == 0
 }
 
 // At each of these, a press on the main button takes away a line of text, so the controls move up.

@@ -4,15 +4,25 @@ import storage
 import ./rules/levels { Level }
 import ./rules/marker { Pace }
 import ./rules/progress { Progress, Win }
+import ./rules/rim { Rim }
+import ./rules/sketch { Sketch, Sketchbook }
 
-pub data Settings { pace: Pace = :brisk, has_read_help: Bool = false, is_muted: Bool = false }
+pub data Settings {
+  pace: Pace = :brisk,
+  has_read_help: Bool = false,
+  is_muted: Bool = false,
+  studio_rim: Rim = :twenty_four,
+}
+
 Settings is Json
 
 live saved_settings = storage.slot("thirty-one-slices.settings", Settings {})
 live saved_progress = storage.slot("thirty-one-slices.progress", Progress())
+live saved_sketchbook = storage.slot("thirty-one-slices.sketchbook", Sketchbook())
 
 pub live settings = @saved_settings.value
 pub live progress = @saved_progress.value
+pub live sketchbook = @saved_sketchbook.value
 
 pub fn record_win(level: Level, win: Win) { @saved_progress.change(it => it.record(level, win)) }
 
@@ -22,7 +32,17 @@ pub fn toggle_sound() { @saved_settings.change(it => it.is_muted = not it.is_mut
 
 pub fn set_pace(pace: Pace) { @saved_settings.change(it => it.pace = pace) }
 
+pub fn set_studio_rim(rim: Rim) { @saved_settings.change(it => it.studio_rim = rim) }
+
 pub fn record_commission(number: Int) {
   finished = u32.of(number) else return
   @saved_progress.change(it => it.record_commission(finished))
+}
+
+pub fn change_sketch(rim: Rim, change: pure fn(edit Sketch)) {
+  @saved_sketchbook.change(it => {
+    var sketch = it.sketch(rim)
+    change(edit sketch)
+    it.keep(sketch)
+  })
 }

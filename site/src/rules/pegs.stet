@@ -1,13 +1,17 @@
 // The pegs that stand on a rim.
+import json { Json }
 import ./rim { Rim }
 
 // `notches` is in the order of planting.
 pub type Pegs { pub readonly rim: Rim, pub readonly notches: List<Int> }
   claim every notch in @notches { @rim.has(notch) }
   // A notch can hold only one peg.
+  // allow(slow-guard): a saved list of more than thirty notches soon repeats one.
   claim every later in 0..@notches.size {
     every earlier in 0..later { @notches[earlier] != @notches[later] }
   }
+
+pub Pegs is Json
 
 pub fn Pegs.new(rim: Rim) -> Pegs { Pegs { rim, notches: [] } }
 

@@ -1,5 +1,6 @@
 // The notched rim, and the straight lines that join its notches. Notches are evenly spaced, and are
 // numbered clockwise from 0 at the top.
+import json { Json }
 
 // Each size is a multiple of six, since on those rims three lines can meet in the most ways.
 pub table Rim | notches: Int {
@@ -8,6 +9,8 @@ pub table Rim | notches: Int {
   twenty_four | 24
   thirty      | 30
 }
+
+pub Rim is Json
 
 pub fn Rim.has(self, notch: Int) -> Bool { 0 <= notch < @notches }
 

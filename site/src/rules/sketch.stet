@@ -1,14 +1,22 @@
-// A circle in the studio, which has no total to reach.
+// The studio's circles, which have no total to reach.
+import json { Json }
 import ./pegs { Pegs }
 import ./rim { Rim }
 
 // With more pegs than this, most panes are thinner than the lines between them.
 pub const most_pegs = 12
 
-pub type Sketch { pub readonly pegs: Pegs, pub readonly is_glazed: Bool = false }
+// `palette` chooses the colors, and moves on with each new circle.
+pub type Sketch {
+  pub readonly pegs: Pegs,
+  pub readonly is_glazed: Bool = false,
+  pub readonly palette: u8 = 0,
+}
   // A full circle is always glazed, so the marker never runs with no peg to plant.
   claim @pegs.size() < most_pegs or (@pegs.size() == most_pegs and @is_glazed)
   claim every method { @pegs.rim == old @pegs.rim }
+
+pub Sketch is Json
 
 pub fn Sketch.new(rim: Rim) -> Sketch {
   claim result.pegs.rim == rim and result.pegs.size() == 0 and not result.is_glazed
@@ -39,4 +47,37 @@ pub fn Sketch.toggle_glaze(edit self) {
   claim @pegs == old @pegs and (@is_full() or @is_glazed != old @is_glazed)
 
   @is_glazed = @is_full() or not @is_glazed
+}
+
+pub fn Sketch.erase(edit self) {
+  claim @pegs.size() == 0 and not @is_glazed
+
+  @pegs = Pegs(@pegs.rim)
+  @is_glazed = false
+  @palette = @palette +% 1
+}
+
+// Each rim has a sketch of its own, as it's saved in the browser.
+pub type Sketchbook { sketches: Map<Rim, Sketch> = Map() }
+  claim every rim, sketch in @sketches { sketch.pegs.rim == rim }
+
+pub Sketchbook is Json
+
+pub fn Sketchbook.new() -> Sketchbook { Sketchbook {} }
+
+pub fn Sketchbook.sketch(self, rim: Rim) -> Sketch {
+  claim result.pegs.rim == rim
+
+  @sketches.get(rim) else Sketch(rim)
+}
+
+pub fn Sketchbook.keep(edit self, sketch: Sketch) {
+  claim @sketch(sketch.pegs.rim) == sketch
+
+  // Work on one rim never spoils another's.
+  claim every rim: Rim {
+    rim == sketch.pegs.rim or @sketch(rim) == (old self).sketch(rim)
+  }
+
+  @sketches[sketch.pegs.rim] = sketch
 }

@@ -3,7 +3,6 @@
 .controls > .chosen { color: var(--marker); }
 #main-button { font-size: 1.1rem; font-weight: 600; user-select: none; touch-action: none; }
 .aids { grid-column: 1 / -1; display: flex; flex-wrap: wrap; gap: 0.25rem; align-items: center; }
-.aids.shielded { pointer-events: none; }
 .aids > :global(button) { gap: 0.3rem; padding-inline: 0.35rem; }
 .segmented button { padding-inline: 0.5rem; }
 .segmented { margin-inline-start: auto; }

@@ -70,7 +70,7 @@ pub view Controls() {
     </SteerButton>
     <MainButton/>
     <SteerButton heading={:clockwise} label="Clockwise"><Icon name={icons.rotate_cw}/></SteerButton>
-    <div class="aids" class.shielded={shield_aids.running}>
+    <div class="aids">
       if game.screen == :levels and game.stage == :won {
         <button class="ghost" on.click={play_again()}>
           <Icon name={icons.repeat}/>"Play again"
@@ -83,9 +83,11 @@ pub view Controls() {
   </section>
 }
 
-// A move can add or remove a line of text, and so put one of the aids under the finger that made
-// it. So the main button cancels that tap's click, and the aids wait out a second tap.
-action shield_aids() {
+pub live is_shielded = shield.running
+
+// A move can shift the controls or open a dialog, and so put another button under the finger that
+// made it. So the main button cancels that tap's click, and those buttons wait out a second tap.
+action shield() {
   restart if running
 
   await sleep(game.double_press_time)
@@ -100,7 +102,7 @@ view MainButton() {
     on.pointerdown={if event.button == 0 { game.press() }}
     on.touchend={
       event.prevent_default()
-      shield_aids()
+      shield()
     }
     on.click={if event.click_count == 0 { game.press() }}
     on.keydown.enter={if event.repeat { event.prevent_default() }}

@@ -1,3 +1,4 @@
+import random
 import test_tabs { css, wait }
 import ../playing { Silence, go_on, marker_notch, open_game, plant_at, status_of, text_of }
 import ../speaker { Speaker }
@@ -31,6 +32,7 @@ test "a twelfth peg glazes the studio's circle, and a lift opens it again" {
   expect status_of(tab) == "There's room for 1 more peg."
   tab.click("Glaze")
   go_on(tab)
+  tab.click("Erase it")
   expect tab.count(css(".peg")) == 0
   tab.click("Gallery")
   expect text_of(tab, "h2") == "0 of 31 windows"
@@ -55,26 +57,28 @@ test "a studio window outlasts a reload, a look at another rim, and a press too 
   expect status_of(tab) == "A window of 31 pieces."
 }
 
-type Move = plant(steps: u8) | lift | glaze | choose(Rim) | reload | look_away
+type Move = plant | lift | glaze | choose_rim | reload | look_away
 
 data Circle { notches: List<Int> = [], is_glazed: Bool = false }
 
-test "each rim keeps its pegs until they're lifted, whatever else is done" (moves: [Move; 10]) {
+test "each rim keeps its pegs until they're lifted, whatever else is done" {
   set_time_limit(2m)
+  var rng = random.new(each(0..8))
   tab = open_game()
   tab.click("By hand")
   tab.click("Studio")
   var circles = Map<Rim, Circle>(), rim = Rim.twenty_four
-  for move in moves {
-    if move is :choose(other) { rim = other }
+  for _ in 0..30 {
+    move = if rng.below(3) == 0 { Move.plant } else { Move.all[rng.below(Move.all.size)] }
+    if move == :choose_rim { rim = Rim.all[rng.below(Rim.all.size)] }
     edit circle = circles.get_or_insert(rim, Circle {})
     match move {
-      :plant(_) if circle.is_glazed => {
+      :plant if circle.is_glazed => {
         tab.press("space")
         tab.press("escape")
       }
-      :plant(steps) => {
-        for _ in 0..steps % 4 { tab.press("right") }
+      :plant => {
+        for _ in 0..rng.below(4) { tab.press("right") }
         notch = marker_notch(tab)
         tab.press("space")
         if not circle.notches.has(notch) { circle.notches.push(notch) }
@@ -88,7 +92,7 @@ test "each rim keeps its pegs until they're lifted, whatever else is done" (move
         tab.click("Glaze")
         circle.is_glazed = not circle.is_glazed
       }
-      :choose(_) => tab.click("{rim.notches} notches")
+      :choose_rim => tab.click("{rim.notches} notches")
       :reload => tab.reload()
       :look_away => tab.click("Endless")
     }
@@ -100,4 +104,56 @@ test "each rim keeps its pegs until they're lifted, whatever else is done" (move
       == "A circle of {rim.notches} notches. Pegs: {if pegs.is_empty() { "none" } else { pegs }}."
     expect (tab.count(css(".pane")) > 0) == circle.is_glazed
   }
+}
+
+test "two tabs plant in one circle, and each keeps to its own rim" {
+  (first, second) = (open_game(), open_game())
+  for tab in [first, second] { tab.click("Studio") }
+  plant_at(first, [1])
+  plant_at(second, [2, 1])
+  expect status_of(second) == "That notch already has a peg."
+  second.click("12 notches")
+  plant_at(second, [5])
+  plant_at(first, [20])
+  expect first.name_of(css(".wheel")) == "A circle of 24 notches. Pegs: 2, 3, 21."
+  expect second.name_of(css(".wheel")) == "A circle of 12 notches. Pegs: 6."
+}
+
+test "a saved sketch is read only if it could have been made" {
+  (rim, notches, pegs) = each(
+    ("twenty_four", "0,23", 2),
+    ("twenty_four", "3,3", 0),
+    ("twenty_four", "0,24", 0),
+    ("twenty_four", "0,1,2,3,4,5,6,7,8,9,10,11,12", 0),
+    ("thirty", "0,29", 0),
+  )
+
+  tab = open_game()
+  book = `{"sketches":[["twenty_four",{"pegs":{"rim":"RIM","notches":[NOTCHES]}}]]}`
+  tab.store(
+    :local,
+    "thirty-one-slices.sketchbook",
+    book.replace("RIM", rim).replace("NOTCHES", notches),
+  )
+  tab.reload()
+  tab.click("Studio")
+  expect tab.count(css(".notch")) == 24 and tab.count(css(".peg")) == pegs
+}
+
+test "a window keeps its colors after a reload, and the next one has others" {
+  tab = open_game()
+  var fills = List<Text?>()
+  for round in 0..3 {
+    if round == 1 {
+      go_on(tab)
+      tab.click("Erase it")
+    }
+
+    if round == 2 { tab.reload() }
+    tab.click("Studio")
+    if round < 2 { tab.click("Glaze") }
+    fills.push(tab.attribute(css(".pane"), "fill"))
+  }
+
+  expect fills[0] != fills[1] and fills[1] == fills[2]
 }
