@@ -2,12 +2,14 @@
 
 Join every pair of pegs on a circle, and the pieces number 1, 2, 4, 8, 16, and then 31 or fewer. In this game a marker races round a notched rim, and you plant pegs to get exactly the total that's asked for. Three lines through one point cost a piece, so symmetry is your tool. A finished circle becomes a stained glass window.
 
-- **Play** has thirty-one windows to finish, on rims of 12 to 30 notches. Each is worth three stars, or two if you lift a peg, or one if you take a hint.
+- **Play** has thirty-one windows to finish, on rims of 12 to 30 notches. Each is worth three stars, or two if you lift a peg, or one if you take a hint. Starting a level afresh gives all three back.
 - **Endless** makes up new requests. Commission 12 is the same puzzle for everyone.
-- **Studio** has no total to reach. Plant up to twelve pegs, and glaze them.
-- **Gallery** shows the windows that you've finished, and opens any level.
+- **Studio** has no total to reach. Plant up to twelve pegs, and glaze them. Each rim keeps its own circle until you agree to erase it.
+- **Gallery** shows the levels' windows that you've finished, and starts any level afresh.
 
-Tap the circle or press Space to plant a peg. Backspace lifts it, H gives a hint, and the left and right arrows turn the marker round. There are three speeds, and "By hand" stops the marker so that you can point at a notch or step to it. Finished windows and settings are kept in your browser. A circle that's half done, or that's in the studio, is lost on a reload.
+Tap the circle or press Space to plant a peg. Backspace lifts it, H gives a hint, and the left and right arrows turn the marker round. There are three speeds, and "By hand" stops the marker so that you can point at a notch or step to it. A hint rings a notch of one answer, and says if you have to lift a peg to use it.
+
+Your browser keeps each level's newest window and best stars, the number of commissions that you've finished, the studio's circles and your settings.
 
     stet run --watch    # serves it at http://127.0.0.1:8080
     stet test           # runs the tests, some of which need Chromium
@@ -15,6 +17,14 @@ Tap the circle or press Space to plant a peg. Backspace lifts it, H gives a hint
     stet release        # writes the site to site/dist
 
 It's written in Stet, and needs Node 22.15 or later. Stet's pages are experimental, and this one has only been tried in Chromium.
+
+## Questions for the owner
+
+The spec is silent on these.
+
+- **Should a half-done round be kept?** A reload drops its pegs, and so does choosing any level in the gallery, even the same one. That also forgets its lifts and hints, so a player can take the hints, start again and win three stars. Keeping the round would need a "Start over" button.
+- **Should more windows be kept?** A commission's window goes when the next one opens, a replay replaces a level's window, and the studio has one for each rim. The gallery could hold them all.
+- **Should saves be harder to lose?** A browser that's killed can lose its last minute of saves, and two tabs that save within a few milliseconds can lose one. If saved progress or sketches can't be read, even in part, all of that record starts afresh, and the old text is set aside under a key that ends in `.unread`. A record for each window would mend the first and last of those, and narrow the second, but players' saves would have to be moved.
 
 ## The rules that it keeps
 
@@ -39,9 +49,9 @@ The prover knows no geometry, so those proofs take three things from the textboo
 These are proved of play:
 
 - A round's given pegs never move. Until it's won, the player's newest peg can be lifted, and a lift changes no other peg and no hint.
-- A hint is at a notch of the request's arrangement that has no peg or hint yet. There's one to take whenever there's such a notch and the round isn't won, and taking it moves no peg.
-- A round starts with three stars. A lift leaves two at most, a hint leaves one, planting costs none, and no move wins one back. No move changes a round that's won.
-- The studio accepts a peg in any free notch until it's glazed, and never has more than twelve.
+- A hint is at a notch of the request's arrangement that has no peg or hint yet. There's one to take whenever there's such a notch and the round isn't won, and taking it moves no peg. A player whose pegs are all in that arrangement can't miss.
+- A round starts with three stars. A lift leaves two at most, a hint leaves one, planting costs none, and no move in that round wins one back. No move changes a round that's won.
+- The studio accepts a peg in any free notch until it's glazed, and never has more than twelve. Storing one rim's circle leaves the other rims' as they were.
 - The marker is always at a notch, and each step takes it to the very next one.
 
 These are proved of what's saved:
@@ -50,13 +60,17 @@ These are proved of what's saved:
 - Recording a win gives its level the better of the new stars and those that it had, and touches nothing else. A saved window that doesn't count has no stars to pass on.
 - Recording a commission brings the number that are finished up to its own, and never lowers it.
 
+Recording doesn't check that a win is real, so a wrong one would replace a level's window. That the page records only rounds that were won is tested.
+
 The proofs are about the functions in site/src/rules. Apart from the count's, they're about calls that return, and don't rule out a panic. That a level or a commission repeats no notch, and leaves a peg to plant, is checked each time that it's built.
 
 The rest is only tested:
 
-- The drawing, the loupe that shows the sliver where lines nearly meet, and the controls and their timing.
-- That the page passes the rules the right things, such as the round that was just won. Every level is won through the page in a test, and after each event the tests check that the marker is on the right rim and that each round is for the right puzzle.
-- Saving, in one tab or two, and that what the first version saved still reads back. A browser doesn't lock its storage, so if two tabs save within a few milliseconds, one save may be lost. Nothing checks that saved stars were really earned.
+- The drawing, the loupe that shows the sliver where lines nearly meet, and the controls and their timing. A double press on the way into a circle makes no move there, and a tap on the main button reaches no other button. The circle and that button ignore presses for 300 ms after a level opens or a dialog closes.
+- That a player who does what the hints say wins without a miss.
+- That the studio loses no peg unless it's lifted, or its window is erased after a yes.
+- That the page passes the rules the right things, such as the round that was just won. Every level is won through the page and read back from storage in a test, and after each event the tests check that the marker is on the right rim and that each round is for the right puzzle.
+- Saving, in one tab or two, and that what the first version saved still reads back. A saved sketch is checked against the rules for pegs each time that it's read. Nothing checks that saved stars were really earned.
 - That a commission is the same for everyone. The first thousand and one far beyond are compared with a record of what they were, and Commission 12 is read back from the page.
 - That each level's clue is true. [clues.tests](site/src/rules/clues.tests) quotes it, and checks the symmetry, the numbers and any promise that there's only one answer. A commission's clue is checked for the first thousand, and for random numbers.
 - That another peg never wins back a lost piece, which is why the page can say early that too many lines meet.
@@ -67,7 +81,7 @@ Nothing tests what the chimes sound like.
 
 | In site/src | What it has |
 |-|-|
-| rules/ | Pegs, counting, requests, rounds, levels and progress, with their claims |
+| rules/ | Pegs, counting, requests, rounds, levels, sketches and progress, with their claims |
 | rules/proofs/ | The proof that the count is exact. None of it runs, and you needn't read it to see what's claimed |
 | drawing/ | Positions, panes and colors. It uses floats, and no count depends on it |
 | game.stet, saved.stet | The state, and the moves that change it |
