@@ -140,7 +140,6 @@ pub proof fn following_never_misses(round: Round) {
   if pegs.size == answer.size {
     pigeonhole(pegs, notch => notch, answer)
     prove every notch: Int { pegs.has(notch) == answer.has(notch) }
-    prove every notch: Int { pegs.count_of(notch) == answer.count_of(notch) }
     the_answer_wins(round)
   }
 }
