@@ -132,8 +132,8 @@ pub fn press() {
   settle(double_press_time)
 }
 
-// The button and the circle rest whenever they come into view or their meaning changes, so that a
-// stray second press can't sweep a result away, or plant a peg in the next circle.
+// The button and the circle rest after a result, and after a press that brings up a circle, so that
+// a stray second press can't sweep the result away, or plant a peg in that circle.
 action settle(time: Duration) {
   restart if running
 
