@@ -68,6 +68,18 @@ pub fn go_on(tab: BrowserTab) {
   wait(300ms)
 }
 
+pub fn choose_tile(tab: BrowserTab, name: Str) {
+  tab.click("Gallery")
+  tab.click(css(".tile", showing: name))
+  wait(300ms)
+}
+
+// Opens the gallery, and reads its totals.
+pub fn totals(tab: BrowserTab) -> Text {
+  tab.click("Gallery")
+  "{text_of(tab, "h2")}, {text_of(tab, "#star-total")}"
+}
+
 // The second level has pegs at 0, 2, 4, 7 and 10, and wants 31 pieces.
 pub fn open_second_level() -> BrowserTab {
   tab = open_game()
