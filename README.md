@@ -57,10 +57,11 @@ These are proved of play:
 These are proved of what's saved:
 
 - A saved window counts as finished just when it has the level's number of pegs, in different notches of the level's rim, has all the given pegs, and makes the total. So the pegs of a round that was won always count.
-- Recording a win gives its level the better of the new stars and those that it had, and touches nothing else. A saved window that doesn't count has no stars to pass on.
+- Only a round that's won can be recorded, for a level or a commission, since recording takes a type that holds no other.
+- Recording a win leaves its level finished, with that round's window and the better of the new stars and those that it had, and touches nothing else. A saved window that doesn't count has no stars to pass on.
 - Recording a commission brings the number that are finished up to its own, and never lowers it.
 
-Recording doesn't check that a win is real, so a wrong one would replace a level's window. That the page records only rounds that were won is tested.
+That the won round is for the level or commission that's being recorded is checked on every call.
 
 The proofs are about the functions in site/src/rules. Apart from the count's, they're about calls that return, and don't rule out a panic. That a level or a commission repeats no notch, and leaves a peg to plant, is checked each time that it's built.
 

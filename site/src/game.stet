@@ -8,7 +8,6 @@ import ./rules/commission { Commission }
 import ./rules/levels { levels }
 import ./rules/marker { Heading, Marker }
 import ./rules/pieces { count_pieces, find_meetings, lost_pieces }
-import ./rules/progress { Win }
 import ./rules/rim { Rim }
 import ./rules/round { Round }
 import ./saved
@@ -111,9 +110,11 @@ fn change_round(change: fn(edit Round)) {
 }
 
 fn save_win() {
+  played = @round else return
+  won = played.as_won() else panic("only a round that's won is recorded")
   match @screen {
-    :levels => saved.record_win(@level, Win { notches: @pegs.notches, stars: @level_round.stars() })
-    :endless => saved.record_commission(@commission_number)
+    :levels => saved.record_win(@level, won)
+    :endless => saved.record_commission(@commission_number, won)
     :studio | :gallery => return
   }
 }

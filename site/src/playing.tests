@@ -2,7 +2,8 @@
 import json
 import test_tabs { BrowserTab, css, open_blank_tab, wait }
 import ./rules/levels { levels }
-import ./rules/progress { Progress, Win }
+import ./rules/progress { Progress }
+import ./rules/round { Round }
 import ./speaker { Speaker }
 
 pub data Silence {}
@@ -18,7 +19,9 @@ pub fn open_game(browser: Str = "tab") -> BrowserTab { open_game_with(none, brow
 pub fn open_game_after(count: Int) -> BrowserTab {
   var progress = Progress()
   for level in levels[..count] {
-    progress.record(level, Win { notches: level.given + level.missing, stars: 3 })
+    var round = Round(level.request())
+    for notch in level.missing { _ = round.plant(notch) }
+    progress.record(level, round.as_won() else panic("not won"))
   }
 
   open_game_with(progress, "tab")

@@ -3,8 +3,9 @@ import json { Json }
 import storage
 import ./rules/levels { Level }
 import ./rules/marker { Pace }
-import ./rules/progress { Progress, Win }
+import ./rules/progress { Progress }
 import ./rules/rim { Rim }
+import ./rules/round { Won }
 import ./rules/sketch { Sketch, Sketchbook }
 
 pub data Settings {
@@ -24,7 +25,7 @@ pub live settings = @saved_settings.value
 pub live progress = @saved_progress.value
 pub live sketchbook = @saved_sketchbook.value
 
-pub fn record_win(level: Level, win: Win) { @saved_progress.change(it => it.record(level, win)) }
+pub fn record_win(level: Level, won: Won) { @saved_progress.change(it => it.record(level, won)) }
 
 pub fn mark_help_read() { @saved_settings.change(it => it.has_read_help = true) }
 
@@ -34,9 +35,9 @@ pub fn set_pace(pace: Pace) { @saved_settings.change(it => it.pace = pace) }
 
 pub fn set_studio_rim(rim: Rim) { @saved_settings.change(it => it.studio_rim = rim) }
 
-pub fn record_commission(number: Int) {
+pub fn record_commission(number: Int, won: Won) {
   finished = u32.of(number) else return
-  @saved_progress.change(it => it.record_commission(finished))
+  @saved_progress.change(it => it.record_commission(finished, won))
 }
 
 pub fn change_sketch(rim: Rim, change: pure fn(edit Sketch)) {

@@ -1,9 +1,10 @@
 // The windows that a player has finished, as they're saved in the browser.
 import json { Json }
+import ./commission { Commission }
 import ./levels { Level, levels }
 import ./pegs { Pegs }
 import ./pieces { count_pieces }
-import ./round { Round, Stars }
+import ./round { Round, Stars, Won }
 
 pub data Win { notches: List<Int>, stars: Stars }
 Win is Json
@@ -18,7 +19,8 @@ pub Progress is Json
 pub fn Progress.new() -> Progress { Progress {} }
 
 // Another tab may have got further.
-pub fn Progress.record_commission(edit self, number: u32) {
+pub fn Progress.record_commission(edit self, number: u32, won: Won) {
+  require won.round.request == Commission(number).request
   claim @commissions >= number and (@commissions == number or @commissions == old @commissions)
   claim identical(@wins, old @wins)
 
@@ -26,15 +28,19 @@ pub fn Progress.record_commission(edit self, number: u32) {
 }
 
 // Keeps the newest window for a level, with the most stars that the level has earned.
-pub fn Progress.record(edit self, level: Level, win: Win) {
+pub fn Progress.record(edit self, level: Level, won: Won) {
+  require won.round.request == level.request()
   claim @wins.get(level.name) is some(kept)
-    and kept.notches == win.notches
-    and kept.stars >= win.stars
+    and kept.notches == won.round.pegs.notches
+    and kept.stars >= won.round.stars()
+
+  // What's recorded is a finished window, so a replay never costs the level its window.
+  claim if @finished(level) returns read { read is some(window) and window.pegs == won.round.pegs }
 
   // Playing again never costs a star, and a saved window that's ignored never lends one.
   claim @wins.get(level.name) is some(kept) and match old @finished(level) {
-    some(before) => kept.stars == max(win.stars, before.stars)
-    none => kept.stars == win.stars
+    some(before) => kept.stars == max(won.round.stars(), before.stars)
+    none => kept.stars == won.round.stars()
   }
 
   // Nothing else is touched.
@@ -44,8 +50,8 @@ pub fn Progress.record(edit self, level: Level, win: Win) {
 
   claim @commissions == old @commissions
 
-  best = max(win.stars, @finished(level)?.stars else 1)
-  @wins[level.name] = Win { notches: win.notches, stars: best }
+  best = max(won.round.stars(), @finished(level)?.stars else 1)
+  @wins[level.name] = Win { notches: won.round.pegs.notches, stars: best }
 }
 
 pub data Finished { pegs: Pegs, stars: Stars }

@@ -1,7 +1,20 @@
+fn win(level: Level, notches: [Int], takes_hint: Bool = false) -> Won {
+  var round = Round(level.request())
+  if takes_hint { round.take_hint() }
+  for notch in notches { _ = round.plant(notch) }
+  round.as_won() else panic("not won")
+}
+
+fn saved_as(level: Level, notches: [Int]) -> Progress {
+  var progress = Progress {}
+  progress.wins[level.name] = Win { notches, stars: 3 }
+  progress
+}
+
 test "a replay keeps the best stars and the newest window" {
   var progress = Progress {}
-  progress.record(levels[0], Win { notches: [0, 1, 2, 3, 4], stars: 3 })
-  progress.record(levels[0], Win { notches: [0, 2, 4, 6, 8], stars: 1 })
+  progress.record(levels[0], win(levels[0], [0, 1, 2, 3, 4]))
+  progress.record(levels[0], win(levels[0], [0, 2, 4, 6, 8], takes_hint: true))
   window = progress.finished(levels[0]) else panic("not finished")
   expect window.stars == 3 and window.pegs.notches == [0, 2, 4, 6, 8]
   expect progress.first_unfinished() == 1
@@ -9,25 +22,18 @@ test "a replay keeps the best stars and the newest window" {
 
 test "a saved window that doesn't make its level's total isn't finished" {
   wrong: List<List<Int>> = [[], [0, 2, 4, 6, 8, 11], [0, 2, 4, 6, 8, 8], [0, 2, 4, 6, 8, 22]]
-  var progress = Progress {}
-  progress.record(levels[2], Win { notches: each(wrong), stars: 3 })
-  expect progress.finished(levels[2]) is none
+  expect saved_as(levels[2], each(wrong)).finished(levels[2]) is none
 }
 
 test "a saved window with the right total isn't finished without the level's given pegs" {
-  var progress = Progress {}
-  progress.record(levels[2], Win { notches: [1, 3, 5, 7, 9, 11], stars: 3 })
-  expect progress.finished(levels[2]) is none
+  expect saved_as(levels[2], [1, 3, 5, 7, 9, 11]).finished(levels[2]) is none
 }
 
 // A circle is in one piece with one peg or with none.
 test "a saved window with the right total isn't finished with the wrong number of pegs" {
   level = Level { name: "Whole", chapter: :porch, given: [], missing: [0], clue: "" }
-  var progress = Progress {}
-  progress.record(level, Win { notches: [], stars: 3 })
-  expect progress.finished(level) is none
-  progress.record(level, Win { notches: [4], stars: 3 })
-  expect progress.finished(level) is not none
+  expect saved_as(level, []).finished(level) is none
+  expect saved_as(level, [4]).finished(level) is not none
 }
 
 // Renaming a level, or changing its rim, its given pegs or its total, would lose players' windows.

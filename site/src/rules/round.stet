@@ -123,6 +123,17 @@ pub fn Round.stars(self) -> Stars {
   if not @hints.is_empty() { 1 } else if @has_lifted { 2 } else { 3 }
 }
 
+// Progress records nothing else, so no slip can put a miss in a finished window's place.
+pub type Won { pub readonly round: Round }
+  claim @round.stage() == :won
+
+pub fn Round.as_won(self) -> Won? {
+  claim (result is not none) == (@stage() == :won)
+  claim if result is some(won) { won.round == self }
+
+  if @stage() == :won { Won { round: self } } else { none }
+}
+
 // No request is impossible. Pegs in the answer's notches win, in whatever order they were planted.
 pub proof fn the_answer_wins(round: Round) {
   require is_permutation(round.pegs.notches, round.request.answer.notches)
