@@ -6,6 +6,9 @@ import ./speaker { Speaker }
 
 with test_tabs, Speaker = Silence {}
 
+const progress_key = "thirty-one-slices.progress"
+const sketchbook_key = "thirty-one-slices.sketchbook"
+
 test "a miss in a replay leaves the level's window and stars" {
   tab = open_game_after(3)
   choose_tile(tab, "Honeycomb")
@@ -26,4 +29,43 @@ test "a missed commission isn't finished" {
   tab.reload()
   tab.click("Endless")
   expect text_of(tab, "h2") == "Commission 1"
+}
+
+const one_bad_window = """
+  \{"commissions": 4, "wins": \{
+    "Doubling": \{"notches": [0, 2, 5, 7, 10], "stars": 3},
+    "The Surprise": \{"notches": [0, 2, 4, 7, 10, 6], "stars": 9},
+    "Honeycomb": \{"notches": [0, 2, 4, 6, 8, 10], "stars": 2}
+  }}
+  """
+
+test "a window with nine stars is lost, and the rest of the progress isn't" {
+  tab = open_game()
+  tab.store(:local, progress_key, one_bad_window)
+  tab.reload()
+  expect text_of(tab, "h2") == "The Surprise"
+  tab.click("Endless")
+  expect text_of(tab, "h2") == "Commission 5"
+  expect totals(tab) == "2 of 31 windows, 5 of 93 stars"
+  tab.click("Play")
+  plant_at(tab, [6])
+  tab.reload()
+  expect totals(tab) == "3 of 31 windows, 8 of 93 stars"
+}
+
+const one_bad_circle = """
+  \{"sketches": [
+    ["twenty_four", \{"pegs": \{"rim": "twenty_four", "notches": [3, 3]}}],
+    ["twelve", \{"pegs": \{"rim": "twelve", "notches": [1, 5]}}]
+  ]}
+  """
+
+test "a studio circle with a peg twice is lost, and another rim's isn't" {
+  tab = open_game()
+  tab.store(:local, sketchbook_key, one_bad_circle)
+  tab.reload()
+  tab.click("Studio")
+  expect tab.name_of(css(".wheel")) == "A circle of 24 notches. Pegs: none."
+  tab.click("12 notches")
+  expect tab.name_of(css(".wheel")) == "A circle of 12 notches. Pegs: 2, 6."
 }
