@@ -1,0 +1,105 @@
+// Whatever happens to one saved entry, the others have to stay.
+import test_tabs { BrowserTab, css }
+import ./playing { Silence, choose_tile, open_game, plant_at, text_of }
+import ./speaker { Speaker }
+
+with test_tabs, Speaker = Silence {}
+
+// Each is saved in place of its name in `records`, with `number` in place of its #.
+table Entry      | number: Str | shape: Str {
+  first_window   | "3"         | `{"notches":[0,2,5,7,10],"stars":#}`
+  last_window    | "10"        | `{"notches":[0,2,4,6,8,#],"stars":2}`
+  finished_count | "4"         | `#`
+  small_circle   | "5"         | `{"pegs":{"rim":"twelve","notches":[1,#]}}`
+  large_circle   | "7"         | `{"pegs":{"rim":"twenty_four","notches":[3]},"palette":#}`
+}
+
+const records: List<(Text, Text)> = [
+  (
+    "progress",
+    `{"wins":{"Doubling":first_window,"Honeycomb":last_window},"commissions":finished_count}`,
+  ),
+  ("sketchbook", `{"sketches":[["twelve",small_circle],["twenty_four",large_circle]]}`),
+]
+
+type Damage = negative | huge | fraction | word | repeated_name | deep | emptied | nulled
+
+fn damaged(entry: Entry, damage: Damage) -> Text {
+  match damage {
+    :negative => entry.shape.replace("#", "-1")
+    :huge => entry.shape.replace("#", "1e999")
+    :fraction => entry.shape.replace("#", "2.5")
+    :word => entry.shape.replace("#", `"\ud800"`)
+    :repeated_name => entry.shape.replace("#", `{"a":1,"a":2}`)
+    :deep => entry.shape.replace("#", "[".repeat(200) + "]".repeat(200))
+    :emptied => `{}`
+    :nulled => "null"
+  }
+}
+
+fn store_records(tab: BrowserTab, victim: Entry, damage: Damage) {
+  for (name, record) in records {
+    var text = copy record
+    for entry in Entry.all {
+      sound = entry.shape.replace("#", entry.number)
+      text = text.replace(entry.name, if entry == victim { damaged(entry, damage) } else { sound })
+    }
+
+    tab.store(:local, "thirty-one-slices.{name}", text)
+  }
+}
+
+fn stars_of(tab: BrowserTab, tile: Int) -> Text {
+  tab.click("Gallery")
+  tab.name_of(css(".chapter-porch .tile:nth-child({tile}) .stars"))
+}
+
+fn heading_of(tab: BrowserTab, screen: Str) -> Text {
+  tab.click(screen)
+  text_of(tab, "h2")
+}
+
+fn pegs_on(tab: BrowserTab, rim: Str) -> Int {
+  tab.click("Studio")
+  tab.click(rim)
+  tab.count(css(".peg"))
+}
+
+// An entry is either all there or fresh.
+fn expect_entry(tab: BrowserTab, entry: Entry, is_kept: Bool) {
+  match entry {
+    :first_window => expect stars_of(tab, 1) == "{if is_kept { 3 } else { 0 }} of 3 stars"
+    :last_window => expect stars_of(tab, 3) == "{if is_kept { 2 } else { 0 }} of 3 stars"
+    :finished_count =>
+      expect heading_of(tab, "Endless") == "Commission {if is_kept { 5 } else { 1 }}"
+    :small_circle => expect pegs_on(tab, "12 notches") == if is_kept { 2 } else { 0 }
+    :large_circle => expect pegs_on(tab, "24 notches") == if is_kept { 1 } else { 0 }
+  }
+}
+
+test "a damaged entry starts afresh, and the others stay through later saves" {
+  set_time_limit(2m)
+  victim = each(Entry.all)
+  tab = open_game()
+  store_records(tab, victim, each(Damage.all))
+  choose_tile(tab, "The Surprise")
+  plant_at(tab, [6])
+  _ = pegs_on(tab, "18 notches")
+  plant_at(tab, [1])
+  tab.reload()
+  for entry in Entry.all { expect_entry(tab, entry, entry != victim) }
+  expect pegs_on(tab, "18 notches") == 1 and stars_of(tab, 2) == "3 of 3 stars"
+}
+
+test "a record that can't be read at all is set aside at the next save" {
+  text = each(`{"wins":{"Doubling":`, `[]`, `{"wins":7,"sketches":7}`)
+  tab = open_game()
+  for (name, _) in records { tab.store(:local, "thirty-one-slices.{name}", text) }
+  tab.reload()
+  plant_at(tab, [0, 1, 2, 3, 4])
+  tab.click("Studio")
+  plant_at(tab, [1])
+  for (name, _) in records {
+    expect tab.stored(:local, "thirty-one-slices.{name}.unread") == text
+  }
+}
