@@ -11,6 +11,8 @@ Tap the circle or press Space to plant a peg. Backspace lifts it, H gives a hint
 
 Your browser keeps each level's newest window and best stars, the number of commissions that you've finished, the studio's circles and your settings.
 
+A level's window, the number of commissions and a rim's studio circle each stand or fall alone. One that can't be read, or that play couldn't have made, starts afresh, and the others stay. A record in which nothing can be read is set aside, under a key that ends in `.unread`.
+
     stet run --watch    # serves it at http://127.0.0.1:8080
     stet test           # runs the tests, some of which need Chromium
     stet prove          # proves the claims
@@ -24,7 +26,7 @@ The spec is silent on these.
 
 - **Should a half-done round be kept?** A reload drops its pegs, and so does choosing any level in the gallery, even the same one. That also forgets its lifts and hints, so a player can take the hints, start again and win three stars. Keeping the round would need a "Start over" button.
 - **Should more windows be kept?** A commission's window goes when the next one opens, a replay replaces a level's window, and the studio has one for each rim. The gallery could hold them all.
-- **Should saves be harder to lose?** A browser that's killed can lose its last minute of saves, and two tabs that save within a few milliseconds can lose one. If saved progress or sketches can't be read, even in part, all of that record starts afresh, and the old text is set aside under a key that ends in `.unread`. A record for each window would mend the first and last of those, and narrow the second, but players' saves would have to be moved.
+- **Should saves be harder to lose?** A browser that's killed can lose its last minute of saves, and two tabs that save within a few milliseconds can lose one.
 
 ## The rules that it keeps
 
@@ -71,7 +73,7 @@ The rest is only tested:
 - That a player who does what the hints say wins without a miss.
 - That the studio loses no peg unless it's lifted, or its window is erased after a yes.
 - That the page passes the rules the right things, such as the round that was just won. Every level is won through the page and read back from storage in a test, and after each event the tests check that the marker is on the right rim and that each round is for the right puzzle.
-- Saving, in one tab or two, and that what the first version saved still reads back. A saved sketch is checked against the rules for pegs each time that it's read. Nothing checks that saved stars were really earned.
+- Saving, in one tab or two, that damage to one entry costs no other, and that what the first version saved still reads back. A saved sketch is checked against the rules for pegs each time that it's read. Nothing checks that saved stars were really earned.
 - That a commission is the same for everyone. The first thousand and one far beyond are compared with a record of what they were, and Commission 12 is read back from the page.
 - That each level's clue is true. [clues.tests](site/src/rules/clues.tests) quotes it, and checks the symmetry, the numbers and any promise that there's only one answer. A commission's clue is checked for the first thousand, and for random numbers.
 - That another peg never wins back a lost piece, which is why the page can say early that too many lines meet.

@@ -1,6 +1,6 @@
 // Whatever happens to one saved entry, the others have to stay.
 import test_tabs { BrowserTab, css }
-import ./playing { Silence, choose_tile, open_game, plant_at, text_of }
+import ./playing { Silence, open_game, open_game_after, plant_at, text_of }
 import ./speaker { Speaker }
 
 with test_tabs, Speaker = Silence {}
@@ -80,15 +80,14 @@ fn expect_entry(tab: BrowserTab, entry: Entry, is_kept: Bool) {
 test "a damaged entry starts afresh, and the others stay through later saves" {
   set_time_limit(2m)
   victim = each(Entry.all)
-  tab = open_game()
+  tab = open_game_after(1)
   store_records(tab, victim, each(Damage.all))
-  choose_tile(tab, "The Surprise")
   plant_at(tab, [6])
   _ = pegs_on(tab, "18 notches")
   plant_at(tab, [1])
   tab.reload()
-  for entry in Entry.all { expect_entry(tab, entry, entry != victim) }
   expect pegs_on(tab, "18 notches") == 1 and stars_of(tab, 2) == "3 of 3 stars"
+  for entry in Entry.all { expect_entry(tab, entry, entry != victim) }
 }
 
 test "a record that can't be read at all is set aside at the next save" {

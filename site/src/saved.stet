@@ -3,10 +3,10 @@ import json { Json }
 import storage
 import ./rules/levels { Level }
 import ./rules/marker { Pace }
-import ./rules/progress { Progress }
+import ./rules/progress { Progress, read_progress }
 import ./rules/rim { Rim }
 import ./rules/round { Won }
-import ./rules/sketch { Sketch, Sketchbook }
+import ./rules/sketch { Sketch, Sketchbook, read_sketchbook }
 
 pub data Settings {
   pace: Pace = :brisk,
@@ -18,8 +18,12 @@ pub data Settings {
 Settings is Json
 
 live saved_settings = storage.slot("thirty-one-slices.settings", Settings {})
-live saved_progress = storage.slot("thirty-one-slices.progress", Progress())
-live saved_sketchbook = storage.slot("thirty-one-slices.sketchbook", Sketchbook())
+
+live saved_progress =
+  storage.slot("thirty-one-slices.progress", Progress(), from_text: read_progress)
+
+live saved_sketchbook =
+  storage.slot("thirty-one-slices.sketchbook", Sketchbook(), from_text: read_sketchbook)
 
 pub live settings = @saved_settings.value
 pub live progress = @saved_progress.value

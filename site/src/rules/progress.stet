@@ -5,6 +5,7 @@ import ./levels { Level, levels }
 import ./pegs { Pegs }
 import ./pieces { count_pieces }
 import ./round { Round, Stars, Won }
+import ./salvage
 
 pub data Win { notches: List<Int>, stars: Stars }
 Win is Json
@@ -17,6 +18,18 @@ pub type Progress { pub readonly wins: Map<Text, Win> = Map(), pub readonly comm
 pub Progress is Json
 
 pub fn Progress.new() -> Progress { Progress {} }
+
+pub fn read_progress(text: Str) -> Progress? {
+  salvage.record(text, Progress(), (edit progress, saved) => {
+    progress.commissions = salvage.entry<u32>(saved.at("commissions")) else 0
+    for (name, win) in salvage.members<Win>(saved.at("wins")) {
+      // Damage can give an entry another's name, and that mustn't displace a real window.
+      if not levels.any(level => level.name == name and progress.finished(level) is not none) {
+        progress.wins[name] = win
+      }
+    }
+  })
+}
 
 // Another tab may have got further.
 pub fn Progress.record_commission(edit self, number: u32, won: Won) {

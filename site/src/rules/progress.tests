@@ -74,7 +74,18 @@ const saved_by_the_first_version = """
   """
 
 test "what the first version saved still reads back, for every level" {
-  progress = json.decode<Progress>(saved_by_the_first_version)
+  progress = read_progress(saved_by_the_first_version) else panic("unreadable")
   expect progress.commissions == 7
   for i, level in levels { expect progress.finished(level)?.stars == i % 3 + 1 }
+}
+
+test "an entry that has taken another's name doesn't displace its window" {
+  (real, renamed) = (`{"notches":[0,2,4,6,8,10],"stars":2}`, `{"notches":[0,3,6,9,1,7],"stars":3}`)
+  (first, second) = each((real, renamed), (renamed, real))
+  progress = read_progress("\{\"wins\":\{\"Honeycomb\":{first},\"Honeycomb\":{second}}}")
+  expect progress?.finished(levels[2])?.stars == 2
+}
+
+test "the commissions outlast damage to all the windows at once" {
+  expect read_progress(`{"wins":[3],"commissions":4}`)?.commissions == 4
 }

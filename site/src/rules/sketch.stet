@@ -2,6 +2,7 @@
 import json { Json }
 import ./pegs { Pegs }
 import ./rim { Rim }
+import ./salvage
 
 // With more pegs than this, most panes are thinner than the lines between them.
 pub const most_pegs = 12
@@ -64,6 +65,15 @@ pub type Sketchbook { sketches: Map<Rim, Sketch> = Map() }
 pub Sketchbook is Json
 
 pub fn Sketchbook.new() -> Sketchbook { Sketchbook {} }
+
+pub fn read_sketchbook(text: Str) -> Sketchbook? {
+  salvage.record(text, Sketchbook(), (edit book, saved) => {
+    for item in saved.at("sketches").as_list() else json.no_items {
+      (rim, sketch) = salvage.entry<(Rim, Sketch)>(item) else continue
+      if sketch.pegs.rim == rim { book.keep(sketch) }
+    }
+  })
+}
 
 pub fn Sketchbook.sketch(self, rim: Rim) -> Sketch {
   claim result.pegs.rim == rim
