@@ -1,6 +1,14 @@
 // A round lasts, with what it has cost, until it's won.
-import test_tabs { BrowserTab, css }
-import ./playing { Silence, choose_tile, number, open_game, plant_at, text_of, totals }
+import random
+import test_tabs { BrowserTab, css, wait }
+import ./playing {
+  Silence, choose_tile, go_on, marker_notch, number, open_game, plant_at, text_of, totals,
+}
+import ./rules/commission { Commission }
+import ./rules/levels { levels }
+import ./rules/pegs { Pegs }
+import ./rules/pieces { count_pieces }
+import ./rules/request { Request }
 import ./speaker { Speaker }
 
 with test_tabs, Speaker = Silence {}
@@ -41,4 +49,109 @@ test "a commission's pegs outlast a reload, and the next one starts afresh" {
   tab.reload()
   tab.click("Endless")
   expect text_of(tab, "h2") == "Commission 2" and tab.count(css(".peg:not(.given)")) == 0
+}
+
+type Place = honeycomb | spokes | endless
+type Step = plant | lift | hint | leave | change_tab | reload
+
+// A plain record of a round, with only the player's own pegs.
+data Kept { pegs: List<Int> = [], rings: List<Int> = [], stars: Int = 3 }
+
+fn visit(tab: BrowserTab, place: Place) {
+  if place == :endless { tab.click("Endless") } else { choose_tile(tab, heading_at(place, 0)) }
+}
+
+fn heading_at(place: Place, commission: Int) -> Text {
+  match place {
+    :honeycomb => "Honeycomb"
+    :spokes => "Spokes"
+    :endless => "Commission {commission}"
+  }
+}
+
+fn request_at(place: Place, commission: Int) -> Request {
+  match place {
+    :honeycomb => levels[2].request()
+    :spokes => levels[3].request()
+    :endless => Commission(commission).request
+  }
+}
+
+fn Kept.all_pegs(self, request: Request) -> Pegs {
+  Pegs.at(request.answer.rim, request.answer.notches[..request.given] + @pegs)
+    else panic("a notch has two pegs")
+}
+
+fn Kept.is_won(self, request: Request) -> Bool {
+  @pegs.size == request.missing().size and count_pieces(@all_pegs(request)) == request.pieces
+}
+
+fn plant(tab: BrowserTab, edit kept: Kept, request: Request, notch: Int) {
+  if kept.pegs.size == request.missing().size { return }
+  while marker_notch(tab) != notch { tab.press("right") }
+  tab.press("space")
+  if not kept.all_pegs(request).has(notch) { kept.pegs.push(notch) }
+}
+
+fn lift(tab: BrowserTab, edit kept: Kept) {
+  tab.press("backspace")
+  if kept.pegs.pop() is not none { kept.stars = min(kept.stars, 2) }
+}
+
+fn take_hint(tab: BrowserTab, edit kept: Kept, request: Request) {
+  tab.press("h")
+  known = kept.pegs + kept.rings
+  kept.rings.push(request.missing().first_where(notch => not known.has(notch)) else return)
+  kept.stars = 1
+}
+
+fn expect_shown(tab: BrowserTab, kept: Kept, request: Request) {
+  pegs = kept.all_pegs(request).clockwise().map(notch => "{notch + 1}").join(", ")
+  expect circle(tab) == "A circle of {request.answer.rim.notches} notches. Pegs: {pegs}."
+  expect tab.count(css(".hint")) == kept.rings.size
+}
+
+test "each round keeps its pegs, rings and stars until it's won, whatever is done in two tabs" {
+  set_time_limit(2m)
+  var rng = random.new(each(0..8))
+  tabs = [open_game(), open_game()]
+  var rounds = Map<Place, Kept>(), place = Place.all[rng.below(3)], commission = 1, current = 0
+  tabs[0].click("By hand")
+  visit(tabs[0], place)
+  for _ in 0..40 {
+    step = if rng.below(3) == 0 { Step.plant } else { Step.all[rng.below(Step.all.size)] }
+    if step == :leave { place = Place.all[rng.below(3)] }
+    if step == :change_tab { current = 1 - current }
+    (tab, request) = (tabs[current], request_at(place, commission))
+    edit kept = rounds.get_or_insert(place, Kept {})
+    notches = if rng.below(2) == 0 { request.missing() } else { request.answer.rim.all_notches() }
+    match step {
+      :plant => plant(tab, edit kept, request, notches[rng.below(notches.size)])
+      :lift => lift(tab, edit kept)
+      :hint => take_hint(tab, edit kept, request)
+      :leave | :change_tab => visit(tab, place)
+      :reload => {
+        tab.reload()
+        visit(tab, place)
+      }
+    }
+
+    wait(1s)
+    if kept.is_won(request) {
+      // Nor may a key that's pressed over the finished window reach the round after it.
+      tab.press("h")
+      kept = Kept {}
+      if place == :endless {
+        commission += 1
+        go_on(tab)
+      } else {
+        tab.click("Play again")
+        wait(1s)
+      }
+    }
+
+    expect text_of(tab, "h2") == heading_at(place, commission)
+    expect_shown(tab, kept, request_at(place, commission))
+    expect place == :endless or stars(tab) == "{kept.stars} of 3 stars"
+  }
 }
