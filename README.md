@@ -2,16 +2,18 @@
 
 Join every pair of pegs on a circle, and the pieces number 1, 2, 4, 8, 16, and then 31 or fewer. In this game a marker races round a notched rim, and you plant pegs to get exactly the total that's asked for. Three lines through one point cost a piece, so symmetry is your tool. A finished circle becomes a stained glass window.
 
-- **Play** has thirty-one windows to finish, on rims of 12 to 30 notches. Each is worth three stars, or two if you lift a peg, or one if you take a hint. Starting a level afresh gives all three back.
+- **Play** has thirty-one windows to finish, on rims of 12 to 30 notches. Each is worth three stars, or two if you lift a peg, or one if you take a hint. Once it's won, you can play it again for all three.
 - **Endless** makes up new requests. Commission 12 is the same puzzle for everyone.
 - **Studio** has no total to reach. Plant up to twelve pegs, and glaze them. Each rim keeps its own circle until you agree to erase it.
-- **Gallery** shows the levels' windows that you've finished, and starts any level afresh.
+- **Gallery** shows the levels' windows that you've finished, and opens any level.
 
 Tap the circle or press Space to plant a peg. Backspace lifts it, H gives a hint, and the left and right arrows turn the marker round. There are three speeds, and "By hand" stops the marker so that you can point at a notch or step to it. A hint rings a notch of one answer, and says if you have to lift a peg to use it.
 
-Your browser keeps each level's newest window and best stars, the number of commissions that you've finished, the studio's circles and your settings.
+Each level, and the current commission, keeps its round until it's won: the pegs in their order, the rings and the stars. A reload, a gallery tile or a second tab carries on with it. When one tab wins a round, another that's showing it gets a fresh one. A tab whose commission was finished elsewhere joins the current one when you next press Endless or Next window, unless you've begun it again there.
 
-A level's window, the number of commissions and a rim's studio circle each stand or fall alone. One that can't be read, or that play couldn't have made, starts afresh, and the others stay. A record in which nothing can be read is set aside, under a key that ends in `.unread`.
+Your browser also keeps each level's newest window and best stars, the number of commissions that you've finished, the studio's circles and your settings.
+
+A level's window, a half-done round, the number of commissions and a rim's studio circle each stand or fall alone. One that can't be read, or that play couldn't have made, starts afresh, and the others stay. A record in which nothing can be read is set aside, under a key that ends in `.unread`.
 
     stet run --watch    # serves it at http://127.0.0.1:8080
     stet test           # runs the tests, some of which need Chromium
@@ -24,7 +26,6 @@ It's written in Stet, and needs Node 22.15 or later. Stet's pages are experiment
 
 The spec is silent on these.
 
-- **Should a half-done round be kept?** A reload drops its pegs, and so does choosing any level in the gallery, even the same one. That also forgets its lifts and hints, so a player can take the hints, start again and win three stars. Keeping the round would need a "Start over" button.
 - **Should more windows be kept?** A commission's window goes when the next one opens, a replay replaces a level's window, and the studio has one for each rim. The gallery could hold them all.
 - **Should saves be harder to lose?** A browser that's killed can lose its last minute of saves, and two tabs that save within a few milliseconds can lose one.
 
@@ -58,6 +59,8 @@ These are proved of play:
 
 These are proved of what's saved:
 
+- A move saves its round just as it leaves it, and only a win ends that round. Until then no move gives back a star or takes away a ring, planting and hints take out no peg, and no other round is touched.
+- A round that's read back has its given pegs in place, no notch with two pegs, and rings only at different notches of the answer that aren't given. It isn't won. Every half-done round passes that check.
 - A saved window counts as finished just when it has the level's number of pegs, in different notches of the level's rim, has all the given pegs, and makes the total. So the pegs of a round that was won always count.
 - Only a round that's won can be recorded, for a level or a commission, since recording takes a type that holds no other.
 - Recording a win leaves its level finished, with that round's window and the better of the new stars and those that it had, and touches nothing else. A saved window that doesn't count has no stars to pass on.
@@ -71,6 +74,7 @@ The rest is only tested:
 
 - The drawing, the loupe that shows the sliver where lines nearly meet, and the controls and their timing. A double press on the way into a circle makes no move there, and a tap on the main button reaches no other button. The circle and that button ignore presses for 300 ms after a level opens or a dialog closes.
 - That a player who does what the hints say wins without a miss.
+- That the page carries on with the saved round, whatever is done in two tabs, and that a round is read back only if moves can reach its pegs, rings and stars.
 - That the studio loses no peg unless it's lifted, or its window is erased after a yes.
 - That the page passes the rules the right things, such as the round that was just won. Every level is won through the page and read back from storage in a test, and after each event the tests check that the marker is on the right rim and that each round is for the right puzzle.
 - Saving, in one tab or two, that damage to one entry costs no other, and that what the first version saved still reads back. A saved sketch is checked against the rules for pegs each time that it's read. Nothing checks that saved stars were really earned.
@@ -84,7 +88,7 @@ Nothing tests what the chimes sound like.
 
 | In site/src | What it has |
 |-|-|
-| rules/ | Pegs, counting, requests, rounds, levels, sketches and progress, with their claims |
+| rules/ | Pegs, counting, requests, rounds, levels, sketches, progress and half-done rounds, with their claims |
 | rules/proofs/ | The proof that the count is exact. None of it runs, and you needn't read it to see what's claimed |
 | drawing/ | Positions, panes and colors. It uses floats, and no count depends on it |
 | game.stet, saved.stet | The state, and the moves that change it |

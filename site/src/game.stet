@@ -5,11 +5,12 @@ import ./drawing/colors { scheme_for }
 import ./drawing/panes { cut_panes }
 import ./drawing/slivers { smallest_sliver }
 import ./rules/commission { Commission }
+import ./rules/half_done
 import ./rules/levels { levels }
 import ./rules/marker { Heading, Marker }
 import ./rules/pieces { count_pieces, find_meetings, lost_pieces }
 import ./rules/rim { Rim }
-import ./rules/round { Round }
+import ./rules/round { Move, Round, Won }
 import ./saved
 
 const result_time = 700ms
@@ -27,18 +28,24 @@ pub var is_help_open = not saved.settings.has_read_help
 
 // Each screen has its own circle, which waits while the player is on another.
 pub var level_index = saved.progress.first_unfinished()
-var level_round = Round(levels[@level_index].request())
 pub var commission_number = Int(saved.progress.commissions) + 1
-var commission_round = Round(Commission(@commission_number).request)
 var studio_rim = saved.settings.studio_rim
 
-pub var marker = Marker(@level_round.pegs.rim)
+// A win ends the round that's saved, so the tab that made it holds it until the player goes on.
+var won_level: Won? = none
+var won_commission: Won? = none
+
+pub var marker = Marker(levels[@level_index].chapter.rim)
 
 // Whether the latest press was at a notch that already had a peg.
 pub var was_refused = false
 
 pub live level = levels[@level_index]
 pub live commission = Commission(@commission_number)
+live level_puzzle = half_done.level_puzzle(@level)
+live commission_puzzle = half_done.commission_puzzle(@commission_number)
+live level_round = @won_level?.round else saved.half_done.round(@level_puzzle)
+live commission_round = @won_commission?.round else saved.half_done.round(@commission_puzzle)
 pub live sketch = saved.sketchbook.sketch(@studio_rim)
 pub live is_by_hand = saved.settings.pace == :by_hand
 
@@ -92,7 +99,7 @@ pub fn plant() {
   if @screen == :studio {
     saved.change_sketch(@studio_rim, sketch => sketch.plant(notch))
   } else {
-    change_round(round => _ = round.plant(notch))
+    play(:plant(notch))
   }
 
   if @stage != :planting { settle(result_time) }
@@ -101,10 +108,12 @@ pub fn plant() {
   if @stage == :won { chimes.finished() }
 }
 
-fn change_round(change: fn(edit Round)) {
+fn play(move: Move) {
+  // Otherwise the move would go unseen into the round after the one that's showing.
+  if @stage == :won { return }
   match @screen {
-    :levels => change(edit @level_round)
-    :endless => change(edit @commission_round)
+    :levels => @won_level = saved.play(@level_puzzle, move).as_won()
+    :endless => @won_commission = saved.play(@commission_puzzle, move).as_won()
     :studio | :gallery => return
   }
 }
@@ -145,7 +154,7 @@ pub fn lift() {
   if @screen == :studio {
     saved.change_sketch(@studio_rim, sketch => sketch.lift())
   } else {
-    change_round(round => round.lift())
+    play(:lift)
   }
 
   @was_refused = false
@@ -153,7 +162,7 @@ pub fn lift() {
 }
 
 pub fn take_hint() {
-  change_round(round => round.take_hint())
+  play(:hint)
   @was_refused = false
 }
 
@@ -183,14 +192,22 @@ pub fn close_help() {
 
 pub fn show(screen: Screen) {
   @screen = screen
+  if screen == :endless { catch_up() }
   @was_refused = false
   settle.stop()
   if @marker.rim != @pegs.rim { @marker = Marker(@pegs.rim) }
 }
 
+// Another tab may have finished this commission, and be half way through a later one.
+fn catch_up() {
+  if @commission_round == Round(@commission.request) {
+    @commission_number = max(@commission_number, Int(saved.progress.commissions) + 1)
+  }
+}
+
 pub fn open_level(index: Int) {
   @level_index = index
-  @level_round = Round(levels[index].request())
+  @won_level = none
   begin(:levels)
   settle(double_press_time)
 }
@@ -202,7 +219,7 @@ fn open_next_level() {
 
 fn open_next_commission() {
   @commission_number += 1
-  @commission_round = Round(@commission.request)
+  @won_commission = none
   begin(:endless)
 }
 

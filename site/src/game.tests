@@ -135,9 +135,11 @@ test "a hinted round is saved with one star, even if a peg is lifted after the h
 
 test "a reload carries on from the first window that isn't finished" {
   tab = open_second_level()
-  plant_at(tab, [1])
   tab.reload()
   expect text_of(tab, "h2") == "The Surprise" and text_of(tab, "#pieces") == "16"
+  plant_at(tab, [1])
+  tab.reload()
+  expect text_of(tab, "h2") == "The Surprise" and text_of(tab, "#pieces") == "30"
 }
 
 test "saved progress that can't be read starts the game afresh" {

@@ -51,6 +51,44 @@ test "a commission's pegs outlast a reload, and the next one starts afresh" {
   expect text_of(tab, "h2") == "Commission 2" and tab.count(css(".peg:not(.given)")) == 0
 }
 
+test "a tab that's behind leaves the current commission's round alone, and then joins it" {
+  (behind, ahead) = (open_game(), open_game())
+  for tab in [behind, ahead] { tab.click("Endless") }
+  for number in 1..=2 {
+    plant_at(ahead, Commission(number).request.missing())
+    go_on(ahead)
+  }
+
+  ahead.click("Hint")
+  if each(true, false) {
+    plant_at(behind, [8, 9])
+    go_on(behind)
+  } else {
+    behind.click("Endless")
+  }
+
+  for tab in [behind, ahead] {
+    expect text_of(tab, "h2") == "Commission 3" and tab.count(css(".hint")) == 1
+  }
+}
+
+test "a tab that hasn't heard of another's moves adds to them" {
+  tab = open_game()
+  elsewhere = `{"attempts":{"Doubling":{"notches":[5],"hints":[0],"has_lifted":false}}}`
+  tab.store(:local, "thirty-one-slices.half-done", elsewhere, is_heard: false)
+  plant_at(tab, [1])
+  expect tab.count(css(".peg")) == 2 and stars(tab) == "1 of 3 stars"
+}
+
+test "with no room to save, a tile still carries on with the round" {
+  tab = open_game()
+  tab.set_storage_full(true)
+  tab.click("Hint")
+  plant_at(tab, [1])
+  choose_tile(tab, "Doubling")
+  expect tab.count(css(".peg")) == 1 and stars(tab) == "1 of 3 stars"
+}
+
 type Place = honeycomb | spokes | endless
 type Step = plant | lift | hint | leave | change_tab | reload
 

@@ -1,11 +1,12 @@
 // What the browser keeps between visits.
 import json { Json }
 import storage
+import ./rules/half_done { HalfDone, Puzzle, read_half_done }
 import ./rules/levels { Level }
 import ./rules/marker { Pace }
 import ./rules/progress { Progress, read_progress }
 import ./rules/rim { Rim }
-import ./rules/round { Won }
+import ./rules/round { Move, Round, Won }
 import ./rules/sketch { Sketch, Sketchbook, read_sketchbook }
 
 pub data Settings {
@@ -25,9 +26,18 @@ live saved_progress =
 live saved_sketchbook =
   storage.slot("thirty-one-slices.sketchbook", Sketchbook(), from_text: read_sketchbook)
 
+// Every move saves this, so it's kept apart from the finished windows.
+live saved_half_done =
+  storage.slot("thirty-one-slices.half-done", HalfDone(), from_text: read_half_done)
+
 pub live settings = @saved_settings.value
 pub live progress = @saved_progress.value
 pub live sketchbook = @saved_sketchbook.value
+pub live half_done = @saved_half_done.value
+
+pub fn play(puzzle: Puzzle, move: Move) -> Round {
+  @saved_half_done.change(it => it.play(puzzle, move))
+}
 
 pub fn record_win(level: Level, won: Won) { @saved_progress.change(it => it.record(level, won)) }
 

@@ -1,4 +1,5 @@
 // One attempt at a request.
+import json { Json }
 import ./pegs { Pegs }
 import ./pieces { count_pieces }
 import ./request { Request }
@@ -20,6 +21,8 @@ pub type Round {
   claim every i in 0..@request.given { @pegs.notches[i] == @request.answer.notches[i] }
   // A hint never points away from the answer.
   claim every notch in @hints { @request.answer.has(notch) }
+  // Nor does it ring a given peg, or a notch that has a ring already.
+  claim every i, notch in @hints { @request.missing().has(notch) and not @hints[..i].has(notch) }
   // No move changes the request, takes back a hint or wins back a star.
   claim every method {
     @request == old @request and (old @hints).is_prefix_of(@hints)
@@ -121,6 +124,51 @@ pub fn Round.stars(self) -> Stars {
   claim (result == 3) == (@hints.size == 0 and not @has_lifted)
 
   if not @hints.is_empty() { 1 } else if @has_lifted { 2 } else { 3 }
+}
+
+pub type Move = plant(Int) | lift | hint
+
+pub fn Round.after(self, move: Move) -> Round {
+  var round = copy self
+  match move {
+    :plant(notch) => _ = round.plant(notch)
+    :lift => round.lift()
+    :hint => round.take_hint()
+  }
+
+  round
+}
+
+// What's saved of a round. Its request isn't, since that's always built by the page.
+pub data Attempt { notches: List<Int>, hints: List<Int>, has_lifted: Bool }
+pub Attempt is Json
+
+pub fn Round.attempt(self) -> Attempt {
+  Attempt { notches: @pegs.notches, hints: @hints, has_lifted: @has_lifted }
+}
+
+// This is none if play couldn't have left the attempt half done.
+pub fn Round.resume(request: Request, attempt: Attempt) -> Round? {
+  claim if result is some(round) {
+    round.request == request and round.attempt() == attempt and round.stage() != :won
+  }
+
+  (answer, hints) = (request.answer, attempt.hints)
+  pegs = try Pegs.at(answer.rim, attempt.notches)
+  if pegs.size() > answer.size() or pegs.first(request.given) != answer.first(request.given) {
+    return none
+  }
+
+  has_repeat = Pegs.at(answer.rim, hints) is none
+  if has_repeat or not hints.all(notch => request.missing().has(notch)) { return none }
+  round = Round { request, pegs, hints, has_lifted: attempt.has_lifted }
+  if round.stage() == :won { none } else { round }
+}
+
+// Checking never throws away a round that was really played.
+pub proof fn a_half_done_round_reads_back(round: Round) {
+  require round.stage() != :won
+  claim if Round.resume(round.request, round.attempt()) returns read { read == round }
 }
 
 // Progress records nothing else, so no slip can put a miss in a finished window's place.

@@ -50,20 +50,47 @@ test "a lift after a hint keeps the hint, and doesn't win back a star" {
   expect round.plant(4) and round.plant(10) and round.stage() == :won and round.stars() == 1
 }
 
-type Move = plant(u8) | lift | hint
-
 test "following the hints wins any round that isn't over" (moves: List<Move>) {
   var round = hexagon_round()
   for move in moves {
-    match move {
-      :plant(notch) => _ = round.plant(notch % 12)
-      :lift => round.lift()
-      :hint => round.take_hint()
-    }
+    round = round.after(if move is :plant(notch) { :plant(notch.floor_mod(12)) } else { move })
   }
 
   while round.can_lift() { round.lift() }
   while round.next_hint() is not none { round.take_hint() }
   for notch in copy round.hints { _ = round.plant(notch) }
   expect round.stage() == :won
+}
+
+// Once there's a hint, nothing shows whether a peg has been lifted.
+fn as_seen(attempt: Attempt) -> Attempt {
+  Attempt { ..attempt, has_lifted: attempt.has_lifted or not attempt.hints.is_empty() }
+}
+
+fn lists_of(items: [Int], longest: Int) -> List<List<Int>> {
+  var lists: List<List<Int>> = [[]]
+  if longest == 0 { return lists }
+  for rest in lists_of(items, longest - 1) { lists.append(items.map(item => [item] + rest)) }
+  lists
+}
+
+test "an attempt is resumed just when play can reach it without winning" {
+  set_time_limit(2m)
+  (notches, request) = ([3, 4, 9, 10, 0, 12].list(), hexagon_round().request)
+  moves = notches.map(notch => Move.plant(notch)) + [Move.lift, :hint]
+  var waiting: List<Round> = [hexagon_round()], reached = Set<Attempt>()
+  while waiting.pop() is some(round) {
+    if round.stage() == :won or reached.has(as_seen(round.attempt())) { continue }
+    reached.add(as_seen(round.attempt()))
+    waiting.append(moves.map(move => round.after(move)))
+  }
+
+  starts: List<List<Int>> = [[0, 2, 6, 8], [2, 0, 6, 8], [0, 2, 6], []]
+  (start, has_lifted) = (each(starts), each(true, false))
+  for own in lists_of(notches, 3) {
+    for hints in lists_of([4, 10, 0, 5], 2) {
+      attempt = Attempt { notches: start + own, hints, has_lifted }
+      expect (Round.resume(request, attempt) is not none) == reached.has(as_seen(attempt))
+    }
+  }
 }

@@ -3,7 +3,11 @@ import json { Json }
 
 // If the record can't be read whole, `gather` adds its sound entries to `empty`. This is none if
 // there aren't any, and then the browser sets the record aside.
-pub fn record<T: Json + Equal + Copy + Owned>(text: Str, empty: T, gather: fn(edit T, json.Node)) -> T? {
+pub fn record<T: Json + Equal + Copy + Owned>(
+  text: Str,
+  empty: T,
+  gather: fn(edit T, json.Node),
+) -> T? {
   if json.try_decode<T>(text) is some(whole) { return whole }
   options = json.Options { allow_duplicates: true, keep_deeper_raw: true }
   document = json.parse_with(text, options) catch json.Error(_) { return none }
@@ -12,7 +16,9 @@ pub fn record<T: Json + Equal + Copy + Owned>(text: Str, empty: T, gather: fn(ed
   if sound == empty { none } else { sound }
 }
 
-pub fn entry<T: Json + Owned>(node: json.Node) -> T? { node.decode<T>() catch json.Error(_) { none } }
+pub fn entry<T: Json + Owned>(node: json.Node) -> T? {
+  node.decode<T>() catch json.Error(_) { none }
+}
 
 // The members of an object that can be read, with their names.
 pub fn members<T: Json + Owned>(object: json.Node) -> List<(Text, T)> {

@@ -1,0 +1,70 @@
+// The rounds that have been begun and not yet won, as they're saved in the browser.
+import json { Json }
+import ./commission { Commission }
+import ./levels { Level }
+import ./request { Request }
+import ./round { Attempt, Move, Round, a_half_done_round_reads_back }
+import ./salvage
+
+// A request, with the name that its round is saved under.
+pub data Puzzle { name: Text, request: Request }
+
+pub fn level_puzzle(level: Level) -> Puzzle {
+  Puzzle { name: level.name, request: level.request() }
+}
+
+pub fn commission_puzzle(number: Int) -> Puzzle {
+  Puzzle { name: "Commission {number}", request: Commission(number).request }
+}
+
+pub type HalfDone { attempts: Map<Text, Attempt> = Map() }
+
+pub HalfDone is Json
+
+pub fn HalfDone.new() -> HalfDone { HalfDone {} }
+
+pub fn read_half_done(text: Str) -> HalfDone? {
+  salvage.record(text, HalfDone(), (edit half_done, saved) => {
+    for (name, attempt) in salvage.members<Attempt>(saved.at("attempts")) {
+      half_done.attempts[name] = attempt
+    }
+  })
+}
+
+// The round to carry on with. It's fresh if none is saved, or if play couldn't have reached it.
+pub fn HalfDone.round(self, puzzle: Puzzle) -> Round {
+  claim result.request == puzzle.request and result.stage() != :won
+
+  attempt = @attempts.get(puzzle.name) else return Round(puzzle.request)
+  Round.resume(puzzle.request, attempt) else Round(puzzle.request)
+}
+
+// Returns the round as the move leaves it. Nothing else changes a round that's saved.
+pub fn HalfDone.play(edit self, puzzle: Puzzle, move: Move) -> Round {
+  spec before = (old self).round(puzzle)
+  claim result == before.after(move)
+
+  // The round is kept just as it is, and only a win ends it.
+  claim if @round(puzzle) returns kept {
+    kept == if result.stage() == :won { Round(puzzle.request) } else { result }
+  }
+
+  // Until then no star comes back, no ring goes, and no peg comes out unasked.
+  claim result.stars() <= before.stars() and before.hints.is_prefix_of(result.hints)
+  claim if move is :plant(_) | :hint { before.pegs.notches.is_prefix_of(result.pegs.notches) }
+
+  // No other round is touched.
+  claim every other: Text {
+    other == puzzle.name or @attempts.get(other) == (old @attempts).get(other)
+  }
+
+  round = @round(puzzle).after(move)
+  if round.stage() == :won {
+    _ = @attempts.swap_remove(puzzle.name)
+  } else {
+    @attempts[puzzle.name] = round.attempt()
+    proof a_half_done_round_reads_back(round)
+  }
+
+  round
+}
