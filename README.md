@@ -2,12 +2,12 @@
 
 Join every pair of pegs on a circle, and the pieces number 1, 2, 4, 8, 16, and then 31 or fewer. In this game a marker races round a notched rim, and you plant pegs to get exactly the total that's asked for. Three lines through one point cost a piece, so symmetry is your tool. A finished circle becomes a stained glass window.
 
-- **Play** has thirty-one windows to finish, on rims of 12 to 30 notches. Each is worth three stars, or two if you lift a peg, or one if you take a hint. Once it's won, you can play it again for all three.
+- **Play** has thirty-one windows to finish, on rims of 12 to 30 notches. Each is worth three stars, or two if you lift a peg or start over, or one if you take a hint. Once it's won, you can play it again for all three.
 - **Endless** makes up new requests. Commission 12 is the same puzzle for everyone.
 - **Studio** has no total to reach. Plant up to twelve pegs, and glaze them. Each rim keeps its own circle until you agree to erase it.
 - **Gallery** shows the levels' windows that you've finished, and opens any level.
 
-Tap the circle or press Space to plant a peg. Backspace lifts it, H gives a hint, and the left and right arrows turn the marker round. There are three speeds, and "By hand" stops the marker so that you can point at a notch or step to it. A hint rings a notch of one answer, and says if you have to lift a peg to use it.
+Tap the circle or press Space to plant a peg. Backspace lifts it, H gives a hint, and the left and right arrows turn the marker round. "Start over" takes out all your own pegs, and leaves the rings. There are three speeds, and "By hand" stops the marker so that you can point at a notch or step to it. A hint rings a notch of one answer, and says if you have to lift a peg to use it.
 
 Each level, and the current commission, keeps its round until it's won: the pegs in their order, the rings and the stars. A reload, a gallery tile or a second tab carries on with it. When one tab wins a round, another that's showing it gets a fresh one. A tab whose commission was finished elsewhere joins the current one when you next press Endless or Next window, unless you've begun it again there.
 
@@ -51,9 +51,9 @@ The prover knows no geometry, so those proofs take three things from the textboo
 
 These are proved of play:
 
-- A round's given pegs never move. Until it's won, the player's newest peg can be lifted, and a lift changes no other peg and no hint.
+- A round's given pegs never move. Until it's won, the player's newest peg can be lifted, and a lift changes no other peg and no hint. Starting over leaves just the given pegs, and changes no hint.
 - A hint is at a notch of the request's arrangement that has no peg or hint yet. There's one to take whenever there's such a notch and the round isn't won, and taking it moves no peg. A player whose pegs are all in that arrangement can't miss.
-- A round starts with three stars. A lift leaves two at most, a hint leaves one, planting costs none, and no move in that round wins one back. No move changes a round that's won.
+- A round starts with three stars. A lift or starting over leaves two at most, a hint leaves one, planting costs none, and no move in that round wins one back. No move changes a round that's won.
 - The studio accepts a peg in any free notch until it's glazed, and never has more than twelve. Storing one rim's circle leaves the other rims' as they were.
 - The marker is always at a notch, and each step takes it to the very next one.
 

@@ -161,6 +161,12 @@ pub fn lift() {
   settle.stop()
 }
 
+pub fn start_over() {
+  play(:start_over)
+  @was_refused = false
+  settle.stop()
+}
+
 pub fn take_hint() {
   play(:hint)
   @was_refused = false

@@ -40,6 +40,7 @@ test "after any move, the page says what it would have if no press had been refu
   (place, button) = each(
     ("Play", "Lift"),
     ("Play", "Hint"),
+    ("Play", "Start over"),
     ("Play", "Endless"),
     ("Studio", "Lift"),
     ("Studio", "Glaze"),

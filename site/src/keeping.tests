@@ -2,7 +2,8 @@
 import random
 import test_tabs { BrowserTab, css, wait }
 import ./playing {
-  Silence, choose_tile, go_on, marker_notch, number, open_game, plant_at, text_of, totals,
+  Silence, choose_tile, go_on, marker_notch, number, open_game, open_game_after, plant_at, text_of,
+  totals,
 }
 import ./rules/commission { Commission }
 import ./rules/levels { levels }
@@ -51,6 +52,28 @@ test "a commission's pegs outlast a reload, and the next one starts afresh" {
   expect text_of(tab, "h2") == "Commission 2" and tab.count(css(".peg:not(.given)")) == 0
 }
 
+test "Start over takes out the player's pegs for what a lift costs, and leaves the rings" {
+  tab = open_game_after(3)
+  expect tab.is_disabled("Start over")
+  plant_at(tab, [2, 1])
+  expect text_of(tab, "#pieces") == "31"
+  tab.press_in("Start over", "space")
+  expect tab.is_focused("Plant a peg")
+  for _ in 0..2 {
+    expect circle(tab) == "A circle of 12 notches. Pegs: 1, 4, 7, 10."
+    expect text_of(tab, "#pieces") == "8" and stars(tab) == "2 of 3 stars"
+    tab.reload()
+  }
+
+  tab.click("Hint")
+  plant_at(tab, [1])
+  tab.click("Start over")
+  expect ["cx", "cy"].map(name => number(tab, ".hint", name)) == [50, -87]
+  expect tab.count(css(".peg")) == 4 and stars(tab) == "1 of 3 stars"
+  tab.click("Studio")
+  expect not tab.is_visible("Start over")
+}
+
 test "a tab that's behind leaves the current commission's round alone, and then joins it" {
   (behind, ahead) = (open_game(), open_game())
   for tab in [behind, ahead] { tab.click("Endless") }
@@ -90,7 +113,7 @@ test "with no room to save, a tile still carries on with the round" {
 }
 
 type Place = honeycomb | spokes | endless
-type Step = plant | lift | hint | leave | change_tab | reload
+type Step = plant | lift | start_over | hint | leave | change_tab | reload
 
 // A plain record of a round, with only the player's own pegs.
 data Kept { pegs: List<Int> = [], rings: List<Int> = [], stars: Int = 3 }
@@ -136,6 +159,13 @@ fn lift(tab: BrowserTab, edit kept: Kept) {
   if kept.pegs.pop() is not none { kept.stars = min(kept.stars, 2) }
 }
 
+fn start_over(tab: BrowserTab, edit kept: Kept) {
+  expect tab.is_disabled("Start over") == kept.pegs.is_empty()
+  if kept.pegs.is_empty() { return }
+  tab.click("Start over")
+  kept = Kept { ..kept, pegs: [], stars: min(kept.stars, 2) }
+}
+
 fn take_hint(tab: BrowserTab, edit kept: Kept, request: Request) {
   tab.press("h")
   known = kept.pegs + kept.rings
@@ -166,6 +196,7 @@ test "each round keeps its pegs, rings and stars until it's won, whatever is don
     match step {
       :plant => plant(tab, edit kept, request, notches[rng.below(notches.size)])
       :lift => lift(tab, edit kept)
+      :start_over => start_over(tab, edit kept)
       :hint => take_hint(tab, edit kept, request)
       :leave | :change_tab => visit(tab, place)
       :reload => {

@@ -86,6 +86,20 @@ pub fn Round.lift(edit self) {
   @has_lifted = true
 }
 
+// Takes out all the player's pegs, for what one lift costs.
+pub fn Round.start_over(edit self) {
+  claim identical(self, Round { ..old self, pegs: @pegs, has_lifted: @has_lifted })
+  claim if old @can_lift() {
+    @pegs.notches == @request.answer.notches[..@request.given] and @stars() == min(old @stars(), 2)
+  } else {
+    identical(self, old self)
+  }
+
+  if not @can_lift() { return }
+  @pegs = @pegs.first(@request.given)
+  @has_lifted = true
+}
+
 spec fn is_news(round: Round, notch: Int) -> Bool {
   round.request.answer.has(notch) and not round.pegs.has(notch) and not round.hints.has(notch)
 }
@@ -126,13 +140,14 @@ pub fn Round.stars(self) -> Stars {
   if not @hints.is_empty() { 1 } else if @has_lifted { 2 } else { 3 }
 }
 
-pub type Move = plant(Int) | lift | hint
+pub type Move = plant(Int) | lift | start_over | hint
 
 pub fn Round.after(self, move: Move) -> Round {
   var round = copy self
   match move {
     :plant(notch) => _ = round.plant(notch)
     :lift => round.lift()
+    :start_over => round.start_over()
     :hint => round.take_hint()
   }
 

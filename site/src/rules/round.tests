@@ -77,7 +77,7 @@ fn lists_of(items: [Int], longest: Int) -> List<List<Int>> {
 test "an attempt is resumed just when play can reach it without winning" {
   set_time_limit(2m)
   (notches, request) = ([3, 4, 9, 10, 0, 12].list(), hexagon_round().request)
-  moves = notches.map(notch => Move.plant(notch)) + [Move.lift, :hint]
+  moves = notches.map(notch => Move.plant(notch)) + [Move.lift, :start_over, :hint]
   var waiting: List<Round> = [hexagon_round()], reached = Set<Attempt>()
   while waiting.pop() is some(round) {
     if round.stage() == :won or reached.has(as_seen(round.attempt())) { continue }

@@ -53,6 +53,11 @@ fn lift() {
   if not game.can_lift { focus_main_button() }
 }
 
+fn start_over() {
+  game.start_over()
+  focus_main_button()
+}
+
 fn take_hint() {
   game.take_hint()
   if not game.has_hint { focus_main_button() }
@@ -125,6 +130,9 @@ view Aids() {
   } else {
     <button class="ghost" disabled={not game.has_hint} on.click={take_hint()}>
       <Icon name={icons.lightbulb}/>"Hint"
+    </button>
+    <button class="ghost" disabled={not game.can_lift} on.click={start_over()}>
+      <Icon name={icons.eraser}/>"Start over"
     </button>
   }
 }
