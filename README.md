@@ -5,7 +5,7 @@ Join every pair of pegs on a circle, and the pieces number 1, 2, 4, 8, 16, and t
 - **Play** has thirty-one windows to finish, on rims of 12 to 30 notches. Each is worth three stars, or two if you lift a peg or start over, or one if you take a hint. Once it's won, you can play it again for all three.
 - **Endless** makes up new requests. Commission 12 is the same puzzle for everyone.
 - **Studio** has no total to reach. Plant up to twelve pegs, and glaze them. Each rim keeps its own circle until you agree to erase it.
-- **Gallery** shows the levels' windows that you've finished, and opens any level.
+- **Gallery** shows the levels' windows that you've finished, marks the levels that are half done, and opens any level.
 
 Tap the circle or press Space to plant a peg. Backspace lifts it, H gives a hint, and the left and right arrows turn the marker round. "Start over" takes out all your own pegs, and leaves the rings. There are three speeds, and "By hand" stops the marker so that you can point at a notch or step to it. A hint rings a notch of one answer, and says if you have to lift a peg to use it.
 

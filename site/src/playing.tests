@@ -83,6 +83,13 @@ pub fn totals(tab: BrowserTab) -> Text {
   "{text_of(tab, "h2")}, {text_of(tab, "#star-total")}"
 }
 
+// Opens the gallery, and reads the names of the tiles that say "Half done".
+pub fn half_done_tiles(tab: BrowserTab) -> List<Text> {
+  tab.click("Gallery")
+  tiles = tab.texts(css(".tile", showing: "Half done"))
+  levels.map(level => level.name).filter(name => tiles.any(tile => tile.starts_with(name)))
+}
+
 // The second level has pegs at 0, 2, 4, 7 and 10, and wants 31 pieces.
 pub fn open_second_level() -> BrowserTab {
   tab = open_game()

@@ -39,6 +39,13 @@ pub fn HalfDone.round(self, puzzle: Puzzle) -> Round {
   Round.resume(puzzle.request, attempt) else Round(puzzle.request)
 }
 
+pub fn HalfDone.has(self, puzzle: Puzzle) -> Bool {
+  claim result
+    == (@round(puzzle).pegs.size() > puzzle.request.given or @round(puzzle).stars() < 3)
+
+  @round(puzzle) != Round(puzzle.request)
+}
+
 // Returns the round as the move leaves it. Nothing else changes a round that's saved.
 pub fn HalfDone.play(edit self, puzzle: Puzzle, move: Move) -> Round {
   spec before = (old self).round(puzzle)

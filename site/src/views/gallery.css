@@ -15,3 +15,4 @@ h3 small { margin-inline-start: 0.5rem; color: var(--muted-foreground); font: 0.
 .tile { display: grid; justify-items: center; align-content: start; gap: 0.1rem; padding: 0.6rem; border-radius: 0.75rem; font-size: 0.8rem; text-align: center; }
 .tile:hover { background: #ffffff0d; }
 .name { margin-top: 0.4rem; font: 1rem var(--font-heading); }
+.badge { margin-top: 0.2rem; color: var(--marker); }

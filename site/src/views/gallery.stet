@@ -1,6 +1,7 @@
 // Every level, with the player's own window for each one that's finished.
 import ../drawing/colors { scheme_for }
 import ../drawing/panes { cut_panes }
+import ../rules/half_done { level_puzzle }
 import ../rules/levels { Chapter, Level, levels }
 import ../rules/pegs { Pegs }
 import ../rules/progress { Finished }
@@ -60,16 +61,18 @@ view Emblem(windows: [Finished?]) {
 }
 
 view Tile(level: Level, index: Int, window: Finished?, on.choose) {
-  request = level.request()
+  live puzzle = level_puzzle(level)
+  live request = @puzzle.request
 
   <button class="plain tile" on.click={on.choose()}>
     if window is some(finished) {
       <Miniature pegs={finished.pegs} scheme={scheme_for(index)}/>
     } else {
-      <Miniature pegs={request.answer.first(request.given)} scheme={none}/>
+      <Miniature pegs={@request.answer.first(@request.given)} scheme={none}/>
     }
     <span class="name">{level.name}</span>
-    <span class="muted">"{request.pieces} pieces"</span>
+    <span class="muted">"{@request.pieces} pieces"</span>
     <StarRow earned={window?.stars else 0}/>
+    if saved.half_done.has(@puzzle) { <span class="badge">"Half done"</span> }
   </button>
 }

@@ -1,5 +1,8 @@
 import test_tabs { BrowserTab, css, wait }
-import ../playing { Silence, go_on, marker_notch, open_game, open_game_after, plant_at, text_of }
+import ../playing {
+  Silence, choose_tile, go_on, half_done_tiles, marker_notch, open_game, open_game_after, plant_at,
+  text_of,
+}
 import ../speaker { Speaker }
 
 with test_tabs, Speaker = Silence {}
@@ -92,4 +95,28 @@ test "a double click on a tile opens its level, and plants no peg" {
   tab.click("Gallery")
   tab.double_click(css(".tile", showing: "Pinwheel"))
   expect text_of(tab, "h2") == "Pinwheel" and tab.count(css(".peg:not(.given)")) == 0
+}
+
+test "a tile says that its level is half done from the first move until the win" {
+  tab = open_game_after(3)
+  tab.press("backspace")
+  choose_tile(tab, "Honeycomb")
+  match each("miss", "lift", "hint") {
+    "hint" => tab.press("h")
+    "miss" => plant_at(tab, [9])
+    else => {
+      plant_at(tab, [9])
+      tab.press("backspace")
+    }
+  }
+
+  expect half_done_tiles(tab) == ["Honeycomb"]
+
+  // A finished level goes on showing its window while it's replayed.
+  expect tab.count(css(".chapter-porch .tile:nth-child(3) .pane")) == 30
+  expect tab.name_of(css(".chapter-porch .tile:nth-child(3) .stars")) == "3 of 3 stars"
+  tab.click("Play")
+  tab.press("backspace")
+  plant_at(tab, [10])
+  expect half_done_tiles(tab).is_empty()
 }
