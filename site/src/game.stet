@@ -27,7 +27,7 @@ pub var screen = Screen.levels
 pub var is_help_open = not saved.settings.has_read_help
 
 // Each screen has its own circle, which waits while the player is on another.
-pub var level_index = saved.progress.first_unfinished()
+pub var level_index = saved.half_done.level_to_resume() else saved.progress.first_unfinished()
 pub var commission_number = Int(saved.progress.commissions) + 1
 var studio_rim = saved.settings.studio_rim
 

@@ -2,8 +2,8 @@
 import random
 import test_tabs { BrowserTab, css, wait }
 import ./playing {
-  Silence, choose_tile, go_on, marker_notch, number, open_game, open_game_after, plant_at, text_of,
-  totals,
+  Silence, choose_tile, go_on, half_done_tiles, marker_notch, number, open_game, open_game_after,
+  plant_at, status_of, text_of, totals,
 }
 import ./rules/commission { Commission }
 import ./rules/levels { levels }
@@ -36,6 +36,40 @@ test "a hint and its cost outlast a reload, a tile and a second tab, until the r
   choose_tile(tab, "Honeycomb")
   plant_at(tab, [10])
   expect totals(tab) == "1 of 31 windows, 3 of 93 stars"
+}
+
+test "Play opens at the last move, and every half-done level is marked and kept" {
+  tab = open_game()
+  choose_tile(tab, "Spokes")
+  plant_at(tab, [2])
+  choose_tile(tab, "Honeycomb")
+  plant_at(tab, [9])
+  tab.reload()
+  expect text_of(tab, "h2") == "Honeycomb"
+  expect status_of(tab) == "That's 1 too many. More lines have to meet."
+  expect half_done_tiles(tab) == ["Honeycomb", "Spokes"]
+  choose_tile(tab, "Spokes")
+  expect circle(tab) == "A circle of 12 notches. Pegs: 1, 3, 4, 7, 10."
+  expect text_of(tab, "#pieces") == "16" and stars(tab) == "3 of 3 stars"
+  plant_at(tab, [8])
+  expect totals(tab) == "1 of 31 windows, 3 of 93 stars"
+
+  // The last move won, so Honeycomb's round doesn't come into it.
+  tab.reload()
+  expect text_of(tab, "h2") == "Doubling"
+}
+
+test "a look, a press that does nothing and a commission don't change where Play opens" {
+  tab = open_game()
+  tab.click("Hint")
+  choose_tile(tab, "Spokes")
+  tab.click("Hint")
+  choose_tile(tab, "Doubling")
+  tab.press("backspace")
+  tab.click("Endless")
+  plant_at(tab, [8])
+  tab.reload()
+  expect text_of(tab, "h2") == "Spokes"
 }
 
 test "a commission's pegs outlast a reload, and the next one starts afresh" {

@@ -1,23 +1,24 @@
 // The rounds that have been begun and not yet won, as they're saved in the browser.
 import json { Json }
 import ./commission { Commission }
-import ./levels { Level }
+import ./levels { Level, levels }
 import ./request { Request }
 import ./round { Attempt, Move, Round, a_half_done_round_reads_back }
 import ./salvage
 
 // A request, with the name that its round is saved under.
-pub data Puzzle { name: Text, request: Request }
+pub data Puzzle { name: Text, request: Request, is_level: Bool }
 
 pub fn level_puzzle(level: Level) -> Puzzle {
-  Puzzle { name: level.name, request: level.request() }
+  Puzzle { name: level.name, request: level.request(), is_level: true }
 }
 
 pub fn commission_puzzle(number: Int) -> Puzzle {
-  Puzzle { name: "Commission {number}", request: Commission(number).request }
+  Puzzle { name: "Commission {number}", request: Commission(number).request, is_level: false }
 }
 
-pub type HalfDone { attempts: Map<Text, Attempt> = Map() }
+// `last_level` names the level where the player last made a move.
+pub type HalfDone { attempts: Map<Text, Attempt> = Map(), last_level: Text? = none }
 
 pub HalfDone is Json
 
@@ -25,6 +26,7 @@ pub fn HalfDone.new() -> HalfDone { HalfDone {} }
 
 pub fn read_half_done(text: Str) -> HalfDone? {
   salvage.record(text, HalfDone(), (edit half_done, saved) => {
+    half_done.last_level = salvage.entry<Text>(saved.at("last_level"))
     for (name, attempt) in salvage.members<Attempt>(saved.at("attempts")) {
       half_done.attempts[name] = attempt
     }
@@ -46,6 +48,11 @@ pub fn HalfDone.has(self, puzzle: Puzzle) -> Bool {
   @round(puzzle) != Round(puzzle.request)
 }
 
+// The level where the player last made a move, if its round is half done.
+pub fn HalfDone.level_to_resume(self) -> Int? {
+  levels.find_where(level => @last_level == level.name and @has(level_puzzle(level)))
+}
+
 // Returns the round as the move leaves it. Nothing else changes a round that's saved.
 pub fn HalfDone.play(edit self, puzzle: Puzzle, move: Move) -> Round {
   spec before = (old self).round(puzzle)
@@ -65,7 +72,9 @@ pub fn HalfDone.play(edit self, puzzle: Puzzle, move: Move) -> Round {
     other == puzzle.name or @attempts.get(other) == (old @attempts).get(other)
   }
 
-  round = @round(puzzle).after(move)
+  saved = @round(puzzle)
+  round = saved.after(move)
+  if puzzle.is_level and round != saved { @last_level = puzzle.name }
   if round.stage() == :won {
     _ = @attempts.swap_remove(puzzle.name)
   } else {
