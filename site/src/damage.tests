@@ -1,17 +1,20 @@
 // Whatever happens to one saved entry, the others have to stay.
 import test_tabs { BrowserTab, css }
-import ./playing { Silence, open_game, open_game_after, plant_at, text_of }
+import ./playing { Silence, choose_tile, open_game, open_game_after, plant_at, text_of }
 import ./speaker { Speaker }
 
 with test_tabs, Speaker = Silence {}
 
 // Each is saved in place of its name in `records`, with `number` in place of its #.
-table Entry      | number: Str | shape: Str {
-  first_window   | "3"         | `{"notches":[0,2,5,7,10],"stars":#}`
-  last_window    | "10"        | `{"notches":[0,2,4,6,8,#],"stars":2}`
-  finished_count | "4"         | `#`
-  small_circle   | "5"         | `{"pegs":{"rim":"twelve","notches":[1,#]}}`
-  large_circle   | "7"         | `{"pegs":{"rim":"twenty_four","notches":[3]},"palette":#}`
+table Entry        | number: Str | shape: Str {
+  first_window     | "3"         | `{"notches":[0,2,5,7,10],"stars":#}`
+  last_window      | "10"        | `{"notches":[0,2,4,6,8,#],"stars":2}`
+  level_round      | "2"         | `{"notches":[0,3,6,9,#],"hints":[],"has_lifted":false}`
+  finished_count   | "4"         | `#`
+  small_circle     | "5"         | `{"pegs":{"rim":"twelve","notches":[1,#]}}`
+  large_circle     | "7"         | `{"pegs":{"rim":"twenty_four","notches":[3]},"palette":#}`
+  commission_round | "17"        | `{"notches":[0,16,7,8,11],"hints":[#],"has_lifted":false}`
+  last_move        | `"Spokes"`  | `#`
 }
 
 const records: List<(Text, Text)> = [
@@ -20,6 +23,10 @@ const records: List<(Text, Text)> = [
     `{"wins":{"Doubling":first_window,"Honeycomb":last_window},"commissions":finished_count}`,
   ),
   ("sketchbook", `{"sketches":[["twelve",small_circle],["twenty_four",large_circle]]}`),
+  (
+    "half-done",
+    `{"attempts":{"Spokes":level_round,"Commission 5":commission_round},"last_level":last_move}`,
+  ),
 ]
 
 type Damage = negative | huge | fraction | word | repeated_name | deep | emptied | nulled
@@ -74,6 +81,18 @@ fn expect_entry(tab: BrowserTab, entry: Entry, is_kept: Bool) {
       expect heading_of(tab, "Endless") == "Commission {if is_kept { 5 } else { 1 }}"
     :small_circle => expect pegs_on(tab, "12 notches") == if is_kept { 2 } else { 0 }
     :large_circle => expect pegs_on(tab, "24 notches") == if is_kept { 1 } else { 0 }
+    :level_round => {
+      choose_tile(tab, "Spokes")
+      expect tab.count(css(".peg")) == if is_kept { 5 } else { 4 }
+    }
+    :commission_round => {
+      // The round waits for its commission, even if the count was lost.
+      tab.store(:local, "thirty-one-slices.progress", `{"commissions":4}`)
+      expect heading_of(tab, "Endless") == "Commission 5"
+      expect tab.count(css(".hint")) == if is_kept { 1 } else { 0 }
+    }
+    // The later saves have replaced it.
+    :last_move => {}
   }
 }
 
@@ -91,7 +110,7 @@ test "a damaged entry starts afresh, and the others stay through later saves" {
 }
 
 test "a record that can't be read at all is set aside at the next save" {
-  text = each(`{"wins":{"Doubling":`, `[]`, `{"wins":7,"sketches":7}`)
+  text = each(`{"wins":{"Doubling":`, `[]`, `{"wins":7,"sketches":7,"attempts":7}`)
   tab = open_game()
   for (name, _) in records { tab.store(:local, "thirty-one-slices.{name}", text) }
   tab.reload()

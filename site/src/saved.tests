@@ -1,12 +1,14 @@
 import test_tabs { css }
 import ./playing {
-  Silence, choose_tile, open_game, open_game_after, plant_at, status_of, text_of, totals,
+  Silence, choose_tile, half_done_tiles, open_game, open_game_after, plant_at, status_of, text_of,
+  totals,
 }
 import ./speaker { Speaker }
 
 with test_tabs, Speaker = Silence {}
 
 const progress_key = "thirty-one-slices.progress"
+const half_done_key = "thirty-one-slices.half-done"
 const sketchbook_key = "thirty-one-slices.sketchbook"
 
 test "a miss in a replay leaves the level's window and stars" {
@@ -60,12 +62,25 @@ const one_bad_circle = """
   ]}
   """
 
-test "a studio circle with a peg twice is lost, and another rim's isn't" {
-  tab = open_game()
+const one_bad_round = """
+  \{"last_level": "Spokes", "attempts": \{
+    "Spokes": \{"notches": [0, 3, 6, 9, 3], "hints": [], "has_lifted": true},
+    "Honeycomb": \{"notches": [0, 2, 4, 6, 8, 9], "hints": [10], "has_lifted": false}
+  }}
+  """
+
+test "a round and a studio circle that have a peg twice are lost, and nothing else is" {
+  tab = open_game_after(2)
+  tab.store(:local, half_done_key, one_bad_round)
   tab.store(:local, sketchbook_key, one_bad_circle)
   tab.reload()
   tab.click("Studio")
   expect tab.name_of(css(".wheel")) == "A circle of 24 notches. Pegs: none."
   tab.click("12 notches")
   expect tab.name_of(css(".wheel")) == "A circle of 12 notches. Pegs: 2, 6."
+  expect totals(tab) == "2 of 31 windows, 6 of 93 stars" and half_done_tiles(tab) == ["Honeycomb"]
+  for (level, pegs, stars) in [("Spokes", 4, 3), ("Honeycomb", 6, 1)] {
+    choose_tile(tab, level)
+    expect tab.count(css(".peg")) == pegs and tab.name_of(css(".stars")) == "{stars} of 3 stars"
+  }
 }
