@@ -42,6 +42,9 @@ pub fn text_of(tab: BrowserTab, selector: Str) -> Text { tab.texts(css(selector)
 
 pub fn status_of(tab: BrowserTab) -> Text { text_of(tab, ".score [role=status]") }
 
+// All that a screen reader reads out when it changes.
+pub fn live_texts(tab: BrowserTab) -> List<Text> { tab.texts(css("[role=status], [aria-live]")) }
+
 // The notch that the marker is drawn at.
 pub fn marker_notch(tab: BrowserTab) -> Int {
   transform = tab.attribute(css(".marker"), "transform") else panic("no marker")

@@ -1,7 +1,7 @@
 import test_tabs { css }
 import ../playing {
-  Silence, go_on, number, open_game, open_game_after, open_second_level, plant_at, status_of,
-  text_of, wait_for_notch,
+  Silence, go_on, live_texts, number, open_game, open_game_after, open_second_level, plant_at,
+  status_of, text_of, wait_for_notch,
 }
 import ../speaker { Speaker }
 
@@ -70,4 +70,16 @@ test "given pegs are told apart from the player's own" {
   plant_at(tab, [6])
   expect tab.count(css(".peg.given")) == 5 and tab.count(css(".tray .given")) == 5
   expect number(tab, ".peg:not(.given)", "cy") == 100
+}
+
+test "a hint's notch is announced, and the circle names each ring that has no peg" {
+  tab = open_game_after(3)
+  for notch in [2, 8] {
+    tab.click("Hint")
+    expect live_texts(tab).has("A ring marks notch {notch}.")
+  }
+
+  expect tab.name_of(css(".wheel")) == "A circle of 12 notches. Pegs: 1, 4, 7, 10. Rings: 2, 8."
+  plant_at(tab, [1])
+  expect tab.name_of(css(".wheel")) == "A circle of 12 notches. Pegs: 1, 2, 4, 7, 10. Rings: 8."
 }
