@@ -2,8 +2,8 @@
 import random
 import test_tabs { BrowserTab, css, wait }
 import ./playing {
-  Silence, choose_tile, go_on, half_done_tiles, marker_notch, number, open_game, open_game_after,
-  plant_at, status_of, text_of, totals,
+  Silence, choose_tile, go_on, half_done_tiles, live_texts, marker_notch, number, open_game,
+  open_game_after, plant_at, status_of, text_of, totals,
 }
 import ./rules/commission { Commission }
 import ./rules/levels { levels }
@@ -201,15 +201,26 @@ fn start_over(tab: BrowserTab, edit kept: Kept) {
 }
 
 fn take_hint(tab: BrowserTab, edit kept: Kept, request: Request) {
+  heard_before = live_texts(tab)
   tab.press("h")
   known = kept.pegs + kept.rings
-  kept.rings.push(request.missing().first_where(notch => not known.has(notch)) else return)
+  ring = request.missing().first_where(notch => not known.has(notch)) else return
+  kept.rings.push(ring)
   kept.stars = 1
+
+  // A region is read out only if it was there already, and its text has changed.
+  news = "A ring marks notch {ring + 1}."
+  expect live_texts(tab).has(news) and not heard_before.has(news)
+  expect live_texts(tab).size == heard_before.size
 }
 
+fn spoken(notches: [Int]) -> Text { notches.sorted().map(notch => "{notch + 1}").join(", ") }
+
 fn expect_shown(tab: BrowserTab, kept: Kept, request: Request) {
-  pegs = kept.all_pegs(request).clockwise().map(notch => "{notch + 1}").join(", ")
-  expect circle(tab) == "A circle of {request.answer.rim.notches} notches. Pegs: {pegs}."
+  (pegs, bare) = (kept.all_pegs(request), kept.rings.filter(ring => not kept.pegs.has(ring)))
+  rings = if bare.is_empty() { "" } else { " Rings: {spoken(bare)}." }
+  expect circle(tab)
+    == "A circle of {pegs.rim.notches} notches. Pegs: {spoken(pegs.notches)}.{rings}"
   expect tab.count(css(".hint")) == kept.rings.size
 }
 
