@@ -7,7 +7,7 @@ Join every pair of pegs on a circle, and the pieces number 1, 2, 4, 8, 16, and t
 - **Studio** has no total to reach. Plant up to twelve pegs, and glaze them. Each rim keeps its own circle until you agree to erase it.
 - **Gallery** shows the levels' windows that you've finished, marks the levels that are half done, and opens any level.
 
-Tap the circle or press Space to plant a peg. Backspace lifts it, H gives a hint, and the left and right arrows turn the marker round. "Start over" takes out all your own pegs, and leaves the rings. There are three speeds, and "By hand" stops the marker so that you can point at a notch or step to it. A hint rings a notch of one answer, and says if you have to lift a peg to use it.
+Tap the circle or press Space to plant a peg. Backspace lifts it, H gives a hint, and the left and right arrows turn the marker round. "Start over" takes out all your own pegs, and leaves the rings. There are three speeds, and "By hand" stops the marker so that you can point at a notch or step to it. A hint rings a notch of one answer, and says if you have to lift a peg to use it. A screen reader is told the notch, and the circle's description names each ring that has no peg.
 
 Each level, and the current commission, keeps its round until it's won: the pegs in their order, the rings and the stars. A reload, a gallery tile or a second tab carries on with it. Play opens at the level where you last made a move if its round is half done, and otherwise at the first unfinished level. When one tab wins a round, another that's showing it gets a fresh one. A tab whose commission was finished elsewhere joins the current one when you next press Endless or Next window, unless you've begun it again there.
 
@@ -73,7 +73,7 @@ The proofs are about the functions in site/src/rules. Apart from the count's, th
 The rest is only tested:
 
 - The drawing, the loupe that shows the sliver where lines nearly meet, and the controls and their timing. A double press on the way into a circle makes no move there, and a tap on the main button reaches no other button. The circle and that button ignore presses for 300 ms after a level opens or a dialog closes.
-- That a player who does what the hints say wins without a miss.
+- That a player who does what the hints say wins without a miss, and the text that tells a screen reader where a ring is. No real screen reader has been tried.
 - That the page carries on with the saved round, whatever is done in two tabs, and that a round is read back only if moves can reach its pegs, rings and stars.
 - Which level Play opens at, and the gallery's marks.
 - That the studio loses no peg unless it's lifted, or its window is erased after a yes.

@@ -10,6 +10,10 @@ pub view Bench() {
   <main class="bench">
     if game.round is some(round) { <RoundPanel round={round}/> } else { <StudioPanel/> }
     <div class="stage" class.glowing={game.stage == :won}><Wheel/></div>
+    // The status may be busy with a miss, so hints have a region of their own.
+    <p class="sr-only" aria-live="polite">
+      if game.open_rings.last() is some(notch) { "A ring marks notch {notch + 1}." }
+    </p>
     if game.is_by_hand {
       <p class="sr-only" aria-live="polite">"Notch {game.marker.notch + 1}"</p>
     }

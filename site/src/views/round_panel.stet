@@ -33,7 +33,7 @@ pub view RoundPanel(round: Round) {
 
 fn status(round: Round, has_lost_too_many: Bool) -> Text {
   extra = game.pieces - round.request.pieces
-  has_ring = round.hints.any(notch => not round.pegs.has(notch))
+  has_ring = not game.open_rings.is_empty()
   match game.stage {
     :planting if has_lost_too_many => "Too many lines meet already. Lift a peg."
     :planting if has_ring and round.follows_answer() => "A dashed ring marks a notch in one answer."

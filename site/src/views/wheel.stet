@@ -47,10 +47,14 @@ pub view Wheel() {
   </svg>
 }
 
-// People count notches from 1.
 fn description() -> Text {
-  taken = game.pegs.clockwise().map(notch => "{notch + 1}").join(", ")
-  "A circle of {game.pegs.rim.notches} notches. Pegs: {if taken.is_empty() { "none" } else { taken }}."
+  rings = if game.open_rings.is_empty() { "" } else { " Rings: {listed(game.open_rings)}." }
+  "A circle of {game.pegs.rim.notches} notches. Pegs: {listed(game.pegs.notches)}.{rings}"
+}
+
+// People count notches from 1.
+fn listed(notches: [Int]) -> Text {
+  if notches.is_empty() { "none" } else { notches.sorted().map(notch => "{notch + 1}").join(", ") }
 }
 
 fn press(event: PointerEvent) {

@@ -83,3 +83,10 @@ test "a hint's notch is announced, and the circle names each ring that has no pe
   plant_at(tab, [1])
   expect tab.name_of(css(".wheel")) == "A circle of 12 notches. Pegs: 1, 2, 4, 7, 10. Rings: 8."
 }
+
+test "a window that's won with another answer has no ring to describe" {
+  tab = open_game_after(3)
+  tab.click("Hint")
+  plant_at(tab, [2, 8])
+  expect tab.name_of(css(".wheel")) == "A circle of 12 notches. Pegs: 1, 3, 4, 7, 9, 10."
+}
