@@ -1,6 +1,7 @@
 // A press can change what's under the pointer. These tests check that it still makes just one move.
 import test_tabs { BrowserTab, css, wait }
 import ./playing { Silence, go_on, open_game_after, plant_at, status_of, text_of, wait_for_notch }
+import ./rules/levels { levels }
 import ./speaker { Speaker }
 
 with test_tabs, Speaker = Silence {}
@@ -68,6 +69,32 @@ test "a double press on the way into a circle makes no move there, and the next 
   expect_untouched(tab)
   plant_at(tab, [1])
   expect status_of(tab) == "1 peg left to plant."
+}
+
+// Each tile lies over that button, which a half-done round has enabled.
+test "a double press on a tile takes no peg out of its half-done round" {
+  set_time_limit(2m)
+  (index, button) = each((5, "Lift"), (6, "Start over"))
+  tab = open_game_after(index)
+  plant_at(tab, [4 - index % 2])
+  before = tab.name_of(css(".wheel"))
+  under = tab.bounding_box(button)
+  (x, y) = (under.x + under.width / 2.0, under.y + 8.0)
+  tab.click("Gallery")
+  wait(1s)
+  tile = css(".tile", showing: levels[index].name)
+  box = tab.bounding_box(tile)
+  if each(Device.mouse, :finger) == :mouse {
+    tab.point_at(tile, x - box.x, y - box.y)
+    tab.double_click(tile)
+  } else {
+    for _ in 0..2 {
+      touch(tab, x, y, 60ms)
+      wait(120ms)
+    }
+  }
+
+  expect tab.name_of(css(".wheel")) == before and tab.is_enabled(button)
 }
 
 test "a double press on Start a new circle doesn't answer its question" {
