@@ -11,9 +11,7 @@ Tap the circle or press Space to plant a peg. Backspace lifts it, H gives a hint
 
 Each level, and the current commission, keeps its round until it's won: the pegs in their order, the rings and the stars. A reload, a gallery tile or a second tab carries on with it. Play opens at the level where you last made a move if its round is half done, and otherwise at the first unfinished level. When one tab wins a round, another that's showing it gets a fresh one. A tab whose commission was finished elsewhere joins the current one when you next press Endless or Next window, unless you've begun it again there.
 
-Your browser also keeps each level's newest window and best stars, the number of commissions that you've finished, the studio's circles and your settings.
-
-A level's window, a half-done round, the number of commissions and a rim's studio circle each stand or fall alone. One that can't be read, or that play couldn't have made, starts afresh, and the others stay. A record in which nothing can be read is set aside, under a key that ends in `.unread`.
+Your browser also keeps each level's newest window and best stars, the number of commissions that you've finished, the studio's circles and your settings. A level's window, a half-done round, the number of commissions and a rim's studio circle each stand or fall alone. One that can't be read, or that play couldn't have made, starts afresh, and the others stay. A record in which nothing can be read is set aside, under a key that ends in `.unread`.
 
     stet run --watch    # serves it at http://127.0.0.1:8080
     stet test           # runs the tests, some of which need Chromium
@@ -22,12 +20,10 @@ A level's window, a half-done round, the number of commissions and a rim's studi
 
 It's written in Stet, and needs Node 22.15 or later. Stet's pages are experimental, and this one has only been tried in Chromium.
 
-## Questions for the owner
+## Limits
 
-The spec is silent on these.
-
-- **Should more windows be kept?** A commission's window goes when the next one opens, a replay replaces a level's window, and the studio has one for each rim. The gallery could hold them all.
-- **Should saves be harder to lose?** A browser that's killed can lose its last minute of saves, and two tabs that save within a few milliseconds can lose one.
+- A commission's window goes when the next one opens, a replay replaces a level's window, and the studio has one for each rim.
+- A browser that's killed can lose its last minute of saves, and two tabs that save within a few milliseconds can lose one of the two.
 
 ## The rules that it keeps
 
@@ -59,7 +55,7 @@ These are proved of play:
 
 These are proved of what's saved:
 
-- A move saves its round just as it leaves it, and only a win ends that round. Until then no move gives back a star or takes away a ring, planting and hints take out no peg, and no other round is touched.
+- A round is stored just as a move leaves it, and only a win ends it. Until then no move gives back a star or takes away a ring, planting and hints take out no peg, and no other round is touched.
 - A round that's read back has its given pegs in place, no notch with two pegs, and rings only at different notches of the answer that aren't given. It isn't won. Every half-done round passes that check.
 - A saved window counts as finished just when it has the level's number of pegs, in different notches of the level's rim, has all the given pegs, and makes the total. So the pegs of a round that was won always count.
 - Only a round that's won can be recorded, for a level or a commission, since recording takes a type that holds no other.
