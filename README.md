@@ -24,6 +24,7 @@ It's written in Stet, and needs Node 22.15 or later. Stet's pages are experiment
 
 - A commission's window goes when the next one opens, a replay replaces a level's window, and the studio has one for each rim.
 - A browser that's killed can lose its last minute of saves, and two tabs that save within a few milliseconds can lose one of the two.
+- If the browser has no room to save, the page says so, and what follows lasts only until a reload, unless a later save works.
 
 ## The rules that it keeps
 

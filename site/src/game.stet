@@ -66,7 +66,13 @@ pub live pegs = @round?.pegs else @sketch.pegs
 pub live stage = @round?.stage() else (if @sketch.is_glazed { :won } else { :planting })
 pub live given = @round?.request.given else 0
 pub live hints = @round?.hints else []
-pub live open_rings: List<Int> = if @stage == :won { [] } else { @hints.filter(notch => not @pegs.has(notch)) }
+
+pub live open_rings: List<Int> = if @stage == :won {
+  []
+} else {
+  @hints.filter(notch => not @pegs.has(notch))
+}
+
 pub live has_hint = @round?.next_hint() is not none
 pub live can_lift = @round?.can_lift() else (@pegs.size() > 0)
 pub live pieces = count_pieces(@pegs)

@@ -42,8 +42,7 @@ pub fn HalfDone.round(self, puzzle: Puzzle) -> Round {
 }
 
 pub fn HalfDone.has(self, puzzle: Puzzle) -> Bool {
-  claim result
-    == (@round(puzzle).pegs.size() > puzzle.request.given or @round(puzzle).stars() < 3)
+  claim result == (@round(puzzle).pegs.size() > puzzle.request.given or @round(puzzle).stars() < 3)
 
   @round(puzzle) != Round(puzzle.request)
 }
