@@ -1,0 +1,74 @@
+// Which notch a hint rings, and when the page says to lift a peg.
+import test_tabs { BrowserTab, css }
+import ./playing { Silence, choose_tile, open_game, plant_at, status_of, text_of }
+import ./speaker { Speaker }
+
+with test_tabs, Speaker = Silence {}
+
+const ring_message = "A dashed ring marks a notch in one answer."
+const lift_message = "The ring is for another answer. Lift a peg."
+const half_done_key = "thirty-one-slices.half-done"
+
+// The examples count notches from 1, as the page does.
+fn plant(tab: BrowserTab, notches: [Int]) { plant_at(tab, notches.map(notch => notch - 1)) }
+
+// Returns the notch that's announced.
+fn take_hint(tab: BrowserTab) -> Int {
+  tab.click("Hint")
+  news = text_of(tab, "[aria-live]").cut_text("A ring marks notch ").1 else panic("no ring")
+  news.cut('.').0.to_int() else panic("no notch")
+}
+
+fn open_level(name: Str) -> BrowserTab {
+  tab = open_game()
+  choose_tile(tab, name)
+  tab
+}
+
+fn stars(tab: BrowserTab) -> Text { tab.name_of(css(".stars")) }
+
+fn circle(tab: BrowserTab) -> Text { tab.name_of(css(".wheel")) }
+
+test "where any five pegs win, no hint says to lift one" {
+  tab = open_level("Doubling")
+  plant(tab, [2])
+  for _ in 0..4 {
+    ring = take_hint(tab)
+    expect status_of(tab) == ring_message
+    plant(tab, [ring])
+  }
+
+  expect status_of(tab) == "Exactly 16. The window is finished!" and stars(tab) == "1 of 3 stars"
+}
+
+// Spokes is won by any two of 2, 6, 8 and 12, or of 3, 5, 9 and 11. It was built from 2 and 8.
+test "a peg that wins with the ring can stay, though the request wasn't built with it" {
+  tab = open_level("Spokes")
+  plant(tab, [6])
+  ring = take_hint(tab)
+  expect [2, 8, 12].has(ring) and status_of(tab) == ring_message
+  plant(tab, [ring])
+  expect status_of(tab) == "Exactly 30. The window is finished!"
+}
+
+test "a peg that can't win with the ring has to be lifted" {
+  tab = open_level("Spokes")
+  expect take_hint(tab) == 2
+  plant(tab, [3])
+  expect status_of(tab) == lift_message
+  tab.click("Lift")
+  expect status_of(tab) == ring_message and take_hint(tab) == 8
+}
+
+test "a round that was saved when hints knew of only one answer still opens" {
+  tab = open_game()
+  spokes = `{"notches":[0,3,6,9,5],"hints":[1],"has_lifted":false}`
+  tab.store(
+    :local,
+    half_done_key,
+    "\{\"attempts\":\{\"Spokes\":{spokes}},\"last_level\":\"Spokes\"}",
+  )
+  tab.reload()
+  expect circle(tab) == "A circle of 12 notches. Pegs: 1, 4, 6, 7, 10. Rings: 2."
+  expect stars(tab) == "1 of 3 stars" and status_of(tab) == ring_message
+}
