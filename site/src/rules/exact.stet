@@ -25,12 +25,37 @@ pub fn meet(rim: Rim, first: Line, second: Line, third: Line) -> Bool {
   claim result == are_concurrent(rim, first, second, third)
 
   if not (first.crosses(second) and second.crosses(third) and third.crosses(first)) { return false }
+  proof stand_ins_tell(rim, first, second, third)
+  if stand_in_determinant(rim, first, second, third) != 0 { return false }
   var determinant = List.filled(rim.notches, 0)
   add_cofactor(edit determinant, rim, first, second, third)
   add_cofactor(edit determinant, rim, second, third, first)
   add_cofactor(edit determinant, rim, third, first, second)
   proof meet_decides(rim, first, second, third, determinant)
   is_zero(rim, determinant)
+}
+
+// For each rim, whole numbers that obey the same equation as the powers of w. A sum of powers that
+// vanishes does so with these in their place too, which rules out most lines in a few steps.
+const stand_ins: List<List<i32>> = Rim.all.map(make_stand_ins)
+
+// Any numbers would do to start from, but the less pattern they have, the more lines they rule out.
+fn make_stand_ins(rim: Rim) -> List<i32> {
+  once_round = times_kernel(rim, List.filled_by(rim.notches, k => k.pow(7) % 100_003))
+  List.filled_by(90, k => i32(once_round[rim.wrap(k)]))
+}
+
+fn stand_in_determinant(rim: Rim, first: Line, second: Line, third: Line) -> Int {
+  powers = stand_ins[Int(rim)]
+  cofactor(powers, first, second, third)
+    + cofactor(powers, second, third, first)
+    + cofactor(powers, third, first, second)
+}
+
+fn cofactor(powers: [i32], line: Line, next: Line, last: Line) -> Int {
+  (plus, minus) = (next.from + next.to, last.from + last.to)
+  (Int(powers[line.from + plus]) + powers[line.to + plus])
+    - (Int(powers[line.from + minus]) + powers[line.to + minus])
 }
 
 // Adds (a + b)(cd - ef), for the lines ab, cd and ef. Item k of `sum` counts the copies of w^k.
@@ -58,6 +83,15 @@ fn is_zero(rim: Rim, take sum: List<Int>) -> Bool {
   require sum.size == rim.notches
   claim result == every k in 0..rim.notches { multiplied(rim, sum, 3, k) == 0 }
 
+  times_kernel(rim, sum).all(copies => copies == 0)
+}
+
+// The kernel is that product.
+fn times_kernel(rim: Rim, take sum: List<Int>) -> List<Int> {
+  require sum.size == rim.notches
+  claim result.size == rim.notches
+  claim every k in 0..rim.notches { result[k] == multiplied(rim, sum, 3, k) }
+
   var product = sum
   for done, prime in primes {
     invariant product.size == rim.notches
@@ -74,5 +108,5 @@ fn is_zero(rim: Rim, take sum: List<Int>) -> Bool {
     product = List.filled_by(rim.notches, k => product[k] - product[rim.wrap(k - turn)])
   }
 
-  product.all(copies => copies == 0)
+  product
 }

@@ -63,3 +63,14 @@ test "every three crossing lines on every rim agree with Ceva's theorem" {
     if diagonals_meet(rim, pegs) { expect gap < 1e-14 } else { expect gap > 1e-5 }
   }
 }
+
+// A poor choice of numbers would change no count, but would make hints slow.
+test "the stand-ins rule out all the crossing lines that don't meet" {
+  set_time_limit(2m)
+  rim = each(Rim.all)
+  for pegs in choices(6, rim.notches) {
+    lines = [0, 1, 2].map(i => Line { from: pegs[i], to: pegs[i + 3] })
+    expect (stand_in_determinant(rim, lines[0], lines[1], lines[2]) == 0)
+      == diagonals_meet(rim, pegs)
+  }
+}

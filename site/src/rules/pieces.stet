@@ -148,6 +148,11 @@ fn meetings_of(rim: Rim, lines: [Line]) -> List<Meeting> {
       invariant has_found(rim, lines, found, i, i + 1 + j)
 
       if not second.crosses(first) { continue }
+      if not meets_a_later(rim, first, second, crossing) {
+        proof none_is_later(rim, lines, first, second)
+        continue
+      }
+
       others = crossing.filter(third => exact.meet(rim, first, second, third))
       prove others == crossing.filter(third => are_concurrent(rim, first, second, third))
       proof only_the_earliest(rim, lines, first, second, others)
@@ -161,4 +166,13 @@ fn meetings_of(rim: Rim, lines: [Line]) -> List<Meeting> {
 
   proof all_are_found(rim, lines, found)
   found
+}
+
+// Most crossings are of just two lines, and this tells so with a third of the work.
+fn meets_a_later(rim: Rim, first: Line, second: Line, thirds: [Line]) -> Bool {
+  claim result == any third in thirds {
+    third.from > second.from and are_concurrent(rim, first, second, third)
+  }
+
+  thirds.any(third => third.from > second.from and exact.meet(rim, first, second, third))
 }

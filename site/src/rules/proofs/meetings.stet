@@ -109,6 +109,27 @@ proof fn only_the_earliest(rim: Rim, lines: [Line], first: Line, second: Line, o
   }
 }
 
+proof fn none_is_later(rim: Rim, lines: [Line], first: Line, second: Line) {
+  require is_drawing(rim, lines), lines.has(first), lines.has(second)
+  require is_before(first, second), first.crosses(second)
+
+  spec crossing = lines.filter(line => line.crosses(first))
+
+  require not any third in crossing {
+    third.from > second.from and are_concurrent(rim, first, second, third)
+  }
+
+  claim not leads(rim, lines, first, second)
+
+  only_the_earliest(
+    rim,
+    lines,
+    first,
+    second,
+    crossing.filter(third => are_concurrent(rim, first, second, third)),
+  )
+}
+
 // What `meetings_of` has found, when its loops come to lines i and j.
 spec fn has_found(rim: Rim, lines: [Line], found: [Meeting], i: Int, j: Int) -> Bool {
   opaque

@@ -23,6 +23,21 @@ spec fn combine(weight: fn(Int) -> Int, power: fn(Int) -> Int) -> Int {
     + (weight(4) * power(4) + weight(5) * power(5) + weight(6) * power(6) + weight(7) * power(7))
 }
 
+proof fn stand_ins_tell(rim: Rim, first: Line, second: Line, third: Line) {
+  claim if ceva_is_zero(rim, first, second, third) {
+    ceva(first, second, third, k => stand_in(rim, k)) == 0
+  }
+
+  stand_ins_obey(rim)
+  expand_ceva(rim, first, second, third, k => stand_in(rim, k))
+}
+
+spec fn stand_in(rim: Rim, k: Int) -> Int { stand_ins[Int(rim)].get(k) else 0 }
+
+proof fn stand_ins_obey(rim: Rim) {
+  claim obeys(rim, k => stand_in(rim, k)) by { cases rim }
+}
+
 proof fn expand_ceva(rim: Rim, first: Line, second: Line, third: Line, power: fn(Int) -> Int) {
   require obeys(rim, power)
   claim ceva(first, second, third, power)
