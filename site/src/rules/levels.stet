@@ -19,14 +19,16 @@ pub data Level {
   given: List<Int>,
   missing: List<Int>,
   clue: Text,
+  // This is for a level with too many arrangements to search. A test tries them all instead.
+  has_one_answer: Bool = false,
 }
 
 pub fn Level.request(self) -> Request {
   claim result.answer.rim == @chapter.rim and result.answer.notches == @given + @missing
-  claim result.given == @given.size
+  claim result.given == @given.size and result.has_one_answer == @has_one_answer
 
   answer = Pegs.at(@chapter.rim, @given + @missing) else panic("a level repeats a notch")
-  Request(answer, @given.size)
+  Request(answer, @given.size, has_one_answer: @has_one_answer)
 }
 
 pub const levels: List<Level> = [
@@ -246,5 +248,6 @@ pub const levels: List<Level> = [
     given: [0, 6, 12, 18],
     missing: [2, 4, 8, 10, 14, 16, 20, 22],
     clue: "Space twelve pegs evenly, and lose 106 pieces to make the finest window of all.",
+    has_one_answer: true,
   },
 ]

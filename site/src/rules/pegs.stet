@@ -38,6 +38,12 @@ pub fn Pegs.size(self) -> Int {
 
 pub fn Pegs.has(self, notch: Int) -> Bool { @notches.has(notch) }
 
+pub fn Pegs.has_all(self, notches: [Int]) -> Bool {
+  claim result == every notch in notches { @notches.has(notch) }
+
+  notches.all(notch => @has(notch))
+}
+
 // Returns false if the notch is taken, or isn't on the rim.
 pub fn Pegs.plant(edit self, notch: Int) -> Bool {
   claim result == (@rim.has(notch) and not old @has(notch))
