@@ -2,8 +2,8 @@ import json
 import random
 import test_tabs { css, wait }
 import ./playing {
-  Silence, go_on, marker_notch, number, open_game, open_game_after, open_second_level, plant_at,
-  status_of, text_of,
+  Silence, announced_ring, go_on, marker_notch, number, open_game, open_game_after,
+  open_second_level, plant_at, status_of, text_of,
 }
 import ./rules/progress { Progress }
 import ./speaker { Speaker }
@@ -108,15 +108,16 @@ test "a player who takes hints and does as they're told wins, and never misses" 
   for _ in 0..4 * missing.size {
     status = status_of(tab)
     expect not status.starts_with("That's ")
+    if status.starts_with("Exactly ") { break }
     if status.ends_with("Lift a peg.") {
       tab.click("Lift")
       _ = own.pop()
     } else if rings.first_where(notch => not own.has(notch)) is some(ring) {
       plant_at(tab, [ring])
       own.push(ring)
-    } else if missing.first_where(notch => not own.has(notch)) is some(next) {
+    } else {
       tab.click("Hint")
-      rings.push(next)
+      rings.push(announced_ring(tab))
     }
   }
 

@@ -1,7 +1,7 @@
 // Which notch a hint rings, and when the page says to lift a peg.
 import random { Rng }
 import test_tabs { BrowserTab, css, wait }
-import ./playing { Silence, choose_tile, open_game, plant_at, status_of, text_of }
+import ./playing { Silence, announced_ring, choose_tile, open_game, plant_at, status_of, text_of }
 import ./rules/by_trial { any_has, every_answer }
 import ./rules/commission { Commission }
 import ./rules/levels { levels }
@@ -20,8 +20,7 @@ fn plant(tab: BrowserTab, notches: [Int]) { plant_at(tab, notches.map(notch => n
 // Returns the notch that's announced.
 fn take_hint(tab: BrowserTab) -> Int {
   tab.click("Hint")
-  news = text_of(tab, "[aria-live]").cut_text("A ring marks notch ").1 else panic("no ring")
-  news.cut('.').0.to_int() else panic("no notch")
+  announced_ring(tab) + 1
 }
 
 fn open_level(name: Str) -> BrowserTab {

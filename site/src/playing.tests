@@ -45,6 +45,12 @@ pub fn status_of(tab: BrowserTab) -> Text { text_of(tab, ".score [role=status]")
 // All that a screen reader reads out when it changes.
 pub fn live_texts(tab: BrowserTab) -> List<Text> { tab.texts(css("[role=status], [aria-live]")) }
 
+// The notch that a screen reader was last told has a ring.
+pub fn announced_ring(tab: BrowserTab) -> Int {
+  news = text_of(tab, "[aria-live]").cut_text("A ring marks notch ").1 else panic("no ring")
+  (news.cut('.').0.to_int() else panic("no notch")) - 1
+}
+
 // The notch that the marker is drawn at.
 pub fn marker_notch(tab: BrowserTab) -> Int {
   transform = tab.attribute(css(".marker"), "transform") else panic("no marker")

@@ -1,5 +1,6 @@
 // One attempt at a request.
 import json { Json }
+import ./answers { answer_with, is_answer }
 import ./pegs { Pegs }
 import ./pieces { count_pieces }
 import ./request { Request }
@@ -125,11 +126,13 @@ pub fn Round.take_hint(edit self) {
   if @next_hint() is some(notch) { @hints.push(notch) }
 }
 
-// Hints are for the request's own answer, so they may not suit a player who has begun another.
-pub fn Round.follows_answer(self) -> Bool {
-  claim result == every notch in @pegs.notches { @request.answer.notches.has(notch) }
+// Whether an answer has all the pegs and all the rings, so that no peg has to be lifted.
+pub fn Round.fits_an_answer(self) -> Bool {
+  claim result == any answer: Pegs {
+    is_answer(@request, answer) and answer.has_all(@pegs.notches) and answer.has_all(@hints)
+  }
 
-  @pegs.notches.all(notch => @request.answer.has(notch))
+  answer_with(@request, @pegs.notches + @hints) is not none
 }
 
 // What the round earns if it's won.
@@ -205,9 +208,9 @@ pub proof fn the_answer_wins(round: Round) {
   prove round.pegs.clockwise() == round.request.answer.clockwise()
 }
 
-// So a player who keeps to the answer, as the hints do, can't miss.
+// So a player who keeps to an answer, as the hints do, can't miss.
 pub proof fn following_never_misses(round: Round) {
-  require round.follows_answer()
+  require round.fits_an_answer()
   claim if round.stage() returns stage { stage != :missed }
 
   (pegs, answer) = (round.pegs.notches, round.request.answer.notches)

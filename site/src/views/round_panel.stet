@@ -36,7 +36,7 @@ fn status(round: Round, has_lost_too_many: Bool) -> Text {
   has_ring = not game.open_rings.is_empty()
   match game.stage {
     :planting if has_lost_too_many => "Too many lines meet already. Lift a peg."
-    :planting if has_ring and round.follows_answer() => "A dashed ring marks a notch in one answer."
+    :planting if has_ring and round.fits_an_answer() => "A dashed ring marks a notch in one answer."
     :planting if has_ring => "The ring is for another answer. Lift a peg."
     :planting => "{round.pegs_left().with_noun("peg", "pegs")} left to plant."
     :missed if extra > 0 => "That's {extra} too many. More lines have to meet."
