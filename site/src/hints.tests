@@ -64,6 +64,79 @@ test "a peg that can't win with the ring has to be lifted" {
   expect status_of(tab) == ring_message and take_hint(tab) == 8
 }
 
+test "there's no hint to take once the pegs and rings make an answer" {
+  tab = open_level("Spokes")
+  expect take_hint(tab) == 2
+  plant(tab, [6])
+  expect status_of(tab) == ring_message and tab.is_disabled("Hint")
+  plant(tab, [2])
+  expect status_of(tab) == "Exactly 30. The window is finished!"
+}
+
+test "a hint keeps a peg that can win, and its ring outlasts a reload and a second tab" {
+  var tab = open_level("Spokes")
+  plant(tab, [3])
+  first = take_hint(tab)
+  expect [5, 9, 11].has(first) and status_of(tab) == ring_message
+  before = circle(tab)
+  if each(true, false) { tab.reload() } else { tab = open_game() }
+  expect circle(tab) == before and stars(tab) == "1 of 3 stars"
+  tab.click("Start over")
+  second = take_hint(tab)
+  expect [3, 5, 9, 11].has(second) and second != first
+  plant(tab, [first, second])
+  expect status_of(tab) == "Exactly 30. The window is finished!" and stars(tab) == "1 of 3 stars"
+}
+
+// Commission 1 is won by 5 and 10, 6 and 8, 9 and 10, or 10 and 11. It was built from 9 and 10.
+test "a commission's hint keeps a peg that can win, and otherwise fits the clue" {
+  (peg, ring, message) = each((6, 8, ring_message), (2, 9, lift_message))
+  tab = open_game()
+  tab.click("Endless")
+  plant(tab, [peg])
+  expect take_hint(tab) == ring and status_of(tab) == message
+}
+
+// Windmill's answers with a peg at 2 add 4 and 10, 4 and 14, 7 and 10, or 10 and 16.
+test "a hint has only the newest peg lifted, if that's enough" {
+  tab = open_level("Windmill")
+  plant(tab, [2, 9])
+  ring = take_hint(tab)
+  expect [4, 7, 10, 14, 16].has(ring) and status_of(tab) == lift_message
+  tab.click("Lift")
+  expect status_of(tab) == ring_message
+  expect circle(tab) == "A circle of 18 notches. Pegs: 2, 3, 6, 8, 17, 18. Rings: {ring}."
+  plant(tab, [ring])
+  plant(tab, [take_hint(tab)])
+  expect status_of(tab) == "Exactly 96. The window is finished!"
+}
+
+test "The Great Rose's hints are for its only answer" {
+  tab = open_level("The Great Rose")
+  plant(tab, [2])
+  expect take_hint(tab) == 3 and status_of(tab) == lift_message
+  tab.click("Lift")
+  plant(tab, [5])
+  expect status_of(tab) == ring_message
+}
+
+const rings_apart = """
+  \{"attempts": \{
+    "Spokes": \{"notches": [0, 3, 6, 9], "hints": [1, 2], "has_lifted": false},
+    "Honeycomb": \{"notches": [0, 2, 4, 6, 8], "hints": [10], "has_lifted": false}
+  }}
+  """
+
+test "a saved round whose rings no answer has together starts afresh, and the others stay" {
+  tab = open_game()
+  tab.store(:local, half_done_key, rings_apart)
+  tab.reload()
+  for (level, rings, earned) in [("Spokes", 0, 3), ("Honeycomb", 1, 1)] {
+    choose_tile(tab, level)
+    expect tab.count(css(".hint")) == rings and stars(tab) == "{earned} of 3 stars"
+  }
+}
+
 test "a round that was saved when hints knew of only one answer still opens" {
   tab = open_game()
   spokes = `{"notches":[0,3,6,9,5],"hints":[1],"has_lifted":false}`
