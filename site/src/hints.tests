@@ -2,7 +2,7 @@
 import random { Rng }
 import test_tabs { BrowserTab, css, wait }
 import ./playing { Silence, announced_ring, choose_tile, open_game, plant_at, status_of, text_of }
-import ./rules/by_trial { any_has, every_answer }
+import ./rules/by_trial { any_has, every_answer, fair_hints }
 import ./rules/commission { Commission }
 import ./rules/levels { levels }
 import ./rules/request { Request }
@@ -202,7 +202,9 @@ fn Played.plant(edit self, tab: BrowserTab, edit rng: Rng) {
 }
 
 fn Played.take_hint(edit self, tab: BrowserTab) {
-  if not tab.is_disabled("Hint") { @rings.push(take_hint(tab) - 1) }
+  ring: Int? = if tab.is_disabled("Hint") { none } else { take_hint(tab) - 1 }
+  expect fair_hints(@request, @answers, @pegs, @rings).has(ring)
+  if ring is some(notch) { @rings.push(notch) }
 }
 
 fn Played.expect_status(self, tab: BrowserTab) {
@@ -217,7 +219,7 @@ fn Played.expect_status(self, tab: BrowserTab) {
   }
 }
 
-test "after any moves, the page says to lift just when no answer has the pegs and the rings" {
+test "after any moves, a hint is for a best answer, and the page says to lift just when it must" {
   set_time_limit(2m)
   (tab, request) = open_puzzle(each(puzzles))
   var rng = random.new(each(0..4)), played = Played { request, answers: every_answer(request) }

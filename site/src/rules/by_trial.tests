@@ -16,6 +16,32 @@ pub fn any_has(answers: [List<Int>], notches: [Int]) -> Bool {
   answers.any(answer => notches.all(notch => answer.has(notch)))
 }
 
+// Each notch that a hint may ring, with none if there may be no hint. `pegs` are the player's own.
+pub fn fair_hints(request: Request, answers: [List<Int>], pegs: [Int], rings: [Int]) -> List<Int?> {
+  with_rings = answers.filter(answer => rings.all(ring => answer.has(ring)))
+  fewest = with_rings.map(answer => lifts(pegs, answer)).min()
+  best = with_rings.filter(answer => lifts(pegs, answer) == fewest)
+  known = pegs + rings
+  if best.has(request.missing().sorted()) {
+    return [request.missing().first_where(notch => not known.has(notch))]
+  }
+
+  var fair = List<Int?>()
+  for answer in best {
+    news = answer.filter(notch => not known.has(notch))
+    if news.is_empty() { fair.push(none) }
+    for notch in news { fair.push(notch) }
+  }
+
+  fair
+}
+
+fn lifts(pegs: [Int], answer: [Int]) -> Int {
+  var left = pegs.list()
+  while not left.all(peg => answer.has(peg)) { _ = left.pop() }
+  pegs.size - left.size
+}
+
 fn choices(items: [Int], count: Int) -> List<List<Int>> {
   if count == 0 { return [[]] }
   var found = List<List<Int>>()

@@ -1,3 +1,7 @@
+import ./by_trial { any_has, every_answer, fair_hints }
+import ./commission { Commission }
+import ./levels { levels }
+
 // Four corners of a regular hexagon are given, and any third diameter makes 30 pieces.
 fn hexagon_round() -> Round {
   Round(Request(Pegs.at(:twelve, [0, 2, 6, 8, 4, 10]) else panic("bad pegs"), 4))
@@ -60,6 +64,81 @@ test "following the hints wins any round that isn't over" (moves: List<Move>) {
   while round.next_hint() is not none { round.take_hint() }
   for notch in copy round.hints { _ = round.plant(notch) }
   expect round.stage() == :won
+}
+
+test "in the first hundred commissions, a hint keeps every first peg that can win" {
+  set_time_limit(2m)
+  var in_other_answers = 0
+  for number in 1..=100 {
+    request = Commission(number).request
+    if request.missing().size == 1 { continue }
+    answers = every_answer(request)
+    for notch in request.answer.rim.all_notches().filter(notch => any_has(answers, [notch])) {
+      round = Round(request).after(:plant(notch)).after(:hint)
+      expect round.hints.size == 1 and any_has(answers, [notch] + round.hints)
+      if not request.answer.has(notch) { in_other_answers += 1 }
+    }
+  }
+
+  expect in_other_answers == 756
+}
+
+// The Great Rose has too many arrangements for the model.
+type LevelIndex = Int where 0 <= it < 30
+type Puzzle = level(LevelIndex) | commission(u16)
+
+// Plants are mostly at the notches of an answer, or few rounds would be on course for one.
+fn aimed(move: Move, round: Round, answers: [List<Int>]) -> Move {
+  :plant(pick) = move else return move
+  notches = answers.flat_map(answer => answer)
+  :plant(
+    if pick % 3 == 0 {
+      round.pegs.rim.wrap(pick / 3)
+    } else {
+      notches[pick.floor_mod(notches.size)]
+    }
+  )
+}
+
+fn obeyed(take round: Round) -> Round {
+  while round.stage() != :won {
+    ring = round.hints.first_where(notch => not round.pegs.has(notch))
+    move: Move = match ring {
+      none => :hint
+      some(notch) => if round.fits_an_answer() { :plant(notch) } else { :lift }
+    }
+
+    next = round.after(move)
+    expect next != round and (next.stage() != :missed or move == :hint)
+    round = next
+  }
+
+  round
+}
+
+test "after any moves, the hint is fair, the round reads back, and obeying wins without a miss" (
+  puzzle: Puzzle,
+  moves: List<Move>,
+) {
+  set_time_limit(2m)
+  request = match puzzle {
+    :level(index) => levels[index].request()
+    :commission(number) => Commission(number).request
+  }
+
+  answers = every_answer(request)
+  var round = Round(request)
+  for move in moves {
+    next = round.after(aimed(move, round, answers))
+    if next.stage() == :won { continue }
+    round = next
+    own = round.pegs.notches[request.given..]
+    expect fair_hints(request, answers, own, round.hints).has(round.next_hint())
+    expect round.fits_an_answer() == any_has(answers, own + round.hints)
+    expect Round.resume(request, round.attempt()) == round
+  }
+
+  expect obeyed(round).stage() == :won
 }
 
 // Once there's a hint, nothing shows whether a peg has been lifted.
