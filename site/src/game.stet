@@ -73,7 +73,7 @@ pub live open_rings: List<Int> = if @stage == :won {
   @hints.filter(notch => not @pegs.has(notch))
 }
 
-pub live has_hint = @round?.next_hint() is not none
+pub live has_hint = @round?.has_hint() else false
 pub live can_lift = @round?.can_lift() else (@pegs.size() > 0)
 pub live pieces = count_pieces(@pegs)
 pub live lost = lost_pieces(@pegs)

@@ -86,10 +86,10 @@ test "a lift costs one star, and a hint costs two and rings a notch of the answe
   expect status_of(tab) == "A dashed ring marks a notch in one answer."
 }
 
-// Spokes is won by any third diameter. Its own answer has 1 and 7, and this player has begun on 2.
+// None of Pinwheel's four answers has a peg at 5.
 test "a hint says so if a peg has to come out before its ring will help" {
-  tab = open_game_after(3)
-  plant_at(tab, [2])
+  tab = open_game_after(7)
+  plant_at(tab, [5])
   tab.click("Hint")
   expect status_of(tab) == "The ring is for another answer. Lift a peg."
   tab.click("Lift")

@@ -2,9 +2,10 @@
 import random
 import test_tabs { BrowserTab, css, wait }
 import ./playing {
-  Silence, choose_tile, go_on, half_done_tiles, live_texts, marker_notch, number, open_game,
-  open_game_after, plant_at, status_of, text_of, totals,
+  Silence, announced_ring, choose_tile, go_on, half_done_tiles, live_texts, marker_notch, number,
+  open_game, open_game_after, plant_at, status_of, text_of, totals,
 }
+import ./rules/by_trial { every_answer, fair_hints }
 import ./rules/commission { Commission }
 import ./rules/levels { levels }
 import ./rules/pegs { Pegs }
@@ -202,9 +203,11 @@ fn start_over(tab: BrowserTab, edit kept: Kept) {
 
 fn take_hint(tab: BrowserTab, edit kept: Kept, request: Request) {
   heard_before = live_texts(tab)
+  has_hint = not tab.is_disabled("Hint")
   tab.press("h")
-  known = kept.pegs + kept.rings
-  ring = request.missing().first_where(notch => not known.has(notch)) else return
+  hint: Int? = if has_hint { announced_ring(tab) } else { none }
+  expect fair_hints(request, every_answer(request), kept.pegs, kept.rings).has(hint)
+  ring = hint else return
   kept.rings.push(ring)
   kept.stars = 1
 

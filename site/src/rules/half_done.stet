@@ -33,7 +33,7 @@ pub fn read_half_done(text: Str) -> HalfDone? {
   })
 }
 
-// The round to carry on with. It's fresh if none is saved, or if play couldn't have reached it.
+// The round to carry on with. It's fresh if none is saved, or if that one breaks a rule.
 pub fn HalfDone.round(self, puzzle: Puzzle) -> Round {
   claim result.request == puzzle.request and result.stage() != :won
 

@@ -4,7 +4,12 @@ import ./pieces { count_pieces }
 
 // A round starts with the first `given` pegs of the answer already planted. If it
 // `has_one_answer`, no other is searched for.
-pub type Request { pub readonly answer: Pegs, pub readonly given: Size, pub readonly pieces: Int, pub readonly has_one_answer: Bool }
+pub type Request {
+  pub readonly answer: Pegs,
+  pub readonly given: Size,
+  pub readonly pieces: Int,
+  pub readonly has_one_answer: Bool,
+}
   // Every request comes from an arrangement that has been built and counted.
   claim @pieces == count_pieces(@answer)
   // There's always a peg left to plant.

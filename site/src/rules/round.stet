@@ -20,10 +20,12 @@ pub type Round {
   // The given pegs never move, and a player gets as many pegs as the answer has.
   claim @request.given <= @pegs.size() <= @request.answer.size()
   claim every i in 0..@request.given { @pegs.notches[i] == @request.answer.notches[i] }
-  // A hint never points away from the answer.
-  claim every notch in @hints { @request.answer.has(notch) }
-  // Nor does it ring a given peg, or a notch that has a ring already.
-  claim every i, notch in @hints { @request.missing().has(notch) and not @hints[..i].has(notch) }
+  // The rings belong to one answer together.
+  claim any answer: Pegs { is_answer(@request, answer) and answer.has_all(@hints) }
+  // A hint never rings a given peg, or a notch that has a ring already.
+  claim every i, notch in @hints {
+    not @request.answer.notches[..@request.given].has(notch) and not @hints[..i].has(notch)
+  }
   // No move changes the request, takes back a hint or wins back a star.
   claim every method {
     @request == old @request and (old @hints).is_prefix_of(@hints)
@@ -101,19 +103,55 @@ pub fn Round.start_over(edit self) {
   @has_lifted = true
 }
 
-spec fn is_news(round: Round, notch: Int) -> Bool {
-  round.request.answer.has(notch) and not round.pegs.has(notch) and not round.hints.has(notch)
+spec fn has_the_rings(round: Round, answer: Pegs) -> Bool {
+  is_answer(round.request, answer) and answer.has_all(round.hints)
 }
 
-// The first notch of the answer that has neither a peg nor a hint.
+// Pegs come out newest first, so one that's wrong takes all the later ones with it.
+spec fn lifts_for(round: Round, answer: Pegs) -> Int {
+  wrong = round.pegs.notches.find_where(notch => not answer.has(notch)) else return 0
+  round.pegs.size() - wrong
+}
+
+spec fn is_best(round: Round, answer: Pegs) -> Bool {
+  has_the_rings(round, answer) and every other: Pegs {
+    if has_the_rings(round, other) { lifts_for(round, answer) <= lifts_for(round, other) }
+  }
+}
+
+// The answer that the next hint is for. In a tie it's the request's own, which fits the clue.
+fn Round.best_answer(self) -> Pegs {
+  claim is_best(self, result)
+  claim if is_best(self, @request.answer) { result == @request.answer }
+
+  for kept in reverse @request.given..=@pegs.size() {
+    if answer_with(@request, @pegs.notches[..kept] + copy @hints) is some(answer) { return answer }
+  }
+
+  panic("no answer has all the rings")
+}
+
+spec fn is_news(round: Round, notch: Int) -> Bool {
+  not round.pegs.has(notch) and not round.hints.has(notch)
+}
+
+// The first notch of the best answer that has neither a peg nor a ring.
 pub fn Round.next_hint(self) -> Int? {
   // A hint always tells the player something new, and is there whenever it could.
-  claim if result is some(notch) { is_news(self, notch) }
+  claim if result is some(notch) { @best_answer().has(notch) and is_news(self, notch) }
   claim (result is none)
-    == (@stage() == :won or every notch in @request.answer.notches { not is_news(self, notch) })
+    == (@stage() == :won or every notch in @best_answer().notches { not is_news(self, notch) })
 
   if @stage() == :won { return none }
-  @request.missing().first_where(notch => not @pegs.has(notch) and not @hints.has(notch))
+  @best_answer().notches.first_where(notch => not @pegs.has(notch) and not @hints.has(notch))
+}
+
+// The page asks this after every move. The longest searches are those with no ring to go by, and it
+// needs none of them, since until the round is won every answer has a notch with no peg.
+pub fn Round.has_hint(self) -> Bool {
+  claim result == (@next_hint() is not none)
+
+  if @pegs.has_all(@hints) { @stage() != :won } else { @next_hint() is not none }
 }
 
 pub fn Round.take_hint(edit self) {
@@ -122,6 +160,9 @@ pub fn Round.take_hint(edit self) {
     some(notch) => @hints == old @hints + [notch] and @stars() == 1
     none => @hints == old @hints
   }
+
+  // A hint never spoils pegs that could have won.
+  claim if old @fits_an_answer() { @fits_an_answer() }
 
   if @next_hint() is some(notch) { @hints.push(notch) }
 }
@@ -165,7 +206,7 @@ pub fn Round.attempt(self) -> Attempt {
   Attempt { notches: @pegs.notches, hints: @hints, has_lifted: @has_lifted }
 }
 
-// This is none if play couldn't have left the attempt half done.
+// This is none if the attempt breaks a rule of rounds, or is won.
 pub fn Round.resume(request: Request, attempt: Attempt) -> Round? {
   claim if result is some(round) {
     round.request == request and round.attempt() == attempt and round.stage() != :won
@@ -177,8 +218,11 @@ pub fn Round.resume(request: Request, attempt: Attempt) -> Round? {
     return none
   }
 
-  has_repeat = Pegs.at(answer.rim, hints) is none
-  if has_repeat or not hints.all(notch => request.missing().has(notch)) { return none }
+  given = answer.notches[..request.given]
+  if Pegs.at(answer.rim, given + hints) is none or answer_with(request, hints) is none {
+    return none
+  }
+
   round = Round { request, pegs, hints, has_lifted: attempt.has_lifted }
   if round.stage() == :won { none } else { round }
 }

@@ -50,8 +50,8 @@ test "a lift after a hint keeps the hint, and doesn't win back a star" {
   var round = played([11])
   round.take_hint()
   round.lift()
-  expect round.hints == [4]
-  expect round.plant(4) and round.plant(10) and round.stage() == :won and round.stars() == 1
+  expect round.hints == [5]
+  expect round.plant(5) and round.plant(11) and round.stage() == :won and round.stars() == 1
 }
 
 test "following the hints wins any round that isn't over" (moves: List<Move>) {
@@ -134,6 +134,7 @@ test "after any moves, the hint is fair, the round reads back, and obeying wins 
     round = next
     own = round.pegs.notches[request.given..]
     expect fair_hints(request, answers, own, round.hints).has(round.next_hint())
+    expect round.has_hint() == (round.next_hint() is not none)
     expect round.fits_an_answer() == any_has(answers, own + round.hints)
     expect Round.resume(request, round.attempt()) == round
   }
@@ -156,7 +157,8 @@ fn lists_of(items: [Int], longest: Int) -> List<List<Int>> {
 test "an attempt is resumed just when play can reach it without winning" {
   set_time_limit(2m)
   (notches, request) = ([3, 4, 9, 10, 0, 12].list(), hexagon_round().request)
-  moves = notches.map(notch => Move.plant(notch)) + [Move.lift, :start_over, :hint]
+  moves = request.answer.rim.all_notches().map(notch => Move.plant(notch))
+    + [Move.lift, :start_over, :hint]
   var waiting: List<Round> = [hexagon_round()], reached = Set<Attempt>()
   while waiting.pop() is some(round) {
     if round.stage() == :won or reached.has(as_seen(round.attempt())) { continue }
