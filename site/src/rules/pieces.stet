@@ -49,8 +49,15 @@ spec fn is_new_point(rim: Rim, drawn: [Line], line: Line, last: Line) -> Bool {
   }
 }
 
+// The same count, for claims about arrangements that no code has counted.
+pub spec fn pieces_of(pegs: Pegs) -> Int {
+  clockwise = pegs.notches.sorted()
+  pieces_cut_by(pegs.rim, joined(clockwise, clockwise.size, clockwise.size + 1))
+}
+
 pub fn count_pieces(pegs: Pegs) -> Int {
   claim result == pieces_cut_by(pegs.rim, lines_of(pegs))
+  claim result == pieces_of(pegs)
   claim result <= most_pieces(pegs.size())
   claim never panics
   claim terminates

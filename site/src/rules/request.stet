@@ -1,6 +1,6 @@
 // A total for the player to reach.
 import ./pegs { Pegs }
-import ./pieces { count_pieces }
+import ./pieces { count_pieces, pieces_of }
 
 // A round starts with the first `given` pegs of the answer already planted. If it
 // `has_one_answer`, no other is searched for.
@@ -11,7 +11,7 @@ pub type Request {
   pub readonly has_one_answer: Bool,
 }
   // Every request comes from an arrangement that has been built and counted.
-  claim @pieces == count_pieces(@answer)
+  claim @pieces == count_pieces(@answer) and @pieces == pieces_of(@answer)
   // There's always a peg left to plant.
   claim @given < @answer.size()
 

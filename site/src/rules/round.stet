@@ -1,8 +1,8 @@
 // One attempt at a request.
 import json { Json }
-import ./answers { answer_with, is_answer }
+import ./answers { among, answer_with, is_answer }
 import ./pegs { Pegs }
-import ./pieces { count_pieces }
+import ./pieces { count_pieces, pieces_of }
 import ./request { Request }
 
 // An attempt has missed when all its pegs are in and the count is wrong. Lifting one resumes it.
@@ -125,6 +125,10 @@ fn Round.best_answer(self) -> Pegs {
   claim if is_best(self, @request.answer) { result == @request.answer }
 
   for kept in reverse @request.given..=@pegs.size() {
+    invariant every other: Pegs {
+      if has_the_rings(self, other) { lifts_for(self, other) >= @pegs.size() - kept }
+    }
+
     if answer_with(@request, @pegs.notches[..kept] + copy @hints) is some(answer) { return answer }
   }
 
@@ -149,8 +153,9 @@ pub fn Round.next_hint(self) -> Int? {
 // The page asks this after every move. The longest searches are those with no ring to go by, and it
 // needs none of them, since until the round is won every answer has a notch with no peg.
 pub fn Round.has_hint(self) -> Bool {
-  claim result == (@next_hint() is not none)
+  claim if @next_hint() returns hint { result == (hint is not none) }
 
+  proof if @pegs.has_all(@best_answer().notches) { among(@best_answer(), @pegs) }
   if @pegs.has_all(@hints) { @stage() != :won } else { @next_hint() is not none }
 }
 
@@ -257,10 +262,33 @@ pub proof fn following_never_misses(round: Round) {
   require round.fits_an_answer()
   claim if round.stage() returns stage { stage != :missed }
 
-  (pegs, answer) = (round.pegs.notches, round.request.answer.notches)
-  if pegs.size == answer.size {
-    pigeonhole(pegs, notch => notch, answer)
-    prove every notch: Int { pegs.has(notch) == answer.has(notch) }
-    the_answer_wins(round)
+  prove every answer: Pegs {
+    if is_answer(round.request, answer)
+        and answer.has_all(round.pegs.notches)
+        and round.pegs.size() == answer.size() {
+      pieces_of(round.pegs) == round.request.pieces
+    }
+  } by {
+    if answer.rim == round.pegs.rim and answer.has_all(round.pegs.notches) {
+      among(round.pegs, answer)
+    }
   }
+}
+
+// Planting on a ring keeps the player on course, and one who's off course has a peg to lift.
+pub proof fn rings_can_be_followed(round: Round, ring: Int) {
+  require round.stage() != :won, round.hints.has(ring)
+  claim if round.fits_an_answer() {
+    round.after(:plant(ring)).fits_an_answer()
+  } else {
+    round.can_lift()
+  }
+}
+
+// No peg has to be lifted if planting alone can reach a win that uses every ring.
+pub proof fn no_needless_lift(round: Round, later: Round) {
+  require later.request == round.request, later.stage() == :won
+  require later.pegs.has_all(round.pegs.notches), later.pegs.has_all(round.hints)
+  require not round.request.has_one_answer or round.request.answer.has_all(later.pegs.notches)
+  claim round.fits_an_answer()
 }
