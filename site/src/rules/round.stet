@@ -132,6 +132,7 @@ fn Round.best_answer(self) -> Pegs {
     if answer_with(@request, @pegs.notches[..kept] + copy @hints) is some(answer) { return answer }
   }
 
+  prove false
   panic("no answer has all the rings")
 }
 
@@ -145,6 +146,11 @@ pub fn Round.next_hint(self) -> Int? {
   claim if result is some(notch) { @best_answer().has(notch) and is_news(self, notch) }
   claim (result is none)
     == (@stage() == :won or every notch in @best_answer().notches { not is_news(self, notch) })
+
+  // The request's own answer is given away in the order that it was built.
+  claim if @stage() != :won and is_best(self, @request.answer) {
+    result == @request.missing().first_where(notch => is_news(self, notch))
+  }
 
   if @stage() == :won { return none }
   @best_answer().notches.first_where(notch => not @pegs.has(notch) and not @hints.has(notch))
