@@ -160,6 +160,7 @@ pub fn Round.next_hint(self) -> Int? {
 // needs none of them, since until the round is won every answer has a notch with no peg.
 pub fn Round.has_hint(self) -> Bool {
   claim if @next_hint() returns hint { result == (hint is not none) }
+  claim if @pegs.has_all(@hints) { answer_with never called }
 
   proof if @pegs.has_all(@best_answer().notches) { among(@best_answer(), @pegs) }
   if @pegs.has_all(@hints) { @stage() != :won } else { @next_hint() is not none }

@@ -83,6 +83,13 @@ test "in the first hundred commissions, a hint keeps every first peg that can wi
   expect in_other_answers == 756
 }
 
+test "on the two largest levels, a hint comes even when every peg is wrong" {
+  (index, ring) = each((27, 6), (30, 2))
+  var round = Round(levels[index].request())
+  for notch in [1, 5, 7, 11, 13, 17, 19, 23] { _ = round.plant(notch) }
+  expect round.stage() == :missed and round.next_hint() == ring
+}
+
 // The Great Rose has too many arrangements for the model.
 type LevelIndex = Int where 0 <= it < 30
 type Puzzle = level(LevelIndex) | commission(u16)
