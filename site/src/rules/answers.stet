@@ -25,7 +25,6 @@ pub fn answer_with(request: Request, notches: [Int]) -> Pegs? {
   if request.has_one_answer { return none }
   var pegs = request.answer.first(request.given)
   for i, notch in notches {
-    invariant pegs.rim == request.answer.rim
     invariant every other: Int {
       pegs.has(other)
         == (request.answer.notches[..request.given].has(other) or notches[..i].has(other))

@@ -132,6 +132,7 @@ fn Round.best_answer(self) -> Pegs {
     if answer_with(@request, @pegs.notches[..kept] + copy @hints) is some(answer) { return answer }
   }
 
+  // With only the given pegs kept, the rings' own answer will do.
   prove false
   panic("no answer has all the rings")
 }

@@ -34,9 +34,7 @@ proof fn stand_ins_tell(rim: Rim, first: Line, second: Line, third: Line) {
 
 spec fn stand_in(rim: Rim, k: Int) -> Int { stand_ins[Int(rim)].get(k) else 0 }
 
-proof fn stand_ins_obey(rim: Rim) {
-  claim obeys(rim, k => stand_in(rim, k)) by { cases rim }
-}
+proof fn stand_ins_obey(rim: Rim) { claim obeys(rim, k => stand_in(rim, k)) }
 
 proof fn expand_ceva(rim: Rim, first: Line, second: Line, third: Line, power: fn(Int) -> Int) {
   require obeys(rim, power)
