@@ -7,11 +7,13 @@ Join every pair of pegs on a circle, and the pieces number 1, 2, 4, 8, 16, and t
 - **Studio** has no total to reach. Plant up to twelve pegs, and glaze them. Each rim keeps its own circle until you agree to erase it.
 - **Gallery** shows the levels' windows that you've finished, marks the levels that are half done, and opens any level.
 
-Tap the circle or press Space to plant a peg. Backspace lifts it, H gives a hint, and the left and right arrows turn the marker round. "Start over" takes out all your own pegs, and leaves the rings. There are three speeds, and "By hand" stops the marker so that you can point at a notch or step to it. A hint rings a notch of one answer, and says if you have to lift a peg to use it. A screen reader is told the notch, and the circle's description names each ring that has no peg.
+Tap the circle or press Space to plant a peg. Backspace lifts it, H gives a hint, and the left and right arrows turn the marker round. "Start over" takes out all your own pegs, and leaves the rings. There are three speeds, and "By hand" stops the marker so that you can point at a notch or step to it.
+
+Any arrangement that wins is an answer. A hint is for an answer that has every ring so far and, of those, needs the fewest lifts, newest peg first. In a tie it's for the arrangement that the request was built from, which fits the clue, or else for the first answer clockwise from the top. It rings a notch of that answer that has no peg or ring, and Hint is disabled if there's none. While a ring has no peg, the page says that it's for another answer only if no answer has all your pegs and all the rings. A screen reader is told the notch, and the circle's description names each ring that has no peg.
 
 Each level, and the current commission, keeps its round until it's won: the pegs in their order, the rings and the stars. A reload, a gallery tile or a second tab carries on with it. Play opens at the level where you last made a move if its round is half done, and otherwise at the first unfinished level. When one tab wins a round, another that's showing it gets a fresh one. A tab whose commission was finished elsewhere joins the current one when you next press Endless or Next window, unless you've begun it again there.
 
-Your browser also keeps each level's newest window and best stars, the number of commissions that you've finished, the studio's circles and your settings. A level's window, a half-done round, the number of commissions and a rim's studio circle each stand or fall alone. One that can't be read, or that play couldn't have made, starts afresh, and the others stay. A record in which nothing can be read is set aside, under a key that ends in `.unread`.
+Your browser also keeps each level's newest window and best stars, the number of commissions that you've finished, the studio's circles and your settings. A level's window, a half-done round, the number of commissions and a rim's studio circle each stand or fall alone. One that can't be read, or that breaks a rule of play, starts afresh, and the others stay. A record in which nothing can be read is set aside, under a key that ends in `.unread`.
 
     stet run --watch    # serves it at http://127.0.0.1:8080
     stet test           # runs the tests, some of which need Chromium
@@ -49,7 +51,10 @@ The prover knows no geometry, so those proofs take three things from the textboo
 These are proved of play:
 
 - A round's given pegs never move. Until it's won, the player's newest peg can be lifted, and a lift changes no other peg and no hint. Starting over leaves just the given pegs, and changes no hint.
-- A hint is at a notch of the request's arrangement that has no peg or hint yet. There's one to take whenever there's such a notch and the round isn't won, and taking it moves no peg. A player whose pegs are all in that arrangement can't miss.
+- The search for an answer that has certain notches finds one whenever there is one, and what it finds wins. The Great Rose is too large to search, so this proof and the next three take it as given that it has only one answer.
+- A round's rings always belong to one answer together.
+- A hint is for an answer that has every ring and needs the fewest lifts, which is the request's own if that's one of them. It's at a notch of that answer that has no peg or ring. There's one to take whenever there's such a notch and the round isn't won, and taking it moves no peg.
+- A round is on course just when one answer has all its pegs and rings, so it's on course whenever planting alone can win with every ring used. It then can't be a miss, and it stays on course after a hint, or a peg on a ring. A round that's off course and isn't won has a peg to lift.
 - A round starts with three stars. A lift or starting over leaves two at most, a hint leaves one, planting costs none, and no move in that round wins one back. No move changes a round that's won.
 - The studio accepts a peg in any free notch until it's glazed, and never has more than twelve. Storing one rim's circle leaves the other rims' as they were.
 - The marker is always at a notch, and each step takes it to the very next one.
@@ -57,7 +62,7 @@ These are proved of play:
 These are proved of what's saved:
 
 - A round is stored just as a move leaves it, and only a win ends it. Until then no move gives back a star or takes away a ring, planting and hints take out no peg, and no other round is touched.
-- A round that's read back has its given pegs in place, no notch with two pegs, and rings only at different notches of the answer that aren't given. It isn't won. Every half-done round passes that check.
+- A round that's read back has its given pegs in place, no notch with two pegs, and rings only at different notches of one answer that aren't given. It isn't won. Every half-done round passes that check.
 - A saved window counts as finished just when it has the level's number of pegs, in different notches of the level's rim, has all the given pegs, and makes the total. So the pegs of a round that was won always count.
 - Only a round that's won can be recorded, for a level or a commission, since recording takes a type that holds no other.
 - Recording a win leaves its level finished, with that round's window and the better of the new stars and those that it had, and touches nothing else. A saved window that doesn't count has no stars to pass on.
@@ -70,8 +75,10 @@ The proofs are about the functions in site/src/rules. Apart from the count's, th
 The rest is only tested:
 
 - The drawing, the loupe that shows the sliver where lines nearly meet, and the controls and their timing. A double press on the way into a circle makes no move there, and a tap on the main button reaches no other button. The circle and that button ignore presses for 300 ms after a level opens or a dialog closes.
-- That a player who does what the hints say wins without a miss, and the text that tells a screen reader where a ring is. No real screen reader has been tried.
-- That the page carries on with the saved round, whatever is done in two tabs, and that a round is read back only if moves can reach its pegs, rings and stars.
+- That The Great Rose has only one answer. A test tries all 1,562,275 arrangements.
+- That the page says a ring is for another answer only when the round is off course, and that a player who does what the hints say gets to a win. Hints and messages are compared with a list of every answer, after random moves.
+- The text that tells a screen reader where a ring is. No real screen reader has been tried.
+- That the page carries on with the saved round, whatever is done in two tabs, and that a round is read back only if moves can reach its pegs and stars. Its rings need only share an answer, even if a hint would have chosen others.
 - Which level Play opens at, and the gallery's marks.
 - That the studio loses no peg unless it's lifted, or its window is erased after a yes.
 - That the page passes the rules the right things, such as the round that was just won. Every level is won through the page and read back from storage in a test, and after each event the tests check that the marker is on the right rim and that each round is for the right puzzle.
@@ -80,13 +87,13 @@ The rest is only tested:
 - That each level's clue is true. [clues.tests](site/src/rules/clues.tests) quotes it, and checks the symmetry, the numbers and any promise that there's only one answer. A commission's clue is checked for the first thousand, and for random numbers.
 - That another peg never wins back a lost piece, which is why the page can say early that too many lines meet.
 
-Nothing tests what the chimes sound like.
+Nothing tests what the chimes sound like, or how long a hint takes. A test limits each level's search to 2,000 arrangements. Timed by hand in Chromium on a desktop machine, the longest search for a hint took 90 ms, and the slowest plant that was found took 65.
 
 ## The code
 
 | In site/src | What it has |
 |-|-|
-| rules/ | Pegs, counting, requests, rounds, levels, sketches, progress and half-done rounds, with their claims |
+| rules/ | Pegs, counting, requests, answers, rounds, levels, sketches, progress and half-done rounds, with their claims |
 | rules/proofs/ | The proof that the count is exact. None of it runs, and you needn't read it to see what's claimed |
 | drawing/ | Positions, panes and colors. It uses floats, and no count depends on it |
 | game.stet, saved.stet | The state, and the moves that change it |

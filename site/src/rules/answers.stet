@@ -1,4 +1,4 @@
-// Finds the arrangements that win a request. Most have others besides the one they were built from.
+// Finds the arrangements that win a request. Many have others besides the one they were built from.
 import ./pegs { Pegs }
 import ./pieces { count_pieces, pieces_of }
 import ./request { Request }
