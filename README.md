@@ -4,8 +4,8 @@ Join every pair of pegs on a circle, and the pieces number 1, 2, 4, 8, 16, and t
 
 - **Play** has thirty-one windows to finish, on rims of 12 to 30 notches. Each is worth three stars, or two if you lift a peg or start over, or one if you take a hint. Once it's won, you can play it again for all three.
 - **Endless** makes up new requests. Commission 12 is the same puzzle for everyone.
-- **Studio** has no total to reach. Plant up to twelve pegs, and glaze them. Each rim keeps its own circle until you agree to erase it.
-- **Gallery** shows the levels' windows that you've finished, marks the levels that are half done, and opens any level.
+- **Studio** has no total to reach. Plant up to twelve pegs, and glaze them. Each rim keeps its own circle until you agree to erase it. A circle of six pegs or more can be made into a puzzle for a friend.
+- **Gallery** shows the levels' windows that you've finished, marks the levels that are half done, and opens any level. Its "Shared" section does the same for shared puzzles.
 
 Tap the circle or press Space to plant a peg. Backspace lifts it, H gives a hint, and the left and right arrows turn the marker round. "Start over" takes out all your own pegs, and leaves the rings. There are three speeds, and "By hand" stops the marker so that you can point at a notch or step to it.
 
@@ -21,6 +21,16 @@ Your browser also keeps each level's newest window and best stars, the number of
     stet release        # writes the site to site/dist
 
 It's written in Stet, and needs Node 22.15 or later. Stet's pages are experimental, and this one has only been tried in Chromium.
+
+## Shared puzzles
+
+**Making.** "Make a puzzle" takes a copy of the studio's circle, and never changes the circle itself. Hide one to three pegs, and the page says how many of the ways to put that many pegs in the notches that aren't given win. A title has up to 40 characters and a clue up to 120, and a blank title becomes "Untitled". There's no link until a peg is hidden and the words fit.
+
+**The link** holds the whole puzzle after its `#`, so no server sees it, and a parameter that's added before or after that is ignored. Links have to keep working in later versions. One that's cut short, has a character changed, or holds what the studio couldn't make opens the game as usual with "That link isn't a puzzle.", and saves nothing. A link holds no total, since the page counts that itself.
+
+**Playing** is as for a level. The maker's window is the request's own arrangement, and its hidden pegs are hinted clockwise from the top. The page's address is the puzzle's link just while it's showing, so a reload stays on it until you leave. It never changes your levels, commissions, studio circles, star total or another shared puzzle.
+
+**The shelf** has each puzzle that you've opened or copied a link to, with the latest to be added first. The same rim, given pegs and hidden pegs make the same puzzle, which takes the words of the link last opened or copied, and keeps its place, round, window and stars. Only "Remove" takes a puzzle off, after a yes. Each stands or falls alone when saves are damaged.
 
 ## Limits
 
