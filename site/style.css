@@ -35,6 +35,10 @@ h1, h2, h3 { font-family: var(--font-heading); font-weight: 400; }
   .masthead nav button { flex: 1; }
 }
 
+@media (min-width: 46.01rem) and (max-height: 32rem) {
+  .masthead { padding-block: 0.25rem; }
+}
+
 @media (prefers-reduced-motion: reduce) {
   *, ::before, ::after { animation: none !important; transition: none !important; }
 }

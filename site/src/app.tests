@@ -43,6 +43,30 @@ test "on a phone, the request, the circle and the button all fit on the first sc
   expect not tab.overflows_horizontally(css("html"))
 }
 
+test "on a phone that's held sideways, the circle and the controls fit on the screen" {
+  set_time_limit(2m)
+  tab = open_game_after(1)
+  tab.resize(800, 390)
+  for screen in ["Play", "Endless", "Studio"] {
+    tab.click(screen)
+    expect not tab.overflows_horizontally(css("html"))
+    for part in [".wheel", "#main-button", ".aids"] {
+      box = tab.bounding_box(css(part))
+      expect box.y >= 0.0 and box.y + box.height <= 390.0
+    }
+  }
+}
+
+test "on a desktop, the pace buttons fill their row" {
+  set_time_limit(2m)
+  tab = open_game()
+  for width in [900, 1280, 1920] {
+    tab.resize(width, 800)
+    (paces, row) = (tab.bounding_box(css(".aids .segmented")), tab.bounding_box(css(".controls")))
+    expect paces.x == row.x and paces.width == row.width
+  }
+}
+
 test "no run of clicks, keys and reloads breaks the page" {
   set_time_limit(2m)
   tab = open_game()

@@ -37,3 +37,9 @@
   .bench { grid-template: "brief" "figures" "stage" "status" "controls" "tray" "loupe" / minmax(0, 1fr); gap: 0.4rem; padding-bottom: 1.5rem; }
   .stage { grid-area: stage; width: clamp(16rem, 100dvh - 22.5rem, 100%); }
 }
+
+/* A phone that's held sideways has the two columns, but little height. */
+@media (min-width: 46.01rem) and (max-height: 32rem) {
+  .bench { grid-template: ". brief" ". score" ". controls" ". loupe" 1fr / minmax(0, 1fr) 25rem; gap: 0.3rem 1rem; }
+  .stage { width: min(100%, max(100dvh - 3.25rem, 16rem)); }
+}

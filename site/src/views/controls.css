@@ -4,5 +4,10 @@
 #main-button { font-size: 1.1rem; font-weight: 600; user-select: none; touch-action: none; }
 .aids { grid-column: 1 / -1; display: flex; flex-wrap: wrap; gap: 0.25rem; align-items: center; }
 .aids > :global(button) { gap: 0.3rem; padding-inline: 0.35rem; }
-.segmented button { padding-inline: 0.5rem; }
-.segmented { margin-inline-start: auto; }
+.segmented { display: flex; width: 100%; }
+.segmented button { flex: 1; padding-inline: 0.5rem; }
+
+@media (min-width: 46.01rem) and (max-height: 32rem) {
+  .controls, .aids { row-gap: 0.2rem; }
+  .controls > button { height: 2.75rem; min-width: 2.75rem; }
+}

@@ -30,3 +30,14 @@
   [role="status"] { grid-area: status; font-size: 0.95rem; text-align: center; }
   .tray { grid-area: tray; justify-content: center; margin-block: 0.6rem; }
 }
+
+@media (min-width: 46.01rem) and (max-height: 32rem) {
+  .brief { gap: 0 0.4rem; }
+  .clue { font-size: 0.85rem; line-height: 1.3; }
+  .score { gap: 0.25rem; }
+  .figures { padding-block: 0.2rem; }
+  .figures dt { font-size: 0.75rem; line-height: 1.2; }
+  .figures dd { font-size: 1.6rem; }
+  [role="status"] { font-size: 0.9rem; line-height: 1.3; }
+  .tray li { gap: 0.1rem; line-height: 1.1; }
+}
