@@ -4,11 +4,12 @@ import ./commission { Commission }
 import ./levels { Level, levels }
 import ./pegs { Pegs }
 import ./pieces { count_pieces }
+import ./request { Request }
 import ./round { Round, Stars, Won }
 import ./salvage
 
 pub data Win { notches: List<Int>, stars: Stars }
-Win is Json
+pub Win is Json
 
 // `wins` is keyed by the name of the level, and `commissions` counts those that are finished.
 pub type Progress { pub readonly wins: Map<Text, Win> = Map(), pub readonly commissions: u32 = 0 }
@@ -87,12 +88,16 @@ pub fn Progress.finished(self, level: Level) -> Finished? {
   }
 
   win = try @wins.get(level.name)
-  request = level.request()
-  if win.notches.size != request.answer.size() { return none }
-  pegs = try Pegs.at(level.chapter.rim, win.notches)
-  if not level.given.all(notch => pegs.has(notch)) { return none }
+  win.window_for(level.request())
+}
+
+// This is none unless its pegs win the request.
+pub fn Win.window_for(self, request: Request) -> Finished? {
+  if @notches.size != request.answer.size() { return none }
+  pegs = try Pegs.at(request.answer.rim, @notches)
+  if not pegs.has_all(request.answer.notches[..request.given]) { return none }
   if count_pieces(pegs) != request.pieces { return none }
-  Finished { pegs, stars: win.stars }
+  Finished { pegs, stars: @stars }
 }
 
 // Checking never throws away a window that was really won.

@@ -9,11 +9,15 @@ pub fn record<T: Json + Equal + Copy + Owned>(
   gather: fn(edit T, json.Node),
 ) -> T? {
   if json.try_decode<T>(text) is some(whole) { return whole }
-  options = json.Options { allow_duplicates: true, keep_deeper_raw: true }
-  document = json.parse_with(text, options) catch json.Error(_) { return none }
+  document = try parse(text)
   var sound = copy empty
   gather(edit sound, document.root())
   if sound == empty { none } else { sound }
+}
+
+pub fn parse(text: Str) -> json.Doc? {
+  options = json.Options { allow_duplicates: true, keep_deeper_raw: true }
+  json.parse_with(text, options) catch json.Error(_) { none }
 }
 
 pub fn entry<T: Json + Owned>(node: json.Node) -> T? {

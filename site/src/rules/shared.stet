@@ -1,5 +1,6 @@
 // A puzzle that one player sets for another. These types hold only what the studio can make.
 import unicode
+import ./link
 import ./pegs { Pegs }
 import ./request { Request }
 import ./rim { Rim }
@@ -61,6 +62,12 @@ pub type SharedPuzzle {
   pub readonly clue: Text,
 }
   claim are_allowed(@title, @clue)
+
+// It's saved as its link's code, so that damage can't turn it into another puzzle.
+pub SharedPuzzle is Shown, FromText {
+  fn text(self) -> Text { link.code_for(self) }
+  fn read(text: Str) -> SharedPuzzle? { link.puzzle_in(text) }
+}
 
 pub fn SharedPuzzle.from(layout: Layout, title: Str, clue: Str) -> SharedPuzzle? {
   claim (result is not none) == are_allowed(title, clue)
