@@ -27,6 +27,12 @@ h1, h2, h3 { font-family: var(--font-heading); font-weight: 400; }
 .masthead [aria-current="true"] { background: #ffffff14; color: var(--gold); }
 .eyebrow { color: var(--pewter); font-size: 0.75rem; letter-spacing: 0.12em; text-transform: uppercase; }
 
+/* A shared puzzle's words may be in any script, and have no space to break at. */
+.words { min-width: 0; white-space: pre-wrap; overflow-wrap: anywhere; overflow: clip; overflow-clip-margin: 0.4em; }
+
+/* At the foot of a phone's screen, a message would cover the main button. */
+.toasts { --toasts-inset: 4.75rem 0.75rem auto auto; }
+
 .tools { display: flex; }
 
 @media (max-width: 46rem) {

@@ -1,6 +1,7 @@
 import icons { Icon }
 import widgets/dialog
 import widgets/floating
+import widgets/toasts
 import widgets/tooltips
 import ./game { Screen }
 import ./saved
@@ -25,6 +26,7 @@ view Page() {
     if game.screen == :gallery { <Gallery on.choose={play_level(value)}/> } else { <Bench/> }
     if game.is_help_open { <Help on.close={close_help()}/> }
     <dialog.ConfirmDialog/>
+    <toasts.ToastList/>
     <GlassStock/>
     <tooltips.Tooltips placement={floating.Placement { side: :top, align: :center }}/>
   </div>
@@ -41,8 +43,9 @@ view Masthead() {
     <h1>"Thirty-One Slices"</h1>
     <nav aria-label="Screens">
       for screen in Screen.all {
+        title = screen.title else continue
         <button class="ghost" aria-current={screen == game.screen} on.click={game.show(screen)}>
-          {screen.title}
+          {title}
         </button>
       }
     </nav>

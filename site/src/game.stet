@@ -1,26 +1,32 @@
 // The state of the game, and the moves that change it.
+import router
 import widgets/dialog
+import widgets/toasts
 import ./chimes
-import ./drawing/colors { scheme_for }
+import ./drawing/colors { scheme_for, shared_scheme }
 import ./drawing/panes { cut_panes }
 import ./drawing/slivers { smallest_sliver }
 import ./rules/commission { Commission }
 import ./rules/half_done
 import ./rules/levels { levels }
+import ./rules/link
 import ./rules/marker { Heading, Marker }
 import ./rules/pieces { count_pieces, find_meetings, lost_pieces }
 import ./rules/rim { Rim }
 import ./rules/round { Move, Round, Won }
+import ./rules/shared { SharedPuzzle }
 import ./saved
 
 const result_time = 700ms
 pub const double_press_time = 300ms
 
-pub table Screen | title: Str {
+// Those that have a title are in the masthead.
+pub table Screen | title: Str? {
   levels         | "Play"
   endless        | "Endless"
   studio         | "Studio"
   gallery        | "Gallery"
+  shared         | none
 }
 
 pub var screen = Screen.levels
@@ -31,9 +37,13 @@ pub var level_index = saved.half_done.level_to_resume() else saved.progress.firs
 pub var commission_number = Int(saved.progress.commissions) + 1
 var studio_rim = saved.settings.studio_rim
 
+// This one is there only while it's showing.
+pub var shared_puzzle: SharedPuzzle? = none
+
 // A win ends the round that's saved, so the tab that made it holds it until the player goes on.
 var won_level: Won? = none
 var won_commission: Won? = none
+var won_shared: Won? = none
 
 pub var marker = Marker(levels[@level_index].chapter.rim)
 
@@ -53,14 +63,16 @@ pub live is_by_hand = saved.settings.pace == :by_hand
 pub live round: Round? = match @screen {
   :levels | :gallery => @level_round
   :endless => @commission_round
+  :shared => @won_shared?.round else saved.shelf.round(showing_puzzle().layout)
   :studio => none
 }
 
-pub live scheme = scheme_for(match @screen {
-  :levels | :gallery => @level_index
-  :endless => @commission_number
-  :studio => @sketch.palette
-})
+pub live scheme = match @screen {
+  :levels | :gallery => scheme_for(@level_index)
+  :endless => scheme_for(@commission_number)
+  :shared => shared_scheme(showing_puzzle().layout)
+  :studio => scheme_for(@sketch.palette)
+}
 
 pub live pegs = @round?.pegs else @sketch.pegs
 pub live stage = @round?.stage() else (if @sketch.is_glazed { :won } else { :planting })
@@ -85,6 +97,33 @@ pub live near_miss = if @stage == :won { none } else { smallest_sliver(@panes) }
 tested claim @marker.rim == @pegs.rim
 tested claim @level_round.request.answer.notches == @level.given + @level.missing
 tested claim @commission_round.request == @commission.request
+tested claim (@screen == :shared) == (@shared_puzzle is not none)
+tested claim if @shared_puzzle is some(puzzle) { @round?.request == puzzle.layout.request() }
+
+fn showing_puzzle() -> SharedPuzzle { @shared_puzzle else panic("no shared puzzle is showing") }
+
+live code_in_address = link.code_in(router.url)
+
+// A link that's pasted over the game's own address doesn't load the page again, and nor does Back.
+task follow_address {
+  restart on @code_in_address
+
+  puzzle = if @code_in_address is some(code) { link.puzzle_in(code) } else { none }
+  is_refused = @code_in_address is not none and puzzle is none
+  if puzzle != @shared_puzzle {
+    if puzzle is some(linked) { open_shared(linked) } else { show(:levels) }
+  }
+
+  if is_refused { refuse_link() }
+}
+
+// The message waits for a newcomer to read the help, and goes when they move on.
+action refuse_link() {
+  restart if running
+
+  router.replace("/")
+  _ = await toasts.show_with_button("That link isn't a puzzle.", "OK", kind: :warning, duration: 0s)
+}
 
 task race {
   run while @stage == :planting and @screen != :gallery and not @is_help_open
@@ -121,6 +160,7 @@ fn play(move: Move) {
   match @screen {
     :levels => @won_level = saved.play(@level_puzzle, move).as_won()
     :endless => @won_commission = saved.play(@commission_puzzle, move).as_won()
+    :shared => @won_shared = saved.play_shared(showing_puzzle(), move).as_won()
     :studio | :gallery => return
   }
 }
@@ -131,7 +171,8 @@ fn save_win() {
   match @screen {
     :levels => saved.record_win(@level, won)
     :endless => saved.record_commission(@commission_number, won)
-    :studio | :gallery => return
+    // The shelf records a win with the move that makes it.
+    :shared | :studio | :gallery => return
   }
 }
 
@@ -143,6 +184,7 @@ pub fn press() {
     :missed => lift()
     :won if @screen == :endless => open_next_commission()
     :won if @screen == :studio => offer_new_sketch()
+    :won if @screen == :shared => show(:gallery)
     :won => open_next_level()
   }
 
@@ -205,6 +247,12 @@ pub fn close_help() {
 
 pub fn show(screen: Screen) {
   @screen = screen
+  refuse_link.stop()
+  if screen != :shared and @shared_puzzle is not none {
+    @shared_puzzle = none
+    router.replace("/")
+  }
+
   if screen == :endless { catch_up() }
   @was_refused = false
   settle.stop()
@@ -223,6 +271,24 @@ pub fn open_level(index: Int) {
   @won_level = none
   begin(:levels)
   settle(double_press_time)
+}
+
+// The address is the puzzle's link for as long as it's showing, so a reload stays on it.
+pub fn open_shared(puzzle: SharedPuzzle) {
+  saved.shelve(puzzle)
+  router.replace("/#{link.code_for(puzzle)}")
+  @shared_puzzle = puzzle
+  begin_shared_round()
+}
+
+fn begin_shared_round() {
+  @won_shared = none
+  begin(:shared)
+  settle(double_press_time)
+}
+
+pub fn play_again() {
+  if @screen == :shared { begin_shared_round() } else { open_level(@level_index) }
 }
 
 fn open_next_level() {

@@ -2,8 +2,11 @@
 import json
 import test_tabs { BrowserTab, css, open_blank_tab, wait }
 import ./rules/levels { levels }
+import ./rules/link { code_for }
 import ./rules/progress { Progress }
+import ./rules/rim { Rim }
 import ./rules/round { Round }
+import ./rules/shared { Layout, SharedPuzzle }
 import ./speaker { Speaker }
 
 pub data Silence {}
@@ -14,6 +17,39 @@ pub Silence is Speaker {
 
 // Opens the game for someone who has read the help.
 pub fn open_game(browser: Str = "tab") -> BrowserTab { open_game_with(none, browser) }
+
+// The same, but at another address.
+pub fn open_link(address: Str, browser: Str = "tab") -> BrowserTab {
+  open_game_with(none, browser, address: address)
+}
+
+// The address of a puzzle. This and `plant_numbered` count notches from 1, as the page does.
+pub fn link_to(
+  title: Str,
+  given: [Int],
+  hidden: [Int],
+  clue: Str = "",
+  rim: Rim = :twelve,
+) -> Text {
+  layout = Layout.at(rim, from_zero(given), from_zero(hidden)) else panic("bad pegs")
+  "/#{code_for(SharedPuzzle.from(layout, title, clue) else panic("bad words"))}"
+}
+
+pub fn hexagon_link(title: Str = "Hexagon") -> Text { link_to(title, [1, 5, 7, 11], [3, 9]) }
+
+pub fn plant_numbered(tab: BrowserTab, notches: [Int]) { plant_at(tab, from_zero(notches)) }
+
+fn from_zero(notches: [Int]) -> List<Int> { notches.map(notch => notch - 1) }
+
+// The title, the pegs, any rings and the stars.
+pub fn round_in(tab: BrowserTab) -> Text {
+  pegs = tab.name_of(css(".wheel")).cut_text("Pegs: ").1 else panic("no pegs")
+  "{text_of(tab, "h2")}: {pegs} {tab.name_of(css(".stars"))}"
+}
+
+pub fn all_saved(tab: BrowserTab) -> List<(Text, Text?)> {
+  tab.stored_keys(:local).sorted().map(key => (key, tab.stored(:local, key)))
+}
 
 // Opens the game for someone who has already won the first `count` levels.
 pub fn open_game_after(count: Int) -> BrowserTab {
@@ -27,14 +63,14 @@ pub fn open_game_after(count: Int) -> BrowserTab {
   open_game_with(progress, "tab")
 }
 
-fn open_game_with(progress: Progress?, browser: Str) -> BrowserTab {
+fn open_game_with(progress: Progress?, browser: Str, address: Str = "/") -> BrowserTab {
   tab = open_blank_tab(browser: browser)
   tab.store(:local, "thirty-one-slices.settings", `{"has_read_help":true}`)
   if progress is some(saved) {
     tab.store(:local, "thirty-one-slices.progress", json.encode(saved))
   }
 
-  tab.visit("/")
+  tab.visit(address)
   tab
 }
 

@@ -7,6 +7,8 @@ import ./rules/marker { Pace }
 import ./rules/progress { Progress, read_progress }
 import ./rules/rim { Rim }
 import ./rules/round { Move, Round, Won }
+import ./rules/shared { SharedPuzzle }
+import ./rules/shelf { Shelf, read_shelf, write_shelf }
 import ./rules/sketch { Sketch, Sketchbook, read_sketchbook }
 
 pub data Settings {
@@ -30,13 +32,23 @@ live saved_sketchbook =
 live saved_half_done =
   storage.slot("thirty-one-slices.half-done", HalfDone(), from_text: read_half_done)
 
+live saved_shelf =
+  storage.slot("thirty-one-slices.shelf", Shelf(), from_text: read_shelf, to_text: write_shelf)
+
 pub live settings = @saved_settings.value
 pub live progress = @saved_progress.value
 pub live sketchbook = @saved_sketchbook.value
 pub live half_done = @saved_half_done.value
+pub live shelf = @saved_shelf.value
 
 pub fn play(puzzle: Puzzle, move: Move) -> Round {
   @saved_half_done.change(it => it.play(puzzle, move))
+}
+
+pub fn shelve(puzzle: SharedPuzzle) { @saved_shelf.change(it => it.add(puzzle)) }
+
+pub fn play_shared(puzzle: SharedPuzzle, move: Move) -> Round {
+  @saved_shelf.change(it => it.play(puzzle, move))
 }
 
 pub fn record_win(level: Level, won: Won) { @saved_progress.change(it => it.record(level, won)) }

@@ -1,4 +1,5 @@
 // Chooses the glass for each pane of a finished window.
+import ../rules/shared { Layout }
 import ./panes { Pane }
 
 // A pane shades from `light` in its middle to `dark` at its edges.
@@ -30,6 +31,9 @@ const schemes: List<Scheme> = [
 
 // The schemes take turns, so any number has one.
 pub fn scheme_for(number: Int) -> Scheme { schemes[number.floor_mod(schemes.size)] }
+
+// A shared puzzle has the same colors for everyone.
+pub fn shared_scheme(layout: Layout) -> Scheme { scheme_for(layout.given.sum()) }
 
 // Deep and bright glass alternate from the center out. Nothing here depends on which way a pane
 // faces, so a window's colors have all the symmetry that its pegs have.

@@ -64,7 +64,7 @@ fn take_hint() {
 }
 
 fn play_again() {
-  game.open_level(game.level_index)
+  game.play_again()
   focus_main_button()
 }
 
@@ -76,7 +76,7 @@ pub view Controls() {
     <MainButton/>
     <SteerButton heading={:clockwise} label="Clockwise"><Icon name={icons.rotate_cw}/></SteerButton>
     <div class="aids">
-      if game.screen == :levels and game.stage == :won {
+      if game.screen is :levels | :shared and game.stage == :won {
         <button class="ghost" on.click={play_again()}>
           <Icon name={icons.repeat}/>"Play again"
         </button>
@@ -116,6 +116,7 @@ view MainButton() {
       :planting => "Plant a peg"
       :missed => "Lift the last peg"
       :won if game.screen == :studio => "Start a new circle"
+      :won if game.screen == :shared => "To the Gallery"
       :won => "Next window"
     }
   </button>

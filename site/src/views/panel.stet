@@ -6,9 +6,9 @@ import ../rules/pieces { count_pieces }
 pub view Heading(place: Str, title: Str, clue: Str, children: view()) {
   <header class="brief">
     <p class="eyebrow">{place}</p>
-    <h2>{title}</h2>
+    <h2 class="words" dir="auto">{title}</h2>
     children()
-    <p class="clue">{clue}</p>
+    <p class="clue words" dir="auto">{clue}</p>
   </header>
 }
 

@@ -15,6 +15,14 @@ pub view RoundPanel(round: Round) {
       title="Commission {game.commission_number}"
       clue={game.commission.clue()}
     ></Heading>
+  } else if game.shared_puzzle is some(puzzle) {
+    <Heading
+      place="Shared · {round.pegs.rim.notches} notches"
+      title={puzzle.title}
+      clue={puzzle.clue}
+    >
+      <StarRow earned={round.stars()}/>
+    </Heading>
   } else {
     <Heading
       place="{game.level.chapter.title} · {game.level_index + 1} of {levels.size}"
