@@ -29,6 +29,7 @@ h1, h2, h3 { font-family: var(--font-heading); font-weight: 400; }
 
 /* A shared puzzle's words may be in any script, and have no space to break at. */
 .words { min-width: 0; white-space: pre-wrap; overflow-wrap: anywhere; overflow: clip; overflow-clip-margin: 0.4em; }
+dialog.confirm { overflow-wrap: anywhere; }
 
 /* At the foot of a phone's screen, a message would cover the main button. */
 .toasts { --toasts-inset: 4.75rem 0.75rem auto auto; }

@@ -4,6 +4,7 @@ import widgets/floating
 import widgets/toasts
 import widgets/tooltips
 import ./game { Screen }
+import ./rules/shared { SharedPuzzle }
 import ./saved
 import ./speaker { Speaker, WebAudio }
 import ./views/bench { Bench }
@@ -14,6 +15,9 @@ import ./views/help { Help }
 
 with Speaker = WebAudio {}
 
+// A puzzle is removed only after a yes.
+claim before saved.unshelve(_) { dialog.confirm returned true }
+
 view Page() {
   <div
     class="page dark"
@@ -23,7 +27,11 @@ view Page() {
     on.click={handle_click(event)}
   >
     <Masthead/>
-    if game.screen == :gallery { <Gallery on.choose={play_level(value)}/> } else { <Bench/> }
+    if game.screen == :gallery {
+      <Gallery on.choose={play_level(value)} on.choose_shared={play_shared(value)}/>
+    } else {
+      <Bench/>
+    }
     if game.is_help_open { <Help on.close={close_help()}/> }
     <dialog.ConfirmDialog/>
     <toasts.ToastList/>
@@ -78,10 +86,19 @@ action close_help() {
   focus_main_button()
 }
 
-action play_level(index: Int) {
+fn play_level(index: Int) {
+  game.open_level(index)
+  go_to_circle()
+}
+
+fn play_shared(puzzle: SharedPuzzle) {
+  game.open_shared(puzzle)
+  go_to_circle()
+}
+
+action go_to_circle() {
   restart if running
 
-  game.open_level(index)
   await next_draw()
   focus_main_button()
   Window.scroll_into_view("top")

@@ -199,6 +199,8 @@ action settle(time: Duration) {
   await sleep(time)
 }
 
+pub live is_settling = settle.running
+
 pub fn lift() {
   if @screen == :studio {
     saved.change_sketch(@studio_rim, sketch => sketch.lift())
@@ -326,6 +328,20 @@ action offer_new_sketch() {
   }
 
   settle(double_press_time)
+}
+
+pub action offer_to_remove(puzzle: SharedPuzzle) {
+  skip if running
+
+  is_sure = await dialog.confirm(
+    "Remove “{puzzle.title}”?",
+    detail: "Its round, window and stars will be forgotten, and its link will start it afresh.",
+    accept: "Remove it",
+    decline: "Keep it",
+    is_destructive: true,
+  )
+
+  if is_sure { saved.unshelve(puzzle.layout) }
 }
 
 fn begin(screen: Screen) {

@@ -135,6 +135,12 @@ pub fn half_done_tiles(tab: BrowserTab) -> List<Text> {
   levels.map(level => level.name).filter(name => tiles.any(tile => tile.starts_with(name)))
 }
 
+// Opens the gallery, and reads each shared puzzle's tile.
+pub fn shelf_in(tab: BrowserTab) -> List<Text> {
+  tab.click("Gallery")
+  tab.texts(css(".shelf .tile"))
+}
+
 // The second level has pegs at 0, 2, 4, 7 and 10, and wants 31 pieces.
 pub fn open_second_level() -> BrowserTab {
   tab = open_game()

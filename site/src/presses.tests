@@ -1,6 +1,9 @@
 // A press can change what's under the pointer. These tests check that it still makes just one move.
-import test_tabs { BrowserTab, css, wait }
-import ./playing { Silence, go_on, open_game_after, plant_at, status_of, text_of, wait_for_notch }
+import test_tabs { BoundingBox, BrowserTab, css, wait }
+import ./playing {
+  Silence, go_on, hexagon_link, open_game_after, open_link, plant_at, status_of, text_of,
+  wait_for_notch,
+}
 import ./rules/levels { levels }
 import ./speaker { Speaker }
 
@@ -95,6 +98,31 @@ test "a double press on a tile takes no peg out of its half-done round" {
   }
 
   expect tab.name_of(css(".wheel")) == before and tab.is_enabled(button)
+}
+
+// The gallery comes up as the button goes down, with a tile where the button was.
+test "a quick, slow or double press on To the Gallery opens no tile" {
+  set_time_limit(2m)
+  tab = open_link(hexagon_link())
+  tab.resize(375, 900)
+  plant_at(tab, [3, 9])
+  wait(1s)
+  button = tab.bounding_box("To the Gallery")
+  if each(true, false) {
+    press_twice(tab, "To the Gallery", each(Device.all))
+  } else {
+    touch(tab, button.x + button.width / 2.0, button.y + button.height / 2.0, each(60ms, 450ms))
+  }
+
+  expect text_of(tab, "h2") == "0 of 31 windows"
+  middle = BoundingBox {
+    x: button.x + button.width / 2.0,
+    y: button.y + button.height / 2.0,
+    width: 1.0,
+    height: 1.0,
+  }
+
+  expect tab.bounding_boxes(css(".tile")).any(tile => tile.overlaps(middle))
 }
 
 test "a double press on Start a new circle doesn't answer its question" {

@@ -7,7 +7,7 @@ import ./rules/marker { Pace }
 import ./rules/progress { Progress, read_progress }
 import ./rules/rim { Rim }
 import ./rules/round { Move, Round, Won }
-import ./rules/shared { SharedPuzzle }
+import ./rules/shared { Layout, SharedPuzzle }
 import ./rules/shelf { Shelf, read_shelf, write_shelf }
 import ./rules/sketch { Sketch, Sketchbook, read_sketchbook }
 
@@ -46,6 +46,8 @@ pub fn play(puzzle: Puzzle, move: Move) -> Round {
 }
 
 pub fn shelve(puzzle: SharedPuzzle) { @saved_shelf.change(it => it.add(puzzle)) }
+
+pub fn unshelve(layout: Layout) { @saved_shelf.change(it => it.remove(layout)) }
 
 pub fn play_shared(puzzle: SharedPuzzle, move: Move) -> Round {
   @saved_shelf.change(it => it.play(puzzle, move))

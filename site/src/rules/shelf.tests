@@ -1,3 +1,5 @@
+import ./forging { hexagon_code }
+
 fn puzzle_with(title: Str, given: [Int], hidden: [Int], clue: Str = "") -> SharedPuzzle {
   layout = Layout.at(:twelve, given, hidden) else panic("bad pegs")
   SharedPuzzle.from(layout, title, clue) else panic("bad words")
@@ -50,6 +52,16 @@ test "a shelf reads back, whether it's empty or has the longest words" {
   shelf.add(puzzle_with(family.repeat(40), [0, 1, 2, 3, 4], [5], clue: family.repeat(120)))
   expect read_shelf(write_shelf(shelf)) == shelf and read_shelf(write_shelf(Shelf())) == Shelf()
   expect read_shelf("[]") is none
+}
+
+// `stet accept` can't see into a slot that has its own reader, so this stands guard over the
+// layout.
+test "a line that the first shelf saved still reads back" {
+  line = `{"puzzle":"@","attempt":{"notches":[0,4,6,10,3],"hints":[9],"has_lifted":false},`
+    + `"win":{"notches":[0,4,6,10,3,9],"stars":2}}`
+
+  entry = (read_shelf(line.replace("@", hexagon_code)) else panic("lost")).entries[0]
+  expect entry.round().hints == [9] and entry.finished()?.stars == 2
 }
 
 test "an entry that's cut or changed anywhere costs no other" {

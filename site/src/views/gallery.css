@@ -16,3 +16,7 @@ h3 small { margin-inline-start: 0.5rem; color: var(--muted-foreground); font: 0.
 .tile:hover { background: #ffffff0d; }
 .name { margin-top: 0.4rem; font: 1rem var(--font-heading); }
 .badge { margin-top: 0.2rem; color: var(--marker); }
+
+.shelf { outline: none; }
+.shelved { display: grid; grid-template: 1fr auto / minmax(0, 1fr); }
+.remove { justify-self: center; color: var(--muted-foreground); }

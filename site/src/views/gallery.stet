@@ -1,31 +1,40 @@
-// Every level, with the player's own window for each one that's finished.
-import ../drawing/colors { scheme_for }
+// Every level and shared puzzle, with the player's own window for each one that's finished.
+import icons { Icon }
+import ../drawing/colors { Scheme, scheme_for, shared_scheme }
 import ../drawing/panes { cut_panes }
+import ../game
 import ../rules/half_done { level_puzzle }
 import ../rules/levels { Chapter, Level, levels }
 import ../rules/pegs { Pegs }
 import ../rules/progress { Finished }
+import ../rules/request { Request }
+import ../rules/shared { SharedPuzzle }
+import ../rules/shelf { Entry }
 import ../saved
 import ./glass { StainedPanes }
 import ./miniature { Frame, Miniature }
 import ./stars { StarRow }
 
-pub view Gallery(on.choose: Int) {
+pub view Gallery(on.choose: Int, on.choose_shared: SharedPuzzle) {
   live windows = levels.map(level => saved.progress.finished(level))
+  live has_shared = not saved.shelf.entries.is_empty()
 
   <main class="gallery">
     <Summary windows={@windows}/>
+    // A shared puzzle's win leads here, so its window should be in sight. An empty shelf goes last.
+    if @has_shared { <SharedSection on.choose={on.choose_shared(value)}/> }
     for chapter in Chapter.all {
       <section class="chapter-{chapter.name}">
         <h3>{chapter.title} <small>" {chapter.rim.notches} notches"</small></h3>
         <div class="tiles">
           for i, level in levels {
             if level.chapter != chapter { continue }
-            <Tile level={level} index={i} window={@windows[i]} on.choose={on.choose(i)}/>
+            <LevelTile level={level} index={i} window={@windows[i]} on.choose={on.choose(i)}/>
           }
         </div>
       </section>
     }
+    if not @has_shared { <SharedSection on.choose={on.choose_shared(value)}/> }
   </main>
 }
 
@@ -60,19 +69,73 @@ view Emblem(windows: [Finished?]) {
   </Frame>
 }
 
-view Tile(level: Level, index: Int, window: Finished?, on.choose) {
+view LevelTile(level: Level, index: Int, window: Finished?, on.choose) {
   live puzzle = level_puzzle(level)
-  live request = @puzzle.request
 
-  <button class="plain tile" on.click={on.choose()}>
-    if window is some(finished) {
-      <Miniature pegs={finished.pegs} scheme={scheme_for(index)}/>
-    } else {
-      <Miniature pegs={@request.answer.first(@request.given)} scheme={none}/>
+  <Tile
+    name={level.name}
+    request={@puzzle.request}
+    window={window}
+    scheme={scheme_for(index)}
+    is_half_done={saved.half_done.has(@puzzle)}
+    on.choose={on.choose()}
+  />
+}
+
+view SharedSection(on.choose: SharedPuzzle) {
+  <section class="shelf" tabindex="-1">
+    <h3>"Shared" <small>" {saved.shelf.entries.size.with_noun("puzzle", "puzzles")}"</small></h3>
+    if saved.shelf.entries.is_empty() {
+      <p class="muted">
+        "Make a puzzle in the Studio, or open a friend's link, and it's kept here."
+      </p>
     }
-    <span class="name">{level.name}</span>
-    <span class="muted">"{@request.pieces} pieces"</span>
+    <div class="tiles">
+      for entry in saved.shelf.entries key entry.puzzle.layout {
+        <SharedTile entry={entry} on.choose={on.choose(entry.puzzle)}/>
+      }
+    </div>
+  </section>
+}
+
+view SharedTile(entry: Entry, on.choose) {
+  <div class="shelved">
+    <Tile
+      name={entry.puzzle.title}
+      request={entry.puzzle.layout.request()}
+      window={entry.finished()}
+      scheme={shared_scheme(entry.puzzle.layout)}
+      is_half_done={entry.is_half_done()}
+      on.choose={on.choose()}
+    />
+    <button
+      class="ghost small remove"
+      aria-label="Remove {entry.puzzle.title}"
+      on.click={if not game.is_settling { game.offer_to_remove(entry.puzzle) }}
+    >
+      <Icon name={icons.trash_2}/>"Remove"
+    </button>
+  </div>
+}
+
+view Tile(
+  name: Str,
+  request: Request,
+  window: Finished?,
+  scheme: Scheme,
+  is_half_done: Bool,
+  on.choose,
+) {
+  // The main button can bring up the gallery, and a second press there mustn't open a tile.
+  <button class="plain tile" on.click={if not game.is_settling { on.choose() }}>
+    if window is some(finished) {
+      <Miniature pegs={finished.pegs} scheme={scheme}/>
+    } else {
+      <Miniature pegs={request.answer.first(request.given)} scheme={none}/>
+    }
+    <span class="name words" dir="auto">{name}</span>
+    <span class="muted">"{request.pieces} pieces"</span>
     <StarRow earned={window?.stars else 0}/>
-    if saved.half_done.has(@puzzle) { <span class="badge">"Half done"</span> }
+    if is_half_done { <span class="badge">"Half done"</span> }
   </button>
 }

@@ -1,0 +1,148 @@
+// The gallery's shelf of shared puzzles.
+import test_tabs { BrowserTab, css, wait }
+import ./playing {
+  Silence, all_saved, choose_tile, go_on, hexagon_link, link_to, open_game_after, open_link,
+  plant_numbered, round_in, shelf_in, text_of, totals,
+}
+import ./speaker { Speaker }
+
+with test_tabs, Speaker = Silence {}
+
+const shelf_key = "thirty-one-slices.shelf"
+
+fn half_done_hexagon() -> BrowserTab {
+  tab = open_link(hexagon_link())
+  plant_numbered(tab, [4])
+  tab.click("Hint")
+  tab
+}
+
+fn leading(tab: BrowserTab) -> Text {
+  tab.attribute(css(".shelf path.leading"), "d") else panic("no lines")
+}
+
+test "a tile shows only the given pegs until a win, and then the newest window and best stars" {
+  tab = open_link(hexagon_link())
+  expect shelf_in(tab) == ["Hexagon 30 pieces"] and tab.count(css(".shelf .pane")) == 0
+  expect leading(tab).bytes.count(byte => byte == 'M') == 6
+  expect tab.name_of(css(".shelf .stars")) == "0 of 3 stars"
+  for is_replay in [false, true] {
+    choose_tile(tab, "Hexagon")
+    if is_replay { tab.press("h") }
+    plant_numbered(tab, if is_replay { [3, 9] } else { [4, 10] })
+    go_on(tab)
+    expect tab.count(css(".shelf .pane")) == 30 and tab.count(css(".emblem .pane")) == 0
+    expect tab.name_of(css(".shelf .stars")) == "3 of 3 stars"
+
+    // That's notch 3.
+    expect leading(tab).contains("L86.603 -50.000") == is_replay
+    tab.reload()
+    expect shelf_in(tab) == ["Hexagon 30 pieces"]
+      and totals(tab) == "0 of 31 windows, 0 of 93 stars"
+  }
+}
+
+test "a half-done tile carries on with its round, and a reload stays there" {
+  tab = half_done_hexagon()
+  expect shelf_in(tab) == ["Hexagon 30 pieces Half done"]
+  choose_tile(tab, "Hexagon")
+  expect tab.is_focused("Plant a peg")
+  for _ in 0..2 {
+    expect round_in(tab) == "Hexagon: 1, 4, 5, 7, 11. Rings: 10. 1 of 3 stars"
+    tab.reload()
+  }
+}
+
+test "the same pegs are one tile with the latest words, and other pegs come first" {
+  tab = half_done_hexagon()
+  tab.visit(link_to("Second try", [11, 7, 5, 1], [9, 3], clue: "Turn it"))
+  expect shelf_in(tab) == ["Second try 30 pieces Half done"]
+  choose_tile(tab, "Second try")
+  expect round_in(tab) == "Second try: 1, 4, 5, 7, 11. Rings: 10. 1 of 3 stars"
+  expect text_of(tab, ".clue") == "Turn it"
+  tab.visit(link_to("Other", [1, 5, 7, 11], [4, 10]))
+  expect round_in(tab) == "Other: 1, 5, 7, 11. 3 of 3 stars"
+  tab.visit(hexagon_link())
+  expect shelf_in(tab) == ["Other 30 pieces", "Hexagon 30 pieces Half done"]
+}
+
+test "Remove asks first, and then forgets the puzzle and its round" {
+  tab = half_done_hexagon()
+  tab.click("Gallery")
+  tab.click("Remove Hexagon")
+  if each(true, false) { tab.click("Keep it") } else { tab.press("escape") }
+  expect shelf_in(tab) == ["Hexagon 30 pieces Half done"]
+  tab.click("Remove Hexagon")
+  tab.click("Remove it")
+  expect shelf_in(tab).is_empty()
+  tab.reload()
+  expect shelf_in(tab).is_empty() and tab.has_text(css(".shelf"), "open a friend's link")
+  tab.visit(hexagon_link())
+  expect round_in(tab) == "Hexagon: 1, 5, 7, 11. 3 of 3 stars"
+  expect tab.stored_keys(:local).sorted() == ["thirty-one-slices.settings", shelf_key]
+}
+
+test "a damaged entry costs no other puzzle and no level, even after later saves" {
+  tab = open_game_after(2)
+  tab.visit(link_to("First", [1, 4, 7, 10], [2, 8]))
+  plant_numbered(tab, [3, 9])
+  tab.visit(link_to("Second", [1, 5, 7, 11], [4, 10]))
+  tab.visit(hexagon_link())
+  plant_numbered(tab, [4])
+  [first, _, last] = (tab.stored(:local, shelf_key) else "").lines() else panic("not three lines")
+  damaged = each("null", `{"puzzle":"1Wz`, `{"puzzle":7}`, "[".repeat(200) + "]".repeat(200))
+  tab.store(:local, shelf_key, "{first}\n{damaged}\n{last}")
+  tab.reload()
+  tab.click("Hint")
+  tab.reload()
+  expect round_in(tab) == "Hexagon: 1, 4, 5, 7, 11. Rings: 10. 1 of 3 stars"
+  expect shelf_in(tab) == ["Hexagon 30 pieces Half done", "First 30 pieces"]
+  expect tab.count(css(".shelf .pane")) == 30 and totals(tab) == "2 of 31 windows, 6 of 93 stars"
+}
+
+test "what was saved before there were shared puzzles is all kept, with an empty shelf" {
+  tab = open_link("/")
+  for (name, text) in [
+    ("progress", `{"wins":{"Doubling":{"notches":[0,2,5,7,10],"stars":2}},"commissions":4}`),
+    ("sketchbook", `{"sketches":[["twenty_four",{"pegs":{"rim":"twenty_four","notches":[3]}}]]}`),
+    (
+      "half-done",
+      `{"attempts":{"Spokes":{"notches":[0,3,6,9,5],"hints":[],"has_lifted":true}},`
+        + `"last_level":"Spokes"}`,
+    ),
+  ] {
+    tab.store(:local, "thirty-one-slices.{name}", text)
+  }
+
+  before = all_saved(tab)
+  tab.reload()
+  expect round_in(tab) == "Spokes: 1, 4, 6, 7, 10. 2 of 3 stars"
+  tab.click("Endless")
+  expect text_of(tab, "h2") == "Commission 5"
+  tab.click("Studio")
+  expect tab.count(css(".peg")) == 1
+  expect shelf_in(tab).is_empty() and totals(tab) == "1 of 31 windows, 2 of 93 stars"
+  expect all_saved(tab) == before
+}
+
+test "two tabs share a round, and one that's showing a removed puzzle starts it afresh" {
+  (first, second) = (open_link(hexagon_link()), open_link(hexagon_link(title: "Later")))
+  plant_numbered(first, [4])
+  second.click("Hint")
+  expect round_in(first) == "Hexagon: 1, 4, 5, 7, 11. Rings: 10. 1 of 3 stars"
+  expect shelf_in(second) == ["Later 30 pieces Half done"]
+  second.click("Remove Later")
+  second.click("Remove it")
+  wait(1s)
+  expect round_in(first) == "Hexagon: 1, 5, 7, 11. 3 of 3 stars" and shelf_in(second).is_empty()
+  plant_numbered(first, [2])
+  expect shelf_in(second) == ["Hexagon 30 pieces Half done"]
+}
+
+test "a tab that hasn't heard of another's puzzle leaves it on the shelf" {
+  tab = open_link(hexagon_link())
+  other = `{"puzzle":"@"}`.replace("@", link_to("Other", [1, 5, 7, 11], [4, 10])[2..])
+  tab.store(:local, shelf_key, "{other}\n{tab.stored(:local, shelf_key) else ""}", is_heard: false)
+  plant_numbered(tab, [4])
+  expect shelf_in(tab) == ["Other 30 pieces", "Hexagon 30 pieces Half done"]
+}
