@@ -4,6 +4,7 @@ import widgets/shortcuts { Command }
 import ../game
 import ../rules/marker { Heading, Pace }
 import ../saved
+import ./copy_link { CopyLink }
 import ./studio { GlazeButton }
 
 pub type Move = press | lift | hint | clockwise | counterclockwise
@@ -83,6 +84,7 @@ pub view Controls() {
       } else {
         <Aids/>
       }
+      if game.screen == :shared { <CopyLink class="ghost end" puzzle={game.shared_puzzle}/> }
       <PaceChoice/>
     </div>
   </section>
