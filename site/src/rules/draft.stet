@@ -1,0 +1,65 @@
+// A puzzle that's being made, from a copy of a studio circle.
+import ./pegs { Pegs }
+import ./shared { Layout, SharedPuzzle, fewest_pegs, looks_blank, most_hidden, untitled }
+import ./sketch { most_pegs }
+
+pub type Draft { pub readonly pegs: Pegs, pub readonly hidden: List<Int> = [] }
+  claim 6 <= @pegs.size() <= 12 and @hidden.size <= 3
+  claim every i, notch in @hidden { @pegs.has(notch) and not @hidden[..i].has(notch) }
+  claim every method { @pegs == old @pegs }
+
+pub fn Draft.from(pegs: Pegs) -> Draft? {
+  claim (result is not none) == (6 <= pegs.size() <= 12)
+  claim if result is some(draft) { draft.pegs == pegs and draft.hidden.is_empty() }
+
+  if fewest_pegs <= pegs.size() <= most_pegs { Draft { pegs } } else { none }
+}
+
+// Hides a peg, or brings it back. Returns false if it would be one too many, or there's no such
+// peg.
+pub fn Draft.toggle(edit self, notch: Int) -> Bool {
+  claim result == (@pegs.has(notch) and old (@hidden.has(notch) or @hidden.size < 3))
+  claim every other: Int {
+    (@hidden.has(other) != (old @hidden).has(other)) == (result and other == notch)
+  }
+
+  match @hidden.find(notch) {
+    some(place) => _ = @hidden.remove(place)
+    none if @pegs.has(notch) and @hidden.size < most_hidden => @hidden.push(notch)
+    none => return false
+  }
+
+  true
+}
+
+pub fn Draft.layout(self) -> Layout? {
+  claim (result is none) == @hidden.is_empty()
+
+  // The pegs that aren't hidden are given, and no peg is gained or lost.
+  claim if result is some(layout) {
+    layout.rim == @pegs.rim and every notch: Int {
+      layout.hidden.has(notch) == @hidden.has(notch)
+        and layout.given.has(notch) == (@pegs.has(notch) and not @hidden.has(notch))
+    }
+  }
+
+  Layout.at(@pegs.rim, @pegs.notches.filter(notch => not @hidden.has(notch)), @hidden)
+}
+
+// This takes the words as they were typed. It's none if they're too long, or no peg is hidden.
+pub fn Draft.puzzle(self, title: Str, clue: Str) -> SharedPuzzle? {
+  claim if result is some(puzzle) { puzzle.layout == @layout() }
+
+  name = one_line(title)
+  SharedPuzzle.from(try @layout(), if looks_blank(name) { untitled } else { name }, one_line(clue))
+}
+
+// A paste can bring a tab, or another control character, into a field.
+pub fn one_line(text: Str) -> Text {
+  var line = ""
+  for c in text.chars {
+    line.push_char(if c < ' ' { ' ' } else { c })
+  }
+
+  line
+}
