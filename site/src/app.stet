@@ -4,6 +4,7 @@ import widgets/floating
 import widgets/toasts
 import widgets/tooltips
 import ./game { Screen }
+import ./making
 import ./rules/shared { SharedPuzzle }
 import ./saved
 import ./speaker { Speaker, WebAudio }
@@ -12,6 +13,7 @@ import ./views/controls { focus_main_button, handle_click, handle_key }
 import ./views/gallery { Gallery }
 import ./views/glass { GlassStock }
 import ./views/help { Help }
+import ./views/maker { Maker }
 
 with Speaker = WebAudio {}
 
@@ -23,14 +25,14 @@ view Page() {
     class="page dark"
     class.shielded={controls.is_shielded}
     role="presentation"
-    on.keydown={if game.screen != :gallery { handle_key(event) }}
+    on.keydown={if game.screen.is_bench { handle_key(event) }}
     on.click={handle_click(event)}
   >
     <Masthead/>
-    if game.screen == :gallery {
-      <Gallery on.choose={play_level(value)} on.choose_shared={play_shared(value)}/>
-    } else {
-      <Bench/>
+    match game.screen {
+      :gallery => <Gallery on.choose={play_level(value)} on.choose_shared={play_shared(value)}/>
+      :maker => if making.draft is some(draft) { <Maker draft={draft}/> }
+      else => <Bench/>
     }
     if game.is_help_open { <Help on.close={close_help()}/> }
     <dialog.ConfirmDialog/>
@@ -41,6 +43,7 @@ view Page() {
 }
 
 view Masthead() {
+  live current = if game.screen == :maker { Screen.studio } else { game.screen }
   live sound_label = if saved.settings.is_muted {
     "Turn the sound on"
   } else {
@@ -52,7 +55,7 @@ view Masthead() {
     <nav aria-label="Screens">
       for screen in Screen.all {
         title = screen.title else continue
-        <button class="ghost" aria-current={screen == game.screen} on.click={game.show(screen)}>
+        <button class="ghost" aria-current={screen == @current} on.click={game.show(screen)}>
           {title}
         </button>
       }

@@ -20,13 +20,14 @@ import ./saved
 const result_time = 700ms
 pub const double_press_time = 300ms
 
-// Those that have a title are in the masthead.
-pub table Screen | title: Str? {
-  levels         | "Play"
-  endless        | "Endless"
-  studio         | "Studio"
-  gallery        | "Gallery"
-  shared         | none
+// Those that have a title are in the masthead. A bench has the marker, and takes the game's keys.
+pub table Screen | title: Str? | is_bench: Bool {
+  levels         | "Play"      | true
+  endless        | "Endless"   | true
+  studio         | "Studio"    | true
+  gallery        | "Gallery"   | false
+  shared         | none        | true
+  maker          | none        | false
 }
 
 pub var screen = Screen.levels
@@ -64,14 +65,14 @@ pub live round: Round? = match @screen {
   :levels | :gallery => @level_round
   :endless => @commission_round
   :shared => @won_shared?.round else saved.shelf.round(showing_puzzle().layout)
-  :studio => none
+  :studio | :maker => none
 }
 
 pub live scheme = match @screen {
   :levels | :gallery => scheme_for(@level_index)
   :endless => scheme_for(@commission_number)
   :shared => shared_scheme(showing_puzzle().layout)
-  :studio => scheme_for(@sketch.palette)
+  :studio | :maker => scheme_for(@sketch.palette)
 }
 
 pub live pegs = @round?.pegs else @sketch.pegs
@@ -126,7 +127,7 @@ action refuse_link() {
 }
 
 task race {
-  run while @stage == :planting and @screen != :gallery and not @is_help_open
+  run while @stage == :planting and @screen.is_bench and not @is_help_open
   restart on saved.settings.pace
 
   step_time = saved.settings.pace.step_time else return
@@ -161,7 +162,7 @@ fn play(move: Move) {
     :levels => @won_level = saved.play(@level_puzzle, move).as_won()
     :endless => @won_commission = saved.play(@commission_puzzle, move).as_won()
     :shared => @won_shared = saved.play_shared(showing_puzzle(), move).as_won()
-    :studio | :gallery => return
+    :studio | :maker | :gallery => return
   }
 }
 
@@ -172,7 +173,7 @@ fn save_win() {
     :levels => saved.record_win(@level, won)
     :endless => saved.record_commission(@commission_number, won)
     // The shelf records a win with the move that makes it.
-    :shared | :studio | :gallery => return
+    :shared | :studio | :maker | :gallery => return
   }
 }
 
@@ -302,6 +303,11 @@ fn open_next_commission() {
   @commission_number += 1
   @won_commission = none
   begin(:endless)
+}
+
+pub fn return_to_studio() {
+  show(:studio)
+  settle(double_press_time)
 }
 
 pub fn choose_rim(rim: Rim) {

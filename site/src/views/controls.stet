@@ -5,7 +5,7 @@ import ../game
 import ../rules/marker { Heading, Pace }
 import ../saved
 import ./copy_link { CopyLink }
-import ./studio { GlazeButton }
+import ./studio { GlazeButton, MakeButton }
 
 pub type Move = press | lift | hint | clockwise | counterclockwise
 
@@ -45,7 +45,7 @@ pub fn handle_click(event: PointerEvent) {
 }
 
 pub fn focus_main_button() {
-  if game.screen != :gallery { Window.focus("main-button") }
+  if game.screen.is_bench { Window.focus("main-button") }
 }
 
 // A button that has just been disabled or removed would drop the focus, so these pass it on.
@@ -130,6 +130,7 @@ view Aids() {
   </button>
   if game.screen == :studio {
     <GlazeButton/>
+    <MakeButton/>
   } else {
     <button class="ghost" disabled={not game.has_hint} on.click={take_hint()}>
       <Icon name={icons.lightbulb}/>"Hint"

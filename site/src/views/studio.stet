@@ -1,6 +1,7 @@
 // The studio's panel and buttons.
 import icons { Icon }
 import ../game
+import ../making
 import ../rules/pieces { most_pieces }
 import ../rules/rim { Rim }
 import ../rules/sketch { most_pegs }
@@ -10,7 +11,7 @@ pub view StudioPanel() {
   <Heading
     place="Free play"
     title="The Studio"
-    clue="Plant up to {most_pegs} pegs wherever you like, and glaze the window when it pleases you."
+    clue="Plant up to {most_pegs} pegs, and glaze the window. With six or more, it can be a puzzle for a friend."
   >
     <div class="segmented" role="group" aria-label="Notches">
       for rim in Rim.all {
@@ -41,6 +42,12 @@ pub view GlazeButton() {
     on.click={game.toggle_glaze()}
   >
     <Icon name={icons.palette}/>"Glaze"
+  </button>
+}
+
+pub view MakeButton() {
+  <button class="ghost end" disabled={not making.can_start} on.click={making.start()}>
+    <Icon name={icons.puzzle}/>"Make a puzzle"
   </button>
 }
 

@@ -18,7 +18,10 @@ pub view Wheel() {
     on.pointerdown={press(event)}
     on.pointermove={follow(event)}
   >
-    <Stonework rim={game.pegs.rim}/>
+    <Stonework
+      rim={game.pegs.rim}
+      lit={if game.stage == :planting { game.marker.notch } else { none }}
+    />
     if game.stage == :won {
       <StainedPanes panes={game.panes} scheme={game.scheme} blooms={true}/>
       <circle class="lead" r="100"/>
@@ -68,17 +71,13 @@ fn follow(event: PointerEvent) {
   game.point_at(nearest_notch(game.pegs.rim, from_center))
 }
 
-view Stonework(rim: Rim) {
+pub view Stonework(rim: Rim, lit: Int? = none) {
   <circle class="stone" r="114"/>
   <circle class="plain-glass" r="100"/>
   for notch in 0..rim.notches {
     <g transform="rotate({degrees(rim, notch)})">
       <path class="joint" d="M0 -100V-114" transform="rotate({degrees(rim, 1) / 2.0})"/>
-      <path
-        class="notch"
-        class.lit={game.stage == :planting and notch == game.marker.notch}
-        d="M-2.2 -100V-107a2.2 2.2 0 0 1 4.4 0V-100Z"
-      />
+      <path class="notch" class.lit={notch == lit} d="M-2.2 -100V-107a2.2 2.2 0 0 1 4.4 0V-100Z"/>
     </g>
   }
 }

@@ -1,0 +1,35 @@
+// The puzzle that's being made. It waits here until the studio's circle changes, or a reload.
+import ./game
+import ./rules/draft { Draft }
+import ./rules/odds { odds_of }
+
+pub var draft: Draft? = none
+pub var title = ""
+pub var clue = ""
+
+// Whether the latest choice would have hidden a peg too many.
+pub var was_refused = false
+
+pub live can_start = Draft.from(game.sketch.pegs) is not none
+pub live odds = @draft?.layout().map(layout => odds_of(layout.request()))
+pub live puzzle = @draft?.puzzle(@title, @clue)
+
+pub fn start() {
+  fresh = Draft.from(game.sketch.pegs) else return
+  if @draft?.pegs != fresh.pegs {
+    @draft = fresh
+    @title = ""
+    @clue = ""
+  }
+
+  @was_refused = false
+  game.show(:maker)
+}
+
+pub fn toggle(notch: Int) {
+  if edit @draft is some(draft) { @was_refused = not draft.toggle(notch) }
+}
+
+pub fn set_title(title: Str) { @title = title }
+
+pub fn set_clue(clue: Str) { @clue = clue }

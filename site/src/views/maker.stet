@@ -1,0 +1,127 @@
+// The screen on which a studio window is made into a puzzle.
+import icons { Icon }
+import unicode
+import ../drawing/geometry { Segment, polar }
+import ../drawing/panes { cut_panes }
+import ../game
+import ../making
+import ../rules/draft { Draft, one_line }
+import ../rules/pieces { count_pieces, lines_of }
+import ../rules/shared { fits, longest_clue, longest_title, untitled }
+import ./controls { focus_main_button }
+import ./copy_link { CopyLink }
+import ./glass { StainedPanes, Stroke }
+import ./panel { Heading }
+import ./wheel { Stonework }
+
+pub view Maker(draft: Draft) {
+  <main class="maker" tabindex="-1" autofocus>
+    <Heading
+      place="The Studio · {count_pieces(draft.pegs)} pieces wanted"
+      title="Make a puzzle"
+      clue="Choose one to three pegs to hide. Your friend is given the rest."
+    ></Heading>
+    <Chooser draft={draft}/>
+    <Difficulty/>
+    <div class="fields">
+      <Field
+        label="Title"
+        text={making.title}
+        most={longest_title}
+        placeholder={untitled}
+        on.type={making.set_title(value)}
+      />
+      <Field
+        label="Clue"
+        text={making.clue}
+        most={longest_clue}
+        placeholder="A nudge, if you like"
+        on.type={making.set_clue(value)}
+      />
+      <div class="buttons">
+        <CopyLink class="primary" puzzle={making.puzzle}/>
+        <button on.click={go_back()}><Icon name={icons.arrow_left}/>"Back to the Studio"</button>
+      </div>
+    </div>
+  </main>
+}
+
+fn go_back() {
+  game.return_to_studio()
+  focus_main_button()
+}
+
+// The lines that go with the hidden pegs are dashed.
+view Chooser(draft: Draft) {
+  live pegs = draft.pegs
+
+  <div class="window" role="group" aria-label="Pegs to hide">
+    <svg viewBox="-128 -128 256 256" aria-hidden="true">
+      <Stonework rim={@pegs.rim}/>
+      <g opacity="0.3"><StainedPanes panes={cut_panes(@pegs)} scheme={game.scheme}/></g>
+      for line in lines_of(@pegs) key (line.from, line.to) {
+        <Stroke
+          class={
+            if draft.hidden.has(line.from) or draft.hidden.has(line.to) { "gone" } else { "kept" }
+          }
+          segment={Segment(@pegs.rim, line)}
+        />
+      }
+    </svg>
+    for notch in @pegs.clockwise() {
+      at = polar(F64(notch) / F64(@pegs.rim.notches), 100.0 * 108.0 / 256.0)
+      <button
+        class="plain choice"
+        aria-label="Hide peg {notch + 1}"
+        aria-pressed={draft.hidden.has(notch)}
+        style.left="{50.0 + at.x}%"
+        style.top="{50.0 + at.y}%"
+        on.click={making.toggle(notch)}
+      >
+        {notch + 1}
+      </button>
+    }
+  </div>
+}
+
+view Difficulty() {
+  <div class="difficulty" role="status">
+    <p id="odds">
+      if making.odds is some(odds) {
+        <strong>"{odds.wins.with_commas()} of {odds.arrangements.with_commas()}"</strong>
+        " arrangements win"
+      } else {
+        "Hide a peg to see how hard it is."
+      }
+    </p>
+    if making.was_refused {
+      <p class="over">"Only three can be hidden. Bring one back first."</p>
+    }
+  </div>
+}
+
+// A browser's `maxlength` would count an emoji as two characters or more.
+view Field(label: Str, text: Str, most: u8, placeholder: Str, on.type: Text) {
+  live is_too_long = not fits(one_line(text), most)
+
+  <label>
+    <span class="caption">
+      {label}
+      <small class.over={@is_too_long}>
+        <span role="alert">
+          if @is_too_long { "Too long: " }
+        </span>
+        "{unicode.grapheme_count(text)}/{most}"
+      </small>
+    </span>
+    <input
+      aria-label={label}
+      aria-invalid={@is_too_long}
+      dir="auto"
+      autocomplete="off"
+      placeholder={placeholder}
+      value={text}
+      on.input={on.type(value)}
+    />
+  </label>
+}
