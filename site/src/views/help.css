@@ -11,7 +11,9 @@ figcaption { margin-top: 0.15rem; color: var(--foreground); font: 1.35rem var(--
 .examples figure:last-child figcaption { color: var(--gold); }
 
 .keys { display: grid; grid-template-columns: 1fr 1fr; gap: 0 2rem; font-size: 0.85rem; }
-.primary { height: 2.9rem; font-size: 1.05rem; font-weight: 600; }
+
+/* On a small screen the help scrolls, and the way out stays in sight. */
+.primary { position: sticky; bottom: 0; box-shadow: 0 1rem 0 1.5rem #14172c; height: 2.9rem; font-size: 1.05rem; font-weight: 600; }
 
 @media (max-width: 46rem), (hover: none) and (pointer: coarse) {
   .keys { display: none; }

@@ -38,6 +38,10 @@ pub view Help(on.close) {
       "A marker races round the rim. " <strong>"Tap the circle or press Space"</strong>
       " to plant a peg where it is, and make exactly the pieces that are wanted. For three stars, lift no pegs and take no hints. To think without the race, choose “By hand”."
     </p>
+    <p>
+      "With six pegs or more, the Studio can " <strong>"Make a puzzle"</strong>
+      ". Hide up to three, add a title and a clue, and copy the link for a friend. Puzzles that you open or copy stay in the Gallery, under Shared, until you remove them."
+    </p>
     <shortcuts.Sheet class="keys" commands={commands}/>
     <button class="primary" on.click={on.close()}>"Let's play"</button>
   </dialog.Dialog>
