@@ -5,7 +5,6 @@ import widgets/toasts
 import widgets/tooltips
 import ./game { Screen }
 import ./making
-import ./rules/shared { SharedPuzzle }
 import ./saved
 import ./speaker { Speaker, WebAudio }
 import ./views/bench { Bench }
@@ -17,9 +16,6 @@ import ./views/maker { Maker }
 
 with Speaker = WebAudio {}
 
-// A puzzle is removed only after a yes.
-claim before saved.unshelve(_) { dialog.confirm returned true }
-
 view Page() {
   <div
     class="page dark"
@@ -30,7 +26,10 @@ view Page() {
   >
     <Masthead/>
     match game.screen {
-      :gallery => <Gallery on.choose={play_level(value)} on.choose_shared={play_shared(value)}/>
+      :gallery => <Gallery
+        on.choose={play_level(value)}
+        on.choose_shared={game.open_shared(value)}
+      />
       :maker => if making.draft is some(draft) { <Maker draft={draft}/> }
       else => <Bench/>
     }
@@ -94,9 +93,17 @@ fn play_level(index: Int) {
   go_to_circle()
 }
 
-fn play_shared(puzzle: SharedPuzzle) {
-  game.open_shared(puzzle)
+// A shared puzzle can come from a tile, or from a link that's pasted into this tab.
+task greet_shared_puzzle {
+  run while game.shared_puzzle is not none
+  restart on game.shared_puzzle
+
+  if game.is_help_open { return }
   go_to_circle()
+
+  // After a pasted link, the router puts back the place that the page was scrolled to.
+  _ = await Window.next_frame()
+  Window.scroll_into_view("top")
 }
 
 action go_to_circle() {

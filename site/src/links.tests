@@ -106,7 +106,9 @@ test "a link opens wherever a chat app puts its parameter" {
 
 test "links that are pasted into one tab each open, and Back follows the address" {
   tab = open_game()
+  tab.click("Gallery")
   tab.visit(hexagon_link())
+  expect tab.is_focused("Plant a peg")
   plant_numbered(tab, [4, 10])
   tab.visit(link_to("Wide", [1, 4, 11, 21, 28], [16], rim: :thirty))
   expect round_in(tab) == "Wide: 1, 4, 11, 21, 28. 3 of 3 stars"
@@ -125,4 +127,11 @@ test "with no room to save, a link still opens and plays" {
   tab.visit(hexagon_link())
   plant_numbered(tab, [4, 10])
   expect status_of(tab) == "Exactly 30. The window is finished!"
+}
+
+test "no run of clicks, keys and reloads from a link breaks the page" {
+  set_time_limit(2m)
+  tab = open_link(hexagon_link())
+  tab.run_random_steps(60)
+  expect tab.title() == "Thirty-One Slices"
 }

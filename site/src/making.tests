@@ -133,3 +133,23 @@ test "a draft keeps its pegs whatever another tab does, and waits until the circ
   tab.click("Make a puzzle")
   expect text_of(tab, ".choice[aria-pressed=false]") == "1|3|5|7|9|12" and tab.value("Title") == ""
 }
+
+test "on a phone, neighboring pegs can each be tapped, and the longest words fit" {
+  set_time_limit(2m)
+  (width, height) = each((375, 667), (800, 390))
+  tab = open_game()
+  tab.resize(width, height)
+  make(tab, :thirty, [3, 4, 5, 6, 7, 16], [])
+  for notch in [4, 5, 6] { tab.tap("Hide peg {notch}") }
+  expect text_of(tab, ".choice[aria-pressed=true]") == "4|5|6"
+  tab.paste("Title", "W".repeat(40))
+  tab.paste("Clue", "n".repeat(120))
+  link = copy_link(tab)
+  expect not tab.overflows_horizontally(css("html"))
+  tab.visit(link)
+  button = tab.bounding_box("Plant a peg")
+  expect tab.bounding_box(css(".masthead")).y == 0.0 and button.y + button.height <= F64(height)
+  expect not tab.overflows_horizontally(css("html"))
+  tab.click("Gallery")
+  expect not tab.overflows_horizontally(css("html"))
+}

@@ -36,6 +36,7 @@
 @media (max-width: 46rem) {
   .bench { grid-template: "brief" "figures" "stage" "status" "controls" "tray" "loupe" / minmax(0, 1fr); gap: 0.4rem; padding-bottom: 1.5rem; }
   .stage { grid-area: stage; width: clamp(16rem, 100dvh - 22.5rem, 100%); }
+  .bench:has(:global(h2.long)) .stage { width: clamp(16rem, 100dvh - 25rem, 100%); }
 }
 
 /* A phone that's held sideways has the two columns, but little height. */

@@ -19,4 +19,9 @@ h3 small { margin-inline-start: 0.5rem; color: var(--muted-foreground); font: 0.
 
 .shelf { outline: none; }
 .shelved { display: grid; grid-template: 1fr auto / minmax(0, 1fr); }
+
+/* A window has up to 562 panes, and the shelf has no limit. */
+.shelved:nth-child(n + 17) { content-visibility: auto; contain-intrinsic-height: auto 15rem; overflow-clip-margin: 2rem; }
+
+.shelf .name { display: -webkit-box; -webkit-box-orient: vertical; -webkit-line-clamp: 3; overflow: hidden; }
 .remove { justify-self: center; color: var(--muted-foreground); }

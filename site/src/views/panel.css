@@ -1,6 +1,7 @@
 .brief { grid-area: brief; display: grid; grid-template-columns: 1fr auto; align-items: center; gap: 0.4rem; }
 .brief p { grid-column: 1 / -1; }
 .brief h2 { font-size: clamp(1.5rem, 3.2vw, 2.5rem); font-weight: 400; line-height: 1.1; }
+.brief h2.long { font-size: clamp(1.05rem, 2vw, 1.6rem); }
 .clue { color: var(--muted-foreground); font-size: 1.05rem; }
 
 .score { grid-area: score; display: grid; gap: 0.75rem; }
@@ -21,7 +22,7 @@
 
 /* On a phone the figures go above the circle and the rest below, so that the game fits one screen. */
 @media (max-width: 46rem) {
-  .brief { gap: 0.1rem; }
+  .brief { gap: 0.1rem 0.5rem; }
   .clue { font-size: 0.9rem; line-height: 1.35; }
   .score { display: contents; }
   .figures { grid-area: figures; padding-block: 0.3rem 0; border-bottom: none; }

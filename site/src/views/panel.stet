@@ -2,11 +2,13 @@
 import ../game
 import ../rules/pieces { count_pieces }
 
+const longest_large_title = 22
+
 // The children go beside the title.
 pub view Heading(place: Str, title: Str, clue: Str, children: view()) {
   <header class="brief">
     <p class="eyebrow">{place}</p>
-    <h2 class="words" dir="auto">{title}</h2>
+    <h2 class="words" class.long={title.char_count() > longest_large_title} dir="auto">{title}</h2>
     children()
     <p class="clue words" dir="auto">{clue}</p>
   </header>
