@@ -43,7 +43,13 @@ pub fn Draft.layout(self) -> Layout? {
     }
   }
 
-  Layout.at(@pegs.rim, @pegs.notches.filter(notch => not @hidden.has(notch)), @hidden)
+  given = @pegs.notches.filter(notch => not @hidden.has(notch))
+  spec taken = @pegs.notches.filter(notch => @hidden.has(notch))
+  prove given.size + taken.size == @pegs.size()
+  proof pigeonhole(@hidden, notch => notch, taken)
+  proof pigeonhole(taken, notch => notch, @hidden)
+  prove every i, notch in given { @pegs.rim.has(notch) and not given[..i].has(notch) }
+  Layout.at(@pegs.rim, given, @hidden)
 }
 
 // This takes the words as they were typed. It's none if they're too long, or no peg is hidden.

@@ -1,6 +1,7 @@
 // The shared puzzles that a player has opened or made, as they're saved in the browser. Each keeps
 // its own round and window here, well away from the levels'.
 import json { Json }
+import ./answers { is_answer }
 import ./progress { Finished, Win }
 import ./round { Attempt, Move, Round, a_half_done_round_reads_back }
 import ./salvage
@@ -23,7 +24,11 @@ pub fn Entry.is_half_done(self) -> Bool {
   round != Round(round.request)
 }
 
-pub fn Entry.finished(self) -> Finished? { @win?.window_for(@puzzle.layout.request()) }
+pub fn Entry.finished(self) -> Finished? {
+  claim if result is some(window) { is_answer(@puzzle.layout.request(), window.pegs) }
+
+  @win?.window_for(@puzzle.layout.request())
+}
 
 // Returns the round as the move leaves it.
 fn Entry.play(edit self, move: Move) -> Round {
