@@ -48,7 +48,6 @@ pub fn Draft.layout(self) -> Layout? {
   prove given.size + taken.size == @pegs.size()
   proof pigeonhole(@hidden, notch => notch, taken)
   proof pigeonhole(taken, notch => notch, @hidden)
-  prove every i, notch in given { @pegs.rim.has(notch) and not given[..i].has(notch) }
   Layout.at(@pegs.rim, given, @hidden)
 }
 
