@@ -24,19 +24,23 @@ It's written in Stet, and needs Node 22.15 or later. Stet's pages are experiment
 
 ## Shared puzzles
 
-**Making.** "Make a puzzle" takes a copy of the studio's circle, and never changes the circle itself. Hide one to three pegs, and the page says how many of the ways to put that many pegs in the notches that aren't given win. A title has up to 40 characters and a clue up to 120, and a blank title becomes "Untitled". There's no link until a peg is hidden and the words fit.
+**Making.** "Make a puzzle" takes a copy of the studio's circle, and never changes the circle itself. Hide one to three pegs, and the page says how many of the ways to put that many pegs in the notches that aren't given win. A title has up to 40 characters and a clue up to 120, and a blank title becomes "Untitled". There's no link until a peg is hidden and the words fit. A character is what a reader would call one, so a flag or a letter with its accents counts once, and a pasted tab becomes a space. The choices and words wait while you're on another screen, until the circle changes or the page is reloaded.
 
-**The link** holds the whole puzzle after its `#`, so no server sees it, and a parameter that's added before or after that is ignored. Links have to keep working in later versions. One that's cut short, has a character changed, or holds what the studio couldn't make opens the game as usual with "That link isn't a puzzle.", and saves nothing. A link holds no total, since the page counts that itself.
+**The link** holds the whole puzzle after its `#`, so no server sees it, and a parameter that's added before or after that is ignored. Links have to keep working in later versions. One that's cut short, has a character changed, or holds what the studio couldn't make opens the game as usual with "That link isn't a puzzle.", and saves nothing. So does any other text after a `#`. A link holds no total, since the page counts that itself. [link.stet](site/src/rules/link.stet) gives the format, which hides the answer from a glance but not from someone who decodes it.
 
 **Playing** is as for a level. The maker's window is the request's own arrangement, and its hidden pegs are hinted clockwise from the top. The page's address is the puzzle's link just while it's showing, so a reload stays on it until you leave. It never changes your levels, commissions, studio circles, star total or another shared puzzle.
 
-**The shelf** has each puzzle that you've opened or copied a link to, with the latest to be added first. The same rim, given pegs and hidden pegs make the same puzzle, which takes the words of the link last opened or copied, and keeps its place, round, window and stars. Only "Remove" takes a puzzle off, after a yes. Each stands or falls alone when saves are damaged.
+**The shelf** has each puzzle that you've opened or copied a link to, with the latest to be added first. The same rim, given pegs and hidden pegs make the same puzzle, which takes the words of the link last opened or copied, and keeps its place, round, window and stars. Only "Remove" takes a puzzle off, after a yes. Each stands or falls alone when saves are damaged, and a damaged round or window doesn't cost its puzzle. The shelf comes before the levels in the gallery, unless it's empty.
+
+A tab shows the words of the link that it opened, and a reload counts as opening that link again. If another tab removes the puzzle, this one gets a fresh round, and a move there puts it back on the shelf.
 
 ## Limits
 
 - A commission's window goes when the next one opens, a replay replaces a level's window, and the studio has one for each rim.
 - A browser that's killed can lose its last minute of saves, and two tabs that save within a few milliseconds can lose one of the two.
 - If the browser has no room to save, the page says so, and what follows lasts only until a reload, unless a later save works.
+- A title can't have more than 2,560 bytes, or a clue 7,680. Only towers of accents reach that, and without it one forged link could fill the browser's storage.
+- The gallery draws every shared puzzle. With 30 finished windows of twelve pegs it took about a second to open, and with 100 about two.
 
 ## The rules that it keeps
 
@@ -78,6 +82,15 @@ These are proved of what's saved:
 - Recording a win leaves its level finished, with that round's window and the better of the new stars and those that it had, and touches nothing else. A saved window that doesn't count has no stars to pass on.
 - Recording a commission brings the number that are finished up to its own, and never lowers it.
 
+These are proved of shared puzzles:
+
+- Every one, whether it's from the studio, a save or a forged link, has six to twelve pegs in different notches of its rim, with one to three hidden. Its request is built and counted from those pegs, with the hidden ones last and clockwise, so all that's proved of play holds for it.
+- Any circle of six to twelve pegs can be made into one. Any of its pegs can be hidden until three are, or brought back, and the rest are given.
+- "4 of 28" counts each way to plant the hidden pegs once, and the wins are just those whose exact count is the total.
+- A link's code reads back as exactly the puzzle that was made, with its words. Cut short, or with any one byte changed, it's no puzzle at all. Finding the code in the address is only tested.
+- The shelf never has two entries with the same rim, given pegs and hidden pegs. Adding a new puzzle puts it first, and adding one that's there changes only its words. Removing one leaves the others as they were, and its round fresh.
+- A move keeps the round as it leaves it, touches no other puzzle, and takes none off the shelf. In a puzzle's entry, a win leaves the newest window and the best stars, and no other move changes them. A saved window counts only if it wins its puzzle.
+
 That the won round is for the level or commission that's being recorded is checked on every call.
 
 The proofs are about the functions in site/src/rules. Apart from the count's, they're about calls that return, and don't rule out a panic. That a level or a commission repeats no notch, and leaves a peg to plant, is checked each time that it's built.
@@ -93,26 +106,28 @@ The rest is only tested:
 - That the studio loses no peg unless it's lifted, or its window is erased after a yes.
 - That the page passes the rules the right things, such as the round that was just won. Every level is won through the page and read back from storage in a test, and after each event the tests check that the marker is on the right rim and that each round is for the right puzzle.
 - Saving, in one tab or two, that damage to one entry costs no other, and that what the first version saved still reads back. A saved sketch is checked against the rules for pegs each time that it's read. Nothing checks that saved stars were really earned.
+- That playing or making a shared puzzle saves nothing but the shelf, which has a key of its own, that Remove asks first, and that a tile shows only the given pegs until a win.
+- The limits on a title and a clue, the address and reloads, and a shelf that's damaged or open in two tabs. One link and one line of the shelf are written out in the tests, and have to go on being read.
 - That a commission is the same for everyone. The first thousand and one far beyond are compared with a record of what they were, and Commission 12 is read back from the page.
 - That each level's clue is true. [clues.tests](site/src/rules/clues.tests) quotes it, and checks the symmetry, the numbers and any promise that there's only one answer. A commission's clue is checked for the first thousand, and for random numbers.
 - That another peg never wins back a lost piece, which is why the page can say early that too many lines meet.
 
-Nothing tests what the chimes sound like, or how long a hint takes. A test limits each level's search to 2,000 arrangements. Timed by hand in Chromium on a desktop machine, the longest search for a hint took 90 ms, and the slowest plant that was found took 65.
+Nothing tests what the chimes sound like, or how long a hint takes. A test limits each level's search to 2,000 arrangements. Timed by hand in Chromium on a desktop machine, the longest search for a hint took 90 ms, and the slowest plant that was found took 65. Nor does a test time the count of a puzzle's winning arrangements, where the slowest that was found took 320 ms, or 1.4 s with the processor slowed four times. The message for a browser that refuses to copy was checked by hand.
 
 ## The code
 
 | In site/src | What it has |
 |-|-|
-| rules/ | Pegs, counting, requests, answers, rounds, levels, sketches, progress and half-done rounds, with their claims |
+| rules/ | Pegs, counting, requests, answers, rounds, levels, sketches, progress, half-done rounds, and shared puzzles and their drafts, odds, links and shelf, with their claims |
 | rules/proofs/ | The proof that the count is exact. None of it runs, and you needn't read it to see what's claimed |
 | drawing/ | Positions, panes and colors. It uses floats, and no count depends on it |
-| game.stet, saved.stet | The state, and the moves that change it |
+| game.stet, making.stet, saved.stet | The state, and the moves that change it |
 | chimes.stet, speaker.stet | The sound |
 | app.stet, views/ | The page |
 
-It uses Stet's look, icons, dialog, tooltips and shortcuts, and leaves these parts:
+It uses Stet's look, icons, dialog, tooltips and shortcuts, and a toast for a link that isn't a puzzle. It leaves these parts:
 
 - widgets/tabs, since a focused tab takes the arrow keys that steer the marker.
-- widgets/toasts, since each message belongs beside the count that it's about.
+- widgets/toasts for any other message, since each belongs beside the count or the link that it's about.
 - extra/undo, since a lift is a move of the game, which costs a star and has no redo.
 - extra/zoomable, since a press on the circle plants a peg. The loupe gives the closer look.
