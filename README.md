@@ -24,13 +24,17 @@ It's written in Stet, and needs Node 22.15 or later. Stet's pages are experiment
 
 ## Shared puzzles
 
-**Making.** "Make a puzzle" takes a copy of the studio's circle, and never changes the circle itself. Hide one to three pegs, and the page says how many of the ways to put that many pegs in the notches that aren't given win. A title has up to 40 characters and a clue up to 120, and a blank title becomes "Untitled". There's no link until a peg is hidden and the words fit. A character is what a reader would call one, so a flag or a letter with its accents counts once, and a pasted tab becomes a space. The choices and words wait while you're on another screen, until the circle changes or the page is reloaded.
+**Making.** "Make a puzzle" takes a copy of the studio's circle, and never changes the circle itself. Hide one to three pegs, and the page says how many of the ways to put that many pegs in the notches that aren't given win. A title has up to 40 characters and a clue up to 120, and a blank title becomes "Untitled". There's no link until a peg is hidden and the words fit. A character is what a reader would call one, so a flag or a letter with its accents counts once, and a pasted tab becomes a space. The choices, total and words wait while you're on another screen, until the circle changes or the page is reloaded.
+
+**The total.** "Pieces wanted" starts at the window's total, and can be typed over with a whole number in the digits 0 to 9. Spaces around it, and zeros before it, don't matter. The count of winning arrangements follows it, and hiding a peg or bringing one back leaves it as typed. If it's empty or isn't such a number, the page says so beside it, and there's no link. Nor is there one for a total that no arrangement makes, which shows as "0 of 153", since every request has to come from an arrangement that the page has built.
+
+With the window's own total, the puzzle's hidden pegs are the ones that were chosen. With any other, they're the first answer clockwise from the top, and the maker goes on drawing the window. So two windows that give the same pegs, hide as many, and ask for a total that's neither's own make one puzzle.
 
 **The link** holds the whole puzzle after its `#`, so no server sees it, and a parameter that's added before or after that is ignored. Links have to keep working in later versions. One that's cut short, has a character changed, or holds what the studio couldn't make opens the game as usual with "That link isn't a puzzle.", and saves nothing. So does any other text after a `#`. A link holds no total, since the page counts that itself. [link.stet](site/src/rules/link.stet) gives the format, which hides the answer from a glance but not from someone who decodes it.
 
-**Playing** is as for a level. The maker's window is the request's own arrangement, and its hidden pegs are hinted clockwise from the top. The page's address is the puzzle's link just while it's showing, so a reload stays on it until you leave. It never changes your levels, commissions, studio circles, star total or another shared puzzle.
+**Playing** is as for a level. The given and hidden pegs are the request's own arrangement, and the hidden ones are hinted clockwise from the top. The page's address is the puzzle's link just while it's showing, so a reload stays on it until you leave. It never changes your levels, commissions, studio circles, star total or another shared puzzle.
 
-**The shelf** has each puzzle that you've opened or copied a link to, with the latest to be added first. The same rim, given pegs and hidden pegs make the same puzzle, which takes the words of the link last opened or copied, and keeps its place, round, window and stars. Only "Remove" takes a puzzle off, after a yes. Each stands or falls alone when saves are damaged, and a damaged round or window doesn't cost its puzzle. The shelf comes before the levels in the gallery, unless it's empty.
+**The shelf** has each puzzle that you've opened or copied a link to, with the latest to be added first. The same rim, given pegs and hidden pegs make the same puzzle, which takes the words of the link last opened or copied, and keeps its place, round, window and stars. Another total has other hidden pegs, so it's another puzzle. Only "Remove" takes a puzzle off, after a yes. Each stands or falls alone when saves are damaged, and a damaged round or window doesn't cost its puzzle. The shelf comes before the levels in the gallery, unless it's empty.
 
 A tab shows the words of the link that it opened, and a reload counts as opening that link again. If another tab removes the puzzle, this one gets a fresh round, and a move there puts it back on the shelf.
 
