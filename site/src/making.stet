@@ -1,7 +1,7 @@
 // The puzzle that's being made. It waits here until the studio's circle changes, or a reload.
 import ./game
 import ./rules/draft { Draft }
-import ./rules/odds { odds_of }
+import ./rules/odds { Survey }
 
 pub var draft: Draft? = none
 pub var title = ""
@@ -11,7 +11,8 @@ pub var clue = ""
 pub var was_refused = false
 
 pub live can_start = Draft.from(game.sketch.pegs) is not none
-pub live odds = @draft?.layout().map(layout => odds_of(layout.request()))
+live survey = @draft?.layout().map(layout => Survey(layout))
+pub live odds = @survey.map(survey => survey.odds(survey.layout.request().pieces))
 pub live puzzle = @draft?.puzzle(@title, @clue)
 
 pub fn start() {

@@ -4,11 +4,14 @@ import ./pieces { count_pieces }
 import ./request { Request }
 
 // The player's own notches in each arrangement that wins.
-pub fn every_answer(request: Request) -> List<List<Int>> {
+pub fn every_answer(request: Request) -> List<List<Int>> { answers_for(request, request.pieces) }
+
+// The same, were the request for this total. They run clockwise from the top.
+pub fn answers_for(request: Request, total: Int) -> List<List<Int>> {
   (rim, given) = (request.answer.rim, request.answer.notches[..request.given])
   free = rim.all_notches().filter(notch => not given.has(notch))
   choices(free, request.missing().size).filter(own => {
-    count_pieces(Pegs.at(rim, given + own) else panic("bad pegs")) == request.pieces
+    count_pieces(Pegs.at(rim, given + own) else panic("bad pegs")) == total
   })
 }
 

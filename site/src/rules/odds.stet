@@ -1,28 +1,37 @@
-// How hard a request is, found by counting the pieces of every arrangement.
+// How hard each total is to reach, found by counting the pieces of every arrangement.
 import ./pegs { Pegs }
 import ./pieces { count_pieces, pieces_of }
-import ./request { Request }
+import ./shared { Layout }
 
 pub data Odds { wins: Int, arrangements: Int }
 
-pub fn odds_of(request: Request) -> Odds {
-  claim if arrangements_of(request) returns all {
-    result.arrangements == all.size
-      and result.wins == all.count(pegs => pieces_of(pegs) == request.pieces)
+// Counting is slow, so it's done once for a layout, and not for each total that's tried.
+pub type Survey { pub readonly layout: Layout, arrangements: List<Pegs>, totals: List<Int> }
+  // Each way to plant the hidden pegs is listed once, and nothing else is.
+  claim every pegs: Pegs {
+    @arrangements.count_of(pegs) == Int(is_arrangement(@layout, pegs))
   }
+  claim @totals == @arrangements.map(pegs => pieces_of(pegs))
 
-  all = arrangements_of(request)
-  Odds { wins: all.count(pegs => count_pieces(pegs) == request.pieces), arrangements: all.size }
+pub fn Survey.new(layout: Layout) -> Survey {
+  claim result.layout == layout
+
+  request = layout.request()
+  arrangements = ways_to_go_on(request.answer.first(request.given), request.answer.size(), 0)
+  Survey { layout, arrangements, totals: arrangements.map(pegs => count_pieces(pegs)) }
 }
 
-// Each way to plant the missing pegs is listed once, in its clockwise order, and nothing else is.
-fn arrangements_of(request: Request) -> List<Pegs> {
-  claim every pegs: Pegs {
-    result.count_of(pegs)
-      == Int(goes_on(request.answer.first(request.given), pegs, request.answer.size(), 0))
-  }
+pub fn Survey.odds(self, total: Int) -> Odds {
+  claim result.arrangements == @arrangements.size
+  claim result.wins == @arrangements.count(pegs => pieces_of(pegs) == total)
 
-  ways_to_go_on(request.answer.first(request.given), request.answer.size(), 0)
+  Odds { wins: @totals.count(pieces => pieces == total), arrangements: @arrangements.size }
+}
+
+// Whether these are the given pegs, and then as many more as are hidden, in their clockwise order.
+spec fn is_arrangement(layout: Layout, pegs: Pegs) -> Bool {
+  request = layout.request()
+  goes_on(request.answer.first(request.given), pegs, request.answer.size(), 0)
 }
 
 // Whether `whole` is `start` and then more pegs, which run clockwise from the notch `from` on.

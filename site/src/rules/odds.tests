@@ -1,16 +1,27 @@
 import random
-import ./by_trial { every_answer }
+import ./by_trial { answers_for, every_answer }
 import ./rim { Rim }
-import ./shared { Layout }
 
 // These count notches from 1, as the page does.
-fn request_for(rim: Rim, notches: [Int], hidden: [Int]) -> Request {
+fn survey_of(rim: Rim, notches: [Int], hidden: [Int]) -> Survey {
   given = notches.filter(notch => not hidden.has(notch)).map(notch => notch - 1)
-  (Layout.at(rim, given, hidden.map(notch => notch - 1)) else panic("bad pegs")).request()
+  Survey(Layout.at(rim, given, hidden.map(notch => notch - 1)) else panic("bad pegs"))
+}
+
+fn random_survey(seed: Int) -> Survey {
+  var rng = random.new(seed)
+  rim = Rim.all[rng.below(4)]
+  notches = rng.sample(rim.all_notches(), 6 + rng.below(3)).map(notch => notch + 1)
+  survey_of(rim, notches, notches[..1 + rng.below(3)])
+}
+
+fn freehand() -> Survey {
+  survey_of(:twenty_four, [1, 2, 5, 9, 13, 14, 18, 22], [2, 18])
 }
 
 fn odds(rim: Rim, notches: [Int], hidden: [Int]) -> (Int, Int) {
-  found = odds_of(request_for(rim, notches, hidden))
+  survey = survey_of(rim, notches, hidden)
+  found = survey.odds(survey.layout.request().pieces)
   (found.wins, found.arrangements)
 }
 
@@ -28,9 +39,17 @@ test "twelve pegs on the largest rim, with three hidden" {
 
 test "the wins are the plain model's, and the maker's own window is always one" {
   set_time_limit(2m)
-  var rng = random.new(each(0..12))
-  rim = Rim.all[rng.below(4)]
-  notches = rng.sample(rim.all_notches(), 6 + rng.below(3)).map(notch => notch + 1)
-  request = request_for(rim, notches, notches[..1 + rng.below(3)])
-  expect odds_of(request).wins == every_answer(request).size and odds_of(request).wins >= 1
+  survey = random_survey(each(0..12))
+  request = survey.layout.request()
+  wins = survey.odds(request.pieces).wins
+  expect wins == every_answer(request).size and wins >= 1
+  other = request.pieces + each(-1, 1)
+  expect survey.odds(other).wins == answers_for(request, other).size
+}
+
+test "each total has its own odds" {
+  survey = freehand()
+  for (total, wins) in [(100, 0), (99, 92), (98, 45), (97, 15), (96, 1), (95, 0), (0, 0)] {
+    expect survey.odds(total) == Odds { wins, arrangements: 153 }
+  }
 }
