@@ -39,6 +39,13 @@ pub fn fair_hints(request: Request, answers: [List<Int>], pegs: [Int], rings: [I
   fair
 }
 
+// The hint for a total that isn't its maker's, where a tie goes to the first answer clockwise.
+pub fn clockwise_hint(answers: [List<Int>], pegs: [Int], rings: [Int]) -> Int? {
+  with_rings = answers.filter(answer => rings.all(ring => answer.has(ring)))
+  best = with_rings.sorted().min_by(answer => lifts(pegs, answer)) else panic("no answer")
+  best.first_where(notch => not pegs.has(notch) and not rings.has(notch))
+}
+
 fn lifts(pegs: [Int], answer: [Int]) -> Int {
   var left = pegs.list()
   while not left.all(peg => answer.has(peg)) { _ = left.pop() }

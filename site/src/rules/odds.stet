@@ -28,6 +28,30 @@ pub fn Survey.odds(self, total: Int) -> Odds {
   Odds { wins: @totals.count(pieces => pieces == total), arrangements: @arrangements.size }
 }
 
+// The same given pegs, with hidden ones that make the total. So a puzzle needs no total of its own,
+// and can't ask for one that no arrangement makes.
+pub fn Survey.layout_for(self, total: Int) -> Layout? {
+  claim (result is none) == (@odds(total).wins == 0)
+  claim if result is some(layout) {
+    layout.request().pieces == total
+      and layout.rim == @layout.rim
+      and layout.given == @layout.given
+      and layout.hidden.size == @layout.hidden.size
+  }
+
+  // The window's own total changes nothing. For any other, no answer comes earlier clockwise.
+  claim if total == @layout.request().pieces { result == @layout }
+  claim if total != @layout.request().pieces and result is some(layout) {
+    every pegs in @arrangements {
+      pieces_of(pegs) != total or layout.request().answer.notches <= pegs.notches
+    }
+  }
+
+  if total == @layout.request().pieces { return @layout }
+  first = @arrangements[try @totals.find(total)]
+  Layout.at(@layout.rim, @layout.given, first.notches[@layout.given.size..])
+}
+
 // Whether these are the given pegs, and then as many more as are hidden, in their clockwise order.
 spec fn is_arrangement(layout: Layout, pegs: Pegs) -> Bool {
   request = layout.request()

@@ -1,6 +1,7 @@
 import random
-import ./by_trial { answers_for, every_answer }
+import ./by_trial { answers_for, clockwise_hint, every_answer }
 import ./rim { Rim }
+import ./round { Move, Round }
 
 // These count notches from 1, as the page does.
 fn survey_of(rim: Rim, notches: [Int], hidden: [Int]) -> Survey {
@@ -51,5 +52,34 @@ test "each total has its own odds" {
   survey = freehand()
   for (total, wins) in [(100, 0), (99, 92), (98, 45), (97, 15), (96, 1), (95, 0), (0, 0)] {
     expect survey.odds(total) == Odds { wins, arrangements: 153 }
+  }
+}
+
+test "the window's total keeps its hidden pegs, and another takes the first answer's" {
+  survey = freehand()
+  expect survey.layout_for(99) == survey.layout
+  expect survey.layout_for(97) == Layout.at(:twenty_four, survey.layout.given, [2, 18])
+  expect survey.layout_for(96) == Layout.at(:twenty_four, survey.layout.given, [3, 11])
+  expect survey.layout_for(each(100, 95, 0)) is none
+}
+
+test "with another total, a tie between hints goes to the first answer clockwise" {
+  set_time_limit(2m)
+  survey = each(freehand(), survey_of(:twelve, [1, 3, 5, 7, 9, 10, 11], [9, 10, 11]))
+  own = survey.layout.request()
+  total = own.pieces + each(-2, -1)
+  request = (survey.layout_for(total) else panic("no answer")).request()
+  answers = answers_for(own, total)
+  var rng = random.new(1)
+  for _ in 0..15 {
+    var round = Round(request)
+    for _ in 0..6 {
+      plant = Move.plant(rng.below(request.answer.rim.notches))
+      moves: List<Move> = [plant, plant, plant, :lift, :hint]
+      round = round.after(moves[rng.below(moves.size)])
+      if round.stage() == :won { break }
+      planted = round.pegs.notches[request.given..]
+      expect round.next_hint() == clockwise_hint(answers, planted, round.hints)
+    }
   }
 }
