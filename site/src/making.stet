@@ -1,9 +1,11 @@
 // The puzzle that's being made. It waits here until the studio's circle changes, or a reload.
 import ./game
-import ./rules/draft { Draft }
+import ./rules/draft { Draft, puzzle_from, read_total }
 import ./rules/odds { Survey }
+import ./rules/pieces { count_pieces }
 
 pub var draft: Draft? = none
+pub var total = ""
 pub var title = ""
 pub var clue = ""
 
@@ -12,13 +14,20 @@ pub var was_refused = false
 
 pub live can_start = Draft.from(game.sketch.pegs) is not none
 live survey = @draft?.layout().map(layout => Survey(layout))
-pub live odds = @survey.map(survey => survey.odds(survey.layout.request().pieces))
-pub live puzzle = @draft?.puzzle(@title, @clue)
+pub live pieces_wanted = read_total(@total)
+pub live odds = if @pieces_wanted is some(pieces) { @survey?.odds(pieces) } else { none }
+
+pub live puzzle = if @survey is some(survey) {
+  puzzle_from(survey, @total, @title, @clue)
+} else {
+  none
+}
 
 pub fn start() {
   fresh = Draft.from(game.sketch.pegs) else return
   if @draft?.pegs != fresh.pegs {
     @draft = fresh
+    @total = "{count_pieces(fresh.pegs)}"
     @title = ""
     @clue = ""
   }

@@ -1,6 +1,11 @@
 // A puzzle that's being made, from a copy of a studio circle.
+import unicode
+import ./link { code_for, puzzle_in }
+import ./odds { Survey }
 import ./pegs { Pegs }
-import ./shared { Layout, SharedPuzzle, fewest_pegs, looks_blank, most_hidden, untitled }
+import ./shared {
+  Layout, SharedPuzzle, are_allowed, fewest_pegs, looks_blank, most_hidden, untitled,
+}
 import ./sketch { most_pegs }
 
 pub type Draft { pub readonly pegs: Pegs, pub readonly hidden: List<Int> = [] }
@@ -51,12 +56,39 @@ pub fn Draft.layout(self) -> Layout? {
   Layout.at(@pegs.rim, given, @hidden)
 }
 
-// This takes the words as they were typed. It's none if they're too long, or no peg is hidden.
-pub fn Draft.puzzle(self, title: Str, clue: Str) -> SharedPuzzle? {
-  claim if result is some(puzzle) { puzzle.layout == @layout() }
+// This is none unless it's all digits, but for spaces around them. A number that's too long to hold
+// is read as the largest Size, which no arrangement makes either.
+pub fn read_total(typed: Str) -> Size? {
+  spec digits = unicode.trim(typed).bytes
+  claim (result is not none) == (digits.size > 0 and every byte in digits { '0' <= byte <= '9' })
 
-  name = one_line(title)
-  SharedPuzzle.from(try @layout(), if looks_blank(name) { untitled } else { name }, one_line(clue))
+  unicode.trim(typed).bytes.parse_size_clamped()
+}
+
+// This takes the total and the words as they were typed. It's none if the total isn't a number that
+// some arrangement makes, or the words are too long.
+pub fn puzzle_from(survey: Survey, total: Str, title: Str, clue: Str) -> SharedPuzzle? {
+  claim if result is some(puzzle) {
+    read_total(total) is some(pieces) and puzzle.layout == survey.layout_for(pieces)
+  }
+
+  // The link asks for the very number that was typed.
+  claim if result is some(puzzle) {
+    puzzle_in(code_for(puzzle))?.layout.request().pieces
+      == value_of_digits(unicode.trim(total).bytes, 10)
+  }
+
+  // A total that some arrangement makes is never what stops it.
+  claim if read_total(total) is some(pieces) and survey.odds(pieces).wins > 0 {
+    (result is not none) == are_allowed(title_from(title), one_line(clue))
+  }
+
+  SharedPuzzle.from(try survey.layout_for(try read_total(total)), title_from(title), one_line(clue))
+}
+
+fn title_from(typed: Str) -> Text {
+  name = one_line(typed)
+  if looks_blank(name) { untitled } else { name }
 }
 
 // A paste can bring a tab, or another control character, into a field.
