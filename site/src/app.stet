@@ -1,10 +1,12 @@
 import icons { Icon }
+import router
 import widgets/dialog
 import widgets/floating
 import widgets/toasts
 import widgets/tooltips
 import ./game { Screen }
 import ./making
+import ./rules/link { code_for }
 import ./saved
 import ./speaker { Speaker, WebAudio }
 import ./views/bench { Bench }
@@ -101,9 +103,10 @@ task greet_shared_puzzle {
   if game.is_help_open { return }
   go_to_circle()
 
-  // After a pasted link, the router puts back the place that the page was scrolled to.
+  // After a pasted link, the router keeps putting back the place that the page was scrolled to, and
+  // only a push stops it. One to the address that's showing goes to the top, and adds no history.
   _ = await Window.next_frame()
-  Window.scroll_into_view("top")
+  if game.shared_puzzle is some(puzzle) { router.push("/#{code_for(puzzle)}") }
 }
 
 action go_to_circle() {

@@ -121,6 +121,21 @@ test "links that are pasted into one tab each open, and Back follows the address
   }
 }
 
+test "a link that's pasted into a far-scrolled tab opens at the top, and is one step for Back" {
+  set_time_limit(2m)
+  tab = open_game()
+  tab.resize(375, 667)
+  tab.click("Gallery")
+  tab.scroll_by(css("html"), 0, 2000)
+  expect tab.bounding_box(css(".masthead")).y < -1000.0
+  tab.visit(hexagon_link())
+  wait(1s)
+  expect tab.bounding_box(css(".masthead")).y == 0.0 and tab.is_focused("Plant a peg")
+  tab.back()
+  wait(1s)
+  expect tab.address() == "/" and text_of(tab, "h2") == "Doubling"
+}
+
 test "with no room to save, a link still opens and plays" {
   tab = open_game()
   tab.set_storage_full(true)

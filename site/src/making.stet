@@ -23,6 +23,14 @@ pub live puzzle = if @survey is some(survey) {
   none
 }
 
+// The link is for the pegs and the total that the maker shows.
+tested claim if @puzzle is some(puzzle) {
+  @draft?.layout() is some(shown)
+    and puzzle.layout.given == shown.given
+    and puzzle.layout.hidden.size == shown.hidden.size
+    and puzzle.layout.request().pieces == @pieces_wanted
+}
+
 pub fn start() {
   fresh = Draft.from(game.sketch.pegs) else return
   if @draft?.pegs != fresh.pegs {
@@ -39,6 +47,8 @@ pub fn start() {
 pub fn toggle(notch: Int) {
   if edit @draft is some(draft) { @was_refused = not draft.toggle(notch) }
 }
+
+pub fn set_total(total: Str) { @total = total }
 
 pub fn set_title(title: Str) { @title = title }
 

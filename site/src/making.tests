@@ -11,7 +11,7 @@ import ./speaker { Speaker }
 
 with test_tabs, Speaker = Silence {}
 
-fn make(tab: BrowserTab, rim: Rim, notches: [Int], hidden: [Int]) {
+pub fn make(tab: BrowserTab, rim: Rim, notches: [Int], hidden: [Int]) {
   var sketch = Sketch(rim), book = Sketchbook()
   for notch in notches { sketch.plant(notch - 1) }
   book.keep(sketch)
@@ -23,7 +23,7 @@ fn make(tab: BrowserTab, rim: Rim, notches: [Int], hidden: [Int]) {
 }
 
 // Returns the link's address.
-fn copy_link(tab: BrowserTab) -> Text {
+pub fn copy_link(tab: BrowserTab) -> Text {
   tab.click("Copy link")
   expect tab.copied() == tab.value("Link")
   "/#{tab.value("Link").cut('#').1 else panic("no code")}"

@@ -1,7 +1,7 @@
 /* The circle stays where the studio had it. */
 .maker {
   display: grid;
-  grid-template: "window ." max(0px, 50dvh - 21.5rem) "window brief" "window difficulty" "window fields" 1fr / minmax(0, 1fr) clamp(21rem, 33vw, 25rem);
+  grid-template: "window ." max(0px, 50dvh - 21.5rem) "window brief" "window total" "window difficulty" "window fields" 1fr / minmax(0, 1fr) clamp(21rem, 33vw, 25rem);
   gap: 1.1rem clamp(1rem, 4vw, 3.5rem);
   outline: none;
 }
@@ -18,6 +18,11 @@
 .choice[aria-pressed="true"] { background: none; color: var(--gold); }
 .choice[aria-pressed="true"]::before { border: 2px dashed var(--gold); background: #141a33; }
 
+/* There's room for a message of two lines, so that nothing moves as it comes and goes. */
+.total { grid-area: total; display: grid; grid-template-columns: auto 4.25rem minmax(0, 1fr); gap: 0.6rem; align-items: center; min-height: 2.1rem; }
+.total input { width: 100%; text-align: center; }
+.total p { color: var(--miss); font-size: 0.85rem; line-height: 1.2; }
+
 .difficulty { grid-area: difficulty; display: grid; align-content: center; min-height: 5.25rem; border-block: 1px solid var(--rule); }
 strong { color: var(--gold); font: 400 clamp(1.6rem, 3vw, 2.2rem) / 1.1 var(--font-heading); font-variant-numeric: lining-nums; }
 .maker .over { color: var(--miss); font-size: 0.85rem; }
@@ -29,12 +34,12 @@ small { color: var(--muted-foreground); font-size: 0.85rem; font-weight: 400; }
 .buttons > :global(button) { flex: auto; height: 2.75rem; }
 
 @media (max-width: 46rem) {
-  .maker { grid-template: "brief" "window" "difficulty" "fields" / minmax(0, 1fr); gap: 0.4rem; padding-bottom: 1.5rem; }
+  .maker { grid-template: "brief" "window" "total" "difficulty" "fields" / minmax(0, 1fr); gap: 0.4rem; padding-bottom: 1.5rem; }
   .window { width: min(100%, max(100dvh - 24rem, 20rem)); margin-block: -0.6rem; }
 }
 
 @media (min-width: 46.01rem) and (max-height: 32rem) {
-  .maker { grid-template: "window brief" "window difficulty" "window fields" 1fr / minmax(0, 1fr) 25rem; gap: 0.4rem 1rem; }
+  .maker { grid-template: "window brief" "window total" "window difficulty" "window fields" 1fr / minmax(0, 1fr) 25rem; gap: 0.4rem 1rem; }
   .window { width: min(100%, max(100dvh - 3.25rem, 16rem)); }
 }
 

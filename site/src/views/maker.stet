@@ -17,12 +17,13 @@ import ./wheel { Stonework }
 pub view Maker(draft: Draft) {
   <main class="maker" tabindex="-1" autofocus>
     <Heading
-      place="The Studio · {count_pieces(draft.pegs)} pieces wanted"
+      place="The Studio · A window of {count_pieces(draft.pegs)} pieces"
       title="Make a puzzle"
       clue="Choose one to three pegs to hide. Your friend is given the rest."
     ></Heading>
     <Chooser draft={draft}/>
-    <Difficulty/>
+    <Total/>
+    <Difficulty has_hidden={not draft.hidden.is_empty()}/>
     <div class="fields">
       <Field
         label="Title"
@@ -84,12 +85,40 @@ view Chooser(draft: Draft) {
   </div>
 }
 
-view Difficulty() {
+view Total() {
+  live problem: Str? = if unicode.trim(making.total).is_empty() {
+    "It's empty. Type a number."
+  } else if making.pieces_wanted is none {
+    "That isn't a whole number in digits."
+  } else if making.odds?.wins == 0 {
+    "No arrangement makes that total."
+  } else {
+    none
+  }
+
+  <div class="total">
+    <label for="total">"Pieces wanted"</label>
+    <input
+      id="total"
+      inputmode="numeric"
+      autocomplete="off"
+      aria-invalid={@problem is not none}
+      aria-describedby="total-problem"
+      value={making.total}
+      on.input={making.set_total(value)}
+    />
+    <p id="total-problem" role="alert">{@problem else ""}</p>
+  </div>
+}
+
+view Difficulty(has_hidden: Bool) {
   <div class="difficulty" role="status">
     <p id="odds">
       if making.odds is some(odds) {
         <strong>"{odds.wins.with_commas()} of {odds.arrangements.with_commas()}"</strong>
         " arrangements win"
+      } else if has_hidden {
+        "Give a total to see how hard it is."
       } else {
         "Hide a peg to see how hard it is."
       }
