@@ -1,7 +1,9 @@
 // Choosing the total that a shared puzzle asks for.
 import test_tabs { BrowserTab, css }
 import ./making { copy_link, make }
-import ./playing { Silence, all_saved, open_game, text_of }
+import ./playing {
+  Silence, all_saved, open_game, open_link, plant_numbered, round_in, shelf_in, status_of, text_of,
+}
 import ./speaker { Speaker }
 
 with test_tabs, Speaker = Silence {}
@@ -15,6 +17,12 @@ fn make_freehand() -> BrowserTab {
   tab = open_game()
   make(tab, :twenty_four, [1, 2, 5, 9, 13, 14, 18, 22], [2, 18])
   tab
+}
+
+fn freehand_link(total: Str) -> Text {
+  tab = make_freehand()
+  tab.type(field, total)
+  copy_link(tab)
 }
 
 fn odds_in(tab: BrowserTab) -> Text { text_of(tab, "#odds").replace(" arrangements win", "") }
@@ -93,4 +101,79 @@ test "bringing a peg back can put the total out of reach" {
   expect tab.is_disabled("Copy link") and not tab.is_visible("Link")
   tab.click("Hide peg 2")
   expect odds_in(tab) == "Hide a peg to see how hard it is." and problem_in(tab) == ""
+}
+
+test "a friend is asked for the chosen total, which the maker's own window misses" {
+  friend = open_link(freehand_link("96"), browser: "friend")
+  expect round_in(friend) == "Untitled: 1, 5, 9, 13, 14, 22. 3 of 3 stars"
+  expect text_of(friend, "#wanted") == "96" and status_of(friend) == "2 pegs left to plant."
+  plant_numbered(friend, [2, 18])
+  expect text_of(friend, "#pieces") == "99"
+  expect status_of(friend) == "That's 3 too many. More lines have to meet."
+  friend.click("Start over")
+  plant_numbered(friend, [12, 4])
+  expect status_of(friend) == "Exactly 96. The window is finished!"
+  expect shelf_in(friend) == ["Untitled 96 pieces"]
+  expect friend.name_of(css(".shelf .stars")) == "2 of 3 stars"
+}
+
+test "hints are for the first answer clockwise, and any other answer wins too" {
+  link = freehand_link("97")
+  hinted = open_link(link, browser: "hinted")
+  for rings in ["3", "3, 19"] {
+    hinted.click("Hint")
+    expect round_in(hinted) == "Untitled: 1, 5, 9, 13, 14, 22. Rings: {rings}. 1 of 3 stars"
+  }
+
+  fresh = open_link(link, browser: "fresh")
+  plant_numbered(fresh, [6, 12])
+  expect status_of(fresh) == "Exactly 97. The window is finished!"
+  expect fresh.name_of(css(".stars")) == "3 of 3 stars"
+}
+
+test "another total is another puzzle, with its own tile and round" {
+  friend = open_link(link_for_99, browser: "friend")
+  plant_numbered(friend, [3])
+  friend.visit(freehand_link("96"))
+  expect round_in(friend) == "Untitled: 1, 5, 9, 13, 14, 22. 3 of 3 stars"
+  for _ in 0..2 {
+    expect shelf_in(friend) == ["Untitled 96 pieces", "Untitled 99 pieces Half done"]
+    friend.reload()
+  }
+}
+
+test "each total that's copied gets a tile on the maker's own shelf" {
+  tab = make_freehand()
+  for total in ["99", "96", "97", "096"] {
+    tab.type(field, total)
+    _ = copy_link(tab)
+  }
+
+  expect shelf_in(tab) == ["Untitled 97 pieces", "Untitled 96 pieces", "Untitled 99 pieces"]
+}
+
+test "a total can be more than the window's" {
+  tab = open_game()
+  make(tab, :twelve, [1, 3, 5, 7, 9, 11], [3, 9])
+  expect tab.value(field) == "30" and odds_in(tab) == "4 of 28"
+  tab.type(field, "31")
+  expect odds_in(tab) == "24 of 28"
+  friend = open_link(copy_link(tab), browser: "friend")
+  plant_numbered(friend, [3, 9])
+  expect status_of(friend) == "That's 1 too few. Fewer lines have to meet."
+  friend.click("Start over")
+  plant_numbered(friend, [2, 4])
+  expect status_of(friend) == "Exactly 31. The window is finished!"
+}
+
+test "twelve pegs on the largest rim can ask for a total that has one answer" {
+  set_time_limit(2m)
+  tab = open_game()
+  make(tab, :thirty, [2, 3, 6, 10, 12, 13, 16, 20, 22, 23, 26, 30], [2, 12, 23])
+  expect tab.value(field) == "556"
+  tab.type(field, "537")
+  expect odds_in(tab) == "1 of 1,330"
+  friend = open_link(copy_link(tab), browser: "friend")
+  plant_numbered(friend, [5, 8, 18])
+  expect status_of(friend) == "Exactly 537. The window is finished!"
 }
