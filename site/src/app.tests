@@ -7,6 +7,7 @@ test "a new player gets the help once, and the marker waits behind it" {
   tab = open_tab("/")
   expect tab.texts(css("dialog figcaption")) == ["1", "2", "4", "8", "16", "31", "30"]
   expect tab.has_text(css("dialog"), "Make a puzzle") and tab.has_text(css("dialog"), "Shared")
+  expect tab.has_text(css("dialog"), "Pieces wanted")
   tab.press("space")
   wait(2s)
   tab.press("escape")

@@ -177,3 +177,19 @@ test "twelve pegs on the largest rim can ask for a total that has one answer" {
   plant_numbered(friend, [5, 8, 18])
   expect status_of(friend) == "Exactly 537. The window is finished!"
 }
+
+test "on a phone, the field and its message share a row on the first screen, and nothing moves" {
+  set_time_limit(2m)
+  (width, height) = each((375, 667), (800, 390))
+  tab = make_freehand()
+  tab.resize(width, height)
+  button = tab.bounding_box("Copy link")
+  for total in ["", "97.5", "9".repeat(30)] {
+    tab.type(field, total)
+    (input, problem) = (tab.bounding_box(field), tab.bounding_box(css("#total-problem")))
+    expect input.x + input.width < problem.x and problem.y < input.y + input.height
+    expect tab.bounding_box("Copy link") == button and not tab.overflows_horizontally(css("html"))
+    odds = tab.bounding_box(css("#odds"))
+    expect odds.y + odds.height <= F64(height)
+  }
+}

@@ -40,7 +40,7 @@ pub view Help(on.close) {
     </p>
     <p>
       "With six pegs or more, the Studio can " <strong>"Make a puzzle"</strong>
-      ". Hide up to three, add a title and a clue, and copy the link for a friend. Puzzles that you open or copy stay in the Gallery, under Shared, until you remove them."
+      ". Hide up to three, add a title and a clue, and copy the link for a friend. To make it harder, type another total in “Pieces wanted”. Puzzles that you open or copy stay in the Gallery, under Shared, until you remove them."
     </p>
     <shortcuts.Sheet class="keys" commands={commands}/>
     <button class="primary" on.click={on.close()}>"Let's play"</button>
