@@ -1,8 +1,9 @@
 // A puzzle that's being made, from a copy of a studio circle.
 import unicode
-import ./link { code_for, puzzle_in }
+import ./link { a_code_reads_back, code_for, puzzle_in }
 import ./odds { Survey }
 import ./pegs { Pegs }
+import ./pieces { count_pieces, most_pieces }
 import ./shared {
   Layout, SharedPuzzle, are_allowed, fewest_pegs, looks_blank, most_hidden, untitled,
 }
@@ -74,8 +75,10 @@ pub fn puzzle_from(survey: Survey, total: Str, title: Str, clue: Str) -> SharedP
 
   // The link asks for the very number that was typed.
   claim if result is some(puzzle) {
-    puzzle_in(code_for(puzzle))?.layout.request().pieces
-      == value_of_digits(unicode.trim(total).bytes, 10)
+    puzzle_in(code_for(puzzle)) is some(opened)
+      and if opened.layout.request() returns request {
+        request.pieces == value_of_digits(unicode.trim(total).bytes, 10)
+      }
   }
 
   // A total that some arrangement makes is never what stops it.
@@ -83,7 +86,15 @@ pub fn puzzle_from(survey: Survey, total: Str, title: Str, clue: Str) -> SharedP
     (result is not none) == are_allowed(title_from(title), one_line(clue))
   }
 
-  SharedPuzzle.from(try survey.layout_for(try read_total(total)), title_from(title), one_line(clue))
+  layout = try survey.layout_for(try read_total(total))
+  puzzle = try SharedPuzzle.from(layout, title_from(title), one_line(clue))
+  proof a_code_reads_back(puzzle)
+  prove if layout.request() returns request {
+    request.answer.size() <= 12
+      and count_pieces(request.answer) <= most_pieces(request.answer.size()) <= 30000
+  }
+
+  puzzle
 }
 
 fn title_from(typed: Str) -> Text {

@@ -1,7 +1,7 @@
 // How hard each total is to reach, found by counting the pieces of every arrangement.
 import ./pegs { Pegs }
 import ./pieces { count_pieces, pieces_of }
-import ./shared { Layout }
+import ./shared { Layout, can_be_made }
 
 pub data Odds { wins: Int, arrangements: Int }
 
@@ -11,6 +11,7 @@ pub type Survey { pub readonly layout: Layout, arrangements: List<Pegs>, totals:
   claim every pegs: Pegs {
     @arrangements.count_of(pegs) == Int(is_arrangement(@layout, pegs))
   }
+  claim runs_clockwise(@arrangements)
   claim @totals == @arrangements.map(pegs => pieces_of(pegs))
 
 pub fn Survey.new(layout: Layout) -> Survey {
@@ -33,29 +34,74 @@ pub fn Survey.odds(self, total: Int) -> Odds {
 pub fn Survey.layout_for(self, total: Int) -> Layout? {
   claim (result is none) == (@odds(total).wins == 0)
   claim if result is some(layout) {
-    layout.request().pieces == total
-      and layout.rim == @layout.rim
+    layout.rim == @layout.rim
       and layout.given == @layout.given
       and layout.hidden.size == @layout.hidden.size
   }
 
+  claim if result is some(layout) and layout.request() returns request { request.pieces == total }
+
   // The window's own total changes nothing. For any other, no answer comes earlier clockwise.
   claim if total == @layout.request().pieces { result == @layout }
-  claim if total != @layout.request().pieces and result is some(layout) {
+  claim if total != @layout.request().pieces
+      and result is some(layout)
+      and layout.request() returns request {
     every pegs in @arrangements {
-      pieces_of(pegs) != total or layout.request().answer.notches <= pegs.notches
+      pieces_of(pegs) != total or pegs == request.answer or comes_before(request.answer, pegs)
     }
   }
 
-  if total == @layout.request().pieces { return @layout }
-  first = @arrangements[try @totals.find(total)]
-  Layout.at(@layout.rim, @layout.given, first.notches[@layout.given.size..])
+  own = @layout.request()
+  prove is_arrangement(@layout, own.answer)
+  prove @arrangements.has(own.answer)
+  if total == own.pieces { return @layout }
+  place = try @totals.find(total)
+  first = @arrangements[place]
+  prove every i, pegs in @arrangements { @totals[i] == pieces_of(pegs) }
+  prove every i, pegs in @arrangements {
+    pieces_of(pegs) != total or i == place or comes_before(first, pegs)
+  }
+
+  prove is_arrangement(@layout, first) and pieces_of(first) == total
+  layout_of(@layout, first)
+}
+
+fn layout_of(window: Layout, pegs: Pegs) -> Layout {
+  proved require is_arrangement(window, pegs)
+  claim result.rim == window.rim
+    and result.given == window.given
+    and result.hidden.size == window.hidden.size
+  claim if result.request() returns request { request.answer == pegs }
+  claim never panics
+
+  hidden = pegs.notches[window.given.size..]
+  prove pegs.notches == window.given + hidden
+  prove hidden == hidden.sorted()
+  prove can_be_made(window.rim, window.given, hidden)
+  Layout.at(window.rim, window.given, hidden) else panic("an arrangement makes no layout")
+}
+
+// Going clockwise from the top, at the first notch where they differ, it's `one` that has the peg.
+spec fn comes_before(one: Pegs, other: Pegs) -> Bool {
+  any notch in one.notches {
+    not other.has(notch) and every earlier in other.notches { earlier > notch or one.has(earlier) }
+  }
+}
+
+spec fn runs_clockwise(all: [Pegs]) -> Bool {
+  every later in 0..all.size {
+    every earlier in 0..later { comes_before(all[earlier], all[later]) }
+  }
 }
 
 // Whether these are the given pegs, and then as many more as are hidden, in their clockwise order.
 spec fn is_arrangement(layout: Layout, pegs: Pegs) -> Bool {
-  request = layout.request()
-  goes_on(request.answer.first(request.given), pegs, request.answer.size(), 0)
+  pegs.rim == layout.rim
+    and pegs.notches.size == layout.given.size + layout.hidden.size
+    and layout.given.is_prefix_of(pegs.notches)
+    and every i in layout.given.size..pegs.notches.size {
+      every j in i + 1..pegs.notches.size { pegs.notches[i] < pegs.notches[j] }
+    }
 }
 
 // Whether `whole` is `start` and then more pegs, which run clockwise from the notch `from` on.
@@ -72,6 +118,8 @@ fn ways_to_go_on(start: Pegs, size: Int, from: Int) -> List<Pegs> {
   claim every pegs: Pegs {
     result.count_of(pegs) == Int(goes_on(start, pegs, size, from))
   }
+
+  claim runs_clockwise(result)
 
   if start.size() == size { return [copy start] }
   if from >= start.rim.notches { return [] }
