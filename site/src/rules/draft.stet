@@ -89,6 +89,8 @@ pub fn puzzle_from(survey: Survey, total: Str, title: Str, clue: Str) -> SharedP
   layout = try survey.layout_for(try read_total(total))
   puzzle = try SharedPuzzle.from(layout, title_from(title), one_line(clue))
   proof a_code_reads_back(puzzle)
+
+  // No count is near the largest Size, so the number was read whole.
   prove if layout.request() returns request {
     request.answer.size() <= 12
       and count_pieces(request.answer) <= most_pieces(request.answer.size()) <= 30000

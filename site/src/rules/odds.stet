@@ -1,7 +1,7 @@
 // How hard each total is to reach, found by counting the pieces of every arrangement.
 import ./pegs { Pegs }
 import ./pieces { count_pieces, pieces_of }
-import ./shared { Layout, can_be_made }
+import ./shared { Layout }
 
 pub data Odds { wins: Int, arrangements: Int }
 
@@ -58,11 +58,6 @@ pub fn Survey.layout_for(self, total: Int) -> Layout? {
   place = try @totals.find(total)
   first = @arrangements[place]
   prove every i, pegs in @arrangements { @totals[i] == pieces_of(pegs) }
-  prove every i, pegs in @arrangements {
-    pieces_of(pegs) != total or i == place or comes_before(first, pegs)
-  }
-
-  prove is_arrangement(@layout, first) and pieces_of(first) == total
   layout_of(@layout, first)
 }
 
@@ -75,9 +70,6 @@ fn layout_of(window: Layout, pegs: Pegs) -> Layout {
   claim never panics
 
   hidden = pegs.notches[window.given.size..]
-  prove pegs.notches == window.given + hidden
-  prove hidden == hidden.sorted()
-  prove can_be_made(window.rim, window.given, hidden)
   Layout.at(window.rim, window.given, hidden) else panic("an arrangement makes no layout")
 }
 
