@@ -90,7 +90,9 @@ These are proved of shared puzzles:
 
 - Every one, whether it's from the studio, a save or a forged link, has six to twelve pegs in different notches of its rim, with one to three hidden. Its request is built and counted from those pegs, with the hidden ones last and clockwise, so all that's proved of play holds for it.
 - Any circle of six to twelve pegs can be made into one. Any of its pegs can be hidden until three are, or brought back, and the rest are given.
-- "4 of 28" counts each way to plant the hidden pegs once, and the wins are just those whose exact count is the total.
+- "4 of 28" counts each way to plant the hidden pegs once, and the wins are just those whose exact count is the total, whichever total that is.
+- A typed total is accepted just when it's all digits, but for spaces around them, and some arrangement makes it. The link's code then opens a puzzle that asks for exactly that number, with the same rim and given pegs, and as many to plant as were hidden.
+- The window's own total leaves the hidden pegs as they were chosen. Any other takes the first answer clockwise from the top as the request's own, so hints go to it in any tie that it's part of.
 - A link's code reads back as exactly the puzzle that was made, with its words. Cut short, or with any one byte changed, it's no puzzle at all. Finding the code in the address is only tested.
 - The shelf never has two entries with the same rim, given pegs and hidden pegs. Adding a new puzzle puts it first, and adding one that's there changes only its words. Removing one leaves the others as they were, and its round fresh.
 - A move keeps the round as it leaves it, touches no other puzzle, and takes none off the shelf. In a puzzle's entry, a win leaves the newest window and the best stars, and no other move changes them. A saved window counts only if it wins its puzzle.
@@ -111,12 +113,14 @@ The rest is only tested:
 - That the page passes the rules the right things, such as the round that was just won. Every level is won through the page and read back from storage in a test, and after each event the tests check that the marker is on the right rim and that each round is for the right puzzle.
 - Saving, in one tab or two, that damage to one entry costs no other, and that what the first version saved still reads back. A saved sketch is checked against the rules for pegs each time that it's read. Nothing checks that saved stars were really earned.
 - That playing or making a shared puzzle saves nothing but the shelf, which has a key of its own, that Remove asks first, and that a tile shows only the given pegs until a win.
+- That "Pieces wanted" starts at the window's total and keeps what's typed, its messages, and that the link on offer is for the number that's in it. One link that was copied before there was such a field is written out in the tests, and has to go on being made.
+- That a tie between hints goes to the first answer clockwise when the request's own isn't part of it. That's compared with a list of every answer, after random moves.
 - The limits on a title and a clue, the address and reloads, and a shelf that's damaged or open in two tabs. One link and one line of the shelf are written out in the tests, and have to go on being read.
 - That a commission is the same for everyone. The first thousand and one far beyond are compared with a record of what they were, and Commission 12 is read back from the page.
 - That each level's clue is true. [clues.tests](site/src/rules/clues.tests) quotes it, and checks the symmetry, the numbers and any promise that there's only one answer. A commission's clue is checked for the first thousand, and for random numbers.
 - That another peg never wins back a lost piece, which is why the page can say early that too many lines meet.
 
-Nothing tests what the chimes sound like, or how long a hint takes. A test limits each level's search to 2,000 arrangements. Timed by hand in Chromium on a desktop machine, the longest search for a hint took 90 ms, and the slowest plant that was found took 65. Nor does a test time the count of a puzzle's winning arrangements, where the slowest that was found took 320 ms, or 1.4 s with the processor slowed four times. The message for a browser that refuses to copy was checked by hand.
+Nothing tests what the chimes sound like, or how long a hint takes. A test limits each level's search to 2,000 arrangements. Timed by hand in Chromium on a desktop machine, the longest search for a hint took 90 ms, and the slowest plant that was found took 65. Nor does a test time the count of a puzzle's winning arrangements, where the slowest that was found took 320 ms, or 1.4 s with the processor slowed four times. That count is made when a peg is hidden or brought back. Typing a total reuses it, and took under 10 ms a key, or 30 slowed. The message for a browser that refuses to copy was checked by hand.
 
 ## The code
 
