@@ -48,6 +48,8 @@ A tab shows the words of the link that it opened, and a reload counts as opening
 
 ## The rules that it keeps
 
+The proofs are about the functions in site/src/rules. What joins them to the player is only tested: which move each button makes, what the page shows, and writing and reading the browser's storage. Apart from the count's, the proofs don't rule out a panic or a hang.
+
 **Counts are exact, and lines that merely pass close never meet.** Whether three lines meet is decided in whole numbers, with no tolerance, as [exact.stet](site/src/rules/exact.stet) explains. These are proved for any pegs on any rim:
 
 - Every two pegs are joined by one line.
@@ -68,21 +70,21 @@ The prover knows no geometry, so those proofs take three things from the textboo
 
 These are proved of play:
 
-- A round's given pegs never move. Until it's won, the player's newest peg can be lifted, and a lift changes no other peg and no hint. Starting over leaves just the given pegs, and changes no hint.
-- The search for an answer that has certain notches finds one whenever there is one, and what it finds wins. The Great Rose is too large to search, so this proof and the next three take it as given that it has only one answer.
+- A round's given pegs never move. Until it's won, the player's newest peg can be lifted, and a lift changes no other peg and no ring. Starting over leaves just the given pegs, and changes no ring.
+- The search behind the hints never overlooks an answer, and what it finds wins. The Great Rose is too large to search, so this rule and the next three assume that it has only one answer.
 - A round's rings always belong to one answer together.
-- A hint is for an answer that has every ring and needs the fewest lifts, which is the request's own if that's one of them. It's at a notch of that answer that has no peg or ring. There's one to take whenever there's such a notch and the round isn't won, and taking it moves no peg.
-- A round is on course just when one answer has all its pegs and rings, so it's on course whenever planting alone can win with every ring used. It then can't be a miss, and it stays on course after a hint, or a peg on a ring. A round that's off course and isn't won has a peg to lift.
+- A hint is for an answer that has every ring and needs the fewest lifts. In a tie, the arrangement that the request was built from comes first. The hint rings a notch of that answer that has no peg or ring, and moves no peg. Until the round is won, there's a hint whenever there's such a notch.
+- A round counts as "on course" just when one answer has all its pegs and rings. Such a round is never a miss, and stays on course after a hint, or a peg on a ring. Any other round that isn't won has a peg to lift.
 - A round starts with three stars. A lift or starting over leaves two at most, a hint leaves one, planting costs none, and no move in that round wins one back. No move changes a round that's won.
 - The studio accepts a peg in any free notch until it's glazed, and never has more than twelve. Storing one rim's circle leaves the other rims' as they were.
 - The marker is always at a notch, and each step takes it to the very next one.
 
-These are proved of what's saved:
+These are proved of the rounds and windows that it keeps:
 
-- A round is stored just as a move leaves it, and only a win ends it. Until then no move gives back a star or takes away a ring, planting and hints take out no peg, and no other round is touched.
-- A round that's read back has its given pegs in place, no notch with two pegs, and rings only at different notches of one answer that aren't given. It isn't won. Every half-done round passes that check.
+- A round is kept just as a move leaves it, and only a win ends it. Until then no move gives back a star or takes away a ring, planting and hints take out no peg, and no other round is touched.
+- A saved round is carried on only if it isn't won, its given pegs are in place, no notch has two pegs or two rings, and its rings are on one answer's notches that aren't given. A half-done round that was really played always passes.
 - A saved window counts as finished just when it has the level's number of pegs, in different notches of the level's rim, has all the given pegs, and makes the total. So the pegs of a round that was won always count.
-- Only a round that's won can be recorded, for a level or a commission, since recording takes a type that holds no other.
+- Only a round that's won can be recorded as a finished level or commission.
 - Recording a win leaves its level finished, with that round's window and the better of the new stars and those that it had, and touches nothing else. A saved window that doesn't count has no stars to pass on.
 - Recording a commission brings the number that are finished up to its own, and never lowers it.
 
@@ -91,15 +93,14 @@ These are proved of shared puzzles:
 - Every one, whether it's from the studio, a save or a forged link, has six to twelve pegs in different notches of its rim, with one to three hidden. Its request is built and counted from those pegs, with the hidden ones last and clockwise, so all that's proved of play holds for it.
 - Any circle of six to twelve pegs can be made into one. Any of its pegs can be hidden until three are, or brought back, and the rest are given.
 - "4 of 28" counts each way to plant the hidden pegs once, and the wins are just those whose exact count is the total, whichever total that is.
-- A typed total is accepted just when it's all digits, but for spaces around them, and some arrangement makes it. The link's code then opens a puzzle that asks for exactly that number, with the same rim and given pegs, and as many to plant as were hidden.
-- The window's own total leaves the hidden pegs as they were chosen. Any other takes the first answer clockwise from the top as the request's own, so hints go to it in any tie that it's part of.
-- A link's code reads back as exactly the puzzle that was made, with its words. Cut short, or with any one byte changed, it's no puzzle at all. Finding the code in the address is only tested.
+- A typed total is accepted just when it's a whole number in digits that some arrangement makes. Spaces around it don't matter. The link's code, which is the part after `#`, then opens a puzzle that asks for exactly that number, with the same rim and given pegs, and as many to plant as were hidden.
+- The window's own total leaves the hidden pegs as they were chosen. With any other total, they're the first answer clockwise from the top, so that answer comes first in a tie between hints.
+- A link's code reads back as exactly the puzzle that was made, with its words. Cut short, or with any one byte changed, it's no puzzle at all. That its title and clue are the ones that were typed, and finding the code in the address, are only tested.
 - The shelf never has two entries with the same rim, given pegs and hidden pegs. Adding a new puzzle puts it first, and adding one that's there changes only its words. Removing one leaves the others as they were, and its round fresh.
-- A move keeps the round as it leaves it, touches no other puzzle, and takes none off the shelf. In a puzzle's entry, a win leaves the newest window and the best stars, and no other move changes them. A saved window counts only if it wins its puzzle.
+- A puzzle's round is kept just as a move leaves it, until it's won. A move touches no other puzzle, and takes none off the shelf.
+- A win gives a puzzle its newest window and best stars, and a saved window counts only if it wins its puzzle. That the shelf keeps that window and those stars, through the win and any replay, is only tested.
 
-That the won round is for the level or commission that's being recorded is checked on every call.
-
-The proofs are about the functions in site/src/rules. Apart from the count's, they're about calls that return, and don't rule out a panic. That a level or a commission repeats no notch, and leaves a peg to plant, is checked each time that it's built.
+Two rules are checked on every call, and not proved. A win is recorded only for the level or commission whose request it won. And a level or a commission repeats no notch, and leaves a peg to plant.
 
 The rest is only tested:
 
@@ -111,10 +112,10 @@ The rest is only tested:
 - Which level Play opens at, and the gallery's marks.
 - That the studio loses no peg unless it's lifted, or its window is erased after a yes.
 - That the page passes the rules the right things, such as the round that was just won. Every level is won through the page and read back from storage in a test, and after each event the tests check that the marker is on the right rim and that each round is for the right puzzle.
-- Saving, in one tab or two, that damage to one entry costs no other, and that what the first version saved still reads back. A saved sketch is checked against the rules for pegs each time that it's read. Nothing checks that saved stars were really earned.
+- Saving, in one tab or two, that damage to one entry costs no other, and that what the first version saved still reads back. Outside the shelf, damage that leaves a record no longer JSON does cost all its entries. A saved sketch is checked against the rules for pegs each time that it's read. Nothing checks that saved stars were really earned.
 - That playing or making a shared puzzle saves nothing but the shelf, which has a key of its own, that Remove asks first, and that a tile shows only the given pegs until a win.
 - That "Pieces wanted" starts at the window's total and keeps what's typed, its messages, and that the link on offer is for the number that's in it. One link that was copied before there was such a field is written out in the tests, and has to go on being made.
-- That a tie between hints goes to the first answer clockwise when the request's own isn't part of it. That's compared with a list of every answer, after random moves.
+- That a tie between hints goes to the first answer clockwise, when the arrangement that the request was built from isn't in the tie. That's compared with a list of every answer, after random moves.
 - The limits on a title and a clue, the address and reloads, and a shelf that's damaged or open in two tabs. One link and one line of the shelf are written out in the tests, and have to go on being read.
 - That a commission is the same for everyone. The first thousand and one far beyond are compared with a record of what they were, and Commission 12 is read back from the page.
 - That each level's clue is true. [clues.tests](site/src/rules/clues.tests) quotes it, and checks the symmetry, the numbers and any promise that there's only one answer. A commission's clue is checked for the first thousand, and for random numbers.
