@@ -1,6 +1,13 @@
 // The page scrolls when the player scrolls it or opens a screen, and not when they plant a peg.
-import test_tabs { BrowserTab, css, wait }
-import ./playing { Silence, open_game, plant_numbered, round_in, text_of, wait_for_notch }
+import random
+import test_tabs { BrowserTab, css, open_tab, wait }
+import ./drawing/geometry { polar }
+import ./playing {
+  Silence, choose_tile, hexagon_link, open_game, open_link, plant_numbered, round_in, text_of,
+  wait_for_notch,
+}
+import ./rules/levels { levels }
+import ./rules/rim { Rim }
 import ./speaker { Speaker }
 
 with test_tabs, Speaker = Silence {}
@@ -52,5 +59,123 @@ test "a click on Endless in a small window leaves the commission's title and tot
   for part in ["h2", "#wanted"] {
     box = tab.bounding_box(css(part))
     expect box.y >= 0.0 and box.y + box.height <= 360.0
+  }
+}
+
+type Pointer = mouse | finger
+
+// By hand, this plants at the notch. A step that named the circle would first scroll to all of it.
+fn press_circle(tab: BrowserTab, notch: Int, pointer: Pointer) {
+  (circle, page) = (tab.bounding_box(css(".wheel")), tab.bounding_box(css(".page")))
+  at = polar(F64(notch) / F64(tab.count(css(".notch"))), circle.width / 5.0)
+  x = circle.x + circle.width / 2.0 + at.x - page.x
+  y = circle.y + circle.height / 2.0 + at.y - page.y
+  if pointer == :mouse {
+    tab.point_at(css(".page"), x, y)
+    click_in_place(tab)
+  } else {
+    tab.finger_down(css(".page"), x, y)
+    tab.finger_up()
+  }
+}
+
+// A peg can change the page's length, as the loupe comes and goes and the status wraps.
+test "no press on the circle moves it, in any window, however far that's scrolled" {
+  set_time_limit(3m)
+  var rng = random.new(each(0..12))
+  (pointer, is_studio) = (each(Pointer.all), rng.below(2) == 0)
+  (width, height, level) = (320 + rng.below(700), 240 + rng.below(460), levels[23 + rng.below(8)])
+  tab = open_game()
+  tab.click("By hand")
+  if is_studio {
+    for button in ["Studio", "30 notches"] { tab.click(button) }
+  } else {
+    choose_tile(tab, level.name)
+  }
+
+  tab.resize(width, height)
+  for notch in if is_studio { rng.sample(Rim.thirty.all_notches(), 12) } else { level.missing } {
+    // The circle's middle goes near the top of the window or the bottom, if the page goes that far.
+    box = tab.bounding_box(css(".wheel"))
+    middle = if rng.below(4) == 0 { F64(height) - box.height / 4.0 } else { box.height / 4.0 }
+    tab.scroll_by(css("html"), 0.0, (box.y + box.height / 2.0 - middle).round())
+    circle = tab.bounding_box(css(".wheel"))
+    press_circle(tab, notch, pointer)
+    wait(100ms)
+    expect tab.bounding_box(css(".wheel")) == circle
+  }
+
+  expect tab.count(css(".wheel.finished")) == 1
+}
+
+// Each is reached from the one before.
+const tour: List<(Text, Text)> = [
+  ("Let's play", "Hexagon"),
+  ("To the Gallery", "0 of 31 windows"),
+  (css(".shelf .tile"), "Hexagon"),
+  ("Endless", "Commission 1"),
+  ("Gallery", "0 of 31 windows"),
+  (css(".tile", showing: "Crown"), "Crown"),
+  ("Studio", "The Studio"),
+  ("Make a puzzle", "Make a puzzle"),
+  ("Back to the Studio", "The Studio"),
+  ("Play", "Crown"),
+  ("Play", "Crown"),
+]
+
+fn expect_top(tab: BrowserTab, title: Str) {
+  wait(1s)
+  expect text_of(tab, "h2") == title and tab.bounding_box(css(".masthead")).y == 0.0
+}
+
+test "every way into a screen shows it from its top, by mouse, finger or key" {
+  set_time_limit(3m)
+  (width, height) = each((480, 270), (320, 400), (800, 240))
+  device = each("mouse", "finger", "enter")
+  tab = open_tab(hexagon_link())
+  tab.resize(width, height)
+  for (button, title) in tour {
+    if button == "To the Gallery" { plant_numbered(tab, [3, 9]) }
+    if button == "Make a puzzle" { plant_numbered(tab, [1, 2, 3, 4, 5, 6]) }
+    wait(1s)
+
+    // The masthead's buttons are still in sight after this, and the rest are scrolled to.
+    if button != "Let's play" { tab.scroll_by(css("html"), 0, 3) }
+    match device {
+      "mouse" => tab.click(button)
+      "finger" => tab.tap(button)
+      else => tab.press_in(button, device)
+    }
+
+    expect_top(tab, title)
+  }
+}
+
+test "a screen that the address opens is shown from its top" {
+  set_time_limit(2m)
+  tab = open_link(hexagon_link())
+  tab.resize(480, 270)
+  for (step, title) in [
+    ("reload", "Hexagon"),
+    (hexagon_link(title: "Another"), "Another"),
+    ("back", "Hexagon"),
+    ("forward", "Another"),
+    ("/", "Doubling"),
+    ("reload", "Doubling"),
+    (hexagon_link(), "Hexagon"),
+    ("back", "Doubling"),
+    ("forward", "Hexagon"),
+    ("/#1", "Doubling"),
+  ] {
+    tab.scroll_by(css("html"), 0, 2000)
+    expect tab.bounding_box(css(".masthead")).y < -100.0
+    match step {
+      "reload" => tab.reload()
+      "back" => tab.back()
+      "forward" => tab.forward()
+      else => tab.visit(step)
+    }
+
+    expect_top(tab, title)
   }
 }
