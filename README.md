@@ -9,6 +9,8 @@ Join every pair of pegs on a circle, and the pieces number 1, 2, 4, 8, 16, and t
 
 Tap the circle or press Space to plant a peg. Backspace lifts it, H gives a hint, and the left and right arrows turn the marker round. "Start over" takes out all your own pegs, and leaves the rings. There are three speeds, and "By hand" stops the marker so that you can point at a notch or step to it.
 
+A click or a tap on the circle never scrolls the page or moves the circle. A screen, a tile or a link opens at the top of the page, also after the help, a reload or Back. "Next window" and "Play again" stay on their screen, so they don't go to the top.
+
 Any arrangement that wins is an answer. A hint is for an answer that has every ring so far and, of those, needs the fewest lifts, newest peg first. In a tie it's for the arrangement that the request was built from, which fits the clue, or else for the first answer clockwise from the top. It rings a notch of that answer that has no peg or ring, and Hint is disabled if there's none. While a ring has no peg, the page says that it's for another answer only if no answer has all your pegs and all the rings. A screen reader is told the notch, and the circle's description names each ring that has no peg.
 
 Each level, and the current commission, keeps its round until it's won: the pegs in their order, the rings and the stars. A reload, a gallery tile or a second tab carries on with it. Play opens at the level where you last made a move if its round is half done, and otherwise at the first unfinished level. When one tab wins a round, another that's showing it gets a fresh one. A tab whose commission was finished elsewhere joins the current one when you next press Endless or Next window, unless you've begun it again there.
@@ -105,6 +107,7 @@ Two rules are checked on every call, and not proved. A win is recorded only for 
 The rest is only tested:
 
 - The drawing, the loupe that shows the sliver where lines nearly meet, and the controls and their timing. A double press on the way into a circle makes no move there, and a tap on the main button reaches no other button. The circle and that button ignore presses for 300 ms after a level opens or a dialog closes.
+- That a press on the circle leaves it where it is, in windows of random sizes and scroll positions, and that each way into a screen shows its top. The tests' browser has no scroll bars, so that one's coming and going moves nothing was checked by hand.
 - That The Great Rose has only one answer. A test tries all 1,562,275 arrangements.
 - That the page says a ring is for another answer only when the round is off course, and that a player who does what the hints say gets to a win. Hints and messages are compared with a list of every answer, after random moves.
 - The text that tells a screen reader where a ring is. No real screen reader has been tried.

@@ -19,7 +19,21 @@ body { background: radial-gradient(75rem 45rem at 35% 20rem, #1b1e3a, #0b0c18) n
 h1, h2, h3, p { margin: 0; }
 h1, h2, h3 { font-family: var(--font-heading); font-weight: 400; }
 
-.page { isolation: isolate; display: flex; flex-direction: column; min-height: 100dvh; max-width: 82rem; margin-inline: auto; padding: 0 clamp(0.75rem, 3vw, 2rem); background: none; }
+/* A peg can bring a scroll bar. That goes in the margin, so that the circle doesn't move over for it. */
+.page {
+  --side: max(clamp(0.75rem, 3vw, 2rem), 50vw - 39rem);
+  isolation: isolate;
+  display: flex;
+  flex-direction: column;
+  padding: 0 max(0px, var(--side) - (100vw - 100%)) 0 var(--side);
+  background: none;
+}
+
+/* Here the margin is too narrow for one, so it's always there. */
+@media (max-width: 36rem) {
+  html { overflow-y: scroll; }
+}
+
 .shielded :is(.aids, dialog) button { pointer-events: none; }
 .masthead { display: flex; flex-wrap: wrap; align-items: center; gap: 0 1rem; padding-block: 0.75rem; }
 .masthead h1 { margin-inline-end: auto; color: var(--gold); font-size: 1.45rem; font-weight: 400; }

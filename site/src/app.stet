@@ -1,20 +1,19 @@
 import icons { Icon }
-import router
 import widgets/dialog
 import widgets/floating
 import widgets/toasts
 import widgets/tooltips
 import ./game { Screen }
 import ./making
-import ./rules/link { code_for }
 import ./saved
 import ./speaker { Speaker, WebAudio }
 import ./views/bench { Bench }
-import ./views/controls { focus_main_button, handle_click, handle_key }
+import ./views/controls { handle_click, handle_key }
 import ./views/gallery { Gallery }
 import ./views/glass { GlassStock }
 import ./views/help { Help }
 import ./views/maker { Maker }
+import ./views/scroll
 
 with Speaker = WebAudio {}
 
@@ -22,6 +21,7 @@ view Page() {
   <div
     class="page dark"
     class.shielded={controls.is_shielded}
+    style.min-height="calc(100dvh + {scroll.held}px)"
     role="presentation"
     on.keydown={if game.screen.is_bench { handle_key(event) }}
     on.click={handle_click(event)}
@@ -51,12 +51,12 @@ view Masthead() {
     "Turn the sound off"
   }
 
-  <header id="top" class="masthead">
+  <header class="masthead">
     <h1>"Thirty-One Slices"</h1>
     <nav aria-label="Screens">
       for screen in Screen.all {
         title = screen.title else continue
-        <button class="ghost" aria-current={screen == @current} on.click={game.show(screen)}>
+        <button class="ghost" aria-current={screen == @current} on.click={show(screen)}>
           {title}
         </button>
       }
@@ -82,17 +82,20 @@ view Masthead() {
   </header>
 }
 
-action close_help() {
-  restart if running
+// The screen may be the one that's showing.
+fn show(screen: Screen) {
+  game.show(screen)
+  scroll.go_to_top()
+}
 
+fn close_help() {
   game.close_help()
-  await next_draw()
-  focus_main_button()
+  controls.focus_main_button()
 }
 
 fn play_level(index: Int) {
   game.open_level(index)
-  go_to_circle()
+  controls.focus_main_button()
 }
 
 // A shared puzzle can come from a tile, or from a link that's pasted into this tab.
@@ -100,19 +103,5 @@ task greet_shared_puzzle {
   run while game.shared_puzzle is not none
   restart on game.shared_puzzle
 
-  if game.is_help_open { return }
-  go_to_circle()
-
-  // After a pasted link, the router keeps putting back the place that the page was scrolled to, and
-  // only a push stops it. One to the address that's showing goes to the top, and adds no history.
-  _ = await Window.next_frame()
-  if game.shared_puzzle is some(puzzle) { router.push("/#{code_for(puzzle)}") }
-}
-
-action go_to_circle() {
-  restart if running
-
-  await next_draw()
-  focus_main_button()
-  Window.scroll_into_view("top")
+  if not game.is_help_open { controls.focus_main_button() }
 }

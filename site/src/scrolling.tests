@@ -86,6 +86,7 @@ test "no press on the circle moves it, in any window, however far that's scrolle
   (pointer, is_studio) = (each(Pointer.all), rng.below(2) == 0)
   (width, height, level) = (320 + rng.below(700), 240 + rng.below(460), levels[23 + rng.below(8)])
   tab = open_game()
+  tab.set_reduced_motion(true)
   tab.click("By hand")
   if is_studio {
     for button in ["Studio", "30 notches"] { tab.click(button) }
@@ -136,7 +137,11 @@ test "every way into a screen shows it from its top, by mouse, finger or key" {
   tab.resize(width, height)
   for (button, title) in tour {
     if button == "To the Gallery" { plant_numbered(tab, [3, 9]) }
-    if button == "Make a puzzle" { plant_numbered(tab, [1, 2, 3, 4, 5, 6]) }
+    if button == "Make a puzzle" {
+      tab.focus("Plant a peg")
+      plant_numbered(tab, [1, 2, 3, 4, 5, 6])
+    }
+
     wait(1s)
 
     // The masthead's buttons are still in sight after this, and the rest are scrolled to.

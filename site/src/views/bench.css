@@ -2,6 +2,8 @@
   display: grid;
   grid-template: ". ." max(0px, 50dvh - 21.5rem) ". brief" ". score" ". controls" ". loupe" 1fr / minmax(0, 1fr) clamp(21rem, 33vw, 25rem);
   gap: 1.1rem clamp(1rem, 4vw, 3.5rem);
+  /* Otherwise the browser would scroll to keep the tray still as the status wraps, and move the circle. */
+  overflow-anchor: none;
 }
 
 .stage { grid-area: 1 / 1 / -1 / 2; place-self: start center; position: relative; width: min(100%, max(100dvh - 6rem, 18rem)); }

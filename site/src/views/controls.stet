@@ -1,4 +1,5 @@
 // The buttons and keys that play the game.
+import browser
 import icons { Icon }
 import widgets/shortcuts { Command }
 import ../game
@@ -44,8 +45,13 @@ pub fn handle_click(event: PointerEvent) {
   if event.click_count > 0 and not event.touch and not game.is_help_open { focus_main_button() }
 }
 
-pub fn focus_main_button() {
-  if game.screen.is_bench { Window.focus("main-button") }
+// `Window.focus` would scroll to the button, and so move the circle from under the pointer.
+pub action focus_main_button() {
+  restart if running
+
+  await next_draw()
+  button = document.get_element_by_id("main-button") else return
+  button.focus(prevent_scroll: true)
 }
 
 // A button that has just been disabled or removed would drop the focus, so these pass it on.

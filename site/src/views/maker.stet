@@ -8,7 +8,7 @@ import ../making
 import ../rules/draft { Draft, one_line }
 import ../rules/pieces { count_pieces, lines_of }
 import ../rules/shared { fits, longest_clue, longest_title, untitled }
-import ./controls { focus_main_button }
+import ./controls
 import ./copy_link { CopyLink }
 import ./glass { StainedPanes, Stroke }
 import ./panel { Heading }
@@ -49,7 +49,7 @@ pub view Maker(draft: Draft) {
 
 fn go_back() {
   game.return_to_studio()
-  focus_main_button()
+  controls.focus_main_button()
 }
 
 // The lines that go with the hidden pegs are dashed.

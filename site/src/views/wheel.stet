@@ -4,6 +4,7 @@ import ../game
 import ../rules/pieces { Meeting, lines_of }
 import ../rules/rim { Rim }
 import ./glass { FrostedPanes, StainedPanes, Stroke }
+import ./scroll
 
 const most_labels = 3
 
@@ -62,6 +63,7 @@ fn listed(notches: [Int]) -> Text {
 
 fn press(event: PointerEvent) {
   if event.button != 0 { return }
+  scroll.hold()
   follow(event)
   game.plant()
 }
