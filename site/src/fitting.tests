@@ -1,0 +1,78 @@
+// A round fits the first screen of a phone.
+import test_tabs { BoundingBox, BrowserTab, css, open_blank_tab, wait }
+import ./playing { Silence, open_game, status_of, text_of, wait_for_notch }
+import ./rules/levels { levels }
+import ./speaker { Speaker }
+
+with test_tabs, Speaker = Silence {}
+
+// `circle` is the least width that the circle may have there.
+data Phone { width: Int, height: Int, circle: Int = 220 }
+
+fn expect_fit(tab: BrowserTab, phone: Phone) {
+  for part in ["h2", ".figures", ".wheel", "#main-button"] {
+    box = tab.bounding_box(css(part))
+    expect box.x >= 0.0 and box.x + box.width <= F64(phone.width)
+    expect box.y >= 0.0 and box.y + box.height <= F64(phone.height)
+  }
+
+  expect tab.bounding_box(css(".wheel")).width >= F64(phone.circle)
+  expect not tab.overflows_horizontally(css("html, .masthead, .brief, .figures, .controls"))
+  boxes = tab.bounding_boxes(
+    css("h1, button, .brief > p, h2, .stars, dt, dd, .tray li, [role=status], .wheel, .loupe")
+  )
+
+  expect overlapping(boxes) is none
+}
+
+fn overlapping(boxes: [BoundingBox]) -> (BoundingBox, BoundingBox)? {
+  for i, box in boxes {
+    if boxes[..i].first_where(other => other.overlaps(box)) is some(other) { return (other, box) }
+  }
+
+  none
+}
+
+test "a newcomer on a phone that's held sideways sees a link's whole round, and wins it there" {
+  set_time_limit(2m)
+  tab = open_blank_tab()
+  tab.add_touch_screen()
+  tab.resize(667, 375)
+  tab.visit("/#1WzEyLFswLDQsNiwxMF0sWzIsOF0sIkhleGFnb24iLCIiXQ.be3915a2")
+  tab.tap("Let's play")
+  expect text_of(tab, "h2") == "Hexagon" and text_of(tab, "#wanted") == "30"
+  for (notch, target) in [(2, css(".wheel")), (8, css("#main-button"))] {
+    wait_for_notch(tab, notch)
+    expect_fit(tab, Phone { width: 667, height: 375 })
+    tab.tap(target)
+  }
+
+  expect status_of(tab) == "Exactly 30. The window is finished!"
+  expect tab.bounding_box(css(".masthead")).y == 0.0
+}
+
+const phones: List<Phone> = [
+  Phone { width: 667, height: 375 },
+  Phone { width: 640, height: 360 },
+  Phone { width: 320, height: 568 },
+  Phone { width: 360, height: 640, circle: 279 },
+  Phone { width: 740, height: 360, circle: 279 },
+]
+
+test "every level, the first commission and the studio fit each small phone" {
+  set_time_limit(3m)
+  phone = each(phones)
+  tab = open_game()
+  tab.resize(phone.width, phone.height)
+  for screen in ["Endless", "Studio"] {
+    tab.click(screen)
+    expect_fit(tab, phone)
+  }
+
+  for level in levels {
+    tab.click("Gallery")
+    tab.click(css(".tile", showing: level.name))
+    expect text_of(tab, "h2") == level.name
+    expect_fit(tab, phone)
+  }
+}
