@@ -1,6 +1,7 @@
 // A round fits the first screen of a phone.
+import random
 import test_tabs { BoundingBox, BrowserTab, css, open_blank_tab, wait }
-import ./playing { Silence, open_game, status_of, text_of, wait_for_notch }
+import ./playing { Silence, choose_tile, link_to, open_game, status_of, text_of, wait_for_notch }
 import ./rules/levels { levels }
 import ./speaker { Speaker }
 
@@ -74,5 +75,63 @@ test "every level, the first commission and the studio fit each small phone" {
     tab.click(css(".tile", showing: level.name))
     expect text_of(tab, "h2") == level.name
     expect_fit(tab, phone)
+  }
+}
+
+// README.md promises every window that's at least as large as one of these.
+const smallest: List<Phone> = [Phone { width: 320, height: 568 }, Phone { width: 640, height: 360 }]
+
+// These have the most words, and the widest figures.
+const fullest: List<Text> = ["The Surprise", "A Hair's Breadth", "The Great Rose", "Studio", "link"]
+
+test "a round fits any window that's large enough, whatever its status says" {
+  set_time_limit(3m)
+  name = each(fullest)
+  var rng = random.new(name.size)
+  tab = open_game()
+  tab.set_reduced_motion(true)
+  tab.click("By hand")
+  match name {
+    "Studio" => tab.click(name)
+    "link" => tab.visit(
+      link_to(
+        "Happy birthday, Mom!",
+        [1, 5, 7, 11],
+        [3, 9],
+        clue: "Look for somewhere that makes three lines meet in the middle",
+      )
+    )
+    else => choose_tile(tab, name)
+  }
+
+  // They take a hint, and then plant pegs that are likely to miss.
+  for keys in ["h", "right space", "right space right space right space"] {
+    for key in keys.split(' ') {
+      wait(1s)
+      tab.press(key)
+    }
+
+    for least in smallest {
+      for most in [1, 60, 250, 500] {
+        phone = Phone {
+          width: least.width + rng.below(most),
+          height: least.height + rng.below(most),
+        }
+
+        tab.resize(phone.width, phone.height)
+        expect_fit(tab, phone)
+      }
+    }
+  }
+}
+
+test "a larger window keeps its larger circle" {
+  set_time_limit(2m)
+  tab = open_game()
+  for (width, height, circle) in [
+    (375, 667, 307), (414, 800, 389), (700, 600, 256), (800, 390, 336), (1280, 800, 704),
+  ] {
+    tab.resize(width, height)
+    expect_fit(tab, Phone { width, height, circle })
   }
 }
