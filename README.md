@@ -42,6 +42,8 @@ A tab shows the words of the link that it opened, and a reload counts as opening
 
 ## Limits
 
+- A round's title, figures, whole circle and main button fit the first screen of any window that's at least 320x568, or at least 640x360, in CSS pixels. The circle has 220 pixels or more, and the other buttons may need scrolling. A window that's smaller than both, such as 320x480 or 480x270, may be too small, and has to be scrolled.
+- A shared puzzle fits there too if its title has up to about 20 characters and its clue about 60. More words, wide letters or enlarged text can push the main button off the first screen, as the longest clue does at 340x568.
 - A commission's window goes when the next one opens, a replay replaces a level's window, and the studio has one for each rim.
 - A browser that's killed can lose its last minute of saves, and two tabs that save within a few milliseconds can lose one of the two.
 - If the browser has no room to save, the page says so, and what follows lasts only until a reload, unless a later save works.
@@ -108,6 +110,7 @@ The rest is only tested:
 
 - The drawing, the loupe that shows the sliver where lines nearly meet, and the controls and their timing. A double press on the way into a circle makes no move there, and a tap on the main button reaches no other button. The circle and that button ignore presses for 300 ms after a level opens or a dialog closes.
 - That a press on the circle leaves it where it is, in windows of random sizes and scroll positions, and that each way into a screen shows its top. The tests' browser has no scroll bars, so that one's coming and going moves nothing was checked by hand.
+- That a round fits a small window. Every level is measured on five phones, and the rounds with the most words at random sizes, all in one machine's fonts.
 - That The Great Rose has only one answer. A test tries all 1,562,275 arrangements.
 - That the page says a ring is for another answer only when the round is off course, and that a player who does what the hints say gets to a win. Hints and messages are compared with a list of every answer, after random moves.
 - The text that tells a screen reader where a ring is. No real screen reader has been tried.

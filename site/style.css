@@ -50,14 +50,20 @@ dialog.confirm { overflow-wrap: anywhere; }
 
 .tools { display: flex; }
 
-@media (max-width: 46rem) {
-  .masthead { padding-block: 0.4rem 0.6rem; }
+@media (max-width: 35.49rem), (max-width: 46rem) and (min-height: 32.01rem) {
+  .masthead { padding-block: 0.15rem 0.25rem; }
   .masthead nav { order: 1; width: 100%; }
   .masthead nav button { flex: 1; }
 }
 
-@media (min-width: 46.01rem) and (max-height: 32rem) {
+@media (min-width: 35.5rem) and (max-height: 32rem) {
   .masthead { padding-block: 0.25rem; }
+}
+
+@media (min-width: 35.5rem) and (max-width: 46rem) and (max-height: 32rem) {
+  .masthead { column-gap: 0.25rem; }
+  .masthead h1 { font-size: 1.15rem; }
+  .masthead nav button { padding-inline: 0.5rem; }
 }
 
 @media (prefers-reduced-motion: reduce) {

@@ -21,7 +21,7 @@
 .tray .given::before { border-color: var(--pewter); background: var(--pewter); }
 
 /* On a phone the figures go above the circle and the rest below, so that the game fits one screen. */
-@media (max-width: 46rem) {
+@media (max-width: 35.49rem), (max-width: 46rem) and (min-height: 32.01rem) {
   .brief { gap: 0.1rem 0.5rem; }
   .clue { font-size: 0.9rem; line-height: 1.35; }
   .score { display: contents; }
@@ -32,13 +32,15 @@
   .tray { grid-area: tray; justify-content: center; margin-block: 0.6rem; }
 }
 
-@media (min-width: 46.01rem) and (max-height: 32rem) {
+/* A small phone, either way up, has no height to spare. */
+@media (max-height: 32rem), (max-width: 46rem) and (max-height: 40rem), (max-width: 22rem) and (max-height: 43rem) {
   .brief { gap: 0 0.4rem; }
-  .clue { font-size: 0.85rem; line-height: 1.3; }
+  .brief p { line-height: 1.25; }
+  .clue { font-size: 0.85rem; }
   .score { gap: 0.25rem; }
   .figures { padding-block: 0.2rem; }
   .figures dt { font-size: 0.75rem; line-height: 1.2; }
   .figures dd { font-size: 1.6rem; }
-  [role="status"] { font-size: 0.9rem; line-height: 1.3; }
+  [role="status"] { font-size: 0.85rem; line-height: 1.25; }
   .tray li { gap: 0.1rem; line-height: 1.1; }
 }
