@@ -3,8 +3,8 @@ import random
 import test_tabs { BrowserTab, css, open_tab, wait }
 import ./drawing/geometry { polar }
 import ./playing {
-  Silence, choose_tile, hexagon_link, open_game, open_link, plant_numbered, round_in, text_of,
-  wait_for_notch,
+  Silence, choose_tile, hexagon_link, open_game, open_game_after, open_link, plant_numbered,
+  round_in, text_of, wait_for_notch,
 }
 import ./rules/levels { levels }
 import ./rules/rim { Rim }
@@ -107,6 +107,17 @@ test "no press on the circle moves it, in any window, however far that's scrolle
   }
 
   expect tab.count(css(".wheel.finished")) == 1
+}
+
+// The Great Rose has the widest figures, and on a phone they're above the circle.
+test "the figures don't push the circle down as they grow" {
+  set_time_limit(2m)
+  tab = open_game_after(30)
+  tab.click("By hand")
+  tab.resize(each(280, 300, 320), 700)
+  circle = tab.bounding_box(css(".wheel"))
+  for notch in levels[30].missing { press_circle(tab, notch, :finger) }
+  expect text_of(tab, "#lost") == "106 goal 106" and tab.bounding_box(css(".wheel")) == circle
 }
 
 // Each is reached from the one before.
