@@ -25,7 +25,8 @@
   .brief { gap: 0.1rem 0.5rem; }
   .clue { font-size: 0.9rem; line-height: 1.35; }
   .score { display: contents; }
-  .figures { grid-area: figures; padding-block: 0.3rem 0; border-bottom: none; }
+  /* The last column always has room for "106 goal 106", so no peg rewraps these and moves the circle. */
+  .figures { grid-area: figures; grid-template-columns: 1fr 1fr minmax(6.75rem, 1.15fr); padding-block: 0.3rem 0; border-bottom: none; }
   .figures dt { font-size: 0.75rem; }
   .figures dd { font-size: 1.9rem; }
   [role="status"] { grid-area: status; font-size: 0.95rem; text-align: center; }
