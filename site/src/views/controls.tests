@@ -1,7 +1,7 @@
 import test_tabs { css, wait }
 import ../playing {
-  Silence, go_on, marker_notch, number, open_game, open_game_after, plant_at, text_of,
-  wait_for_notch,
+  Silence, go_on, marker_notch, number, open_game, open_game_after, plant_at, plant_numbered,
+  round_in, text_of, wait_for_notch,
 }
 import ../speaker { Speaker }
 
@@ -117,4 +117,28 @@ test "on a phone, a tap on Next window doesn't also take a hint, and a later tap
   wait(300ms)
   tab.tap("Hint")
   expect tab.name_of(css(".stars")) == "1 of 3 stars"
+}
+
+test "after a tap on Lift, Space plants" {
+  tab = open_game()
+  tab.click(each("Play", "Studio"))
+  plant_numbered(tab, [1, 2, 3])
+  tab.tap("Lift")
+  plant_numbered(tab, [6])
+  expect tab.name_of(css(".wheel")).ends_with("Pegs: 1, 2, 6.")
+}
+
+test "after a tap on Hint, Space plants and takes no second hint" {
+  tab = open_game_after(3)
+  tab.tap("Hint")
+  plant_numbered(tab, [2])
+  expect round_in(tab) == "Spokes: 1, 2, 4, 7, 10. 1 of 3 stars"
+}
+
+test "Space goes on pressing a button that has been tabbed to" {
+  tab = open_game()
+  tab.click("Studio")
+  plant_numbered(tab, [1, 2, 3])
+  for key in ["tab", "tab", "space", "space"] { tab.press(key) }
+  expect tab.name_of(css(".wheel")) == "A circle of 24 notches. Pegs: 1."
 }
