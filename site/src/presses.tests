@@ -1,7 +1,7 @@
 // A press can change what's under the pointer. These tests check that it still makes just one move.
 import test_tabs { BoundingBox, BrowserTab, css, wait }
 import ./playing {
-  Silence, go_on, hexagon_link, open_game_after, open_link, plant_at, status_of, text_of,
+  Silence, all_saved, go_on, hexagon_link, open_game_after, open_link, plant_at, status_of, text_of,
   wait_for_notch,
 }
 import ./rules/levels { levels }
@@ -192,4 +192,27 @@ test "a quick, slow or double tap at the main button's edge makes its move and n
 
   // Without this, a change of layout could leave the test with nothing to find.
   expect tab.bounding_box(css("#main-button")).y < box.y - 10.0
+}
+
+// This reads the buttons from the page, so it also covers any that are added.
+test "after a tap on anything, Space works the main button, wherever the focus had been" {
+  set_time_limit(3m)
+  screen = each("Play", "Studio", "link")
+  tab = open_game_after(3)
+  tab.set_reduced_motion(true)
+  if screen == "link" { tab.visit(hexagon_link()) } else { tab.click(screen) }
+  plant_at(tab, [1])
+  if screen == "Studio" { tab.click("Glaze") }
+  (address, saves) = (tab.address(), all_saved(tab))
+  for box in tab.bounding_boxes(css("button:enabled, .wheel")) {
+    for (key, text) in saves { tab.store(:local, key, text) }
+    tab.visit(address)
+    if screen != "link" { tab.click(screen) }
+    wait(600ms)
+    tab.focus("Clockwise")
+    touch(tab, box.x + box.width / 2.0, box.y + box.height / 2.0, 60ms)
+    wait(600ms)
+    if tab.count(css("dialog")) > 0 { tab.tap(css("dialog button:last-of-type")) }
+    expect tab.count(css(".gallery")) == 1 or tab.is_focused(css("#main-button"))
+  }
 }
