@@ -7,7 +7,7 @@ Join every pair of pegs on a circle, and the pieces number 1, 2, 4, 8, 16, and t
 - **Studio** has no total to reach. Plant up to twelve pegs, and glaze them. Each rim keeps its own circle until you agree to erase it. A circle of six pegs or more can be made into a puzzle for a friend.
 - **Gallery** shows the levels' windows that you've finished, marks the levels that are half done, and opens any level. Its "Shared" section does the same for shared puzzles.
 
-Tap the circle or press Space to plant a peg. Backspace lifts it, H gives a hint, and the left and right arrows turn the marker round. "Start over" takes out all your own pegs, and leaves the rings. There are three speeds, and "By hand" stops the marker so that you can point at a notch or step to it.
+Tap the circle or press Space to plant a peg. Backspace lifts it, H gives a hint, and the left and right arrows turn the marker round. "Start over" takes out all your own pegs, and leaves the rings. After a click or a tap on anything, Space works the main button, but it presses a button that you've tabbed to. There are three speeds, and "By hand" stops the marker so that you can point at a notch or step to it.
 
 A click or a tap on the circle never scrolls the page or moves the circle. A screen, a tile or a link opens at the top of the page, also after the help, a reload or Back. "Next window" and "Play again" stay on their screen, so they don't go to the top.
 

@@ -40,16 +40,20 @@ fn is_on_another_button() -> Bool {
   Window.find("button:not(#main-button)", "").any(((_, has_focus)) => has_focus)
 }
 
-// After a click with the mouse, Space should go back to planting.
+// After a click or a tap, Space should go back to planting.
 pub fn handle_click(event: PointerEvent) {
-  if event.click_count > 0 and not event.touch and not game.is_help_open { focus_main_button() }
+  if event.click_count > 0 and not game.is_help_open { focus_main_button() }
 }
 
-// `Window.focus` would scroll to the button, and so move the circle from under the pointer.
 pub action focus_main_button() {
   restart if running
 
   await next_draw()
+  focus_at_once()
+}
+
+// `Window.focus` would scroll to the button, and so move the circle from under the pointer.
+fn focus_at_once() {
   button = document.get_element_by_id("main-button") else return
   button.focus(prevent_scroll: true)
 }
@@ -106,13 +110,20 @@ action shield() {
   await sleep(game.double_press_time)
 }
 
+// A tap here has no click to bring the focus. That comes first, so that a dialog gives it back
+// here.
+fn press_with_pointer() {
+  focus_at_once()
+  game.press()
+}
+
 // By the time that a click ends, the marker may have moved on, so a pointer acts as it goes down.
 // A click that has no count came from the keyboard or a screen reader.
 view MainButton() {
   <button
     id="main-button"
     class="primary"
-    on.pointerdown={if event.button == 0 { game.press() }}
+    on.pointerdown={if event.button == 0 { press_with_pointer() }}
     on.touchend={
       event.prevent_default()
       shield()
