@@ -1,0 +1,65 @@
+// Each rim has its own puzzle waiting in the maker.
+import test_tabs { BrowserTab }
+import ./making { copy_link }
+import ./playing { Silence, open_game, plant_numbered, text_of }
+import ./speaker { Speaker }
+
+with test_tabs, Speaker = Silence {}
+
+fn open_rim(tab: BrowserTab, notches: Int) {
+  tab.click("Studio")
+  tab.click("{notches} notches")
+}
+
+fn open_maker(tab: BrowserTab, notches: Int) {
+  open_rim(tab, notches)
+  tab.click("Make a puzzle")
+}
+
+// The hidden pegs, the total, the title and the clue.
+fn form_in(tab: BrowserTab) -> List<Text> {
+  [
+    text_of(tab, ".choice[aria-pressed=true]"),
+    tab.value("Pieces wanted"),
+    tab.value("Title"),
+    tab.value("Clue"),
+  ]
+}
+
+test "a puzzle waits while one is made on another rim, until its own circle changes or a reload" {
+  tab = open_game()
+  open_rim(tab, 24)
+  plant_numbered(tab, [1, 2, 5, 9, 13, 14, 18, 22])
+  for button in ["Make a puzzle", "Hide peg 2", "Hide peg 18"] { tab.click(button) }
+  tab.type("Pieces wanted", "97")
+  tab.type("Title", "Rose")
+  tab.type("Clue", "Think thirds")
+  rose = copy_link(tab)
+  open_rim(tab, 12)
+  plant_numbered(tab, [1, 3, 5, 7, 9, 11])
+  tab.click("Make a puzzle")
+  expect form_in(tab) == ["", "30", "", ""]
+  for button in ["Hide peg 3", "Hide peg 9"] { tab.click(button) }
+  tab.type("Title", "Hexagon")
+  for _ in 0..2 {
+    open_maker(tab, 24)
+    expect form_in(tab) == ["2|18", "97", "Rose", "Think thirds"] and copy_link(tab) == rose
+    expect text_of(tab, "#odds") == "15 of 153 arrangements win"
+    open_maker(tab, 12)
+    expect form_in(tab) == ["3|9", "30", "Hexagon", ""]
+    expect text_of(tab, "#odds") == "4 of 28 arrangements win"
+    expect copy_link(tab) == "/#1WzEyLFswLDQsNiwxMF0sWzIsOF0sIkhleGFnb24iLCIiXQ.be3915a2"
+  }
+
+  open_rim(tab, 12)
+  plant_numbered(tab, [2])
+  pieces = text_of(tab, "#pieces")
+  tab.click("Make a puzzle")
+  expect form_in(tab) == ["", pieces, "", ""]
+  open_maker(tab, 24)
+  expect form_in(tab) == ["2|18", "97", "Rose", "Think thirds"]
+  expect text_of(tab, "#odds") == "15 of 153 arrangements win"
+  tab.reload()
+  open_maker(tab, 24)
+  expect form_in(tab) == ["", "99", "", ""]
+}
