@@ -1,7 +1,9 @@
 // Each rim has its own puzzle waiting in the maker.
-import test_tabs { BrowserTab }
+import random
+import test_tabs { BrowserTab, css }
 import ./making { copy_link }
 import ./playing { Silence, open_game, plant_numbered, text_of }
+import ./rules/rim { Rim }
 import ./speaker { Speaker }
 
 with test_tabs, Speaker = Silence {}
@@ -62,4 +64,40 @@ test "a puzzle waits while one is made on another rim, until its own circle chan
   tab.reload()
   open_maker(tab, 24)
   expect form_in(tab) == ["", "99", "", ""]
+}
+
+type Step = hide | type_total | type_title | type_clue | change_circle
+
+test "each rim's maker is as it was left, whatever is done on the others" {
+  set_time_limit(2m)
+  var rng = random.new(each(0..4))
+  tab = open_game()
+  tab.click("Fast")
+  for rim in Rim.all {
+    open_rim(tab, rim.notches)
+    plant_numbered(tab, [1, 3, 5, 7, 9, 11])
+  }
+
+  var left = Map<Rim, List<Text>>()
+  for i in 0..30 {
+    (rim, step) = (Rim.all[rng.below(Rim.all.size)], Step.all[rng.below(Step.all.size)])
+    open_rim(tab, rim.notches)
+    if step == :change_circle {
+      if tab.count(css(".peg")) > 6 { tab.click("Lift") } else { plant_numbered(tab, [2]) }
+      _ = left.swap_remove(rim)
+    }
+
+    fresh: List<Text> = ["", text_of(tab, "#pieces"), "", ""]
+    tab.click("Make a puzzle")
+    expect form_in(tab) == (left.get(rim) else fresh)
+    match step {
+      :hide => tab.click("Hide peg {1 + 2 * rng.below(2)}")
+      :type_total => tab.type("Pieces wanted", "{i}")
+      :type_title => tab.type("Title", "T{i}")
+      :type_clue => tab.type("Clue", "C{i}")
+      :change_circle => {}
+    }
+
+    left[rim] = form_in(tab)
+  }
 }
