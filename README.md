@@ -26,7 +26,7 @@ It's written in Stet, and needs Node 22.15 or later. Stet's pages are experiment
 
 ## Shared puzzles
 
-**Making.** "Make a puzzle" takes a copy of the studio's circle, and never changes the circle itself. Hide one to three pegs, and the page says how many of the ways to put that many pegs in the notches that aren't given win. A title has up to 40 characters and a clue up to 120, and a blank title becomes "Untitled". There's no link until a peg is hidden and the words fit. A character is what a reader would call one, so a flag or a letter with its accents counts once, and a pasted tab becomes a space. The choices, total and words wait while you're on another screen, until the circle changes or the page is reloaded.
+**Making.** "Make a puzzle" takes a copy of the studio's circle, and never changes the circle itself. Hide one to three pegs, and the page says how many of the ways to put that many pegs in the notches that aren't given win. A title has up to 40 characters and a clue up to 120, and a blank title becomes "Untitled". There's no link until a peg is hidden and the words fit. A character is what a reader would call one, so a flag or a letter with its accents counts once, and a pasted tab becomes a space. Each rim has its own choices, total and words, which wait while you're on another screen or rim, until that rim's circle changes or the page is reloaded. The circles are compared when you press "Make a puzzle", so lifting a peg and putting it back loses nothing.
 
 **The total.** "Pieces wanted" starts at the window's total, and can be typed over with a whole number in the digits 0 to 9. Spaces around it, and zeros before it, don't matter. The count of winning arrangements follows it, and hiding a peg or bringing one back leaves it as typed. If it's empty or isn't such a number, the page says so beside it, and there's no link. Nor is there one for a total that no arrangement makes, which shows as "0 of 153", since every request has to come from an arrangement that the page has built.
 
@@ -96,6 +96,7 @@ These are proved of shared puzzles:
 
 - Every one, whether it's from the studio, a save or a forged link, has six to twelve pegs in different notches of its rim, with one to three hidden. Its request is built and counted from those pegs, with the hidden ones last and clockwise, so all that's proved of play holds for it.
 - Any circle of six to twelve pegs can be made into one. Any of its pegs can be hidden until three are, or brought back, and the rest are given.
+- Opening the maker on one rim, or storing what's chosen and typed there, leaves the puzzles that are waiting on the other rims as they were. A rim's own starts afresh just when its pegs, or their order, aren't as they were.
 - "4 of 28" counts each way to plant the hidden pegs once, and the wins are just those whose exact count is the total, whichever total that is.
 - A typed total is accepted just when it's a whole number in digits that some arrangement makes. Spaces around it don't matter. The link's code, which is the part after `#`, then opens a puzzle that asks for exactly that number, with the same rim and given pegs, and as many to plant as were hidden.
 - The window's own total leaves the hidden pegs as they were chosen. With any other total, they're the first answer clockwise from the top, so that answer comes first in a tie between hints.
@@ -120,7 +121,7 @@ The rest is only tested:
 - That the page passes the rules the right things, such as the round that was just won. Every level is won through the page and read back from storage in a test, and after each event the tests check that the marker is on the right rim and that each round is for the right puzzle.
 - Saving, in one tab or two, that damage to one entry costs no other, and that what the first version saved still reads back. Outside the shelf, damage that leaves a record no longer JSON does cost all its entries. A saved sketch is checked against the rules for pegs each time that it's read. Nothing checks that saved stars were really earned.
 - That playing or making a shared puzzle saves nothing but the shelf, which has a key of its own, that Remove asks first, and that a tile shows only the given pegs until a win.
-- That "Pieces wanted" starts at the window's total and keeps what's typed, its messages, and that the link on offer is for the number that's in it. One link that was copied before there was such a field is written out in the tests, and has to go on being made.
+- That "Pieces wanted" starts at the window's total and keeps what's typed, its messages, that the maker shows the puzzle that's waiting on the studio's rim, and that the link on offer is for the number that's in it. One link that was copied before there was such a field is written out in the tests, and has to go on being made.
 - That a tie between hints goes to the first answer clockwise, when the arrangement that the request was built from isn't in the tie. That's compared with a list of every answer, after random moves.
 - The limits on a title and a clue, the address and reloads, and a shelf that's damaged or open in two tabs. One link and one line of the shelf are written out in the tests, and have to go on being read.
 - That a commission is the same for everyone. The first thousand and one far beyond are compared with a record of what they were, and Commission 12 is read back from the page.

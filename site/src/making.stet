@@ -1,13 +1,20 @@
-// The puzzle that's being made. It waits here until the studio's circle changes, or a reload.
+// The puzzles that are being made. Each rim's waits here until its circle changes, or a reload.
 import ./game
 import ./rules/draft { Draft, puzzle_from, read_total }
 import ./rules/odds { Survey }
-import ./rules/pieces { count_pieces }
+import ./rules/waiting { Form, Waiting }
 
-pub var draft: Draft? = none
-pub var total = ""
-pub var title = ""
-pub var clue = ""
+var waiting = Waiting()
+
+// The rim that the maker was last opened on. Following the studio's would count odds that go
+// unseen.
+var rim = game.sketch.pegs.rim
+
+live form = @waiting.form(@rim)
+pub live draft = @form?.draft
+pub live total = @form?.total else ""
+pub live title = @form?.title else ""
+pub live clue = @form?.clue else ""
 
 // Whether the latest choice would have hidden a peg too many.
 pub var was_refused = false
@@ -33,23 +40,24 @@ tested claim if @puzzle is some(puzzle) {
 
 pub fn start() {
   fresh = Draft.from(game.sketch.pegs) else return
-  if @draft?.pegs != fresh.pegs {
-    @draft = fresh
-    @total = "{count_pieces(fresh.pegs)}"
-    @title = ""
-    @clue = ""
-  }
-
+  @rim = fresh.pegs.rim
+  @waiting.start(fresh)
   @was_refused = false
   game.show(:maker)
 }
 
-pub fn toggle(notch: Int) {
-  if edit @draft is some(draft) { @was_refused = not draft.toggle(notch) }
+fn change_form(change: fn(edit Form)) {
+  var changed = copy @form else return
+  change(edit changed)
+  @waiting.keep(changed)
 }
 
-pub fn set_total(total: Str) { @total = total }
+pub fn toggle(notch: Int) {
+  change_form(form => @was_refused = not form.draft.toggle(notch))
+}
 
-pub fn set_title(title: Str) { @title = title }
+pub fn set_total(total: Str) { change_form(form => form.total = total) }
 
-pub fn set_clue(clue: Str) { @clue = clue }
+pub fn set_title(title: Str) { change_form(form => form.title = title) }
+
+pub fn set_clue(clue: Str) { change_form(form => form.clue = clue) }
