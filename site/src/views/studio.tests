@@ -1,6 +1,8 @@
 import random
-import test_tabs { css, wait }
-import ../playing { Silence, go_on, marker_notch, open_game, plant_at, status_of, text_of }
+import test_tabs { BrowserTab, css, wait }
+import ../playing {
+  Silence, go_on, marker_notch, open_game, plant_at, plant_numbered, status_of, text_of,
+}
 import ../speaker { Speaker }
 
 with test_tabs, Speaker = Silence {}
@@ -156,4 +158,41 @@ test "a window keeps its colors after a reload, and the next one has others" {
   }
 
   expect fills[0] != fills[1] and fills[1] == fills[2]
+}
+
+const changed = "The circle has changed, so nothing was erased."
+
+// The first tab is asking about a window of 1, 2 and 3 on the 24-notch rim.
+fn ask_to_erase() -> (BrowserTab, BrowserTab) {
+  (first, second) = (open_game(), open_game())
+  for tab in [first, second] { tab.click("Studio") }
+  plant_numbered(first, [1, 2, 3])
+  first.click("Glaze")
+  go_on(first)
+  (first, second)
+}
+
+test "a yes doesn't erase pegs that another tab has planted since the question" {
+  (first, second) = ask_to_erase()
+  go_on(second)
+  second.click("Erase it")
+  plant_numbered(second, [1, 5, 9, 13, 17, 21])
+  first.click("Erase it")
+  expect status_of(first) == changed
+  for tab in [first, second, first, second] {
+    expect tab.name_of(css(".wheel")) == "A circle of 24 notches. Pegs: 1, 5, 9, 13, 17, 21."
+    expect text_of(tab, "#pieces") == "30"
+    tab.reload()
+    tab.click("Studio")
+  }
+}
+
+test "a yes still erases its window if another tab has only planted on another rim" {
+  (first, second) = ask_to_erase()
+  second.click("12 notches")
+  plant_numbered(second, [4])
+  first.click("Erase it")
+  expect first.name_of(css(".wheel")) == "A circle of 24 notches. Pegs: none."
+  expect status_of(first) == "There's room for 12 more pegs."
+  expect second.name_of(css(".wheel")) == "A circle of 12 notches. Pegs: 4."
 }
