@@ -1,8 +1,10 @@
+import json
 import random
 import test_tabs { BrowserTab, css, wait }
 import ../playing {
   Silence, go_on, marker_notch, open_game, plant_at, plant_numbered, status_of, text_of,
 }
+import ../rules/sketch { Sketch, Sketchbook }
 import ../speaker { Speaker }
 
 with test_tabs, Speaker = Silence {}
@@ -195,4 +197,43 @@ test "a yes still erases its window if another tab has only planted on another r
   expect first.name_of(css(".wheel")) == "A circle of 24 notches. Pegs: none."
   expect status_of(first) == "There's room for 12 more pegs."
   expect second.name_of(css(".wheel")) == "A circle of 12 notches. Pegs: 4."
+}
+
+// The other tab leaves fewer pegs, more, others or the same. A tab that is frozen hears nothing of
+// it.
+test "a yes erases the rim just when it has the pegs that were asked about" {
+  set_time_limit(2m)
+  var sketch = Sketch(:twenty_four), book = Sketchbook()
+  for notch in each<List<Int>>(
+    [],
+    [0, 1],
+    [0, 1, 2],
+    [2, 0, 1],
+    [0, 1, 3],
+    [0, 1, 2, 3],
+    [7, 8, 9],
+  ) {
+    sketch.plant(notch)
+  }
+
+  if each(true, false) { sketch.toggle_glaze() }
+  book.keep(sketch)
+  (first, _) = ask_to_erase()
+  first.store(
+    :local,
+    "thirty-one-slices.sketchbook",
+    json.encode(book),
+    is_heard: each(true, false),
+  )
+  first.click("Erase it")
+  is_same = sketch.pegs.clockwise() == [0, 1, 2]
+  expect (status_of(first) == changed) == not is_same
+  expect first.count(css(".peg")) == if is_same { 0 } else { sketch.pegs.size() }
+  if not is_same {
+    expect first.stored(:local, "thirty-one-slices.sketchbook") == json.encode(book)
+  }
+
+  // The message goes with the next move.
+  first.press("backspace")
+  expect status_of(first).starts_with("There's room for")
 }
