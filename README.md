@@ -4,7 +4,7 @@ Join every pair of pegs on a circle, and the pieces number 1, 2, 4, 8, 16, and t
 
 - **Play** has thirty-one windows to finish, on rims of 12 to 30 notches. Each is worth three stars, or two if you lift a peg or start over, or one if you take a hint. Once it's won, you can play it again for all three.
 - **Endless** makes up new requests. Commission 12 is the same puzzle for everyone.
-- **Studio** has no total to reach. Plant up to twelve pegs, and glaze them. Each rim keeps its own circle until you agree to erase it. A circle of six pegs or more can be made into a puzzle for a friend.
+- **Studio** has no total to reach. Plant up to twelve pegs, and glaze them. Each rim keeps its own circle until you agree to erase it. If another tab has changed which notches have pegs since the question opened, a yes erases nothing, and the page says that the circle has changed. A circle of six pegs or more can be made into a puzzle for a friend.
 - **Gallery** shows the levels' windows that you've finished, marks the levels that are half done, and opens any level. Its "Shared" section does the same for shared puzzles.
 
 Tap the circle or press Space to plant a peg. Backspace lifts it, H gives a hint, and the left and right arrows turn the marker round. "Start over" takes out all your own pegs, and leaves the rings. After a click or a tap on anything, Space works the main button, but it presses a button that you've tabbed to. There are three speeds, and "By hand" stops the marker so that you can point at a notch or step to it.
@@ -80,7 +80,7 @@ These are proved of play:
 - A hint is for an answer that has every ring and needs the fewest lifts. In a tie, the arrangement that the request was built from comes first. The hint rings a notch of that answer that has no peg or ring, and moves no peg. Until the round is won, there's a hint whenever there's such a notch.
 - A round counts as "on course" just when one answer has all its pegs and rings. Such a round is never a miss, and stays on course after a hint, or a peg on a ring. Any other round that isn't won has a peg to lift.
 - A round starts with three stars. A lift or starting over leaves two at most, a hint leaves one, planting costs none, and no move in that round wins one back. No move changes a round that's won.
-- The studio accepts a peg in any free notch until it's glazed, and never has more than twelve. Storing one rim's circle leaves the other rims' as they were.
+- The studio accepts a peg in any free notch until it's glazed, and never has more than twelve. Storing one rim's circle leaves the other rims' as they were. Erasing empties a circle just when it has the pegs that were agreed to, in any order, and otherwise changes nothing.
 - The marker is always at a notch, and each step takes it to the very next one.
 
 These are proved of the rounds and windows that it keeps:
@@ -117,7 +117,7 @@ The rest is only tested:
 - The text that tells a screen reader where a ring is. No real screen reader has been tried.
 - That the page carries on with the saved round, whatever is done in two tabs, and that a round is read back only if moves can reach its pegs and stars. Its rings need only share an answer, even if a hint would have chosen others.
 - Which level Play opens at, and the gallery's marks.
-- That the studio loses no peg unless it's lifted, or its window is erased after a yes.
+- That the studio loses no peg unless it's lifted, or its window is erased after a yes, and that the pegs that count as agreed to are those that it showed when the question opened.
 - That the page passes the rules the right things, such as the round that was just won. Every level is won through the page and read back from storage in a test, and after each event the tests check that the marker is on the right rim and that each round is for the right puzzle.
 - Saving, in one tab or two, that damage to one entry costs no other, and that what the first version saved still reads back. Outside the shelf, damage that leaves a record no longer JSON does cost all its entries. A saved sketch is checked against the rules for pegs each time that it's read. Nothing checks that saved stars were really earned.
 - That playing or making a shared puzzle saves nothing but the shelf, which has a key of its own, that Remove asks first, and that a tile shows only the given pegs until a win.

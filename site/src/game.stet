@@ -30,6 +30,11 @@ pub table Screen | title: Str? | is_bench: Bool {
   maker          | none        | false
 }
 
+pub table Refusal | message: Str {
+  notch_taken     | "That notch already has a peg."
+  circle_changed  | "The circle has changed, so nothing was erased."
+}
+
 pub var screen = Screen.levels
 pub var is_help_open = not saved.settings.has_read_help
 
@@ -48,8 +53,8 @@ var won_shared: Won? = none
 
 pub var marker = Marker(levels[@level_index].chapter.rim)
 
-// Whether the latest press was at a notch that already had a peg.
-pub var was_refused = false
+// Why the latest press did nothing.
+pub var refusal: Refusal? = none
 
 pub live level = levels[@level_index]
 pub live commission = Commission(@commission_number)
@@ -140,8 +145,8 @@ task race {
 pub fn plant() {
   if @stage != :planting or settle.running { return }
   notch = @marker.notch
-  @was_refused = @pegs.has(notch)
-  if @was_refused { return chimes.refused() }
+  @refusal = if @pegs.has(notch) { :notch_taken } else { none }
+  if @refusal is not none { return chimes.refused() }
   lost_before = @lost
   if @screen == :studio {
     saved.change_sketch(@studio_rim, sketch => sketch.plant(notch))
@@ -209,24 +214,24 @@ pub fn lift() {
     play(:lift)
   }
 
-  @was_refused = false
+  @refusal = none
   settle.stop()
 }
 
 pub fn start_over() {
   play(:start_over)
-  @was_refused = false
+  @refusal = none
   settle.stop()
 }
 
 pub fn take_hint() {
   play(:hint)
-  @was_refused = false
+  @refusal = none
 }
 
 pub fn toggle_glaze() {
   saved.change_sketch(@studio_rim, sketch => sketch.toggle_glaze())
-  @was_refused = false
+  @refusal = none
   if @sketch.is_glazed { chimes.finished() }
 }
 
@@ -257,7 +262,7 @@ pub fn show(screen: Screen) {
   }
 
   if screen == :endless { catch_up() }
-  @was_refused = false
+  @refusal = none
   settle.stop()
   if @marker.rim != @pegs.rim { @marker = Marker(@pegs.rim) }
 }
@@ -320,6 +325,8 @@ pub fn choose_rim(rim: Rim) {
 action offer_new_sketch() {
   skip if running
 
+  // Another tab may change the circle while the question is open.
+  asked_about = copy @sketch.pegs
   is_sure = await dialog.confirm(
     "Start a new circle?",
     detail: "This window will be erased.",
@@ -329,8 +336,8 @@ action offer_new_sketch() {
   )
 
   if is_sure {
-    saved.change_sketch(@studio_rim, sketch => sketch.erase())
-    begin(:studio)
+    was_erased = saved.change_sketch(asked_about.rim, sketch => sketch.erase(asked_about))
+    if was_erased { begin(:studio) } else { @refusal = :circle_changed }
   }
 
   settle(double_press_time)

@@ -68,10 +68,11 @@ pub fn record_commission(number: Int, won: Won) {
   @saved_progress.change(it => it.record_commission(finished, won))
 }
 
-pub fn change_sketch(rim: Rim, change: pure fn(edit Sketch)) {
+pub fn change_sketch<R: Owned>(rim: Rim, change: pure fn(edit Sketch) -> R) -> R {
   @saved_sketchbook.change(it => {
     var sketch = it.sketch(rim)
-    change(edit sketch)
+    outcome = change(edit sketch)
     it.keep(sketch)
+    outcome
   })
 }

@@ -20,7 +20,7 @@ pub view Scoreboard(slots: Int, status: Str, children: view()) {
     <dl class="figures">children()</dl>
     <Tray slots={slots}/>
     <p role="status">
-      if game.was_refused { "That notch already has a peg." } else { {status} }
+      {game.refusal?.message else status}
     </p>
   </section>
 }

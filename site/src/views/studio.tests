@@ -178,6 +178,7 @@ test "a yes doesn't erase pegs that another tab has planted since the question" 
   (first, second) = ask_to_erase()
   go_on(second)
   second.click("Erase it")
+  wait(300ms)
   plant_numbered(second, [1, 5, 9, 13, 17, 21])
   first.click("Erase it")
   expect status_of(first) == changed
