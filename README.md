@@ -112,7 +112,7 @@ The rest is only tested:
 - The drawing, the loupe that shows the sliver where lines nearly meet, and the controls and their timing. A double press on the way into a circle makes no move there, and a tap on the main button reaches no other button. The circle and that button ignore presses for 300 ms after a level opens or a dialog closes.
 - That a press on the circle leaves it where it is, in windows of random sizes and scroll positions, and that each way into a screen shows its top. The tests' browser has no scroll bars, so that one's coming and going moves nothing was checked by hand.
 - That a round fits a small window. Every level is measured on five phones, and the rounds with the most words at random sizes, all in one machine's fonts.
-- That The Great Rose has only one answer. A test tries all 1,562,275 arrangements.
+- That The Great Rose has only one answer. A test tries all 125,970 arrangements.
 - That the page says a ring is for another answer only when the round is off course, and that a player who does what the hints say gets to a win. Hints and messages are compared with a list of every answer, after random moves.
 - The text that tells a screen reader where a ring is. No real screen reader has been tried.
 - That the page carries on with the saved round, whatever is done in two tabs, and that a round is read back only if moves can reach its pegs and stars. Its rings need only share an answer, even if a hint would have chosen others.
