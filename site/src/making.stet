@@ -6,8 +6,7 @@ import ./rules/waiting { Form, Waiting }
 
 var waiting = Waiting()
 
-// The rim that the maker was last opened on. Following the studio's would count odds that go
-// unseen.
+// The maker's own rim, so that choosing another in the studio doesn't start a slow count of odds.
 var rim = game.sketch.pegs.rim
 
 live form = @waiting.form(@rim)

@@ -45,6 +45,7 @@ pub fn handle_click(event: PointerEvent) {
   if event.click_count > 0 and not game.is_help_open { focus_main_button() }
 }
 
+// This waits, since the button may be about to appear, or a dialog to close.
 pub action focus_main_button() {
   restart if running
 
@@ -110,8 +111,8 @@ action shield() {
   await sleep(game.double_press_time)
 }
 
-// A tap here has no click to bring the focus. That comes first, so that a dialog gives it back
-// here.
+// A tap on the main button has no click to bring it the focus. It takes that before the move, so
+// that a dialog that the move opens gives the focus back to it.
 fn press_with_pointer() {
   focus_at_once()
   game.press()

@@ -31,9 +31,9 @@ task open_screen_at_top {
 // scrolled to, and only a push stops it. One to the address that's showing goes to the top, and
 // adds no history.
 task open_address_at_top {
+  run while not game.is_help_open
   restart on router.url
 
-  if game.is_help_open { return }
   _ = await Window.next_frame()
   if safe_href(router.url) is some(here) { router.push(here) }
 }
