@@ -2,6 +2,7 @@
 import random
 import test_tabs { BrowserTab, css, open_tab, wait }
 import ./drawing/geometry { polar }
+import ./making { copy_link, make }
 import ./playing {
   Silence, choose_tile, hexagon_link, open_game, open_game_after, open_link, plant_numbered,
   round_in, text_of, wait_for_notch,
@@ -118,6 +119,20 @@ test "the figures don't push the circle down as they grow" {
   circle = tab.bounding_box(css(".wheel"))
   for notch in levels[30].missing { press_circle(tab, notch, :finger) }
   expect text_of(tab, "#lost") == "106 goal 106" and tab.bounding_box(css(".wheel")) == circle
+}
+
+// Another choice takes away the link, which is at the foot of the page.
+test "a tap on a peg in the maker leaves its circle where it is" {
+  set_time_limit(2m)
+  (width, height) = each((375, 667), (800, 390))
+  tab = open_game()
+  tab.resize(width, height)
+  make(tab, :twelve, [1, 3, 5, 7, 9, 11], [3])
+  _ = copy_link(tab)
+  circle = tab.bounding_box(css(".window"))
+  expect tab.bounding_box(css(".masthead")).y < 0.0
+  tab.tap("Hide peg 7")
+  expect not tab.is_visible("Link") and tab.bounding_box(css(".window")) == circle
 }
 
 // Each is reached from the one before.
