@@ -43,7 +43,7 @@ A tab shows the words of the link that it opened, and a reload counts as opening
 ## Limits
 
 - A round's title, figures, whole circle and main button fit the first screen of any window that's at least 320x568, or at least 640x360, in CSS pixels. The circle has 220 pixels or more, and the other buttons may need scrolling. A window that's smaller than both, such as 320x480 or 480x270, may be too small, and has to be scrolled.
-- A shared puzzle fits there too if its title has up to about 20 characters and its clue about 60. More words, wide letters or enlarged text can push the main button off the first screen, as the longest clue does at 340x568.
+- A shared puzzle fits there too if its title has up to about 20 characters and its clue about 60. More words, wide letters or enlarged text can push the main button off the first screen, as the longest title and clue do at 340x568.
 - A commission's window goes when the next one opens, a replay replaces a level's window, and the studio has one for each rim.
 - A browser that's killed can lose its last minute of saves, and two tabs that save within a few milliseconds can lose one of the two.
 - If the browser has no room to save, the page says so, and what follows lasts only until a reload, unless a later save works.

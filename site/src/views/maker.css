@@ -4,6 +4,7 @@
   grid-template: "window ." max(0px, 50dvh - 21.5rem) "window brief" "window total" "window difficulty" "window fields" 1fr / minmax(0, 1fr) clamp(21rem, 33vw, 25rem);
   gap: 1.1rem clamp(1rem, 4vw, 3.5rem);
   outline: none;
+  overflow-anchor: none;
 }
 
 .window { grid-area: window; place-self: start center; position: relative; width: min(100%, max(100dvh - 6rem, 18rem)); container-type: inline-size; }

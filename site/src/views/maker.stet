@@ -12,6 +12,7 @@ import ./controls
 import ./copy_link { CopyLink }
 import ./glass { StainedPanes, Stroke }
 import ./panel { Heading }
+import ./scroll
 import ./wheel { Stonework }
 
 pub view Maker(draft: Draft) {
@@ -77,6 +78,7 @@ view Chooser(draft: Draft) {
         aria-pressed={draft.hidden.has(notch)}
         style.left="{50.0 + at.x}%"
         style.top="{50.0 + at.y}%"
+        on.pointerdown={scroll.hold()}
         on.click={making.toggle(notch)}
       >
         {notch + 1}

@@ -3,8 +3,8 @@ import browser
 import router
 import ../game
 
-// A peg can shorten the page, as when the loupe goes, and a browser would then scroll back up. So
-// the page stays long enough to be scrolled this far, until the player scrolls up themselves.
+// A press on a circle can shorten the page, as when the loupe goes, and a browser would then scroll
+// back up. So the page stays long enough to be scrolled this far, until the player scrolls up.
 pub var held = 0.0
 
 pub fn hold() { @held = window.scroll_y.ceil() }
