@@ -50,16 +50,19 @@ pub fn Sketch.toggle_glaze(edit self) {
   @is_glazed = @is_full() or not @is_glazed
 }
 
-// Returns false if its pegs aren't those that the player agreed to erase. Their order doesn't matter.
+// Returns false if its pegs aren't those that the player agreed to erase. Their order doesn't
+// matter.
 pub fn Sketch.erase(edit self, agreed: Pegs) -> Bool {
   claim result
-    == (agreed.rim == @pegs.rim and every notch: Int { (old @pegs).has(notch) == agreed.has(notch) })
+    == (agreed.rim == @pegs.rim
+      and every notch: Int { (old @pegs).has(notch) == agreed.has(notch) })
   claim if result { @pegs.size() == 0 and not @is_glazed } else { identical(self, old self) }
 
   // No peg is lost that the player wasn't asked about.
   claim every notch in old @pegs.notches { @pegs.has(notch) or agreed.has(notch) }
 
-  is_same = agreed.rim == @pegs.rim and agreed.has_all(@pegs.notches) and @pegs.has_all(agreed.notches)
+  is_same =
+    agreed.rim == @pegs.rim and agreed.has_all(@pegs.notches) and @pegs.has_all(agreed.notches)
   if not is_same { return false }
   @pegs = Pegs(@pegs.rim)
   @is_glazed = false

@@ -33,7 +33,9 @@ pub fn Waiting.keep(edit self, form: Form) {
   claim @form(form.draft.pegs.rim) == form
 
   // Work on one rim never changes the puzzle that's waiting on another.
-  claim every rim: Rim { rim == form.draft.pegs.rim or @form(rim) == (old self).form(rim) }
+  claim every rim: Rim {
+    rim == form.draft.pegs.rim or @form(rim) == (old self).form(rim)
+  }
 
   @forms[form.draft.pegs.rim] = form
 }

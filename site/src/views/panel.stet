@@ -19,9 +19,7 @@ pub view Scoreboard(slots: Int, status: Str, children: view()) {
   <section class="score" class.won={game.stage == :won} class.missed={game.stage == :missed}>
     <dl class="figures">children()</dl>
     <Tray slots={slots}/>
-    <p role="status">
-      {game.refusal?.message else status}
-    </p>
+    <p role="status">{game.refusal?.message else status}</p>
   </section>
 }
 
