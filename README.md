@@ -47,6 +47,13 @@ A tab shows the words of the link that it opened, and a reload counts as opening
 - A commission's window goes when the next one opens, a replay replaces a level's window, and the studio has one for each rim.
 - A browser that's killed can lose its last minute of saves, and two tabs that save within a few milliseconds can lose one of the two.
 - If the browser has no room to save, the page says so, and what follows lasts only until a reload, unless a later save works.
+- Outside the shelf, damage that breaks a record's JSON costs all its entries.
+- A double click slower than 300 ms on "Next window" plants a peg.
+- A link with `.` or `)` after it is refused.
+- A swipe on the circle, two fingers, or a click in its blank corner plants.
+- A visit's first chime can be silent on a touch screen.
+- "Remove" forgets whatever its puzzle has at the yes, even another tab's new win.
+- When it's opened by mouse, "Start a new circle?" has neither button focused.
 - A title can't have more than 2,560 bytes, or a clue 7,680. Only towers of accents reach that, and without it one forged link could fill the browser's storage.
 - The gallery draws every shared puzzle. With 30 finished windows of twelve pegs it took about a second to open, and with 100 about two.
 
@@ -119,7 +126,7 @@ The rest is only tested:
 - Which level Play opens at, and the gallery's marks.
 - That the studio loses no peg unless it's lifted, or its window is erased after a yes, and that the pegs that count as agreed to are those that it showed when the question opened.
 - That the page passes the rules the right things, such as the round that was just won. Every level is won through the page and read back from storage in a test, and after each event the tests check that the marker is on the right rim and that each round is for the right puzzle.
-- Saving, in one tab or two, that damage to one entry costs no other, and that what the first version saved still reads back. Outside the shelf, damage that leaves a record no longer JSON does cost all its entries. A saved sketch is checked against the rules for pegs each time that it's read. Nothing checks that saved stars were really earned.
+- Saving, in one tab or two, that damage to one entry costs no other, and that what the first version saved still reads back. A saved sketch is checked against the rules for pegs each time that it's read. Nothing checks that saved stars were really earned.
 - That playing or making a shared puzzle saves nothing but the shelf, which has a key of its own, that Remove asks first, and that a tile shows only the given pegs until a win.
 - That "Pieces wanted" starts at the window's total and keeps what's typed, its messages, that the maker shows the puzzle that's waiting on the studio's rim, and that the link on offer is for the number that's in it. One link that was copied before there was such a field is written out in the tests, and has to go on being made.
 - That a tie between hints goes to the first answer clockwise, when the arrangement that the request was built from isn't in the tie. That's compared with a list of every answer, after random moves.
