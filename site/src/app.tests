@@ -1,5 +1,5 @@
 import test_tabs { css, open_tab, wait }
-import ./playing { Silence, marker_notch, open_game, open_game_after, plant_at }
+import ./playing { Silence, marker_notch, open_game, open_game_after, plant }
 
 with test_tabs, Speaker = Silence {}
 
@@ -11,7 +11,7 @@ test "a new player gets the help once, and the marker waits behind it" {
   tab.press("space")
   wait(2s)
   tab.press("escape")
-  expect marker_notch(tab) == 0 and tab.count(css(".peg")) == 0
+  expect marker_notch(tab) == 1 and tab.count(css(".peg")) == 0
   tab.reload()
   expect not tab.is_visible("Let's play")
   tab.click("How to play")
@@ -20,11 +20,11 @@ test "a new player gets the help once, and the marker waits behind it" {
 
 test "a peg chimes, unless the sound has been turned off" {
   tab = open_game()
-  plant_at(tab, [2])
+  plant(tab, [3])
   expect Speaker.play.calls.size == 1
   tab.click("Turn the sound off")
   tab.reload()
-  plant_at(tab, [4])
+  plant(tab, [5])
   expect Speaker.play.calls.size == 1 and tab.is_visible("Turn the sound on")
 }
 

@@ -1,6 +1,6 @@
 // Whatever happens to one saved entry, the others have to stay.
 import test_tabs { BrowserTab, css }
-import ./playing { Silence, choose_tile, open_game, open_game_after, plant_at, text_of }
+import ./playing { Silence, choose_tile, open_game, open_game_after, plant, text_of }
 import ./speaker { Speaker }
 
 with test_tabs, Speaker = Silence {}
@@ -101,9 +101,9 @@ test "a damaged entry starts afresh, and the others stay through later saves" {
   victim = each(Entry.all)
   tab = open_game_after(1)
   store_records(tab, victim, each(Damage.all))
-  plant_at(tab, [6])
+  plant(tab, [7])
   _ = pegs_on(tab, "18 notches")
-  plant_at(tab, [1])
+  plant(tab, [2])
   tab.reload()
   expect pegs_on(tab, "18 notches") == 1 and stars_of(tab, 2) == "3 of 3 stars"
   for entry in Entry.all { expect_entry(tab, entry, entry != victim) }
@@ -114,9 +114,9 @@ test "a record that can't be read at all is set aside at the next save" {
   tab = open_game()
   for (name, _) in records { tab.store(:local, "thirty-one-slices.{name}", text) }
   tab.reload()
-  plant_at(tab, [0, 1, 2, 3, 4])
+  plant(tab, [1, 2, 3, 4, 5])
   tab.click("Studio")
-  plant_at(tab, [1])
+  plant(tab, [2])
   for (name, _) in records {
     expect tab.stored(:local, "thirty-one-slices.{name}.unread") == text
   }

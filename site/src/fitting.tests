@@ -42,7 +42,7 @@ test "a newcomer on a phone that's held sideways sees a link's whole round, and 
   tab.visit("/#1WzEyLFswLDQsNiwxMF0sWzIsOF0sIkhleGFnb24iLCIiXQ.be3915a2")
   tab.tap("Let's play")
   expect text_of(tab, "h2") == "Hexagon" and text_of(tab, "#wanted") == "30"
-  for (notch, target) in [(2, css(".wheel")), (8, css("#main-button"))] {
+  for (notch, target) in [(3, css(".wheel")), (9, css("#main-button"))] {
     wait_for_notch(tab, notch)
     expect_fit(tab, Phone { width: 667, height: 375 })
     tab.tap(target)

@@ -1,7 +1,7 @@
 // Which notch a hint rings, and when the page says to lift a peg.
 import random { Rng }
 import test_tabs { BrowserTab, css, wait }
-import ./playing { Silence, announced_ring, choose_tile, open_game, plant_at, status_of, text_of }
+import ./playing { Silence, announced_ring, choose_tile, from_one, open_game, plant, status_of }
 import ./rules/by_trial { any_has, every_answer, fair_hints }
 import ./rules/commission { Commission }
 import ./rules/levels { levels }
@@ -14,13 +14,10 @@ const ring_message = "A dashed ring marks a notch in one answer."
 const lift_message = "The ring is for another answer. Lift a peg."
 const half_done_key = "thirty-one-slices.half-done"
 
-// The examples count notches from 1, as the page does.
-fn plant(tab: BrowserTab, notches: [Int]) { plant_at(tab, notches.map(notch => notch - 1)) }
-
 // Returns the notch that's announced.
 fn take_hint(tab: BrowserTab) -> Int {
   tab.click("Hint")
-  announced_ring(tab) + 1
+  announced_ring(tab)
 }
 
 fn open_level(name: Str) -> BrowserTab {
@@ -197,7 +194,7 @@ fn Played.plant(edit self, tab: BrowserTab, edit rng: Rng) {
   is_taken = @pegs.has(notch) or @request.answer.notches[..@request.given].has(notch)
   left = @request.missing().size - @pegs.size
   if is_taken or left == 0 or (left == 1 and any_has(@answers, @pegs + [notch])) { return }
-  plant_at(tab, [notch])
+  plant(tab, from_one([notch]))
   @pegs.push(notch)
 }
 

@@ -2,8 +2,8 @@
 import random
 import test_tabs { BrowserTab, css, wait }
 import ./playing {
-  Silence, announced_ring, choose_tile, go_on, half_done_tiles, live_texts, marker_notch, number,
-  open_game, open_game_after, plant_at, status_of, text_of, totals,
+  Silence, announced_ring, choose_tile, from_one, go_on, half_done_tiles, live_texts, marker_notch,
+  number, open_game, open_game_after, plant, status_of, text_of, totals,
 }
 import ./rules/by_trial { every_answer, fair_hints }
 import ./rules/commission { Commission }
@@ -32,19 +32,19 @@ test "a hint and its cost outlast a reload, a tile and a second tab, until the r
   choose_tile(tab, "Honeycomb")
   expect stars(tab) == "1 of 3 stars"
   expect ["cx", "cy"].map(name => number(tab, ".hint", name)) == [-87, -50]
-  plant_at(tab, [10])
+  plant(tab, [11])
   expect totals(tab) == "1 of 31 windows, 1 of 93 stars"
   choose_tile(tab, "Honeycomb")
-  plant_at(tab, [10])
+  plant(tab, [11])
   expect totals(tab) == "1 of 31 windows, 3 of 93 stars"
 }
 
 test "Play opens at the last move, and every half-done level is marked and kept" {
   tab = open_game()
   choose_tile(tab, "Spokes")
-  plant_at(tab, [2])
+  plant(tab, [3])
   choose_tile(tab, "Honeycomb")
-  plant_at(tab, [9])
+  plant(tab, [10])
   tab.reload()
   expect text_of(tab, "h2") == "Honeycomb"
   expect status_of(tab) == "That's 1 too many. More lines have to meet."
@@ -52,7 +52,7 @@ test "Play opens at the last move, and every half-done level is marked and kept"
   choose_tile(tab, "Spokes")
   expect circle(tab) == "A circle of 12 notches. Pegs: 1, 3, 4, 7, 10."
   expect text_of(tab, "#pieces") == "16" and stars(tab) == "3 of 3 stars"
-  plant_at(tab, [8])
+  plant(tab, [9])
   expect totals(tab) == "1 of 31 windows, 3 of 93 stars"
 
   // The last move won, so Honeycomb's round doesn't come into it.
@@ -68,7 +68,7 @@ test "a look, a press that does nothing and a commission don't change where Play
   choose_tile(tab, "Doubling")
   tab.press("backspace")
   tab.click("Endless")
-  plant_at(tab, [8])
+  plant(tab, [9])
   tab.reload()
   expect text_of(tab, "h2") == "Spokes"
 }
@@ -76,12 +76,12 @@ test "a look, a press that does nothing and a commission don't change where Play
 test "a commission's pegs outlast a reload, and the next one starts afresh" {
   tab = open_game()
   tab.click("Endless")
-  plant_at(tab, [8])
+  plant(tab, [9])
   tab.reload()
   tab.click("Endless")
   expect text_of(tab, "h2") == "Commission 1" and text_of(tab, "#pieces") == "16"
   expect circle(tab) == "A circle of 12 notches. Pegs: 1, 3, 4, 7, 9."
-  plant_at(tab, [9])
+  plant(tab, [10])
   tab.reload()
   tab.click("Endless")
   expect text_of(tab, "h2") == "Commission 2" and tab.count(css(".peg:not(.given)")) == 0
@@ -90,7 +90,7 @@ test "a commission's pegs outlast a reload, and the next one starts afresh" {
 test "Start over takes out the player's pegs for what a lift costs, and leaves the rings" {
   tab = open_game_after(3)
   expect tab.is_disabled("Start over")
-  plant_at(tab, [2, 1])
+  plant(tab, [3, 2])
   expect text_of(tab, "#pieces") == "31"
   tab.press_in("Start over", "space")
   expect tab.is_focused("Plant a peg")
@@ -101,7 +101,7 @@ test "Start over takes out the player's pegs for what a lift costs, and leaves t
   }
 
   tab.click("Hint")
-  plant_at(tab, [1])
+  plant(tab, [2])
   tab.click("Start over")
   expect ["cx", "cy"].map(name => number(tab, ".hint", name)) == [50, -87]
   expect tab.count(css(".peg")) == 4 and stars(tab) == "1 of 3 stars"
@@ -113,13 +113,13 @@ test "a tab that's behind leaves the current commission's round alone, and then 
   (behind, ahead) = (open_game(), open_game())
   for tab in [behind, ahead] { tab.click("Endless") }
   for number in 1..=2 {
-    plant_at(ahead, Commission(number).request.missing())
+    plant(ahead, from_one(Commission(number).request.missing()))
     go_on(ahead)
   }
 
   ahead.click("Hint")
   if each(true, false) {
-    plant_at(behind, [8, 9])
+    plant(behind, [9, 10])
     go_on(behind)
   } else {
     behind.click("Endless")
@@ -134,7 +134,7 @@ test "a tab that hasn't heard of another's moves adds to them" {
   tab = open_game()
   elsewhere = `{"attempts":{"Doubling":{"notches":[5],"hints":[0],"has_lifted":false}}}`
   tab.store(:local, "thirty-one-slices.half-done", elsewhere, is_heard: false)
-  plant_at(tab, [1])
+  plant(tab, [2])
   expect tab.count(css(".peg")) == 2 and stars(tab) == "1 of 3 stars"
 }
 
@@ -142,7 +142,7 @@ test "with no room to save, a tile still carries on with the round" {
   tab = open_game()
   tab.set_storage_full(true)
   tab.click("Hint")
-  plant_at(tab, [1])
+  plant(tab, [2])
   choose_tile(tab, "Doubling")
   expect tab.count(css(".peg")) == 1 and stars(tab) == "1 of 3 stars"
 }
@@ -150,7 +150,7 @@ test "with no room to save, a tile still carries on with the round" {
 type Place = honeycomb | spokes | endless
 type Step = plant | lift | start_over | hint | leave | change_tab | reload
 
-// A plain record of a round, with only the player's own pegs.
+// A plain record of a round, with only the player's own pegs. Its notches count from 0.
 data Kept { pegs: List<Int> = [], rings: List<Int> = [], stars: Int = 3 }
 
 fn visit(tab: BrowserTab, place: Place) {
@@ -182,34 +182,35 @@ fn Kept.is_won(self, request: Request) -> Bool {
   @pegs.size == request.missing().size and count_pieces(@all_pegs(request)) == request.pieces
 }
 
-fn plant(tab: BrowserTab, edit kept: Kept, request: Request, notch: Int) {
-  if kept.pegs.size == request.missing().size { return }
-  while marker_notch(tab) != notch { tab.press("right") }
+fn Kept.plant(edit self, tab: BrowserTab, request: Request, notch: Int) {
+  if @pegs.size == request.missing().size { return }
+  while marker_notch(tab) != notch + 1 { tab.press("right") }
   tab.press("space")
-  if not kept.all_pegs(request).has(notch) { kept.pegs.push(notch) }
+  if not @all_pegs(request).has(notch) { @pegs.push(notch) }
 }
 
-fn lift(tab: BrowserTab, edit kept: Kept) {
+fn Kept.lift(edit self, tab: BrowserTab) {
   tab.press("backspace")
-  if kept.pegs.pop() is not none { kept.stars = min(kept.stars, 2) }
+  if @pegs.pop() is not none { @stars = min(@stars, 2) }
 }
 
-fn start_over(tab: BrowserTab, edit kept: Kept) {
-  expect tab.is_disabled("Start over") == kept.pegs.is_empty()
-  if kept.pegs.is_empty() { return }
+fn Kept.start_over(edit self, tab: BrowserTab) {
+  expect tab.is_disabled("Start over") == @pegs.is_empty()
+  if @pegs.is_empty() { return }
   tab.click("Start over")
-  kept = Kept { ..kept, pegs: [], stars: min(kept.stars, 2) }
+  @pegs = []
+  @stars = min(@stars, 2)
 }
 
-fn take_hint(tab: BrowserTab, edit kept: Kept, request: Request) {
+fn Kept.take_hint(edit self, tab: BrowserTab, request: Request) {
   heard_before = live_texts(tab)
   has_hint = not tab.is_disabled("Hint")
   tab.press("h")
-  hint: Int? = if has_hint { announced_ring(tab) } else { none }
-  expect fair_hints(request, every_answer(request), kept.pegs, kept.rings).has(hint)
+  hint: Int? = if has_hint { announced_ring(tab) - 1 } else { none }
+  expect fair_hints(request, every_answer(request), @pegs, @rings).has(hint)
   ring = hint else return
-  kept.rings.push(ring)
-  kept.stars = 1
+  @rings.push(ring)
+  @stars = 1
 
   // A region is read out only if it was there already, and its text has changed.
   news = "A ring marks notch {ring + 1}."
@@ -219,12 +220,12 @@ fn take_hint(tab: BrowserTab, edit kept: Kept, request: Request) {
 
 fn spoken(notches: [Int]) -> Text { notches.sorted().map(notch => "{notch + 1}").join(", ") }
 
-fn expect_shown(tab: BrowserTab, kept: Kept, request: Request) {
-  (pegs, bare) = (kept.all_pegs(request), kept.rings.filter(ring => not kept.pegs.has(ring)))
+fn Kept.expect_shown(self, tab: BrowserTab, request: Request) {
+  (pegs, bare) = (@all_pegs(request), @rings.filter(ring => not @pegs.has(ring)))
   rings = if bare.is_empty() { "" } else { " Rings: {spoken(bare)}." }
   expect circle(tab)
     == "A circle of {pegs.rim.notches} notches. Pegs: {spoken(pegs.notches)}.{rings}"
-  expect tab.count(css(".hint")) == kept.rings.size
+  expect tab.count(css(".hint")) == @rings.size
 }
 
 test "each round keeps its pegs, rings and stars until it's won, whatever is done in two tabs" {
@@ -242,10 +243,10 @@ test "each round keeps its pegs, rings and stars until it's won, whatever is don
     edit kept = rounds.get_or_insert(place, Kept {})
     notches = if rng.below(2) == 0 { request.missing() } else { request.answer.rim.all_notches() }
     match step {
-      :plant => plant(tab, edit kept, request, notches[rng.below(notches.size)])
-      :lift => lift(tab, edit kept)
-      :start_over => start_over(tab, edit kept)
-      :hint => take_hint(tab, edit kept, request)
+      :plant => kept.plant(tab, request, notches[rng.below(notches.size)])
+      :lift => kept.lift(tab)
+      :start_over => kept.start_over(tab)
+      :hint => kept.take_hint(tab, request)
       :leave | :change_tab => visit(tab, place)
       :reload => {
         tab.reload()
@@ -268,7 +269,7 @@ test "each round keeps its pegs, rings and stars until it's won, whatever is don
     }
 
     expect text_of(tab, "h2") == heading_at(place, commission)
-    expect_shown(tab, kept, request_at(place, commission))
+    kept.expect_shown(tab, request_at(place, commission))
     expect place == :endless or stars(tab) == "{kept.stars} of 3 stars"
   }
 }

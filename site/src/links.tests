@@ -2,7 +2,7 @@
 import test_tabs { css, open_tab, wait }
 import ./playing {
   Silence, all_saved, choose_tile, go_on, hexagon_link, link_to, open_game, open_game_after,
-  open_link, plant_numbered, round_in, status_of, text_of, totals,
+  open_link, plant, round_in, status_of, text_of, totals,
 }
 import ./rules/forging { forged, hexagon_code, impossible_pegs }
 import ./speaker { Speaker }
@@ -16,7 +16,7 @@ test "a newcomer gets the help and then the puzzle, and any answer wins it" {
   tab.click("Let's play")
   expect round_in(tab) == "Hex & <b>六</b> #1?: 1, 5, 7, 11. 3 of 3 stars"
   expect text_of(tab, ".clue") == "Half a turn, 100% 🌹" and text_of(tab, "#wanted") == "30"
-  plant_numbered(tab, each([2, 8], [3, 9], [4, 10], [6, 12]))
+  plant(tab, each([2, 8], [3, 9], [4, 10], [6, 12]))
   expect status_of(tab) == "Exactly 30. The window is finished!"
   expect text_of(tab, "#main-button") == "To the Gallery"
   go_on(tab)
@@ -26,12 +26,12 @@ test "a newcomer gets the help and then the puzzle, and any answer wins it" {
 
 test "a miss, a lift, starting over and playing again are as in a level" {
   tab = open_link(hexagon_link())
-  plant_numbered(tab, [4, 9])
+  plant(tab, [4, 9])
   expect status_of(tab) == "That's 1 too many. More lines have to meet."
   go_on(tab)
   expect round_in(tab) == "Hexagon: 1, 4, 5, 7, 11. 2 of 3 stars"
   tab.click("Start over")
-  plant_numbered(tab, [6, 12])
+  plant(tab, [6, 12])
   expect round_in(tab) == "Hexagon: 1, 5, 6, 7, 11, 12. 2 of 3 stars"
   tab.click("Play again")
   expect round_in(tab) == "Hexagon: 1, 5, 7, 11. 3 of 3 stars"
@@ -39,7 +39,7 @@ test "a miss, a lift, starting over and playing again are as in a level" {
 
 test "a round outlasts a reload and a second tab, and a reload doesn't bring back one that's left" {
   tab = open_link(hexagon_link())
-  plant_numbered(tab, [4])
+  plant(tab, [4])
   tab.click("Hint")
   tab.reload()
   for shown in [tab, open_link(hexagon_link())] {
@@ -64,13 +64,13 @@ test "a puzzle that has a level's or a commission's name changes nothing but the
   choose_tile(tab, "Spokes")
   for screen in ["Endless", "Studio", "Play"] {
     tab.click(screen)
-    plant_numbered(tab, [6])
+    plant(tab, [6])
   }
 
   (before, title) = (all_saved(tab), each("Spokes", "Commission 1"))
   tab.visit(link_to(title, [1, 4, 7, 10], [2, 8]))
   expect round_in(tab) == "{title}: 1, 4, 7, 10. 3 of 3 stars"
-  plant_numbered(tab, [3, 9])
+  plant(tab, [3, 9])
   expect status_of(tab) == "Exactly 30. The window is finished!"
   expect totals(tab) == "0 of 31 windows, 0 of 93 stars"
   expect all_saved(tab).filter(((key, _)) => key != "thirty-one-slices.shelf") == before
@@ -109,7 +109,7 @@ test "links that are pasted into one tab each open, and Back follows the address
   tab.click("Gallery")
   tab.visit(hexagon_link())
   expect tab.is_focused("Plant a peg")
-  plant_numbered(tab, [4, 10])
+  plant(tab, [4, 10])
   tab.visit(link_to("Wide", [1, 4, 11, 21, 28], [16], rim: :thirty))
   expect round_in(tab) == "Wide: 1, 4, 11, 21, 28. 3 of 3 stars"
   tab.visit("/#1")
@@ -140,7 +140,7 @@ test "with no room to save, a link still opens and plays" {
   tab = open_game()
   tab.set_storage_full(true)
   tab.visit(hexagon_link())
-  plant_numbered(tab, [4, 10])
+  plant(tab, [4, 10])
   expect status_of(tab) == "Exactly 30. The window is finished!"
 }
 

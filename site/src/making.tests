@@ -1,8 +1,7 @@
 import json
 import test_tabs { BrowserTab, css, open_tab, wait }
 import ./playing {
-  Silence, all_saved, hexagon_link, open_game, open_link, plant_numbered, round_in, shelf_in,
-  text_of,
+  Silence, all_saved, hexagon_link, open_game, open_link, plant, round_in, shelf_in, text_of,
 }
 import ./rules/forging { hexagon_code }
 import ./rules/rim { Rim }
@@ -33,9 +32,9 @@ test "six pegs make a puzzle, each choice says how hard it is, and the circle is
   tab = open_game()
   tab.click("Studio")
   tab.click("12 notches")
-  plant_numbered(tab, [1, 3, 5, 7, 9])
+  plant(tab, [1, 3, 5, 7, 9])
   expect tab.is_disabled("Make a puzzle")
-  plant_numbered(tab, [11])
+  plant(tab, [11])
   if each(true, false) { tab.click("Glaze") }
   (before, key) = (all_saved(tab), each("", "space", "enter"))
   tab.click("Make a puzzle")
@@ -110,7 +109,7 @@ test "there's no link while the words are too long, and an old link never stays 
 
 test "the same pegs planted in reverse make the same puzzle, and its round is kept" {
   tab = open_link(hexagon_link())
-  plant_numbered(tab, [4])
+  plant(tab, [4])
   make(tab, :twelve, [11, 9, 7, 5, 3, 1], [9, 3])
   tab.type("Title", "Second try")
   expect copy_link(tab) == hexagon_link(title: "Second try")
@@ -128,7 +127,7 @@ test "a draft keeps its pegs whatever another tab does, and waits until the circ
   other.click("Lift")
   wait(1s)
   expect copy_link(tab) == hexagon_link()
-  plant_numbered(other, [12])
+  plant(other, [12])
   tab.click("Studio")
   tab.click("Make a puzzle")
   expect text_of(tab, ".choice[aria-pressed=false]") == "1|3|5|7|9|12" and tab.value("Title") == ""

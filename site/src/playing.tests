@@ -1,4 +1,5 @@
-// Helpers that play the game through the page, as a person would.
+// Helpers that play the game through the page, as a person would. They count notches from 1, as the
+// page does.
 import json
 import test_tabs { BrowserTab, css, open_blank_tab, wait }
 import ./rules/levels { levels }
@@ -23,7 +24,7 @@ pub fn open_link(address: Str, browser: Str = "tab") -> BrowserTab {
   open_game_with(none, browser, address: address)
 }
 
-// The address of a puzzle. This and `plant_numbered` count notches from 1, as the page does.
+// The address of a puzzle.
 pub fn link_to(
   title: Str,
   given: [Int],
@@ -37,7 +38,8 @@ pub fn link_to(
 
 pub fn hexagon_link(title: Str = "Hexagon") -> Text { link_to(title, [1, 5, 7, 11], [3, 9]) }
 
-pub fn plant_numbered(tab: BrowserTab, notches: [Int]) { plant_at(tab, from_zero(notches)) }
+// The rules count notches from 0.
+pub fn from_one(notches: [Int]) -> List<Int> { notches.map(notch => notch + 1) }
 
 fn from_zero(notches: [Int]) -> List<Int> { notches.map(notch => notch - 1) }
 
@@ -84,14 +86,14 @@ pub fn live_texts(tab: BrowserTab) -> List<Text> { tab.texts(css("[role=status],
 // The notch that a screen reader was last told has a ring.
 pub fn announced_ring(tab: BrowserTab) -> Int {
   news = text_of(tab, "[aria-live]").cut_text("A ring marks notch ").1 else panic("no ring")
-  (news.cut('.').0.to_int() else panic("no notch")) - 1
+  news.cut('.').0.to_int() else panic("no notch")
 }
 
 // The notch that the marker is drawn at.
 pub fn marker_notch(tab: BrowserTab) -> Int {
   transform = tab.attribute(css(".marker"), "transform") else panic("no marker")
   degrees = transform.replace("rotate(", "").replace(")", "").to_float() else panic("{transform}")
-  degrees.to_int_clamped() * tab.count(css(".notch")) / 360
+  degrees.to_int_clamped() * tab.count(css(".notch")) / 360 + 1
 }
 
 pub fn wait_for_notch(tab: BrowserTab, notch: Int) {
@@ -103,7 +105,7 @@ pub fn wait_for_notch(tab: BrowserTab, notch: Int) {
   panic("the marker never reached notch {notch}")
 }
 
-pub fn plant_at(tab: BrowserTab, notches: [Int]) {
+pub fn plant(tab: BrowserTab, notches: [Int]) {
   for notch in notches {
     wait_for_notch(tab, notch)
     tab.press("space")
@@ -141,10 +143,10 @@ pub fn shelf_in(tab: BrowserTab) -> List<Text> {
   tab.texts(css(".shelf .tile"))
 }
 
-// The second level has pegs at 0, 2, 4, 7 and 10, and wants 31 pieces.
+// The second level has pegs at 1, 3, 5, 8 and 11, and wants 31 pieces.
 pub fn open_second_level() -> BrowserTab {
   tab = open_game()
-  plant_at(tab, [0, 1, 2, 3, 4])
+  plant(tab, [1, 2, 3, 4, 5])
   go_on(tab)
   tab
 }

@@ -1,7 +1,7 @@
 // A press can change what's under the pointer. These tests check that it still makes just one move.
 import test_tabs { BoundingBox, BrowserTab, css, wait }
 import ./playing {
-  Silence, all_saved, go_on, hexagon_link, open_game_after, open_link, plant_at, status_of, text_of,
+  Silence, all_saved, go_on, hexagon_link, open_game_after, open_link, plant, status_of, text_of,
   wait_for_notch,
 }
 import ./rules/levels { levels }
@@ -20,8 +20,8 @@ fn approach(way: WayIn) -> (BrowserTab, Text) {
   match way {
     :tile => tab.click("Gallery")
     :help => tab.click("How to play")
-    :play_again => plant_at(tab, [2, 4])
-    :next_window => plant_at(tab, [15])
+    :play_again => plant(tab, [3, 5])
+    :next_window => plant(tab, [16])
   }
 
   wait(1s)
@@ -70,7 +70,7 @@ test "a double press on the way into a circle makes no move there, and the next 
   (tab, button) = approach(each(WayIn.all))
   press_twice(tab, button, each(Device.all))
   expect_untouched(tab)
-  plant_at(tab, [1])
+  plant(tab, [2])
   expect status_of(tab) == "1 peg left to plant."
 }
 
@@ -79,7 +79,7 @@ test "a double press on a tile takes no peg out of its half-done round" {
   set_time_limit(2m)
   (index, button) = each((5, "Lift"), (6, "Start over"))
   tab = open_game_after(index)
-  plant_at(tab, [4 - index % 2])
+  plant(tab, [5 - index % 2])
   before = tab.name_of(css(".wheel"))
   under = tab.bounding_box(button)
   (x, y) = (under.x + under.width / 2.0, under.y + 8.0)
@@ -105,7 +105,7 @@ test "a quick, slow or double press on To the Gallery opens no tile" {
   set_time_limit(2m)
   tab = open_link(hexagon_link())
   tab.resize(375, 900)
-  plant_at(tab, [3, 9])
+  plant(tab, [4, 10])
   wait(1s)
   button = tab.bounding_box("To the Gallery")
   if each(true, false) {
@@ -129,14 +129,14 @@ test "a double press on Start a new circle doesn't answer its question" {
   set_time_limit(2m)
   tab = open_game_after(0)
   tab.click("Studio")
-  plant_at(tab, [1, 2])
+  plant(tab, [2, 3])
   tab.click("Glaze")
   press_twice(tab, "Start a new circle", each(Device.all))
   tab.press("escape")
   expect status_of(tab) == "A window of 2 pieces."
   go_on(tab)
   tab.click("Erase it")
-  plant_at(tab, [3])
+  plant(tab, [4])
   expect tab.name_of(css(".wheel")) == "A circle of 24 notches. Pegs: 4."
 }
 
@@ -144,7 +144,7 @@ test "a double press on Start a new circle doesn't answer its question" {
 test "the second half of a double tap doesn't erase a window" {
   tab = open_game_after(0)
   tab.click("Studio")
-  plant_at(tab, [1, 2])
+  plant(tab, [2, 3])
   tab.click("Glaze")
   tab.tap("Start a new circle")
   box = tab.bounding_box("Erase it")
@@ -166,12 +166,12 @@ fn approach_on_phone(shift: Shift) -> BrowserTab {
   tab = open_game_after(10)
   tab.resize(if shift == :next_window { 375 } else { 300 }, 700)
   match shift {
-    :next_window => plant_at(tab, [15])
-    :lift => plant_at(tab, [1])
+    :next_window => plant(tab, [16])
+    :lift => plant(tab, [2])
     :win => tab.press("h")
   }
 
-  if shift == :win { wait_for_notch(tab, 15) } else { wait(1s) }
+  if shift == :win { wait_for_notch(tab, 16) } else { wait(1s) }
   tab
 }
 
@@ -201,7 +201,7 @@ test "after a tap on anything, Space works the main button, wherever the focus h
   tab = open_game_after(3)
   tab.set_reduced_motion(true)
   if screen == "link" { tab.visit(hexagon_link()) } else { tab.click(screen) }
-  plant_at(tab, [1])
+  plant(tab, [2])
   if screen == "Studio" { tab.click("Glaze") }
   (address, saves) = (tab.address(), all_saved(tab))
   for box in tab.bounding_boxes(css("button:enabled, .wheel")) {

@@ -1,6 +1,6 @@
 import test_tabs { css }
 import ./playing {
-  Silence, choose_tile, half_done_tiles, open_game, open_game_after, plant_at, status_of, text_of,
+  Silence, choose_tile, half_done_tiles, open_game, open_game_after, plant, status_of, text_of,
   totals,
 }
 import ./speaker { Speaker }
@@ -14,7 +14,7 @@ const sketchbook_key = "thirty-one-slices.sketchbook"
 test "a miss in a replay leaves the level's window and stars" {
   tab = open_game_after(3)
   choose_tile(tab, "Honeycomb")
-  plant_at(tab, [9])
+  plant(tab, [10])
   expect status_of(tab) == "That's 1 too many. More lines have to meet."
   for _ in 0..2 {
     expect totals(tab) == "3 of 31 windows, 9 of 93 stars"
@@ -26,7 +26,7 @@ test "a miss in a replay leaves the level's window and stars" {
 test "a missed commission isn't finished" {
   tab = open_game()
   tab.click("Endless")
-  plant_at(tab, [1, 8])
+  plant(tab, [2, 9])
   expect text_of(tab, "#pieces") == "31"
   tab.reload()
   tab.click("Endless")
@@ -50,7 +50,7 @@ test "a window with nine stars is lost, and the rest of the progress isn't" {
   expect text_of(tab, "h2") == "Commission 5"
   expect totals(tab) == "2 of 31 windows, 5 of 93 stars"
   tab.click("Play")
-  plant_at(tab, [6])
+  plant(tab, [7])
   tab.reload()
   expect totals(tab) == "3 of 31 windows, 8 of 93 stars"
 }

@@ -4,7 +4,7 @@ import test_tabs { BrowserTab, css, open_tab, wait }
 import ./drawing/geometry { polar }
 import ./making { copy_link, make }
 import ./playing {
-  Silence, choose_tile, hexagon_link, open_game, open_game_after, open_link, plant_numbered,
+  Silence, choose_tile, from_one, hexagon_link, open_game, open_game_after, open_link, plant,
   round_in, text_of, wait_for_notch,
 }
 import ./rules/levels { levels }
@@ -22,10 +22,10 @@ test "two clicks on the circle of a small window each plant, and it doesn't move
   set_time_limit(2m)
   tab = open_game()
   tab.resize(640, 480)
-  plant_numbered(tab, [1, 2, 3])
+  plant(tab, [1, 2, 3])
   circle = tab.bounding_box(css(".wheel"))
   tab.point_at(css(".page"), 220.0, 340.0)
-  for notch in [4, 7] {
+  for notch in [5, 8] {
     wait_for_notch(tab, notch)
     click_in_place(tab)
     expect tab.bounding_box(css(".wheel")) == circle
@@ -46,7 +46,7 @@ test "a circle that's been scrolled to stays put for a click, and for Space afte
   tab.point_at(css(".wheel"), 0.0, 0.0)
   click_in_place(tab)
   expect tab.count(css(".peg")) == 1 and tab.bounding_box(css(".wheel")) == circle
-  plant_numbered(tab, [6])
+  plant(tab, [6])
   expect tab.count(css(".peg")) == 2 and tab.bounding_box(css(".wheel")) == circle
 }
 
@@ -68,7 +68,7 @@ type Pointer = mouse | finger
 // By hand, this plants at the notch. A step that named the circle would first scroll to all of it.
 fn press_circle(tab: BrowserTab, notch: Int, pointer: Pointer) {
   (circle, page) = (tab.bounding_box(css(".wheel")), tab.bounding_box(css(".page")))
-  at = polar(F64(notch) / F64(tab.count(css(".notch"))), circle.width / 5.0)
+  at = polar(F64(notch - 1) / F64(tab.count(css(".notch"))), circle.width / 5.0)
   x = circle.x + circle.width / 2.0 + at.x - page.x
   y = circle.y + circle.height / 2.0 + at.y - page.y
   if pointer == :mouse {
@@ -96,7 +96,8 @@ test "no press on the circle moves it, in any window, however far that's scrolle
   }
 
   tab.resize(width, height)
-  for notch in if is_studio { rng.sample(Rim.thirty.all_notches(), 12) } else { level.missing } {
+  notches = if is_studio { rng.sample(Rim.thirty.all_notches(), 12) } else { copy level.missing }
+  for notch in from_one(notches) {
     // The circle's middle goes near the top of the window or the bottom, if the page goes that far.
     box = tab.bounding_box(css(".wheel"))
     middle = if rng.below(4) == 0 { F64(height) - box.height / 4.0 } else { box.height / 4.0 }
@@ -117,7 +118,7 @@ test "the figures don't push the circle down as they grow" {
   tab.click("By hand")
   tab.resize(each(280, 300, 320), 700)
   circle = tab.bounding_box(css(".wheel"))
-  for notch in levels[30].missing { press_circle(tab, notch, :finger) }
+  for notch in from_one(levels[30].missing) { press_circle(tab, notch, :finger) }
   expect text_of(tab, "#lost") == "106 goal 106" and tab.bounding_box(css(".wheel")) == circle
 }
 
@@ -162,10 +163,10 @@ test "every way into a screen shows it from its top, by mouse, finger or key" {
   tab = open_tab(hexagon_link())
   tab.resize(width, height)
   for (button, title) in tour {
-    if button == "To the Gallery" { plant_numbered(tab, [3, 9]) }
+    if button == "To the Gallery" { plant(tab, [3, 9]) }
     if button == "Make a puzzle" {
       tab.focus("Plant a peg")
-      plant_numbered(tab, [1, 2, 3, 4, 5, 6])
+      plant(tab, [1, 2, 3, 4, 5, 6])
     }
 
     wait(1s)

@@ -1,8 +1,8 @@
 // The gallery's shelf of shared puzzles.
 import test_tabs { BrowserTab, css, wait }
 import ./playing {
-  Silence, all_saved, choose_tile, go_on, hexagon_link, link_to, open_game_after, open_link,
-  plant_numbered, round_in, shelf_in, text_of, totals,
+  Silence, all_saved, choose_tile, go_on, hexagon_link, link_to, open_game_after, open_link, plant,
+  round_in, shelf_in, text_of, totals,
 }
 import ./speaker { Speaker }
 
@@ -12,7 +12,7 @@ const shelf_key = "thirty-one-slices.shelf"
 
 fn half_done_hexagon() -> BrowserTab {
   tab = open_link(hexagon_link())
-  plant_numbered(tab, [4])
+  plant(tab, [4])
   tab.click("Hint")
   tab
 }
@@ -29,7 +29,7 @@ test "a tile shows only the given pegs until a win, and then the newest window a
   for is_replay in [false, true] {
     choose_tile(tab, "Hexagon")
     if is_replay { tab.press("h") }
-    plant_numbered(tab, if is_replay { [3, 9] } else { [4, 10] })
+    plant(tab, if is_replay { [3, 9] } else { [4, 10] })
     go_on(tab)
     expect tab.count(css(".shelf .pane")) == 30 and tab.count(css(".emblem .pane")) == 0
     expect tab.name_of(css(".shelf .stars")) == "3 of 3 stars"
@@ -85,10 +85,10 @@ test "Remove asks first, and then forgets the puzzle and its round" {
 test "a damaged entry costs no other puzzle and no level, even after later saves" {
   tab = open_game_after(2)
   tab.visit(link_to("First", [1, 4, 7, 10], [2, 8]))
-  plant_numbered(tab, [3, 9])
+  plant(tab, [3, 9])
   tab.visit(link_to("Second", [1, 5, 7, 11], [4, 10]))
   tab.visit(hexagon_link())
-  plant_numbered(tab, [4])
+  plant(tab, [4])
   [first, _, last] = (tab.stored(:local, shelf_key) else "").lines() else panic("not three lines")
   damaged = each("null", `{"puzzle":"1Wz`, `{"puzzle":7}`, "[".repeat(200) + "]".repeat(200))
   tab.store(:local, shelf_key, "{first}\n{damaged}\n{last}")
@@ -127,7 +127,7 @@ test "what was saved before there were shared puzzles is all kept, with an empty
 
 test "two tabs share a round, and one that's showing a removed puzzle starts it afresh" {
   (first, second) = (open_link(hexagon_link()), open_link(hexagon_link(title: "Later")))
-  plant_numbered(first, [4])
+  plant(first, [4])
   second.click("Hint")
   expect round_in(first) == "Hexagon: 1, 4, 5, 7, 11. Rings: 10. 1 of 3 stars"
   expect shelf_in(second) == ["Later 30 pieces Half done"]
@@ -135,7 +135,7 @@ test "two tabs share a round, and one that's showing a removed puzzle starts it 
   second.click("Remove it")
   wait(1s)
   expect round_in(first) == "Hexagon: 1, 5, 7, 11. 3 of 3 stars" and shelf_in(second).is_empty()
-  plant_numbered(first, [2])
+  plant(first, [2])
   expect shelf_in(second) == ["Hexagon 30 pieces Half done"]
 }
 
@@ -143,6 +143,6 @@ test "a tab that hasn't heard of another's puzzle leaves it on the shelf" {
   tab = open_link(hexagon_link())
   other = `{"puzzle":"@"}`.replace("@", link_to("Other", [1, 5, 7, 11], [4, 10])[2..])
   tab.store(:local, shelf_key, "{other}\n{tab.stored(:local, shelf_key) else ""}", is_heard: false)
-  plant_numbered(tab, [4])
+  plant(tab, [4])
   expect shelf_in(tab) == ["Other 30 pieces", "Hexagon 30 pieces Half done"]
 }

@@ -2,7 +2,7 @@
 import test_tabs { BrowserTab, css }
 import ./making { copy_link, make }
 import ./playing {
-  Silence, all_saved, open_game, open_link, plant_numbered, round_in, shelf_in, status_of, text_of,
+  Silence, all_saved, open_game, open_link, plant, round_in, shelf_in, status_of, text_of,
 }
 import ./speaker { Speaker }
 
@@ -107,11 +107,11 @@ test "a friend is asked for the chosen total, which the maker's own window misse
   friend = open_link(freehand_link("96"), browser: "friend")
   expect round_in(friend) == "Untitled: 1, 5, 9, 13, 14, 22. 3 of 3 stars"
   expect text_of(friend, "#wanted") == "96" and status_of(friend) == "2 pegs left to plant."
-  plant_numbered(friend, [2, 18])
+  plant(friend, [2, 18])
   expect text_of(friend, "#pieces") == "99"
   expect status_of(friend) == "That's 3 too many. More lines have to meet."
   friend.click("Start over")
-  plant_numbered(friend, [12, 4])
+  plant(friend, [12, 4])
   expect status_of(friend) == "Exactly 96. The window is finished!"
   expect shelf_in(friend) == ["Untitled 96 pieces"]
   expect friend.name_of(css(".shelf .stars")) == "2 of 3 stars"
@@ -126,14 +126,14 @@ test "hints are for the first answer clockwise, and any other answer wins too" {
   }
 
   fresh = open_link(link, browser: "fresh")
-  plant_numbered(fresh, [6, 12])
+  plant(fresh, [6, 12])
   expect status_of(fresh) == "Exactly 97. The window is finished!"
   expect fresh.name_of(css(".stars")) == "3 of 3 stars"
 }
 
 test "another total is another puzzle, with its own tile and round" {
   friend = open_link(link_for_99, browser: "friend")
-  plant_numbered(friend, [3])
+  plant(friend, [3])
   friend.visit(freehand_link("96"))
   expect round_in(friend) == "Untitled: 1, 5, 9, 13, 14, 22. 3 of 3 stars"
   for _ in 0..2 {
@@ -159,10 +159,10 @@ test "a total can be more than the window's" {
   tab.type(field, "31")
   expect odds_in(tab) == "24 of 28"
   friend = open_link(copy_link(tab), browser: "friend")
-  plant_numbered(friend, [3, 9])
+  plant(friend, [3, 9])
   expect status_of(friend) == "That's 1 too few. Fewer lines have to meet."
   friend.click("Start over")
-  plant_numbered(friend, [2, 4])
+  plant(friend, [2, 4])
   expect status_of(friend) == "Exactly 31. The window is finished!"
 }
 
@@ -174,7 +174,7 @@ test "twelve pegs on the largest rim can ask for a total that has one answer" {
   tab.type(field, "537")
   expect odds_in(tab) == "1 of 1,330"
   friend = open_link(copy_link(tab), browser: "friend")
-  plant_numbered(friend, [5, 8, 18])
+  plant(friend, [5, 8, 18])
   expect status_of(friend) == "Exactly 537. The window is finished!"
 }
 

@@ -2,7 +2,7 @@
 import random
 import test_tabs { BrowserTab, css }
 import ./making { copy_link }
-import ./playing { Silence, open_game, plant_numbered, text_of }
+import ./playing { Silence, open_game, plant, text_of }
 import ./rules/rim { Rim }
 import ./speaker { Speaker }
 
@@ -31,14 +31,14 @@ fn form_in(tab: BrowserTab) -> List<Text> {
 test "a puzzle waits while one is made on another rim, until its own circle changes or a reload" {
   tab = open_game()
   open_rim(tab, 24)
-  plant_numbered(tab, [1, 2, 5, 9, 13, 14, 18, 22])
+  plant(tab, [1, 2, 5, 9, 13, 14, 18, 22])
   for button in ["Make a puzzle", "Hide peg 2", "Hide peg 18"] { tab.click(button) }
   tab.type("Pieces wanted", "97")
   tab.type("Title", "Rose")
   tab.type("Clue", "Think thirds")
   rose = copy_link(tab)
   open_rim(tab, 12)
-  plant_numbered(tab, [1, 3, 5, 7, 9, 11])
+  plant(tab, [1, 3, 5, 7, 9, 11])
   tab.click("Make a puzzle")
   expect form_in(tab) == ["", "30", "", ""]
   for button in ["Hide peg 3", "Hide peg 9"] { tab.click(button) }
@@ -54,7 +54,7 @@ test "a puzzle waits while one is made on another rim, until its own circle chan
   }
 
   open_rim(tab, 12)
-  plant_numbered(tab, [2])
+  plant(tab, [2])
   pieces = text_of(tab, "#pieces")
   tab.click("Make a puzzle")
   expect form_in(tab) == ["", pieces, "", ""]
@@ -75,7 +75,7 @@ test "each rim's maker is as it was left, whatever is done on the others" {
   tab.click("Fast")
   for rim in Rim.all {
     open_rim(tab, rim.notches)
-    plant_numbered(tab, [1, 3, 5, 7, 9, 11])
+    plant(tab, [1, 3, 5, 7, 9, 11])
   }
 
   var left = Map<Rim, List<Text>>()
@@ -83,7 +83,7 @@ test "each rim's maker is as it was left, whatever is done on the others" {
     (rim, step) = (Rim.all[rng.below(Rim.all.size)], Step.all[rng.below(Step.all.size)])
     open_rim(tab, rim.notches)
     if step == :change_circle {
-      if tab.count(css(".peg")) > 6 { tab.click("Lift") } else { plant_numbered(tab, [2]) }
+      if tab.count(css(".peg")) > 6 { tab.click("Lift") } else { plant(tab, [2]) }
       _ = left.swap_remove(rim)
     }
 

@@ -1,7 +1,7 @@
 import test_tabs { css, wait }
 import ../playing {
-  Silence, go_on, marker_notch, number, open_game, open_game_after, plant_at, plant_numbered,
-  round_in, text_of, wait_for_notch,
+  Silence, go_on, marker_notch, number, open_game, open_game_after, plant, round_in, text_of,
+  wait_for_notch,
 }
 import ../speaker { Speaker }
 
@@ -10,13 +10,13 @@ with test_tabs, Speaker = Silence {}
 test "the marker steps round the rim, and can be turned back" {
   tab = open_game()
   wait(1100ms)
-  expect marker_notch(tab) == 3
+  expect marker_notch(tab) == 4
   tab.press("left")
   wait(1440ms)
-  expect marker_notch(tab) == 11
+  expect marker_notch(tab) == 12
   tab.click("Clockwise")
   wait(360ms)
-  expect marker_notch(tab) == 0
+  expect marker_notch(tab) == 1
 }
 
 test "the button plants as it goes down, and not again as it comes up" {
@@ -37,27 +37,27 @@ test "Space still plants after another button has been clicked" {
   tab = open_game()
   tab.click("Gallery")
   tab.click("Play")
-  plant_at(tab, [1, 2])
+  plant(tab, [2, 3])
   tab.click("Lift")
-  plant_at(tab, [5])
+  plant(tab, [6])
   tab.click("How to play")
   tab.click("Let's play")
-  plant_at(tab, [7])
+  plant(tab, [8])
   expect tab.name_of(css(".wheel")) == "A circle of 12 notches. Pegs: 2, 6, 8."
 }
 
 test "Space presses a button that has been reached with the keyboard" {
   tab = open_game()
-  plant_at(tab, [1])
-  wait_for_notch(tab, 3)
+  plant(tab, [2])
+  wait_for_notch(tab, 4)
   tab.press_in("Lift", "space")
   expect tab.count(css(".peg")) == 0 and tab.is_focused("Plant a peg")
 }
 
 test "a double press on the last peg doesn't skip the finished window" {
   tab = open_game()
-  plant_at(tab, [0, 1, 2, 3])
-  wait_for_notch(tab, 4)
+  plant(tab, [1, 2, 3, 4])
+  wait_for_notch(tab, 5)
   tab.click(css(".wheel"))
   tab.press("space")
   expect text_of(tab, "h2") == "Doubling"
@@ -66,7 +66,7 @@ test "a double press on the last peg doesn't skip the finished window" {
 }
 
 test "each pace has its own speed, and the choice is kept" {
-  (pace, notch) = each(("By hand", 0), ("Slow", 3), ("Brisk", 5), ("Fast", 10))
+  (pace, notch) = each(("By hand", 1), ("Slow", 4), ("Brisk", 6), ("Fast", 11))
   tab = open_game()
   tab.click(pace)
   tab.reload()
@@ -81,17 +81,17 @@ test "by hand, the arrows step the marker, and only they repeat when held" {
   tab.key_down("left")
   tab.key_repeat("left")
   tab.key_repeat("space")
-  expect marker_notch(tab) == 10
+  expect marker_notch(tab) == 11
   expect tab.name_of(css(".wheel")) == "A circle of 12 notches. Pegs: 1."
 }
 
 test "a double press to go on doesn't plant a peg, but a quick lift and press does" {
   tab = open_game()
-  plant_at(tab, [0, 1, 2, 3, 4])
+  plant(tab, [1, 2, 3, 4, 5])
   wait(1s)
   tab.double_click("Next window")
   expect text_of(tab, "h2") == "The Surprise" and tab.count(css(".peg")) == 5
-  plant_at(tab, [1])
+  plant(tab, [2])
   tab.press("backspace")
   tab.press("space")
   expect tab.count(css(".peg")) == 6
@@ -109,7 +109,7 @@ test "holding Enter on the button plants just one peg" {
 test "on a phone, a tap on Next window doesn't also take a hint, and a later tap on Hint does" {
   tab = open_game_after(10)
   tab.resize(375, 667)
-  plant_at(tab, [15])
+  plant(tab, [16])
   wait(1s)
   tab.finger_down("Next window", 40.0, 48.0)
   tab.finger_up()
@@ -122,23 +122,23 @@ test "on a phone, a tap on Next window doesn't also take a hint, and a later tap
 test "after a tap on Lift, Space plants" {
   tab = open_game()
   tab.click(each("Play", "Studio"))
-  plant_numbered(tab, [1, 2, 3])
+  plant(tab, [1, 2, 3])
   tab.tap("Lift")
-  plant_numbered(tab, [6])
+  plant(tab, [6])
   expect tab.name_of(css(".wheel")).ends_with("Pegs: 1, 2, 6.")
 }
 
 test "after a tap on Hint, Space plants and takes no second hint" {
   tab = open_game_after(3)
   tab.tap("Hint")
-  plant_numbered(tab, [2])
+  plant(tab, [2])
   expect round_in(tab) == "Spokes: 1, 2, 4, 7, 10. 1 of 3 stars"
 }
 
 test "Space goes on pressing a button that has been tabbed to" {
   tab = open_game()
   tab.click("Studio")
-  plant_numbered(tab, [1, 2, 3])
+  plant(tab, [1, 2, 3])
   for key in ["tab", "tab", "space", "space"] { tab.press(key) }
   expect tab.name_of(css(".wheel")) == "A circle of 24 notches. Pegs: 1."
 }

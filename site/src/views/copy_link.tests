@@ -1,12 +1,12 @@
 import test_tabs { css }
-import ../playing { Silence, hexagon_link, open_link, plant_numbered, round_in, shelf_in }
+import ../playing { Silence, hexagon_link, open_link, plant, round_in, shelf_in }
 import ../speaker { Speaker }
 
 with test_tabs, Speaker = Silence {}
 
 test "a round copies its link without a chat app's parameter, before a win and after it" {
   tab = open_link(hexagon_link().replace("#", "?fbclid=abc#"))
-  if each(true, false) { plant_numbered(tab, [4, 10]) }
+  if each(true, false) { plant(tab, [4, 10]) }
   tab.click("Copy link")
   link = tab.value("Link")
   expect tab.copied() == link and tab.is_visible("Copied. Send it to a friend.")
@@ -22,7 +22,7 @@ test "copying a link gives the tile its words" {
 test "the link that's shown can be selected, and keys in it make no move" {
   set_time_limit(2m)
   tab = open_link(hexagon_link())
-  plant_numbered(tab, [4])
+  plant(tab, [4])
   tab.click("Copy link")
   tab.click("Link")
   for key in ["backspace", "h", "space"] { tab.press(key) }

@@ -1,6 +1,6 @@
 import test_tabs { BrowserTab, css, wait }
 import ../playing {
-  Silence, choose_tile, go_on, half_done_tiles, marker_notch, open_game, open_game_after, plant_at,
+  Silence, choose_tile, go_on, half_done_tiles, marker_notch, open_game, open_game_after, plant,
   text_of,
 }
 import ../speaker { Speaker }
@@ -10,7 +10,7 @@ with test_tabs, Speaker = Silence {}
 test "the gallery shows the player's own windows, and adds up their stars" {
   tab = open_game_after(3)
   tab.click("Hint")
-  plant_at(tab, [2, 8])
+  plant(tab, [3, 9])
   tab.click("Gallery")
   expect text_of(tab, "h2") == "4 of 31 windows" and text_of(tab, "#star-total") == "10 of 93 stars"
   expect tab.count(css(".emblem .pane")) == 4
@@ -28,13 +28,13 @@ test "the last window lights the last of the emblem's slices" {
 
 test "a visit to the gallery leaves the round as it was" {
   tab = open_game()
-  plant_at(tab, [2])
+  plant(tab, [3])
   tab.click("Gallery")
   expect text_of(tab, "h2") == "0 of 31 windows"
   tab.press("backspace")
   wait(2s)
   tab.click("Play")
-  expect marker_notch(tab) == 2 and tab.count(css(".peg")) == 1
+  expect marker_notch(tab) == 3 and tab.count(css(".peg")) == 1
 }
 
 test "any level can be chosen, and the last leads back to the first that's unfinished" {
@@ -42,7 +42,7 @@ test "any level can be chosen, and the last leads back to the first that's unfin
   tab.click("Gallery")
   tab.click(css(".chapter-west_front .tile"))
   expect text_of(tab, "#wanted") == "456" and tab.is_focused("Plant a peg")
-  plant_at(tab, [2, 4, 8, 10, 14, 16, 20, 22])
+  plant(tab, [3, 5, 9, 11, 15, 17, 21, 23])
   expect tab.count(css(".pane")) == 456 and text_of(tab, "#lost") == "106 goal 106"
   go_on(tab)
   expect text_of(tab, "h2") == "The Surprise"
@@ -52,8 +52,8 @@ test "two tabs keep each other's windows" {
   (first, second) = (open_game_after(1), open_game())
   second.click("Gallery")
   second.click(css(".chapter-porch .tile:nth-child(3)"))
-  plant_at(second, [10])
-  plant_at(first, [6])
+  plant(second, [11])
+  plant(first, [7])
   for tab in [first, second] {
     tab.click("Gallery")
     expect text_of(tab, "h2") == "3 of 31 windows"
@@ -64,7 +64,7 @@ test "playing a level again can win back its stars, and never loses them" {
   tab = open_game_after(2)
   for (takes_hint, total) in [(true, 7), (false, 9), (true, 9)] {
     if takes_hint { tab.press("h") }
-    plant_at(tab, [10])
+    plant(tab, [11])
     tab.click("Gallery")
     expect text_of(tab, "#star-total") == "{total} of 93 stars"
     tab.click("Play")
@@ -79,10 +79,10 @@ fn leading(tab: BrowserTab, tile: Int) -> Text {
 
 test "a tile has the player's pegs if it's finished, and doesn't give the answer away if it isn't" {
   tab = open_game_after(3)
-  plant_at(tab, [2, 8])
+  plant(tab, [3, 9])
   tab.click("Gallery")
 
-  // The player used notch 2, where the level's own answer has notch 1.
+  // The player used notch 3, where the level's own answer has notch 2.
   expect leading(tab, 4).contains("86.603 -50.000")
     and not leading(tab, 4).contains("50.000 -86.603")
 
@@ -103,9 +103,9 @@ test "a tile says that its level is half done from the first move until the win"
   choose_tile(tab, "Honeycomb")
   match each("miss", "lift", "hint") {
     "hint" => tab.press("h")
-    "miss" => plant_at(tab, [9])
+    "miss" => plant(tab, [10])
     else => {
-      plant_at(tab, [9])
+      plant(tab, [10])
       tab.press("backspace")
     }
   }
@@ -117,6 +117,6 @@ test "a tile says that its level is half done from the first move until the win"
   expect tab.name_of(css(".chapter-porch .tile:nth-child(3) .stars")) == "3 of 3 stars"
   tab.click("Play")
   tab.press("backspace")
-  plant_at(tab, [10])
+  plant(tab, [11])
   expect half_done_tiles(tab).is_empty()
 }

@@ -1,9 +1,7 @@
 import json
 import random
 import test_tabs { BrowserTab, css, wait }
-import ../playing {
-  Silence, go_on, marker_notch, open_game, plant_at, plant_numbered, status_of, text_of,
-}
+import ../playing { Silence, from_one, go_on, marker_notch, open_game, plant, status_of, text_of }
 import ../rules/sketch { Sketch, Sketchbook }
 import ../speaker { Speaker }
 
@@ -13,7 +11,7 @@ test "the studio counts any pegs, and glazes them on request" {
   tab = open_game()
   tab.click("Studio")
   expect tab.is_disabled("Lift")
-  plant_at(tab, [0, 3, 6, 9, 12, 15, 18, 21])
+  plant(tab, [1, 4, 7, 10, 13, 16, 19, 22])
   expect tab.texts(css(".figures dd")) == ["99", "88", "11"]
   expect tab.texts(css(".cost")) == ["−3"] and tab.count(css(".jewel")) == 9
   expect status_of(tab) == "There's room for 4 more pegs."
@@ -30,7 +28,7 @@ test "a twelfth peg glazes the studio's circle, and a lift opens it again" {
   tab = open_game()
   tab.click("Studio")
   tab.click("12 notches")
-  plant_at(tab, List.filled_by(12, notch => notch))
+  plant(tab, from_one(Rim.twelve.all_notches()))
   expect tab.count(css(".pane")) == 456 and tab.is_disabled("Glaze")
   tab.click("Lift")
   expect status_of(tab) == "There's room for 1 more peg."
@@ -45,7 +43,7 @@ test "a twelfth peg glazes the studio's circle, and a lift opens it again" {
 test "a studio window outlasts a reload, a look at another rim, and a press too many" {
   tab = open_game()
   tab.click("Studio")
-  plant_at(tab, [0, 3, 6, 9, 12, 15])
+  plant(tab, [1, 4, 7, 10, 13, 16])
   tab.click("Glaze")
   match each("reload", "rim", "press") {
     "reload" => tab.reload()
@@ -103,7 +101,7 @@ test "each rim keeps its pegs until they're lifted, whatever else is done" {
 
     tab.click("Studio")
     wait(1s)
-    pegs = circle.notches.sorted().map(notch => "{notch + 1}").join(", ")
+    pegs = circle.notches.sorted().map(notch => "{notch}").join(", ")
     expect tab.name_of(css(".wheel"))
       == "A circle of {rim.notches} notches. Pegs: {if pegs.is_empty() { "none" } else { pegs }}."
     expect (tab.count(css(".pane")) > 0) == circle.is_glazed
@@ -113,12 +111,12 @@ test "each rim keeps its pegs until they're lifted, whatever else is done" {
 test "two tabs plant in one circle, and each keeps to its own rim" {
   (first, second) = (open_game(), open_game())
   for tab in [first, second] { tab.click("Studio") }
-  plant_at(first, [1])
-  plant_at(second, [2, 1])
+  plant(first, [2])
+  plant(second, [3, 2])
   expect status_of(second) == "That notch already has a peg."
   second.click("12 notches")
-  plant_at(second, [5])
-  plant_at(first, [20])
+  plant(second, [6])
+  plant(first, [21])
   expect first.name_of(css(".wheel")) == "A circle of 24 notches. Pegs: 2, 3, 21."
   expect second.name_of(css(".wheel")) == "A circle of 12 notches. Pegs: 6."
 }
@@ -168,7 +166,7 @@ const changed = "The circle has changed, so nothing was erased."
 fn ask_to_erase() -> (BrowserTab, BrowserTab) {
   (first, second) = (open_game(), open_game())
   for tab in [first, second] { tab.click("Studio") }
-  plant_numbered(first, [1, 2, 3])
+  plant(first, [1, 2, 3])
   first.click("Glaze")
   go_on(first)
   (first, second)
@@ -179,7 +177,7 @@ test "a yes doesn't erase pegs that another tab has planted since the question" 
   go_on(second)
   second.click("Erase it")
   wait(300ms)
-  plant_numbered(second, [1, 5, 9, 13, 17, 21])
+  plant(second, [1, 5, 9, 13, 17, 21])
   first.click("Erase it")
   expect status_of(first) == changed
   for tab in [first, second, first, second] {
@@ -193,7 +191,7 @@ test "a yes doesn't erase pegs that another tab has planted since the question" 
 test "a yes still erases its window if another tab has only planted on another rim" {
   (first, second) = ask_to_erase()
   second.click("12 notches")
-  plant_numbered(second, [4])
+  plant(second, [4])
   first.click("Erase it")
   expect first.name_of(css(".wheel")) == "A circle of 24 notches. Pegs: none."
   expect status_of(first) == "There's room for 12 more pegs."

@@ -1,6 +1,6 @@
 import test_tabs { css }
 import ../playing {
-  Silence, go_on, live_texts, number, open_game, open_game_after, open_second_level, plant_at,
+  Silence, go_on, live_texts, number, open_game, open_game_after, open_second_level, plant,
   status_of, text_of, wait_for_notch,
 }
 import ../speaker { Speaker }
@@ -9,9 +9,9 @@ with test_tabs, Speaker = Silence {}
 
 test "pegs and lines are drawn where the marker was" {
   tab = open_game()
-  plant_at(tab, [3])
+  plant(tab, [4])
   expect ["cx", "cy"].map(name => number(tab, ".peg", name)) == [100, 0]
-  wait_for_notch(tab, 7)
+  wait_for_notch(tab, 8)
   expect ["x1", "y1", "x2", "y2"].map(name => number(tab, ".preview", name)) == [-50, 87, 100, 0]
   tab.press("space")
   expect ["x1", "y1", "x2", "y2"].map(name => number(tab, ".line", name)) == [100, 0, -50, 87]
@@ -19,10 +19,10 @@ test "pegs and lines are drawn where the marker was" {
 
 test "only a finished circle is colored, and it has a pane for each piece" {
   tab = open_second_level()
-  plant_at(tab, [1])
+  plant(tab, [2])
   expect tab.count(css(".pane")) == 0
   go_on(tab)
-  plant_at(tab, [6])
+  plant(tab, [7])
   expect tab.count(css(".pane")) == 31
 }
 
@@ -31,8 +31,8 @@ test "a meeting is marked where it is, and its lost piece is accounted for" {
   expect tab.texts(css(".tray li")) == ["1", "2", "4", "8", "16", "?"]
   expect text_of(tab, "#lost") == "0 goal 0" and tab.count(css(".jewel")) == 0
 
-  // The lines 0-4, 2-7 and 3-10 then meet at (50, 50√3 - 100).
-  plant_at(tab, [3])
+  // The lines 1-5, 3-8 and 4-11 then meet at (50, 50√3 - 100).
+  plant(tab, [4])
   expect tab.texts(css(".tray li")) == ["1", "2", "4", "8", "16", "30"]
   expect text_of(tab, "#lost") == "1 goal 0" and text_of(tab, ".cost") == "−1"
   expect ["cx", "cy"].map(name => number(tab, ".jewel", name)) == [50, -13]
@@ -41,7 +41,7 @@ test "a meeting is marked where it is, and its lost piece is accounted for" {
 test "a near miss isn't a meeting, and is magnified" {
   tab = open_game_after(23)
   expect not tab.is_visible(css(".loupe"))
-  plant_at(tab, [24])
+  plant(tab, [25])
   expect text_of(tab, "#pieces") == "31" and tab.count(css(".jewel")) == 0
   expect tab.is_visible(css(".loupe")) and tab.count(css(".near-miss")) == 1
 
@@ -52,7 +52,7 @@ test "a near miss isn't a meeting, and is magnified" {
     view_box.split(' ').list().filter_map(part => part.to_float()) else panic("bad viewBox")
   expect [(x + width / 2.0).round(), (y + height / 2.0).round()] == [-27.0, -53.0] and width < 2.0
   go_on(tab)
-  plant_at(tab, [15])
+  plant(tab, [16])
   expect status_of(tab) == "Exactly 30. The window is finished!"
 }
 
@@ -67,7 +67,7 @@ test "a tap chooses its own notch by hand, and otherwise plants at the marker" {
 
 test "given pegs are told apart from the player's own" {
   tab = open_second_level()
-  plant_at(tab, [6])
+  plant(tab, [7])
   expect tab.count(css(".peg.given")) == 5 and tab.count(css(".tray .given")) == 5
   expect number(tab, ".peg:not(.given)", "cy") == 100
 }
@@ -80,13 +80,13 @@ test "a hint's notch is announced, and the circle names each ring that has no pe
   }
 
   expect tab.name_of(css(".wheel")) == "A circle of 12 notches. Pegs: 1, 4, 7, 10. Rings: 2, 8."
-  plant_at(tab, [1])
+  plant(tab, [2])
   expect tab.name_of(css(".wheel")) == "A circle of 12 notches. Pegs: 1, 2, 4, 7, 10. Rings: 8."
 }
 
 test "a window that's won with another answer has no ring to describe" {
   tab = open_game_after(3)
   tab.click("Hint")
-  plant_at(tab, [2, 8])
+  plant(tab, [3, 9])
   expect tab.name_of(css(".wheel")) == "A circle of 12 notches. Pegs: 1, 3, 4, 7, 9, 10."
 }

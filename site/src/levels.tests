@@ -2,9 +2,11 @@ import json
 import random
 import test_tabs { css, wait }
 import ./playing {
-  Silence, announced_ring, go_on, marker_notch, number, open_game, open_game_after,
-  open_second_level, plant_at, status_of, text_of,
+  Silence, announced_ring, from_one, go_on, marker_notch, number, open_game, open_game_after,
+  open_second_level, plant, status_of, text_of,
 }
+import ./rules/commission { Commission }
+import ./rules/levels { levels }
 import ./rules/progress { Progress }
 import ./speaker { Speaker }
 
@@ -13,8 +15,8 @@ with test_tabs, Speaker = Silence {}
 test "five pegs double the count to 16, which wins the first level" {
   tab = open_game()
   expect text_of(tab, "#wanted") == "16" and status_of(tab) == "5 pegs left to plant."
-  for (notch, pieces, lines) in [(1, 1, 0), (3, 2, 1), (4, 4, 3), (8, 8, 6), (9, 16, 10)] {
-    plant_at(tab, [notch])
+  for (notch, pieces, lines) in [(2, 1, 0), (4, 2, 1), (5, 4, 3), (9, 8, 6), (10, 16, 10)] {
+    plant(tab, [notch])
     expect text_of(tab, "#pieces") == "{pieces}" and tab.count(css(".line")) == lines
   }
 
@@ -23,15 +25,15 @@ test "five pegs double the count to 16, which wins the first level" {
 
 test "a second press at one notch plants nothing, and says why" {
   tab = open_game()
-  plant_at(tab, [2, 2])
+  plant(tab, [3, 3])
   expect tab.count(css(".peg")) == 1 and status_of(tab) == "That notch already has a peg."
-  plant_at(tab, [3])
+  plant(tab, [4])
   expect status_of(tab) == "3 pegs left to plant."
 }
 
 test "a hint is explained even if the press before it was refused" {
   tab = open_game()
-  plant_at(tab, [2, 2])
+  plant(tab, [3, 3])
   tab.click("Hint")
   expect status_of(tab) == "A dashed ring marks a notch in one answer."
 }
@@ -48,10 +50,10 @@ test "after any move, the page says what it would have if no press had been refu
   )
 
   var statuses = List<Text>()
-  for (browser, notches) in [("steady", [5].list()), ("clumsy", [5, 5].list())] {
+  for (browser, notches) in [("steady", [6].list()), ("clumsy", [6, 6].list())] {
     tab = open_game(browser: browser)
     tab.click(place)
-    plant_at(tab, notches)
+    plant(tab, notches)
     expect (status_of(tab) == "That notch already has a peg.") == (browser == "clumsy")
     tab.click(button)
     statuses.push(status_of(tab))
@@ -63,21 +65,21 @@ test "after any move, the page says what it would have if no press had been refu
 test "a miss says how far off it is, and a lift gives another try" {
   tab = open_second_level()
   expect tab.is_disabled("Lift")
-  plant_at(tab, [1])
+  plant(tab, [2])
   expect status_of(tab) == "That's 1 too few. Fewer lines have to meet."
   go_on(tab)
   expect text_of(tab, "#pieces") == "16"
-  plant_at(tab, [6])
+  plant(tab, [7])
   expect status_of(tab) == "Exactly 31. The window is finished!" and not tab.is_visible("Lift")
   go_on(tab)
-  plant_at(tab, [11])
+  plant(tab, [12])
   expect status_of(tab) == "That's 1 too many. More lines have to meet."
 }
 
 test "a lift costs one star, and a hint costs two and rings a notch of the answer" {
   tab = open_game_after(2)
   expect tab.name_of(css(".stars")) == "3 of 3 stars"
-  plant_at(tab, [1])
+  plant(tab, [2])
   tab.press("backspace")
   expect tab.name_of(css(".stars")) == "2 of 3 stars"
   tab.click("Hint")
@@ -86,10 +88,10 @@ test "a lift costs one star, and a hint costs two and rings a notch of the answe
   expect status_of(tab) == "A dashed ring marks a notch in one answer."
 }
 
-// None of Pinwheel's four answers has a peg at 5.
+// None of Pinwheel's four answers has a peg at 6.
 test "a hint says so if a peg has to come out before its ring will help" {
   tab = open_game_after(7)
-  plant_at(tab, [5])
+  plant(tab, [6])
   tab.click("Hint")
   expect status_of(tab) == "The ring is for another answer. Lift a peg."
   tab.click("Lift")
@@ -102,9 +104,9 @@ test "a player who takes hints and does as they're told wins, and never misses" 
   var rng = random.new(each(0..6))
   (missing, rim) = (levels[index].missing, levels[index].chapter.rim)
   free = rim.all_notches().filter(notch => not levels[index].given.has(notch))
-  var own = rng.sample(free, 1 + rng.below(missing.size - 1)), rings = List<Int>()
+  var own = rng.sample(from_one(free), 1 + rng.below(missing.size - 1)), rings = List<Int>()
   tab = open_game_after(index)
-  plant_at(tab, own)
+  plant(tab, own)
   for _ in 0..4 * missing.size {
     status = status_of(tab)
     expect not status.starts_with("That's ")
@@ -113,7 +115,7 @@ test "a player who takes hints and does as they're told wins, and never misses" 
       tab.click("Lift")
       _ = own.pop()
     } else if rings.first_where(notch => not own.has(notch)) is some(ring) {
-      plant_at(tab, [ring])
+      plant(tab, [ring])
       own.push(ring)
     } else {
       tab.click("Hint")
@@ -127,10 +129,10 @@ test "a player who takes hints and does as they're told wins, and never misses" 
 test "a hinted round is saved with one star, even if a peg is lifted after the hint" {
   tab = open_game_after(2)
   tab.click("Hint")
-  plant_at(tab, [1])
+  plant(tab, [2])
   tab.press("backspace")
   expect tab.name_of(css(".stars")) == "1 of 3 stars" and tab.count(css(".hint")) == 1
-  plant_at(tab, [10])
+  plant(tab, [11])
   tab.click("Gallery")
   expect text_of(tab, "#star-total") == "7 of 93 stars"
 }
@@ -139,7 +141,7 @@ test "a reload carries on from the first window that isn't finished" {
   tab = open_second_level()
   tab.reload()
   expect text_of(tab, "h2") == "The Surprise" and text_of(tab, "#pieces") == "16"
-  plant_at(tab, [1])
+  plant(tab, [2])
   tab.reload()
   expect text_of(tab, "h2") == "The Surprise" and text_of(tab, "#pieces") == "30"
 }
@@ -156,14 +158,14 @@ test "a saved window that's ignored doesn't lend its stars to the next win" {
   tab.store(:local, "thirty-one-slices.progress", `{"wins":{"Doubling":{"notches":[0],"stars":3}}}`)
   tab.reload()
   tab.click("Hint")
-  plant_at(tab, [0, 1, 2, 3, 4])
+  plant(tab, [1, 2, 3, 4, 5])
   tab.click("Gallery")
   expect text_of(tab, "#star-total") == "1 of 93 stars"
 }
 
 test "the page says as soon as too many pieces are lost" {
   tab = open_game_after(26)
-  plant_at(tab, [2])
+  plant(tab, [3])
   expect status_of(tab) == "Too many lines meet already. Lift a peg."
 }
 
@@ -174,7 +176,7 @@ test "commissions follow one another, and a reload carries on from the next" {
     request = Commission(number).request
     expect text_of(tab, "h2") == "Commission {number}"
     expect text_of(tab, ".clue") == Commission(number).clue()
-    plant_at(tab, request.missing())
+    plant(tab, from_one(request.missing()))
     expect tab.count(css(".pane")) == request.pieces
       and text_of(tab, "#wanted") == "{request.pieces}"
     go_on(tab)
@@ -193,7 +195,7 @@ test "Commission 12 is the same puzzle for players who come to it in different w
   tab.reload()
   tab.click("Endless")
   if finished == 10 {
-    plant_at(tab, Commission(11).request.missing())
+    plant(tab, from_one(Commission(11).request.missing()))
     go_on(tab)
   }
 
@@ -206,11 +208,11 @@ test "a commission that's finished late doesn't take back what another tab has f
   (behind, ahead) = (open_game(), open_game())
   for tab in [behind, ahead] { tab.click("Endless") }
   for number in 1..=3 {
-    plant_at(ahead, Commission(number).request.missing())
+    plant(ahead, from_one(Commission(number).request.missing()))
     go_on(ahead)
   }
 
-  plant_at(behind, Commission(1).request.missing())
+  plant(behind, from_one(Commission(1).request.missing()))
   expect text_of(behind, "h2") == "Commission 1" and behind.is_visible("Next window")
   for tab in [behind, ahead] {
     tab.reload()
@@ -221,9 +223,9 @@ test "a commission that's finished late doesn't take back what another tab has f
 
 test "a level and a commission each keep their own pegs, and the marker fits the rim" {
   tab = open_game_after(23)
-  plant_at(tab, [20, 29])
+  plant(tab, [21, 30])
   tab.click("Endless")
-  expect tab.count(css(".notch")) == 12 and marker_notch(tab) == 0
+  expect tab.count(css(".notch")) == 12 and marker_notch(tab) == 1
   tab.click("Hint")
   tab.click("Play")
   expect tab.count(css(".peg")) == 6 and tab.count(css(".hint")) == 0
@@ -236,7 +238,7 @@ test "every level can be won on the page, shows as many panes as it asked for, a
   index = each(0..31)
   tab = open_game_after(index)
   wanted = text_of(tab, "#wanted")
-  plant_at(tab, levels[index].missing)
+  plant(tab, from_one(levels[index].missing))
   expect text_of(tab, "h2") == levels[index].name and "{tab.count(css(".pane"))}" == wanted
   progress = json.decode<Progress>(tab.stored(:local, "thirty-one-slices.progress") else "")
   expect progress.finished(levels[index])?.stars == 3
@@ -245,18 +247,18 @@ test "every level can be won on the page, shows as many panes as it asked for, a
 test "the game goes on when the browser has no room to save" {
   tab = open_game()
   tab.set_storage_full(true)
-  plant_at(tab, [0, 1, 2, 3, 4])
+  plant(tab, [1, 2, 3, 4, 5])
   go_on(tab)
   tab.click("By hand")
   wait(1s)
-  expect text_of(tab, "h2") == "The Surprise" and marker_notch(tab) == 0
+  expect text_of(tab, "h2") == "The Surprise" and marker_notch(tab) == 1
 }
 
 test "a tab that hasn't heard of another's saves doesn't undo them" {
   tab = open_game()
   elsewhere = `{"commissions":4,"wins":{"Honeycomb":{"notches":[0,2,4,6,8,10],"stars":2}}}`
   tab.store(:local, "thirty-one-slices.progress", elsewhere, is_heard: false)
-  plant_at(tab, [0, 1, 2, 3, 4])
+  plant(tab, [1, 2, 3, 4, 5])
   tab.reload()
   tab.click("Endless")
   expect text_of(tab, "h2") == "Commission 5"
@@ -267,10 +269,10 @@ test "a tab that hasn't heard of another's saves doesn't undo them" {
 test "a window that couldn't be saved is saved with the next, once there's room" {
   tab = open_game()
   tab.set_storage_full(true)
-  plant_at(tab, [0, 1, 2, 3, 4])
+  plant(tab, [1, 2, 3, 4, 5])
   tab.set_storage_full(false)
   go_on(tab)
-  plant_at(tab, [6])
+  plant(tab, [7])
   tab.reload()
   expect text_of(tab, "h2") == "Honeycomb"
 }
