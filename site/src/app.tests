@@ -1,5 +1,8 @@
 import test_tabs { css, open_tab, wait }
-import ./playing { Silence, marker_notch, open_game, open_game_after, plant }
+import ./page_tests/helpers/opening { Silence, open_game, open_game_after }
+import ./page_tests/helpers/playing { plant }
+import ./page_tests/helpers/reading { is_in_sight, marker_notch }
+import ./speaker { Speaker }
 
 with test_tabs, Speaker = Silence {}
 
@@ -36,8 +39,7 @@ test "on a phone, the request, the circle and the button all fit on the first sc
     tab.click(screen)
     expect not tab.overflows_horizontally(css("html"))
     for part in ["#pieces", ".wheel", ".score [role=status]", "#main-button"] {
-      box = tab.bounding_box(css(part))
-      expect box.y >= 0.0 and box.y + box.height <= 667.0
+      expect is_in_sight(tab, part, 667)
     }
   }
 
@@ -52,10 +54,7 @@ test "on a phone that's held sideways, the circle and the controls fit on the sc
   for screen in ["Play", "Endless", "Studio"] {
     tab.click(screen)
     expect not tab.overflows_horizontally(css("html"))
-    for part in [".wheel", "#main-button", ".aids"] {
-      box = tab.bounding_box(css(part))
-      expect box.y >= 0.0 and box.y + box.height <= 390.0
-    }
+    for part in [".wheel", "#main-button", ".aids"] { expect is_in_sight(tab, part, 390) }
   }
 }
 

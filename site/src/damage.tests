@@ -1,6 +1,9 @@
 // Whatever happens to one saved entry, the others have to stay.
 import test_tabs { BrowserTab, css }
-import ./playing { Silence, choose_tile, open_game, open_game_after, plant, text_of }
+import ./page_tests/helpers/opening { Silence, open_game, open_game_after }
+import ./page_tests/helpers/playing { choose_tile, open_rim, plant }
+import ./page_tests/helpers/reading { porch_tile, stars_on, text_of }
+import ./page_tests/helpers/saves { half_done_key, progress_key, sketchbook_key, store_commissions }
 import ./speaker { Speaker }
 
 with test_tabs, Speaker = Silence {}
@@ -19,12 +22,12 @@ table Entry        | number: Str | shape: Str {
 
 const records: List<(Text, Text)> = [
   (
-    "progress",
+    progress_key,
     `{"wins":{"Doubling":first_window,"Honeycomb":last_window},"commissions":finished_count}`,
   ),
-  ("sketchbook", `{"sketches":[["twelve",small_circle],["twenty_four",large_circle]]}`),
+  (sketchbook_key, `{"sketches":[["twelve",small_circle],["twenty_four",large_circle]]}`),
   (
-    "half-done",
+    half_done_key,
     `{"attempts":{"Spokes":level_round,"Commission 5":commission_round},"last_level":last_move}`,
   ),
 ]
@@ -45,20 +48,20 @@ fn damaged(entry: Entry, damage: Damage) -> Text {
 }
 
 fn store_records(tab: BrowserTab, victim: Entry, damage: Damage) {
-  for (name, record) in records {
+  for (key, record) in records {
     var text = copy record
     for entry in Entry.all {
       sound = entry.shape.replace("#", entry.number)
       text = text.replace(entry.name, if entry == victim { damaged(entry, damage) } else { sound })
     }
 
-    tab.store(:local, "thirty-one-slices.{name}", text)
+    tab.store(:local, key, text)
   }
 }
 
-fn stars_of(tab: BrowserTab, tile: Int) -> Text {
+fn gallery_stars(tab: BrowserTab, tile: Int) -> Text {
   tab.click("Gallery")
-  tab.name_of(css(".chapter-porch .tile:nth-child({tile}) .stars"))
+  stars_on(tab, porch_tile(tile))
 }
 
 fn heading_of(tab: BrowserTab, screen: Str) -> Text {
@@ -66,28 +69,27 @@ fn heading_of(tab: BrowserTab, screen: Str) -> Text {
   text_of(tab, "h2")
 }
 
-fn pegs_on(tab: BrowserTab, rim: Str) -> Int {
-  tab.click("Studio")
-  tab.click(rim)
+fn pegs_on(tab: BrowserTab, rim: Int) -> Int {
+  open_rim(tab, rim)
   tab.count(css(".peg"))
 }
 
 // An entry is either all there or fresh.
 fn expect_entry(tab: BrowserTab, entry: Entry, is_kept: Bool) {
   match entry {
-    :first_window => expect stars_of(tab, 1) == "{if is_kept { 3 } else { 0 }} of 3 stars"
-    :last_window => expect stars_of(tab, 3) == "{if is_kept { 2 } else { 0 }} of 3 stars"
+    :first_window => expect gallery_stars(tab, 1) == "{if is_kept { 3 } else { 0 }} of 3 stars"
+    :last_window => expect gallery_stars(tab, 3) == "{if is_kept { 2 } else { 0 }} of 3 stars"
     :finished_count =>
       expect heading_of(tab, "Endless") == "Commission {if is_kept { 5 } else { 1 }}"
-    :small_circle => expect pegs_on(tab, "12 notches") == if is_kept { 2 } else { 0 }
-    :large_circle => expect pegs_on(tab, "24 notches") == if is_kept { 1 } else { 0 }
+    :small_circle => expect pegs_on(tab, 12) == if is_kept { 2 } else { 0 }
+    :large_circle => expect pegs_on(tab, 24) == if is_kept { 1 } else { 0 }
     :level_round => {
       choose_tile(tab, "Spokes")
       expect tab.count(css(".peg")) == if is_kept { 5 } else { 4 }
     }
     :commission_round => {
       // The round waits for its commission, even if the count was lost.
-      tab.store(:local, "thirty-one-slices.progress", `{"commissions":4}`)
+      store_commissions(tab, 4)
       expect heading_of(tab, "Endless") == "Commission 5"
       expect tab.count(css(".hint")) == if is_kept { 1 } else { 0 }
     }
@@ -102,22 +104,20 @@ test "a damaged entry starts afresh, and the others stay through later saves" {
   tab = open_game_after(1)
   store_records(tab, victim, each(Damage.all))
   plant(tab, [7])
-  _ = pegs_on(tab, "18 notches")
+  _ = pegs_on(tab, 18)
   plant(tab, [2])
   tab.reload()
-  expect pegs_on(tab, "18 notches") == 1 and stars_of(tab, 2) == "3 of 3 stars"
+  expect pegs_on(tab, 18) == 1 and gallery_stars(tab, 2) == "3 of 3 stars"
   for entry in Entry.all { expect_entry(tab, entry, entry != victim) }
 }
 
 test "a record that can't be read at all is set aside at the next save" {
   text = each(`{"wins":{"Doubling":`, `[]`, `{"wins":7,"sketches":7,"attempts":7}`)
   tab = open_game()
-  for (name, _) in records { tab.store(:local, "thirty-one-slices.{name}", text) }
+  for (key, _) in records { tab.store(:local, key, text) }
   tab.reload()
   plant(tab, [1, 2, 3, 4, 5])
   tab.click("Studio")
   plant(tab, [2])
-  for (name, _) in records {
-    expect tab.stored(:local, "thirty-one-slices.{name}.unread") == text
-  }
+  for (key, _) in records { expect tab.stored(:local, "{key}.unread") == text }
 }

@@ -1,7 +1,9 @@
 // A round fits the first screen of a phone.
 import random
 import test_tabs { BoundingBox, BrowserTab, css, open_blank_tab, wait }
-import ./playing { Silence, choose_tile, link_to, open_game, status_of, text_of, wait_for_notch }
+import ./page_tests/helpers/opening { Silence, copied_hexagon_link, link_to, open_game }
+import ./page_tests/helpers/playing { choose_tile, wait_for_notch }
+import ./page_tests/helpers/reading { is_in_sight, page_top, status_of, text_of }
 import ./rules/levels { levels }
 import ./speaker { Speaker }
 
@@ -14,7 +16,7 @@ fn expect_fit(tab: BrowserTab, phone: Phone) {
   for part in ["h2", ".figures", ".wheel", "#main-button"] {
     box = tab.bounding_box(css(part))
     expect box.x >= 0.0 and box.x + box.width <= F64(phone.width)
-    expect box.y >= 0.0 and box.y + box.height <= F64(phone.height)
+    expect is_in_sight(tab, part, phone.height)
   }
 
   expect tab.bounding_box(css(".wheel")).width >= F64(phone.circle)
@@ -39,7 +41,7 @@ test "a newcomer on a phone that's held sideways sees a link's whole round, and 
   tab = open_blank_tab()
   tab.add_touch_screen()
   tab.resize(667, 375)
-  tab.visit("/#1WzEyLFswLDQsNiwxMF0sWzIsOF0sIkhleGFnb24iLCIiXQ.be3915a2")
+  tab.visit(copied_hexagon_link)
   tab.tap("Let's play")
   expect text_of(tab, "h2") == "Hexagon" and text_of(tab, "#wanted") == "30"
   for (notch, target) in [(3, css(".wheel")), (9, css("#main-button"))] {
@@ -49,7 +51,7 @@ test "a newcomer on a phone that's held sideways sees a link's whole round, and 
   }
 
   expect status_of(tab) == "Exactly 30. The window is finished!"
-  expect tab.bounding_box(css(".masthead")).y == 0.0
+  expect page_top(tab) == 0.0
 }
 
 const phones: List<Phone> = [

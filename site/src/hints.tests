@@ -1,7 +1,11 @@
 // Which notch a hint rings, and when the page says to lift a peg.
 import random { Rng }
 import test_tabs { BrowserTab, css, wait }
-import ./playing { Silence, announced_ring, choose_tile, from_one, open_game, plant, status_of }
+import ./page_tests/helpers/notches { from_one }
+import ./page_tests/helpers/opening { Silence, open_game, open_level }
+import ./page_tests/helpers/playing { choose_tile, plant }
+import ./page_tests/helpers/reading { announced_ring, circle_of, stars_of, status_of }
+import ./page_tests/helpers/saves { half_done_key, store_commissions }
 import ./rules/by_trial { any_has, every_answer, fair_hints }
 import ./rules/commission { Commission }
 import ./rules/levels { levels }
@@ -12,23 +16,12 @@ with test_tabs, Speaker = Silence {}
 
 const ring_message = "A dashed ring marks a notch in one answer."
 const lift_message = "The ring is for another answer. Lift a peg."
-const half_done_key = "thirty-one-slices.half-done"
 
 // Returns the notch that's announced.
 fn take_hint(tab: BrowserTab) -> Int {
   tab.click("Hint")
   announced_ring(tab)
 }
-
-fn open_level(name: Str) -> BrowserTab {
-  tab = open_game()
-  choose_tile(tab, name)
-  tab
-}
-
-fn stars(tab: BrowserTab) -> Text { tab.name_of(css(".stars")) }
-
-fn circle(tab: BrowserTab) -> Text { tab.name_of(css(".wheel")) }
 
 test "where any five pegs win, no hint says to lift one" {
   tab = open_level("Doubling")
@@ -39,7 +32,7 @@ test "where any five pegs win, no hint says to lift one" {
     plant(tab, [ring])
   }
 
-  expect status_of(tab) == "Exactly 16. The window is finished!" and stars(tab) == "1 of 3 stars"
+  expect status_of(tab) == "Exactly 16. The window is finished!" and stars_of(tab) == "1 of 3 stars"
 }
 
 // Spokes is won by any two of 2, 6, 8 and 12, or of 3, 5, 9 and 11. It was built from 2 and 8.
@@ -75,14 +68,14 @@ test "a hint keeps a peg that can win, and its ring outlasts a reload and a seco
   plant(tab, [3])
   first = take_hint(tab)
   expect [5, 9, 11].has(first) and status_of(tab) == ring_message
-  before = circle(tab)
+  before = circle_of(tab)
   if each(true, false) { tab.reload() } else { tab = open_game() }
-  expect circle(tab) == before and stars(tab) == "1 of 3 stars"
+  expect circle_of(tab) == before and stars_of(tab) == "1 of 3 stars"
   tab.click("Start over")
   second = take_hint(tab)
   expect [3, 5, 9, 11].has(second) and second != first
   plant(tab, [first, second])
-  expect status_of(tab) == "Exactly 30. The window is finished!" and stars(tab) == "1 of 3 stars"
+  expect status_of(tab) == "Exactly 30. The window is finished!" and stars_of(tab) == "1 of 3 stars"
 }
 
 // Commission 1 is won by 5 and 10, 6 and 8, 9 and 10, or 10 and 11. It was built from 9 and 10.
@@ -102,7 +95,7 @@ test "a hint has only the newest peg lifted, if that's enough" {
   expect [4, 7, 10, 14, 16].has(ring) and status_of(tab) == lift_message
   tab.click("Lift")
   expect status_of(tab) == ring_message
-  expect circle(tab) == "A circle of 18 notches. Pegs: 2, 3, 6, 8, 17, 18. Rings: {ring}."
+  expect circle_of(tab) == "A circle of 18 notches. Pegs: 2, 3, 6, 8, 17, 18. Rings: {ring}."
   plant(tab, [ring])
   plant(tab, [take_hint(tab)])
   expect status_of(tab) == "Exactly 96. The window is finished!"
@@ -130,7 +123,7 @@ test "a saved round whose rings no answer has together starts afresh, and the ot
   tab.reload()
   for (level, rings, earned) in [("Spokes", 0, 3), ("Honeycomb", 1, 1)] {
     choose_tile(tab, level)
-    expect tab.count(css(".hint")) == rings and stars(tab) == "{earned} of 3 stars"
+    expect tab.count(css(".hint")) == rings and stars_of(tab) == "{earned} of 3 stars"
   }
 }
 
@@ -143,8 +136,8 @@ test "a round that was saved when hints knew of only one answer still opens" {
     "\{\"attempts\":\{\"Spokes\":{spokes}},\"last_level\":\"Spokes\"}",
   )
   tab.reload()
-  expect circle(tab) == "A circle of 12 notches. Pegs: 1, 4, 6, 7, 10. Rings: 2."
-  expect stars(tab) == "1 of 3 stars" and status_of(tab) == ring_message
+  expect circle_of(tab) == "A circle of 12 notches. Pegs: 1, 4, 6, 7, 10. Rings: 2."
+  expect stars_of(tab) == "1 of 3 stars" and status_of(tab) == ring_message
 }
 
 type Puzzle = level(Text) | commission(Int)
@@ -167,7 +160,7 @@ fn open_puzzle(puzzle: Puzzle) -> (BrowserTab, Request) {
     }
     :commission(number) => {
       tab = open_game()
-      tab.store(:local, "thirty-one-slices.progress", "\{\"commissions\":{number - 1}}")
+      store_commissions(tab, number - 1)
       tab.click("Endless")
       (tab, Commission(number).request)
     }

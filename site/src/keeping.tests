@@ -1,10 +1,14 @@
 // A round lasts, with what it has cost, until it's won.
 import random
 import test_tabs { BrowserTab, css, wait }
-import ./playing {
-  Silence, announced_ring, choose_tile, from_one, go_on, half_done_tiles, live_texts, marker_notch,
-  number, open_game, open_game_after, plant, status_of, text_of, totals,
+import ./page_tests/helpers/notches { from_one, spoken }
+import ./page_tests/helpers/opening { Silence, open_game, open_game_after }
+import ./page_tests/helpers/playing { choose_tile, go_on, plant, win_commission }
+import ./page_tests/helpers/reading {
+  announced_ring, center_of, circle_of, half_done_tiles, live_texts, marker_notch, stars_of,
+  status_of, text_of, totals,
 }
+import ./page_tests/helpers/saves { half_done_key }
 import ./rules/by_trial { every_answer, fair_hints }
 import ./rules/commission { Commission }
 import ./rules/levels { levels }
@@ -14,10 +18,6 @@ import ./rules/request { Request }
 import ./speaker { Speaker }
 
 with test_tabs, Speaker = Silence {}
-
-fn stars(tab: BrowserTab) -> Text { tab.name_of(css(".stars")) }
-
-fn circle(tab: BrowserTab) -> Text { tab.name_of(css(".wheel")) }
 
 test "a hint and its cost outlast a reload, a tile and a second tab, until the round is won" {
   var tab = open_game()
@@ -30,8 +30,8 @@ test "a hint and its cost outlast a reload, a tile and a second tab, until the r
   }
 
   choose_tile(tab, "Honeycomb")
-  expect stars(tab) == "1 of 3 stars"
-  expect ["cx", "cy"].map(name => number(tab, ".hint", name)) == [-87, -50]
+  expect stars_of(tab) == "1 of 3 stars"
+  expect center_of(tab, ".hint") == [-87, -50]
   plant(tab, [11])
   expect totals(tab) == "1 of 31 windows, 1 of 93 stars"
   choose_tile(tab, "Honeycomb")
@@ -50,8 +50,8 @@ test "Play opens at the last move, and every half-done level is marked and kept"
   expect status_of(tab) == "That's 1 too many. More lines have to meet."
   expect half_done_tiles(tab) == ["Honeycomb", "Spokes"]
   choose_tile(tab, "Spokes")
-  expect circle(tab) == "A circle of 12 notches. Pegs: 1, 3, 4, 7, 10."
-  expect text_of(tab, "#pieces") == "16" and stars(tab) == "3 of 3 stars"
+  expect circle_of(tab) == "A circle of 12 notches. Pegs: 1, 3, 4, 7, 10."
+  expect text_of(tab, "#pieces") == "16" and stars_of(tab) == "3 of 3 stars"
   plant(tab, [9])
   expect totals(tab) == "1 of 31 windows, 3 of 93 stars"
 
@@ -80,7 +80,7 @@ test "a commission's pegs outlast a reload, and the next one starts afresh" {
   tab.reload()
   tab.click("Endless")
   expect text_of(tab, "h2") == "Commission 1" and text_of(tab, "#pieces") == "16"
-  expect circle(tab) == "A circle of 12 notches. Pegs: 1, 3, 4, 7, 9."
+  expect circle_of(tab) == "A circle of 12 notches. Pegs: 1, 3, 4, 7, 9."
   plant(tab, [10])
   tab.reload()
   tab.click("Endless")
@@ -95,16 +95,16 @@ test "Start over takes out the player's pegs for what a lift costs, and leaves t
   tab.press_in("Start over", "space")
   expect tab.is_focused("Plant a peg")
   for _ in 0..2 {
-    expect circle(tab) == "A circle of 12 notches. Pegs: 1, 4, 7, 10."
-    expect text_of(tab, "#pieces") == "8" and stars(tab) == "2 of 3 stars"
+    expect circle_of(tab) == "A circle of 12 notches. Pegs: 1, 4, 7, 10."
+    expect text_of(tab, "#pieces") == "8" and stars_of(tab) == "2 of 3 stars"
     tab.reload()
   }
 
   tab.click("Hint")
   plant(tab, [2])
   tab.click("Start over")
-  expect ["cx", "cy"].map(name => number(tab, ".hint", name)) == [50, -87]
-  expect tab.count(css(".peg")) == 4 and stars(tab) == "1 of 3 stars"
+  expect center_of(tab, ".hint") == [50, -87]
+  expect tab.count(css(".peg")) == 4 and stars_of(tab) == "1 of 3 stars"
   tab.click("Studio")
   expect not tab.is_visible("Start over")
 }
@@ -113,7 +113,7 @@ test "a tab that's behind leaves the current commission's round alone, and then 
   (behind, ahead) = (open_game(), open_game())
   for tab in [behind, ahead] { tab.click("Endless") }
   for number in 1..=2 {
-    plant(ahead, from_one(Commission(number).request.missing()))
+    win_commission(ahead, number)
     go_on(ahead)
   }
 
@@ -133,9 +133,9 @@ test "a tab that's behind leaves the current commission's round alone, and then 
 test "a tab that hasn't heard of another's moves adds to them" {
   tab = open_game()
   elsewhere = `{"attempts":{"Doubling":{"notches":[5],"hints":[0],"has_lifted":false}}}`
-  tab.store(:local, "thirty-one-slices.half-done", elsewhere, is_heard: false)
+  tab.store(:local, half_done_key, elsewhere, is_heard: false)
   plant(tab, [2])
-  expect tab.count(css(".peg")) == 2 and stars(tab) == "1 of 3 stars"
+  expect tab.count(css(".peg")) == 2 and stars_of(tab) == "1 of 3 stars"
 }
 
 test "with no room to save, a tile still carries on with the round" {
@@ -144,7 +144,7 @@ test "with no room to save, a tile still carries on with the round" {
   tab.click("Hint")
   plant(tab, [2])
   choose_tile(tab, "Doubling")
-  expect tab.count(css(".peg")) == 1 and stars(tab) == "1 of 3 stars"
+  expect tab.count(css(".peg")) == 1 and stars_of(tab) == "1 of 3 stars"
 }
 
 type Place = honeycomb | spokes | endless
@@ -218,13 +218,11 @@ fn Kept.take_hint(edit self, tab: BrowserTab, request: Request) {
   expect live_texts(tab).size == heard_before.size
 }
 
-fn spoken(notches: [Int]) -> Text { notches.sorted().map(notch => "{notch + 1}").join(", ") }
-
 fn Kept.expect_shown(self, tab: BrowserTab, request: Request) {
   (pegs, bare) = (@all_pegs(request), @rings.filter(ring => not @pegs.has(ring)))
-  rings = if bare.is_empty() { "" } else { " Rings: {spoken(bare)}." }
-  expect circle(tab)
-    == "A circle of {pegs.rim.notches} notches. Pegs: {spoken(pegs.notches)}.{rings}"
+  rings = if bare.is_empty() { "" } else { " Rings: {spoken(from_one(bare))}." }
+  expect circle_of(tab)
+    == "A circle of {pegs.rim.notches} notches. Pegs: {spoken(from_one(pegs.notches))}.{rings}"
   expect tab.count(css(".hint")) == @rings.size
 }
 
@@ -270,6 +268,6 @@ test "each round keeps its pegs, rings and stars until it's won, whatever is don
 
     expect text_of(tab, "h2") == heading_at(place, commission)
     kept.expect_shown(tab, request_at(place, commission))
-    expect place == :endless or stars(tab) == "{kept.stars} of 3 stars"
+    expect place == :endless or stars_of(tab) == "{kept.stars} of 3 stars"
   }
 }

@@ -1,10 +1,13 @@
 import json
 import random
 import test_tabs { css, wait }
-import ./playing {
-  Silence, announced_ring, from_one, go_on, marker_notch, number, open_game, open_game_after,
-  open_second_level, plant, status_of, text_of,
+import ./page_tests/helpers/notches { from_one }
+import ./page_tests/helpers/opening { Silence, open_game, open_game_after, open_second_level }
+import ./page_tests/helpers/playing { go_on, plant, win_commission }
+import ./page_tests/helpers/reading {
+  announced_ring, center_of, circle_of, marker_notch, stars_of, status_of, text_of,
 }
+import ./page_tests/helpers/saves { progress_key, store_commissions }
 import ./rules/commission { Commission }
 import ./rules/levels { levels }
 import ./rules/progress { Progress }
@@ -78,13 +81,13 @@ test "a miss says how far off it is, and a lift gives another try" {
 
 test "a lift costs one star, and a hint costs two and rings a notch of the answer" {
   tab = open_game_after(2)
-  expect tab.name_of(css(".stars")) == "3 of 3 stars"
+  expect stars_of(tab) == "3 of 3 stars"
   plant(tab, [2])
   tab.press("backspace")
-  expect tab.name_of(css(".stars")) == "2 of 3 stars"
+  expect stars_of(tab) == "2 of 3 stars"
   tab.click("Hint")
-  expect tab.name_of(css(".stars")) == "1 of 3 stars" and tab.is_disabled("Hint")
-  expect ["cx", "cy"].map(name => number(tab, ".hint", name)) == [-87, -50]
+  expect stars_of(tab) == "1 of 3 stars" and tab.is_disabled("Hint")
+  expect center_of(tab, ".hint") == [-87, -50]
   expect status_of(tab) == "A dashed ring marks a notch in one answer."
 }
 
@@ -131,7 +134,7 @@ test "a hinted round is saved with one star, even if a peg is lifted after the h
   tab.click("Hint")
   plant(tab, [2])
   tab.press("backspace")
-  expect tab.name_of(css(".stars")) == "1 of 3 stars" and tab.count(css(".hint")) == 1
+  expect stars_of(tab) == "1 of 3 stars" and tab.count(css(".hint")) == 1
   plant(tab, [11])
   tab.click("Gallery")
   expect text_of(tab, "#star-total") == "7 of 93 stars"
@@ -148,14 +151,14 @@ test "a reload carries on from the first window that isn't finished" {
 
 test "saved progress that can't be read starts the game afresh" {
   tab = open_game_after(3)
-  tab.store(:local, "thirty-one-slices.progress", `{"wins":{"Doubling":{"stars":9}}}`)
+  tab.store(:local, progress_key, `{"wins":{"Doubling":{"stars":9}}}`)
   tab.reload()
   expect text_of(tab, "h2") == "Doubling"
 }
 
 test "a saved window that's ignored doesn't lend its stars to the next win" {
   tab = open_game()
-  tab.store(:local, "thirty-one-slices.progress", `{"wins":{"Doubling":{"notches":[0],"stars":3}}}`)
+  tab.store(:local, progress_key, `{"wins":{"Doubling":{"notches":[0],"stars":3}}}`)
   tab.reload()
   tab.click("Hint")
   plant(tab, [1, 2, 3, 4, 5])
@@ -176,7 +179,7 @@ test "commissions follow one another, and a reload carries on from the next" {
     request = Commission(number).request
     expect text_of(tab, "h2") == "Commission {number}"
     expect text_of(tab, ".clue") == Commission(number).clue()
-    plant(tab, from_one(request.missing()))
+    win_commission(tab, number)
     expect tab.count(css(".pane")) == request.pieces
       and text_of(tab, "#wanted") == "{request.pieces}"
     go_on(tab)
@@ -191,16 +194,16 @@ test "commissions follow one another, and a reload carries on from the next" {
 test "Commission 12 is the same puzzle for players who come to it in different ways" {
   tab = open_game()
   finished = each(10, 11)
-  tab.store(:local, "thirty-one-slices.progress", "\{\"commissions\":{finished}}")
+  store_commissions(tab, finished)
   tab.reload()
   tab.click("Endless")
   if finished == 10 {
-    plant(tab, from_one(Commission(11).request.missing()))
+    win_commission(tab, 11)
     go_on(tab)
   }
 
   expect text_of(tab, "h2") == "Commission 12" and text_of(tab, "#wanted") == "30"
-  expect tab.name_of(css(".wheel")) == "A circle of 30 notches. Pegs: 6, 15, 21, 24, 30."
+  expect circle_of(tab) == "A circle of 30 notches. Pegs: 6, 15, 21, 24, 30."
   expect text_of(tab, ".clue") == "One answer has two mirrors, at right angles to each other."
 }
 
@@ -208,11 +211,11 @@ test "a commission that's finished late doesn't take back what another tab has f
   (behind, ahead) = (open_game(), open_game())
   for tab in [behind, ahead] { tab.click("Endless") }
   for number in 1..=3 {
-    plant(ahead, from_one(Commission(number).request.missing()))
+    win_commission(ahead, number)
     go_on(ahead)
   }
 
-  plant(behind, from_one(Commission(1).request.missing()))
+  win_commission(behind, 1)
   expect text_of(behind, "h2") == "Commission 1" and behind.is_visible("Next window")
   for tab in [behind, ahead] {
     tab.reload()
@@ -240,7 +243,7 @@ test "every level can be won on the page, shows as many panes as it asked for, a
   wanted = text_of(tab, "#wanted")
   plant(tab, from_one(levels[index].missing))
   expect text_of(tab, "h2") == levels[index].name and "{tab.count(css(".pane"))}" == wanted
-  progress = json.decode<Progress>(tab.stored(:local, "thirty-one-slices.progress") else "")
+  progress = json.decode<Progress>(tab.stored(:local, progress_key) else "")
   expect progress.finished(levels[index])?.stars == 3
 }
 
@@ -257,7 +260,7 @@ test "the game goes on when the browser has no room to save" {
 test "a tab that hasn't heard of another's saves doesn't undo them" {
   tab = open_game()
   elsewhere = `{"commissions":4,"wins":{"Honeycomb":{"notches":[0,2,4,6,8,10],"stars":2}}}`
-  tab.store(:local, "thirty-one-slices.progress", elsewhere, is_heard: false)
+  tab.store(:local, progress_key, elsewhere, is_heard: false)
   plant(tab, [1, 2, 3, 4, 5])
   tab.reload()
   tab.click("Endless")

@@ -1,9 +1,11 @@
 // Opening a shared puzzle's link, and playing it.
 import test_tabs { css, open_tab, wait }
-import ./playing {
-  Silence, all_saved, choose_tile, go_on, hexagon_link, link_to, open_game, open_game_after,
-  open_link, plant, round_in, status_of, text_of, totals,
+import ./page_tests/helpers/opening {
+  Silence, hexagon_link, link_to, open_game, open_game_after, open_link,
 }
+import ./page_tests/helpers/playing { choose_tile, go_on, plant }
+import ./page_tests/helpers/reading { page_top, round_in, status_of, text_of, totals }
+import ./page_tests/helpers/saves { all_saved, saved_outside_shelf }
 import ./rules/forging { forged, hexagon_code, impossible_pegs }
 import ./speaker { Speaker }
 
@@ -73,7 +75,7 @@ test "a puzzle that has a level's or a commission's name changes nothing but the
   plant(tab, [3, 9])
   expect status_of(tab) == "Exactly 30. The window is finished!"
   expect totals(tab) == "0 of 31 windows, 0 of 93 stars"
-  expect all_saved(tab).filter(((key, _)) => key != "thirty-one-slices.shelf") == before
+  expect saved_outside_shelf(tab) == before
   tab.reload()
   expect round_in(tab) == "Spokes: 1, 4, 6, 7, 10. 3 of 3 stars"
 }
@@ -127,10 +129,10 @@ test "a link that's pasted into a far-scrolled tab opens at the top, and is one 
   tab.resize(375, 667)
   tab.click("Gallery")
   tab.scroll_by(css("html"), 0, 2000)
-  expect tab.bounding_box(css(".masthead")).y < -1000.0
+  expect page_top(tab) < -1000.0
   tab.visit(hexagon_link())
   wait(1s)
-  expect tab.bounding_box(css(".masthead")).y == 0.0 and tab.is_focused("Plant a peg")
+  expect page_top(tab) == 0.0 and tab.is_focused("Plant a peg")
   tab.back()
   wait(1s)
   expect tab.address() == "/" and text_of(tab, "h2") == "Doubling"

@@ -1,37 +1,16 @@
-import json
-import test_tabs { BrowserTab, css, open_tab, wait }
-import ./playing {
-  Silence, all_saved, hexagon_link, open_game, open_link, plant, round_in, shelf_in, text_of,
-}
+import test_tabs { css, open_tab, wait }
+import ./page_tests/helpers/opening { Silence, hexagon_link, open_game, open_link }
+import ./page_tests/helpers/playing { copy_link, make, open_rim, plant }
+import ./page_tests/helpers/reading { circle_of, page_top, round_in, shelf_in, text_of }
+import ./page_tests/helpers/saves { all_saved, saved_outside_shelf }
 import ./rules/forging { hexagon_code }
-import ./rules/rim { Rim }
-import ./rules/sketch { Sketch, Sketchbook }
 import ./speaker { Speaker }
 
 with test_tabs, Speaker = Silence {}
 
-pub fn make(tab: BrowserTab, rim: Rim, notches: [Int], hidden: [Int]) {
-  var sketch = Sketch(rim), book = Sketchbook()
-  for notch in notches { sketch.plant(notch - 1) }
-  book.keep(sketch)
-  tab.store(:local, "thirty-one-slices.sketchbook", json.encode(book))
-  tab.click("Studio")
-  tab.click("{rim.notches} notches")
-  tab.click("Make a puzzle")
-  for notch in hidden { tab.click("Hide peg {notch}") }
-}
-
-// Returns the link's address.
-pub fn copy_link(tab: BrowserTab) -> Text {
-  tab.click("Copy link")
-  expect tab.copied() == tab.value("Link")
-  "/#{tab.value("Link").cut('#').1 else panic("no code")}"
-}
-
 test "six pegs make a puzzle, each choice says how hard it is, and the circle is left as it was" {
   tab = open_game()
-  tab.click("Studio")
-  tab.click("12 notches")
+  open_rim(tab, 12)
   plant(tab, [1, 3, 5, 7, 9])
   expect tab.is_disabled("Make a puzzle")
   plant(tab, [11])
@@ -51,7 +30,7 @@ test "six pegs make a puzzle, each choice says how hard it is, and the circle is
   tab.click("Back to the Studio")
   expect all_saved(tab) == before and tab.count(css(".peg")) == 6
   tab.click("Lift")
-  expect tab.name_of(css(".wheel")) == "A circle of 12 notches. Pegs: 1, 3, 5, 7, 9."
+  expect circle_of(tab) == "A circle of 12 notches. Pegs: 1, 3, 5, 7, 9."
 }
 
 test "near misses don't count as wins, and a puzzle that anything wins can be shared" {
@@ -87,7 +66,7 @@ test "typing makes no move, and a friend gets the very same words" {
   expect friend.address() == "/#{hexagon_code}"
   expect round_in(friend) == "Hex & <b>六</b> #1?: 1, 5, 7, 11. 3 of 3 stars"
   expect shelf_in(tab) == ["Hex & <b>六</b> #1? 30 pieces"] and tab.count(css(".shelf .pane")) == 0
-  expect all_saved(tab).filter(((key, _)) => key != "thirty-one-slices.shelf") == before
+  expect saved_outside_shelf(tab) == before
 }
 
 test "there's no link while the words are too long, and an old link never stays on show" {
@@ -122,8 +101,7 @@ test "a draft keeps its pegs whatever another tab does, and waits until the circ
   tab.type("Title", "Hexagon")
   tab.click("Studio")
   tab.click("Make a puzzle")
-  other.click("Studio")
-  other.click("12 notches")
+  open_rim(other, 12)
   other.click("Lift")
   wait(1s)
   expect copy_link(tab) == hexagon_link()
@@ -147,7 +125,7 @@ test "on a phone, neighboring pegs can each be tapped, and the longest words fit
   expect not tab.overflows_horizontally(css("html"))
   tab.visit(link)
   button = tab.bounding_box("Plant a peg")
-  expect tab.bounding_box(css(".masthead")).y == 0.0 and button.y + button.height <= F64(height)
+  expect page_top(tab) == 0.0 and button.y + button.height <= F64(height)
   expect not tab.overflows_horizontally(css("html"))
   tab.click("Gallery")
   expect not tab.overflows_horizontally(css("html"))

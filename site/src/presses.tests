@@ -1,15 +1,13 @@
 // A press can change what's under the pointer. These tests check that it still makes just one move.
 import test_tabs { BoundingBox, BrowserTab, css, wait }
-import ./playing {
-  Silence, all_saved, go_on, hexagon_link, open_game_after, open_link, plant, status_of, text_of,
-  wait_for_notch,
-}
+import ./page_tests/helpers/opening { Silence, hexagon_link, open_game_after, open_link }
+import ./page_tests/helpers/playing { Device, go_on, middle_of, plant, touch, wait_for_notch }
+import ./page_tests/helpers/reading { circle_of, stars_of, status_of, text_of }
+import ./page_tests/helpers/saves { all_saved }
 import ./rules/levels { levels }
 import ./speaker { Speaker }
 
 with test_tabs, Speaker = Silence {}
-
-type Device = mouse | finger | space | enter
 
 // Each of these buttons leads to Scallop, with nothing planted.
 type WayIn = tile | help | play_again | next_window
@@ -35,25 +33,12 @@ fn approach(way: WayIn) -> (BrowserTab, Text) {
   (tab, button)
 }
 
-// The point is in the window, so whatever has moved there gets the touch.
-fn touch(tab: BrowserTab, x: F64, y: F64, length: Duration) {
-  surface = css(if tab.count(css("dialog")) > 0 { "dialog" } else { ".page" })
-  box = tab.bounding_box(surface)
-  tab.finger_down(surface, x - box.x, y - box.y)
-  wait(length)
-  tab.finger_up()
-}
-
 fn press_twice(tab: BrowserTab, button: Str, device: Device) {
   tab.focus(button)
-  box = tab.bounding_box(button)
+  (x, y) = middle_of(tab.bounding_box(button))
   if device == :mouse { return tab.double_click(button) }
   for _ in 0..2 {
-    if device == :finger {
-      touch(tab, box.x + box.width / 2.0, box.y + box.height / 2.0, 60ms)
-    } else {
-      tab.press(device.name)
-    }
+    if device == :finger { touch(tab, x, y, 60ms) } else { tab.press(device.name) }
 
     wait(120ms)
   }
@@ -61,7 +46,7 @@ fn press_twice(tab: BrowserTab, button: Str, device: Device) {
 
 fn expect_untouched(tab: BrowserTab) {
   expect text_of(tab, "h2") == "Scallop" and status_of(tab) == "2 pegs left to plant."
-  expect tab.name_of(css(".stars")) == "3 of 3 stars"
+  expect stars_of(tab) == "3 of 3 stars"
   expect text_of(tab, "[aria-pressed=true]") == "Brisk"
 }
 
@@ -80,7 +65,7 @@ test "a double press on a tile takes no peg out of its half-done round" {
   (index, button) = each((5, "Lift"), (6, "Start over"))
   tab = open_game_after(index)
   plant(tab, [5 - index % 2])
-  before = tab.name_of(css(".wheel"))
+  before = circle_of(tab)
   under = tab.bounding_box(button)
   (x, y) = (under.x + under.width / 2.0, under.y + 8.0)
   tab.click("Gallery")
@@ -97,7 +82,7 @@ test "a double press on a tile takes no peg out of its half-done round" {
     }
   }
 
-  expect tab.name_of(css(".wheel")) == before and tab.is_enabled(button)
+  expect circle_of(tab) == before and tab.is_enabled(button)
 }
 
 // The gallery comes up as the button goes down, with a tile where the button was.
@@ -107,21 +92,15 @@ test "a quick, slow or double press on To the Gallery opens no tile" {
   tab.resize(375, 900)
   plant(tab, [4, 10])
   wait(1s)
-  button = tab.bounding_box("To the Gallery")
+  (x, y) = middle_of(tab.bounding_box("To the Gallery"))
   if each(true, false) {
     press_twice(tab, "To the Gallery", each(Device.all))
   } else {
-    touch(tab, button.x + button.width / 2.0, button.y + button.height / 2.0, each(60ms, 450ms))
+    touch(tab, x, y, each(60ms, 450ms))
   }
 
   expect text_of(tab, "h2") == "0 of 31 windows"
-  middle = BoundingBox {
-    x: button.x + button.width / 2.0,
-    y: button.y + button.height / 2.0,
-    width: 1.0,
-    height: 1.0,
-  }
-
+  middle = BoundingBox { x, y, width: 1.0, height: 1.0 }
   expect tab.bounding_boxes(css(".tile")).any(tile => tile.overlaps(middle))
 }
 
@@ -137,7 +116,7 @@ test "a double press on Start a new circle doesn't answer its question" {
   go_on(tab)
   tab.click("Erase it")
   plant(tab, [4])
-  expect tab.name_of(css(".wheel")) == "A circle of 24 notches. Pegs: 4."
+  expect circle_of(tab) == "A circle of 24 notches. Pegs: 4."
 }
 
 // On a short screen that has been scrolled, the question's buttons can come up under the finger.
@@ -187,7 +166,7 @@ test "a quick, slow or double tap at the main button's edge makes its move and n
   }
 
   expect text_of(tab, "h2") == shift.heading and status_of(tab) == shift.status
-  expect tab.name_of(css(".stars")) == "{shift.stars} of 3 stars"
+  expect stars_of(tab) == "{shift.stars} of 3 stars"
   expect text_of(tab, "[aria-pressed=true]") == "Brisk"
 
   // Without this, a change of layout could leave the test with nothing to find.
@@ -210,7 +189,8 @@ test "after a tap on anything, Space works the main button, wherever the focus h
     if screen != "link" { tab.click(screen) }
     wait(600ms)
     tab.focus("Clockwise")
-    touch(tab, box.x + box.width / 2.0, box.y + box.height / 2.0, 60ms)
+    (x, y) = middle_of(box)
+    touch(tab, x, y, 60ms)
     wait(600ms)
     if tab.count(css("dialog")) > 0 { tab.tap(css("dialog button:last-of-type")) }
     expect tab.count(css(".gallery")) == 1 or tab.is_focused(css("#main-button"))

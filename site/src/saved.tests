@@ -1,15 +1,13 @@
 import test_tabs { css }
-import ./playing {
-  Silence, choose_tile, half_done_tiles, open_game, open_game_after, plant, status_of, text_of,
-  totals,
+import ./page_tests/helpers/opening { Silence, open_game, open_game_after }
+import ./page_tests/helpers/playing { choose_tile, plant }
+import ./page_tests/helpers/reading {
+  circle_of, half_done_tiles, porch_tile, stars_of, status_of, text_of, totals,
 }
+import ./page_tests/helpers/saves { half_done_key, progress_key, sketchbook_key }
 import ./speaker { Speaker }
 
 with test_tabs, Speaker = Silence {}
-
-const progress_key = "thirty-one-slices.progress"
-const half_done_key = "thirty-one-slices.half-done"
-const sketchbook_key = "thirty-one-slices.sketchbook"
 
 test "a miss in a replay leaves the level's window and stars" {
   tab = open_game_after(3)
@@ -18,7 +16,7 @@ test "a miss in a replay leaves the level's window and stars" {
   expect status_of(tab) == "That's 1 too many. More lines have to meet."
   for _ in 0..2 {
     expect totals(tab) == "3 of 31 windows, 9 of 93 stars"
-    expect tab.count(css(".chapter-porch .tile:nth-child(3) .pane")) == 30
+    expect tab.count(css("{porch_tile(3)} .pane")) == 30
     tab.reload()
   }
 }
@@ -75,12 +73,12 @@ test "a round and a studio circle that have a peg twice are lost, and nothing el
   tab.store(:local, sketchbook_key, one_bad_circle)
   tab.reload()
   tab.click("Studio")
-  expect tab.name_of(css(".wheel")) == "A circle of 24 notches. Pegs: none."
+  expect circle_of(tab) == "A circle of 24 notches. Pegs: none."
   tab.click("12 notches")
-  expect tab.name_of(css(".wheel")) == "A circle of 12 notches. Pegs: 2, 6."
+  expect circle_of(tab) == "A circle of 12 notches. Pegs: 2, 6."
   expect totals(tab) == "2 of 31 windows, 6 of 93 stars" and half_done_tiles(tab) == ["Honeycomb"]
   for (level, pegs, stars) in [("Spokes", 4, 3), ("Honeycomb", 6, 1)] {
     choose_tile(tab, level)
-    expect tab.count(css(".peg")) == pegs and tab.name_of(css(".stars")) == "{stars} of 3 stars"
+    expect tab.count(css(".peg")) == pegs and stars_of(tab) == "{stars} of 3 stars"
   }
 }

@@ -2,21 +2,17 @@
 import random
 import test_tabs { BrowserTab, css, open_tab, wait }
 import ./drawing/geometry { polar }
-import ./making { copy_link, make }
-import ./playing {
-  Silence, choose_tile, from_one, hexagon_link, open_game, open_game_after, open_link, plant,
-  round_in, text_of, wait_for_notch,
+import ./page_tests/helpers/notches { from_one }
+import ./page_tests/helpers/opening { Silence, hexagon_link, open_game, open_game_after, open_link }
+import ./page_tests/helpers/playing {
+  Device, choose_tile, click_in_place, copy_link, make, open_rim, plant, wait_for_notch,
 }
+import ./page_tests/helpers/reading { is_in_sight, page_top, round_in, text_of }
 import ./rules/levels { levels }
 import ./rules/rim { Rim }
 import ./speaker { Speaker }
 
 with test_tabs, Speaker = Silence {}
-
-fn click_in_place(tab: BrowserTab) {
-  tab.pointer_down()
-  tab.pointer_up()
-}
 
 test "two clicks on the circle of a small window each plant, and it doesn't move" {
   set_time_limit(2m)
@@ -57,16 +53,11 @@ test "a click on Endless in a small window leaves the commission's title and tot
   tab.click("Endless")
   wait(1s)
   expect text_of(tab, "h2") == "Commission 1" and text_of(tab, "#wanted") == "30"
-  for part in ["h2", "#wanted"] {
-    box = tab.bounding_box(css(part))
-    expect box.y >= 0.0 and box.y + box.height <= 360.0
-  }
+  for part in ["h2", "#wanted"] { expect is_in_sight(tab, part, 360) }
 }
 
-type Pointer = mouse | finger
-
 // By hand, this plants at the notch. A step that named the circle would first scroll to all of it.
-fn press_circle(tab: BrowserTab, notch: Int, pointer: Pointer) {
+fn press_circle(tab: BrowserTab, notch: Int, pointer: Device) {
   (circle, page) = (tab.bounding_box(css(".wheel")), tab.bounding_box(css(".page")))
   at = polar(F64(notch - 1) / F64(tab.count(css(".notch"))), circle.width / 5.0)
   x = circle.x + circle.width / 2.0 + at.x - page.x
@@ -84,16 +75,12 @@ fn press_circle(tab: BrowserTab, notch: Int, pointer: Pointer) {
 test "no press on the circle moves it, in any window, however far that's scrolled" {
   set_time_limit(3m)
   var rng = random.new(each(0..12))
-  (pointer, is_studio) = (each(Pointer.all), rng.below(2) == 0)
+  (pointer, is_studio) = (each(Device.mouse, :finger), rng.below(2) == 0)
   (width, height, level) = (320 + rng.below(700), 240 + rng.below(460), levels[23 + rng.below(8)])
   tab = open_game()
   tab.set_reduced_motion(true)
   tab.click("By hand")
-  if is_studio {
-    for button in ["Studio", "30 notches"] { tab.click(button) }
-  } else {
-    choose_tile(tab, level.name)
-  }
+  if is_studio { open_rim(tab, 30) } else { choose_tile(tab, level.name) }
 
   tab.resize(width, height)
   notches = if is_studio { rng.sample(Rim.thirty.all_notches(), 12) } else { copy level.missing }
@@ -131,7 +118,7 @@ test "a tap on a peg in the maker leaves its circle where it is" {
   make(tab, :twelve, [1, 3, 5, 7, 9, 11], [3])
   _ = copy_link(tab)
   circle = tab.bounding_box(css(".window"))
-  expect tab.bounding_box(css(".masthead")).y < 0.0
+  expect page_top(tab) < 0.0
   tab.tap("Hide peg 7")
   expect not tab.is_visible("Link") and tab.bounding_box(css(".window")) == circle
 }
@@ -153,13 +140,13 @@ const tour: List<(Text, Text)> = [
 
 fn expect_top(tab: BrowserTab, title: Str) {
   wait(1s)
-  expect text_of(tab, "h2") == title and tab.bounding_box(css(".masthead")).y == 0.0
+  expect text_of(tab, "h2") == title and page_top(tab) == 0.0
 }
 
 test "every way into a screen shows it from its top, by mouse, finger or key" {
   set_time_limit(3m)
   (width, height) = each((480, 270), (320, 400), (800, 240))
-  device = each("mouse", "finger", "enter")
+  device = each(Device.mouse, :finger, :enter)
   tab = open_tab(hexagon_link())
   tab.resize(width, height)
   for (button, title) in tour {
@@ -174,9 +161,9 @@ test "every way into a screen shows it from its top, by mouse, finger or key" {
     // The masthead's buttons are still in sight after this, and the rest are scrolled to.
     if button != "Let's play" { tab.scroll_by(css("html"), 0, 3) }
     match device {
-      "mouse" => tab.click(button)
-      "finger" => tab.tap(button)
-      else => tab.press_in(button, device)
+      :mouse => tab.click(button)
+      :finger => tab.tap(button)
+      :space | :enter => tab.press_in(button, device.name)
     }
 
     expect_top(tab, title)
@@ -200,7 +187,7 @@ test "a screen that the address opens is shown from its top" {
     ("/#1", "Doubling"),
   ] {
     tab.scroll_by(css("html"), 0, 2000)
-    expect tab.bounding_box(css(".masthead")).y < -100.0
+    expect page_top(tab) < -100.0
     match step {
       "reload" => tab.reload()
       "back" => tab.back()

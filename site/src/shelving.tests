@@ -1,14 +1,14 @@
 // The gallery's shelf of shared puzzles.
 import test_tabs { BrowserTab, css, wait }
-import ./playing {
-  Silence, all_saved, choose_tile, go_on, hexagon_link, link_to, open_game_after, open_link, plant,
-  round_in, shelf_in, text_of, totals,
+import ./page_tests/helpers/opening { Silence, hexagon_link, link_to, open_game_after, open_link }
+import ./page_tests/helpers/playing { choose_tile, go_on, plant }
+import ./page_tests/helpers/reading { leading_on, round_in, shelf_in, stars_on, text_of, totals }
+import ./page_tests/helpers/saves {
+  all_saved, half_done_key, progress_key, settings_key, shelf_key, sketchbook_key,
 }
 import ./speaker { Speaker }
 
 with test_tabs, Speaker = Silence {}
-
-const shelf_key = "thirty-one-slices.shelf"
 
 fn half_done_hexagon() -> BrowserTab {
   tab = open_link(hexagon_link())
@@ -17,25 +17,21 @@ fn half_done_hexagon() -> BrowserTab {
   tab
 }
 
-fn leading(tab: BrowserTab) -> Text {
-  tab.attribute(css(".shelf path.leading"), "d") else panic("no lines")
-}
-
 test "a tile shows only the given pegs until a win, and then the newest window and best stars" {
   tab = open_link(hexagon_link())
   expect shelf_in(tab) == ["Hexagon 30 pieces"] and tab.count(css(".shelf .pane")) == 0
-  expect leading(tab).bytes.count(byte => byte == 'M') == 6
-  expect tab.name_of(css(".shelf .stars")) == "0 of 3 stars"
+  expect leading_on(tab, ".shelf").bytes.count(byte => byte == 'M') == 6
+  expect stars_on(tab, ".shelf") == "0 of 3 stars"
   for is_replay in [false, true] {
     choose_tile(tab, "Hexagon")
     if is_replay { tab.press("h") }
     plant(tab, if is_replay { [3, 9] } else { [4, 10] })
     go_on(tab)
     expect tab.count(css(".shelf .pane")) == 30 and tab.count(css(".emblem .pane")) == 0
-    expect tab.name_of(css(".shelf .stars")) == "3 of 3 stars"
+    expect stars_on(tab, ".shelf") == "3 of 3 stars"
 
     // That's notch 3.
-    expect leading(tab).contains("L86.603 -50.000") == is_replay
+    expect leading_on(tab, ".shelf").contains("L86.603 -50.000") == is_replay
     tab.reload()
     expect shelf_in(tab) == ["Hexagon 30 pieces"]
       and totals(tab) == "0 of 31 windows, 0 of 93 stars"
@@ -79,7 +75,7 @@ test "Remove asks first, and then forgets the puzzle and its round" {
   expect shelf_in(tab).is_empty() and tab.has_text(css(".shelf"), "open a friend's link")
   tab.visit(hexagon_link())
   expect round_in(tab) == "Hexagon: 1, 5, 7, 11. 3 of 3 stars"
-  expect tab.stored_keys(:local).sorted() == ["thirty-one-slices.settings", shelf_key]
+  expect tab.stored_keys(:local).sorted() == [settings_key, shelf_key]
 }
 
 test "a damaged entry costs no other puzzle and no level, even after later saves" {
@@ -102,16 +98,16 @@ test "a damaged entry costs no other puzzle and no level, even after later saves
 
 test "what was saved before there were shared puzzles is all kept, with an empty shelf" {
   tab = open_link("/")
-  for (name, text) in [
-    ("progress", `{"wins":{"Doubling":{"notches":[0,2,5,7,10],"stars":2}},"commissions":4}`),
-    ("sketchbook", `{"sketches":[["twenty_four",{"pegs":{"rim":"twenty_four","notches":[3]}}]]}`),
+  for (key, text) in [
+    (progress_key, `{"wins":{"Doubling":{"notches":[0,2,5,7,10],"stars":2}},"commissions":4}`),
+    (sketchbook_key, `{"sketches":[["twenty_four",{"pegs":{"rim":"twenty_four","notches":[3]}}]]}`),
     (
-      "half-done",
+      half_done_key,
       `{"attempts":{"Spokes":{"notches":[0,3,6,9,5],"hints":[],"has_lifted":true}},`
         + `"last_level":"Spokes"}`,
     ),
   ] {
-    tab.store(:local, "thirty-one-slices.{name}", text)
+    tab.store(:local, key, text)
   }
 
   before = all_saved(tab)

@@ -1,9 +1,11 @@
 // Choosing the total that a shared puzzle asks for.
 import test_tabs { BrowserTab, css }
-import ./making { copy_link, make }
-import ./playing {
-  Silence, all_saved, open_game, open_link, plant, round_in, shelf_in, status_of, text_of,
+import ./page_tests/helpers/opening { Silence, open_game, open_link }
+import ./page_tests/helpers/playing { copy_link, make, plant }
+import ./page_tests/helpers/reading {
+  circle_of, round_in, shelf_in, stars_of, stars_on, status_of, text_of,
 }
+import ./page_tests/helpers/saves { all_saved }
 import ./speaker { Speaker }
 
 with test_tabs, Speaker = Silence {}
@@ -47,7 +49,7 @@ test "the odds follow the total, and typing makes no move and changes no circle"
   expect tab.value(field) == "96" and tab.is_focused(field)
   tab.click("Back to the Studio")
   expect all_saved(tab) == before and text_of(tab, "#pieces") == "99"
-  expect tab.name_of(css(".wheel")).ends_with("Pegs: 1, 2, 5, 9, 13, 14, 18, 22.")
+  expect circle_of(tab).ends_with("Pegs: 1, 2, 5, 9, 13, 14, 18, 22.")
 }
 
 test "the total stays through other choices and screens, until the circle changes" {
@@ -114,7 +116,7 @@ test "a friend is asked for the chosen total, which the maker's own window misse
   plant(friend, [12, 4])
   expect status_of(friend) == "Exactly 96. The window is finished!"
   expect shelf_in(friend) == ["Untitled 96 pieces"]
-  expect friend.name_of(css(".shelf .stars")) == "2 of 3 stars"
+  expect stars_on(friend, ".shelf") == "2 of 3 stars"
 }
 
 test "hints are for the first answer clockwise, and any other answer wins too" {
@@ -128,7 +130,7 @@ test "hints are for the first answer clockwise, and any other answer wins too" {
   fresh = open_link(link, browser: "fresh")
   plant(fresh, [6, 12])
   expect status_of(fresh) == "Exactly 97. The window is finished!"
-  expect fresh.name_of(css(".stars")) == "3 of 3 stars"
+  expect stars_of(fresh) == "3 of 3 stars"
 }
 
 test "another total is another puzzle, with its own tile and round" {

@@ -1,32 +1,13 @@
 // Each rim has its own puzzle waiting in the maker.
 import random
-import test_tabs { BrowserTab, css }
-import ./making { copy_link }
-import ./playing { Silence, open_game, plant, text_of }
+import test_tabs { css }
+import ./page_tests/helpers/opening { Silence, copied_hexagon_link, open_game }
+import ./page_tests/helpers/playing { copy_link, open_maker, open_rim, plant }
+import ./page_tests/helpers/reading { form_in, text_of }
 import ./rules/rim { Rim }
 import ./speaker { Speaker }
 
 with test_tabs, Speaker = Silence {}
-
-fn open_rim(tab: BrowserTab, notches: Int) {
-  tab.click("Studio")
-  tab.click("{notches} notches")
-}
-
-fn open_maker(tab: BrowserTab, notches: Int) {
-  open_rim(tab, notches)
-  tab.click("Make a puzzle")
-}
-
-// The hidden pegs, the total, the title and the clue.
-fn form_in(tab: BrowserTab) -> List<Text> {
-  [
-    text_of(tab, ".choice[aria-pressed=true]"),
-    tab.value("Pieces wanted"),
-    tab.value("Title"),
-    tab.value("Clue"),
-  ]
-}
 
 test "a puzzle waits while one is made on another rim, until its own circle changes or a reload" {
   tab = open_game()
@@ -50,7 +31,7 @@ test "a puzzle waits while one is made on another rim, until its own circle chan
     open_maker(tab, 12)
     expect form_in(tab) == ["3|9", "30", "Hexagon", ""]
     expect text_of(tab, "#odds") == "4 of 28 arrangements win"
-    expect copy_link(tab) == "/#1WzEyLFswLDQsNiwxMF0sWzIsOF0sIkhleGFnb24iLCIiXQ.be3915a2"
+    expect copy_link(tab) == copied_hexagon_link
   }
 
   open_rim(tab, 12)

@@ -1,7 +1,8 @@
 import test_tabs { css, wait }
-import ../playing {
-  Silence, go_on, marker_notch, number, open_game, open_game_after, plant, round_in, text_of,
-  wait_for_notch,
+import ../page_tests/helpers/opening { Silence, open_game, open_game_after }
+import ../page_tests/helpers/playing { go_on, plant, wait_for_notch }
+import ../page_tests/helpers/reading {
+  circle_of, marker_notch, number, round_in, stars_of, text_of,
 }
 import ../speaker { Speaker }
 
@@ -43,7 +44,7 @@ test "Space still plants after another button has been clicked" {
   tab.click("How to play")
   tab.click("Let's play")
   plant(tab, [8])
-  expect tab.name_of(css(".wheel")) == "A circle of 12 notches. Pegs: 2, 6, 8."
+  expect circle_of(tab) == "A circle of 12 notches. Pegs: 2, 6, 8."
 }
 
 test "Space presses a button that has been reached with the keyboard" {
@@ -82,7 +83,7 @@ test "by hand, the arrows step the marker, and only they repeat when held" {
   tab.key_repeat("left")
   tab.key_repeat("space")
   expect marker_notch(tab) == 11
-  expect tab.name_of(css(".wheel")) == "A circle of 12 notches. Pegs: 1."
+  expect circle_of(tab) == "A circle of 12 notches. Pegs: 1."
 }
 
 test "a double press to go on doesn't plant a peg, but a quick lift and press does" {
@@ -113,10 +114,10 @@ test "on a phone, a tap on Next window doesn't also take a hint, and a later tap
   wait(1s)
   tab.finger_down("Next window", 40.0, 48.0)
   tab.finger_up()
-  expect text_of(tab, "h2") == "Scallop" and tab.name_of(css(".stars")) == "3 of 3 stars"
+  expect text_of(tab, "h2") == "Scallop" and stars_of(tab) == "3 of 3 stars"
   wait(300ms)
   tab.tap("Hint")
-  expect tab.name_of(css(".stars")) == "1 of 3 stars"
+  expect stars_of(tab) == "1 of 3 stars"
 }
 
 test "after a tap on Lift, Space plants" {
@@ -125,7 +126,7 @@ test "after a tap on Lift, Space plants" {
   plant(tab, [1, 2, 3])
   tab.tap("Lift")
   plant(tab, [6])
-  expect tab.name_of(css(".wheel")).ends_with("Pegs: 1, 2, 6.")
+  expect circle_of(tab).ends_with("Pegs: 1, 2, 6.")
 }
 
 test "after a tap on Hint, Space plants and takes no second hint" {
@@ -140,5 +141,5 @@ test "Space goes on pressing a button that has been tabbed to" {
   tab.click("Studio")
   plant(tab, [1, 2, 3])
   for key in ["tab", "tab", "space", "space"] { tab.press(key) }
-  expect tab.name_of(css(".wheel")) == "A circle of 24 notches. Pegs: 1."
+  expect circle_of(tab) == "A circle of 24 notches. Pegs: 1."
 }

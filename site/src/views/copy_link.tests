@@ -1,5 +1,7 @@
-import test_tabs { css }
-import ../playing { Silence, hexagon_link, open_link, plant, round_in, shelf_in }
+import test_tabs
+import ../page_tests/helpers/opening { Silence, hexagon_link, open_link }
+import ../page_tests/helpers/playing { plant }
+import ../page_tests/helpers/reading { round_in, shelf_in }
 import ../speaker { Speaker }
 
 with test_tabs, Speaker = Silence {}

@@ -1,7 +1,8 @@
-import test_tabs { BrowserTab, css, wait }
-import ../playing {
-  Silence, choose_tile, go_on, half_done_tiles, marker_notch, open_game, open_game_after, plant,
-  text_of,
+import test_tabs { css, wait }
+import ../page_tests/helpers/opening { Silence, open_game, open_game_after }
+import ../page_tests/helpers/playing { choose_tile, go_on, plant }
+import ../page_tests/helpers/reading {
+  half_done_tiles, leading_on, marker_notch, porch_tile, stars_on, text_of,
 }
 import ../speaker { Speaker }
 
@@ -16,7 +17,7 @@ test "the gallery shows the player's own windows, and adds up their stars" {
   expect tab.count(css(".emblem .pane")) == 4
   expect tab.count(css(".tile .pane")) == 16 + 31 + 30 + 30
   expect tab.texts(css(".tile .muted"))[4..7] == ["30 pieces", "57 pieces", "55 pieces"]
-  expect tab.name_of(css(".chapter-porch .tile:nth-child(4) .stars")) == "1 of 3 stars"
+  expect stars_on(tab, porch_tile(4)) == "1 of 3 stars"
 }
 
 test "the last window lights the last of the emblem's slices" {
@@ -51,7 +52,7 @@ test "any level can be chosen, and the last leads back to the first that's unfin
 test "two tabs keep each other's windows" {
   (first, second) = (open_game_after(1), open_game())
   second.click("Gallery")
-  second.click(css(".chapter-porch .tile:nth-child(3)"))
+  second.click(css(porch_tile(3)))
   plant(second, [11])
   plant(first, [7])
   for tab in [first, second] {
@@ -72,22 +73,17 @@ test "playing a level again can win back its stars, and never loses them" {
   }
 }
 
-fn leading(tab: BrowserTab, tile: Int) -> Text {
-  tab.attribute(css(".chapter-porch .tile:nth-child({tile}) path.leading"), "d")
-    else panic("no lines")
-}
-
 test "a tile has the player's pegs if it's finished, and doesn't give the answer away if it isn't" {
   tab = open_game_after(3)
   plant(tab, [3, 9])
   tab.click("Gallery")
 
   // The player used notch 3, where the level's own answer has notch 2.
-  expect leading(tab, 4).contains("86.603 -50.000")
-    and not leading(tab, 4).contains("50.000 -86.603")
+  expect leading_on(tab, porch_tile(4)).contains("86.603 -50.000")
+    and not leading_on(tab, porch_tile(4)).contains("50.000 -86.603")
 
   // Five given pegs make ten lines.
-  expect leading(tab, 5).bytes.count(byte => byte == 'M') == 10
+  expect leading_on(tab, porch_tile(5)).bytes.count(byte => byte == 'M') == 10
 }
 
 test "a double click on a tile opens its level, and plants no peg" {
@@ -113,8 +109,8 @@ test "a tile says that its level is half done from the first move until the win"
   expect half_done_tiles(tab) == ["Honeycomb"]
 
   // A finished level goes on showing its window while it's replayed.
-  expect tab.count(css(".chapter-porch .tile:nth-child(3) .pane")) == 30
-  expect tab.name_of(css(".chapter-porch .tile:nth-child(3) .stars")) == "3 of 3 stars"
+  expect tab.count(css("{porch_tile(3)} .pane")) == 30
+  expect stars_on(tab, porch_tile(3)) == "3 of 3 stars"
   tab.click("Play")
   tab.press("backspace")
   plant(tab, [11])

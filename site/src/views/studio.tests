@@ -1,8 +1,11 @@
-import json
 import random
 import test_tabs { BrowserTab, css, wait }
-import ../playing { Silence, from_one, go_on, marker_notch, open_game, plant, status_of, text_of }
-import ../rules/sketch { Sketch, Sketchbook }
+import ../page_tests/helpers/notches { from_one, spoken }
+import ../page_tests/helpers/opening { Silence, open_game }
+import ../page_tests/helpers/playing { go_on, open_rim, plant }
+import ../page_tests/helpers/reading { circle_of, marker_notch, status_of, text_of }
+import ../page_tests/helpers/saves { sketchbook_key, sketchbook_with }
+import ../rules/rim { Rim }
 import ../speaker { Speaker }
 
 with test_tabs, Speaker = Silence {}
@@ -26,8 +29,7 @@ test "the studio counts any pegs, and glazes them on request" {
 
 test "a twelfth peg glazes the studio's circle, and a lift opens it again" {
   tab = open_game()
-  tab.click("Studio")
-  tab.click("12 notches")
+  open_rim(tab, 12)
   plant(tab, from_one(Rim.twelve.all_notches()))
   expect tab.count(css(".pane")) == 456 and tab.is_disabled("Glaze")
   tab.click("Lift")
@@ -54,8 +56,7 @@ test "a studio window outlasts a reload, a look at another rim, and a press too 
     }
   }
 
-  tab.click("Studio")
-  tab.click("24 notches")
+  open_rim(tab, 24)
   expect status_of(tab) == "A window of 31 pieces."
 }
 
@@ -101,9 +102,7 @@ test "each rim keeps its pegs until they're lifted, whatever else is done" {
 
     tab.click("Studio")
     wait(1s)
-    pegs = circle.notches.sorted().map(notch => "{notch}").join(", ")
-    expect tab.name_of(css(".wheel"))
-      == "A circle of {rim.notches} notches. Pegs: {if pegs.is_empty() { "none" } else { pegs }}."
+    expect circle_of(tab) == "A circle of {rim.notches} notches. Pegs: {spoken(circle.notches)}."
     expect (tab.count(css(".pane")) > 0) == circle.is_glazed
   }
 }
@@ -117,8 +116,8 @@ test "two tabs plant in one circle, and each keeps to its own rim" {
   second.click("12 notches")
   plant(second, [6])
   plant(first, [21])
-  expect first.name_of(css(".wheel")) == "A circle of 24 notches. Pegs: 2, 3, 21."
-  expect second.name_of(css(".wheel")) == "A circle of 12 notches. Pegs: 6."
+  expect circle_of(first) == "A circle of 24 notches. Pegs: 2, 3, 21."
+  expect circle_of(second) == "A circle of 12 notches. Pegs: 6."
 }
 
 test "a saved sketch is read only if it could have been made" {
@@ -132,11 +131,7 @@ test "a saved sketch is read only if it could have been made" {
 
   tab = open_game()
   book = `{"sketches":[["twenty_four",{"pegs":{"rim":"RIM","notches":[NOTCHES]}}]]}`
-  tab.store(
-    :local,
-    "thirty-one-slices.sketchbook",
-    book.replace("RIM", rim).replace("NOTCHES", notches),
-  )
+  tab.store(:local, sketchbook_key, book.replace("RIM", rim).replace("NOTCHES", notches))
   tab.reload()
   tab.click("Studio")
   expect tab.count(css(".notch")) == 24 and tab.count(css(".peg")) == pegs
@@ -181,7 +176,7 @@ test "a yes doesn't erase pegs that another tab has planted since the question" 
   first.click("Erase it")
   expect status_of(first) == changed
   for tab in [first, second, first, second] {
-    expect tab.name_of(css(".wheel")) == "A circle of 24 notches. Pegs: 1, 5, 9, 13, 17, 21."
+    expect circle_of(tab) == "A circle of 24 notches. Pegs: 1, 5, 9, 13, 17, 21."
     expect text_of(tab, "#pieces") == "30"
     tab.reload()
     tab.click("Studio")
@@ -193,44 +188,24 @@ test "a yes still erases its window if another tab has only planted on another r
   second.click("12 notches")
   plant(second, [4])
   first.click("Erase it")
-  expect first.name_of(css(".wheel")) == "A circle of 24 notches. Pegs: none."
+  expect circle_of(first) == "A circle of 24 notches. Pegs: none."
   expect status_of(first) == "There's room for 12 more pegs."
-  expect second.name_of(css(".wheel")) == "A circle of 12 notches. Pegs: 4."
+  expect circle_of(second) == "A circle of 12 notches. Pegs: 4."
 }
 
 // The other tab leaves fewer pegs, more, others or the same. A tab that is frozen hears nothing of
 // it.
 test "a yes erases the rim just when it has the pegs that were asked about" {
   set_time_limit(2m)
-  var sketch = Sketch(:twenty_four), book = Sketchbook()
-  for notch in each<List<Int>>(
-    [],
-    [0, 1],
-    [0, 1, 2],
-    [2, 0, 1],
-    [0, 1, 3],
-    [0, 1, 2, 3],
-    [7, 8, 9],
-  ) {
-    sketch.plant(notch)
-  }
-
-  if each(true, false) { sketch.toggle_glaze() }
-  book.keep(sketch)
+  notches = each<List<Int>>([], [1, 2], [1, 2, 3], [3, 1, 2], [1, 2, 4], [1, 2, 3, 4], [8, 9, 10])
+  book = sketchbook_with(:twenty_four, notches, is_glazed: each(true, false))
   (first, _) = ask_to_erase()
-  first.store(
-    :local,
-    "thirty-one-slices.sketchbook",
-    json.encode(book),
-    is_heard: each(true, false),
-  )
+  first.store(:local, sketchbook_key, book, is_heard: each(true, false))
   first.click("Erase it")
-  is_same = sketch.pegs.clockwise() == [0, 1, 2]
+  is_same = notches.sorted() == [1, 2, 3]
   expect (status_of(first) == changed) == not is_same
-  expect first.count(css(".peg")) == if is_same { 0 } else { sketch.pegs.size() }
-  if not is_same {
-    expect first.stored(:local, "thirty-one-slices.sketchbook") == json.encode(book)
-  }
+  expect first.count(css(".peg")) == if is_same { 0 } else { notches.size }
+  if not is_same { expect first.stored(:local, sketchbook_key) == book }
 
   // The message goes with the next move.
   first.press("backspace")

@@ -1,7 +1,8 @@
 import test_tabs { css }
-import ../playing {
-  Silence, go_on, live_texts, number, open_game, open_game_after, open_second_level, plant,
-  status_of, text_of, wait_for_notch,
+import ../page_tests/helpers/opening { Silence, open_game, open_game_after, open_second_level }
+import ../page_tests/helpers/playing { go_on, plant, wait_for_notch }
+import ../page_tests/helpers/reading {
+  center_of, circle_of, live_texts, number, status_of, text_of,
 }
 import ../speaker { Speaker }
 
@@ -10,7 +11,7 @@ with test_tabs, Speaker = Silence {}
 test "pegs and lines are drawn where the marker was" {
   tab = open_game()
   plant(tab, [4])
-  expect ["cx", "cy"].map(name => number(tab, ".peg", name)) == [100, 0]
+  expect center_of(tab, ".peg") == [100, 0]
   wait_for_notch(tab, 8)
   expect ["x1", "y1", "x2", "y2"].map(name => number(tab, ".preview", name)) == [-50, 87, 100, 0]
   tab.press("space")
@@ -35,7 +36,7 @@ test "a meeting is marked where it is, and its lost piece is accounted for" {
   plant(tab, [4])
   expect tab.texts(css(".tray li")) == ["1", "2", "4", "8", "16", "30"]
   expect text_of(tab, "#lost") == "1 goal 0" and text_of(tab, ".cost") == "−1"
-  expect ["cx", "cy"].map(name => number(tab, ".jewel", name)) == [50, -13]
+  expect center_of(tab, ".jewel") == [50, -13]
 }
 
 test "a near miss isn't a meeting, and is magnified" {
@@ -46,7 +47,7 @@ test "a near miss isn't a meeting, and is magnified" {
   expect tab.is_visible(css(".loupe")) and tab.count(css(".near-miss")) == 1
 
   // The ring and the loupe are both centered on the sliver, which is at about (-27, -53).
-  expect ["cx", "cy"].map(name => number(tab, ".near-miss", name)) == [-27, -53]
+  expect center_of(tab, ".near-miss") == [-27, -53]
   view_box = tab.attribute(css(".loupe svg"), "viewBox") else panic("no viewBox")
   [x, y, width, height] =
     view_box.split(' ').list().filter_map(part => part.to_float()) else panic("bad viewBox")
@@ -62,7 +63,7 @@ test "a tap chooses its own notch by hand, and otherwise plants at the marker" {
   tab.click(pace)
   tab.finger_down(css(".wheel"), 104.0, 5.0)
   tab.cancel_touch()
-  expect tab.name_of(css(".wheel")) == "A circle of 12 notches. Pegs: {planted}."
+  expect circle_of(tab) == "A circle of 12 notches. Pegs: {planted}."
 }
 
 test "given pegs are told apart from the player's own" {
@@ -79,14 +80,14 @@ test "a hint's notch is announced, and the circle names each ring that has no pe
     expect live_texts(tab).has("A ring marks notch {notch}.")
   }
 
-  expect tab.name_of(css(".wheel")) == "A circle of 12 notches. Pegs: 1, 4, 7, 10. Rings: 2, 8."
+  expect circle_of(tab) == "A circle of 12 notches. Pegs: 1, 4, 7, 10. Rings: 2, 8."
   plant(tab, [2])
-  expect tab.name_of(css(".wheel")) == "A circle of 12 notches. Pegs: 1, 2, 4, 7, 10. Rings: 8."
+  expect circle_of(tab) == "A circle of 12 notches. Pegs: 1, 2, 4, 7, 10. Rings: 8."
 }
 
 test "a window that's won with another answer has no ring to describe" {
   tab = open_game_after(3)
   tab.click("Hint")
   plant(tab, [3, 9])
-  expect tab.name_of(css(".wheel")) == "A circle of 12 notches. Pegs: 1, 3, 4, 7, 9, 10."
+  expect circle_of(tab) == "A circle of 12 notches. Pegs: 1, 3, 4, 7, 9, 10."
 }
