@@ -1,11 +1,11 @@
-// A round fits the first screen of a phone.
+// Where things go at each size of window, and that a round fits the first screen of a phone.
 import random
 import test_tabs { BoundingBox, BrowserTab, css, open_blank_tab, wait }
-import ./page_tests/helpers/opening { Silence, copied_hexagon_link, link_to, open_game }
-import ./page_tests/helpers/playing { choose_tile, wait_for_notch }
-import ./page_tests/helpers/reading { is_in_sight, page_top, status_of, text_of }
-import ./rules/levels { levels }
-import ./speaker { Speaker }
+import ../rules/levels { levels }
+import ../speaker { Speaker }
+import ./helpers/opening { Silence, copied_hexagon_link, link_to, open_game }
+import ./helpers/playing { choose_tile, wait_for_notch }
+import ./helpers/reading { is_in_sight, page_top, status_of, text_of }
 
 with test_tabs, Speaker = Silence {}
 

@@ -1,10 +1,9 @@
+// The marker, and the buttons and keys that steer it and plant at it.
 import test_tabs { css, wait }
-import ../page_tests/helpers/opening { Silence, open_game, open_game_after }
-import ../page_tests/helpers/playing { go_on, plant, wait_for_notch }
-import ../page_tests/helpers/reading {
-  circle_of, marker_notch, number, round_in, stars_of, text_of,
-}
 import ../speaker { Speaker }
+import ./helpers/opening { Silence, open_game, open_game_after }
+import ./helpers/playing { go_on, plant, wait_for_notch }
+import ./helpers/reading { circle_of, marker_notch, number, round_in, stars_of, text_of }
 
 with test_tabs, Speaker = Silence {}
 

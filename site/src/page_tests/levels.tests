@@ -1,17 +1,18 @@
+// Winning, missing and lifting in a level, and what the status says.
 import json
 import random
 import test_tabs { css, wait }
-import ./page_tests/helpers/notches { from_one }
-import ./page_tests/helpers/opening { Silence, open_game, open_game_after, open_second_level }
-import ./page_tests/helpers/playing { go_on, plant, win_commission }
-import ./page_tests/helpers/reading {
+import ../rules/commission { Commission }
+import ../rules/levels { levels }
+import ../rules/progress { Progress }
+import ../speaker { Speaker }
+import ./helpers/notches { from_one }
+import ./helpers/opening { Silence, open_game, open_game_after, open_second_level }
+import ./helpers/playing { go_on, plant, win_commission }
+import ./helpers/reading {
   announced_ring, center_of, circle_of, marker_notch, stars_of, status_of, text_of,
 }
-import ./page_tests/helpers/saves { progress_key, store_commissions }
-import ./rules/commission { Commission }
-import ./rules/levels { levels }
-import ./rules/progress { Progress }
-import ./speaker { Speaker }
+import ./helpers/saves { progress_key, store_commissions }
 
 with test_tabs, Speaker = Silence {}
 

@@ -1,13 +1,11 @@
-// Opening a shared puzzle's link, and playing it.
+// Opening a shared puzzle's link, playing it, and copying it.
 import test_tabs { css, open_tab, wait }
-import ./page_tests/helpers/opening {
-  Silence, hexagon_link, link_to, open_game, open_game_after, open_link,
-}
-import ./page_tests/helpers/playing { choose_tile, go_on, plant }
-import ./page_tests/helpers/reading { page_top, round_in, status_of, text_of, totals }
-import ./page_tests/helpers/saves { all_saved, saved_outside_shelf }
-import ./rules/forging { forged, hexagon_code, impossible_pegs }
-import ./speaker { Speaker }
+import ../rules/forging { forged, hexagon_code, impossible_pegs }
+import ../speaker { Speaker }
+import ./helpers/opening { Silence, hexagon_link, link_to, open_game, open_game_after, open_link }
+import ./helpers/playing { choose_tile, go_on, plant }
+import ./helpers/reading { page_top, round_in, status_of, text_of, totals }
+import ./helpers/saves { all_saved, saved_outside_shelf }
 
 with test_tabs, Speaker = Silence {}
 

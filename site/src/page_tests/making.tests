@@ -1,10 +1,11 @@
+// Making a studio window into a shared puzzle.
 import test_tabs { css, open_tab, wait }
-import ./page_tests/helpers/opening { Silence, hexagon_link, open_game, open_link }
-import ./page_tests/helpers/playing { copy_link, make, open_rim, plant }
-import ./page_tests/helpers/reading { circle_of, page_top, round_in, shelf_in, text_of }
-import ./page_tests/helpers/saves { all_saved, saved_outside_shelf }
-import ./rules/forging { hexagon_code }
-import ./speaker { Speaker }
+import ../rules/forging { hexagon_code }
+import ../speaker { Speaker }
+import ./helpers/opening { Silence, hexagon_link, open_game, open_link }
+import ./helpers/playing { copy_link, make, open_rim, plant }
+import ./helpers/reading { circle_of, page_top, round_in, shelf_in, text_of }
+import ./helpers/saves { all_saved, saved_outside_shelf }
 
 with test_tabs, Speaker = Silence {}
 

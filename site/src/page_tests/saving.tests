@@ -1,11 +1,12 @@
+// What's saved outlasts a full browser, another tab's writes and a new version of the page.
 import test_tabs { css }
-import ./page_tests/helpers/opening { Silence, open_game, open_game_after }
-import ./page_tests/helpers/playing { choose_tile, plant }
-import ./page_tests/helpers/reading {
+import ../speaker { Speaker }
+import ./helpers/opening { Silence, open_game, open_game_after }
+import ./helpers/playing { choose_tile, plant }
+import ./helpers/reading {
   circle_of, half_done_tiles, porch_tile, stars_of, status_of, text_of, totals,
 }
-import ./page_tests/helpers/saves { half_done_key, progress_key, sketchbook_key }
-import ./speaker { Speaker }
+import ./helpers/saves { half_done_key, progress_key, sketchbook_key }
 
 with test_tabs, Speaker = Silence {}
 

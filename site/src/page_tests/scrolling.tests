@@ -1,16 +1,16 @@
 // The page scrolls when the player scrolls it or opens a screen, and not when they plant a peg.
 import random
 import test_tabs { BrowserTab, css, open_tab, wait }
-import ./drawing/geometry { polar }
-import ./page_tests/helpers/notches { from_one }
-import ./page_tests/helpers/opening { Silence, hexagon_link, open_game, open_game_after, open_link }
-import ./page_tests/helpers/playing {
+import ../drawing/geometry { polar }
+import ../rules/levels { levels }
+import ../rules/rim { Rim }
+import ../speaker { Speaker }
+import ./helpers/notches { from_one }
+import ./helpers/opening { Silence, hexagon_link, open_game, open_game_after, open_link }
+import ./helpers/playing {
   Device, choose_tile, click_in_place, copy_link, make, open_rim, plant, wait_for_notch,
 }
-import ./page_tests/helpers/reading { is_in_sight, page_top, round_in, text_of }
-import ./rules/levels { levels }
-import ./rules/rim { Rim }
-import ./speaker { Speaker }
+import ./helpers/reading { is_in_sight, page_top, round_in, text_of }
 
 with test_tabs, Speaker = Silence {}
 

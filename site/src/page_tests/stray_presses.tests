@@ -1,11 +1,11 @@
 // A press can change what's under the pointer. These tests check that it still makes just one move.
 import test_tabs { BoundingBox, BrowserTab, css, wait }
-import ./page_tests/helpers/opening { Silence, hexagon_link, open_game_after, open_link }
-import ./page_tests/helpers/playing { Device, go_on, middle_of, plant, touch, wait_for_notch }
-import ./page_tests/helpers/reading { circle_of, stars_of, status_of, text_of }
-import ./page_tests/helpers/saves { all_saved }
-import ./rules/levels { levels }
-import ./speaker { Speaker }
+import ../rules/levels { levels }
+import ../speaker { Speaker }
+import ./helpers/opening { Silence, hexagon_link, open_game_after, open_link }
+import ./helpers/playing { Device, go_on, middle_of, plant, touch, wait_for_notch }
+import ./helpers/reading { circle_of, stars_of, status_of, text_of }
+import ./helpers/saves { all_saved }
 
 with test_tabs, Speaker = Silence {}
 

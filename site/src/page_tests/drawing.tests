@@ -1,10 +1,9 @@
+// What's drawn on the circle, and where.
 import test_tabs { css }
-import ../page_tests/helpers/opening { Silence, open_game, open_game_after, open_second_level }
-import ../page_tests/helpers/playing { go_on, plant, wait_for_notch }
-import ../page_tests/helpers/reading {
-  center_of, circle_of, live_texts, number, status_of, text_of,
-}
 import ../speaker { Speaker }
+import ./helpers/opening { Silence, open_game, open_game_after, open_second_level }
+import ./helpers/playing { go_on, plant, wait_for_notch }
+import ./helpers/reading { center_of, circle_of, live_texts, number, status_of, text_of }
 
 with test_tabs, Speaker = Silence {}
 

@@ -1,11 +1,11 @@
-// Each rim has its own puzzle waiting in the maker.
+// Each rim has its own draft waiting in the maker.
 import random
 import test_tabs { css }
-import ./page_tests/helpers/opening { Silence, copied_hexagon_link, open_game }
-import ./page_tests/helpers/playing { copy_link, open_maker, open_rim, plant }
-import ./page_tests/helpers/reading { form_in, text_of }
-import ./rules/rim { Rim }
-import ./speaker { Speaker }
+import ../rules/rim { Rim }
+import ../speaker { Speaker }
+import ./helpers/opening { Silence, copied_hexagon_link, open_game }
+import ./helpers/playing { copy_link, open_maker, open_rim, plant }
+import ./helpers/reading { form_in, text_of }
 
 with test_tabs, Speaker = Silence {}
 

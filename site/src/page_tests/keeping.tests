@@ -1,21 +1,21 @@
 // A round lasts, with what it has cost, until it's won.
 import random
 import test_tabs { BrowserTab, css, wait }
-import ./page_tests/helpers/notches { from_one, spoken }
-import ./page_tests/helpers/opening { Silence, open_game, open_game_after }
-import ./page_tests/helpers/playing { choose_tile, go_on, plant, win_commission }
-import ./page_tests/helpers/reading {
+import ../rules/by_trial { every_answer, fair_hints }
+import ../rules/commission { Commission }
+import ../rules/levels { levels }
+import ../rules/pegs { Pegs }
+import ../rules/pieces { count_pieces }
+import ../rules/request { Request }
+import ../speaker { Speaker }
+import ./helpers/notches { from_one, spoken }
+import ./helpers/opening { Silence, open_game, open_game_after }
+import ./helpers/playing { choose_tile, go_on, plant, win_commission }
+import ./helpers/reading {
   announced_ring, center_of, circle_of, half_done_tiles, live_texts, marker_notch, stars_of,
   status_of, text_of, totals,
 }
-import ./page_tests/helpers/saves { half_done_key }
-import ./rules/by_trial { every_answer, fair_hints }
-import ./rules/commission { Commission }
-import ./rules/levels { levels }
-import ./rules/pegs { Pegs }
-import ./rules/pieces { count_pieces }
-import ./rules/request { Request }
-import ./speaker { Speaker }
+import ./helpers/saves { half_done_key }
 
 with test_tabs, Speaker = Silence {}
 

@@ -1,12 +1,10 @@
 // Choosing the total that a shared puzzle asks for.
 import test_tabs { BrowserTab, css }
-import ./page_tests/helpers/opening { Silence, open_game, open_link }
-import ./page_tests/helpers/playing { copy_link, make, plant }
-import ./page_tests/helpers/reading {
-  circle_of, round_in, shelf_in, stars_of, stars_on, status_of, text_of,
-}
-import ./page_tests/helpers/saves { all_saved }
-import ./speaker { Speaker }
+import ../speaker { Speaker }
+import ./helpers/opening { Silence, open_game, open_link }
+import ./helpers/playing { copy_link, make, plant }
+import ./helpers/reading { circle_of, round_in, shelf_in, stars_of, stars_on, status_of, text_of }
+import ./helpers/saves { all_saved }
 
 with test_tabs, Speaker = Silence {}
 

@@ -1,10 +1,10 @@
 // Whatever happens to one saved entry, the others have to stay.
 import test_tabs { BrowserTab, css }
-import ./page_tests/helpers/opening { Silence, open_game, open_game_after }
-import ./page_tests/helpers/playing { choose_tile, open_rim, plant }
-import ./page_tests/helpers/reading { porch_tile, stars_on, text_of }
-import ./page_tests/helpers/saves { half_done_key, progress_key, sketchbook_key, store_commissions }
-import ./speaker { Speaker }
+import ../speaker { Speaker }
+import ./helpers/opening { Silence, open_game, open_game_after }
+import ./helpers/playing { choose_tile, open_rim, plant }
+import ./helpers/reading { porch_tile, stars_on, text_of }
+import ./helpers/saves { half_done_key, progress_key, sketchbook_key, store_commissions }
 
 with test_tabs, Speaker = Silence {}
 

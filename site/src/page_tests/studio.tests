@@ -1,12 +1,13 @@
+// Planting, glazing and erasing the studio's circles.
 import random
 import test_tabs { BrowserTab, css, wait }
-import ../page_tests/helpers/notches { from_one, spoken }
-import ../page_tests/helpers/opening { Silence, open_game }
-import ../page_tests/helpers/playing { go_on, open_rim, plant }
-import ../page_tests/helpers/reading { circle_of, marker_notch, status_of, text_of }
-import ../page_tests/helpers/saves { sketchbook_key, sketchbook_with }
 import ../rules/rim { Rim }
 import ../speaker { Speaker }
+import ./helpers/notches { from_one, spoken }
+import ./helpers/opening { Silence, open_game }
+import ./helpers/playing { go_on, open_rim, plant }
+import ./helpers/reading { circle_of, marker_notch, status_of, text_of }
+import ./helpers/saves { sketchbook_key, sketchbook_with }
 
 with test_tabs, Speaker = Silence {}
 

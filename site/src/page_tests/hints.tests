@@ -1,16 +1,16 @@
-// Which notch a hint rings, and when the page says to lift a peg.
+// Which notch a hint rings, how that's announced, and when the page says to lift a peg.
 import random { Rng }
 import test_tabs { BrowserTab, css, wait }
-import ./page_tests/helpers/notches { from_one }
-import ./page_tests/helpers/opening { Silence, open_game, open_level }
-import ./page_tests/helpers/playing { choose_tile, plant }
-import ./page_tests/helpers/reading { announced_ring, circle_of, stars_of, status_of }
-import ./page_tests/helpers/saves { half_done_key, store_commissions }
-import ./rules/by_trial { any_has, every_answer, fair_hints }
-import ./rules/commission { Commission }
-import ./rules/levels { levels }
-import ./rules/request { Request }
-import ./speaker { Speaker }
+import ../rules/by_trial { any_has, every_answer, fair_hints }
+import ../rules/commission { Commission }
+import ../rules/levels { levels }
+import ../rules/request { Request }
+import ../speaker { Speaker }
+import ./helpers/notches { from_one }
+import ./helpers/opening { Silence, open_game, open_level }
+import ./helpers/playing { choose_tile, plant }
+import ./helpers/reading { announced_ring, circle_of, stars_of, status_of }
+import ./helpers/saves { half_done_key, store_commissions }
 
 with test_tabs, Speaker = Silence {}
 

@@ -1,10 +1,11 @@
+// The gallery's levels, windows and stars.
 import test_tabs { css, wait }
-import ../page_tests/helpers/opening { Silence, open_game, open_game_after }
-import ../page_tests/helpers/playing { choose_tile, go_on, plant }
-import ../page_tests/helpers/reading {
+import ../speaker { Speaker }
+import ./helpers/opening { Silence, open_game, open_game_after }
+import ./helpers/playing { choose_tile, go_on, plant }
+import ./helpers/reading {
   half_done_tiles, leading_on, marker_notch, porch_tile, stars_on, text_of,
 }
-import ../speaker { Speaker }
 
 with test_tabs, Speaker = Silence {}
 

@@ -1,12 +1,12 @@
 // The gallery's shelf of shared puzzles.
 import test_tabs { BrowserTab, css, wait }
-import ./page_tests/helpers/opening { Silence, hexagon_link, link_to, open_game_after, open_link }
-import ./page_tests/helpers/playing { choose_tile, go_on, plant }
-import ./page_tests/helpers/reading { leading_on, round_in, shelf_in, stars_on, text_of, totals }
-import ./page_tests/helpers/saves {
+import ../speaker { Speaker }
+import ./helpers/opening { Silence, hexagon_link, link_to, open_game_after, open_link }
+import ./helpers/playing { choose_tile, go_on, plant }
+import ./helpers/reading { leading_on, round_in, shelf_in, stars_on, text_of, totals }
+import ./helpers/saves {
   all_saved, half_done_key, progress_key, settings_key, shelf_key, sketchbook_key,
 }
-import ./speaker { Speaker }
 
 with test_tabs, Speaker = Silence {}
 
