@@ -1,10 +1,10 @@
 // Each rim has its own draft waiting in the maker.
 import random
-import test_tabs { css }
+import test_tabs { css, wait }
 import ../rules/rim { Rim }
 import ../speaker { Speaker }
-import ./helpers/opening { Silence, copied_hexagon_link, open_game }
-import ./helpers/playing { copy_link, open_maker, open_rim, plant }
+import ./helpers/opening { Silence, copied_hexagon_link, hexagon_link, open_game }
+import ./helpers/playing { copy_link, make, open_maker, open_rim, plant }
 import ./helpers/reading { form_in, text_of }
 
 with test_tabs, Speaker = Silence {}
@@ -45,6 +45,22 @@ test "a puzzle waits while one is made on another rim, until its own circle chan
   tab.reload()
   open_maker(tab, 24)
   expect form_in(tab) == ["", "99", "", ""]
+}
+
+test "a draft keeps its pegs whatever another tab does, and waits until the circle changes" {
+  (tab, other) = (open_game(), open_game())
+  make(tab, :twelve, [1, 3, 5, 7, 9, 11], [3, 9])
+  tab.type("Title", "Hexagon")
+  tab.click("Studio")
+  tab.click("Make a puzzle")
+  open_rim(other, 12)
+  other.click("Lift")
+  wait(1s)
+  expect copy_link(tab) == hexagon_link()
+  plant(other, [12])
+  tab.click("Studio")
+  tab.click("Make a puzzle")
+  expect text_of(tab, ".choice[aria-pressed=false]") == "1|3|5|7|9|12" and tab.value("Title") == ""
 }
 
 type Step = hide | type_total | type_title | type_clue | change_circle

@@ -3,7 +3,7 @@ import test_tabs { css }
 import ../speaker { Speaker }
 import ./helpers/opening { Silence, open_game, open_game_after, open_second_level }
 import ./helpers/playing { go_on, plant, wait_for_notch }
-import ./helpers/reading { center_of, circle_of, live_texts, number, status_of, text_of }
+import ./helpers/reading { center_of, number, status_of, text_of }
 
 with test_tabs, Speaker = Silence {}
 
@@ -56,37 +56,9 @@ test "a near miss isn't a meeting, and is magnified" {
   expect status_of(tab) == "Exactly 30. The window is finished!"
 }
 
-test "a tap chooses its own notch by hand, and otherwise plants at the marker" {
-  (pace, planted) = each(("By hand", 4), ("Slow", 1))
-  tab = open_game()
-  tab.click(pace)
-  tab.finger_down(css(".wheel"), 104.0, 5.0)
-  tab.cancel_touch()
-  expect circle_of(tab) == "A circle of 12 notches. Pegs: {planted}."
-}
-
 test "given pegs are told apart from the player's own" {
   tab = open_second_level()
   plant(tab, [7])
   expect tab.count(css(".peg.given")) == 5 and tab.count(css(".tray .given")) == 5
   expect number(tab, ".peg:not(.given)", "cy") == 100
-}
-
-test "a hint's notch is announced, and the circle names each ring that has no peg" {
-  tab = open_game_after(3)
-  for notch in [2, 8] {
-    tab.click("Hint")
-    expect live_texts(tab).has("A ring marks notch {notch}.")
-  }
-
-  expect circle_of(tab) == "A circle of 12 notches. Pegs: 1, 4, 7, 10. Rings: 2, 8."
-  plant(tab, [2])
-  expect circle_of(tab) == "A circle of 12 notches. Pegs: 1, 2, 4, 7, 10. Rings: 8."
-}
-
-test "a window that's won with another answer has no ring to describe" {
-  tab = open_game_after(3)
-  tab.click("Hint")
-  plant(tab, [3, 9])
-  expect circle_of(tab) == "A circle of 12 notches. Pegs: 1, 3, 4, 7, 9, 10."
 }

@@ -4,7 +4,7 @@ import ../speaker { Speaker }
 import ./helpers/opening { Silence, open_game, open_game_after }
 import ./helpers/playing { choose_tile, go_on, plant }
 import ./helpers/reading {
-  half_done_tiles, leading_on, marker_notch, porch_tile, stars_on, text_of,
+  half_done_tiles, leading_on, marker_notch, porch_tile, stars_on, status_of, text_of, totals,
 }
 
 with test_tabs, Speaker = Silence {}
@@ -87,13 +87,6 @@ test "a tile has the player's pegs if it's finished, and doesn't give the answer
   expect leading_on(tab, porch_tile(5)).bytes.count(byte => byte == 'M') == 10
 }
 
-test "a double click on a tile opens its level, and plants no peg" {
-  tab = open_game()
-  tab.click("Gallery")
-  tab.double_click(css(".tile", showing: "Pinwheel"))
-  expect text_of(tab, "h2") == "Pinwheel" and tab.count(css(".peg:not(.given)")) == 0
-}
-
 test "a tile says that its level is half done from the first move until the win" {
   tab = open_game_after(3)
   tab.press("backspace")
@@ -116,4 +109,16 @@ test "a tile says that its level is half done from the first move until the win"
   tab.press("backspace")
   plant(tab, [11])
   expect half_done_tiles(tab).is_empty()
+}
+
+test "a miss in a replay leaves the level's window and stars" {
+  tab = open_game_after(3)
+  choose_tile(tab, "Honeycomb")
+  plant(tab, [10])
+  expect status_of(tab) == "That's 1 too many. More lines have to meet."
+  for _ in 0..2 {
+    expect totals(tab) == "3 of 31 windows, 9 of 93 stars"
+    expect tab.count(css("{porch_tile(3)} .pane")) == 30
+    tab.reload()
+  }
 }

@@ -3,14 +3,17 @@ import random { Rng }
 import test_tabs { BrowserTab, css, wait }
 import ../rules/by_trial { any_has, every_answer, fair_hints }
 import ../rules/commission { Commission }
+import ../rules/forging { forged }
 import ../rules/levels { levels }
 import ../rules/request { Request }
 import ../speaker { Speaker }
 import ./helpers/notches { from_one }
-import ./helpers/opening { Silence, open_game, open_level }
-import ./helpers/playing { choose_tile, plant }
-import ./helpers/reading { announced_ring, circle_of, stars_of, status_of }
-import ./helpers/saves { half_done_key, store_commissions }
+import ./helpers/opening { Silence, open_game, open_game_after, open_level, open_link }
+import ./helpers/playing { plant }
+import ./helpers/reading {
+  announced_ring, center_of, circle_of, live_texts, round_in, stars_of, status_of, text_of,
+}
+import ./helpers/saves { store_commissions }
 
 with test_tabs, Speaker = Silence {}
 
@@ -110,34 +113,99 @@ test "The Great Rose's hints are for its only answer" {
   expect status_of(tab) == ring_message
 }
 
-const rings_apart = """
-  \{"attempts": \{
-    "Spokes": \{"notches": [0, 3, 6, 9], "hints": [1, 2], "has_lifted": false},
-    "Honeycomb": \{"notches": [0, 2, 4, 6, 8], "hints": [10], "has_lifted": false}
-  }}
-  """
-
-test "a saved round whose rings no answer has together starts afresh, and the others stay" {
+test "a hint is explained even if the press before it was refused" {
   tab = open_game()
-  tab.store(:local, half_done_key, rings_apart)
-  tab.reload()
-  for (level, rings, earned) in [("Spokes", 0, 3), ("Honeycomb", 1, 1)] {
-    choose_tile(tab, level)
-    expect tab.count(css(".hint")) == rings and stars_of(tab) == "{earned} of 3 stars"
-  }
+  plant(tab, [3, 3])
+  tab.click("Hint")
+  expect status_of(tab) == ring_message
 }
 
-test "a round that was saved when hints knew of only one answer still opens" {
-  tab = open_game()
-  spokes = `{"notches":[0,3,6,9,5],"hints":[1],"has_lifted":false}`
-  tab.store(
-    :local,
-    half_done_key,
-    "\{\"attempts\":\{\"Spokes\":{spokes}},\"last_level\":\"Spokes\"}",
-  )
-  tab.reload()
-  expect circle_of(tab) == "A circle of 12 notches. Pegs: 1, 4, 6, 7, 10. Rings: 2."
-  expect stars_of(tab) == "1 of 3 stars" and status_of(tab) == ring_message
+test "a lift costs one star, and a hint costs two and rings a notch of the answer" {
+  tab = open_game_after(2)
+  expect stars_of(tab) == "3 of 3 stars"
+  plant(tab, [2])
+  tab.press("backspace")
+  expect stars_of(tab) == "2 of 3 stars"
+  tab.click("Hint")
+  expect stars_of(tab) == "1 of 3 stars" and tab.is_disabled("Hint")
+  expect center_of(tab, ".hint") == [-87, -50]
+  expect status_of(tab) == ring_message
+}
+
+// None of Pinwheel's four answers has a peg at 6.
+test "a hint says so if a peg has to come out before its ring will help" {
+  tab = open_game_after(7)
+  plant(tab, [6])
+  tab.click("Hint")
+  expect status_of(tab) == lift_message
+  tab.click("Lift")
+  expect status_of(tab) == ring_message
+}
+
+test "a player who takes hints and does as they're told wins, and never misses" {
+  set_time_limit(2m)
+  index = each(3, 7, 12, 14)
+  var rng = random.new(each(0..6))
+  (missing, rim) = (levels[index].missing, levels[index].chapter.rim)
+  free = rim.all_notches().filter(notch => not levels[index].given.has(notch))
+  var own = rng.sample(from_one(free), 1 + rng.below(missing.size - 1)), rings = List<Int>()
+  tab = open_game_after(index)
+  plant(tab, own)
+  for _ in 0..4 * missing.size {
+    status = status_of(tab)
+    expect not status.starts_with("That's ")
+    if status.starts_with("Exactly ") { break }
+    if status.ends_with("Lift a peg.") {
+      tab.click("Lift")
+      _ = own.pop()
+    } else if rings.first_where(notch => not own.has(notch)) is some(ring) {
+      plant(tab, [ring])
+      own.push(ring)
+    } else {
+      tab.click("Hint")
+      rings.push(announced_ring(tab))
+    }
+  }
+
+  expect status_of(tab).ends_with("The window is finished!")
+}
+
+test "a hinted round is saved with one star, even if a peg is lifted after the hint" {
+  tab = open_game_after(2)
+  tab.click("Hint")
+  plant(tab, [2])
+  tab.press("backspace")
+  expect stars_of(tab) == "1 of 3 stars" and tab.count(css(".hint")) == 1
+  plant(tab, [11])
+  tab.click("Gallery")
+  expect text_of(tab, "#star-total") == "7 of 93 stars"
+}
+
+test "a hint's notch is announced, and the circle names each ring that has no peg" {
+  tab = open_game_after(3)
+  for notch in [2, 8] {
+    tab.click("Hint")
+    expect live_texts(tab).has("A ring marks notch {notch}.")
+  }
+
+  expect circle_of(tab) == "A circle of 12 notches. Pegs: 1, 4, 7, 10. Rings: 2, 8."
+  plant(tab, [2])
+  expect circle_of(tab) == "A circle of 12 notches. Pegs: 1, 2, 4, 7, 10. Rings: 8."
+}
+
+test "a window that's won with another answer has no ring to describe" {
+  tab = open_game_after(3)
+  tab.click("Hint")
+  plant(tab, [3, 9])
+  expect circle_of(tab) == "A circle of 12 notches. Pegs: 1, 3, 4, 7, 9, 10."
+}
+
+test "the hidden pegs are hinted clockwise from the top" {
+  tab = open_link("/#" + forged(`[12,[10,6,4,0],[8,2],"A",""]`))
+  for rings in ["3", "3, 9"] {
+    tab.click("Hint")
+    expect round_in(tab) == "A: 1, 5, 7, 11. Rings: {rings}. 1 of 3 stars"
+  }
 }
 
 type Puzzle = level(Text) | commission(Int)

@@ -9,13 +9,12 @@ import ../rules/pieces { count_pieces }
 import ../rules/request { Request }
 import ../speaker { Speaker }
 import ./helpers/notches { from_one, spoken }
-import ./helpers/opening { Silence, open_game, open_game_after }
-import ./helpers/playing { choose_tile, go_on, plant, win_commission }
+import ./helpers/opening { Silence, open_game, open_game_after, open_second_level }
+import ./helpers/playing { choose_tile, go_on, plant }
 import ./helpers/reading {
   announced_ring, center_of, circle_of, half_done_tiles, live_texts, marker_notch, stars_of,
   status_of, text_of, totals,
 }
-import ./helpers/saves { half_done_key }
 
 with test_tabs, Speaker = Silence {}
 
@@ -109,42 +108,25 @@ test "Start over takes out the player's pegs for what a lift costs, and leaves t
   expect not tab.is_visible("Start over")
 }
 
-test "a tab that's behind leaves the current commission's round alone, and then joins it" {
-  (behind, ahead) = (open_game(), open_game())
-  for tab in [behind, ahead] { tab.click("Endless") }
-  for number in 1..=2 {
-    win_commission(ahead, number)
-    go_on(ahead)
-  }
-
-  ahead.click("Hint")
-  if each(true, false) {
-    plant(behind, [9, 10])
-    go_on(behind)
-  } else {
-    behind.click("Endless")
-  }
-
-  for tab in [behind, ahead] {
-    expect text_of(tab, "h2") == "Commission 3" and tab.count(css(".hint")) == 1
-  }
-}
-
-test "a tab that hasn't heard of another's moves adds to them" {
-  tab = open_game()
-  elsewhere = `{"attempts":{"Doubling":{"notches":[5],"hints":[0],"has_lifted":false}}}`
-  tab.store(:local, half_done_key, elsewhere, is_heard: false)
+test "a reload carries on from the first window that isn't finished" {
+  tab = open_second_level()
+  tab.reload()
+  expect text_of(tab, "h2") == "The Surprise" and text_of(tab, "#pieces") == "16"
   plant(tab, [2])
-  expect tab.count(css(".peg")) == 2 and stars_of(tab) == "1 of 3 stars"
+  tab.reload()
+  expect text_of(tab, "h2") == "The Surprise" and text_of(tab, "#pieces") == "30"
 }
 
-test "with no room to save, a tile still carries on with the round" {
-  tab = open_game()
-  tab.set_storage_full(true)
+test "a level and a commission each keep their own pegs, and the marker fits the rim" {
+  tab = open_game_after(23)
+  plant(tab, [21, 30])
+  tab.click("Endless")
+  expect tab.count(css(".notch")) == 12 and marker_notch(tab) == 1
   tab.click("Hint")
-  plant(tab, [2])
-  choose_tile(tab, "Doubling")
-  expect tab.count(css(".peg")) == 1 and stars_of(tab) == "1 of 3 stars"
+  tab.click("Play")
+  expect tab.count(css(".peg")) == 6 and tab.count(css(".hint")) == 0
+  tab.click("Endless")
+  expect tab.count(css(".hint")) == 1
 }
 
 type Place = honeycomb | spokes | endless

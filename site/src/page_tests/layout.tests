@@ -3,8 +3,8 @@ import random
 import test_tabs { BoundingBox, BrowserTab, css, open_blank_tab, wait }
 import ../rules/levels { levels }
 import ../speaker { Speaker }
-import ./helpers/opening { Silence, copied_hexagon_link, link_to, open_game }
-import ./helpers/playing { choose_tile, wait_for_notch }
+import ./helpers/opening { Silence, copied_hexagon_link, link_to, open_game, open_game_after }
+import ./helpers/playing { choose_tile, copy_link, make, make_freehand, wait_for_notch }
 import ./helpers/reading { is_in_sight, page_top, status_of, text_of }
 
 with test_tabs, Speaker = Silence {}
@@ -135,5 +135,79 @@ test "a larger window keeps its larger circle" {
   ] {
     tab.resize(width, height)
     expect_fit(tab, Phone { width, height, circle })
+  }
+}
+
+test "on a phone, the request, the circle and the button all fit on the first screen" {
+  set_time_limit(2m)
+  tab = open_game_after(29)
+  tab.resize(375, 667)
+  for screen in ["Play", "Endless", "Studio"] {
+    tab.click(screen)
+    expect not tab.overflows_horizontally(css("html"))
+    for part in ["#pieces", ".wheel", ".score [role=status]", "#main-button"] {
+      expect is_in_sight(tab, part, 667)
+    }
+  }
+
+  tab.click("Gallery")
+  expect not tab.overflows_horizontally(css("html"))
+}
+
+test "on a phone that's held sideways, the circle and the controls fit on the screen" {
+  set_time_limit(2m)
+  tab = open_game_after(1)
+  tab.resize(800, 390)
+  for screen in ["Play", "Endless", "Studio"] {
+    tab.click(screen)
+    expect not tab.overflows_horizontally(css("html"))
+    for part in [".wheel", "#main-button", ".aids"] { expect is_in_sight(tab, part, 390) }
+  }
+}
+
+test "on a desktop, the pace buttons fill their row" {
+  set_time_limit(2m)
+  tab = open_game()
+  for width in [900, 1280, 1920] {
+    tab.resize(width, 800)
+    (paces, row) = (tab.bounding_box(css(".aids .segmented")), tab.bounding_box(css(".controls")))
+    expect paces.x == row.x and paces.width == row.width
+  }
+}
+
+test "on a phone, neighboring pegs can each be tapped, and the longest words fit" {
+  set_time_limit(2m)
+  (width, height) = each((375, 667), (800, 390))
+  tab = open_game()
+  tab.resize(width, height)
+  make(tab, :thirty, [3, 4, 5, 6, 7, 16], [])
+  for notch in [4, 5, 6] { tab.tap("Hide peg {notch}") }
+  expect text_of(tab, ".choice[aria-pressed=true]") == "4|5|6"
+  tab.paste("Title", "W".repeat(40))
+  tab.paste("Clue", "n".repeat(120))
+  link = copy_link(tab)
+  expect not tab.overflows_horizontally(css("html"))
+  tab.visit(link)
+  button = tab.bounding_box("Plant a peg")
+  expect page_top(tab) == 0.0 and button.y + button.height <= F64(height)
+  expect not tab.overflows_horizontally(css("html"))
+  tab.click("Gallery")
+  expect not tab.overflows_horizontally(css("html"))
+}
+
+test "on a phone, the total and its message share a row on the first screen, and nothing moves" {
+  set_time_limit(2m)
+  (width, height) = each((375, 667), (800, 390))
+  tab = open_game()
+  make_freehand(tab)
+  tab.resize(width, height)
+  button = tab.bounding_box("Copy link")
+  for total in ["", "97.5", "9".repeat(30)] {
+    tab.type("Pieces wanted", total)
+    (input, problem) = (tab.bounding_box("Pieces wanted"), tab.bounding_box(css("#total-problem")))
+    expect input.x + input.width < problem.x and problem.y < input.y + input.height
+    expect tab.bounding_box("Copy link") == button and not tab.overflows_horizontally(css("html"))
+    odds = tab.bounding_box(css("#odds"))
+    expect odds.y + odds.height <= F64(height)
   }
 }

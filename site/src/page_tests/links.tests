@@ -1,10 +1,10 @@
 // Opening a shared puzzle's link, playing it, and copying it.
-import test_tabs { css, open_tab, wait }
+import test_tabs { open_tab, wait }
 import ../rules/forging { forged, hexagon_code, impossible_pegs }
 import ../speaker { Speaker }
 import ./helpers/opening { Silence, hexagon_link, link_to, open_game, open_game_after, open_link }
 import ./helpers/playing { choose_tile, go_on, plant }
-import ./helpers/reading { page_top, round_in, status_of, text_of, totals }
+import ./helpers/reading { round_in, shelf_in, status_of, text_of, totals }
 import ./helpers/saves { all_saved, saved_outside_shelf }
 
 with test_tabs, Speaker = Silence {}
@@ -49,14 +49,6 @@ test "a round outlasts a reload and a second tab, and a reload doesn't bring bac
   tab.click(each("Play", "Endless", "Studio", "Gallery"))
   tab.reload()
   expect text_of(tab, "h2") == "Doubling"
-}
-
-test "the hidden pegs are hinted clockwise from the top" {
-  tab = open_link("/#" + forged(`[12,[10,6,4,0],[8,2],"A",""]`))
-  for rings in ["3", "3, 9"] {
-    tab.click("Hint")
-    expect round_in(tab) == "A: 1, 5, 7, 11. Rings: {rings}. 1 of 3 stars"
-  }
 }
 
 test "a puzzle that has a level's or a commission's name changes nothing but the shelf" {
@@ -121,32 +113,27 @@ test "links that are pasted into one tab each open, and Back follows the address
   }
 }
 
-test "a link that's pasted into a far-scrolled tab opens at the top, and is one step for Back" {
-  set_time_limit(2m)
-  tab = open_game()
-  tab.resize(375, 667)
-  tab.click("Gallery")
-  tab.scroll_by(css("html"), 0, 2000)
-  expect page_top(tab) < -1000.0
-  tab.visit(hexagon_link())
-  wait(1s)
-  expect page_top(tab) == 0.0 and tab.is_focused("Plant a peg")
-  tab.back()
-  wait(1s)
-  expect tab.address() == "/" and text_of(tab, "h2") == "Doubling"
+test "a round copies its link without a chat app's parameter, before a win and after it" {
+  tab = open_link(hexagon_link().replace("#", "?fbclid=abc#"))
+  if each(true, false) { plant(tab, [4, 10]) }
+  tab.click("Copy link")
+  link = tab.value("Link")
+  expect tab.copied() == link and tab.is_visible("Copied. Send it to a friend.")
+  expect link.starts_with("http") and link.ends_with(hexagon_link()) and not link.contains("fbclid")
 }
 
-test "with no room to save, a link still opens and plays" {
-  tab = open_game()
-  tab.set_storage_full(true)
-  tab.visit(hexagon_link())
-  plant(tab, [4, 10])
-  expect status_of(tab) == "Exactly 30. The window is finished!"
+test "copying a link gives the tile its words" {
+  (first, second) = (open_link(hexagon_link()), open_link(hexagon_link(title: "Later")))
+  first.click("Copy link")
+  expect shelf_in(second) == ["Hexagon 30 pieces"]
 }
 
-test "no run of clicks, keys and reloads from a link breaks the page" {
+test "the link that's shown can be selected, and keys in it make no move" {
   set_time_limit(2m)
   tab = open_link(hexagon_link())
-  tab.run_random_steps(60)
-  expect tab.title() == "Thirty-One Slices"
+  plant(tab, [4])
+  tab.click("Copy link")
+  tab.click("Link")
+  for key in ["backspace", "h", "space"] { tab.press(key) }
+  expect tab.is_focused("Link") and round_in(tab) == "Hexagon: 1, 4, 5, 7, 11. 3 of 3 stars"
 }

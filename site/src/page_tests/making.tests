@@ -1,10 +1,10 @@
 // Making a studio window into a shared puzzle.
-import test_tabs { css, open_tab, wait }
+import test_tabs { css, open_tab }
 import ../rules/forging { hexagon_code }
 import ../speaker { Speaker }
 import ./helpers/opening { Silence, hexagon_link, open_game, open_link }
 import ./helpers/playing { copy_link, make, open_rim, plant }
-import ./helpers/reading { circle_of, page_top, round_in, shelf_in, text_of }
+import ./helpers/reading { circle_of, round_in, shelf_in, text_of }
 import ./helpers/saves { all_saved, saved_outside_shelf }
 
 with test_tabs, Speaker = Silence {}
@@ -94,40 +94,4 @@ test "the same pegs planted in reverse make the same puzzle, and its round is ke
   tab.type("Title", "Second try")
   expect copy_link(tab) == hexagon_link(title: "Second try")
   expect shelf_in(tab) == ["Second try 30 pieces Half done"]
-}
-
-test "a draft keeps its pegs whatever another tab does, and waits until the circle changes" {
-  (tab, other) = (open_game(), open_game())
-  make(tab, :twelve, [1, 3, 5, 7, 9, 11], [3, 9])
-  tab.type("Title", "Hexagon")
-  tab.click("Studio")
-  tab.click("Make a puzzle")
-  open_rim(other, 12)
-  other.click("Lift")
-  wait(1s)
-  expect copy_link(tab) == hexagon_link()
-  plant(other, [12])
-  tab.click("Studio")
-  tab.click("Make a puzzle")
-  expect text_of(tab, ".choice[aria-pressed=false]") == "1|3|5|7|9|12" and tab.value("Title") == ""
-}
-
-test "on a phone, neighboring pegs can each be tapped, and the longest words fit" {
-  set_time_limit(2m)
-  (width, height) = each((375, 667), (800, 390))
-  tab = open_game()
-  tab.resize(width, height)
-  make(tab, :thirty, [3, 4, 5, 6, 7, 16], [])
-  for notch in [4, 5, 6] { tab.tap("Hide peg {notch}") }
-  expect text_of(tab, ".choice[aria-pressed=true]") == "4|5|6"
-  tab.paste("Title", "W".repeat(40))
-  tab.paste("Clue", "n".repeat(120))
-  link = copy_link(tab)
-  expect not tab.overflows_horizontally(css("html"))
-  tab.visit(link)
-  button = tab.bounding_box("Plant a peg")
-  expect page_top(tab) == 0.0 and button.y + button.height <= F64(height)
-  expect not tab.overflows_horizontally(css("html"))
-  tab.click("Gallery")
-  expect not tab.overflows_horizontally(css("html"))
 }

@@ -1,85 +1,116 @@
 // What's saved outlasts a full browser, another tab's writes and a new version of the page.
-import test_tabs { css }
+import test_tabs { css, wait }
 import ../speaker { Speaker }
-import ./helpers/opening { Silence, open_game, open_game_after }
-import ./helpers/playing { choose_tile, plant }
+import ./helpers/opening { Silence, hexagon_link, link_to, open_game, open_link }
+import ./helpers/playing { choose_tile, go_on, plant }
 import ./helpers/reading {
-  circle_of, half_done_tiles, porch_tile, stars_of, status_of, text_of, totals,
+  circle_of, marker_notch, round_in, shelf_in, stars_of, status_of, text_of, totals,
 }
-import ./helpers/saves { half_done_key, progress_key, sketchbook_key }
+import ./helpers/saves { all_saved, half_done_key, progress_key, shelf_key, sketchbook_key }
 
 with test_tabs, Speaker = Silence {}
 
-test "a miss in a replay leaves the level's window and stars" {
-  tab = open_game_after(3)
-  choose_tile(tab, "Honeycomb")
-  plant(tab, [10])
-  expect status_of(tab) == "That's 1 too many. More lines have to meet."
-  for _ in 0..2 {
-    expect totals(tab) == "3 of 31 windows, 9 of 93 stars"
-    expect tab.count(css("{porch_tile(3)} .pane")) == 30
-    tab.reload()
-  }
+test "the game goes on when the browser has no room to save" {
+  tab = open_game()
+  tab.set_storage_full(true)
+  plant(tab, [1, 2, 3, 4, 5])
+  go_on(tab)
+  tab.click("By hand")
+  wait(1s)
+  expect text_of(tab, "h2") == "The Surprise" and marker_notch(tab) == 1
 }
 
-test "a missed commission isn't finished" {
+test "a window that couldn't be saved is saved with the next, once there's room" {
   tab = open_game()
-  tab.click("Endless")
-  plant(tab, [2, 9])
-  expect text_of(tab, "#pieces") == "31"
-  tab.reload()
-  tab.click("Endless")
-  expect text_of(tab, "h2") == "Commission 1"
-}
-
-const one_bad_window = """
-  \{"commissions": 4, "wins": \{
-    "Doubling": \{"notches": [0, 2, 5, 7, 10], "stars": 3},
-    "The Surprise": \{"notches": [0, 2, 4, 7, 10, 6], "stars": 9},
-    "Honeycomb": \{"notches": [0, 2, 4, 6, 8, 10], "stars": 2}
-  }}
-  """
-
-test "a window with nine stars is lost, and the rest of the progress isn't" {
-  tab = open_game()
-  tab.store(:local, progress_key, one_bad_window)
-  tab.reload()
-  expect text_of(tab, "h2") == "The Surprise"
-  tab.click("Endless")
-  expect text_of(tab, "h2") == "Commission 5"
-  expect totals(tab) == "2 of 31 windows, 5 of 93 stars"
-  tab.click("Play")
+  tab.set_storage_full(true)
+  plant(tab, [1, 2, 3, 4, 5])
+  tab.set_storage_full(false)
+  go_on(tab)
   plant(tab, [7])
   tab.reload()
-  expect totals(tab) == "3 of 31 windows, 8 of 93 stars"
+  expect text_of(tab, "h2") == "Honeycomb"
 }
 
-const one_bad_circle = """
-  \{"sketches": [
-    ["twenty_four", \{"pegs": \{"rim": "twenty_four", "notches": [3, 3]}}],
-    ["twelve", \{"pegs": \{"rim": "twelve", "notches": [1, 5]}}]
-  ]}
-  """
+test "with no room to save, a tile still carries on with the round" {
+  tab = open_game()
+  tab.set_storage_full(true)
+  tab.click("Hint")
+  plant(tab, [2])
+  choose_tile(tab, "Doubling")
+  expect tab.count(css(".peg")) == 1 and stars_of(tab) == "1 of 3 stars"
+}
 
-const one_bad_round = """
-  \{"last_level": "Spokes", "attempts": \{
-    "Spokes": \{"notches": [0, 3, 6, 9, 3], "hints": [], "has_lifted": true},
-    "Honeycomb": \{"notches": [0, 2, 4, 6, 8, 9], "hints": [10], "has_lifted": false}
-  }}
-  """
+test "with no room to save, a link still opens and plays" {
+  tab = open_game()
+  tab.set_storage_full(true)
+  tab.visit(hexagon_link())
+  plant(tab, [4, 10])
+  expect status_of(tab) == "Exactly 30. The window is finished!"
+}
 
-test "a round and a studio circle that have a peg twice are lost, and nothing else is" {
-  tab = open_game_after(2)
-  tab.store(:local, half_done_key, one_bad_round)
-  tab.store(:local, sketchbook_key, one_bad_circle)
+test "a tab that hasn't heard of another's saves doesn't undo them" {
+  tab = open_game()
+  elsewhere = `{"commissions":4,"wins":{"Honeycomb":{"notches":[0,2,4,6,8,10],"stars":2}}}`
+  tab.store(:local, progress_key, elsewhere, is_heard: false)
+  plant(tab, [1, 2, 3, 4, 5])
   tab.reload()
-  tab.click("Studio")
-  expect circle_of(tab) == "A circle of 24 notches. Pegs: none."
-  tab.click("12 notches")
-  expect circle_of(tab) == "A circle of 12 notches. Pegs: 2, 6."
-  expect totals(tab) == "2 of 31 windows, 6 of 93 stars" and half_done_tiles(tab) == ["Honeycomb"]
-  for (level, pegs, stars) in [("Spokes", 4, 3), ("Honeycomb", 6, 1)] {
-    choose_tile(tab, level)
-    expect tab.count(css(".peg")) == pegs and stars_of(tab) == "{stars} of 3 stars"
+  tab.click("Endless")
+  expect text_of(tab, "h2") == "Commission 5"
+  tab.click("Gallery")
+  expect text_of(tab, "#star-total") == "5 of 93 stars"
+}
+
+test "a tab that hasn't heard of another's moves adds to them" {
+  tab = open_game()
+  elsewhere = `{"attempts":{"Doubling":{"notches":[5],"hints":[0],"has_lifted":false}}}`
+  tab.store(:local, half_done_key, elsewhere, is_heard: false)
+  plant(tab, [2])
+  expect tab.count(css(".peg")) == 2 and stars_of(tab) == "1 of 3 stars"
+}
+
+test "a tab that hasn't heard of another's puzzle leaves it on the shelf" {
+  tab = open_link(hexagon_link())
+  other = `{"puzzle":"@"}`.replace("@", link_to("Other", [1, 5, 7, 11], [4, 10])[2..])
+  tab.store(:local, shelf_key, "{other}\n{tab.stored(:local, shelf_key) else ""}", is_heard: false)
+  plant(tab, [4])
+  expect shelf_in(tab) == ["Other 30 pieces", "Hexagon 30 pieces Half done"]
+}
+
+test "what was saved before there were shared puzzles is all kept, with an empty shelf" {
+  tab = open_link("/")
+  for (key, text) in [
+    (progress_key, `{"wins":{"Doubling":{"notches":[0,2,5,7,10],"stars":2}},"commissions":4}`),
+    (sketchbook_key, `{"sketches":[["twenty_four",{"pegs":{"rim":"twenty_four","notches":[3]}}]]}`),
+    (
+      half_done_key,
+      `{"attempts":{"Spokes":{"notches":[0,3,6,9,5],"hints":[],"has_lifted":true}},`
+        + `"last_level":"Spokes"}`,
+    ),
+  ] {
+    tab.store(:local, key, text)
   }
+
+  before = all_saved(tab)
+  tab.reload()
+  expect round_in(tab) == "Spokes: 1, 4, 6, 7, 10. 2 of 3 stars"
+  tab.click("Endless")
+  expect text_of(tab, "h2") == "Commission 5"
+  tab.click("Studio")
+  expect tab.count(css(".peg")) == 1
+  expect shelf_in(tab).is_empty() and totals(tab) == "1 of 31 windows, 2 of 93 stars"
+  expect all_saved(tab) == before
+}
+
+test "a round that was saved when hints knew of only one answer still opens" {
+  tab = open_game()
+  spokes = `{"notches":[0,3,6,9,5],"hints":[1],"has_lifted":false}`
+  tab.store(
+    :local,
+    half_done_key,
+    "\{\"attempts\":\{\"Spokes\":{spokes}},\"last_level\":\"Spokes\"}",
+  )
+  tab.reload()
+  expect circle_of(tab) == "A circle of 12 notches. Pegs: 1, 4, 6, 7, 10. Rings: 2."
+  expect stars_of(tab) == "1 of 3 stars"
+    and status_of(tab) == "A dashed ring marks a notch in one answer."
 }

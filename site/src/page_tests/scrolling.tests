@@ -198,3 +198,18 @@ test "a screen that the address opens is shown from its top" {
     expect_top(tab, title)
   }
 }
+
+test "a link that's pasted into a far-scrolled tab opens at the top, and is one step for Back" {
+  set_time_limit(2m)
+  tab = open_game()
+  tab.resize(375, 667)
+  tab.click("Gallery")
+  tab.scroll_by(css("html"), 0, 2000)
+  expect page_top(tab) < -1000.0
+  tab.visit(hexagon_link())
+  wait(1s)
+  expect page_top(tab) == 0.0 and tab.is_focused("Plant a peg")
+  tab.back()
+  wait(1s)
+  expect tab.address() == "/" and text_of(tab, "h2") == "Doubling"
+}

@@ -1,12 +1,10 @@
 // The gallery's shelf of shared puzzles.
 import test_tabs { BrowserTab, css, wait }
 import ../speaker { Speaker }
-import ./helpers/opening { Silence, hexagon_link, link_to, open_game_after, open_link }
+import ./helpers/opening { Silence, hexagon_link, link_to, open_link }
 import ./helpers/playing { choose_tile, go_on, plant }
 import ./helpers/reading { leading_on, round_in, shelf_in, stars_on, text_of, totals }
-import ./helpers/saves {
-  all_saved, half_done_key, progress_key, settings_key, shelf_key, sketchbook_key,
-}
+import ./helpers/saves { settings_key, shelf_key }
 
 with test_tabs, Speaker = Silence {}
 
@@ -78,49 +76,6 @@ test "Remove asks first, and then forgets the puzzle and its round" {
   expect tab.stored_keys(:local).sorted() == [settings_key, shelf_key]
 }
 
-test "a damaged entry costs no other puzzle and no level, even after later saves" {
-  tab = open_game_after(2)
-  tab.visit(link_to("First", [1, 4, 7, 10], [2, 8]))
-  plant(tab, [3, 9])
-  tab.visit(link_to("Second", [1, 5, 7, 11], [4, 10]))
-  tab.visit(hexagon_link())
-  plant(tab, [4])
-  [first, _, last] = (tab.stored(:local, shelf_key) else "").lines() else panic("not three lines")
-  damaged = each("null", `{"puzzle":"1Wz`, `{"puzzle":7}`, "[".repeat(200) + "]".repeat(200))
-  tab.store(:local, shelf_key, "{first}\n{damaged}\n{last}")
-  tab.reload()
-  tab.click("Hint")
-  tab.reload()
-  expect round_in(tab) == "Hexagon: 1, 4, 5, 7, 11. Rings: 10. 1 of 3 stars"
-  expect shelf_in(tab) == ["Hexagon 30 pieces Half done", "First 30 pieces"]
-  expect tab.count(css(".shelf .pane")) == 30 and totals(tab) == "2 of 31 windows, 6 of 93 stars"
-}
-
-test "what was saved before there were shared puzzles is all kept, with an empty shelf" {
-  tab = open_link("/")
-  for (key, text) in [
-    (progress_key, `{"wins":{"Doubling":{"notches":[0,2,5,7,10],"stars":2}},"commissions":4}`),
-    (sketchbook_key, `{"sketches":[["twenty_four",{"pegs":{"rim":"twenty_four","notches":[3]}}]]}`),
-    (
-      half_done_key,
-      `{"attempts":{"Spokes":{"notches":[0,3,6,9,5],"hints":[],"has_lifted":true}},`
-        + `"last_level":"Spokes"}`,
-    ),
-  ] {
-    tab.store(:local, key, text)
-  }
-
-  before = all_saved(tab)
-  tab.reload()
-  expect round_in(tab) == "Spokes: 1, 4, 6, 7, 10. 2 of 3 stars"
-  tab.click("Endless")
-  expect text_of(tab, "h2") == "Commission 5"
-  tab.click("Studio")
-  expect tab.count(css(".peg")) == 1
-  expect shelf_in(tab).is_empty() and totals(tab) == "1 of 31 windows, 2 of 93 stars"
-  expect all_saved(tab) == before
-}
-
 test "two tabs share a round, and one that's showing a removed puzzle starts it afresh" {
   (first, second) = (open_link(hexagon_link()), open_link(hexagon_link(title: "Later")))
   plant(first, [4])
@@ -133,12 +88,4 @@ test "two tabs share a round, and one that's showing a removed puzzle starts it 
   expect round_in(first) == "Hexagon: 1, 5, 7, 11. 3 of 3 stars" and shelf_in(second).is_empty()
   plant(first, [2])
   expect shelf_in(second) == ["Hexagon 30 pieces Half done"]
-}
-
-test "a tab that hasn't heard of another's puzzle leaves it on the shelf" {
-  tab = open_link(hexagon_link())
-  other = `{"puzzle":"@"}`.replace("@", link_to("Other", [1, 5, 7, 11], [4, 10])[2..])
-  tab.store(:local, shelf_key, "{other}\n{tab.stored(:local, shelf_key) else ""}", is_heard: false)
-  plant(tab, [4])
-  expect shelf_in(tab) == ["Other 30 pieces", "Hexagon 30 pieces Half done"]
 }

@@ -2,10 +2,9 @@
 import test_tabs { BoundingBox, BrowserTab, css, wait }
 import ../rules/levels { levels }
 import ../speaker { Speaker }
-import ./helpers/opening { Silence, hexagon_link, open_game_after, open_link }
+import ./helpers/opening { Silence, hexagon_link, open_game, open_game_after, open_link }
 import ./helpers/playing { Device, go_on, middle_of, plant, touch, wait_for_notch }
 import ./helpers/reading { circle_of, stars_of, status_of, text_of }
-import ./helpers/saves { all_saved }
 
 with test_tabs, Speaker = Silence {}
 
@@ -173,26 +172,45 @@ test "a quick, slow or double tap at the main button's edge makes its move and n
   expect tab.bounding_box(css("#main-button")).y < box.y - 10.0
 }
 
-// This reads the buttons from the page, so it also covers any that are added.
-test "after a tap on anything, Space works the main button, wherever the focus had been" {
-  set_time_limit(3m)
-  screen = each("Play", "Studio", "link")
-  tab = open_game_after(3)
-  tab.set_reduced_motion(true)
-  if screen == "link" { tab.visit(hexagon_link()) } else { tab.click(screen) }
+test "a double press on the last peg doesn't skip the finished window" {
+  tab = open_game()
+  plant(tab, [1, 2, 3, 4])
+  wait_for_notch(tab, 5)
+  tab.click(css(".wheel"))
+  tab.press("space")
+  expect text_of(tab, "h2") == "Doubling"
+  go_on(tab)
+  expect text_of(tab, "h2") == "The Surprise"
+}
+
+test "a double press to go on doesn't plant a peg, but a quick lift and press does" {
+  tab = open_game()
+  plant(tab, [1, 2, 3, 4, 5])
+  wait(1s)
+  tab.double_click("Next window")
+  expect text_of(tab, "h2") == "The Surprise" and tab.count(css(".peg")) == 5
   plant(tab, [2])
-  if screen == "Studio" { tab.click("Glaze") }
-  (address, saves) = (tab.address(), all_saved(tab))
-  for box in tab.bounding_boxes(css("button:enabled, .wheel")) {
-    for (key, text) in saves { tab.store(:local, key, text) }
-    tab.visit(address)
-    if screen != "link" { tab.click(screen) }
-    wait(600ms)
-    tab.focus("Clockwise")
-    (x, y) = middle_of(box)
-    touch(tab, x, y, 60ms)
-    wait(600ms)
-    if tab.count(css("dialog")) > 0 { tab.tap(css("dialog button:last-of-type")) }
-    expect tab.count(css(".gallery")) == 1 or tab.is_focused(css("#main-button"))
-  }
+  tab.press("backspace")
+  tab.press("space")
+  expect tab.count(css(".peg")) == 6
+}
+
+test "on a phone, a tap on Next window doesn't also take a hint, and a later tap on Hint does" {
+  tab = open_game_after(10)
+  tab.resize(375, 667)
+  plant(tab, [16])
+  wait(1s)
+  tab.finger_down("Next window", 40.0, 48.0)
+  tab.finger_up()
+  expect text_of(tab, "h2") == "Scallop" and stars_of(tab) == "3 of 3 stars"
+  wait(300ms)
+  tab.tap("Hint")
+  expect stars_of(tab) == "1 of 3 stars"
+}
+
+test "a double click on a tile opens its level, and plants no peg" {
+  tab = open_game()
+  tab.click("Gallery")
+  tab.double_click(css(".tile", showing: "Pinwheel"))
+  expect text_of(tab, "h2") == "Pinwheel" and tab.count(css(".peg:not(.given)")) == 0
 }

@@ -121,23 +121,6 @@ test "two tabs plant in one circle, and each keeps to its own rim" {
   expect circle_of(second) == "A circle of 12 notches. Pegs: 6."
 }
 
-test "a saved sketch is read only if it could have been made" {
-  (rim, notches, pegs) = each(
-    ("twenty_four", "0,23", 2),
-    ("twenty_four", "3,3", 0),
-    ("twenty_four", "0,24", 0),
-    ("twenty_four", "0,1,2,3,4,5,6,7,8,9,10,11,12", 0),
-    ("thirty", "0,29", 0),
-  )
-
-  tab = open_game()
-  book = `{"sketches":[["twenty_four",{"pegs":{"rim":"RIM","notches":[NOTCHES]}}]]}`
-  tab.store(:local, sketchbook_key, book.replace("RIM", rim).replace("NOTCHES", notches))
-  tab.reload()
-  tab.click("Studio")
-  expect tab.count(css(".notch")) == 24 and tab.count(css(".peg")) == pegs
-}
-
 test "a window keeps its colors after a reload, and the next one has others" {
   tab = open_game()
   var fills = List<Text?>()

@@ -2,7 +2,7 @@
 import test_tabs { BrowserTab, css }
 import ../speaker { Speaker }
 import ./helpers/opening { Silence, open_game, open_link }
-import ./helpers/playing { copy_link, make, plant }
+import ./helpers/playing { copy_link, make, make_freehand, plant }
 import ./helpers/reading { circle_of, round_in, shelf_in, stars_of, stars_on, status_of, text_of }
 import ./helpers/saves { all_saved }
 
@@ -13,14 +13,9 @@ const field = "Pieces wanted"
 // This is what the freehand window's link was before a total could be chosen.
 const link_for_99 = "/#1WzI0LFswLDQsOCwxMiwxMywyMV0sWzEsMTddLCJVbnRpdGxlZCIsIiJd.d2902861"
 
-fn make_freehand() -> BrowserTab {
-  tab = open_game()
-  make(tab, :twenty_four, [1, 2, 5, 9, 13, 14, 18, 22], [2, 18])
-  tab
-}
-
 fn freehand_link(total: Str) -> Text {
-  tab = make_freehand()
+  tab = open_game()
+  make_freehand(tab)
   tab.type(field, total)
   copy_link(tab)
 }
@@ -34,7 +29,8 @@ fn drawing_in(tab: BrowserTab) -> (Text, Text, Int) {
 }
 
 test "the odds follow the total, and typing makes no move and changes no circle" {
-  tab = make_freehand()
+  tab = open_game()
+  make_freehand(tab)
   before = all_saved(tab)
   expect tab.value(field) == "99" and odds_in(tab) == "92 of 153"
   for (total, odds) in [("98", "45 of 153"), ("97", "15 of 153"), ("96", "1 of 153")] {
@@ -51,7 +47,8 @@ test "the odds follow the total, and typing makes no move and changes no circle"
 }
 
 test "the total stays through other choices and screens, until the circle changes" {
-  tab = make_freehand()
+  tab = open_game()
+  make_freehand(tab)
   tab.type(field, "97")
   tab.type("Title", "Freehand")
   tab.click("Hide peg 22")
@@ -66,7 +63,8 @@ test "the total stays through other choices and screens, until the circle change
 }
 
 test "there's no link until the total is a number that some arrangement makes" {
-  tab = make_freehand()
+  tab = open_game()
+  make_freehand(tab)
   no_odds = "Give a total to see how hard it is."
   cases: List<(Text, Text, Text)> = [
     ("", "It's empty. Type a number.", no_odds),
@@ -93,7 +91,8 @@ test "there's no link until the total is a number that some arrangement makes" {
 }
 
 test "bringing a peg back can put the total out of reach" {
-  tab = make_freehand()
+  tab = open_game()
+  make_freehand(tab)
   tab.type(field, "96")
   _ = copy_link(tab)
   tab.click("Hide peg 18")
@@ -143,7 +142,8 @@ test "another total is another puzzle, with its own tile and round" {
 }
 
 test "each total that's copied gets a tile on the maker's own shelf" {
-  tab = make_freehand()
+  tab = open_game()
+  make_freehand(tab)
   for total in ["99", "96", "97", "096"] {
     tab.type(field, total)
     _ = copy_link(tab)
@@ -176,20 +176,4 @@ test "twelve pegs on the largest rim can ask for a total that has one answer" {
   friend = open_link(copy_link(tab), browser: "friend")
   plant(friend, [5, 8, 18])
   expect status_of(friend) == "Exactly 537. The window is finished!"
-}
-
-test "on a phone, the field and its message share a row on the first screen, and nothing moves" {
-  set_time_limit(2m)
-  (width, height) = each((375, 667), (800, 390))
-  tab = make_freehand()
-  tab.resize(width, height)
-  button = tab.bounding_box("Copy link")
-  for total in ["", "97.5", "9".repeat(30)] {
-    tab.type(field, total)
-    (input, problem) = (tab.bounding_box(field), tab.bounding_box(css("#total-problem")))
-    expect input.x + input.width < problem.x and problem.y < input.y + input.height
-    expect tab.bounding_box("Copy link") == button and not tab.overflows_horizontally(css("html"))
-    odds = tab.bounding_box(css("#odds"))
-    expect odds.y + odds.height <= F64(height)
-  }
 }
