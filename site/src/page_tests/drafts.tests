@@ -63,6 +63,26 @@ test "a draft keeps its pegs whatever another tab does, and waits until the circ
   expect text_of(tab, ".choice[aria-pressed=false]") == "1|3|5|7|9|12" and tab.value("Title") == ""
 }
 
+test "a draft outlasts lifting a peg and putting it back, but not a change in the pegs' order" {
+  warning = "Only three can be hidden. Bring one back first."
+  tab = open_game()
+  open_rim(tab, 12)
+  plant(tab, [1, 3, 5, 7, 9, 11])
+  tab.click("Make a puzzle")
+  for notch in [1, 3, 5, 7] { tab.click("Hide peg {notch}") }
+  tab.type("Title", "A")
+  expect text_of(tab, "#odds") == "14 of 84 arrangements win" and tab.is_visible(warning)
+  cases: List<(List<Int>, Text, Text)> = [([11], "1|3|5", "A"), ([11, 9], "", "")]
+  for (replanted, hidden, title) in cases {
+    tab.click("Back to the Studio")
+    wait(1s)
+    for _ in replanted { tab.click("Lift") }
+    plant(tab, replanted)
+    tab.click("Make a puzzle")
+    expect form_in(tab) == [hidden, "30", title, ""] and not tab.is_visible(warning)
+  }
+}
+
 type Step = hide | type_total | type_title | type_clue | change_circle
 
 test "each rim's maker is as it was left, whatever is done on the others" {

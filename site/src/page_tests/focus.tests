@@ -1,8 +1,8 @@
 // Which button has the focus, and so which one Space presses.
 import test_tabs { css, wait }
 import ../speaker { Speaker }
-import ./helpers/opening { Silence, hexagon_link, open_game, open_game_after }
-import ./helpers/playing { middle_of, plant, touch, wait_for_notch }
+import ./helpers/opening { Silence, hexagon_link, open_game, open_game_after, open_link }
+import ./helpers/playing { make, middle_of, plant, touch, wait_for_notch }
 import ./helpers/reading { circle_of, round_in }
 import ./helpers/saves { all_saved }
 
@@ -75,4 +75,42 @@ test "after a tap on anything, Space works the main button, wherever the focus h
     if tab.count(css("dialog")) > 0 { tab.tap(css("dialog button:last-of-type")) }
     expect tab.count(css(".gallery")) == 1 or tab.is_focused(css("#main-button"))
   }
+}
+
+test "a button that the keyboard uses up, or that opens a circle, passes the focus on" {
+  tab = open_link(hexagon_link())
+  plant(tab, [3])
+  for button in ["Hint", "Start over"] {
+    tab.press_in(button, "enter")
+    expect tab.is_focused("Plant a peg")
+  }
+
+  plant(tab, [3, 9])
+  tab.press_in("Play again", "enter")
+  expect tab.is_focused("Plant a peg")
+  for tile in ["Hexagon", "Spokes"] {
+    tab.press_in("Gallery", "enter")
+    tab.press_in(css(".tile", showing: tile), "enter")
+    expect tab.is_focused("Plant a peg")
+  }
+
+  make(tab, :twelve, [1, 3, 5, 7, 9, 11], [])
+  tab.press_in("Back to the Studio", "enter")
+  expect tab.is_focused("Plant a peg")
+}
+
+test "any other button that the keyboard presses keeps the focus" {
+  tab = open_game()
+  plant(tab, [1, 2])
+  for button in ["Lift", "Hint", "Clockwise", "Slow", "Endless", "Studio", "12 notches", "Glaze"] {
+    tab.press_in(button, "enter")
+    expect tab.is_focused(button)
+  }
+}
+
+test "the main button gets the focus when the help closes, however it closes" {
+  tab = open_game()
+  tab.press_in("How to play", "enter")
+  if each(true, false) { tab.press("escape") } else { tab.press_in("Let's play", "enter") }
+  expect tab.is_focused("Plant a peg")
 }

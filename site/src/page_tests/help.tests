@@ -1,8 +1,9 @@
 // "How to play".
 import test_tabs { css, open_tab, wait }
 import ../speaker { Speaker }
-import ./helpers/opening { Silence }
-import ./helpers/reading { marker_notch }
+import ./helpers/opening { Silence, open_game }
+import ./helpers/playing { plant }
+import ./helpers/reading { marker_notch, round_in }
 
 with test_tabs, Speaker = Silence {}
 
@@ -19,4 +20,17 @@ test "a new player gets the help once, and the marker waits behind it" {
   expect not tab.is_visible("Let's play")
   tab.click("How to play")
   expect tab.is_visible("Let's play")
+}
+
+test "behind the help the marker waits and the keys do nothing, and then the round goes on" {
+  tab = open_game()
+  plant(tab, [1, 2])
+  tab.click("How to play")
+  for key in ["h", "backspace"] { tab.press(key) }
+  wait(2s)
+  expect marker_notch(tab) == 2
+  tab.press("escape")
+  wait(1s)
+  plant(tab, [9])
+  expect round_in(tab) == "Doubling: 1, 2, 9. 3 of 3 stars"
 }

@@ -9,11 +9,13 @@ import ../rules/pieces { count_pieces }
 import ../rules/request { Request }
 import ../speaker { Speaker }
 import ./helpers/notches { from_one, spoken }
-import ./helpers/opening { Silence, open_game, open_game_after, open_second_level }
+import ./helpers/opening {
+  Silence, copied_hexagon_link, open_game, open_game_after, open_second_level,
+}
 import ./helpers/playing { choose_tile, go_on, plant }
 import ./helpers/reading {
-  announced_ring, center_of, circle_of, half_done_tiles, live_texts, marker_notch, stars_of,
-  status_of, text_of, totals,
+  announced_ring, center_of, circle_of, half_done_tiles, live_texts, marker_notch, round_in,
+  stars_of, status_of, text_of, totals,
 }
 
 with test_tabs, Speaker = Silence {}
@@ -127,6 +129,33 @@ test "a level and a commission each keep their own pegs, and the marker fits the
   expect tab.count(css(".peg")) == 6 and tab.count(css(".hint")) == 0
   tab.click("Endless")
   expect tab.count(css(".hint")) == 1
+}
+
+fn expect_finished(tab: BrowserTab, screen: Str, title: Str, pieces: Int) {
+  tab.click(screen)
+  expect text_of(tab, "h2") == title and tab.count(css(".wheel .pane")) == pieces
+}
+
+test "each kind of round shows its own finished window, until the player goes on from it" {
+  tab = open_game()
+  plant(tab, [1, 2, 3, 4, 5])
+  tab.click("Endless")
+  plant(tab, [9, 10])
+  tab.visit(copied_hexagon_link)
+  plant(tab, [3, 9])
+  expect status_of(tab) == "Exactly 30. The window is finished!"
+  expect_finished(tab, "Play", "Doubling", 16)
+  expect_finished(tab, "Endless", "Commission 1", 30)
+  for (name, pegs) in [("Hexagon", "1, 5, 7, 11"), ("Doubling", "none")] {
+    choose_tile(tab, name)
+    expect round_in(tab) == "{name}: {pegs}. 3 of 3 stars"
+    expect_finished(tab, "Endless", "Commission 1", 30)
+  }
+
+  tab.reload()
+  expect text_of(tab, "h2") == "The Surprise"
+  tab.click("Endless")
+  expect text_of(tab, "h2") == "Commission 2"
 }
 
 type Place = honeycomb | spokes | endless

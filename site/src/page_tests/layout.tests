@@ -4,7 +4,7 @@ import test_tabs { BoundingBox, BrowserTab, css, open_blank_tab, wait }
 import ../rules/levels { levels }
 import ../speaker { Speaker }
 import ./helpers/opening { Silence, copied_hexagon_link, link_to, open_game, open_game_after }
-import ./helpers/playing { choose_tile, copy_link, make, make_freehand, wait_for_notch }
+import ./helpers/playing { choose_tile, copy_link, make, make_freehand, plant, wait_for_notch }
 import ./helpers/reading { is_in_sight, page_top, status_of, text_of }
 
 with test_tabs, Speaker = Silence {}
@@ -209,5 +209,27 @@ test "on a phone, the total and its message share a row on the first screen, and
     expect tab.bounding_box("Copy link") == button and not tab.overflows_horizontally(css("html"))
     odds = tab.bounding_box(css("#odds"))
     expect odds.y + odds.height <= F64(height)
+  }
+}
+
+test "the maker has the studio's circle where it was, unless the window is too narrow for that" {
+  set_time_limit(2m)
+  (width, height, in_studio, in_maker) =
+    each((1280, 800, 704, 704), (740, 360, 280, 280), (667, 375, 276, 320), (375, 667, 307, 320))
+
+  tab = open_game()
+  tab.resize(width, height)
+  tab.click("Studio")
+  plant(tab, [1, 2, 3, 4, 5, 6])
+  (before, title_before) = (tab.bounding_box(css(".wheel")), tab.bounding_box(css("h2")))
+  tab.click("Make a puzzle")
+  wait(1s)
+  (after, title) = (tab.bounding_box(css(".window")), tab.bounding_box(css("h2")))
+  expect before.width.round() == F64(in_studio) and after.width.round() == F64(in_maker)
+  expect (before.x + before.width < title_before.x) == (width > height)
+  if in_studio == in_maker {
+    expect (after.x.round(), after.y.round()) == (before.x.round(), before.y.round())
+  } else {
+    expect after.y > title.y + title.height
   }
 }

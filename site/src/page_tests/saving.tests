@@ -1,7 +1,7 @@
 // What's saved outlasts a full browser, another tab's writes and a new version of the page.
 import test_tabs { css, wait }
 import ../speaker { Speaker }
-import ./helpers/opening { Silence, hexagon_link, link_to, open_game, open_link }
+import ./helpers/opening { Silence, hexagon_link, link_to, open_game, open_level, open_link }
 import ./helpers/playing { choose_tile, go_on, plant }
 import ./helpers/reading {
   circle_of, marker_notch, round_in, shelf_in, stars_of, status_of, text_of, totals,
@@ -113,4 +113,30 @@ test "a round that was saved when hints knew of only one answer still opens" {
   expect circle_of(tab) == "A circle of 12 notches. Pegs: 1, 4, 6, 7, 10. Rings: 2."
   expect stars_of(tab) == "1 of 3 stars"
     and status_of(tab) == "A dashed ring marks a notch in one answer."
+}
+
+test "a round and a window are saved in the text that they've always had" {
+  tab = open_level("Spokes")
+  plant(tab, [2])
+  tab.click("Hint")
+  round = `{"notches":[0,3,6,9,1],"hints":[7],"has_lifted":false}`
+  expect tab.stored(:local, half_done_key)
+    == `{"attempts":{"Spokes":@},"last_level":"Spokes"}`.replace("@", round)
+
+  plant(tab, [8])
+  window = `{"notches":[0,3,6,9,1,7],"stars":1}`
+  expect tab.stored(:local, half_done_key) == `{"attempts":{},"last_level":"Spokes"}`
+  expect tab.stored(:local, progress_key)
+    == `{"wins":{"Spokes":@},"commissions":0}`.replace("@", window)
+
+  link = link_to("Spokes", [1, 4, 7, 10], [2, 8])
+  tab.visit(link)
+  tab.click("Hint")
+  plant(tab, [2, 8])
+  tab.click("Play again")
+  wait(1s)
+  plant(tab, [2])
+  tab.click("Hint")
+  expect tab.stored(:local, shelf_key)
+    == "\{\"puzzle\":\"{link[2..]}\",\"attempt\":{round},\"win\":{window}}"
 }

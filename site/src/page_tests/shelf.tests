@@ -1,9 +1,9 @@
 // The gallery's shelf of shared puzzles.
 import test_tabs { BrowserTab, css, wait }
 import ../speaker { Speaker }
-import ./helpers/opening { Silence, hexagon_link, link_to, open_link }
+import ./helpers/opening { Silence, copied_hexagon_link, hexagon_link, link_to, open_link }
 import ./helpers/playing { choose_tile, go_on, plant }
-import ./helpers/reading { leading_on, round_in, shelf_in, stars_on, text_of, totals }
+import ./helpers/reading { leading_on, round_in, shelf_in, stars_on, status_of, text_of, totals }
 import ./helpers/saves { settings_key, shelf_key }
 
 with test_tabs, Speaker = Silence {}
@@ -88,4 +88,19 @@ test "two tabs share a round, and one that's showing a removed puzzle starts it 
   expect round_in(first) == "Hexagon: 1, 5, 7, 11. 3 of 3 stars" and shelf_in(second).is_empty()
   plant(first, [2])
   expect shelf_in(second) == ["Hexagon 30 pieces Half done"]
+}
+
+test "Remove forgets a win that comes while it's asking, and only a move puts the tile back" {
+  (first, second) = (open_link(copied_hexagon_link), open_link(copied_hexagon_link))
+  first.click("Gallery")
+  first.click("Remove Hexagon")
+  plant(second, [3, 9])
+  first.click("Remove it")
+  expect shelf_in(first).is_empty() and status_of(second) == "Exactly 30. The window is finished!"
+  second.click("Play again")
+  wait(1s)
+  expect shelf_in(first).is_empty()
+  plant(second, [2])
+  expect shelf_in(first) == ["Hexagon 30 pieces Half done"]
+  expect stars_on(first, ".shelf") == "0 of 3 stars"
 }

@@ -61,6 +61,23 @@ test "a studio window outlasts a reload, a look at another rim, and a press too 
   expect status_of(tab) == "A window of 31 pieces."
 }
 
+test "a glazed window takes no move behind its question, and only a lift after it" {
+  tab = open_game()
+  tab.click("Studio")
+  plant(tab, [1, 2, 3])
+  tab.click("Glaze")
+  wait(1s)
+  tab.click("Start a new circle")
+  for key in ["backspace", "escape"] { tab.press(key) }
+  wait(1s)
+  tab.press("h")
+  tab.click(css(".wheel"))
+  expect circle_of(tab).ends_with("Pegs: 1, 2, 3.") and status_of(tab) == "A window of 4 pieces."
+  tab.press("backspace")
+  expect circle_of(tab).ends_with("Pegs: 1, 2.")
+  expect status_of(tab) == "There's room for 10 more pegs."
+}
+
 type Move = plant | lift | glaze | choose_rim | reload | look_away
 
 data Circle { notches: List<Int> = [], is_glazed: Bool = false }
