@@ -6,7 +6,7 @@ import ./speaker { Speaker }
 const scale = [0, 2, 4, 7, 9]
 const lowest_pitch = 261.63
 
-// Each peg sounds a step higher than the last, and one that makes lines meet rings twice.
+// Each peg sounds a step higher than the last, and one that makes lines meet sounds twice.
 pub fn planted(peg_number: Int, made_meeting: Bool) {
   chime(peg_number)
   if made_meeting { chime(peg_number + scale.size, delay: 0.09) }

@@ -10,7 +10,7 @@ import ./rules/commission { Commission }
 import ./rules/half_done
 import ./rules/levels { levels }
 import ./rules/link
-import ./rules/marker { Heading, Marker }
+import ./rules/marker { Direction, Marker }
 import ./rules/pieces { count_pieces, find_meetings, lost_pieces }
 import ./rules/rim { Rim }
 import ./rules/round { Move, Round, Won }
@@ -58,10 +58,10 @@ pub var refusal: Refusal? = none
 
 pub live level = levels[@level_index]
 pub live commission = Commission(@commission_number)
-live level_puzzle = half_done.level_puzzle(@level)
-live commission_puzzle = half_done.commission_puzzle(@commission_number)
-live level_round = @won_level?.round else saved.half_done.round(@level_puzzle)
-live commission_round = @won_commission?.round else saved.half_done.round(@commission_puzzle)
+live named_level = half_done.named_level(@level)
+live named_commission = half_done.named_commission(@commission_number)
+live level_round = @won_level?.round else saved.half_done.round(@named_level)
+live commission_round = @won_commission?.round else saved.half_done.round(@named_commission)
 pub live sketch = saved.sketchbook.sketch(@studio_rim)
 pub live is_by_hand = saved.settings.pace == :by_hand
 
@@ -83,12 +83,12 @@ pub live scheme = match @screen {
 pub live pegs = @round?.pegs else @sketch.pegs
 pub live stage = @round?.stage() else (if @sketch.is_glazed { :won } else { :planting })
 pub live given = @round?.request.given else 0
-pub live hints = @round?.hints else []
+pub live rings = @round?.rings else []
 
 pub live open_rings: List<Int> = if @stage == :won {
   []
 } else {
-  @hints.filter(notch => not @pegs.has(notch))
+  @rings.filter(notch => not @pegs.has(notch))
 }
 
 pub live has_hint = @round?.has_hint() else false
@@ -99,7 +99,7 @@ pub live meetings = find_meetings(@pegs)
 pub live panes = cut_panes(@pegs)
 pub live near_miss = if @stage == :won { none } else { smallest_sliver(@panes) }
 
-// A peg can go wherever the marker is, and each round is for the puzzle that its heading names.
+// A peg can go wherever the marker is, and each round is for the request that its heading names.
 tested claim @marker.rim == @pegs.rim
 tested claim @level_round.request.answer.notches == @level.given + @level.missing
 tested claim @commission_round.request == @commission.request
@@ -164,8 +164,8 @@ fn play(move: Move) {
   // Otherwise the move would go unseen into the round after the one that's showing.
   if @stage == :won { return }
   match @screen {
-    :levels => @won_level = saved.play(@level_puzzle, move).as_won()
-    :endless => @won_commission = saved.play(@commission_puzzle, move).as_won()
+    :levels => @won_level = saved.play(@named_level, move).as_won()
+    :endless => @won_commission = saved.play(@named_commission, move).as_won()
     :shared => @won_shared = saved.play_shared(showing_puzzle(), move).as_won()
     :studio | :maker | :gallery => return
   }
@@ -236,8 +236,8 @@ pub fn toggle_glaze() {
 }
 
 // Turns a running marker round, or moves a still one by a notch.
-pub fn steer(heading: Heading) {
-  @marker.heading = heading
+pub fn steer(direction: Direction) {
+  @marker.direction = direction
   if @is_by_hand { @marker.advance() }
 }
 

@@ -1,7 +1,7 @@
 // What the browser keeps between visits.
 import json { Json }
 import storage
-import ./rules/half_done { HalfDone, Puzzle, read_half_done }
+import ./rules/half_done { HalfDone, NamedRequest, read_half_done }
 import ./rules/levels { Level }
 import ./rules/marker { Pace }
 import ./rules/progress { Progress, read_progress }
@@ -41,8 +41,8 @@ pub live sketchbook = @saved_sketchbook.value
 pub live half_done = @saved_half_done.value
 pub live shelf = @saved_shelf.value
 
-pub fn play(puzzle: Puzzle, move: Move) -> Round {
-  @saved_half_done.change(it => it.play(puzzle, move))
+pub fn play(named: NamedRequest, move: Move) -> Round {
+  @saved_half_done.change(it => it.play(named, move))
 }
 
 pub fn shelve(puzzle: SharedPuzzle) { @saved_shelf.change(it => it.add(puzzle)) }

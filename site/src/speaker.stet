@@ -12,10 +12,10 @@ var audio: AudioContext? = none
 pub data WebAudio {}
 
 pub WebAudio is Speaker {
-  fn play(self, pitch: F64, delay: F64, length: F64) { ring(pitch, delay, length) }
+  fn play(self, pitch: F64, delay: F64, length: F64) { sound(pitch, delay, length) }
 }
 
-fn ring(pitch: F64, delay: F64, length: F64) {
+fn sound(pitch: F64, delay: F64, length: F64) {
   if @audio is none and window.supports("AudioContext") { @audio = AudioContext() }
   context = @audio else return
   start = context.current_time + delay

@@ -28,7 +28,7 @@ test "commissions follow one another, and a reload carries on from the next" {
   expect text_of(tab, "h2") == "Commission 9"
 }
 
-test "Commission 12 is the same puzzle for players who come to it in different ways" {
+test "Commission 12 is the same request for players who come to it in different ways" {
   tab = open_game()
   finished = each(10, 11)
   store_commissions(tab, finished)

@@ -208,9 +208,9 @@ test "the hidden pegs are hinted clockwise from the top" {
   }
 }
 
-type Puzzle = level(Text) | commission(Int)
+type Source = level(Text) | commission(Int)
 
-const puzzles: List<Puzzle> = [
+const sources: List<Source> = [
   :level("Doubling"),
   :level("Spokes"),
   :level("Pinwheel"),
@@ -220,8 +220,8 @@ const puzzles: List<Puzzle> = [
   :commission(5),
 ]
 
-fn open_puzzle(puzzle: Puzzle) -> (BrowserTab, Request) {
-  match puzzle {
+fn open_source(source: Source) -> (BrowserTab, Request) {
+  match source {
     :level(name) => {
       level = levels.first_where(level => level.name == name) else panic("no such level")
       (open_level(name), level.request())
@@ -279,7 +279,7 @@ fn Played.expect_status(self, tab: BrowserTab) {
 
 test "after any moves, a hint is for a best answer, and the page says to lift just when it must" {
   set_time_limit(2m)
-  (tab, request) = open_puzzle(each(puzzles))
+  (tab, request) = open_source(each(sources))
   var rng = random.new(each(0..4)), played = Played { request, answers: every_answer(request) }
   for _ in 0..20 {
     match rng.below(6) {

@@ -78,7 +78,7 @@ test "a glazed window takes no move behind its question, and only a lift after i
   expect status_of(tab) == "There's room for 10 more pegs."
 }
 
-type Move = plant | lift | glaze | choose_rim | reload | look_away
+type Step = plant | lift | glaze | choose_rim | reload | look_away
 
 data Circle { notches: List<Int> = [], is_glazed: Bool = false }
 
@@ -90,10 +90,10 @@ test "each rim keeps its pegs until they're lifted, whatever else is done" {
   tab.click("Studio")
   var circles = Map<Rim, Circle>(), rim = Rim.twenty_four
   for _ in 0..30 {
-    move = if rng.below(3) == 0 { Move.plant } else { Move.all[rng.below(Move.all.size)] }
-    if move == :choose_rim { rim = Rim.all[rng.below(Rim.all.size)] }
+    step = if rng.below(3) == 0 { Step.plant } else { Step.all[rng.below(Step.all.size)] }
+    if step == :choose_rim { rim = Rim.all[rng.below(Rim.all.size)] }
     edit circle = circles.get_or_insert(rim, Circle {})
-    match move {
+    match step {
       :plant if circle.is_glazed => {
         tab.press("space")
         tab.press("escape")

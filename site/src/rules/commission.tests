@@ -4,7 +4,7 @@ import ./pieces { lost_pieces }
 import ./symmetries { has_mirror, has_turn }
 
 // This reads the clue as a player would, and doesn't ask the commission what it meant.
-fn expect_a_fair_puzzle(number: Int) {
+fn expect_a_fair_request(number: Int) {
   commission = Commission(number)
   (request, clue) = (commission.request, commission.clue())
   whole = request.answer
@@ -27,10 +27,10 @@ fn expect_a_fair_puzzle(number: Int) {
 }
 
 test "the first thousand commissions need lines to meet, and have true clues" {
-  for number in 1..=1000 { expect_a_fair_puzzle(number) }
+  for number in 1..=1000 { expect_a_fair_request(number) }
 }
 
-test "so does a commission of any number" (number: Int) { expect_a_fair_puzzle(number) }
+test "so does a commission of any number" (number: Int) { expect_a_fair_request(number) }
 
 test "commissions start small, and go on to every rim and many totals" {
   expect Commission(1).request.answer.rim == :twelve and Commission(2).request.answer.size() == 6
@@ -40,7 +40,7 @@ test "commissions start small, and go on to every rim and many totals" {
 }
 
 // All that a player sees of a commission, and the notches that its hints go to.
-fn puzzle(number: Int) -> Text {
+fn summary(number: Int) -> Text {
   commission = Commission(number)
   request = commission.request
   given = request.answer.notches[..request.given].map(notch => "{notch}").join(" ")
@@ -49,7 +49,7 @@ fn puzzle(number: Int) -> Text {
 }
 
 // Players compare commissions by number, so these must stay as they were first published.
-test puzzle {
+test summary {
   1          => "30 on 12: 0 6 2 3 + 8 9, half_turn"
   2          => "30 on 18: 3 12 17 16 + 7 8, mirror"
   5          => "56 on 18: 0 16 7 8 11 + 17 2, half_turn"
@@ -59,7 +59,7 @@ test puzzle {
 }
 
 test "the first thousand commissions are the ones that were first published" {
-  puzzles = List.filled_by(1000, i => puzzle(i + 1)).join("\n")
-  expect codec.hex(sha256.sha256(puzzles))
+  summaries = List.filled_by(1000, i => summary(i + 1)).join("\n")
+  expect codec.hex(sha256.sha256(summaries))
     == "67ef2de74e0d3aba4ff23868989eae0470668928213edc79e54b6f374801a5e2"
 }

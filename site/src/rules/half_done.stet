@@ -7,14 +7,14 @@ import ./round { Attempt, Move, Round, a_half_done_round_reads_back }
 import ./salvage
 
 // A request, with the name that its round is saved under.
-pub data Puzzle { name: Text, request: Request, is_level: Bool }
+pub data NamedRequest { name: Text, request: Request, is_level: Bool }
 
-pub fn level_puzzle(level: Level) -> Puzzle {
-  Puzzle { name: level.name, request: level.request(), is_level: true }
+pub fn named_level(level: Level) -> NamedRequest {
+  NamedRequest { name: level.name, request: level.request(), is_level: true }
 }
 
-pub fn commission_puzzle(number: Int) -> Puzzle {
-  Puzzle { name: "Commission {number}", request: Commission(number).request, is_level: false }
+pub fn named_commission(number: Int) -> NamedRequest {
+  NamedRequest { name: "Commission {number}", request: Commission(number).request, is_level: false }
 }
 
 // `last_level` names the level where the player last made a move.
@@ -34,50 +34,50 @@ pub fn read_half_done(text: Str) -> HalfDone? {
 }
 
 // The round to carry on with. It's fresh if none is saved, or if that one breaks a rule.
-pub fn HalfDone.round(self, puzzle: Puzzle) -> Round {
-  claim result.request == puzzle.request and result.stage() != :won
+pub fn HalfDone.round(self, named: NamedRequest) -> Round {
+  claim result.request == named.request and result.stage() != :won
 
-  attempt = @attempts.get(puzzle.name) else return Round(puzzle.request)
-  Round.resume(puzzle.request, attempt) else Round(puzzle.request)
+  attempt = @attempts.get(named.name) else return Round(named.request)
+  Round.resume(named.request, attempt) else Round(named.request)
 }
 
-pub fn HalfDone.has(self, puzzle: Puzzle) -> Bool {
-  claim result == (@round(puzzle).pegs.size() > puzzle.request.given or @round(puzzle).stars() < 3)
+pub fn HalfDone.has(self, named: NamedRequest) -> Bool {
+  claim result == (@round(named).pegs.size() > named.request.given or @round(named).stars() < 3)
 
-  @round(puzzle) != Round(puzzle.request)
+  @round(named) != Round(named.request)
 }
 
 // The level where the player last made a move, if its round is half done.
 pub fn HalfDone.level_to_resume(self) -> Int? {
-  levels.find_where(level => @last_level == level.name and @has(level_puzzle(level)))
+  levels.find_where(level => @last_level == level.name and @has(named_level(level)))
 }
 
 // Returns the round as the move leaves it. Nothing else changes a round that's saved.
-pub fn HalfDone.play(edit self, puzzle: Puzzle, move: Move) -> Round {
-  spec before = (old self).round(puzzle)
+pub fn HalfDone.play(edit self, named: NamedRequest, move: Move) -> Round {
+  spec before = (old self).round(named)
   claim result == before.after(move)
 
   // The round is kept just as it is, and only a win ends it.
-  claim if @round(puzzle) returns kept {
-    kept == if result.stage() == :won { Round(puzzle.request) } else { result }
+  claim if @round(named) returns kept {
+    kept == if result.stage() == :won { Round(named.request) } else { result }
   }
 
   // Until then no star comes back, no ring goes, and no peg comes out unasked.
-  claim result.stars() <= before.stars() and before.hints.is_prefix_of(result.hints)
+  claim result.stars() <= before.stars() and before.rings.is_prefix_of(result.rings)
   claim if move is :plant(_) | :hint { before.pegs.notches.is_prefix_of(result.pegs.notches) }
 
   // No other round is touched.
   claim every other: Text {
-    other == puzzle.name or @attempts.get(other) == (old @attempts).get(other)
+    other == named.name or @attempts.get(other) == (old @attempts).get(other)
   }
 
-  saved = @round(puzzle)
+  saved = @round(named)
   round = saved.after(move)
-  if puzzle.is_level and round != saved { @last_level = puzzle.name }
+  if named.is_level and round != saved { @last_level = named.name }
   if round.stage() == :won {
-    _ = @attempts.swap_remove(puzzle.name)
+    _ = @attempts.swap_remove(named.name)
   } else {
-    @attempts[puzzle.name] = round.attempt()
+    @attempts[named.name] = round.attempt()
     proof a_half_done_round_reads_back(round)
   }
 

@@ -12,26 +12,26 @@ pub table Pace | title: Str | step_time: Duration? {
 
 Pace is Json
 
-pub table Heading  | step: Int {
-  clockwise        | 1
-  counterclockwise | -1
+pub table Direction | step: Int {
+  clockwise         | 1
+  counterclockwise  | -1
 }
 
-pub type Marker { pub readonly rim: Rim, pub readonly notch: Int, pub heading: Heading }
+pub type Marker { pub readonly rim: Rim, pub readonly notch: Int, pub direction: Direction }
   // The marker is always at a notch, and never between two.
   claim @rim.has(@notch)
 
-pub fn Marker.new(rim: Rim) -> Marker { Marker { rim, notch: 0, heading: :clockwise } }
+pub fn Marker.new(rim: Rim) -> Marker { Marker { rim, notch: 0, direction: :clockwise } }
 
 pub fn Marker.advance(edit self) {
   // It never skips a notch.
-  claim @heading == old @heading and @rim == old @rim
-  claim match @heading {
+  claim @direction == old @direction and @rim == old @rim
+  claim match @direction {
     :clockwise => @notch == if old @notch == @rim.notches - 1 { 0 } else { old @notch + 1 }
     :counterclockwise => @notch == if old @notch == 0 { @rim.notches - 1 } else { old @notch - 1 }
   }
 
-  @notch = @rim.wrap(@notch + @heading.step)
+  @notch = @rim.wrap(@notch + @direction.step)
 }
 
 pub fn Marker.move_to(edit self, notch: Int) {

@@ -79,7 +79,7 @@ test "with another total, a tie between hints goes to the first answer clockwise
       round = round.after(moves[rng.below(moves.size)])
       if round.stage() == :won { break }
       planted = round.pegs.notches[request.given..]
-      expect round.next_hint() == clockwise_hint(answers, planted, round.hints)
+      expect round.next_hint() == clockwise_hint(answers, planted, round.rings)
     }
   }
 }

@@ -1,11 +1,11 @@
-// One attempt at a request.
+// One try at a request. A hint is a move, and a ring is the mark that it leaves on a notch.
 import json { Json }
 import ./answers { among, answer_with, is_answer }
 import ./pegs { Pegs }
 import ./pieces { count_pieces, pieces_of }
 import ./request { Request }
 
-// An attempt has missed when all its pegs are in and the count is wrong. Lifting one resumes it.
+// A round has missed when all its pegs are in and the count is wrong. Lifting one resumes it.
 pub type Stage = planting | missed | won
 
 pub type Stars = Int where 1 <= it <= 3
@@ -13,7 +13,7 @@ pub type Stars = Int where 1 <= it <= 3
 pub type Round {
   pub readonly request: Request,
   pub readonly pegs: Pegs,
-  pub readonly hints: List<Int> = [],
+  pub readonly rings: List<Int> = [],
   pub readonly has_lifted: Bool = false,
 }
   claim @pegs.rim == @request.answer.rim
@@ -21,14 +21,14 @@ pub type Round {
   claim @request.given <= @pegs.size() <= @request.answer.size()
   claim every i in 0..@request.given { @pegs.notches[i] == @request.answer.notches[i] }
   // The rings belong to one answer together.
-  claim any answer: Pegs { is_answer(@request, answer) and answer.has_all(@hints) }
+  claim any answer: Pegs { is_answer(@request, answer) and answer.has_all(@rings) }
   // A hint never rings a given peg, or a notch that has a ring already.
-  claim every i, notch in @hints {
-    not @request.answer.notches[..@request.given].has(notch) and not @hints[..i].has(notch)
+  claim every i, notch in @rings {
+    not @request.answer.notches[..@request.given].has(notch) and not @rings[..i].has(notch)
   }
-  // No move changes the request, takes back a hint or wins back a star.
+  // No move changes the request, takes away a ring or wins back a star.
   claim every method {
-    @request == old @request and (old @hints).is_prefix_of(@hints)
+    @request == old @request and (old @rings).is_prefix_of(@rings)
   }
   claim every method { @stars() <= old @stars() }
   // No move spoils a finished window, or costs it a star.
@@ -104,7 +104,7 @@ pub fn Round.start_over(edit self) {
 }
 
 spec fn has_the_rings(round: Round, answer: Pegs) -> Bool {
-  is_answer(round.request, answer) and answer.has_all(round.hints)
+  is_answer(round.request, answer) and answer.has_all(round.rings)
 }
 
 // Pegs come out newest first, so one that's wrong takes all the later ones with it.
@@ -129,7 +129,7 @@ fn Round.best_answer(self) -> Pegs {
       if has_the_rings(self, other) { lifts_for(self, other) >= @pegs.size() - kept }
     }
 
-    if answer_with(@request, @pegs.notches[..kept] + copy @hints) is some(answer) { return answer }
+    if answer_with(@request, @pegs.notches[..kept] + copy @rings) is some(answer) { return answer }
   }
 
   // With only the given pegs kept, the rings' own answer will do.
@@ -138,7 +138,7 @@ fn Round.best_answer(self) -> Pegs {
 }
 
 spec fn is_news(round: Round, notch: Int) -> Bool {
-  not round.pegs.has(notch) and not round.hints.has(notch)
+  not round.pegs.has(notch) and not round.rings.has(notch)
 }
 
 // The first notch of the best answer that has neither a peg nor a ring.
@@ -154,47 +154,47 @@ pub fn Round.next_hint(self) -> Int? {
   }
 
   if @stage() == :won { return none }
-  @best_answer().notches.first_where(notch => not @pegs.has(notch) and not @hints.has(notch))
+  @best_answer().notches.first_where(notch => not @pegs.has(notch) and not @rings.has(notch))
 }
 
 // The page asks this after every move. The longest searches are those with no ring to go by, and it
 // needs none of them, since until the round is won every answer has a notch with no peg.
 pub fn Round.has_hint(self) -> Bool {
   claim if @next_hint() returns hint { result == (hint is not none) }
-  claim if @pegs.has_all(@hints) { answer_with never called }
+  claim if @pegs.has_all(@rings) { answer_with never called }
 
   proof if @pegs.has_all(@best_answer().notches) { among(@best_answer(), @pegs) }
-  if @pegs.has_all(@hints) { @stage() != :won } else { @next_hint() is not none }
+  if @pegs.has_all(@rings) { @stage() != :won } else { @next_hint() is not none }
 }
 
 pub fn Round.take_hint(edit self) {
-  claim identical(self, Round { ..old self, hints: @hints })
+  claim identical(self, Round { ..old self, rings: @rings })
   claim match old @next_hint() {
-    some(notch) => @hints == old @hints + [notch] and @stars() == 1
-    none => @hints == old @hints
+    some(notch) => @rings == old @rings + [notch] and @stars() == 1
+    none => @rings == old @rings
   }
 
   // A hint never spoils pegs that could have won.
   claim if old @fits_an_answer() { @fits_an_answer() }
 
-  if @next_hint() is some(notch) { @hints.push(notch) }
+  if @next_hint() is some(notch) { @rings.push(notch) }
 }
 
 // Whether an answer has all the pegs and all the rings, so that no peg has to be lifted.
 pub fn Round.fits_an_answer(self) -> Bool {
   claim result == any answer: Pegs {
-    is_answer(@request, answer) and answer.has_all(@pegs.notches) and answer.has_all(@hints)
+    is_answer(@request, answer) and answer.has_all(@pegs.notches) and answer.has_all(@rings)
   }
 
-  answer_with(@request, @pegs.notches + @hints) is not none
+  answer_with(@request, @pegs.notches + @rings) is not none
 }
 
 // What the round earns if it's won.
 pub fn Round.stars(self) -> Stars {
-  claim (result == 1) == (@hints.size > 0)
-  claim (result == 3) == (@hints.size == 0 and not @has_lifted)
+  claim (result == 1) == (@rings.size > 0)
+  claim (result == 3) == (@rings.size == 0 and not @has_lifted)
 
-  if not @hints.is_empty() { 1 } else if @has_lifted { 2 } else { 3 }
+  if not @rings.is_empty() { 1 } else if @has_lifted { 2 } else { 3 }
 }
 
 pub type Move = plant(Int) | lift | start_over | hint
@@ -212,11 +212,11 @@ pub fn Round.after(self, move: Move) -> Round {
 }
 
 // What's saved of a round. Its request isn't, since that's always built by the page.
-pub data Attempt { notches: List<Int>, hints: List<Int>, has_lifted: Bool }
-pub Attempt is Json
+pub data Attempt { notches: List<Int>, rings: List<Int>, has_lifted: Bool }
+pub Attempt is Json { rings as "hints" }
 
 pub fn Round.attempt(self) -> Attempt {
-  Attempt { notches: @pegs.notches, hints: @hints, has_lifted: @has_lifted }
+  Attempt { notches: @pegs.notches, rings: @rings, has_lifted: @has_lifted }
 }
 
 // This is none if the attempt breaks a rule of rounds, or is won.
@@ -225,18 +225,18 @@ pub fn Round.resume(request: Request, attempt: Attempt) -> Round? {
     round.request == request and round.attempt() == attempt and round.stage() != :won
   }
 
-  (answer, hints) = (request.answer, attempt.hints)
+  (answer, rings) = (request.answer, attempt.rings)
   pegs = try Pegs.at(answer.rim, attempt.notches)
   if pegs.size() > answer.size() or pegs.first(request.given) != answer.first(request.given) {
     return none
   }
 
   given = answer.notches[..request.given]
-  if Pegs.at(answer.rim, given + hints) is none or answer_with(request, hints) is none {
+  if Pegs.at(answer.rim, given + rings) is none or answer_with(request, rings) is none {
     return none
   }
 
-  round = Round { request, pegs, hints, has_lifted: attempt.has_lifted }
+  round = Round { request, pegs, rings, has_lifted: attempt.has_lifted }
   if round.stage() == :won { none } else { round }
 }
 
@@ -285,7 +285,7 @@ pub proof fn following_never_misses(round: Round) {
 
 // Planting on a ring keeps the player on course, and one who's off course has a peg to lift.
 pub proof fn rings_can_be_followed(round: Round, ring: Int) {
-  require round.stage() != :won, round.hints.has(ring)
+  require round.stage() != :won, round.rings.has(ring)
   claim if round.fits_an_answer() {
     round.after(:plant(ring)).fits_an_answer()
   } else {
@@ -296,7 +296,7 @@ pub proof fn rings_can_be_followed(round: Round, ring: Int) {
 // No peg has to be lifted if planting alone can reach a win that uses every ring.
 pub proof fn no_needless_lift(round: Round, later: Round) {
   require later.request == round.request, later.stage() == :won
-  require later.pegs.has_all(round.pegs.notches), later.pegs.has_all(round.hints)
+  require later.pegs.has_all(round.pegs.notches), later.pegs.has_all(round.rings)
   require not round.request.has_one_answer or round.request.answer.has_all(later.pegs.notches)
   claim round.fits_an_answer()
 }

@@ -43,14 +43,14 @@ test "a hint skips the notches that have pegs or hints, and leaves one star" {
   var round = played([4])
   round.take_hint()
   round.take_hint()
-  expect round.hints == [10] and round.next_hint() is none and round.stars() == 1
+  expect round.rings == [10] and round.next_hint() is none and round.stars() == 1
 }
 
 test "a lift after a hint keeps the hint, and doesn't win back a star" {
   var round = played([11])
   round.take_hint()
   round.lift()
-  expect round.hints == [5]
+  expect round.rings == [5]
   expect round.plant(5) and round.plant(11) and round.stage() == :won and round.stars() == 1
 }
 
@@ -62,7 +62,7 @@ test "following the hints wins any round that isn't over" (moves: List<Move>) {
 
   while round.can_lift() { round.lift() }
   while round.next_hint() is not none { round.take_hint() }
-  for notch in copy round.hints { _ = round.plant(notch) }
+  for notch in copy round.rings { _ = round.plant(notch) }
   expect round.stage() == :won
 }
 
@@ -75,7 +75,7 @@ test "in the first hundred commissions, a hint keeps every first peg that can wi
     answers = every_answer(request)
     for notch in request.answer.rim.all_notches().filter(notch => any_has(answers, [notch])) {
       round = Round(request).after(:plant(notch)).after(:hint)
-      expect round.hints.size == 1 and any_has(answers, [notch] + round.hints)
+      expect round.rings.size == 1 and any_has(answers, [notch] + round.rings)
       if not request.answer.has(notch) { in_other_answers += 1 }
     }
   }
@@ -92,7 +92,7 @@ test "on the two largest levels, a hint comes even when every peg is wrong" {
 
 // The Great Rose has too many arrangements for the model.
 type LevelIndex = Int where 0 <= it < 30
-type Puzzle = level(LevelIndex) | commission(u16)
+type Source = level(LevelIndex) | commission(u16)
 
 // Plants are mostly at the notches of an answer, or few rounds would be on course for one.
 fn aimed(move: Move, round: Round, answers: [List<Int>]) -> Move {
@@ -109,7 +109,7 @@ fn aimed(move: Move, round: Round, answers: [List<Int>]) -> Move {
 
 fn obeyed(take round: Round) -> Round {
   while round.stage() != :won {
-    ring = round.hints.first_where(notch => not round.pegs.has(notch))
+    ring = round.rings.first_where(notch => not round.pegs.has(notch))
     move: Move = match ring {
       none => :hint
       some(notch) => if round.fits_an_answer() { :plant(notch) } else { :lift }
@@ -124,11 +124,11 @@ fn obeyed(take round: Round) -> Round {
 }
 
 test "after any moves, the hint is fair, the round reads back, and obeying wins without a miss" (
-  puzzle: Puzzle,
+  source: Source,
   moves: List<Move>,
 ) {
   set_time_limit(2m)
-  request = match puzzle {
+  request = match source {
     :level(index) => levels[index].request()
     :commission(number) => Commission(number).request
   }
@@ -140,9 +140,9 @@ test "after any moves, the hint is fair, the round reads back, and obeying wins 
     if next.stage() == :won { continue }
     round = next
     own = round.pegs.notches[request.given..]
-    expect fair_hints(request, answers, own, round.hints).has(round.next_hint())
+    expect fair_hints(request, answers, own, round.rings).has(round.next_hint())
     expect round.has_hint() == (round.next_hint() is not none)
-    expect round.fits_an_answer() == any_has(answers, own + round.hints)
+    expect round.fits_an_answer() == any_has(answers, own + round.rings)
     expect Round.resume(request, round.attempt()) == round
   }
 
@@ -151,7 +151,7 @@ test "after any moves, the hint is fair, the round reads back, and obeying wins 
 
 // Once there's a hint, nothing shows whether a peg has been lifted.
 fn as_seen(attempt: Attempt) -> Attempt {
-  Attempt { ..attempt, has_lifted: attempt.has_lifted or not attempt.hints.is_empty() }
+  Attempt { ..attempt, has_lifted: attempt.has_lifted or not attempt.rings.is_empty() }
 }
 
 fn lists_of(items: [Int], longest: Int) -> List<List<Int>> {
@@ -176,8 +176,8 @@ test "an attempt is resumed just when play can reach it without winning" {
   starts: List<List<Int>> = [[0, 2, 6, 8], [2, 0, 6, 8], [0, 2, 6], []]
   (start, has_lifted) = (each(starts), each(true, false))
   for own in lists_of(notches, 3) {
-    for hints in lists_of([4, 10, 0, 5], 2) {
-      attempt = Attempt { notches: start + own, hints, has_lifted }
+    for rings in lists_of([4, 10, 0, 5], 2) {
+      attempt = Attempt { notches: start + own, rings, has_lifted }
       expect (Round.resume(request, attempt) is not none) == reached.has(as_seen(attempt))
     }
   }

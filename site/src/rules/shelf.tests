@@ -25,7 +25,7 @@ test "the same puzzle takes new words, and keeps its place, round, window and st
   shelf.add(puzzle_with("Again", [10, 6, 4, 0], [8, 2]))
   expect titles(shelf) == ["Third", "Again", "First"]
   expect shelf.entries.map(entry => entry.is_half_done()) == [false, true, false]
-  expect shelf.entries[1].round().hints == [9] and shelf.entries[1].finished()?.stars == 2
+  expect shelf.entries[1].round().rings == [9] and shelf.entries[1].finished()?.stars == 2
 }
 
 test "a replay leaves the newest window and the best stars" {
@@ -61,7 +61,7 @@ test "a line that the first shelf saved still reads back" {
     + `"win":{"notches":[0,4,6,10,3,9],"stars":2}}`
 
   entry = (read_shelf(line.replace("@", hexagon_code)) else panic("lost")).entries[0]
-  expect entry.round().hints == [9] and entry.finished()?.stars == 2
+  expect entry.round().rings == [9] and entry.finished()?.stars == 2
 }
 
 test "an entry that's cut or changed anywhere costs no other" {

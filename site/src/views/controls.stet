@@ -3,14 +3,14 @@ import browser
 import icons { Icon }
 import widgets/shortcuts { Command }
 import ../game
-import ../rules/marker { Heading, Pace }
+import ../rules/marker { Direction, Pace }
 import ../saved
 import ./copy_link { CopyLink }
 import ./studio { GlazeButton, MakeButton }
 
-pub type Move = press | lift | hint | clockwise | counterclockwise
+pub type KeyCommand = press | lift | hint | clockwise | counterclockwise
 
-pub const commands: List<Command<Move>> = [
+pub const commands: List<Command<KeyCommand>> = [
   Command { id: :press, label: "Plant a peg, or go on", keys: "space" },
   Command { id: :lift, label: "Lift your last peg", keys: "backspace" },
   Command { id: :hint, label: "Take a hint", keys: "h" },
@@ -23,11 +23,11 @@ var listener = shortcuts.Listener()
 pub fn handle_key(event: KeyEvent) {
   // Someone who has tabbed to another button expects Space to press it.
   if event.key == " " and is_on_another_button() { return }
-  move = @listener.press(event, commands) else return
+  command = @listener.press(event, commands) else return
 
   // Otherwise a key that's held a little too long would plant a row of pegs.
-  if event.repeat and move is :press | :lift | :hint { return }
-  match move {
+  if event.repeat and command is :press | :lift | :hint { return }
+  match command {
     :press => game.press()
     :lift => game.lift()
     :hint => game.take_hint()
@@ -82,11 +82,13 @@ fn play_again() {
 
 pub view Controls() {
   <section class="controls" aria-label="Controls">
-    <SteerButton heading={:counterclockwise} label="Counterclockwise">
+    <SteerButton direction={:counterclockwise} label="Counterclockwise">
       <Icon name={icons.rotate_ccw}/>
     </SteerButton>
     <MainButton/>
-    <SteerButton heading={:clockwise} label="Clockwise"><Icon name={icons.rotate_cw}/></SteerButton>
+    <SteerButton direction={:clockwise} label="Clockwise">
+      <Icon name={icons.rotate_cw}/>
+    </SteerButton>
     <div class="aids">
       if game.screen is :levels | :shared and game.stage == :won {
         <button class="ghost" on.click={play_again()}>
@@ -159,13 +161,13 @@ view Aids() {
   }
 }
 
-view SteerButton(heading: Heading, label: Str, children: view()) {
+view SteerButton(direction: Direction, label: Str, children: view()) {
   <button
     class="icon"
-    class.chosen={game.marker.heading == heading and not game.is_by_hand}
+    class.chosen={game.marker.direction == direction and not game.is_by_hand}
     aria-label={label}
     data-tip={label}
-    on.click={game.steer(heading)}
+    on.click={game.steer(direction)}
   >
     children()
   </button>

@@ -3,7 +3,7 @@ import icons { Icon }
 import ../drawing/colors { Scheme, scheme_for, shared_scheme }
 import ../drawing/panes { cut_panes }
 import ../game
-import ../rules/half_done { level_puzzle }
+import ../rules/half_done { named_level }
 import ../rules/levels { Chapter, Level, levels }
 import ../rules/pegs { Pegs }
 import ../rules/progress { Finished }
@@ -70,14 +70,14 @@ view Emblem(windows: [Finished?]) {
 }
 
 view LevelTile(level: Level, index: Int, window: Finished?, on.choose) {
-  live puzzle = level_puzzle(level)
+  live named = named_level(level)
 
   <Tile
     name={level.name}
-    request={@puzzle.request}
+    request={@named.request}
     window={window}
     scheme={scheme_for(index)}
-    is_half_done={saved.half_done.has(@puzzle)}
+    is_half_done={saved.half_done.has(@named)}
     on.choose={on.choose()}
   />
 }

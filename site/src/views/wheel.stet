@@ -38,7 +38,7 @@ pub view Wheel() {
       <circle class="near-miss" cx={sliver.pane.middle().x} cy={sliver.pane.middle().y} r="4"/>
     }
     if game.stage != :won {
-      for notch in game.hints {
+      for notch in game.rings {
         at = notch_point(game.pegs.rim, notch)
         <circle class="hint" cx={at.x} cy={at.y} r="7"/>
       }
