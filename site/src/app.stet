@@ -32,7 +32,7 @@ view Page() {
         on.choose={play_level(value)}
         on.choose_shared={game.open_shared(value)}
       />
-      :maker => if making.draft is some(draft) { <Maker draft={draft}/> }
+      :maker => if making.choice is some(choice) { <Maker choice={choice}/> }
       else => <Bench/>
     }
     if game.is_help_open { <Help on.close={close_help()}/> }

@@ -5,11 +5,11 @@ import ../rules/rim { Rim }
 import ../speaker { Speaker }
 import ./helpers/opening { Silence, copied_hexagon_link, hexagon_link, open_game }
 import ./helpers/playing { copy_link, make, open_maker, open_rim, plant }
-import ./helpers/reading { form_in, text_of }
+import ./helpers/reading { draft_in, text_of }
 
 with test_tabs, Speaker = Silence {}
 
-test "a puzzle waits while one is made on another rim, until its own circle changes or a reload" {
+test "a draft waits while one is made on another rim, until its own circle changes or a reload" {
   tab = open_game()
   open_rim(tab, 24)
   plant(tab, [1, 2, 5, 9, 13, 14, 18, 22])
@@ -21,15 +21,15 @@ test "a puzzle waits while one is made on another rim, until its own circle chan
   open_rim(tab, 12)
   plant(tab, [1, 3, 5, 7, 9, 11])
   tab.click("Make a puzzle")
-  expect form_in(tab) == ["", "30", "", ""]
+  expect draft_in(tab) == ["", "30", "", ""]
   for button in ["Hide peg 3", "Hide peg 9"] { tab.click(button) }
   tab.type("Title", "Hexagon")
   for _ in 0..2 {
     open_maker(tab, 24)
-    expect form_in(tab) == ["2|18", "97", "Rose", "Think thirds"] and copy_link(tab) == rose
+    expect draft_in(tab) == ["2|18", "97", "Rose", "Think thirds"] and copy_link(tab) == rose
     expect text_of(tab, "#odds") == "15 of 153 arrangements win"
     open_maker(tab, 12)
-    expect form_in(tab) == ["3|9", "30", "Hexagon", ""]
+    expect draft_in(tab) == ["3|9", "30", "Hexagon", ""]
     expect text_of(tab, "#odds") == "4 of 28 arrangements win"
     expect copy_link(tab) == copied_hexagon_link
   }
@@ -38,13 +38,13 @@ test "a puzzle waits while one is made on another rim, until its own circle chan
   plant(tab, [2])
   pieces = text_of(tab, "#pieces")
   tab.click("Make a puzzle")
-  expect form_in(tab) == ["", pieces, "", ""]
+  expect draft_in(tab) == ["", pieces, "", ""]
   open_maker(tab, 24)
-  expect form_in(tab) == ["2|18", "97", "Rose", "Think thirds"]
+  expect draft_in(tab) == ["2|18", "97", "Rose", "Think thirds"]
   expect text_of(tab, "#odds") == "15 of 153 arrangements win"
   tab.reload()
   open_maker(tab, 24)
-  expect form_in(tab) == ["", "99", "", ""]
+  expect draft_in(tab) == ["", "99", "", ""]
 }
 
 test "a draft keeps its pegs whatever another tab does, and waits until the circle changes" {
@@ -79,7 +79,7 @@ test "a draft outlasts lifting a peg and putting it back, but not a change in th
     for _ in replanted { tab.click("Lift") }
     plant(tab, replanted)
     tab.click("Make a puzzle")
-    expect form_in(tab) == [hidden, "30", title, ""] and not tab.is_visible(warning)
+    expect draft_in(tab) == [hidden, "30", title, ""] and not tab.is_visible(warning)
   }
 }
 
@@ -106,7 +106,7 @@ test "each rim's maker is as it was left, whatever is done on the others" {
 
     fresh: List<Text> = ["", text_of(tab, "#pieces"), "", ""]
     tab.click("Make a puzzle")
-    expect form_in(tab) == (left.get(rim) else fresh)
+    expect draft_in(tab) == (left.get(rim) else fresh)
     match step {
       :hide => tab.click("Hide peg {1 + 2 * rng.below(2)}")
       :type_total => tab.type("Pieces wanted", "{i}")
@@ -115,6 +115,6 @@ test "each rim's maker is as it was left, whatever is done on the others" {
       :change_circle => {}
     }
 
-    left[rim] = form_in(tab)
+    left[rim] = draft_in(tab)
   }
 }

@@ -1,60 +1,48 @@
-// A puzzle that's being made, from a copy of a studio circle.
+// A puzzle that's being made. It becomes a shared puzzle once its total and words pass.
 import unicode
 import ./link { a_code_reads_back, code_for, puzzle_in }
 import ./odds { Survey }
-import ./pegs { Pegs }
-import ./pieces { count_pieces, most_pieces }
-import ./shared {
-  Layout, SharedPuzzle, are_allowed, fewest_pegs, looks_blank, most_hidden, untitled,
-}
-import ./sketch { most_pegs }
+import ./peg_choice { PegChoice }
+import ./pieces { count_pieces, most_pieces, pieces_of }
+import ./rim { Rim }
+import ./shared { SharedPuzzle, are_allowed, looks_blank, untitled }
 
-pub type Draft { pub readonly pegs: Pegs, pub readonly hidden: List<Int> = [] }
-  claim 6 <= @pegs.size() <= 12 and @hidden.size <= 3
-  claim every i, notch in @hidden { @pegs.has(notch) and not @hidden[..i].has(notch) }
-  claim every method { @pegs == old @pegs }
+// All that the maker has been told: the pegs to hide, and the total and words as they were typed.
+pub data Draft { choice: PegChoice, total: Text, title: Text = "", clue: Text = "" }
 
-pub fn Draft.from(pegs: Pegs) -> Draft? {
-  claim (result is not none) == (6 <= pegs.size() <= 12)
-  claim if result is some(draft) { draft.pegs == pegs and draft.hidden.is_empty() }
+// Each rim has one draft at most, which waits while the player is elsewhere.
+pub type Drafts { drafts: Map<Rim, Draft> = Map() }
+  claim every rim, draft in @drafts { draft.choice.pegs.rim == rim }
 
-  if fewest_pegs <= pegs.size() <= most_pegs { Draft { pegs } } else { none }
-}
+pub fn Drafts.new() -> Drafts { Drafts {} }
 
-// Hides a peg, or brings it back. Returns false if it would be one too many, or there's no such
-// peg.
-pub fn Draft.toggle(edit self, notch: Int) -> Bool {
-  claim result == (@pegs.has(notch) and old (@hidden.has(notch) or @hidden.size < 3))
-  claim every other: Int {
-    (@hidden.has(other) != (old @hidden).has(other)) == (result and other == notch)
+pub fn Drafts.on(self, rim: Rim) -> Draft? { @drafts.get(rim) }
+
+// A rim's draft goes on waiting if its circle is the same, and otherwise starts afresh.
+pub fn Drafts.start(edit self, fresh: PegChoice) {
+  spec own = fresh.pegs.rim
+  claim if (old self).on(own)?.choice.pegs == fresh.pegs {
+    identical(self, old self)
+  } else {
+    @on(own) == Draft { choice: fresh, total: "{pieces_of(fresh.pegs)}" }
   }
 
-  match @hidden.find(notch) {
-    some(place) => _ = @hidden.remove(place)
-    none if @pegs.has(notch) and @hidden.size < most_hidden => @hidden.push(notch)
-    none => return false
-  }
+  claim every rim: Rim { rim == own or @on(rim) == (old self).on(rim) }
 
-  true
+  if @on(fresh.pegs.rim)?.choice.pegs != fresh.pegs {
+    @keep(Draft { choice: fresh, total: "{count_pieces(fresh.pegs)}" })
+  }
 }
 
-pub fn Draft.layout(self) -> Layout? {
-  claim (result is none) == @hidden.is_empty()
+pub fn Drafts.keep(edit self, draft: Draft) {
+  claim @on(draft.choice.pegs.rim) == draft
 
-  // The pegs that aren't hidden are given, and no peg is gained or lost.
-  claim if result is some(layout) {
-    layout.rim == @pegs.rim and every notch: Int {
-      layout.hidden.has(notch) == @hidden.has(notch)
-        and layout.given.has(notch) == (@pegs.has(notch) and not @hidden.has(notch))
-    }
+  // Work on one rim never changes the draft that's waiting on another.
+  claim every rim: Rim {
+    rim == draft.choice.pegs.rim or @on(rim) == (old self).on(rim)
   }
 
-  given = @pegs.notches.filter(notch => not @hidden.has(notch))
-  spec taken = @pegs.notches.filter(notch => @hidden.has(notch))
-  prove given.size + taken.size == @pegs.size()
-  proof pigeonhole(@hidden, notch => notch, taken)
-  proof pigeonhole(taken, notch => notch, @hidden)
-  Layout.at(@pegs.rim, given, @hidden)
+  @drafts[draft.choice.pegs.rim] = draft
 }
 
 // This is none unless it's all digits, but for spaces around them. A number that's too long to hold

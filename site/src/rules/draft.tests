@@ -1,8 +1,11 @@
-fn hexagon(hidden: [Int]) -> Draft {
+import ./pegs { Pegs }
+import ./shared { Layout }
+
+fn hexagon(hidden: [Int]) -> PegChoice {
   pegs = Pegs.at(:twelve, [10, 8, 6, 4, 2, 0]) else panic("bad pegs")
-  var draft = Draft.from(pegs) else panic("too few")
-  for notch in hidden { _ = draft.toggle(notch) }
-  draft
+  var choice = PegChoice.from(pegs) else panic("too few")
+  for notch in hidden { _ = choice.toggle(notch) }
+  choice
 }
 
 fn puzzle(hidden: [Int], title: Str, clue: Str, total: Str = "30") -> SharedPuzzle? {

@@ -5,7 +5,7 @@ import ../drawing/geometry { Segment, polar }
 import ../drawing/panes { cut_panes }
 import ../game
 import ../making
-import ../rules/draft { Draft, one_line }
+import ../rules/draft { one_line }
 import ../rules/pieces { count_pieces, lines_of }
 import ../rules/shared { fits, longest_clue, longest_title, untitled }
 import ./controls
@@ -14,17 +14,18 @@ import ./glass { StainedPanes, Stroke }
 import ./panel { Heading }
 import ./scroll
 import ./wheel { Stonework }
+import ../rules/peg_choice { PegChoice }
 
-pub view Maker(draft: Draft) {
+pub view Maker(choice: PegChoice) {
   <main class="maker" tabindex="-1" autofocus>
     <Heading
-      place="The Studio · A window of {count_pieces(draft.pegs)} pieces"
+      place="The Studio · A window of {count_pieces(choice.pegs)} pieces"
       title="Make a puzzle"
       clue="Choose one to three pegs to hide. Your friend is given the rest."
     ></Heading>
-    <Chooser draft={draft}/>
+    <Chooser choice={choice}/>
     <Total/>
-    <Difficulty has_hidden={not draft.hidden.is_empty()}/>
+    <Difficulty has_hidden={not choice.hidden.is_empty()}/>
     <div class="fields">
       <Field
         label="Title"
@@ -54,8 +55,8 @@ fn go_back() {
 }
 
 // The lines that go with the hidden pegs are dashed.
-view Chooser(draft: Draft) {
-  live pegs = draft.pegs
+view Chooser(choice: PegChoice) {
+  live pegs = choice.pegs
 
   <div class="window" role="group" aria-label="Pegs to hide">
     <svg viewBox="-128 -128 256 256" aria-hidden="true">
@@ -64,7 +65,7 @@ view Chooser(draft: Draft) {
       for line in lines_of(@pegs) key (line.from, line.to) {
         <Stroke
           class={
-            if draft.hidden.has(line.from) or draft.hidden.has(line.to) { "gone" } else { "kept" }
+            if choice.hidden.has(line.from) or choice.hidden.has(line.to) { "gone" } else { "kept" }
           }
           segment={Segment(@pegs.rim, line)}
         />
@@ -75,7 +76,7 @@ view Chooser(draft: Draft) {
       <button
         class="plain choice"
         aria-label="Hide peg {notch + 1}"
-        aria-pressed={draft.hidden.has(notch)}
+        aria-pressed={choice.hidden.has(notch)}
         style.left="{50.0 + at.x}%"
         style.top="{50.0 + at.y}%"
         on.pointerdown={scroll.hold()}

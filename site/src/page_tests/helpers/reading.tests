@@ -50,7 +50,7 @@ pub fn is_in_sight(tab: BrowserTab, selector: Str, window_height: Int) -> Bool {
 }
 
 // The hidden pegs, the total, the title and the clue.
-pub fn form_in(tab: BrowserTab) -> List<Text> {
+pub fn draft_in(tab: BrowserTab) -> List<Text> {
   [
     text_of(tab, ".choice[aria-pressed=true]"),
     tab.value("Pieces wanted"),
