@@ -269,7 +269,7 @@ pub fn show(screen: Screen) {
 
 // Another tab may have finished this commission, and be half way through a later one.
 fn catch_up() {
-  if @commission_round == Round(@commission.request) {
+  if not @commission_round.is_begun() {
     @commission_number = max(@commission_number, Int(saved.progress.commissions) + 1)
   }
 }

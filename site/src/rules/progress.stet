@@ -1,15 +1,12 @@
 // The windows that a player has finished, as they're saved in the browser.
 import json { Json }
 import ./commission { Commission }
+import ./kept { Finished, Win, win_to_keep }
 import ./levels { Level, levels }
 import ./pegs { Pegs }
 import ./pieces { count_pieces }
-import ./request { Request }
-import ./round { Round, Stars, Won }
+import ./round { Round, Won }
 import ./salvage
-
-pub data Win { notches: List<Int>, stars: Stars }
-pub Win is Json
 
 // `wins` is keyed by the name of the level, and `commissions` counts those that are finished.
 pub type Progress { pub readonly wins: Map<Text, Win> = Map(), pub readonly commissions: u32 = 0 }
@@ -44,9 +41,7 @@ pub fn Progress.record_commission(edit self, number: u32, won: Won) {
 // Keeps the newest window for a level, with the most stars that the level has earned.
 pub fn Progress.record(edit self, level: Level, won: Won) {
   require won.round.request == level.request()
-  claim @wins.get(level.name) is some(kept)
-    and kept.notches == won.round.pegs.notches
-    and kept.stars >= won.round.stars()
+  claim @wins.get(level.name) is some(kept) and kept.notches == won.round.pegs.notches
 
   // What's recorded is a finished window, so a replay never costs the level its window.
   claim if @finished(level) returns read { read is some(window) and window.pegs == won.round.pegs }
@@ -64,11 +59,8 @@ pub fn Progress.record(edit self, level: Level, won: Won) {
 
   claim @commissions == old @commissions
 
-  best = max(won.round.stars(), @finished(level)?.stars else 1)
-  @wins[level.name] = Win { notches: won.round.pegs.notches, stars: best }
+  @wins[level.name] = win_to_keep(won, @finished(level))
 }
-
-pub data Finished { pegs: Pegs, stars: Stars }
 
 // Whether a player could have finished the level with pegs in these notches.
 spec fn wins(notches: [Int], level: Level) -> Bool {
@@ -89,15 +81,6 @@ pub fn Progress.finished(self, level: Level) -> Finished? {
 
   win = try @wins.get(level.name)
   win.window_for(level.request())
-}
-
-// This is none unless its pegs win the request.
-pub fn Win.window_for(self, request: Request) -> Finished? {
-  if @notches.size != request.answer.size() { return none }
-  pegs = try Pegs.at(request.answer.rim, @notches)
-  if not pegs.has_all(request.answer.notches[..request.given]) { return none }
-  if count_pieces(pegs) != request.pieces { return none }
-  Finished { pegs, stars: @stars }
 }
 
 // Checking never throws away a window that was really won.

@@ -197,6 +197,13 @@ pub fn Round.stars(self) -> Stars {
   if not @rings.is_empty() { 1 } else if @has_lifted { 2 } else { 3 }
 }
 
+// Whether a move has left its mark. A kept round that's begun is what the page calls half done.
+pub fn Round.is_begun(self) -> Bool {
+  claim result == (@pegs.size() > @request.given or @stars() < 3)
+
+  self != Round(@request)
+}
+
 pub type Move = plant(Int) | lift | start_over | hint
 
 pub fn Round.after(self, move: Move) -> Round {

@@ -2,26 +2,18 @@
 // its own round and window here, well away from the levels'.
 import json { Json }
 import ./answers { is_answer }
-import ./progress { Finished, Win }
-import ./round { Attempt, Move, Round, a_half_done_round_reads_back }
+import ./kept { Finished, Win, attempt_to_keep, is_kept_as, round_from, win_to_keep }
+import ./round { Attempt, Move, Round }
 import ./salvage
 import ./shared { Layout, SharedPuzzle }
 
 pub data Entry { puzzle: SharedPuzzle, attempt: Attempt? = none, win: Win? = none }
 Entry is Json
 
-// The round to carry on with. It's fresh if none is saved, or if that one breaks a rule.
 pub fn Entry.round(self) -> Round {
   claim result.request == @puzzle.layout.request() and result.stage() != :won
 
-  request = @puzzle.layout.request()
-  attempt = @attempt else return Round(request)
-  Round.resume(request, attempt) else Round(request)
-}
-
-pub fn Entry.is_half_done(self) -> Bool {
-  round = @round()
-  round != Round(round.request)
+  round_from(@puzzle.layout.request(), @attempt)
 }
 
 pub fn Entry.finished(self) -> Finished? {
@@ -33,11 +25,7 @@ pub fn Entry.finished(self) -> Finished? {
 // Returns the round as the move leaves it.
 fn Entry.play(edit self, move: Move) -> Round {
   claim result == (old self).round().after(move) and @puzzle == old @puzzle
-
-  // The round is kept just as it is, and only a win ends it.
-  claim if @round() returns kept {
-    kept == if result.stage() == :won { Round(result.request) } else { result }
-  }
+  claim if @round() returns next { is_kept_as(result, next) }
 
   // A win leaves the newest window with the best stars, and no other move touches them.
   claim if result.stage() != :won { @win == old @win }
@@ -48,14 +36,8 @@ fn Entry.play(edit self, move: Move) -> Round {
   }
 
   round = @round().after(move)
-  if round.stage() == :won {
-    @win = Win { notches: round.pegs.notches, stars: max(round.stars(), @finished()?.stars else 1) }
-    @attempt = none
-  } else {
-    @attempt = round.attempt()
-    proof a_half_done_round_reads_back(round)
-  }
-
+  @attempt = attempt_to_keep(round)
+  if round.as_won() is some(won) { @win = win_to_keep(won, @finished()) }
   round
 }
 
@@ -139,9 +121,7 @@ pub fn Shelf.remove(edit self, layout: Layout) {
 // something puts it back.
 pub fn Shelf.play(edit self, puzzle: SharedPuzzle, move: Move) -> Round {
   claim result == (old self).round(puzzle.layout).after(move)
-  claim if @round(puzzle.layout) returns kept {
-    kept == if result.stage() == :won { Round(result.request) } else { result }
-  }
+  claim if @round(puzzle.layout) returns next { is_kept_as(result, next) }
 
   // No puzzle leaves the shelf, changes its words or passes another, and no other is touched.
   claim @entries.size == old @entries.size
@@ -155,6 +135,6 @@ pub fn Shelf.play(edit self, puzzle: SharedPuzzle, move: Move) -> Round {
   if @place_of(puzzle.layout) is some(place) { return @entries[place].play(move) }
   var entry = Entry { puzzle }
   round = entry.play(move)
-  if round != Round(round.request) { @entries.insert(0, entry) }
+  if round.is_begun() { @entries.insert(0, entry) }
   round
 }

@@ -24,7 +24,7 @@ test "the same puzzle takes new words, and keeps its place, round, window and st
   var shelf = three_puzzles()
   shelf.add(puzzle_with("Again", [10, 6, 4, 0], [8, 2]))
   expect titles(shelf) == ["Third", "Again", "First"]
-  expect shelf.entries.map(entry => entry.is_half_done()) == [false, true, false]
+  expect shelf.entries.map(entry => entry.round().is_begun()) == [false, true, false]
   expect shelf.entries[1].round().rings == [9] and shelf.entries[1].finished()?.stars == 2
 }
 
@@ -34,7 +34,7 @@ test "a replay leaves the newest window and the best stars" {
   for move in moves { _ = shelf.play(hexagon("A"), move) }
   window = shelf.entries[0].finished() else panic("not finished")
   expect window.stars == 3 and window.pegs.notches == [0, 4, 6, 10, 2, 8]
-  expect not shelf.entries[0].is_half_done()
+  expect not shelf.entries[0].round().is_begun()
 }
 
 test "a removed puzzle is forgotten, and only a real move brings it back" {
@@ -88,6 +88,6 @@ test "a round or a window that's damaged, or breaks a rule, doesn't cost its puz
   )
 
   entry = (read_shelf(text.replace(sound, damaged)) else panic("all lost")).entries[1]
-  expect entry.puzzle == hexagon("Second") and entry.is_half_done() == has_round
+  expect entry.puzzle == hexagon("Second") and entry.round().is_begun() == has_round
   expect (entry.finished() is none) == has_round
 }

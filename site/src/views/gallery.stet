@@ -4,9 +4,9 @@ import ../drawing/colors { Scheme, scheme_for, shared_scheme }
 import ../drawing/panes { cut_panes }
 import ../game
 import ../rules/half_done { named_level }
+import ../rules/kept { Finished }
 import ../rules/levels { Chapter, Level, levels }
 import ../rules/pegs { Pegs }
-import ../rules/progress { Finished }
 import ../rules/request { Request }
 import ../rules/shared { SharedPuzzle }
 import ../rules/shelf { Entry }
@@ -77,7 +77,7 @@ view LevelTile(level: Level, index: Int, window: Finished?, on.choose) {
     request={@named.request}
     window={window}
     scheme={scheme_for(index)}
-    is_half_done={saved.half_done.has(@named)}
+    is_half_done={saved.half_done.round(@named).is_begun()}
     on.choose={on.choose()}
   />
 }
@@ -105,7 +105,7 @@ view SharedTile(entry: Entry, on.choose) {
       request={entry.puzzle.layout.request()}
       window={entry.finished()}
       scheme={shared_scheme(entry.puzzle.layout)}
-      is_half_done={entry.is_half_done()}
+      is_half_done={entry.round().is_begun()}
       on.choose={on.choose()}
     />
     <button
