@@ -34,7 +34,6 @@ h1, h2, h3 { font-family: var(--font-heading); font-weight: 400; }
   html { overflow-y: scroll; }
 }
 
-.shielded :is(.aids, dialog) button { pointer-events: none; }
 .masthead { display: flex; flex-wrap: wrap; align-items: center; gap: 0 1rem; padding-block: 0.75rem; }
 .masthead h1 { margin-inline-end: auto; color: var(--gold); font-size: 1.45rem; font-weight: 400; }
 .masthead nav { display: flex; gap: 0.15rem; }

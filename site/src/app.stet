@@ -4,6 +4,7 @@ import widgets/floating
 import widgets/toasts
 import widgets/tooltips
 import ./game { Screen }
+import ./guards { GuardedPage }
 import ./making
 import ./saved
 import ./speaker { Speaker, WebAudio }
@@ -18,9 +19,8 @@ import ./views/scroll
 with Speaker = WebAudio {}
 
 view Page() {
-  <div
+  <GuardedPage
     class="page dark"
-    class.shielded={controls.is_shielded}
     style.min-height="calc(100dvh + {scroll.held}px)"
     role="presentation"
     on.keydown={if game.screen.is_bench { handle_key(event) }}
@@ -40,7 +40,7 @@ view Page() {
     <toasts.ToastList/>
     <GlassStock/>
     <tooltips.Tooltips placement={floating.Placement { side: :top, align: :center }}/>
-  </div>
+  </GuardedPage>
 }
 
 view Masthead() {

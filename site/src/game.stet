@@ -6,6 +6,7 @@ import ./chimes
 import ./drawing/colors { scheme_for, shared_scheme }
 import ./drawing/panes { cut_panes }
 import ./drawing/slivers { smallest_sliver }
+import ./guards
 import ./rules/commission { Commission }
 import ./rules/half_done
 import ./rules/levels { levels }
@@ -16,9 +17,6 @@ import ./rules/rim { Rim }
 import ./rules/round { Move, Round, Won }
 import ./rules/shared { SharedPuzzle }
 import ./saved
-
-const result_time = 700ms
-pub const double_press_time = 300ms
 
 // Those that have a title are in the masthead. A bench has the marker, and takes the game's keys.
 pub table Screen | title: Str? | is_bench: Bool {
@@ -143,7 +141,7 @@ task race {
 }
 
 pub fn plant() {
-  if @stage != :planting or settle.running { return }
+  if @stage != :planting or guards.is_resting { return }
   notch = @marker.notch
   @refusal = if @pegs.has(notch) { :notch_taken } else { none }
   if @refusal is not none { return chimes.refused() }
@@ -154,7 +152,7 @@ pub fn plant() {
     play(:plant(notch))
   }
 
-  if @stage != :planting { settle(result_time) }
+  if @stage != :planting { guards.rest_after_result() }
   if @stage == :won { save_win() }
   chimes.planted(@pegs.size(), @lost > lost_before)
   if @stage == :won { chimes.finished() }
@@ -184,7 +182,7 @@ fn save_win() {
 
 // One button is enough to play the whole game.
 pub fn press() {
-  if settle.running { return }
+  if guards.is_resting { return }
   match @stage {
     :planting => return plant()
     :missed => lift()
@@ -194,18 +192,8 @@ pub fn press() {
     :won => open_next_level()
   }
 
-  settle(double_press_time)
+  guards.rest_after_press()
 }
-
-// The button and the circle rest after a result, and after a press that brings up a circle, so that
-// a stray second press can't sweep the result away, or plant a peg in that circle.
-action settle(time: Duration) {
-  restart if running
-
-  await sleep(time)
-}
-
-pub live is_settling = settle.running
 
 pub fn lift() {
   if @screen == :studio {
@@ -215,13 +203,13 @@ pub fn lift() {
   }
 
   @refusal = none
-  settle.stop()
+  guards.end_rest()
 }
 
 pub fn start_over() {
   play(:start_over)
   @refusal = none
-  settle.stop()
+  guards.end_rest()
 }
 
 pub fn take_hint() {
@@ -250,7 +238,7 @@ pub fn open_help() { @is_help_open = true }
 pub fn close_help() {
   @is_help_open = false
   saved.mark_help_read()
-  settle(double_press_time)
+  guards.rest_after_press()
 }
 
 pub fn show(screen: Screen) {
@@ -263,7 +251,7 @@ pub fn show(screen: Screen) {
 
   if screen == :endless { catch_up() }
   @refusal = none
-  settle.stop()
+  guards.end_rest()
   if @marker.rim != @pegs.rim { @marker = Marker(@pegs.rim) }
 }
 
@@ -278,7 +266,7 @@ pub fn open_level(index: Int) {
   @level_index = index
   @won_level = none
   begin(:levels)
-  settle(double_press_time)
+  guards.rest_after_press()
 }
 
 // The address is the puzzle's link for as long as it's showing, so a reload stays on it.
@@ -292,7 +280,7 @@ pub fn open_shared(puzzle: SharedPuzzle) {
 fn begin_shared_round() {
   @won_shared = none
   begin(:shared)
-  settle(double_press_time)
+  guards.rest_after_press()
 }
 
 pub fn play_again() {
@@ -312,7 +300,7 @@ fn open_next_commission() {
 
 pub fn return_to_studio() {
   show(:studio)
-  settle(double_press_time)
+  guards.rest_after_press()
 }
 
 pub fn choose_rim(rim: Rim) {
@@ -340,7 +328,7 @@ action offer_new_sketch() {
     if was_erased { begin(:studio) } else { @refusal = :circle_changed }
   }
 
-  settle(double_press_time)
+  guards.rest_after_press()
 }
 
 pub action offer_to_remove(puzzle: SharedPuzzle) {

@@ -3,6 +3,7 @@ import browser
 import icons { Icon }
 import widgets/shortcuts { Command }
 import ../game
+import ../guards
 import ../rules/marker { Direction, Pace }
 import ../saved
 import ./copy_link { CopyLink }
@@ -103,16 +104,6 @@ pub view Controls() {
   </section>
 }
 
-pub live is_shielded = shield.running
-
-// A move can shift the controls or open a dialog, and so put another button under the finger that
-// made it. So the main button cancels that tap's click, and those buttons wait out a second tap.
-action shield() {
-  restart if running
-
-  await sleep(game.double_press_time)
-}
-
 // A tap on the main button has no click to bring it the focus. It takes that before the move, so
 // that a dialog that the move opens gives the focus back to it.
 fn press_with_pointer() {
@@ -129,7 +120,7 @@ view MainButton() {
     on.pointerdown={if event.button == 0 { press_with_pointer() }}
     on.touchend={
       event.prevent_default()
-      shield()
+      guards.shield()
     }
     on.click={if event.click_count == 0 { game.press() }}
     on.keydown.enter={if event.repeat { event.prevent_default() }}

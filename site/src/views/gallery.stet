@@ -3,6 +3,7 @@ import icons { Icon }
 import ../drawing/colors { Scheme, scheme_for, shared_scheme }
 import ../drawing/panes { cut_panes }
 import ../game
+import ../guards { RestingButton }
 import ../rules/half_done { named_level }
 import ../rules/kept { Finished }
 import ../rules/levels { Chapter, Level, levels }
@@ -108,13 +109,13 @@ view SharedTile(entry: Entry, on.choose) {
       is_half_done={entry.round().is_begun()}
       on.choose={on.choose()}
     />
-    <button
+    <RestingButton
       class="ghost small remove"
       aria-label="Remove {entry.puzzle.title}"
-      on.click={if not game.is_settling { game.offer_to_remove(entry.puzzle) }}
+      on.press={game.offer_to_remove(entry.puzzle)}
     >
       <Icon name={icons.trash_2}/>"Remove"
-    </button>
+    </RestingButton>
   </div>
 }
 
@@ -126,8 +127,7 @@ view Tile(
   is_half_done: Bool,
   on.choose,
 ) {
-  // The main button can bring up the gallery, and a second press there mustn't open a tile.
-  <button class="plain tile" on.click={if not game.is_settling { on.choose() }}>
+  <RestingButton class="plain tile" on.press={on.choose()}>
     if window is some(finished) {
       <Miniature pegs={finished.pegs} scheme={scheme}/>
     } else {
@@ -137,5 +137,5 @@ view Tile(
     <span class="muted">"{request.pieces} pieces"</span>
     <StarRow earned={window?.stars else 0}/>
     if is_half_done { <span class="badge">"Half done"</span> }
-  </button>
+  </RestingButton>
 }
