@@ -6,6 +6,7 @@ import widgets/tooltips
 import ./game { Screen }
 import ./guards { GuardedPage }
 import ./making
+import ./rounds
 import ./saved
 import ./speaker { Speaker, WebAudio }
 import ./views/bench { Bench }
@@ -30,7 +31,7 @@ view Page() {
     match game.screen {
       :gallery => <Gallery
         on.choose={play_level(value)}
-        on.choose_shared={game.open_shared(value)}
+        on.choose_shared={rounds.open_shared(value)}
       />
       :maker => if making.choice is some(choice) { <Maker choice={choice}/> }
       else => <Bench/>
@@ -94,14 +95,14 @@ fn close_help() {
 }
 
 fn play_level(index: Int) {
-  game.open_level(index)
+  rounds.open_level(index)
   controls.focus_main_button()
 }
 
 // A shared puzzle can come from a tile, or from a link that's pasted into this tab.
 task greet_shared_puzzle {
-  run while game.shared_puzzle is not none
-  restart on game.shared_puzzle
+  run while rounds.shared_puzzle is not none
+  restart on rounds.shared_puzzle
 
   if not game.is_help_open { controls.focus_main_button() }
 }

@@ -35,7 +35,9 @@ pub action shield() {
 }
 
 pub view RestingButton(on.press, children: view(), ...button) {
-  <button on.click={if not @is_resting { on.press() }} ...>children()</button>
+  <button on.click={if not @is_resting { on.press() }} ...>
+    children()
+  </button>
 }
 
 // The page's outermost element.

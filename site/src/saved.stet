@@ -1,8 +1,8 @@
 // What the browser keeps between visits.
 import json { Json }
 import storage
+import ./challenge { Source }
 import ./rules/half_done { HalfDone, NamedRequest, read_half_done }
-import ./rules/levels { Level }
 import ./rules/marker { Pace }
 import ./rules/progress { Progress, read_progress }
 import ./rules/rim { Rim }
@@ -40,20 +40,42 @@ pub live progress = @saved_progress.value
 pub live sketchbook = @saved_sketchbook.value
 pub live half_done = @saved_half_done.value
 pub live shelf = @saved_shelf.value
+pub live next_commission = Int(@progress.commissions) + 1
 
-pub fn play(named: NamedRequest, move: Move) -> Round {
-  @saved_half_done.change(it => it.play(named, move))
+pub fn round_for(source: Source) -> Round {
+  match source {
+    :level(_, named) | :commission(_, named) => @half_done.round(named)
+    :shared(puzzle) => @shelf.round(puzzle.layout)
+  }
+}
+
+// Saves a move, and any win that it makes, which it returns.
+pub fn play(source: Source, move: Move) -> Won? {
+  match source {
+    :level(level, named) => {
+      won = try play_half_done(named, move)
+      @saved_progress.change(it => it.record(level, won))
+      won
+    }
+    :commission(number, named) => {
+      won = try play_half_done(named, move)
+      if u32.of(number) is some(finished) {
+        @saved_progress.change(it => it.record_commission(finished, won))
+      }
+
+      won
+    }
+    :shared(puzzle) => @saved_shelf.change(it => it.play(puzzle, move)).as_won()
+  }
+}
+
+fn play_half_done(named: NamedRequest, move: Move) -> Won? {
+  @saved_half_done.change(it => it.play(named, move)).as_won()
 }
 
 pub fn shelve(puzzle: SharedPuzzle) { @saved_shelf.change(it => it.add(puzzle)) }
 
 pub fn unshelve(layout: Layout) { @saved_shelf.change(it => it.remove(layout)) }
-
-pub fn play_shared(puzzle: SharedPuzzle, move: Move) -> Round {
-  @saved_shelf.change(it => it.play(puzzle, move))
-}
-
-pub fn record_win(level: Level, won: Won) { @saved_progress.change(it => it.record(level, won)) }
 
 pub fn mark_help_read() { @saved_settings.change(it => it.has_read_help = true) }
 
@@ -62,11 +84,6 @@ pub fn toggle_sound() { @saved_settings.change(it => it.is_muted = not it.is_mut
 pub fn set_pace(pace: Pace) { @saved_settings.change(it => it.pace = pace) }
 
 pub fn set_studio_rim(rim: Rim) { @saved_settings.change(it => it.studio_rim = rim) }
-
-pub fn record_commission(number: Int, won: Won) {
-  finished = u32.of(number) else return
-  @saved_progress.change(it => it.record_commission(finished, won))
-}
 
 pub fn change_sketch<R: Owned>(rim: Rim, change: pure fn(edit Sketch) -> R) -> R {
   @saved_sketchbook.change(it => {

@@ -1,5 +1,6 @@
 // The screen that a circle is played on.
 import ../game
+import ../rounds
 import ./controls { Controls }
 import ./loupe { Loupe }
 import ./round_panel { RoundPanel }
@@ -8,7 +9,10 @@ import ./wheel { Wheel }
 
 pub view Bench() {
   <main class="bench">
-    if game.round is some(round) { <RoundPanel round={round}/> } else { <StudioPanel/> }
+    match rounds.current {
+      some(current) => <RoundPanel challenge={current.challenge} round={current.round}/>
+      none => <StudioPanel/>
+    }
     <div class="stage" class.glowing={game.stage == :won}><Wheel/></div>
     // The status may be busy with a miss, so hints have a region of their own.
     <p class="sr-only" aria-live="polite">

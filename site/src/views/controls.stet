@@ -4,6 +4,7 @@ import icons { Icon }
 import widgets/shortcuts { Command }
 import ../game
 import ../guards
+import ../rounds
 import ../rules/marker { Direction, Pace }
 import ../saved
 import ./copy_link { CopyLink }
@@ -77,7 +78,7 @@ fn take_hint() {
 }
 
 fn play_again() {
-  game.play_again()
+  rounds.play_again()
   focus_main_button()
 }
 
@@ -91,14 +92,14 @@ pub view Controls() {
       <Icon name={icons.rotate_cw}/>
     </SteerButton>
     <div class="aids">
-      if game.screen is :levels | :shared and game.stage == :won {
+      if game.stage == :won and rounds.current?.challenge.has_stars == true {
         <button class="ghost" on.click={play_again()}>
           <Icon name={icons.repeat}/>"Play again"
         </button>
       } else {
         <Aids/>
       }
-      if game.screen == :shared { <CopyLink class="ghost end" puzzle={game.shared_puzzle}/> }
+      if rounds.shared_puzzle is some(puzzle) { <CopyLink class="ghost end" puzzle={puzzle}/> }
       <PaceChoice/>
     </div>
   </section>
@@ -125,13 +126,7 @@ view MainButton() {
     on.click={if event.click_count == 0 { game.press() }}
     on.keydown.enter={if event.repeat { event.prevent_default() }}
   >
-    match game.stage {
-      :planting => "Plant a peg"
-      :missed => "Lift the last peg"
-      :won if game.screen == :studio => "Start a new circle"
-      :won if game.screen == :shared => "To the Gallery"
-      :won => "Next window"
-    }
+    {game.next_press.label}
   </button>
 }
 

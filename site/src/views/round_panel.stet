@@ -1,37 +1,17 @@
 // What a round asks for, and how the attempt is going.
+import ../challenge { Challenge }
 import ../game
-import ../rules/levels { levels }
 import ../rules/pieces { lost_pieces }
 import ../rules/round { Round }
 import ./panel { Figure, Heading, Scoreboard }
 import ./stars { StarRow }
 
-pub view RoundPanel(round: Round) {
+pub view RoundPanel(challenge: Challenge, round: Round) {
   live goal = lost_pieces(round.request.answer)
 
-  if game.screen == :endless {
-    <Heading
-      place="Endless · {round.pegs.rim.notches} notches"
-      title="Commission {game.commission_number}"
-      clue={game.commission.clue()}
-    ></Heading>
-  } else if game.shared_puzzle is some(puzzle) {
-    <Heading
-      place="Shared · {round.pegs.rim.notches} notches"
-      title={puzzle.title}
-      clue={puzzle.clue}
-    >
-      <StarRow earned={round.stars()}/>
-    </Heading>
-  } else {
-    <Heading
-      place="{game.level.chapter.title} · {game.level_index + 1} of {levels.size}"
-      title={game.level.name}
-      clue={game.level.clue}
-    >
-      <StarRow earned={round.stars()}/>
-    </Heading>
-  }
+  <Heading place={challenge.place} title={challenge.title} clue={challenge.clue}>
+    if challenge.has_stars { <StarRow earned={round.stars()}/> }
+  </Heading>
   <Scoreboard slots={round.request.answer.size()} status={status(round, game.lost > @goal)}>
     <Figure label="Pieces wanted" id="wanted">{round.request.pieces}</Figure>
     <Figure label="Pieces now" id="pieces">{game.pieces}</Figure>
