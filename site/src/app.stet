@@ -3,11 +3,11 @@ import widgets/dialog
 import widgets/floating
 import widgets/toasts
 import widgets/tooltips
-import ./game { Screen }
 import ./guards { GuardedPage }
 import ./making
 import ./rounds
 import ./saved
+import ./screens { Screen }
 import ./speaker { Speaker, WebAudio }
 import ./views/bench { Bench }
 import ./views/controls { handle_click, handle_key }
@@ -24,11 +24,11 @@ view Page() {
     class="page dark"
     style.min-height="calc(100dvh + {scroll.held}px)"
     role="presentation"
-    on.keydown={if game.screen.is_bench { handle_key(event) }}
+    on.keydown={if screens.current.is_bench { handle_key(event) }}
     on.click={handle_click(event)}
   >
     <Masthead/>
-    match game.screen {
+    match screens.current {
       :gallery => <Gallery
         on.choose={play_level(value)}
         on.choose_shared={rounds.open_shared(value)}
@@ -36,7 +36,7 @@ view Page() {
       :maker => if making.choice is some(choice) { <Maker choice={choice}/> }
       else => <Bench/>
     }
-    if game.is_help_open { <Help on.close={close_help()}/> }
+    if screens.is_help_open { <Help on.close={close_help()}/> }
     <dialog.ConfirmDialog/>
     <toasts.ToastList/>
     <GlassStock/>
@@ -45,7 +45,7 @@ view Page() {
 }
 
 view Masthead() {
-  live current = if game.screen == :maker { Screen.studio } else { game.screen }
+  live current = if screens.current == :maker { Screen.studio } else { screens.current }
   live sound_label = if saved.settings.is_muted {
     "Turn the sound on"
   } else {
@@ -57,7 +57,7 @@ view Masthead() {
     <nav aria-label="Screens">
       for screen in Screen.all {
         title = screen.title else continue
-        <button class="ghost" aria-current={screen == @current} on.click={show(screen)}>
+        <button class="ghost" aria-current={screen == @current} on.click={go_to_top_of(screen)}>
           {title}
         </button>
       }
@@ -75,7 +75,7 @@ view Masthead() {
         class="ghost icon"
         aria-label="How to play"
         data-tip="How to play"
-        on.click={game.open_help()}
+        on.click={screens.open_help()}
       >
         <Icon name={icons.circle_question_mark}/>
       </button>
@@ -84,13 +84,13 @@ view Masthead() {
 }
 
 // The screen may be the one that's showing.
-fn show(screen: Screen) {
-  game.show(screen)
+fn go_to_top_of(screen: Screen) {
+  screens.go_to(screen)
   scroll.go_to_top()
 }
 
 fn close_help() {
-  game.close_help()
+  screens.close_help()
   controls.focus_main_button()
 }
 
@@ -104,5 +104,5 @@ task greet_shared_puzzle {
   run while rounds.shared_puzzle is not none
   restart on rounds.shared_puzzle
 
-  if not game.is_help_open { controls.focus_main_button() }
+  if not screens.is_help_open { controls.focus_main_button() }
 }

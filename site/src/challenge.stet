@@ -1,24 +1,13 @@
 // A request as the page offers it. What sets a level, a commission and a shared puzzle apart is
 // said here, once for each.
 import ./drawing/colors { Scheme, scheme_for, shared_scheme }
-import ./game { Screen }
+import ./main_button { Press }
 import ./rules/commission { Commission }
-import ./rules/half_done { NamedRequest, named_commission, named_level }
-import ./rules/levels { Level, levels }
+import ./rules/half_done { named_commission, named_level }
+import ./rules/levels { levels }
 import ./rules/shared { SharedPuzzle }
-
-// Where a challenge's round is saved, and what its win counts toward.
-pub type Source = level(Level, NamedRequest) | commission(Int, NamedRequest) | shared(SharedPuzzle)
-
-// What a press on the main button does.
-pub table Press   | label: Str {
-  plant           | "Plant a peg"
-  lift            | "Lift the last peg"
-  next_level      | "Next window"
-  next_commission | "Next window"
-  to_gallery      | "To the Gallery"
-  new_sketch      | "Start a new circle"
-}
+import ./saved { Source }
+import ./screens { Screen }
 
 pub data Challenge {
   source: Source,

@@ -1,13 +1,15 @@
 // The maker's drafts. Each rim's waits here until its circle changes, or a reload.
-import ./game
+import ./guards
 import ./rules/draft { Draft, Drafts, puzzle_from, read_total }
 import ./rules/odds { Survey }
 import ./rules/peg_choice { PegChoice }
+import ./screens
+import ./sketching
 
 var drafts = Drafts()
 
 // The maker's own rim, so that choosing another in the studio doesn't start a slow count of odds.
-var rim = game.sketch.pegs.rim
+var rim = sketching.sketch.pegs.rim
 
 live draft = @drafts.on(@rim)
 pub live choice = @draft?.choice
@@ -18,7 +20,7 @@ pub live clue = @draft?.clue else ""
 // Whether the latest choice would have hidden a peg too many.
 pub var was_refused = false
 
-pub live can_start = PegChoice.from(game.sketch.pegs) is not none
+pub live can_start = PegChoice.from(sketching.sketch.pegs) is not none
 live survey = @choice?.layout().map(layout => Survey(layout))
 pub live pieces_wanted = read_total(@total)
 pub live odds = if @pieces_wanted is some(pieces) { @survey?.odds(pieces) } else { none }
@@ -38,11 +40,16 @@ tested claim if @puzzle is some(puzzle) {
 }
 
 pub fn start() {
-  fresh = PegChoice.from(game.sketch.pegs) else return
+  fresh = PegChoice.from(sketching.sketch.pegs) else return
   @rim = fresh.pegs.rim
   @drafts.start(fresh)
   @was_refused = false
-  game.show(:maker)
+  screens.go_to(:maker)
+}
+
+pub fn return_to_studio() {
+  screens.go_to(:studio)
+  guards.rest_after_press()
 }
 
 fn change_draft(change: fn(edit Draft)) {

@@ -1,17 +1,18 @@
 // The level, the commission and the shared puzzle that this tab is at, with their rounds.
+import ./address
 import ./challenge { Challenge, commission_challenge, level_challenge, shared_challenge }
-import ./game { Screen }
 import ./guards
 import ./rules/commission { Commission }
 import ./rules/levels { levels }
 import ./rules/round { Move, Round, Won }
 import ./rules/shared { SharedPuzzle }
 import ./saved
+import ./screens { Screen }
 
 pub data InPlay { challenge: Challenge, round: Round }
 
 // These two wait while the player is on another screen.
-pub var level_index = saved.half_done.level_to_resume() else saved.progress.first_unfinished()
+var level_index = saved.level_to_open
 var commission_number = saved.next_commission
 
 // This one is there only while it's showing.
@@ -32,7 +33,7 @@ fn in_play(challenge: Challenge) -> InPlay {
 
 // Nothing else decides which kind of round is showing. The gallery has Play's behind it, unseen,
 // since the marker has to be on some circle, and so keeps its place for the return to Play.
-pub live current: InPlay? = match game.screen {
+pub live current: InPlay? = match screens.current {
   :levels | :gallery => @level_in_play
   :endless => @commission_in_play
   :shared => @shared_puzzle.map(puzzle => in_play(shared_challenge(puzzle)))
@@ -44,7 +45,7 @@ tested claim @level_in_play.round.request.answer.notches
   == levels[@level_index].given + levels[@level_index].missing
 
 tested claim @commission_in_play.round.request == Commission(@commission_number).request
-tested claim (game.screen == :shared) == (@shared_puzzle is not none)
+tested claim (screens.current == :shared) == (@shared_puzzle is not none)
 
 tested claim if @shared_puzzle is some(puzzle) {
   @current?.round.request == puzzle.layout.request()
@@ -61,7 +62,7 @@ pub fn play(move: Move) {
 // Lets go of the screen's finished window, and shows the round that's saved.
 fn open_round(screen: Screen) {
   _ = @held_wins.swap_remove(screen)
-  game.begin(screen)
+  screens.go_to_new_circle(screen)
   guards.rest_after_press()
 }
 
@@ -93,7 +94,7 @@ pub fn catch_up_with_commissions() {
 
 pub fn open_shared(puzzle: SharedPuzzle) {
   saved.shelve(puzzle)
-  game.show_link(puzzle)
+  address.set_to(puzzle)
   @shared_puzzle = puzzle
   open_round(:shared)
 }
@@ -101,5 +102,5 @@ pub fn open_shared(puzzle: SharedPuzzle) {
 pub fn leave_shared() {
   if @shared_puzzle is none { return }
   @shared_puzzle = none
-  game.clear_link()
+  address.clear()
 }

@@ -1,8 +1,8 @@
 // What the browser keeps between visits.
 import json { Json }
 import storage
-import ./challenge { Source }
 import ./rules/half_done { HalfDone, NamedRequest, read_half_done }
+import ./rules/levels { Level }
 import ./rules/marker { Pace }
 import ./rules/progress { Progress, read_progress }
 import ./rules/rim { Rim }
@@ -40,7 +40,13 @@ pub live progress = @saved_progress.value
 pub live sketchbook = @saved_sketchbook.value
 pub live half_done = @saved_half_done.value
 pub live shelf = @saved_shelf.value
+
+// Where Play and Endless open.
+pub live level_to_open = @half_done.level_to_resume() else @progress.first_unfinished()
 pub live next_commission = Int(@progress.commissions) + 1
+
+// Where a round is saved, and what its win counts toward.
+pub type Source = level(Level, NamedRequest) | commission(Int, NamedRequest) | shared(SharedPuzzle)
 
 pub fn round_for(source: Source) -> Round {
   match source {

@@ -4,9 +4,11 @@ import icons { Icon }
 import widgets/shortcuts { Command }
 import ../game
 import ../guards
+import ../main_button
 import ../rounds
 import ../rules/marker { Direction, Pace }
 import ../saved
+import ../screens
 import ./copy_link { CopyLink }
 import ./studio { GlazeButton, MakeButton }
 
@@ -30,7 +32,7 @@ pub fn handle_key(event: KeyEvent) {
   // Otherwise a key that's held a little too long would plant a row of pegs.
   if event.repeat and command is :press | :lift | :hint { return }
   match command {
-    :press => game.press()
+    :press => main_button.press()
     :lift => game.lift()
     :hint => game.take_hint()
     :clockwise => game.steer(:clockwise)
@@ -44,7 +46,7 @@ fn is_on_another_button() -> Bool {
 
 // After a click or a tap, Space should go back to planting.
 pub fn handle_click(event: PointerEvent) {
-  if event.click_count > 0 and not game.is_help_open { focus_main_button() }
+  if event.click_count > 0 and not screens.is_help_open { focus_main_button() }
 }
 
 // This waits, since the button may be about to appear, or a dialog to close.
@@ -109,7 +111,7 @@ pub view Controls() {
 // that a dialog that the move opens gives the focus back to it.
 fn press_with_pointer() {
   focus_at_once()
-  game.press()
+  main_button.press()
 }
 
 // By the time that a click ends, the marker may have moved on, so a pointer acts as it goes down.
@@ -123,10 +125,10 @@ view MainButton() {
       event.prevent_default()
       guards.shield()
     }
-    on.click={if event.click_count == 0 { game.press() }}
+    on.click={if event.click_count == 0 { main_button.press() }}
     on.keydown.enter={if event.repeat { event.prevent_default() }}
   >
-    {game.next_press.label}
+    {main_button.next_press.label}
   </button>
 }
 
@@ -134,7 +136,7 @@ view Aids() {
   <button class="ghost" disabled={not game.can_lift} on.click={lift()}>
     <Icon name={icons.undo_2}/>"Lift"
   </button>
-  if game.screen == :studio {
+  if screens.current == :studio {
     <GlazeButton/>
     <MakeButton/>
   } else {

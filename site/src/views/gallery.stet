@@ -1,8 +1,8 @@
 // Every level and shared puzzle, with the player's own window for each one that's finished.
 import icons { Icon }
+import widgets/dialog
 import ../drawing/colors { Scheme, scheme_for, shared_scheme }
 import ../drawing/panes { cut_panes }
-import ../game
 import ../guards { RestingButton }
 import ../rules/half_done { named_level }
 import ../rules/kept { Finished }
@@ -112,11 +112,25 @@ view SharedTile(entry: Entry, on.choose) {
     <RestingButton
       class="ghost small remove"
       aria-label="Remove {entry.puzzle.title}"
-      on.press={game.offer_to_remove(entry.puzzle)}
+      on.press={offer_to_remove(entry.puzzle)}
     >
       <Icon name={icons.trash_2}/>"Remove"
     </RestingButton>
   </div>
+}
+
+action offer_to_remove(puzzle: SharedPuzzle) {
+  skip if running
+
+  is_sure = await dialog.confirm(
+    "Remove “{puzzle.title}”?",
+    detail: "Its round, window and stars will be forgotten, and its link will start it afresh.",
+    accept: "Remove it",
+    decline: "Keep it",
+    is_destructive: true,
+  )
+
+  if is_sure { saved.unshelve(puzzle.layout) }
 }
 
 view Tile(

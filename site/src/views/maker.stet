@@ -50,7 +50,7 @@ pub view Maker(choice: PegChoice) {
 }
 
 fn go_back() {
-  game.return_to_studio()
+  making.return_to_studio()
   controls.focus_main_button()
 }
 

@@ -1,7 +1,7 @@
 // Where the page is scrolled to.
 import browser
 import router
-import ../game
+import ../screens
 
 // A press on a circle can shorten the page, as when the loupe goes, and a browser would then scroll
 // back up. So the page stays long enough to be scrolled this far, until the player scrolls up.
@@ -21,8 +21,8 @@ task let_go {
 pub fn go_to_top() { Window.scroll("html", 0, 0) }
 
 task open_screen_at_top {
-  run while not game.is_help_open
-  restart on game.screen
+  run while not screens.is_help_open
+  restart on screens.current
 
   go_to_top()
 }
@@ -31,7 +31,7 @@ task open_screen_at_top {
 // scrolled to, and only a push stops it. One to the address that's showing goes to the top, and
 // adds no history.
 task open_address_at_top {
-  run while not game.is_help_open
+  run while not screens.is_help_open
   restart on router.url
 
   _ = await Window.next_frame()

@@ -5,6 +5,7 @@ import ../making
 import ../rules/pieces { most_pieces }
 import ../rules/rim { Rim }
 import ../rules/sketch { most_pegs }
+import ../sketching
 import ./panel { Figure, Heading, Scoreboard }
 
 pub view StudioPanel() {
@@ -20,7 +21,7 @@ pub view StudioPanel() {
           aria-label="{rim.notches} notches"
           data-tip="{rim.notches} notches"
           aria-pressed={rim == game.pegs.rim}
-          on.click={game.choose_rim(rim)}
+          on.click={sketching.choose_rim(rim)}
         >
           {rim.notches}
         </button>
@@ -37,9 +38,9 @@ pub view StudioPanel() {
 pub view GlazeButton() {
   <button
     class="ghost"
-    aria-pressed={game.sketch.is_glazed}
-    disabled={game.sketch.is_full()}
-    on.click={game.toggle_glaze()}
+    aria-pressed={sketching.sketch.is_glazed}
+    disabled={sketching.sketch.is_full()}
+    on.click={sketching.toggle_glaze()}
   >
     <Icon name={icons.palette}/>"Glaze"
   </button>
@@ -52,7 +53,7 @@ pub view MakeButton() {
 }
 
 fn status() -> Text {
-  if game.sketch.is_glazed {
+  if sketching.sketch.is_glazed {
     return "A window of {game.pieces.with_noun("piece", "pieces")}."
   }
 
