@@ -5,12 +5,11 @@ import widgets/toasts
 import widgets/tooltips
 import ./guards { GuardedPage }
 import ./making
-import ./rounds
 import ./saved
 import ./screens { Screen }
 import ./speaker { Speaker, WebAudio }
 import ./views/bench { Bench }
-import ./views/controls { handle_click, handle_key }
+import ./views/controls { handle_key }
 import ./views/gallery { Gallery }
 import ./views/glass { GlassStock }
 import ./views/help { Help }
@@ -23,20 +22,15 @@ view Page() {
   <GuardedPage
     class="page dark"
     style.min-height="calc(100dvh + {scroll.held}px)"
-    role="presentation"
     on.keydown={if screens.current.is_bench { handle_key(event) }}
-    on.click={handle_click(event)}
   >
     <Masthead/>
     match screens.current {
-      :gallery => <Gallery
-        on.choose={play_level(value)}
-        on.choose_shared={rounds.open_shared(value)}
-      />
+      :gallery => <Gallery/>
       :maker => if making.choice is some(choice) { <Maker choice={choice}/> }
       else => <Bench/>
     }
-    if screens.is_help_open { <Help on.close={close_help()}/> }
+    if screens.is_help_open { <Help on.close={screens.close_help()}/> }
     <dialog.ConfirmDialog/>
     <toasts.ToastList/>
     <GlassStock/>
@@ -87,22 +81,4 @@ view Masthead() {
 fn go_to_top_of(screen: Screen) {
   screens.go_to(screen)
   scroll.go_to_top()
-}
-
-fn close_help() {
-  screens.close_help()
-  controls.focus_main_button()
-}
-
-fn play_level(index: Int) {
-  rounds.open_level(index)
-  controls.focus_main_button()
-}
-
-// A shared puzzle can come from a tile, or from a link that's pasted into this tab.
-task greet_shared_puzzle {
-  run while rounds.shared_puzzle is not none
-  restart on rounds.shared_puzzle
-
-  if not screens.is_help_open { controls.focus_main_button() }
 }

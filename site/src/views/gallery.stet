@@ -4,6 +4,7 @@ import widgets/dialog
 import ../drawing/colors { Scheme, scheme_for, shared_scheme }
 import ../drawing/panes { cut_panes }
 import ../guards { RestingButton }
+import ../rounds
 import ../rules/half_done { named_level }
 import ../rules/kept { Finished }
 import ../rules/levels { Chapter, Level, levels }
@@ -16,26 +17,26 @@ import ./glass { StainedPanes }
 import ./miniature { Frame, Miniature }
 import ./stars { StarRow }
 
-pub view Gallery(on.choose: Int, on.choose_shared: SharedPuzzle) {
+pub view Gallery() {
   live windows = levels.map(level => saved.progress.finished(level))
   live has_shared = not saved.shelf.entries.is_empty()
 
   <main class="gallery">
     <Summary windows={@windows}/>
     // A shared puzzle's win leads here, so its window should be in sight. An empty shelf goes last.
-    if @has_shared { <SharedSection on.choose={on.choose_shared(value)}/> }
+    if @has_shared { <SharedSection/> }
     for chapter in Chapter.all {
       <section class="chapter-{chapter.name}">
         <h3>{chapter.title} <small>" {chapter.rim.notches} notches"</small></h3>
         <div class="tiles">
           for i, level in levels {
             if level.chapter != chapter { continue }
-            <LevelTile level={level} index={i} window={@windows[i]} on.choose={on.choose(i)}/>
+            <LevelTile level={level} index={i} window={@windows[i]}/>
           }
         </div>
       </section>
     }
-    if not @has_shared { <SharedSection on.choose={on.choose_shared(value)}/> }
+    if not @has_shared { <SharedSection/> }
   </main>
 }
 
@@ -70,7 +71,7 @@ view Emblem(windows: [Finished?]) {
   </Frame>
 }
 
-view LevelTile(level: Level, index: Int, window: Finished?, on.choose) {
+view LevelTile(level: Level, index: Int, window: Finished?) {
   live named = named_level(level)
 
   <Tile
@@ -79,11 +80,11 @@ view LevelTile(level: Level, index: Int, window: Finished?, on.choose) {
     window={window}
     scheme={scheme_for(index)}
     is_half_done={saved.half_done.round(@named).is_begun()}
-    on.choose={on.choose()}
+    on.choose={rounds.open_level(index)}
   />
 }
 
-view SharedSection(on.choose: SharedPuzzle) {
+view SharedSection() {
   <section class="shelf" tabindex="-1">
     <h3>"Shared" <small>" {saved.shelf.entries.size.with_noun("puzzle", "puzzles")}"</small></h3>
     if saved.shelf.entries.is_empty() {
@@ -93,13 +94,13 @@ view SharedSection(on.choose: SharedPuzzle) {
     }
     <div class="tiles">
       for entry in saved.shelf.entries key entry.puzzle.layout {
-        <SharedTile entry={entry} on.choose={on.choose(entry.puzzle)}/>
+        <SharedTile entry={entry}/>
       }
     </div>
   </section>
 }
 
-view SharedTile(entry: Entry, on.choose) {
+view SharedTile(entry: Entry) {
   <div class="shelved">
     <Tile
       name={entry.puzzle.title}
@@ -107,7 +108,7 @@ view SharedTile(entry: Entry, on.choose) {
       window={entry.finished()}
       scheme={shared_scheme(entry.puzzle.layout)}
       is_half_done={entry.round().is_begun()}
-      on.choose={on.choose()}
+      on.choose={rounds.open_shared(entry.puzzle)}
     />
     <RestingButton
       class="ghost small remove"

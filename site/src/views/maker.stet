@@ -8,7 +8,6 @@ import ../making
 import ../rules/draft { one_line }
 import ../rules/pieces { count_pieces, lines_of }
 import ../rules/shared { fits, longest_clue, longest_title, untitled }
-import ./controls
 import ./copy_link { CopyLink }
 import ./glass { StainedPanes, Stroke }
 import ./panel { Heading }
@@ -43,15 +42,12 @@ pub view Maker(choice: PegChoice) {
       />
       <div class="buttons">
         <CopyLink class="primary" puzzle={making.puzzle}/>
-        <button on.click={go_back()}><Icon name={icons.arrow_left}/>"Back to the Studio"</button>
+        <button on.click={making.return_to_studio()}>
+          <Icon name={icons.arrow_left}/>"Back to the Studio"
+        </button>
       </div>
     </div>
   </main>
-}
-
-fn go_back() {
-  making.return_to_studio()
-  controls.focus_main_button()
 }
 
 // The lines that go with the hidden pegs are dashed.
