@@ -14,16 +14,11 @@ import ./views/gallery { Gallery }
 import ./views/glass { GlassStock }
 import ./views/help { Help }
 import ./views/maker { Maker }
-import ./views/scroll
 
 with Speaker = WebAudio {}
 
 view Page() {
-  <GuardedPage
-    class="page dark"
-    style.min-height="calc(100dvh + {scroll.held}px)"
-    on.keydown={if screens.current.is_bench { handle_key(event) }}
-  >
+  <GuardedPage class="page dark" on.keydown={if screens.current.is_bench { handle_key(event) }}>
     <Masthead/>
     match screens.current {
       :gallery => <Gallery/>
@@ -51,7 +46,7 @@ view Masthead() {
     <nav aria-label="Screens">
       for screen in Screen.all {
         title = screen.title else continue
-        <button class="ghost" aria-current={screen == @current} on.click={go_to_top_of(screen)}>
+        <button class="ghost" aria-current={screen == @current} on.click={screens.go_to(screen)}>
           {title}
         </button>
       }
@@ -75,10 +70,4 @@ view Masthead() {
       </button>
     </div>
   </header>
-}
-
-// The screen may be the one that's showing.
-fn go_to_top_of(screen: Screen) {
-  screens.go_to(screen)
-  scroll.go_to_top()
 }

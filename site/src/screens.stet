@@ -18,20 +18,30 @@ pub table Screen | title: Str? | is_bench: Bool {
 pub var current = Screen.levels
 pub var is_help_open = not saved.settings.has_read_help
 
-// The screen's circle is as it was left, and so is the marker if the rim is the same.
+// Goes up each time that a screen is opened, even the one that's showing.
+pub var openings = 0
+
+// Opens a screen with its circle as it was left, and the marker too if the rim is the same.
 pub fn go_to(screen: Screen) {
+  @openings += 1
+  switch_to(screen)
+}
+
+// Puts a new circle on a screen, with the marker at its top. If that screen is showing, as it is
+// for "Next window", it isn't opened again.
+pub fn go_to_new_circle(screen: Screen) {
+  if screen != @current { @openings += 1 }
+  switch_to(screen)
+  game.reset_marker()
+}
+
+fn switch_to(screen: Screen) {
   @current = screen
   address.dismiss_refusal()
   if screen != :shared { rounds.leave_shared() }
   if screen == :endless { rounds.catch_up_with_commissions() }
   game.take_up_circle()
   guards.end_rest()
-}
-
-// The screen has a new circle, so the marker starts from its top.
-pub fn go_to_new_circle(screen: Screen) {
-  go_to(screen)
-  game.reset_marker()
 }
 
 pub fn open_help() { @is_help_open = true }

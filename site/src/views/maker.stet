@@ -4,6 +4,7 @@ import unicode
 import ../drawing/geometry { Segment, polar }
 import ../drawing/panes { cut_panes }
 import ../game
+import ../guards
 import ../making
 import ../rules/draft { one_line }
 import ../rules/pieces { count_pieces, lines_of }
@@ -11,7 +12,6 @@ import ../rules/shared { fits, longest_clue, longest_title, untitled }
 import ./copy_link { CopyLink }
 import ./glass { StainedPanes, Stroke }
 import ./panel { Heading }
-import ./scroll
 import ./wheel { Stonework }
 import ../rules/peg_choice { PegChoice }
 
@@ -75,7 +75,7 @@ view Chooser(choice: PegChoice) {
         aria-pressed={choice.hidden.has(notch)}
         style.left="{50.0 + at.x}%"
         style.top="{50.0 + at.y}%"
-        on.pointerdown={scroll.hold()}
+        on.pointerdown={guards.hold_scroll()}
         on.click={making.toggle(notch)}
       >
         {notch + 1}

@@ -1,10 +1,10 @@
 // The circle that's being played, with its rim, pegs and marker.
 import ../drawing/geometry { Point, Segment, nearest_notch, notch_point }
 import ../game
+import ../guards
 import ../rules/pieces { Meeting, lines_of }
 import ../rules/rim { Rim }
 import ./glass { FrostedPanes, StainedPanes, Stroke }
-import ./scroll
 
 const most_labels = 3
 
@@ -63,7 +63,7 @@ fn listed(notches: [Int]) -> Text {
 
 fn press(event: PointerEvent) {
   if event.button != 0 { return }
-  scroll.hold()
+  guards.hold_scroll()
   follow(event)
   game.plant()
 }
