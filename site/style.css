@@ -1,4 +1,5 @@
 @import "stet/look";
+@import "./layout.css";
 
 @palette { color: #f0c05a; gray: cool }
 
@@ -19,20 +20,7 @@ body { background: radial-gradient(75rem 45rem at 35% 20rem, #1b1e3a, #0b0c18) n
 h1, h2, h3, p { margin: 0; }
 h1, h2, h3 { font-family: var(--font-heading); font-weight: 400; }
 
-/* A peg can bring a scroll bar. That goes in the margin, so that the circle doesn't move over for it. */
-.page {
-  --side: max(clamp(0.75rem, 3vw, 2rem), 50vw - 39rem);
-  isolation: isolate;
-  display: flex;
-  flex-direction: column;
-  padding: 0 max(0px, var(--side) - (100vw - 100%)) 0 var(--side);
-  background: none;
-}
-
-/* Here the margin is too narrow for one, so it's always there. */
-@media (max-width: 36rem) {
-  html { overflow-y: scroll; }
-}
+.page { isolation: isolate; display: flex; flex-direction: column; background: none; }
 
 .masthead { display: flex; flex-wrap: wrap; align-items: center; gap: 0 1rem; padding-block: 0.75rem; }
 .masthead h1 { margin-inline-end: auto; color: var(--gold); font-size: 1.45rem; font-weight: 400; }
@@ -48,22 +36,6 @@ dialog.confirm { overflow-wrap: anywhere; }
 .toasts { --toasts-inset: 4.75rem 0.75rem auto auto; }
 
 .tools { display: flex; }
-
-@media (max-width: 35.49rem), (max-width: 46rem) and (min-height: 32.01rem) {
-  .masthead { padding-block: 0.15rem 0.25rem; }
-  .masthead nav { order: 1; width: 100%; }
-  .masthead nav button { flex: 1; }
-}
-
-@media (min-width: 35.5rem) and (max-height: 32rem) {
-  .masthead { padding-block: 0.25rem; }
-}
-
-@media (min-width: 35.5rem) and (max-width: 46rem) and (max-height: 32rem) {
-  .masthead { column-gap: 0.25rem; }
-  .masthead h1 { font-size: 1.15rem; }
-  .masthead nav button { padding-inline: 0.5rem; }
-}
 
 @media (prefers-reduced-motion: reduce) {
   *, ::before, ::after { animation: none !important; transition: none !important; }

@@ -6,8 +6,3 @@
 .aids > :global(button) { gap: 0.3rem; padding-inline: 0.35rem; }
 .segmented { display: flex; width: 100%; }
 .segmented button { flex: 1; padding-inline: 0.5rem; }
-
-@media (max-height: 32rem), (max-width: 46rem) and (max-height: 40rem), (max-width: 22rem) and (max-height: 43rem) {
-  .controls, .aids { row-gap: 0.2rem; }
-  .controls > button { height: 2.75rem; min-width: 2.75rem; }
-}

@@ -15,6 +15,6 @@ figcaption { margin-top: 0.15rem; color: var(--foreground); font: 1.35rem var(--
 /* On a small screen the help scrolls, and the way out stays in sight. */
 .primary { position: sticky; bottom: 0; box-shadow: 0 1rem 0 1.5rem #14172c; height: 2.9rem; font-size: 1.05rem; font-weight: 600; }
 
-@media (max-width: 46rem), (hover: none) and (pointer: coarse) {
+@media (hover: none) and (pointer: coarse) {
   .keys { display: none; }
 }

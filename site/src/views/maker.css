@@ -1,13 +1,7 @@
-/* The circle stays where the studio had it. */
-.maker {
-  display: grid;
-  grid-template: "window ." max(0px, 50dvh - 21.5rem) "window brief" "window total" "window difficulty" "window fields" 1fr / minmax(0, 1fr) clamp(21rem, 33vw, 25rem);
-  gap: 1.1rem clamp(1rem, 4vw, 3.5rem);
-  outline: none;
-  overflow-anchor: none;
-}
+/* site/layout.css has the grid, and the size of the circle. */
+.maker { outline: none; }
 
-.window { grid-area: window; place-self: start center; position: relative; width: min(100%, max(100dvh - 6rem, 18rem)); container-type: inline-size; }
+.window { position: relative; container-type: inline-size; }
 .window > svg { display: block; width: 100%; }
 .kept { stroke: #d9def2; stroke-width: 0.6; }
 .gone { stroke: var(--gold); stroke-width: 0.6; stroke-dasharray: 1.5 2.5; }
@@ -33,19 +27,3 @@ strong { color: var(--gold); font: 400 clamp(1.6rem, 3vw, 2.2rem) / 1.1 var(--fo
 small { color: var(--muted-foreground); font-size: 0.85rem; font-weight: 400; }
 .buttons { display: flex; flex-wrap: wrap; gap: 0.5rem; margin-top: 0.2rem; }
 .buttons > :global(button) { flex: auto; height: 2.75rem; }
-
-@media (max-width: 46rem) {
-  .maker { grid-template: "brief" "window" "total" "difficulty" "fields" / minmax(0, 1fr); gap: 0.4rem; padding-bottom: 1.5rem; }
-  .window { width: min(100%, max(100dvh - 24rem, 20rem)); margin-block: -0.6rem; }
-}
-
-@media (min-width: 46.01rem) and (max-height: 32rem) {
-  .maker { grid-template: "window brief" "window total" "window difficulty" "window fields" 1fr / minmax(0, 1fr) 25rem; gap: 0.4rem 1rem; }
-  .window { width: min(100%, max(100dvh - 3.25rem, 16rem)); }
-}
-
-@media (max-width: 46rem), (max-height: 32rem) {
-  .difficulty { min-height: 3.4rem; }
-  .fields { gap: 0.4rem; }
-  label { gap: 0.15rem; }
-}

@@ -19,29 +19,3 @@
 .tray .planted { color: var(--foreground); }
 .tray .planted::before { background: var(--gold); }
 .tray .given::before { border-color: var(--pewter); background: var(--pewter); }
-
-/* On a phone the figures go above the circle and the rest below, so that the game fits one screen. */
-@media (max-width: 35.49rem), (max-width: 46rem) and (min-height: 32.01rem) {
-  .brief { gap: 0.1rem 0.5rem; }
-  .clue { font-size: 0.9rem; line-height: 1.35; }
-  .score { display: contents; }
-  /* The last column always has room for "106 goal 106", so no peg rewraps these and moves the circle. */
-  .figures { grid-area: figures; grid-template-columns: 1fr 1fr minmax(6.75rem, 1.15fr); padding-block: 0.3rem 0; border-bottom: none; }
-  .figures dt { font-size: 0.75rem; }
-  .figures dd { font-size: 1.9rem; }
-  [role="status"] { grid-area: status; font-size: 0.95rem; text-align: center; }
-  .tray { grid-area: tray; justify-content: center; margin-block: 0.6rem; }
-}
-
-/* A small phone, either way up, has no height to spare. */
-@media (max-height: 32rem), (max-width: 46rem) and (max-height: 40rem), (max-width: 22rem) and (max-height: 43rem) {
-  .brief { gap: 0 0.4rem; }
-  .brief p { line-height: 1.25; }
-  .clue { font-size: 0.85rem; }
-  .score { gap: 0.25rem; }
-  .figures { padding-block: 0.2rem; }
-  .figures dt { font-size: 0.75rem; line-height: 1.2; }
-  .figures dd { font-size: 1.6rem; }
-  [role="status"] { font-size: 0.85rem; line-height: 1.25; }
-  .tray li { gap: 0.1rem; line-height: 1.1; }
-}

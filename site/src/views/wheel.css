@@ -39,12 +39,5 @@
 .halo { opacity: 0.2; }
 .sight { fill: none; stroke: currentColor; stroke-width: 1.2; }
 
-@media (max-width: 46rem) {
-  .line { stroke-width: 0.7; }
-  .dense .line { stroke-width: 0.5; }
-  .preview { stroke-width: 1; stroke-dasharray: 0.1 2.2; }
-  .cost { font-size: 9px; }
-}
-
 @keyframes appear { from { opacity: 0; } }
 @keyframes drop { from { r: 10px; opacity: 0.3; } }
