@@ -25,7 +25,7 @@ task follow_address {
   if is_refused { refuse_link() }
 }
 
-// The message waits for a newcomer to read the help, and goes when they move on.
+// The warning waits for a newcomer to read the help, and goes when they move on.
 action refuse_link() {
   restart if running
 
@@ -33,4 +33,4 @@ action refuse_link() {
   _ = await toasts.show_with_button("That link isn't a puzzle.", "OK", kind: :warning, duration: 0s)
 }
 
-pub fn dismiss_refusal() { refuse_link.stop() }
+pub fn dismiss_warning() { refuse_link.stop() }

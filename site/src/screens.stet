@@ -37,7 +37,7 @@ pub fn go_to_new_circle(screen: Screen) {
 
 fn switch_to(screen: Screen) {
   @current = screen
-  address.dismiss_refusal()
+  address.dismiss_warning()
   if screen != :shared { rounds.leave_shared() }
   if screen == :endless { rounds.catch_up_with_commissions() }
   game.take_up_circle()

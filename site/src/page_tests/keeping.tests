@@ -10,7 +10,7 @@ import ../rules/request { Request }
 import ../speaker { Speaker }
 import ./helpers/notches { from_one, spoken }
 import ./helpers/opening {
-  Silence, copied_hexagon_link, open_game, open_game_after, open_second_level,
+  Silence, copied_hexagon_link, open_game, open_game_after, open_level, open_second_level,
 }
 import ./helpers/playing { choose_tile, go_on, plant }
 import ./helpers/reading {
@@ -21,8 +21,7 @@ import ./helpers/reading {
 with test_tabs, Speaker = Silence {}
 
 test "a hint and its cost outlast a reload, a tile and a second tab, until the round is won" {
-  var tab = open_game()
-  choose_tile(tab, "Honeycomb")
+  var tab = open_level("Honeycomb")
   tab.click("Hint")
   match each("reload", "tile", "second tab") {
     "reload" => tab.reload()
@@ -41,8 +40,7 @@ test "a hint and its cost outlast a reload, a tile and a second tab, until the r
 }
 
 test "Play opens at the last move, and every half-done level is marked and kept" {
-  tab = open_game()
-  choose_tile(tab, "Spokes")
+  tab = open_level("Spokes")
   plant(tab, [3])
   choose_tile(tab, "Honeycomb")
   plant(tab, [10])

@@ -2,8 +2,10 @@
 import test_tabs { open_tab, wait }
 import ../rules/forging { forged, hexagon_code, impossible_pegs }
 import ../speaker { Speaker }
-import ./helpers/opening { Silence, hexagon_link, link_to, open_game, open_game_after, open_link }
-import ./helpers/playing { choose_tile, go_on, plant }
+import ./helpers/opening {
+  Silence, hexagon_link, link_to, open_game, open_game_after, open_level, open_link,
+}
+import ./helpers/playing { go_on, plant }
 import ./helpers/reading { round_in, shelf_in, status_of, text_of, totals }
 import ./helpers/saves { all_saved, saved_outside_shelf }
 
@@ -52,8 +54,7 @@ test "a round outlasts a reload and a second tab, and a reload doesn't bring bac
 }
 
 test "a puzzle that has a level's or a commission's name changes nothing but the shelf" {
-  tab = open_game()
-  choose_tile(tab, "Spokes")
+  tab = open_level("Spokes")
   for screen in ["Endless", "Studio", "Play"] {
     tab.click(screen)
     plant(tab, [6])

@@ -8,7 +8,8 @@ import ../speaker { Speaker }
 import ./helpers/notches { from_one }
 import ./helpers/opening { Silence, hexagon_link, open_game, open_game_after, open_link }
 import ./helpers/playing {
-  Device, choose_tile, click_in_place, copy_link, make, open_rim, plant, wait_for_notch,
+  Device, choose_tile, click_in_place, copy_link, make, middle_of, open_rim, plant, touch,
+  wait_for_notch,
 }
 import ./helpers/reading { is_in_sight, page_top, round_in, text_of }
 
@@ -58,17 +59,13 @@ test "a click on Endless in a small window leaves the commission's title and tot
 
 // By hand, this plants at the notch. A step that named the circle would first scroll to all of it.
 fn press_circle(tab: BrowserTab, notch: Int, pointer: Device) {
-  (circle, page) = (tab.bounding_box(css(".wheel")), tab.bounding_box(css(".page")))
+  circle = tab.bounding_box(css(".wheel"))
+  (x, y) = middle_of(circle)
   at = polar(F64(notch - 1) / F64(tab.count(css(".notch"))), circle.width / 5.0)
-  x = circle.x + circle.width / 2.0 + at.x - page.x
-  y = circle.y + circle.height / 2.0 + at.y - page.y
-  if pointer == :mouse {
-    tab.point_at(css(".page"), x, y)
-    click_in_place(tab)
-  } else {
-    tab.finger_down(css(".page"), x, y)
-    tab.finger_up()
-  }
+  if pointer == :finger { return touch(tab, x + at.x, y + at.y, 0s) }
+  page = tab.bounding_box(css(".page"))
+  tab.point_at(css(".page"), x + at.x - page.x, y + at.y - page.y)
+  click_in_place(tab)
 }
 
 // A peg can change the page's length, as the loupe comes and goes and the status wraps.

@@ -55,7 +55,7 @@ pub fn make(tab: BrowserTab, rim: Rim, notches: [Int], hidden: [Int]) {
   for notch in hidden { tab.click("Hide peg {notch}") }
 }
 
-// Opens the maker on a window of 99 pieces that has no symmetry.
+// Opens the maker on a window of 99 pieces in which no three lines meet.
 pub fn make_freehand(tab: BrowserTab) {
   make(tab, :twenty_four, [1, 2, 5, 9, 13, 14, 18, 22], [2, 18])
 }
