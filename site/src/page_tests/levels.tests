@@ -1,16 +1,39 @@
 // Winning, missing and lifting in a level, and what the status says.
 import json
-import test_tabs { css }
+import test_tabs { css, open_tab, wait }
 import ../rules/levels { levels }
 import ../rules/progress { Progress }
 import ../speaker { Speaker }
 import ./helpers/notches { from_one }
 import ./helpers/opening { Silence, open_game, open_game_after, open_second_level }
-import ./helpers/playing { go_on, plant }
-import ./helpers/reading { status_of, text_of }
+import ./helpers/playing { go_on, plant, press_circle }
+import ./helpers/reading { stars_of, status_of, text_of }
 import ./helpers/saves { progress_key }
 
 with test_tabs, Speaker = Silence {}
+
+test "README.md's example works as it's shown" {
+  set_time_limit(2m)
+  tab = open_tab("/")
+  tab.click("Let's play")
+  wait(1s)
+  tab.click("By hand")
+  expect text_of(tab, "h2") == "Doubling" and text_of(tab, "#wanted") == "16"
+  for notch in [1, 4, 6, 9, 11] { press_circle(tab, notch, :mouse) }
+  expect text_of(tab, ".tray li") == "1|2|4|8|16"
+  wait(1s)
+  tab.click("Next window")
+  expect text_of(tab, "h2") == "The Surprise" and text_of(tab, "#wanted") == "31"
+  wait(1s)
+  press_circle(tab, 2, :mouse)
+  expect text_of(tab, "#pieces") == "30"
+  expect status_of(tab) == "That's 1 too few. Fewer lines have to meet."
+  wait(1s)
+  tab.click("Lift the last peg")
+  wait(1s)
+  press_circle(tab, 7, :mouse)
+  expect status_of(tab) == "Exactly 31. The window is finished!" and stars_of(tab) == "2 of 3 stars"
+}
 
 test "five pegs double the count to 16, which wins the first level" {
   tab = open_game()

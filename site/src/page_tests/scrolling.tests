@@ -1,14 +1,13 @@
 // The page scrolls when the player scrolls it or opens a screen, and not when they plant a peg.
 import random
 import test_tabs { BrowserTab, css, open_tab, wait }
-import ../drawing/geometry { polar }
 import ../rules/levels { levels }
 import ../rules/rim { Rim }
 import ../speaker { Speaker }
 import ./helpers/notches { from_one }
 import ./helpers/opening { Silence, hexagon_link, open_game, open_game_after, open_link }
 import ./helpers/playing {
-  Device, choose_tile, click_in_place, copy_link, make, middle_of, open_rim, plant, touch,
+  Device, choose_tile, click_in_place, copy_link, make, open_rim, plant, press_circle,
   wait_for_notch,
 }
 import ./helpers/reading { is_in_sight, page_top, round_in, text_of }
@@ -55,17 +54,6 @@ test "a click on Endless in a small window leaves the commission's title and tot
   wait(1s)
   expect text_of(tab, "h2") == "Commission 1" and text_of(tab, "#wanted") == "30"
   for part in ["h2", "#wanted"] { expect is_in_sight(tab, part, 360) }
-}
-
-// By hand, this plants at the notch. A step that named the circle would first scroll to all of it.
-fn press_circle(tab: BrowserTab, notch: Int, pointer: Device) {
-  circle = tab.bounding_box(css(".wheel"))
-  (x, y) = middle_of(circle)
-  at = polar(F64(notch - 1) / F64(tab.count(css(".notch"))), circle.width / 5.0)
-  if pointer == :finger { return touch(tab, x + at.x, y + at.y, 0s) }
-  page = tab.bounding_box(css(".page"))
-  tab.point_at(css(".page"), x + at.x - page.x, y + at.y - page.y)
-  click_in_place(tab)
 }
 
 // A peg can change the page's length, as the loupe comes and goes and the status wraps.

@@ -1,5 +1,6 @@
 // Plays the game through the page, as a person would. Notches count from 1.
 import test_tabs { BoundingBox, BrowserTab, css, wait }
+import ../../drawing/geometry { polar }
 import ../../rules/commission { Commission }
 import ../../rules/rim { Rim }
 import ./notches { from_one }
@@ -85,4 +86,15 @@ pub fn middle_of(box: BoundingBox) -> (F64, F64) {
 pub fn click_in_place(tab: BrowserTab) {
   tab.pointer_down()
   tab.pointer_up()
+}
+
+// By hand, this plants at the notch. A step that named the circle would first scroll to all of it.
+pub fn press_circle(tab: BrowserTab, notch: Int, pointer: Device) {
+  circle = tab.bounding_box(css(".wheel"))
+  (x, y) = middle_of(circle)
+  at = polar(F64(notch - 1) / F64(tab.count(css(".notch"))), circle.width / 5.0)
+  if pointer == :finger { return touch(tab, x + at.x, y + at.y, 0s) }
+  page = tab.bounding_box(css(".page"))
+  tab.point_at(css(".page"), x + at.x - page.x, y + at.y - page.y)
+  click_in_place(tab)
 }
