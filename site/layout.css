@@ -1,4 +1,4 @@
-/* Where things go, at each size of window. No other sheet asks how large the window is.
+/* Where things go, at each size of window. Every query on that size is in this sheet.
 
    There are three layouts. A rem is 16 pixels, unless the reader has enlarged the text.
 
